@@ -1,0 +1,48 @@
+# Notes
+
+## Open questions
+The brief leaves these open. Each has been decided as it says here, and the owner may want otherwise.
+
+- **May the chair publish before every site has reported?** Yes, since one sighting in the east may settle the matter. The chair has to say that they aren't waiting, and the announcement shows which sites hadn't reported. Observers who are still to look can then read the other reports.
+- **What happens to a report that arrives after the decision?** It's kept, and marked as late. The decision stands unless the chair publishes a correction, and both stay on the record.
+- **What if a site's observers disagree?** Any sighting makes it a claimed sighting. Otherwise any report of cloud makes it cloud, even if another observer there had a clear sky.
+- **How many reviews does a sighting need?** One, which may be the chair's. The app doesn't count votes, and the chair's decision needn't follow the reviews.
+
+## Rules that must always hold
+
+### Who may see and do what
+| | Sees | Does |
+|-|-|-|
+| A visitor | The evenings, their sites and viewing times, and each published decision with where every site stood at the time. Never a witness's name or words | Nothing |
+| An observer | That, and their own site's reports. Once the decision is published, every site's reports. Never a review | Reports for their own site, and withdraws their own report |
+| A committee member | Every report and review | Lists sites, invites observers and posts them to sites, plans evenings, enters viewing times, takes down reports that are phoned in, and reviews sightings |
+| The chair | The same | All that a member does. Also gives out roles, and publishes the decision |
+
+### The evening
+1. Silence or cloud never counts as a clear sky with no crescent. Nor does a sighting that the committee rejects.
+2. Nobody can report for a site before its viewing time begins.
+3. An observer can't find out what another site has reported, or whether it has, until the decision is published.
+4. Nobody can report in another observer's name, or for a site that isn't theirs. A report that the committee takes down says who took it.
+5. A report is never edited or erased. It can be withdrawn, and then stays on the record and no longer counts.
+6. Only the committee reviews sightings, each in their own name, and nobody reviews their own sighting.
+7. The app never declares the month. Only the chair publishes a decision, and nothing is chosen for them.
+8. Publishing is refused if a sighting has arrived that this chair hasn't marked as read, even one that has been withdrawn.
+9. Publishing is refused while a sighting that stands has no review.
+10. A published decision is never edited or erased.
+
+## Other rules that a user would notice
+- Nobody joins by themselves. The committee invites them by email.
+- An observer is posted to one site at a time. Someone who joins the committee loses their post, since they can then read every report.
+- There's one evening to a date, and its date can't be changed. It can be deleted until it has a report or a decision, and its month, year and time allowed can be edited until it has a decision.
+- Viewing times are entered by the site's own clock. They begin between noon and 3 in the morning, and last up to six hours. A time before noon is taken to be after that evening's midnight.
+- A site's viewing times are fixed once it has reported, or the decision is published. Until then, correcting the site's time zone moves them too.
+- A site is overdue once its viewing time has ended, the evening's time allowed (15 minutes unless it's changed) has passed, and it has no report that stands.
+- "The last report" is the one that's due latest, among the sites that haven't reported and aren't yet overdue.
+- A site may report before its viewing time ends. The board and the chair are then told that it could still see the crescent.
+- Reports are taken until two days after the site's viewing time ends.
+- An observer has one report standing in an evening. To change it, they withdraw it and report again. Any committee member can withdraw a report that was phoned in.
+- A sighting can't be timed in the future. One that's timed outside the viewing time is taken, and flagged.
+- A member can change their review, which replaces it. When the chair reviews a sighting, that marks it as read.
+- Publishing is also stopped if any report or review has changed since the chair's screen showed them. The chair can then press again.
+- Sites aren't deleted. A retired one isn't offered for new viewing times.
+- The front page and the board open on the evening that's nearest to now.
