@@ -1,0 +1,42 @@
+// The places where the committee has observers.
+import calls
+import fields
+import tzdata
+import unicode
+import server/backend { Staff }
+import ./records { Site, SiteId, SiteName }
+import ./state { State }
+
+pub data SiteDetails { name: SiteName, zone: Text, is_retired: Bool = false }
+pub data ListedSite { key id: SiteId, details: SiteDetails }
+
+pub ListedSite is fields.Fields
+
+fn details_of(site: Site) -> SiteDetails {
+  SiteDetails { name: site.name, zone: site.zone, is_retired: site.is_retired }
+}
+
+export query list(_: Staff, db: State) -> List<ListedSite> {
+  db.sites.all().map(row => ListedSite { id: row.key(), details: details_of(row.value()) })
+}
+
+export mutation add(_: Staff, edit db: State, details: SiteDetails) -> SiteId {
+  id = db.sites.size() + 1
+  db.sites.insert(id, checked_site(db, id, details))
+  id
+}
+
+fn checked_site(db: State, id: SiteId, details: SiteDetails) -> Site {
+  SiteDetails { name, zone, is_retired } = details
+  if tzdata.load(zone) is none {
+    fail calls.invalid("Choose a time zone from the list.", field: "zone")
+  }
+
+  for other_id, other in db.sites.all().to_map() {
+    if other_id != id and unicode.name_key(other.name) == unicode.name_key(name) {
+      fail calls.invalid("There's already a site with that name.", field: "name")
+    }
+  }
+
+  Site { name, zone, is_retired }
+}
