@@ -32,11 +32,16 @@ pub State is saved_state.Stored {
   staff_role = Role.member.rank()
 
   // This runs after every change, whichever mutation made it. If a rule is broken, nothing is
-  // saved.
+  // saved. A `proved require` also has the prover show that no mutation can break that rule.
   fn rules(before: State, after: State, edit tx: saved_state.Tx) {
     // A new table won't compile until it's listed here. Give it a rule too.
     State { names: _, sites: _ } = after
-    rules.for_people(before, after, edit tx)
-    rules.for_plans(before, after, edit tx)
+
+    names_are_own = rules.names_are_own(before, after, tx)
+    tx.guard_rule("only the committee can set someone else's name", names_are_own)
+
+    committee_plans = rules.committee_plans(before, after, tx)
+    proved_plans = tx.keeps_rule("only the committee makes plans", committee_plans)
+    proved require proved_plans
   }
 }
