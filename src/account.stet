@@ -1,39 +1,25 @@
-// Joining, signing in, and a user's own account.
-import calls
+// Signing in, and a user's own account. Nobody joins by themselves: people.stet invites them.
+import calls { Edit }
 import server/backend { Password, Session, User }
-import ../share/joining { anyone_may_join }
-import ./account_mail
-import ./records
-import ./roles
+import ./records { UserName }
+import ./roles { Role }
 import ./state { database, State }
 
-pub type UserName = records.UserName
+pub data Me { name: UserName, role: Role }
 
-pub fn name_of(db: State, user_id: Str) -> Text { db.names.get(user_id) else "" }
+pub fn name_of(db: State, user_id: Str) -> UserName { db.names.get(user_id) else "Someone" }
 
-export query my_name(user: User, db: State) -> Text { name_of(db, user.id) }
+// This is none for a visitor.
+export query me(user: User?, db: State) -> Me? by anyone {
+  user.map(known => Me { name: name_of(db, known.id), role: roles.with_rank(known.role) })
+}
 
-export query is_staff(user: User) -> Bool { roles.is_on_committee(user.role) }
-export query is_admin(user: User) -> Bool { roles.is_chair(user.role) }
+export query my_name(user: User, db: State) -> UserName { name_of(db, user.id) }
 
-// The page calls this twice: the first call mails a code, and the second brings it. Without that, a
-// stranger could take someone's address, and be given their records by staff who go by it. The
-// function that's passed last runs in the transaction that adds the user. It can refuse them or
-// save rows.
-export mutation join(
-  edit session: Session,
-  name: UserName,
-  email: Text,
-  password: Password,
-  code: Text?,
-) by anyone {
-  safe to repeat
-
-  if not anyone_may_join { fail calls.forbidden("You need an invitation to join.") }
-  account_mail.check_can_send()
-  backend.sign_up_with_code(edit session, email, password, code, database, (draft, user) => {
-    draft.state.names.insert(user.id, name)
-  })
+export mutation rename(user: User, edit db: State, change: Edit<UserName>) -> UserName {
+  name = change.over(name_of(db, user.id))
+  db.names.put(user.id, name)
+  name
 }
 
 export mutation sign_in(edit session: Session, email: Text, password: Password) by anyone {

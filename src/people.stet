@@ -9,9 +9,8 @@ import server/members
 import server/password_reset
 import ./access
 import ./account
-import ./account { UserName }
 import ./account_mail
-import ./roles
+import ./records { UserName }
 import ./roles { Role }
 import ./state { database, State }
 

@@ -9,7 +9,6 @@ import ./reset_screens
 import ./sign_in { SignInForm }
 import ./sites_screen
 
-// The page's settings, which an ordinary app leaves as they are.
 const config = site.Config {}
 
 // This takes a screen's place if there's no such address, or if a query that the screen awaits is
@@ -19,7 +18,9 @@ view ErrorPage(error: CallError) at else in Layout {
   if error.kind is :signed_out and not Server.session_ended {
     <SignInForm/>
   } else {
-    <h1>{error.message}</h1>
-    <a href="/">"Go to the front page"</a>
+    <div class="empty">
+      <h1>{error.message}</h1>
+      <a href="/">"Go to the front page"</a>
+    </div>
   }
 }

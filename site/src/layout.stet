@@ -1,18 +1,64 @@
-// What the screens share.
+// The frame that goes around every screen.
+import icons { Icon }
+import router
+import widgets/dialog
+import widgets/menus
+import widgets/toasts
+import ../../src/account { Me }
 import ./sign_in { SignInAgain }
 
-// Goes around every screen.
 pub view Layout(children: view()) {
+  live me = await Server.account.me()
+
+  task live { await Server.follow_changes() }
+
   <title>"Waiting for the West"</title>
   if Server.session_ended { <SignInAgain/> }
 
-  // Put any header in here too. An invisible screen keeps its typing and its scroll position.
-  <div class.signed-out={Server.session_ended}>
-    <main class="flow narrow">children()</main>
+  // An invisible screen keeps its typing and its scroll position.
+  <div class="shell" class.signed-out={Server.session_ended}>
+    <header>
+      <a class="brand" href="/"><Icon name={icons.moon}/>"Waiting for the West"</a>
+      if @me is some(me) {
+        <Navigation me={me}/>
+        <AccountMenu me={me}/>
+      } else {
+        <a class="button ghost end" href="/sign-in">"Sign in"</a>
+      }
+    </header>
+    <main class="flow">children()</main>
   </div>
+  <dialog.ConfirmDialog/>
+  <toasts.ToastList/>
 
   // The last title wins, and the screen's may be private.
   if Server.session_ended { <title>"Sign in again"</title> }
+}
+
+view Navigation(me: Me) {
+  <nav>
+    if me.role is not :observer {
+      <Link section="people" icon={icons.users}>"People"</Link>
+    }
+  </nav>
+}
+
+view Link(section: Str, icon: icons.Drawing, children: view()) {
+  <a href="/{section}" aria-current={if router.segments().first() == section { "page" }}>
+    <Icon name={icon}/>
+    children()
+  </a>
+}
+
+view AccountMenu(me: Me) {
+  <menus.Menu class="ghost end" aria-label="Account menu">
+    view label() {
+      <Icon name={icons.circle_user}/>
+      <span class="wide-only">{me.name}</span>
+    }
+    <menus.MenuLink href="/account">"Your account"</menus.MenuLink>
+    <menus.MenuItem on.click={Server.sign_out("/")}>"Sign out"</menus.MenuItem>
+  </menus.Menu>
 }
 
 // An input and its label. If what's typed is refused, Stet puts the reason after the label, inside

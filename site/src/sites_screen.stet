@@ -10,5 +10,4 @@ view SitesScreen() at "/" in Layout {
   <ul class="list">
     for site in @listed { <li>{site.details.name}</li> }
   </ul>
-  <button on.click={Server.sign_out("/")}>"Sign out"</button>
 }
