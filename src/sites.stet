@@ -1,6 +1,7 @@
 // The places where the committee has observers.
-import calls
+import calls { Edit }
 import fields
+import text_search
 import tzdata
 import unicode
 import server/backend { Staff }
@@ -20,10 +21,35 @@ export query list(_: Staff, db: State) -> List<ListedSite> {
   db.sites.all().map(row => ListedSite { id: row.key(), details: details_of(row.value()) })
 }
 
+const max_zones_offered = 30
+
+// The time zones whose names have what was typed in them.
+export query zones(_: Staff, typed: Text) -> List<Text> {
+  wanted = typed.trim().replace(" ", "_")
+  var found = tzdata.names().filter(name => text_search.contains(name, wanted))
+  found.truncate(max_zones_offered)
+  found
+}
+
 export mutation add(_: Staff, edit db: State, details: SiteDetails) -> SiteId {
   id = db.sites.size() + 1
   db.sites.insert(id, checked_site(db, id, details))
   id
+}
+
+export mutation update(
+  _: Staff,
+  edit db: State,
+  id: SiteId,
+  change: Edit<SiteDetails>,
+) -> SiteDetails {
+  site = checked_site(db, id, change.over(details_of(find(db, id))))
+  db.sites.put(id, site)
+  details_of(site)
+}
+
+pub fn find(db: State, id: SiteId) -> Site {
+  db.sites.get(id) else fail calls.not_found("There's no such site.")
 }
 
 fn checked_site(db: State, id: SiteId, details: SiteDetails) -> Site {

@@ -1,4 +1,4 @@
-import test_tabs { css }
+import test_tabs { css, role }
 import server/scenarios
 import ./account { signed_in }
 import ./main { play }
@@ -10,7 +10,28 @@ test "a member's sites are listed" with test_tabs {
   play(() => {
     (member, _) = invited("maryam", :member)
     _ = member.send(Server.sites.add(SiteDetails { name: "Rabat", zone: "Africa/Casablanca" }))
-    expect member.open_tab("/").texts(css("main li")) == ["Rabat"]
+    tab = member.open_tab("/sites")
+    expect tab.texts(css("tbody td")) == ["Rabat", "Africa/Casablanca", "Edit"]
+  })
+}
+
+test "a member adds a site, corrects its name and retires it" with test_tabs {
+  play(() => {
+    tab = invited("maryam", :member).0.open_tab("/sites")
+    tab.click("Add a site")
+    tab.type("Name", "Mount Wilsn")
+    tab.type("Time zone", "los ang")
+    tab.click("Save")
+    expect tab.has_text(css("dialog"), "Choose a time zone from the list.")
+    tab.type("Time zone", "los angeles")
+    tab.click(role(:option, "America/Los_Angeles"))
+    tab.click("Save")
+
+    tab.click("Edit Mount Wilsn")
+    tab.type("Name", "Mount Wilson")
+    tab.click("Retired")
+    tab.click("Save")
+    expect tab.texts(css("tbody td"))[..2] == ["Mount Wilson Retired", "America/Los Angeles"]
   })
 }
 

@@ -38,6 +38,7 @@ pub view Layout(children: view()) {
 view Navigation(me: Me) {
   <nav>
     if me.role is not :observer {
+      <Link section="sites" icon={icons.map_pin}>"Sites"</Link>
       <Link section="people" icon={icons.users}>"People"</Link>
     }
   </nav>
