@@ -1,20 +1,23 @@
-import test_tabs { open_tab }
+import test_tabs { css }
 import server/scenarios { TestClient, anonymous, checkpoint }
 import ./account { mailed_code, signed_in }
 import ./main { play }
 import ./people
 import ./reset
 import ./roles { Role }
+import ./sites { add_site }
 
 // Returns someone whom the chair has invited, and their account's id.
-pub fn invited(name: Str, role: Role = :observer) -> (TestClient, Text) {
+pub fn invited(name: Str, role: Role = :observer, site_id: SiteId? = none) -> (TestClient, Text) {
   (chair, since) = (signed_in("chair"), checkpoint())
-  chair.send(Server.people.invite(name, "{name}@example.com", role))
+  chair.send(Server.people.invite(name, "{name}@example.com", role, site_id))
   anonymous().send(Server.reset.set_password(mailed_code(name, since), "a-password"))
   (signed_in(name), id_of(chair, name))
 }
 
-fn id_of(staff: TestClient, name: Str) -> Text {
+pub fn observer_at(site_id: SiteId, name: Str) -> TestClient { invited(name, :observer, site_id).0 }
+
+pub fn id_of(staff: TestClient, name: Str) -> Text {
   everyone = staff.send(Server.people.list())
   copy (everyone.first_where(it => it.email == "{name}@example.com") else panic("not listed")).id
 }
@@ -24,17 +27,21 @@ test "a chair invites someone as a member, demotes them, and disables them"
   play(() => {
     (office, since) = (signed_in("chair").open_tab("/account"), checkpoint())
     office.click("People")
+    office.click("Invite someone")
     office.type("Their name", "ann")
     office.type("Their email", "ann@example.com")
-    office.type("Their role", "member")
-    office.click("Invite")
+    office.type("Their role", "Committee member")
+    office.click("Send invitation")
     anonymous().send(Server.reset.set_password(mailed_code("ann", since), "a-password"))
 
     ann = signed_in("ann")
     expect ann.send(Server.people.list()).size == 2
-    office.click("Make ann@example.com observer")
+    office.click("Actions for ann")
+    office.click("Make observer")
+    office.click("Change role")
     expect ann.send(Server.people.list()) fails e and e.kind is :forbidden
-    office.click("Disable ann@example.com")
+    office.click("Actions for ann")
+    office.click("Disable")
     expect ann.send(Server.people.list()) fails e and e.kind is :signed_out
   })
 }
@@ -56,5 +63,38 @@ test "a chair can disable another, even the first, but not themselves" with scen
     ann.send(Server.people.set_disabled(id_of(ann, "chair"), true))
     expect first.send(Server.people.list()) fails e and e.kind is :signed_out
     expect ann.send(Server.people.set_disabled(ann_id, true)) fails e and e.kind is :forbidden
+  })
+}
+
+test "a member posts an observer to a site, and then moves them" with scenarios, test_tabs {
+  play(() => {
+    (member, _) = invited("maryam", :member)
+    _ = (add_site(member, "Rabat", "UTC"), add_site(member, "Lagos", "UTC"))
+    tab = member.open_tab("/people")
+    tab.click("Invite someone")
+    tab.type("Their name", "omar")
+    tab.type("Their email", "omar@example.com")
+    tab.type("Their site", "Lagos")
+    tab.click("Send invitation")
+    expect tab.has_text(css("tr", showing: "omar@example.com"), "Lagos")
+
+    tab.click("Actions for omar")
+    tab.click("Post to a site")
+    tab.type("Their site", "Rabat")
+    tab.click("Save")
+    expect member.send(Server.sites.list()).map(site => site.observers.size) == [1, 0]
+  })
+}
+
+test "someone who joins the committee loses their post, and can't be given one" with scenarios {
+  play(() => {
+    chair = signed_in("chair")
+    rabat = add_site(chair, "Rabat", "UTC")
+    (_, omar_id) = invited("omar", :observer, rabat)
+    chair.send(Server.people.set_role(omar_id, :member))
+    expect chair.send(Server.sites.list())[0].observers.is_empty()
+    to_rabat = Edit.of(Post { site_id: none }, Post { site_id: rabat })
+    expect chair.send(Server.people.post(omar_id, to_rabat)) fails e
+      and e.message.contains("can't be posted")
   })
 }

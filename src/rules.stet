@@ -12,4 +12,5 @@ pub fn names_are_own(before: State, after: State, tx: Tx) -> Bool {
 pub fn committee_plans(before: State, after: State, tx: Tx) -> Bool {
   is_on_committee = roles.is_on_committee(tx.role)
   after.sites.all_changes(before.sites, (_, _, _) => is_on_committee)
+    and after.postings.all_changes(before.postings, (_, _, _) => is_on_committee)
 }

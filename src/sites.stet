@@ -5,11 +5,12 @@ import text_search
 import tzdata
 import unicode
 import server/backend { Staff }
+import ./account
 import ./records { Site, SiteId, SiteName }
 import ./state { State }
 
 pub data SiteDetails { name: SiteName, zone: Text, is_retired: Bool = false }
-pub data ListedSite { key id: SiteId, details: SiteDetails }
+pub data ListedSite { key id: SiteId, details: SiteDetails, observers: List<Text> }
 
 pub ListedSite is fields.Fields
 
@@ -18,7 +19,21 @@ fn details_of(site: Site) -> SiteDetails {
 }
 
 export query list(_: Staff, db: State) -> List<ListedSite> {
-  db.sites.all().map(row => ListedSite { id: row.key(), details: details_of(row.value()) })
+  db.sites.all().map(row => ListedSite {
+    id: row.key(),
+    details: details_of(row.value()),
+    observers: observers_at(db, row.key()),
+  })
+}
+
+// The names of those who are posted to a site.
+pub fn observers_at(db: State, id: SiteId) -> List<Text> {
+  var names = List<Text>()
+  for user_id, site_id in db.postings.all().to_map() {
+    if site_id == id { names.push(account.name_of(db, user_id)) }
+  }
+
+  names.sorted()
 }
 
 const max_zones_offered = 30

@@ -1,17 +1,25 @@
 import test_tabs { css, role }
-import server/scenarios
+import server/scenarios { TestClient }
 import ./account { signed_in }
 import ./main { play }
-import ./people { invited }
+import ./people { invited, observer_at }
 
 with scenarios
 
-test "a member's sites are listed" with test_tabs {
+pub fn add_site(member: TestClient, name: SiteName, zone: Str) -> SiteId {
+  member.send(Server.sites.add(SiteDetails { name, zone }))
+}
+
+test "the sites are listed by name, each with its own observers" with test_tabs {
   play(() => {
     (member, _) = invited("maryam", :member)
-    _ = member.send(Server.sites.add(SiteDetails { name: "Rabat", zone: "Africa/Casablanca" }))
+    rabat = add_site(member, "Rabat", "Africa/Casablanca")
+    lagos = add_site(member, "Lagos", "Africa/Lagos")
+    _ = (observer_at(rabat, "zaid"), observer_at(lagos, "bilal"), observer_at(rabat, "omar"))
     tab = member.open_tab("/sites")
-    expect tab.texts(css("tbody td")) == ["Rabat", "Africa/Casablanca", "Edit"]
+    expect tab.texts(css("tbody td")) == [
+      "Lagos", "Africa/Lagos", "bilal", "Edit", "Rabat", "Africa/Casablanca", "omar, zaid", "Edit",
+    ]
   })
 }
 

@@ -11,6 +11,7 @@ pub type State {
   // By user id. Show these to others, and not email addresses.
   pub names: store.Table<Text, UserName> = store.Table(),
   pub sites: store.Table<SiteId, Site> = store.Table(),
+  pub postings: store.Table<Text, SiteId> = store.Table(),  // each observer's site, by user id
 }
 
 pub State is store.Tables
@@ -35,7 +36,7 @@ pub State is saved_state.Stored {
   // saved. A `proved require` also has the prover show that no mutation can break that rule.
   fn rules(before: State, after: State, edit tx: saved_state.Tx) {
     // A new table won't compile until it's listed here. Give it a rule too.
-    State { names: _, sites: _ } = after
+    State { names: _, sites: _, postings: _ } = after
 
     names_are_own = rules.names_are_own(before, after, tx)
     tx.guard_rule("only the committee can set someone else's name", names_are_own)

@@ -25,4 +25,5 @@ test "only the committee makes plans" {
   role = each(Role.observer, Role.member)
   site = Site { name: "Fez", zone: "UTC" }
   expect is_allowed("ann", role, db => db.sites.put(each(1, 2), site)) == (role is :member)
+  expect is_allowed("ann", role, db => db.postings.put("ann", 1)) == (role is :member)
 }

@@ -1,77 +1,103 @@
-// The staff's list of accounts. For anyone else the query is refused, and they get the error page.
+// The committee's list of accounts.
+import icons { Icon }
+import extra/data_table
+import widgets/dialog
+import widgets/menus
 import ../../src/account
 import ../../src/people { Person }
 import ../../src/roles { Role }
-import ./layout { Field, Layout }
+import ./layout { Layout }
+import ./people_dialogs { InviteDialog, PostDialog, role_name }
+
+const columns = [
+  data_table.column("name", "Name", also_shows: ["email"]),
+  data_table.column("role", "Role"),
+  data_table.column("site_name", "Site"),
+  data_table.actions_column("Actions"),
+]
 
 view PeopleScreen() at "/people" in Layout {
   live everyone = await Server.people.list()
   live me = await Server.account.me()
-  live is_admin = @me?.role == :chair
+  live is_chair = @me?.role == :chair
+  live table = data_table.table(@everyone, person => person.id, columns, default_sort: "-role,name")
+  var is_inviting = false
+  var posted_id: Text? = none
 
   <title>"People"</title>
-  <h1>"People"</h1>
-  <ul class="list">
-    for person in @everyone { <PersonRow person={person} is_admin={@is_admin}/> }
-  </ul>
-  <h2>"Invite someone"</h2>
-  <form
-    class="card"
-    on.submit={
-      await Server.people.invite(form)
-      form.reset()
-    }
-  >
-    <Field label="Their name" name="name" required autocomplete="off"/>
-    <Field label="Their email" name="email" type="email" required autocomplete="off"/>
-    <label>
-      "Their role"
-      <select name="role">
-        for role in Role.all.filter(it => @is_admin or it is :observer) key role {
-          <option value={role}>{role.name}</option>
+  <header>
+    <hgroup>
+      <h1>"People"</h1>
+      <p>"The committee, and the observers who report to it."</p>
+    </hgroup>
+    <button class="primary" on.click={@is_inviting = true}>
+      <Icon name={icons.plus}/>"Invite someone"
+    </button>
+  </header>
+  <data_table.DataTable table={@table} label="People">
+    view cell(person, field) {
+      match field {
+        "name" => <NameCell person={person}/>
+        "role" => "{role_name(person.role)}"
+        "site_name" => {
+          if person.role is :observer { {person.site_name else "Not posted"} }
         }
-      </select>
-    </label>
-    if @is_admin {
-      <p class="muted">"A chair can demote or disable any other chair, including you."</p>
+        else => <Actions person={person} is_chair={@is_chair} on.post={@posted_id = person.id}/>
+      }
     }
-    <button class="primary">"Invite"</button>
-  </form>
+  </data_table.DataTable>
+
+  if @is_inviting {
+    <InviteDialog is_chair={@is_chair} on.close={@is_inviting = false}/>
+  }
+  if @everyone.first_where(person => person.id == @posted_id) is some(posted) {
+    <PostDialog person={posted} on.close={@posted_id = none}/>
+  }
 }
 
-view PersonRow(person: Person, is_admin: Bool) {
-  <li tabindex="-1">
-    <div>
-      "{person.name} ({person.email})"
-      <small>
-        {person.role.name}
-        if person.is_invited { ", invited" }
-      </small>
-    </div>
-    if person.may_change {
-      for role in Role.all.filter(it => is_admin and it != person.role) key role {
-        <button
-          aria-label="Make {person.email} {role.name}"
-          on.click={await Server.people.set_role(person.id, role)}
-        >
-          "Make {role.name}"
-        </button>
-      }
-      verb = if person.is_disabled { "Enable" } else { "Disable" }
-      <button
-        aria-label="{verb} {person.email}"
-        on.click={await Server.people.set_disabled(person.id, not person.is_disabled)}
-      >
-        {verb}
-      </button>
-      if person.is_invited {
-        <button
-          aria-label="Delete {person.email}"
-          on.click={await Server.people.withdraw(person.id)}
-        >
-          "Delete"
-        </button>
-      }
+view NameCell(person: Person) {
+  <div>
+    <strong>{person.name}</strong>
+    if person.is_invited { " " <span class="badge">"Invited"</span> }
+    if person.is_disabled { " " <span class="badge danger">"Disabled"</span> }
+    <div class="muted">{person.email}</div>
+  </div>
+}
+
+view Actions(person: Person, is_chair: Bool, on.post) {
+  action change_role(role: Role) {
+    skip if running
+
+    question = "Change {person.name}'s role to “{role_name(role)}”?"
+    if await dialog.confirm(question, detail: powers(role), accept: "Change role") {
+      await Server.people.set_role(person.id, role)
     }
-  </li>
+  }
+
+  if not person.may_change { return }
+  <menus.Menu class="ghost icon" aria-label="Actions for {person.name}">
+    view label() { <Icon name={icons.ellipsis}/> }
+    if person.role is :observer and not person.is_disabled {
+      <menus.MenuItem on.click={on.post()}>"Post to a site"</menus.MenuItem>
+    }
+    for role in Role.all.filter(it => is_chair and it != person.role) key role {
+      <menus.MenuItem on.click={change_role(role)}>
+        "Make {role_name(role).lower_ascii()}"
+      </menus.MenuItem>
+    }
+    <menus.MenuItem on.click={Server.people.set_disabled(person.id, not person.is_disabled)}>
+      if person.is_disabled { "Enable" } else { "Disable" }
+    </menus.MenuItem>
+    if person.is_invited {
+      <menus.MenuItem on.click={Server.people.withdraw(person.id)}>
+        "Withdraw invitation"
+      </menus.MenuItem>
+    }
+  </menus.Menu>
+}
+
+table powers(role: Role) -> Str {
+  :observer => "They'll no longer see other sites' reports, or the committee's reviews."
+  :member   => "They'll see every report, and so won't be posted to a site."
+  :chair    => "They'll be able to publish decisions, and to demote or disable any chair, including you."
 }

@@ -11,6 +11,7 @@ import ./layout { Field, Layout }
 const columns = [
   data_table.column("details.name", "Site"),
   data_table.column("details.zone", "Time zone"),
+  data_table.column("observers", "Observers", sortable: false, cell_class: "wrap"),
   data_table.actions_column("Actions", width: 90),
 ]
 
@@ -50,6 +51,13 @@ view SiteCell(site: ListedSite, field: Str, on.edit) {
       if site.details.is_retired { " " <span class="badge">"Retired"</span> }
     }
     "details.zone" => "{site.details.zone.replace("_", " ")}"
+    "observers" => {
+      if site.observers.is_empty() {
+        <a href="/people">"Post an observer"</a>
+      } else {
+        {site.observers.join(", ")}
+      }
+    }
     else => <button class="small" aria-label="Edit {site.details.name}" on.click={on.edit()}>
       "Edit"
     </button>
