@@ -13,8 +13,7 @@ pub table role_name(role: Role) -> Str {
   :chair    => "Chair"
 }
 
-pub view InviteDialog(is_chair: Bool, on.close) {
-  live listed = Server.sites.list()
+pub view InviteDialog(listed: List<ListedSite>, is_chair: Bool, on.close) {
   var role = Role.observer
 
   <dialog.Dialog aria-label="Invite someone" on.close={on.close()}>
@@ -38,7 +37,7 @@ pub view InviteDialog(is_chair: Bool, on.close) {
       </label>
       if @role is :observer {
         <label>
-          "Their site" <select name="site_id"><SiteOptions listed={@listed else []}/></select>
+          "Their site" <select name="site_id"><SiteOptions listed={listed}/></select>
         </label>
       } else if @role is :chair {
         <p class="muted">"A chair can demote or disable any other chair, including you."</p>
@@ -51,8 +50,7 @@ pub view InviteDialog(is_chair: Bool, on.close) {
   </dialog.Dialog>
 }
 
-pub view PostDialog(person: Person, on.close) {
-  live listed = Server.sites.list()
+pub view PostDialog(listed: List<ListedSite>, person: Person, on.close) {
   var draft = Draft.of(person.post)
 
   <dialog.Dialog aria-label="Post to a site" on.close={on.close()}>
@@ -67,7 +65,7 @@ pub view PostDialog(person: Person, on.close) {
     >
       <label>
         "Their site"
-        <select value={edit @draft.site_id}><SiteOptions listed={@listed else []}/></select>
+        <select value={edit @draft.site_id}><SiteOptions listed={listed}/></select>
       </label>
       <p class="muted">"They'll report for this site, and see its reports."</p>
       <footer>

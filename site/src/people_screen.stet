@@ -6,6 +6,7 @@ import widgets/menus
 import ../../src/account
 import ../../src/people { Person }
 import ../../src/roles { Role }
+import ../../src/sites
 import ./layout { Layout }
 import ./people_dialogs { InviteDialog, PostDialog, role_name }
 
@@ -18,6 +19,7 @@ const columns = [
 
 view PeopleScreen() at "/people" in Layout {
   live everyone = await Server.people.list()
+  live listed = await Server.sites.list()
   live me = await Server.account.me()
   live is_chair = @me?.role == :chair
   live table = data_table.table(@everyone, person => person.id, columns, default_sort: "-role,name")
@@ -48,10 +50,10 @@ view PeopleScreen() at "/people" in Layout {
   </data_table.DataTable>
 
   if @is_inviting {
-    <InviteDialog is_chair={@is_chair} on.close={@is_inviting = false}/>
+    <InviteDialog listed={@listed} is_chair={@is_chair} on.close={@is_inviting = false}/>
   }
   if @everyone.first_where(person => person.id == @posted_id) is some(posted) {
-    <PostDialog person={posted} on.close={@posted_id = none}/>
+    <PostDialog listed={@listed} person={posted} on.close={@posted_id = none}/>
   }
 }
 
