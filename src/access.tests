@@ -10,7 +10,9 @@ import ./people { invited }
 // something, list that here.
 test "each route keeps users apart" with scenarios {
   set_time_limit(5m)
-  access_test.run(play, set_up_users, [:shared("/_calls/reset/*")])
+  access_test.run(play, set_up_users, [
+    :shared("/_calls/reset/*"), :shared("/_calls/evenings/list"),
+  ])
 }
 
 // The test above lets a `:shared` route send anything. This one plays a scene twice, changing only
@@ -45,7 +47,10 @@ fn set_up_users(name: Str) -> Customer {
   Customer {
     people: [user],
     staff: [copy chair, copy clerk],  // They may see every user's data.
-    staff_only: ["/_calls/people/*", "/_calls/sites/*"],
+    staff_only: [
+      "/_calls/people/*", "/_calls/sites/*", "/_calls/evenings/plan", "/_calls/evenings/update",
+      "/_calls/evenings/delete",
+    ],
     refused: [(signed_out, "/_calls/account/my_name"), (clerk, only_for_chairs)],
     leavers: [(leaver, chair.new_call(Server.people.set_disabled(leaver_id, true)))],
   }

@@ -1,4 +1,5 @@
 // The rows that the server saves. A form shows the message that follows each `where`.
+import ../share/months { Month }
 
 pub type UserName = Text
   where not it.is_blank() and it.char_count() <= 100, "Enter a name of up to 100 characters."
@@ -12,3 +13,11 @@ pub type SiteId = Int
 
 // `zone` is a time zone's name, such as Africa/Johannesburg.
 pub data Site { name: SiteName, zone: Text, is_retired: Bool = false }
+
+// The range catches a Gregorian year that's typed by mistake.
+pub type HijriYear = Int where 1400 <= it <= 1999, "Enter a Hijri year, such as 1448."
+pub type GraceMinutes = Int where 0 <= it <= 240, "Allow from 0 to 240 minutes."
+
+// `month` is the one that a sighting would begin. A site has `grace_minutes` after its viewing time
+// to report, before it's overdue.
+pub data Evening { month: Month, year: HijriYear, grace_minutes: GraceMinutes }

@@ -13,4 +13,5 @@ pub fn committee_plans(before: State, after: State, tx: Tx) -> Bool {
   is_on_committee = roles.is_on_committee(tx.role)
   after.sites.all_changes(before.sites, (_, _, _) => is_on_committee)
     and after.postings.all_changes(before.postings, (_, _, _) => is_on_committee)
+    and after.evenings.all_changes(before.evenings, (_, _, _) => is_on_committee)
 }

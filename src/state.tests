@@ -1,9 +1,11 @@
 // These tests break each rule on purpose. The mutations never do, so nothing else would notice if
 // one were weakened or removed.
+import ./evenings { tonight }
 
 fn sample_state() -> State {
   var sample = State {}
   sample.sites.insert(1, Site { name: "Rabat", zone: "UTC" })
+  sample.evenings.insert(tonight, Evening { month: :shawwal, year: 1448, grace_minutes: 15 })
   sample
 }
 
@@ -26,4 +28,5 @@ test "only the committee makes plans" {
   site = Site { name: "Fez", zone: "UTC" }
   expect is_allowed("ann", role, db => db.sites.put(each(1, 2), site)) == (role is :member)
   expect is_allowed("ann", role, db => db.postings.put("ann", 1)) == (role is :member)
+  expect is_allowed("ann", role, db => db.evenings.remove(tonight)) == (role is :member)
 }

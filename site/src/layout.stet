@@ -19,8 +19,8 @@ pub view Layout(children: view()) {
   <div class="shell" class.signed-out={Server.session_ended}>
     <header>
       <a class="brand" href="/"><Icon name={icons.moon}/>"Waiting for the West"</a>
+      <Navigation is_on_committee={@me is some(me) and me.role is not :observer}/>
       if @me is some(me) {
-        <Navigation me={me}/>
         <AccountMenu me={me}/>
       } else {
         <a class="button ghost end" href="/sign-in">"Sign in"</a>
@@ -35,9 +35,10 @@ pub view Layout(children: view()) {
   if Server.session_ended { <title>"Sign in again"</title> }
 }
 
-view Navigation(me: Me) {
+view Navigation(is_on_committee: Bool) {
   <nav>
-    if me.role is not :observer {
+    <Link section="evenings" icon={icons.calendar_days}>"Evenings"</Link>
+    if is_on_committee {
       <Link section="sites" icon={icons.map_pin}>"Sites"</Link>
       <Link section="people" icon={icons.users}>"People"</Link>
     }

@@ -1,0 +1,66 @@
+// The evenings on which the committee looks for a new crescent. Anyone may see them.
+import calls { Edit, Seen }
+import fields
+import time { Date }
+import server/backend { Now, Staff }
+import ../share/months { Month }
+import ./records { Evening, GraceMinutes, HijriYear }
+import ./state { State }
+
+pub data EveningDetails { month: Month, year: HijriYear, grace_minutes: GraceMinutes = 15 }
+pub data ListedEvening { key date: Date, evening: EveningDetails }
+
+pub ListedEvening is fields.Fields
+
+pub fn EveningDetails.new(saved: Evening) -> EveningDetails {
+  EveningDetails { month: saved.month, year: saved.year, grace_minutes: saved.grace_minutes }
+}
+
+fn EveningDetails.row(self) -> Evening {
+  Evening { month: @month, year: @year, grace_minutes: @grace_minutes }
+}
+
+pub fn find(db: State, date: Date) -> Evening {
+  db.evenings.get(date) else fail calls.not_found("No evening is planned for that date.")
+}
+
+export query list(db: State) -> List<ListedEvening> by anyone {
+  db.evenings.all()
+    .map(row => ListedEvening { date: row.key(), evening: EveningDetails(row.value()) })
+}
+
+const max_days_ahead = 731
+
+export mutation plan(_: Staff, edit db: State, now: Now, date: Date, evening: EveningDetails) {
+  // In the far west it's still yesterday for much of the day in UTC.
+  days_ahead = time.days_between(time.date(now), date)
+  if days_ahead < -1 {
+    fail calls.invalid("That evening has already passed.", field: "date")
+  }
+
+  if days_ahead > max_days_ahead {
+    fail calls.invalid("That's more than two years away. Check the year.", field: "date")
+  }
+
+  if db.evenings.has(date) {
+    fail calls.invalid("An evening is already planned for that date.", field: "date")
+  }
+
+  db.evenings.insert(date, evening.row())
+}
+
+export mutation update(
+  _: Staff,
+  edit db: State,
+  date: Date,
+  change: Edit<EveningDetails>,
+) -> EveningDetails {
+  evening = change.over(EveningDetails(find(db, date)))
+  db.evenings.put(date, evening.row())
+  evening
+}
+
+export mutation delete(_: Staff, edit db: State, date: Date, seen: Seen<EveningDetails>) {
+  seen.check_unchanged(EveningDetails(find(db, date)))
+  db.evenings.remove(date)
+}
