@@ -62,5 +62,6 @@ export mutation update(
 
 export mutation delete(_: Staff, edit db: State, date: Date, seen: Seen<EveningDetails>) {
   seen.check_unchanged(EveningDetails(find(db, date)))
+  for key in db.viewings.all().under(date).keys() { db.viewings.remove(key) }
   db.evenings.remove(date)
 }

@@ -1,4 +1,5 @@
 // The rows that the server saves. A form shows the message that follows each `where`.
+import time { TimeOfDay }
 import ../share/months { Month }
 
 pub type UserName = Text
@@ -21,3 +22,7 @@ pub type GraceMinutes = Int where 0 <= it <= 240, "Allow from 0 to 240 minutes."
 // `month` is the one that a sighting would begin. A site has `grace_minutes` after its viewing time
 // to report, before it's overdue.
 pub data Evening { month: Month, year: HijriYear, grace_minutes: GraceMinutes }
+
+// One site's viewing time on one evening, by its own clock and as instants.
+pub data Viewing { starts: TimeOfDay, ends: TimeOfDay, starts_at: Moment, ends_at: Moment }
+  where starts_at < ends_at

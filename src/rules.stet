@@ -14,4 +14,5 @@ pub fn committee_plans(before: State, after: State, tx: Tx) -> Bool {
   after.sites.all_changes(before.sites, (_, _, _) => is_on_committee)
     and after.postings.all_changes(before.postings, (_, _, _) => is_on_committee)
     and after.evenings.all_changes(before.evenings, (_, _, _) => is_on_committee)
+    and after.viewings.all_changes(before.viewings, (_, _, _) => is_on_committee)
 }

@@ -8,6 +8,7 @@ import server/backend { Staff }
 import ./account
 import ./records { Site, SiteId, SiteName }
 import ./state { State }
+import ./viewings
 
 pub data SiteDetails { name: SiteName, zone: Text, is_retired: Bool = false }
 pub data ListedSite { key id: SiteId, details: SiteDetails, observers: List<Text> }
@@ -58,7 +59,9 @@ export mutation update(
   id: SiteId,
   change: Edit<SiteDetails>,
 ) -> SiteDetails {
-  site = checked_site(db, id, change.over(details_of(find(db, id))))
+  saved = find(db, id)
+  site = checked_site(db, id, change.over(details_of(saved)))
+  if site.zone != saved.zone { viewings.move_to_zone(edit db, id, site.zone) }
   db.sites.put(id, site)
   details_of(site)
 }

@@ -4,7 +4,7 @@ import time { Date }
 import server/members
 import server/saved_state
 import server/store
-import ./records { Evening, Site, SiteId, UserName }
+import ./records { Evening, Site, SiteId, UserName, Viewing }
 import ./roles { Role }
 import ./rules
 
@@ -14,6 +14,7 @@ pub type State {
   pub sites: store.Table<SiteId, Site> = store.Table(),
   pub postings: store.Table<Text, SiteId> = store.Table(),  // each observer's site, by user id
   pub evenings: store.Table<Date, Evening> = store.Table(),
+  pub viewings: store.Table<(Date, SiteId), Viewing> = store.Table(),
 }
 
 pub State is store.Tables
@@ -38,7 +39,7 @@ pub State is saved_state.Stored {
   // saved. A `proved require` also has the prover show that no mutation can break that rule.
   fn rules(before: State, after: State, edit tx: saved_state.Tx) {
     // A new table won't compile until it's listed here. Give it a rule too.
-    State { names: _, sites: _, postings: _, evenings: _ } = after
+    State { names: _, sites: _, postings: _, evenings: _, viewings: _ } = after
 
     names_are_own = rules.names_are_own(before, after, tx)
     tx.guard_rule("only the committee can set someone else's name", names_are_own)

@@ -9,6 +9,18 @@ fn sample_state() -> State {
   sample
 }
 
+fn at_hour(hour: Int) -> Moment { tonight.start_of_day() + 1h * hour }
+
+fn from_hour(hour: Int) -> Viewing {
+  (starts_at, ends_at) = (at_hour(hour), at_hour(hour + 1))
+  Viewing {
+    starts: time.time_of_day(starts_at),
+    ends: time.time_of_day(ends_at),
+    starts_at,
+    ends_at,
+  }
+}
+
 fn is_allowed(user_id: Str, role: Role, make_edit: fn(edit State)) -> Bool {
   before = sample_state()
   var after = copy before, tx = saved_state.fake_tx(user_id, Moment.epoch(), role.rank())
@@ -29,4 +41,6 @@ test "only the committee makes plans" {
   expect is_allowed("ann", role, db => db.sites.put(each(1, 2), site)) == (role is :member)
   expect is_allowed("ann", role, db => db.postings.put("ann", 1)) == (role is :member)
   expect is_allowed("ann", role, db => db.evenings.remove(tonight)) == (role is :member)
+  expect is_allowed("ann", role, db => db.viewings.put((tonight, 2), from_hour(18)))
+    == (role is :member)
 }

@@ -7,6 +7,7 @@ import widgets/combobox
 import widgets/dialog
 import ../../src/sites { ListedSite, SiteDetails }
 import ./layout { Field, Layout }
+import ./words
 
 const columns = [
   data_table.column("details.name", "Site"),
@@ -50,7 +51,7 @@ view SiteCell(site: ListedSite, field: Str, on.edit) {
       <strong>{site.details.name}</strong>
       if site.details.is_retired { " " <span class="badge">"Retired"</span> }
     }
-    "details.zone" => "{site.details.zone.replace("_", " ")}"
+    "details.zone" => "{words.zone(site.details.zone)}"
     "observers" => {
       if site.observers.is_empty() {
         <a href="/people">"Post an observer"</a>

@@ -2,3 +2,5 @@
 import ../../src/evenings { EveningDetails }
 
 pub fn month(evening: EveningDetails) -> Text { "{evening.month.title} {evening.year}" }
+
+pub fn zone(name: Str) -> Text { name.replace("_", " ") }

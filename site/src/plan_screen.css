@@ -1,0 +1,6 @@
+.times li { display: grid; grid-template-columns: 1fr 8.5rem auto 8.5rem; align-items: baseline }
+
+@media (width < 40rem) {
+  .times li { grid-template-columns: 1fr auto 1fr }
+  .times li > :first-child { grid-column: 1 / -1 }
+}

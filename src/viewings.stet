@@ -1,0 +1,88 @@
+// When each site looks for the crescent on an evening.
+import calls { Edit }
+import time { Date, TimeOfDay }
+import server/backend { Staff }
+import ./evenings { EveningDetails }
+import ./records { Site, SiteId, Viewing }
+import ./site_clock
+import ./sites
+import ./state { State }
+
+// Both times are none for a site that isn't observing.
+pub data SiteTimes { key site_id: SiteId, starts: TimeOfDay?, ends: TimeOfDay? }
+pub data Schedule { rows: List<SiteTimes> }
+
+pub data PlannedSite { id: SiteId, name: Text, zone: Text, has_observers: Bool }
+pub data Plan { evening: EveningDetails, sites: List<PlannedSite>, schedule: Schedule }
+
+export query plan(_: Staff, db: State, date: Date) -> Plan {
+  evening = EveningDetails(evenings.find(db, date))
+  schedule = schedule_of(db, date)
+  Plan { evening, sites: schedule.rows.map(row => planned_site(db, row.site_id)), schedule }
+}
+
+fn planned_site(db: State, id: SiteId) -> PlannedSite {
+  Site { name, zone, .. } = sites.find(db, id)
+  PlannedSite { id, name, zone, has_observers: not sites.observers_at(db, id).is_empty() }
+}
+
+// The sites go from east to west, as their evenings do.
+fn schedule_of(db: State, date: Date) -> Schedule {
+  noon = TimeOfDay { hour: 12, minute: 0, second: 0, ms: 0 }
+  var listed = db.sites.all().to_list()
+  listed.retain(((id, site)) => not site.is_retired or db.viewings.has((date, id)))
+  listed.sort_by(((_, site)) => site_clock.moment_of(date, noon, site.zone))
+  Schedule { rows: listed.map(((id, _)) => saved_times(db, date, id)) }
+}
+
+fn saved_times(db: State, date: Date, site_id: SiteId) -> SiteTimes {
+  viewing = db.viewings.get((date, site_id))
+  SiteTimes { site_id, starts: viewing?.starts, ends: viewing?.ends }
+}
+
+export mutation save(_: Staff, edit db: State, date: Date, change: Edit<Schedule>) -> Schedule {
+  _ = evenings.find(db, date)
+  for position, row in change.over(schedule_of(db, date)).rows {
+    if row == saved_times(db, date, row.site_id) { continue }
+    if row.starts is none and row.ends is none {
+      db.viewings.remove((date, row.site_id))
+    } else {
+      site = sites.find(db, row.site_id)
+      db.viewings.put((date, row.site_id), checked_viewing(date, row, site.zone, position))
+    }
+  }
+
+  schedule_of(db, date)
+}
+
+// The moon sets within a few hours of the sun, so a longer time is a slip, such as 6 am for 6 pm.
+const longest_viewing = 6h
+
+fn checked_viewing(date: Date, row: SiteTimes, zone: Str, position: Int) -> Viewing {
+  (starts_field, ends_field) = ("rows[{position}].starts", "rows[{position}].ends")
+  starts = row.starts else fail calls.invalid("Enter both times, or neither.", field: starts_field)
+  ends = row.ends else fail calls.invalid("Enter both times, or neither.", field: ends_field)
+  if 3 <= starts.hour < 12 {
+    fail calls.invalid("That's in the morning. Viewing begins at sunset.", field: starts_field)
+  }
+
+  viewing = in_zone(date, starts, ends, zone)
+  if viewing is some(timed) and timed.ends_at - timed.starts_at <= longest_viewing { return timed }
+  fail calls.invalid("It has to end after it begins, and within six hours.", field: ends_field)
+}
+
+fn in_zone(date: Date, starts: TimeOfDay, ends: TimeOfDay, zone: Str) -> Viewing? {
+  starts_at = site_clock.moment_of(date, starts, zone)
+  ends_at = site_clock.moment_of(date, ends, zone)
+  if starts_at < ends_at { Viewing { starts, ends, starts_at, ends_at } } else { none }
+}
+
+// Keeps a site's times the same on its own clock, once its zone has been corrected.
+pub fn move_to_zone(edit db: State, site_id: SiteId, zone: Str) {
+  for date in db.evenings.all().keys() {
+    saved = db.viewings.get((date, site_id)) else continue
+    moved = in_zone(date, saved.starts, saved.ends, zone)
+      else fail calls.invalid("The clocks there change during this site's viewing time on {date}.")
+    db.viewings.put((date, site_id), moved)
+  }
+}
