@@ -26,3 +26,29 @@ pub data Evening { month: Month, year: HijriYear, grace_minutes: GraceMinutes }
 // One site's viewing time on one evening, by its own clock and as instants.
 pub data Viewing { starts: TimeOfDay, ends: TimeOfDay, starts_at: Moment, ends_at: Moment }
   where starts_at < ends_at
+
+pub type Note = Text where it.char_count() <= 1_000, "Keep this to 1,000 characters."
+pub type Aid = naked_eye | binoculars | telescope
+
+// `at` is by the site's own clock.
+pub data Sighting { at: TimeOfDay, aid: Aid }
+
+// `clear` means that the sky was clear and the crescent wasn't seen.
+pub type Finding = seen(Sighting) | clear | cloud
+
+pub data Withdrawal { by: Text, at: Moment }
+
+// `entered_by` is the witness's own user id, unless a committee member took the report down for
+// them, and so `is_relayed`.
+pub data Report {
+  finding: Finding,
+  note: Note,
+  witness: UserName,
+  entered_by: Text,
+  is_relayed: Bool,
+  received_at: Moment,
+  withdrawal: Withdrawal? = none,
+}
+
+pub fn Report.stands(self) -> Bool { @withdrawal is none }
+pub fn Report.is_sighting(self) -> Bool { @finding is :seen(_) }

@@ -1,0 +1,31 @@
+// Where a site stands on an evening. This is the one place that turns reports and silence into a
+// status, and it never adds them up into a verdict on the month.
+import ./records { Evening, Report, Viewing }
+
+// The first three are kinds of silence, which differ only in the time.
+pub type Status = to_come | watching | overdue | cloud | clear | sighting
+
+pub fn due_at(viewing: Viewing, evening: Evening) -> Moment {
+  viewing.ends_at + 1m * evening.grace_minutes
+}
+
+pub fn of_site(reports: [Report], starts_at: Moment, due_at: Moment, now: Moment) -> Status {
+  spec is_silent = every report in reports { report.withdrawal is not none }
+  claim (result is :to_come) == (is_silent and now < starts_at)
+  claim (result is :watching) == (is_silent and starts_at <= now < due_at)
+  claim (result is :overdue) == (is_silent and starts_at <= now and due_at <= now)
+
+  // A sighting is never hidden by what anyone else at the site reports.
+  claim (result is :sighting)
+    == (any report in reports { report.withdrawal is none and report.finding is :seen(_) })
+
+  // Silence or cloud never counts as a clear sky with no crescent.
+  claim (result is :clear)
+    == (not is_silent
+      and every report in reports { report.withdrawal is not none or report.finding is :clear })
+
+  if reports.any(report => report.stands() and report.is_sighting()) { return :sighting }
+  if reports.any(report => report.stands() and report.finding is :cloud) { return :cloud }
+  if reports.any(report => report.stands()) { return :clear }
+  if now < starts_at { :to_come } else if now < due_at { :watching } else { :overdue }
+}

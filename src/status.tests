@@ -1,0 +1,45 @@
+import time { TimeOfDay }
+import ./records { Finding, Sighting, Withdrawal }
+
+pub const seen: Finding =
+  :seen(Sighting { at: TimeOfDay { hour: 18, minute: 20, second: 0, ms: 0 }, aid: :naked_eye })
+
+pub fn report_of(finding: Finding, by: Str = "omar") -> Report {
+  Report {
+    finding,
+    note: "",
+    witness: "Omar",
+    entered_by: by,
+    is_relayed: false,
+    received_at: Moment.epoch(),
+  }
+}
+
+pub fn withdrawn(report: Report, by: Str = "omar") -> Report {
+  Report { ..report, withdrawal: Withdrawal { by, at: Moment.epoch() } }
+}
+
+// The viewing begins an hour in, and the report is due two hours in.
+fn after(elapsed: Duration, reports: [Report]) -> Status {
+  start = Moment.epoch()
+  of_site(reports, start + 1h, start + 2h, start + elapsed)
+}
+
+test "silence goes from still to come to overdue, and stays there" {
+  expect after(1h - 1ms, []) is :to_come
+  expect after(1h, []) is :watching
+  expect after(2h - 1ms, []) is :watching
+  expect after(each(2h, 87_600h), []) is :overdue
+}
+
+test "a withdrawn report is silence" {
+  expect after(3h, [withdrawn(report_of(each(seen, :clear, :cloud)))]) is :overdue
+  expect after(3h, [withdrawn(report_of(each(seen, :cloud))), report_of(:clear)]) is :clear
+}
+
+test "when a site's observers disagree, a sighting comes first and then cloud" {
+  (sighting, clear, cloud) = (report_of(seen), report_of(:clear), report_of(:cloud))
+  expect after(3h, [copy clear, copy cloud]) is :cloud
+  expect after(3h, [copy cloud, copy clear]) is :cloud
+  expect after(3h, [clear, sighting, cloud]) is :sighting
+}
