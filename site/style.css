@@ -8,6 +8,15 @@
   --font-heading: "Iowan Old Style", "Palatino Linotype", Palatino, Georgia, "Liberation Serif", serif;
 }
 
+/* Each status has a color, and a softer one to go behind it. */
+.tone-sighting { --tone: light-dark(#0b7a4b, #6fe0a8); --tone-soft: light-dark(#e0f6ea, #12352a) }
+.tone-clear { --tone: light-dark(#2447b8, #9db8ff); --tone-soft: light-dark(#e6edff, #1b2750) }
+.tone-cloud { --tone: light-dark(#56606e, #b9c2cf); --tone-soft: light-dark(#e9ecf0, #2d323b) }
+.tone-overdue { --tone: light-dark(#b42323, #ff9d94); --tone-soft: light-dark(#fdeaea, #431d1f) }
+.tone-watching { --tone: light-dark(#8630b5, #dcaaff); --tone-soft: light-dark(#f5eafd, #35204a) }
+.tone-to_come { --tone: light-dark(#945700, #f8c672); --tone-soft: light-dark(#fff3d9, #3b2c10) }
+.tone-sealed { --tone: var(--muted-foreground); --tone-soft: var(--muted) }
+
 .one-column { width: 100%; max-width: 30rem }
 
 .sign-in { width: 100%; max-width: 24rem; margin-inline: auto }

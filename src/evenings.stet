@@ -24,6 +24,12 @@ pub fn find(db: State, date: Date) -> Evening {
   db.evenings.get(date) else fail calls.not_found("No evening is planned for that date.")
 }
 
+// An evening goes round the world from about 06:00 UTC to the same time the next day, so this
+// measures from the middle of that.
+pub fn nearest(db: State, now: Moment) -> Date? {
+  db.evenings.all().keys().min_by(date => (date.start_of_day() + 18h - now).ms().abs())
+}
+
 export query list(db: State) -> List<ListedEvening> by anyone {
   db.evenings.all()
     .map(row => ListedEvening { date: row.key(), evening: EveningDetails(row.value()) })

@@ -37,6 +37,7 @@ pub view Layout(children: view()) {
 
 view Navigation(is_on_committee: Bool) {
   <nav>
+    <Link section="" icon={icons.sunset}>"Board"</Link>
     <Link section="evenings" icon={icons.calendar_days}>"Evenings"</Link>
     if is_on_committee {
       <Link section="sites" icon={icons.map_pin}>"Sites"</Link>
@@ -46,7 +47,7 @@ view Navigation(is_on_committee: Bool) {
 }
 
 view Link(section: Str, icon: icons.Drawing, children: view()) {
-  <a href="/{section}" aria-current={if router.segments().first() == section { "page" }}>
+  <a href="/{section}" aria-current={if (router.segments().first() else "") == section { "page" }}>
     <Icon name={icon}/>
     children()
   </a>

@@ -1,0 +1,25 @@
+/* Dusk: a few stars, and the last of the sun on the western horizon. */
+.sky {
+  display: grid;
+  gap: 1rem;
+  padding: clamp(1.25rem, 4vw, 2.25rem);
+  border-radius: calc(var(--radius) * 1.6);
+  color: #f7f3ff;
+  background:
+    radial-gradient(circle at 71% 17%, #fff 0 1px, transparent 2px),
+    radial-gradient(circle at 86% 33%, #fff 0 1.5px, transparent 2.5px),
+    radial-gradient(circle at 95% 12%, #fffc 0 1px, transparent 2px),
+    radial-gradient(circle at 58% 8%, #fff9 0 1px, transparent 2px),
+    radial-gradient(ellipse 42% 70% at 92% 112%, #f6ad5c, #c2566b88 48%, transparent),
+    linear-gradient(#12133a, #2b2468 62%, #4c3078);
+}
+
+.sky :global(h1) { font-size: clamp(1.7rem, 4.5vw, 2.5rem); line-height: 1.15 }
+.eyebrow { margin-bottom: 0.35rem; color: #f8cf9a; font-weight: 500 }
+.headline { max-width: 46rem; color: #ddd6f7 }
+.lead { color: inherit; font-size: 1.2rem; font-weight: 600 }
+
+@media print {
+  .sky { padding: 0; background: none }
+  .sky, .eyebrow, .headline { color: black }
+}

@@ -1,0 +1,45 @@
+// The banner at the top of a board, which says what the evening is waiting for.
+import locale
+import ../../src/board { Board, SiteLine }
+import ./words
+
+// It has no moon in it, so that it can't be taken for an answer.
+pub view Sky(children: view()) { <div class="sky dark">children()</div> }
+
+pub view Headline(board: Board) {
+  <hgroup>
+    <p class="eyebrow">"The evening of {locale.date(board.date, :full)}"</p>
+    <h1>"The crescent of {words.month(board.evening)}"</h1>
+  </hgroup>
+  <div>
+    <p class="headline lead">{progress(board)}</p>
+    if board.last_to_report is some(last) {
+      <p class="headline">{last_report(last, board.now)}</p>
+    }
+  </div>
+}
+
+fn progress(board: Board) -> Text {
+  if board.sites.is_empty() { return "No viewing times have been entered yet." }
+  if board.audience is not :committee { return "The committee hasn't announced its decision yet." }
+
+  awaited = board.sites.count(site => site.status is some(:to_come | :watching))
+  overdue = board.sites.count(site => site.status is some(:overdue))
+  match (awaited, overdue) {
+    (0, 0) => "Every site has reported."
+    (0, _) => "{overdue.with_noun("site is", "sites are")} overdue, and no other is still to come."
+    (_, 0) => "Waiting for {awaited.with_noun("site", "sites")}."
+    else => "Waiting for {awaited.with_noun("site", "sites")}, and {overdue.with_noun("is", "are")} overdue."
+  }
+}
+
+fn last_report(site: SiteLine, now: Moment) -> Text {
+  begins: Text = if now < site.starts_at {
+    " can look from {words.when(site.starts_at, now)} and"
+  } else {
+    ""
+  }
+
+  due = "{words.when(site.due_at, now)}, in {locale.duration(site.due_at - now)}"
+  "The last is {site.name}, which{begins} is due to report by {due}."
+}

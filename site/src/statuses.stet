@@ -1,0 +1,57 @@
+// How a site's status is shown. Each has its own words and icon, so none depends on color alone.
+import icons { Icon }
+import ../../src/board { SiteLine }
+import ../../src/status { Status }
+
+pub table status_name(status: Status) -> Str {
+  :sighting => "Sighting claimed"
+  :clear    => "Clear, not seen"
+  :cloud    => "Cloud"
+  :overdue  => "Overdue"
+  :watching => "Watching"
+  :to_come  => "Sun not set"
+}
+
+table meaning(status: Status) -> Str {
+  :sighting => "For the committee to judge"
+  :clear    => "Looked, and no crescent"
+  :cloud    => "Couldn't tell either way"
+  :overdue  => "Silent past its time"
+  :watching => "No report yet"
+  :to_come  => "Still to come"
+}
+
+fn icon_for(status: Status) -> icons.Drawing {
+  match status {
+    :sighting => icons.moon
+    :clear => icons.sparkles
+    :cloud => icons.cloud
+    :overdue => icons.clock_alert
+    :watching => icons.binoculars
+    :to_come => icons.sun
+  }
+}
+
+// A status of none is sealed.
+pub view StatusBadge(status: Status?) {
+  if status is some(known) {
+    <span class="badge toned tone-{known.name}">
+      <Icon name={icon_for(known)}/>{status_name(known)}
+    </span>
+  } else {
+    <span class="badge toned tone-sealed"><Icon name={icons.lock}/>"Sealed"</span>
+  }
+}
+
+pub view Tally(sites: List<SiteLine>) {
+  <dl class="tally">
+    for status in Status.all.reversed() key status {
+      count = sites.count(site => site.status == status)
+      <div class="tone-{status.name}" class.none={count == 0}>
+        <dt><Icon name={icon_for(status)}/>{status_name(status)}</dt>
+        <dd class="count">"{count}"</dd>
+        <dd class="muted">{meaning(status)}</dd>
+      </div>
+    }
+  </dl>
+}

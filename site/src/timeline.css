@@ -1,0 +1,42 @@
+ol { margin: 0; padding: 0; list-style: none }
+
+.line {
+  display: grid;
+  grid-template: "site track standing" / 14rem 1fr 12.5rem;
+  column-gap: 1rem;
+  border-bottom: 1px solid var(--border);
+}
+
+.site, .standing { display: grid; align-content: center; justify-items: start; padding-block: 0.55rem }
+.site { grid-area: site; overflow-wrap: anywhere }
+.standing { grid-area: standing; gap: 0.15rem }
+.timing { font-size: 0.8rem }
+.timing:empty { display: none }
+
+.track { grid-area: track; position: relative; min-height: 1.5rem }
+.track > * { position: absolute }
+.tick { translate: -50%; color: var(--muted-foreground); font-size: 0.75rem; white-space: nowrap }
+
+/* Its right edge is the present moment. */
+.past {
+  inset-block: 0 -1px;
+  border-right: 2px solid var(--primary-text);
+  background: linear-gradient(to right, transparent, color-mix(in srgb, var(--primary-text) 12%, transparent));
+}
+
+.window { top: calc(50% - 0.5rem); height: 1rem; min-width: 4px; border-radius: 4px; background: var(--tone) }
+.grace { top: calc(50% - 1px); height: 2px; background: var(--tone) }
+
+/* A site with no report has a hollow bar. */
+:is(.tone-to_come, .tone-watching, .tone-overdue, .tone-sealed) .window {
+  background: var(--tone-soft);
+  box-shadow: inset 0 0 0 1.5px var(--tone);
+}
+
+@media (width < 56rem) {
+  .line { grid-template: "site standing" "track track" / 1fr auto; column-gap: 0.5rem }
+  .site, .standing { padding-bottom: 0.25rem }
+  .standing { justify-items: end }
+  .tick:nth-child(odd):not(:only-child) { visibility: hidden }
+  .window { top: calc(50% - 0.35rem); height: 0.7rem }
+}

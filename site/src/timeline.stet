@@ -1,0 +1,104 @@
+// The evening as it moves from east to west, with a bar for each site's viewing time.
+import locale
+import ../../src/board { Board, SiteLine }
+import ./statuses { StatusBadge }
+import ./words
+
+// The stretch of time that's drawn, which begins and ends on the hour by the reader's clock.
+data Scale { start: Moment, end: Moment }
+
+fn Scale.around(sites: [SiteLine]) -> Scale? {
+  first = try sites.min_by(site => site.starts_at)
+  last = try sites.max_by(site => site.due_at)
+  start = first.starts_at - time_past(first.starts_at, 1h)
+  Scale { start, end: last.due_at - time_past(last.due_at, 1h) + 1h }
+}
+
+// How long it is since the reader's clock last showed a multiple of `step`.
+fn time_past(at: Moment, step: Duration) -> Duration {
+  local = at + (locale.utc_offset(at) else 0s)
+  Duration.from_ms(local.ms().floor_mod(step.ms()))
+}
+
+// The share of the width that lies between two moments, as a percentage.
+fn Scale.share(self, from: Moment, to: Moment) -> F64 {
+  (100.0 * F64((to - from).ms()) / F64((@end - @start).ms())).clamp(0.0, 100.0).round_to(2)
+}
+
+fn Scale.ticks(self) -> List<Moment> {
+  step = 1h * (@end - @start).ms().ceil_div(7 * 1h.ms())
+  var ticks = List<Moment>(), at = @start - time_past(@start, step) + step
+  while at < @end {
+    ticks.push(at)
+    at += step
+  }
+
+  ticks
+}
+
+pub view Timeline(board: Board) {
+  scale = Scale.around(board.sites) else return
+
+  <section class="timeline">
+    <header>
+      <h2>"From east to west"</h2>
+      <p class="muted">
+        "It's {locale.moment_time(board.now)} by your clock, which the scale follows."
+      </p>
+    </header>
+    <div>
+      <div class="line axis" aria-hidden="true">
+        <div class="track">
+          for at in scale.ticks() key at.ms() {
+            <span class="tick" style.left="{scale.share(scale.start, at)}%">
+              {locale.moment_time(at)}
+            </span>
+          }
+        </div>
+      </div>
+      <ol aria-label="Sites">
+        for site in board.sites { <SiteRow site={site} scale={scale} now={board.now}/> }
+      </ol>
+    </div>
+  </section>
+}
+
+view SiteRow(site: SiteLine, scale: Scale, now: Moment) {
+  <li class="line tone-{site.status?.name else "sealed"}">
+    <div class="site">
+      <strong>{site.name}</strong>
+      <small class="muted">"{locale.time(site.starts)} – {locale.time(site.ends)} local"</small>
+    </div>
+    <div class="track" aria-hidden="true">
+      if scale.start < now < scale.end {
+        <div class="past" style.width="{scale.share(scale.start, now)}%"></div>
+      }
+      <div
+        class="window"
+        style.left="{scale.share(scale.start, site.starts_at)}%"
+        style.width="{scale.share(site.starts_at, site.ends_at)}%"
+      ></div>
+      <div
+        class="grace"
+        style.left="{scale.share(scale.start, site.ends_at)}%"
+        style.width="{scale.share(site.ends_at, site.due_at)}%"
+      ></div>
+    </div>
+    <div class="standing">
+      <StatusBadge status={site.status}/>
+      <span class="timing muted">{timing(site, now)}</span>
+    </div>
+  </li>
+}
+
+fn timing(site: SiteLine, now: Moment) -> Text {
+  match site.status {
+    some(:to_come) => "Begins in {locale.duration(site.starts_at - now)}"
+    some(:watching) => "Due by {words.when(site.due_at, now)}"
+    some(:overdue) => "Was due at {words.when(site.due_at, now)}"
+    some(:clear | :cloud) if now < site.ends_at =>
+      "Could still see it until {words.when(site.ends_at, now)}"
+    none if now < site.ends_at => "Viewing until {words.when(site.ends_at, now)}"
+    else => ""
+  }
+}

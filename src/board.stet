@@ -1,0 +1,99 @@
+// An evening's board, as one person may see it.
+import time { Date, TimeOfDay }
+import server/backend { Now, User }
+import ./access { Audience }
+import ./evenings { EveningDetails }
+import ./records { Evening, SiteId, Viewing }
+import ./sites
+import ./state { State }
+import ./status { Status }
+
+pub data SiteLine {
+  key id: SiteId,
+  name: Text,
+  zone: Text,
+  starts: TimeOfDay,
+  ends: TimeOfDay,
+  starts_at: Moment,
+  ends_at: Moment,
+  due_at: Moment,
+  status: Status?,  // none if it's sealed from this person
+}
+
+pub data Board {
+  date: Date,
+  evening: EveningDetails,
+  audience: Audience,
+  now: Moment,            // The page goes by this, since a device's clock may be wrong.
+  sites: List<SiteLine>,  // in the order that their viewing begins
+  last_to_report: SiteLine?,
+}
+
+export query on(user: User?, db: State, now: Now, date: Date) -> Board by anyone {
+  board_for(db, user, date, now)
+}
+
+// This is none if no evening has been planned.
+export query nearest(user: User?, db: State, now: Now) -> Board? by anyone {
+  evenings.nearest(db, now).map(date => board_for(db, user, date, now))
+}
+
+fn board_for(db: State, user: User?, date: Date, now: Moment) -> Board {
+  evening = evenings.find(db, date)
+  var lines = List<SiteLine>()
+  for (_, site_id), viewing in db.viewings.all().under(date).to_map() {
+    due_at = status.due_at(viewing, evening)
+    shown = if access.may_read_site(user) or now < viewing.starts_at {
+      some(status.of_site([], viewing.starts_at, due_at, now))
+    } else {
+      none
+    }
+
+    lines.push(site_line(db, site_id, viewing, evening, shown))
+  }
+
+  lines.sort_by(line => line.starts_at)
+  Board {
+    date,
+    evening: EveningDetails(evening),
+    audience: access.audience(user),
+    now: to_the_minute(now),
+    last_to_report: last_to_report(lines, now),
+    sites: lines,
+  }
+}
+
+fn site_line(
+  db: State,
+  id: SiteId,
+  viewing: Viewing,
+  evening: Evening,
+  shown: Status?,
+) -> SiteLine {
+  site = sites.find(db, id)
+  Viewing { starts, ends, starts_at, ends_at } = viewing
+  due_at = status.due_at(viewing, evening)
+  SiteLine {
+    id,
+    name: site.name,
+    zone: site.zone,
+    starts,
+    ends,
+    starts_at,
+    ends_at,
+    due_at,
+    status: shown,
+  }
+}
+
+// A board that had the exact time would be sent again at every refresh.
+fn to_the_minute(at: Moment) -> Moment { Moment.from_ms(at.ms() - at.ms().floor_mod(60_000)) }
+
+// A sealed site counts until it's due, so that the answer doesn't show whether it has reported.
+fn is_awaited(line: SiteLine, now: Moment) -> Bool {
+  now < line.due_at and line.status is none | some(:to_come | :watching)
+}
+
+fn last_to_report(lines: [SiteLine], now: Moment) -> SiteLine? {
+  lines.filter(line => is_awaited(line, now)).max_by(line => line.due_at)
+}

@@ -1,0 +1,103 @@
+import calls { Edit }
+import test_tabs { BrowserTab, css, open_blank_tab, open_tab }
+import server/scenarios { anonymous, becomes_true }
+import ./account { signed_in }
+import ./committee { jakarta, lagos, plan_tonight, wait_until }
+import ./evenings { days_later, shawwal, tonight }
+import ./main { play }
+import ./sites { SiteDetails }
+import ./viewings { set_times }
+
+with scenarios
+
+pub fn statuses(tab: BrowserTab) -> List<Text> { tab.texts(css(".timeline .badge")) }
+
+// The counts of sightings, clear skies, cloud, overdue, watching and still to come.
+pub fn tally(tab: BrowserTab) -> Text { tab.texts(css(".tally .count")).join(" ") }
+
+pub fn headline(tab: BrowserTab) -> Text { tab.texts(css(".headline")).join(" ") }
+
+test "the board shows who is overdue, who is still to come, and when the last could report"
+    with test_tabs {
+  play(() => {
+    chair = plan_tonight()
+    wait_until("18:59")
+    tab = chair.open_tab("/")
+    expect tab.texts(css(".timeline strong")) == ["Jakarta", "Lagos", "Los Angeles"]
+    expect statuses(tab) == ["Overdue", "Watching", "Sun not set"]
+    expect tally(tab) == "0 0 0 1 1 1"
+    expect headline(tab)
+      == "Waiting for 2 sites, and 1 is overdue. "
+        + "The last is Los Angeles, which can look from 1:50 AM and is due to report by 3:05 AM, in 8h 6m."
+
+    wait_until("19:00")
+    expect becomes_true(5s, () => statuses(tab) == ["Overdue", "Overdue", "Sun not set"])
+    expect tally(tab) == "0 0 0 2 0 1"
+  })
+}
+
+test "the timeline draws each viewing time and the present moment to scale" with test_tabs {
+  play(() => {
+    chair = plan_tonight()
+    wait_until("19:30")
+    tab = chair.open_tab("/")
+
+    // It runs for 17 hours, from 11:00 to 04:00. Lagos begins 7 hours in, and looks for 45 minutes.
+    bar = tab.attribute(css("li:nth-child(2) .window"), "style") else ""
+    expect bar.contains("left: 41.18%") and bar.contains("width: 4.41%")
+    expect (tab.attribute(css("li:nth-child(2) .past"), "style") else "").contains("width: 50")
+    expect tab.texts(css(".tick"))
+      == ["12:00 PM", "3:00 PM", "6:00 PM", "9:00 PM", "12:00 AM", "3:00 AM"]
+  })
+}
+
+test "a reader sees the sites' times by their clocks, and the rest by the reader's own"
+    with test_tabs {
+  play(() => {
+    (_, tab) = (plan_tonight(), open_blank_tab())
+    tab.set_time_zone("Asia/Kolkata")
+    tab.visit("/")
+    expect tab.texts(css(".timeline small"))[0] == "6:10 PM – 6:50 PM local"
+    expect headline(tab).contains("from 7:20 AM and is due to report by 8:35 AM")
+  })
+}
+
+test "the front page says when nothing is planned, or an evening has no sites" with test_tabs {
+  play(() => {
+    expect open_tab("/").is_visible("No evening has been planned yet.")
+    signed_in("chair").send(Server.evenings.plan(tonight, shawwal))
+    expect headline(open_tab("/")) == "No viewing times have been entered yet."
+  })
+}
+
+test "the front page stays on tonight while the west is looking, though tomorrow is planned" {
+  play(() => {
+    chair = plan_tonight()
+    for days in [1, 29] { chair.send(Server.evenings.plan(days_later(days), shawwal)) }
+    wait_until("04:00")
+    expect anonymous().send(Server.board.nearest())?.date == tonight
+    wait_until("08:59")
+    expect anonymous().send(Server.board.nearest())?.date == days_later(1)
+  })
+}
+
+test "the last to report is the one that's due last, and not the one that begins last" {
+  play(() => {
+    chair = plan_tonight()
+    set_times(chair, lagos, "02:00", "05:00")
+    expect chair.send(Server.board.on(tonight)).last_to_report?.id == lagos
+  })
+}
+
+test "correcting a site's time zone moves its viewing time" {
+  play(() => {
+    chair = plan_tonight()
+    saved = SiteDetails { name: "Jakarta", zone: "Asia/Jakarta" }
+    _ = chair.send(Server.sites.update(jakarta, Edit.of(saved, SiteDetails {
+      ..saved,
+      zone: "Asia/Tokyo",
+    })))
+
+    expect "{chair.send(Server.board.on(tonight)).sites[0].starts_at}".contains("T09:10")
+  })
+}
