@@ -1,8 +1,12 @@
 // Who may see and do what. An export that takes `Staff` is for the committee alone, and every other
 // test of who the user is belongs in this file.
 import calls
-import server/backend { Staff, User }
+import time { Date }
+import server/backend { Staff, Tx, User }
+import server/private_rows
+import ./records { Report, ReportKey, SiteId }
 import ./roles
+import ./state { State }
 
 pub fn check_is_chair(staff: Staff) {
   if not roles.is_chair(staff.role) { fail calls.forbidden("Only the chair can do that.") }
@@ -15,4 +19,40 @@ pub fn audience(user: User?) -> Audience {
   if roles.is_on_committee(known.role) { :committee } else { :observer }
 }
 
-pub fn may_read_site(user: User?) -> Bool { audience(user) is :committee }
+// ## Reports
+
+// A report belongs to its site.
+pub fn owner_for(site_id: SiteId) -> Text { "{site_id}" }
+
+pub fn may_read_site(db: State, user: User, site_id: SiteId) -> Bool {
+  roles.is_on_committee(user.role) or db.postings.get(user.id) == site_id
+}
+
+// This is the only way that an export can look inside a report. One that's sealed from the user is
+// none, just as if it didn't exist.
+pub fn report(db: State, user: User, key: ReportKey) -> Report? {
+  claim if result is not none { user.role >= 1 or db.postings.row(user.id) == key.1 }
+
+  if not may_read_site(db, user, key.1) { return none }
+  stored = try db.reports.get(key)
+  stored.read(private_rows.read_as(stored.owner))
+}
+
+// A site's reports, oldest first, or no reports if they're sealed from the user.
+pub fn reports_at(db: State, user: User, date: Date, site_id: SiteId) -> List<(ReportKey, Report)> {
+  if not may_read_site(db, user, site_id) { return [] }
+  db.reports.all()
+    .under((date, site_id))
+    .keys()
+    .filter_map(key => some((key, try report(db, user, key))))
+}
+
+pub fn check_is_posted_at(db: State, tx: Tx, site_id: SiteId) {
+  if db.postings.get(tx.user_id) != site_id {
+    fail calls.forbidden("You aren't posted to that site, so you can't report for it.")
+  }
+}
+
+pub fn may_withdraw(user_id: Str, rank: Int, saved: Report) -> Bool {
+  if saved.is_relayed { roles.is_on_committee(rank) } else { saved.entered_by == user_id }
+}

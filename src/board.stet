@@ -42,13 +42,7 @@ fn board_for(db: State, user: User?, date: Date, now: Moment) -> Board {
   evening = evenings.find(db, date)
   var lines = List<SiteLine>()
   for (_, site_id), viewing in db.viewings.all().under(date).to_map() {
-    due_at = status.due_at(viewing, evening)
-    shown = if access.may_read_site(user) or now < viewing.starts_at {
-      some(status.of_site([], viewing.starts_at, due_at, now))
-    } else {
-      none
-    }
-
+    shown = status_for(db, user, date, site_id, viewing, status.due_at(viewing, evening), now)
     lines.push(site_line(db, site_id, viewing, evening, shown))
   }
 
@@ -61,6 +55,24 @@ fn board_for(db: State, user: User?, date: Date, now: Moment) -> Board {
     last_to_report: last_to_report(lines, now),
     sites: lines,
   }
+}
+
+fn status_for(
+  db: State,
+  user: User?,
+  date: Date,
+  site_id: SiteId,
+  viewing: Viewing,
+  due_at: Moment,
+  now: Moment,
+) -> Status? {
+  if user is some(reader) and access.may_read_site(db, reader, site_id) {
+    reports = access.reports_at(db, reader, date, site_id).map(((_, report)) => copy report)
+    return status.of_site(reports, viewing.starts_at, due_at, now)
+  }
+
+  // No site can report before its viewing time, so this gives nothing away.
+  if now < viewing.starts_at { :to_come } else { none }
 }
 
 fn site_line(

@@ -1,5 +1,5 @@
 // The rows that the server saves. A form shows the message that follows each `where`.
-import time { TimeOfDay }
+import time { Date, TimeOfDay }
 import ../share/months { Month }
 
 pub type UserName = Text
@@ -38,6 +38,9 @@ pub type Finding = seen(Sighting) | clear | cloud
 
 pub data Withdrawal { by: Text, at: Moment }
 
+// A site's reports on an evening are numbered from 1, so a key says nothing of any other site's.
+pub type ReportKey = (Date, SiteId, Int)
+
 // `entered_by` is the witness's own user id, unless a committee member took the report down for
 // them, and so `is_relayed`.
 pub data Report {
@@ -52,3 +55,7 @@ pub data Report {
 
 pub fn Report.stands(self) -> Bool { @withdrawal is none }
 pub fn Report.is_sighting(self) -> Bool { @finding is :seen(_) }
+
+pub fn Report.is_witnessed_by(self, user_id: Str) -> Bool {
+  not @is_relayed and @entered_by == user_id
+}

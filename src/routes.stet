@@ -6,6 +6,7 @@ import ./account_mail
 import ./board
 import ./evenings
 import ./people
+import ./reports
 import ./reset
 import ./sites
 import ./state { database }
@@ -24,6 +25,7 @@ pub fn add(edit router: backend.Router) {
   board.add_routes(edit router)
   evenings.add_routes(edit router)
   people.add_routes(edit router)
+  reports.add_routes(edit router)
   reset.add_routes(edit router)
   sites.add_routes(edit router)
   viewings.add_routes(edit router)

@@ -1,6 +1,8 @@
 // The rules that every change to the saved data has to follow. `State.rules` names each one, and
 // applies it. The mutations refuse first, in words that suit the person.
+import server/private_rows { Private }
 import server/saved_state { Tx }
+import ./records { Report, Withdrawal }
 import ./roles
 import ./state { State }
 
@@ -15,4 +17,49 @@ pub fn committee_plans(before: State, after: State, tx: Tx) -> Bool {
     and after.postings.all_changes(before.postings, (_, _, _) => is_on_committee)
     and after.evenings.all_changes(before.evenings, (_, _, _) => is_on_committee)
     and after.viewings.all_changes(before.viewings, (_, _, _) => is_on_committee)
+}
+
+// ## Reports
+
+// The claim in main.stet lets only `State.rules` call this.
+fn opened<T>(stored: Private<T>) -> read T {
+  from stored
+
+  stored.read(private_rows.read_as(stored.owner)) else never
+}
+
+pub fn reports_are_own(before: State, after: State, tx: Tx) -> Bool {
+  after.reports.all_changes(before.reports, (key, old_row, new_row) => {
+    if old_row is not none { return true }
+    report = opened(new_row else return true)
+    report.entered_by == tx.user_id
+      and if report.is_relayed {
+        roles.is_on_committee(tx.role)
+      } else {
+        before.postings.get(tx.user_id) == key.1
+      }
+  })
+}
+
+pub fn reports_follow_sunset(before: State, after: State, tx: Tx) -> Bool {
+  after.reports.all_changes(before.reports, (key, old_row, _) => {
+    old_row is not none
+      or (after.viewings.get((key.0, key.1)) is some(viewing) and viewing.starts_at <= tx.now)
+  })
+}
+
+pub fn reports_stay(before: State, after: State, tx: Tx) -> Bool {
+  after.reports.all_changes(before.reports, (_, old_row, new_row) => {
+    was = opened(old_row else return true)
+    now = opened(new_row else return false)
+    may_withdraw = if was.is_relayed {
+      roles.is_on_committee(tx.role)
+    } else {
+      was.entered_by == tx.user_id
+    }
+
+    may_withdraw
+      and was.withdrawal is none
+      and now == Report { ..was, withdrawal: Withdrawal { by: tx.user_id, at: tx.now } }
+  })
 }

@@ -2,9 +2,10 @@
 // the reply is sent.
 import time { Date }
 import server/members
+import server/private_rows { Private }
 import server/saved_state
 import server/store
-import ./records { Evening, Site, SiteId, UserName, Viewing }
+import ./records { Evening, Report, ReportKey, Site, SiteId, UserName, Viewing }
 import ./roles { Role }
 import ./rules
 
@@ -15,6 +16,7 @@ pub type State {
   pub postings: store.Table<Text, SiteId> = store.Table(),  // each observer's site, by user id
   pub evenings: store.Table<Date, Evening> = store.Table(),
   pub viewings: store.Table<(Date, SiteId), Viewing> = store.Table(),
+  pub reports: store.Table<ReportKey, Private<Report>> = store.Table(),
 }
 
 pub State is store.Tables
@@ -39,7 +41,7 @@ pub State is saved_state.Stored {
   // saved. A `proved require` also has the prover show that no mutation can break that rule.
   fn rules(before: State, after: State, edit tx: saved_state.Tx) {
     // A new table won't compile until it's listed here. Give it a rule too.
-    State { names: _, sites: _, postings: _, evenings: _, viewings: _ } = after
+    State { names: _, sites: _, postings: _, evenings: _, viewings: _, reports: _ } = after
 
     names_are_own = rules.names_are_own(before, after, tx)
     tx.guard_rule("only the committee can set someone else's name", names_are_own)
@@ -47,5 +49,18 @@ pub State is saved_state.Stored {
     committee_plans = rules.committee_plans(before, after, tx)
     proved_plans = tx.keeps_rule("only the committee makes plans", committee_plans)
     proved require proved_plans
+
+    own_reports = rules.reports_are_own(before, after, tx)
+    proved_own_reports =
+      tx.keeps_rule("a report is in its sender's name, and for their site", own_reports)
+    proved require proved_own_reports
+
+    after_sunset = rules.reports_follow_sunset(before, after, tx)
+    proved_after_sunset = tx.keeps_rule("no site reports before its viewing time", after_sunset)
+    proved require proved_after_sunset
+
+    reports_stay = rules.reports_stay(before, after, tx)
+    proved_reports_stay = tx.keeps_rule("a report can be withdrawn, but not changed", reports_stay)
+    proved require proved_reports_stay
   }
 }

@@ -1,11 +1,18 @@
 // These tests break each rule on purpose. The mutations never do, so nothing else would notice if
 // one were weakened or removed.
 import ./evenings { tonight }
+import ./records { Withdrawal }
+import ./status { report_of, seen }
 
+// It's 19:00. Omar and Zaid are at site 1, where Omar has seen the crescent. Site 2 is looking too,
+// and site 3 hasn't begun.
 fn sample_state() -> State {
   var sample = State {}
   sample.sites.insert(1, Site { name: "Rabat", zone: "UTC" })
   sample.evenings.insert(tonight, Evening { month: :shawwal, year: 1448, grace_minutes: 15 })
+  for id in ["omar", "zaid"] { sample.postings.insert(id, 1) }
+  for id in 1..=3 { sample.viewings.insert((tonight, id), from_hour(17 + id)) }
+  put_report(edit sample, 1, 1, report_of(seen))
   sample
 }
 
@@ -21,9 +28,15 @@ fn from_hour(hour: Int) -> Viewing {
   }
 }
 
+fn put_report(edit db: State, site_id: SiteId, number: Int, report: Report) {
+  db.reports.put((tonight, site_id, number), Private("{site_id}", report))
+}
+
+fn relayed(report: Report) -> Report { Report { ..report, is_relayed: true } }
+
 fn is_allowed(user_id: Str, role: Role, make_edit: fn(edit State)) -> Bool {
   before = sample_state()
-  var after = copy before, tx = saved_state.fake_tx(user_id, Moment.epoch(), role.rank())
+  var after = copy before, tx = saved_state.fake_tx(user_id, at_hour(19), role.rank())
   make_edit(edit after)
   saved_state.run_rules(before, after, edit tx)
   tx.broken_rule is none
@@ -41,6 +54,32 @@ test "only the committee makes plans" {
   expect is_allowed("ann", role, db => db.sites.put(each(1, 2), site)) == (role is :member)
   expect is_allowed("ann", role, db => db.postings.put("ann", 1)) == (role is :member)
   expect is_allowed("ann", role, db => db.evenings.remove(tonight)) == (role is :member)
-  expect is_allowed("ann", role, db => db.viewings.put((tonight, 2), from_hour(18)))
+  expect is_allowed("ann", role, db => db.viewings.put((tonight, 2), from_hour(17)))
     == (role is :member)
+}
+
+test "a report is in its sender's name, and for their site" {
+  zaids = report_of(:clear, by: "zaid")
+  expect is_allowed("zaid", :observer, db => put_report(edit db, 1, 2, zaids))
+  expect not is_allowed("omar", :observer, db => put_report(edit db, 1, 2, zaids))
+  expect not is_allowed("zaid", :observer, db => put_report(edit db, 2, 1, zaids))
+  expect not is_allowed("zaid", :observer, db => put_report(edit db, 1, 2, relayed(zaids)))
+}
+
+test "no site reports before its viewing time" {
+  phoned_in = relayed(report_of(:clear, by: "maryam"))
+  expect is_allowed("maryam", :member, db => put_report(edit db, 2, 1, phoned_in))
+  expect not is_allowed("maryam", :member, db => put_report(edit db, each(3, 4), 1, phoned_in))
+}
+
+test "a report can be withdrawn, but not changed" {
+  by = each("omar", "zaid")
+  withdrawn = Report { ..report_of(seen), withdrawal: Withdrawal { by, at: at_hour(19) } }
+  expect is_allowed(by, :member, db => put_report(edit db, 1, 1, withdrawn)) == (by == "omar")
+  expect not is_allowed(by, :chair, db => put_report(edit db, 1, 1, Report {
+    ..withdrawn,
+    finding: :clear,
+  }))
+
+  expect not is_allowed(by, :chair, db => db.reports.remove((tonight, 1, 1)))
 }

@@ -1,0 +1,119 @@
+// What observers report, and what the committee takes down for those who phone in.
+import calls
+import time { Date }
+import server/backend { Staff, Tx, User }
+import server/private_rows { Private }
+import ./access
+import ./account
+import ./records { Finding, Note, Report, ReportKey, SiteId, UserName, Viewing, Withdrawal }
+import ./site_clock
+import ./sites
+import ./state { State }
+
+pub data ReportId { date: Date, site_id: SiteId, number: Int }
+
+pub fn ReportId.new(key: ReportKey) -> ReportId {
+  ReportId { date: key.0, site_id: key.1, number: key.2 }
+}
+
+pub fn ReportId.row_key(self) -> ReportKey { (@date, @site_id, @number) }
+
+// `site_id` is the site that the observer's screen showed, in case they've been moved since.
+export mutation submit(
+  user: User,
+  edit db: State,
+  edit tx: Tx,
+  date: Date,
+  site_id: SiteId,
+  finding: Finding,
+  note: Note,
+) {
+  access.check_is_posted_at(db, tx, site_id)
+  if has_standing_report(db, user, date, site_id) {
+    fail calls.invalid("You've already reported. To change your report, withdraw it first.")
+  }
+
+  witness = account.name_of(db, tx.user_id)
+  add(edit db, date, site_id, Report {
+    finding,
+    note,
+    witness,
+    entered_by: tx.user_id,
+    is_relayed: false,
+    received_at: tx.now,
+  })
+}
+
+export mutation relay(
+  _: Staff,
+  edit db: State,
+  edit tx: Tx,
+  date: Date,
+  site_id: SiteId,
+  witness: UserName,
+  finding: Finding,
+  note: Note,
+) {
+  add(edit db, date, site_id, Report {
+    finding,
+    note,
+    witness,
+    entered_by: tx.user_id,
+    is_relayed: true,
+    received_at: tx.now,
+  })
+}
+
+pub fn has_standing_report(db: State, user: User, date: Date, site_id: SiteId) -> Bool {
+  access.reports_at(db, user, date, site_id)
+    .any(((_, report)) => report.stands() and report.is_witnessed_by(user.id))
+}
+
+fn add(edit db: State, date: Date, site_id: SiteId, report: Report) {
+  viewing = db.viewings.get((date, site_id))
+    else fail calls.invalid("That site isn't observing on this evening.")
+  if why_closed(viewing, report.received_at) is some(reason) { fail calls.invalid(reason) }
+  if report.finding is :seen(sighting)
+      and site_clock.moment_of(date, sighting.at, sites.find(db, site_id).zone)
+        > report.received_at + clock_slack {
+    fail calls.invalid(
+      "That time hasn't come yet at the site. Check its clock, and am or pm.",
+      field: "finding.seen.at",
+    )
+  }
+
+  number = db.reports.count_under((date, site_id)) + 1
+  db.reports.insert((date, site_id, number), Private(access.owner_for(site_id), report))
+}
+
+// A witness's watch may be a little fast.
+const clock_slack = 2m
+
+// A remote site may have no signal until it's back in town.
+const late_reports_taken_for = 48h
+
+// Returns none while the site can report.
+pub fn why_closed(viewing: Viewing, now: Moment) -> Str? {
+  if now < viewing.starts_at {
+    return "It's too early to report. The viewing time hasn't begun."
+  }
+
+  if now > viewing.ends_at + late_reports_taken_for {
+    return "It's too late to report. The viewing time ended more than two days ago."
+  }
+
+  none
+}
+
+// A report can't be edited, so its id is enough to say what the person saw.
+export mutation withdraw(user: User, edit db: State, edit tx: Tx, id: ReportId) {
+  report =
+    access.report(db, user, id.row_key()) else fail calls.not_found("There's no such report.")
+  if not access.may_withdraw(tx.user_id, tx.role, report) {
+    fail calls.forbidden("Only the observer who made a report can withdraw it.")
+  }
+
+  if not report.stands() { return }
+  withdrawn = Report { ..report, withdrawal: Withdrawal { by: tx.user_id, at: tx.now } }
+  db.reports.put(id.row_key(), Private(access.owner_for(id.site_id), withdrawn))
+}

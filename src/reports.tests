@@ -1,0 +1,136 @@
+import tasks
+import time { TimeOfDay }
+import server/scenarios { TestClient, anonymous, kill, start, wait }
+import ./committee { jakarta, lagos, los_angeles, member, plan_tonight, wait_until }
+import ./evenings { days_later, tonight }
+import ./main { play }
+import ./people { observer_at }
+import ./records { Sighting }
+import ./status { Status }
+import ./board
+
+with scenarios
+
+pub fn seen_at(clock: Str) -> Finding {
+  :seen(Sighting { at: TimeOfDay.parse(clock) else never, aid: :naked_eye })
+}
+
+pub fn send_report(observer: TestClient, site_id: SiteId, finding: Finding, note: Note = "") {
+  observer.send(Server.reports.submit(tonight, site_id, finding, note))
+}
+
+pub fn report_id(site_id: SiteId, number: Int = 1) -> ReportId {
+  ReportId { date: tonight, site_id, number }
+}
+
+// Those of Jakarta, Lagos and Los Angeles, as this person is sent them.
+pub fn statuses_for(client: TestClient) -> List<Status?> {
+  client.send(Server.board.on(tonight)).sites.map(site => site.status)
+}
+
+test "the committee sees every site's report, an observer their own, and a visitor none" {
+  play(() => {
+    chair = plan_tonight()
+    (siti, bilal) = (observer_at(jakarta, "siti"), observer_at(lagos, "bilal"))
+    wait_until("18:40")
+    send_report(siti, jakarta, :cloud)
+    send_report(bilal, lagos, :clear)
+    expect statuses_for(chair) == [some(:cloud), some(:clear), some(:to_come)]
+    expect statuses_for(bilal) == [none, some(:clear), some(:to_come)]
+    expect statuses_for(anonymous()) == [none, none, some(:to_come)]
+  })
+}
+
+test "a report is refused before the viewing time, and more than two days after it" {
+  play(() => {
+    _ = plan_tonight()
+    (siti, adi) = (observer_at(jakarta, "siti"), observer_at(jakarta, "adi"))
+    wait_until("11:09")
+    expect send_report(siti, jakarta, :clear) fails e and e.message.contains("too early")
+    wait_until("11:49")
+    wait(48h)
+    send_report(siti, jakarta, :clear)
+    wait(2m)
+    expect send_report(adi, jakarta, :clear) fails e and e.message.contains("too late")
+    expect adi.send(Server.reports.submit(days_later(2), jakarta, :clear, "")) fails e
+      and e.message == "That site isn't observing on this evening."
+  })
+}
+
+test "a sighting can't be timed in the future" {
+  play(() => {
+    _ = plan_tonight()
+    siti = observer_at(jakarta, "siti")
+    wait_until("11:30")
+    for clock in ["18:33", "06:25"] {
+      expect send_report(siti, jakarta, seen_at(clock)) fails e
+        and e.message.contains("hasn't come")
+    }
+
+    send_report(siti, jakarta, seen_at("18:31"))
+  })
+}
+
+test "nobody reports for a site that isn't theirs, or withdraws an observer's report for them" {
+  play(() => {
+    chair = plan_tonight()
+    (siti, adi, bilal) =
+      (observer_at(jakarta, "siti"), observer_at(jakarta, "adi"), observer_at(lagos, "bilal"))
+    wait_until("18:40")
+    send_report(siti, jakarta, seen_at("18:30"))
+    expect send_report(bilal, jakarta, :clear) fails e and e.message.contains("aren't posted")
+    expect send_report(chair, jakarta, :clear) fails e and e.message.contains("aren't posted")
+    expect send_report(anonymous(), jakarta, :clear) fails e and e.kind is :signed_out
+    expect bilal.send(Server.reports.relay(tonight, lagos, "Musa", :clear, "")) fails e
+      and e.kind is :forbidden
+
+    withdrawing = Server.reports.withdraw(report_id(jakarta))
+    expect adi.send(withdrawing) fails e and e.kind is :forbidden
+    expect chair.send(withdrawing) fails e and e.kind is :forbidden
+    expect bilal.send(withdrawing) fails e and e.kind is :not_found
+  })
+}
+
+test "a member takes down a report by phone, and another withdraws it" {
+  play(() => {
+    (chair, maryam) = (plan_tonight(), member("maryam"))
+    wait_until("12:30")
+    maryam.send(Server.reports.relay(tonight, jakarta, "Siti", :clear, ""))
+    expect statuses_for(chair)[0] is some(:clear)
+    expect maryam.send(Server.reports.relay(tonight, los_angeles, "Ali", :clear, "")) fails e
+      and e.message.contains("too early")
+    chair.send(Server.reports.withdraw(report_id(jakarta)))
+    expect statuses_for(chair)[0] is some(:overdue)
+  })
+}
+
+test "when two observers each report twice at once, one report of each is kept" {
+  play(() => {
+    chair = plan_tonight()
+    observers = [observer_at(jakarta, "siti"), observer_at(jakarta, "adi")]
+    wait_until("11:30")
+    simulate(only: [], () => {
+      replies = tasks.map_index(
+        4,
+        i => observers[i % 2].post_call(Server.reports.submit(tonight, jakarta, :cloud, "")),
+      )
+      expect replies.count(reply => reply.status() < 300) == 2
+      expect replies.count(reply => reply.contains("already reported")) == 2
+    })
+
+    expect statuses_for(chair)[0] is some(:cloud)
+  })
+}
+
+test "a report outlasts a crash, and isn't refused when it's sent again" {
+  play(() => {
+    chair = plan_tonight()
+    siti = observer_at(jakarta, "siti").with_header("idempotency-key", "first")
+    wait_until("11:30")
+    send_report(siti, jakarta, seen_at("18:25"))
+    kill()
+    start([])
+    expect statuses_for(chair)[0] is some(:sighting)
+    send_report(siti, jakarta, seen_at("18:25"))
+  })
+}
