@@ -7,6 +7,7 @@ import ./records { Evening, SiteId, Viewing }
 import ./sites
 import ./state { State }
 import ./status { Status }
+import ./testimony { ShownReport }
 
 pub data SiteLine {
   key id: SiteId,
@@ -27,6 +28,7 @@ pub data Board {
   now: Moment,            // The page goes by this, since a device's clock may be wrong.
   sites: List<SiteLine>,  // in the order that their viewing begins
   last_to_report: SiteLine?,
+  reports: List<ShownReport>,
 }
 
 export query on(user: User?, db: State, now: Now, date: Date) -> Board by anyone {
@@ -54,6 +56,7 @@ fn board_for(db: State, user: User?, date: Date, now: Moment) -> Board {
     now: to_the_minute(now),
     last_to_report: last_to_report(lines, now),
     sites: lines,
+    reports: if user is some(reader) { testimony.for_evening(db, reader, date) } else { [] },
   }
 }
 

@@ -2,6 +2,7 @@
 import time { Date }
 import ../../src/board { Board }
 import ./layout { Layout }
+import ./report_lists { OtherReports, Sightings, SiteReports }
 import ./sky { Headline, Sky }
 import ./statuses { Tally }
 import ./timeline { Timeline }
@@ -39,4 +40,12 @@ view EveningBoard(board: Board) {
   if board.sites.is_empty() { return }
   if board.audience is :committee { <Tally sites={board.sites}/> }
   <Timeline board={board}/>
+  if board.audience is :committee {
+    <div class="columns">
+      <Sightings shown={board.reports} now={board.now}/>
+      <OtherReports shown={board.reports} now={board.now}/>
+    </div>
+  } else if not board.reports.is_empty() {
+    <SiteReports shown={board.reports} now={board.now}/>
+  }
 }

@@ -1,0 +1,11 @@
+.sighting { --gap: 0.65rem; overflow-wrap: anywhere }
+.sighting h3 { font-size: 1.1rem }
+.claim { font-weight: 600 }
+.withdrawn .claim { color: var(--muted-foreground); text-decoration: line-through }
+.byline { font-size: 0.85rem }
+p { margin: 0 }
+blockquote { margin: 0; white-space: pre-line }
+
+.others { margin: 0; padding: 0; list-style: none; overflow-wrap: anywhere }
+.others li { display: grid; gap: 0.3rem; padding-block: 0.75rem; border-bottom: 1px solid var(--border) }
+.others li:first-child { padding-top: 0 }

@@ -1,0 +1,60 @@
+// An evening's reports, as one person may see them.
+import time { Date }
+import server/backend { User }
+import ./access
+import ./account
+import ./records { Finding, Report, ReportKey }
+import ./reports { ReportId }
+import ./site_clock
+import ./sites
+import ./state { State }
+
+pub data ShownReport {
+  key id: ReportId,
+  site_name: Text,
+  finding: Finding,
+  note: Text,
+  witness: Text,
+  relayed_by: Text?,
+  received_at: Moment,
+  withdrawn_by: Text?,
+  is_outside_viewing: Bool,
+  may_withdraw: Bool,
+}
+
+// The newest is first.
+pub fn for_evening(db: State, user: User, date: Date) -> List<ShownReport> {
+  var found = List<ShownReport>()
+  for (_, site_id) in db.viewings.all().under(date).keys() {
+    for (key, report) in access.reports_at(db, user, date, site_id) {
+      found.push(shown(db, user, key, report))
+    }
+  }
+
+  found.sorted_by(report => report.received_at).reversed()
+}
+
+fn shown(db: State, user: User, key: ReportKey, report: Report) -> ShownReport {
+  ShownReport {
+    id: ReportId(key),
+    site_name: sites.find(db, key.1).name,
+    finding: report.finding,
+    note: report.note,
+    witness: report.witness,
+    relayed_by: if report.is_relayed { account.name_of(db, report.entered_by) } else { none },
+    received_at: report.received_at,
+    withdrawn_by: report.withdrawal.map(withdrawal => account.name_of(db, withdrawal.by)),
+    is_outside_viewing: is_outside_viewing(db, key, report),
+    may_withdraw: report.stands() and access.may_withdraw(user.id, user.role, report),
+  }
+}
+
+// Both times are by the site's clock, so they're compared with no time zone.
+fn is_outside_viewing(db: State, key: ReportKey, report: Report) -> Bool {
+  :seen(sighting) = report.finding else return false
+  viewing = db.viewings.get((key.0, key.1)) else panic("only a site that's observing can report")
+  [starts, at, ends] = [viewing.starts, sighting.at, viewing.ends].map(
+    clock => site_clock.moment_of(key.0, clock, "UTC")
+  ) else never
+  not (starts <= at <= ends)
+}

@@ -1,0 +1,64 @@
+import test_tabs { css }
+import server/scenarios
+import ./board { statuses, tally }
+import ./committee { jakarta, lagos, los_angeles, member, plan_tonight, wait_until }
+import ./evenings { tonight }
+import ./main { play }
+import ./people { observer_at }
+import ./reports { seen_at, send_report }
+
+with scenarios
+
+test "the committee reads each report, and the board tells a clear sky from cloud" with test_tabs {
+  play(() => {
+    (chair, maryam) = (plan_tonight(), member("maryam"))
+    (siti, bilal) = (observer_at(jakarta, "siti"), observer_at(lagos, "bilal"))
+    wait_until("11:55")
+    send_report(siti, jakarta, :clear)
+    wait_until("18:20")
+    send_report(bilal, lagos, :clear)
+    wait_until("02:10")
+    maryam.send(Server.reports.relay(tonight, los_angeles, "Ali", :cloud, "Sea fog"))
+
+    tab = chair.open_tab("/")
+    expect statuses(tab) == ["Clear, not seen", "Clear, not seen", "Cloud"]
+    expect tally(tab) == "0 2 1 0 0 0"
+    expect tab.texts(css(".timing")) == ["Could still see it until 2:50 AM"]
+    expect tab.texts(css(".others .byline")) == [
+      "Ali, received 2:10 AM, taken down by maryam",
+      "bilal, received 6:20 PM",
+      "siti, received 11:55 AM",
+    ]
+    expect tab.is_visible("Sea fog") and tab.is_visible("No sighting has been claimed.")
+    expect not tab.is_visible("Withdraw siti's report") and tab.is_visible("Withdraw Ali's report")
+  })
+}
+
+test "a sighting that's timed outside the viewing time is flagged" {
+  play(() => {
+    chair = plan_tonight()
+    wait_until("12:30")
+    for clock in ["18:09", "18:10", "18:50", "18:51"] {
+      chair.send(Server.reports.relay(tonight, jakarta, "Siti", seen_at(clock), ""))
+    }
+
+    shown = chair.send(Server.board.on(tonight)).reports
+    expect shown.map(report => report.is_outside_viewing) == [true, false, false, true]
+  })
+}
+
+test "an observer's page has their own site's reports, and is never sent another's" with test_tabs {
+  play(() => {
+    _ = plan_tonight()
+    (siti, bilal, musa) =
+      (observer_at(jakarta, "siti"), observer_at(lagos, "bilal"), observer_at(lagos, "musa"))
+    wait_until("18:50")
+    send_report(siti, jakarta, seen_at("18:30"), note: "Horns to the left")
+    send_report(musa, lagos, :cloud, note: "Harmattan haze")
+
+    tab = bilal.open_tab("/")
+    expect statuses(tab) == ["Sealed", "Cloud", "Sun not set"]
+    expect tab.received_text().contains("Harmattan") and not tab.received_text().contains("Horns")
+    expect not tab.is_visible("No sighting has been claimed.") and tally(tab) == ""
+  })
+}
