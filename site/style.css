@@ -17,6 +17,17 @@
 .tone-to_come { --tone: light-dark(#945700, #f8c672); --tone-soft: light-dark(#fff3d9, #3b2c10) }
 .tone-sealed { --tone: var(--muted-foreground); --tone-soft: var(--muted) }
 
+/* Radio buttons as large tiles, which are easy to press on a hillside in the dark. */
+.choices { display: grid; grid-template-columns: repeat(auto-fit, minmax(15rem, 1fr)); gap: 0.5rem; padding: 0; border: 0 }
+.choice { display: flex; gap: 0.7rem; align-items: center; padding: 0.8rem; border: 1px solid var(--input); border-radius: var(--radius); cursor: pointer }
+.choice > span { display: grid; flex: 1 }
+.choice > svg { width: 1.5rem; height: 1.5rem; color: var(--tone) }
+.choice:has(:checked) {
+  border-color: var(--tone, var(--ring));
+  background: var(--tone-soft, var(--selected));
+  box-shadow: 0 0 0 1px var(--tone, var(--ring));
+}
+
 .one-column { width: 100%; max-width: 30rem }
 
 .sign-in { width: 100%; max-width: 24rem; margin-inline: auto }

@@ -4,6 +4,7 @@ import server/backend { Now, User }
 import ./access { Audience }
 import ./evenings { EveningDetails }
 import ./records { Evening, SiteId, Viewing }
+import ./reports
 import ./sites
 import ./state { State }
 import ./status { Status }
@@ -21,6 +22,9 @@ pub data SiteLine {
   status: Status?,  // none if it's sealed from this person
 }
 
+// The site that an observer is posted to. `why_closed` is none while it can report.
+pub data OwnSite { id: SiteId, name: Text, has_reported: Bool, why_closed: Text? }
+
 pub data Board {
   date: Date,
   evening: EveningDetails,
@@ -29,6 +33,7 @@ pub data Board {
   sites: List<SiteLine>,  // in the order that their viewing begins
   last_to_report: SiteLine?,
   reports: List<ShownReport>,
+  own_site: OwnSite?,
 }
 
 export query on(user: User?, db: State, now: Now, date: Date) -> Board by anyone {
@@ -56,6 +61,7 @@ fn board_for(db: State, user: User?, date: Date, now: Moment) -> Board {
     now: to_the_minute(now),
     last_to_report: last_to_report(lines, now),
     sites: lines,
+    own_site: own_site(db, user, date, now),
     reports: if user is some(reader) { testimony.for_evening(db, reader, date) } else { [] },
   }
 }
@@ -70,8 +76,8 @@ fn status_for(
   now: Moment,
 ) -> Status? {
   if user is some(reader) and access.may_read_site(db, reader, site_id) {
-    reports = access.reports_at(db, reader, date, site_id).map(((_, report)) => copy report)
-    return status.of_site(reports, viewing.starts_at, due_at, now)
+    received = access.reports_at(db, reader, date, site_id).map(((_, report)) => copy report)
+    return status.of_site(received, viewing.starts_at, due_at, now)
   }
 
   // No site can report before its viewing time, so this gives nothing away.
@@ -98,6 +104,17 @@ fn site_line(
     ends_at,
     due_at,
     status: shown,
+  }
+}
+
+fn own_site(db: State, user: User?, date: Date, now: Moment) -> OwnSite? {
+  observer = try user
+  id = try db.postings.get(observer.id)
+  OwnSite {
+    id,
+    name: sites.find(db, id).name,
+    has_reported: reports.has_standing_report(db, observer, date, id),
+    why_closed: reports.why_closed(db, date, id, now),
   }
 }
 

@@ -5,7 +5,7 @@ import server/backend { Staff, Tx, User }
 import server/private_rows { Private }
 import ./access
 import ./account
-import ./records { Finding, Note, Report, ReportKey, SiteId, UserName, Viewing, Withdrawal }
+import ./records { Finding, Note, Report, ReportKey, SiteId, UserName, Withdrawal }
 import ./site_clock
 import ./sites
 import ./state { State }
@@ -70,9 +70,10 @@ pub fn has_standing_report(db: State, user: User, date: Date, site_id: SiteId) -
 }
 
 fn add(edit db: State, date: Date, site_id: SiteId, report: Report) {
-  viewing = db.viewings.get((date, site_id))
-    else fail calls.invalid("That site isn't observing on this evening.")
-  if why_closed(viewing, report.received_at) is some(reason) { fail calls.invalid(reason) }
+  if why_closed(db, date, site_id, report.received_at) is some(reason) {
+    fail calls.invalid(reason)
+  }
+
   if report.finding is :seen(sighting)
       and site_clock.moment_of(date, sighting.at, sites.find(db, site_id).zone)
         > report.received_at + clock_slack {
@@ -93,7 +94,9 @@ const clock_slack = 2m
 const late_reports_taken_for = 48h
 
 // Returns none while the site can report.
-pub fn why_closed(viewing: Viewing, now: Moment) -> Str? {
+pub fn why_closed(db: State, date: Date, site_id: SiteId, now: Moment) -> Text? {
+  viewing =
+    db.viewings.get((date, site_id)) else return "That site isn't observing on this evening."
   if now < viewing.starts_at {
     return "It's too early to report. The viewing time hasn't begun."
   }

@@ -1,13 +1,15 @@
+import calls { Edit }
 import tasks
+import test_tabs { css }
 import time { TimeOfDay }
-import server/scenarios { TestClient, anonymous, kill, start, wait }
+import server/scenarios { TestClient, anonymous, becomes_true, kill, start, wait }
 import ./committee { jakarta, lagos, los_angeles, member, plan_tonight, wait_until }
 import ./evenings { days_later, tonight }
 import ./main { play }
-import ./people { observer_at }
+import ./people { Post, invited, observer_at }
 import ./records { Sighting }
 import ./status { Status }
-import ./board
+import ./board { statuses }
 
 with scenarios
 
@@ -132,5 +134,81 @@ test "a report outlasts a crash, and isn't refused when it's sent again" {
     start([])
     expect statuses_for(chair)[0] is some(:sighting)
     send_report(siti, jakarta, seen_at("18:25"))
+  })
+}
+
+// ## Through the page
+
+test "an observer waits for sunset, reports a sighting, and then corrects it" with test_tabs {
+  play(() => {
+    (chair, siti) = (plan_tonight(), observer_at(jakarta, "siti"))
+    wait_until("11:09")
+    tab = siti.open_tab("/")
+    expect tab.is_visible(
+      "Look from 6:10 PM to 6:50 PM local time. You can report here once that begins, in 1m."
+    )
+    expect not tab.is_visible("Send report")
+    wait(65s)
+    tab.click("Send report")
+    expect tab.is_visible("This is required.")  // Nothing is chosen for her.
+    expect statuses_for(chair)[0] is some(:watching)
+
+    tab.click("The crescent")
+    tab.type("Time first seen, at the site", "18:40")
+    tab.type("Seen with", "Binoculars")
+    tab.click("Send report")
+    expect tab.has_text(css(".pair"), "That time hasn't come yet")
+    tab.type("Time first seen, at the site", "18:10")
+    tab.click("Send report")
+    expect tab.is_visible("Seen at 6:10 PM local time, with binoculars.")
+
+    tab.click("Withdraw siti's report")
+    tab.click("Withdraw it")
+    tab.click("Hidden by cloud")
+    tab.click("Send report")
+    expect tab.is_visible("Withdrawn by siti") and statuses(tab)[0] == "Cloud"
+  })
+}
+
+test "a report reaches the committee's open board once, whatever the network does" with test_tabs {
+  play(() => {
+    (chair, siti) = (plan_tonight(), observer_at(jakarta, "siti"))
+    wait_until("11:50")
+    (office, tab) = (chair.open_tab("/"), siti.open_tab("/"))
+    tab.click("Clear sky, no crescent")
+    tab.set_network(each(:lost_request(1), :lost_reply(1), :repeat(5s)))
+    tab.click("Send report")
+    wait(45s)
+    expect statuses(office)[0] == "Clear, not seen" and office.count(css(".others li")) == 1
+    expect not tab.has_text(css("body"), "already reported")
+  })
+}
+
+test "a member takes down a sighting from the board" with test_tabs {
+  play(() => {
+    (_, maryam) = (plan_tonight(), member("maryam"))
+    wait_until("18:30")
+    tab = maryam.open_tab("/")
+    tab.click("Take down a report")
+    tab.type("Site", "Lagos")
+    tab.type("Witness's name", "Imam Musa")
+    tab.click("The crescent")
+    tab.type("Time first seen, at the site", "19:20")
+    tab.type("Seen with", "The naked eye")
+    tab.click("Save report")
+    expect statuses(tab) == ["Overdue", "Sighting claimed", "Sun not set"]
+    expect tab.is_visible("Imam Musa, received 6:30 PM, taken down by maryam")
+  })
+}
+
+test "an observer who has been moved can't report for their old site, or read it" {
+  play(() => {
+    (chair, (siti, siti_id)) = (plan_tonight(), invited("siti", :observer, jakarta))
+    wait_until("18:30")
+    _ = chair.send(
+      Server.people.post(siti_id, Edit.of(Post { site_id: jakarta }, Post { site_id: lagos }))
+    )
+    expect send_report(siti, jakarta, :clear) fails e and e.message.contains("aren't posted")
+    expect statuses_for(siti) == [none, some(:watching), some(:to_come)]
   })
 }

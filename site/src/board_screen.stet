@@ -1,7 +1,10 @@
 // An evening's board. The server sends each person only what they may see of it.
+import icons { Icon }
 import time { Date }
 import ../../src/board { Board }
 import ./layout { Layout }
+import ./own_site { OwnSitePanel }
+import ./report_forms { RelayDialog }
 import ./report_lists { OtherReports, Sightings, SiteReports }
 import ./sky { Headline, Sky }
 import ./statuses { Tally }
@@ -28,16 +31,23 @@ view BoardScreen(date: Date) at "/evenings/{date}" in Layout {
 }
 
 view EveningBoard(board: Board) {
+  var is_relaying = false
+
   <title>{words.month(board.evening)}</title>
   <Sky>
     <Headline board={board}/>
     if board.audience is :committee {
-      <div class="row">
-        <a class="button" href="/evenings/{board.date}/plan">"Viewing times"</a>
-      </div>
+      <CommitteeButtons board={board} on.relay={@is_relaying = true}/>
     }
   </Sky>
+  if @is_relaying {
+    <RelayDialog board={board} on.close={@is_relaying = false}/>
+  }
   if board.sites.is_empty() { return }
+  if board.audience is :observer {
+    <OwnSitePanel board={board}/>
+    if not board.reports.is_empty() { <SiteReports shown={board.reports} now={board.now}/> }
+  }
   if board.audience is :committee { <Tally sites={board.sites}/> }
   <Timeline board={board}/>
   if board.audience is :committee {
@@ -45,7 +55,16 @@ view EveningBoard(board: Board) {
       <Sightings shown={board.reports} now={board.now}/>
       <OtherReports shown={board.reports} now={board.now}/>
     </div>
-  } else if not board.reports.is_empty() {
-    <SiteReports shown={board.reports} now={board.now}/>
   }
+}
+
+view CommitteeButtons(board: Board, on.relay) {
+  <div class="row">
+    if board.sites.any(site => site.status is not some(:to_come)) {
+      <button on.click={on.relay()}><Icon name={icons.phone}/>"Take down a report"</button>
+    }
+    <a class="button" href="/evenings/{board.date}/plan">
+      <Icon name={icons.clock}/>"Viewing times"
+    </a>
+  </div>
 }

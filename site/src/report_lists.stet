@@ -94,7 +94,12 @@ view Byline(report: ShownReport, now: Moment) {
 view Withdrawal(report: ShownReport) {
   fn withdraw() {
     detail = "It will stay on the record, marked as withdrawn, and will no longer count."
-    if await dialog.confirm("Withdraw this report?", detail: detail, accept: "Withdraw it", is_destructive: true) {
+    if await dialog.confirm(
+      "Withdraw this report?",
+      detail: detail,
+      accept: "Withdraw it",
+      is_destructive: true,
+    ) {
       await Server.reports.withdraw(report.id)
     }
   }
@@ -103,7 +108,13 @@ view Withdrawal(report: ShownReport) {
     <p><span class="badge">"Withdrawn by {name}"</span></p>
   } else if report.may_withdraw {
     <p>
-      <button class="small" aria-label="Withdraw {report.witness}'s report" on.click={await withdraw()}>"Withdraw"</button>
+      <button
+        class="small"
+        aria-label="Withdraw {report.witness}'s report"
+        on.click={await withdraw()}
+      >
+        "Withdraw"
+      </button>
     </p>
   }
 }
