@@ -4,7 +4,7 @@ import calls
 import time { Date }
 import server/backend { Staff, Tx, User }
 import server/private_rows
-import ./records { Report, ReportKey, SiteId }
+import ./records { Report, ReportKey, Review, ReviewKey, SiteId }
 import ./roles
 import ./state { State }
 
@@ -18,6 +18,8 @@ pub fn audience(user: User?) -> Audience {
   known = user else return :visitor
   if roles.is_on_committee(known.role) { :committee } else { :observer }
 }
+
+pub fn may_publish(user: User) -> Bool { roles.is_chair(user.role) }
 
 // ## Reports
 
@@ -55,4 +57,22 @@ pub fn check_is_posted_at(db: State, tx: Tx, site_id: SiteId) {
 
 pub fn may_withdraw(user_id: Str, rank: Int, saved: Report) -> Bool {
   if saved.is_relayed { roles.is_on_committee(rank) } else { saved.entered_by == user_id }
+}
+
+// ## Reviews
+
+// This is the only way that an export can look inside a review.
+pub fn review(db: State, user: User, key: ReviewKey) -> Review? {
+  claim if result is not none { user.role >= 1 }
+
+  if not roles.is_on_committee(user.role) { return none }
+  stored = try db.reviews.get(key)
+  stored.read(private_rows.read_as(stored.owner))
+}
+
+// Returns why a committee member can't review this sighting, or none if they can.
+pub fn review_refusal(user_id: Str, sighting: Report) -> Text? {
+  if sighting.is_witnessed_by(user_id) { return "You can't review your own sighting." }
+  if not sighting.stands() { return "That sighting has been withdrawn." }
+  none
 }

@@ -59,3 +59,9 @@ pub fn Report.is_sighting(self) -> Bool { @finding is :seen(_) }
 pub fn Report.is_witnessed_by(self, user_id: Str) -> Bool {
   not @is_relayed and @entered_by == user_id
 }
+
+// A report's key, and then a committee member's user id.
+pub type ReviewKey = (Date, SiteId, Int, Text)
+pub type Opinion = accept | unsure | reject
+
+pub data Review { opinion: Opinion, reason: Note }

@@ -8,6 +8,7 @@ import ./evenings
 import ./people
 import ./reports
 import ./reset
+import ./reviews
 import ./sites
 import ./state { database }
 import ./viewings
@@ -27,6 +28,7 @@ pub fn add(edit router: backend.Router) {
   people.add_routes(edit router)
   reports.add_routes(edit router)
   reset.add_routes(edit router)
+  reviews.add_routes(edit router)
   sites.add_routes(edit router)
   viewings.add_routes(edit router)
   backend.add_sign_out(edit router, database)

@@ -63,3 +63,19 @@ pub fn reports_stay(before: State, after: State, tx: Tx) -> Bool {
       and now == Report { ..was, withdrawal: Withdrawal { by: tx.user_id, at: tx.now } }
   })
 }
+
+// ## Reviews
+
+pub fn reviews_are_own(before: State, after: State, tx: Tx) -> Bool {
+  after.reviews.all_changes(before.reviews, (key, _, _) => {
+    report = opened(before.reports.get((key.0, key.1, key.2)) else return false)
+    is_own_sighting = not report.is_relayed and report.entered_by == tx.user_id
+    roles.is_on_committee(tx.role) and key.3 == tx.user_id and not is_own_sighting
+  })
+}
+
+pub fn readings_are_own(before: State, after: State, tx: Tx) -> Bool {
+  after.readings.all_changes(before.readings, (key, _, _) => {
+    key.3 == tx.user_id and before.reports.has((key.0, key.1, key.2))
+  })
+}

@@ -5,7 +5,7 @@ import server/members
 import server/private_rows { Private }
 import server/saved_state
 import server/store
-import ./records { Evening, Report, ReportKey, Site, SiteId, UserName, Viewing }
+import ./records { Evening, Report, ReportKey, Review, ReviewKey, Site, SiteId, UserName, Viewing }
 import ./roles { Role }
 import ./rules
 
@@ -17,6 +17,8 @@ pub type State {
   pub evenings: store.Table<Date, Evening> = store.Table(),
   pub viewings: store.Table<(Date, SiteId), Viewing> = store.Table(),
   pub reports: store.Table<ReportKey, Private<Report>> = store.Table(),
+  pub reviews: store.Table<ReviewKey, Private<Review>> = store.Table(),
+  pub readings: store.Table<ReviewKey, Moment> = store.Table(),  // when each sighting was read
 }
 
 pub State is store.Tables
@@ -41,7 +43,16 @@ pub State is saved_state.Stored {
   // saved. A `proved require` also has the prover show that no mutation can break that rule.
   fn rules(before: State, after: State, edit tx: saved_state.Tx) {
     // A new table won't compile until it's listed here. Give it a rule too.
-    State { names: _, sites: _, postings: _, evenings: _, viewings: _, reports: _ } = after
+    State {
+      names: _,
+      sites: _,
+      postings: _,
+      evenings: _,
+      viewings: _,
+      reports: _,
+      reviews: _,
+      readings: _,
+    } = after
 
     names_are_own = rules.names_are_own(before, after, tx)
     tx.guard_rule("only the committee can set someone else's name", names_are_own)
@@ -62,5 +73,15 @@ pub State is saved_state.Stored {
     reports_stay = rules.reports_stay(before, after, tx)
     proved_reports_stay = tx.keeps_rule("a report can be withdrawn, but not changed", reports_stay)
     proved require proved_reports_stay
+
+    own_reviews = rules.reviews_are_own(before, after, tx)
+    proved_own_reviews =
+      tx.keeps_rule("a member reviews as themselves, and not their own sighting", own_reviews)
+    proved require proved_own_reviews
+
+    own_readings = rules.readings_are_own(before, after, tx)
+    proved_own_readings =
+      tx.keeps_rule("a sighting is marked as read by its reader, once it has come", own_readings)
+    proved require proved_own_readings
   }
 }

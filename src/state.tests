@@ -83,3 +83,18 @@ test "a report can be withdrawn, but not changed" {
 
   expect not is_allowed(by, :chair, db => db.reports.remove((tonight, 1, 1)))
 }
+
+test "a member reviews as themselves, and not their own sighting" {
+  review = Private("committee", Review { opinion: :accept, reason: "" })
+  expect is_allowed("maryam", :member, db => db.reviews.put((tonight, 1, 1, "maryam"), review))
+  expect not is_allowed("idris", :chair, db => db.reviews.put((tonight, 1, 1, "maryam"), review))
+  expect not is_allowed("zaid", :observer, db => db.reviews.put((tonight, 1, 1, "zaid"), review))
+  expect not is_allowed("omar", :member, db => db.reviews.put((tonight, 1, 1, "omar"), review))
+}
+
+test "a sighting is marked as read by its reader, once it has come" {
+  now = at_hour(19)
+  expect is_allowed("idris", :chair, db => db.readings.put((tonight, 1, 1, "idris"), now))
+  expect not is_allowed("maryam", :member, db => db.readings.put((tonight, 1, 1, "idris"), now))
+  expect not is_allowed("idris", :chair, db => db.readings.put((tonight, 1, 2, "idris"), now))
+}

@@ -5,6 +5,7 @@ import ./access
 import ./account
 import ./records { Finding, Report, ReportKey }
 import ./reports { ReportId }
+import ./reviews { ShownReview }
 import ./site_clock
 import ./sites
 import ./state { State }
@@ -19,6 +20,10 @@ pub data ShownReport {
   received_at: Moment,
   withdrawn_by: Text?,
   is_outside_viewing: Bool,
+  reviews: List<ShownReview>,
+  needs_review: Bool,
+  needs_reading: Bool,  // by this chair
+  may_review: Bool,
   may_withdraw: Bool,
 }
 
@@ -35,6 +40,8 @@ pub fn for_evening(db: State, user: User, date: Date) -> List<ShownReport> {
 }
 
 fn shown(db: State, user: User, key: ReportKey, report: Report) -> ShownReport {
+  given = reviews.of_report(db, user, key)
+  is_for_review = report.is_sighting() and access.audience(user) is :committee
   ShownReport {
     id: ReportId(key),
     site_name: sites.find(db, key.1).name,
@@ -45,6 +52,12 @@ fn shown(db: State, user: User, key: ReportKey, report: Report) -> ShownReport {
     received_at: report.received_at,
     withdrawn_by: report.withdrawal.map(withdrawal => account.name_of(db, withdrawal.by)),
     is_outside_viewing: is_outside_viewing(db, key, report),
+    needs_review: is_for_review and report.stands() and given.is_empty(),
+    needs_reading: is_for_review
+      and access.may_publish(user)
+      and not reviews.has_read(db, user.id, key),
+    reviews: given,
+    may_review: is_for_review and access.review_refusal(user.id, report) is none,
     may_withdraw: report.stands() and access.may_withdraw(user.id, user.role, report),
   }
 }

@@ -5,6 +5,7 @@ import ../../src/records { Aid, Finding }
 import ../../src/reports
 import ../../src/status { Status }
 import ../../src/testimony { ShownReport }
+import ./review_panel { ReviewPanel }
 import ./statuses { StatusBadge }
 import ./words
 
@@ -34,9 +35,12 @@ view SightingCard(report: ShownReport, now: Moment) {
   :seen(sighting) = report.finding else return
 
   <article class="card stack sighting" class.withdrawn={report.withdrawn_by is not none}>
-    <div>
-      <h3>{report.site_name}</h3>
-      <Byline report={report} now={now}/>
+    <div class="row">
+      <div>
+        <h3>{report.site_name}</h3>
+        <Byline report={report} now={now}/>
+      </div>
+      <div class="end"><Withdrawal report={report}/></div>
     </div>
     <p class="claim">
       "Seen at {locale.time(sighting.at)} local time, with {aid_name(sighting.aid).lower_ascii()}."
@@ -45,7 +49,7 @@ view SightingCard(report: ShownReport, now: Moment) {
       <p class="alert warning">"That's outside the site's viewing time."</p>
     }
     if not report.note.is_blank() { <blockquote>{report.note}</blockquote> }
-    <Withdrawal report={report}/>
+    <ReviewPanel report={report}/>
   </article>
 }
 

@@ -1,0 +1,102 @@
+// The committee's part of a sighting's card.
+import editing { Draft }
+import icons { Icon }
+import widgets/dialog
+import ../../src/records { Opinion }
+import ../../src/reviews
+import ../../src/testimony { ShownReport }
+
+pub view ReviewPanel(report: ShownReport) {
+  live has_reviewed = report.reviews.any(review => review.is_own)
+  live whose = "{report.witness}'s sighting"
+  var is_reviewing = false
+
+  if not report.reviews.is_empty() {
+    <ul class="reviews" aria-label="Reviews">
+      for i, review in report.reviews key i {
+        <li>
+          <span class="status {tone(review.details.opinion)}">
+            "{review.reviewer} {verb(review.details.opinion)}"
+          </span>
+          if not review.details.reason.is_blank() {
+            <span class="muted">{review.details.reason}</span>
+          }
+        </li>
+      }
+    </ul>
+  }
+  if report.may_review or report.needs_review or report.needs_reading {
+    <div class="row">
+      if report.needs_reading {
+        <button
+          class="primary"
+          aria-label="I've read {@whose}"
+          on.click={await Server.reviews.mark_read(report.id)}
+        >
+          <Icon name={icons.check}/>"I've read this"
+        </button>
+      }
+      if report.may_review {
+        <button aria-label="Review {@whose}" on.click={@is_reviewing = true}>
+          if @has_reviewed { "Change my review" } else { "Review" }
+        </button>
+      }
+      if report.needs_review { <span class="badge warning end">"Not reviewed yet"</span> }
+    </div>
+  }
+  if @is_reviewing {
+    <ReviewDialog report={report} on.close={@is_reviewing = false}/>
+  }
+}
+
+view ReviewDialog(report: ShownReport, on.close) {
+  var draft = Draft.of(report.reviews.first_where(review => review.is_own)?.details)
+
+  <dialog.Dialog aria-label="Review a sighting" on.close={on.close()}>
+    <h2>"{report.witness}'s sighting at {report.site_name}"</h2>
+    <form
+      edits={edit @draft}
+      key={report.id.number}
+      on.submit={
+        await Server.reviews.give(report.id, form)
+        on.close()
+      }
+    >
+      <fieldset class="choices" name="opinion">
+        <legend>"What do you make of it?"</legend>
+        for opinion in Opinion.all {
+          <label class="choice">
+            <input type="radio" name="opinion" value={opinion.name} checked={edit @draft.opinion}/>
+            <span>{choice(opinion)}</span>
+          </label>
+        }
+      </fieldset>
+      <div>
+        <label>"Your reasons" <textarea rows="3" value={edit @draft.reason}></textarea></label>
+      </div>
+      <p class="muted">"Only the committee sees reviews."</p>
+      <footer>
+        <button type="button" on.click={on.close()}>"Cancel"</button>
+        <button class="primary">"Save review"</button>
+      </footer>
+    </form>
+  </dialog.Dialog>
+}
+
+table choice(opinion: Opinion) -> Str {
+  :accept => "I accept it"
+  :unsure => "I'm not sure"
+  :reject => "I reject it"
+}
+
+table verb(opinion: Opinion) -> Str {
+  :accept => "accepts it"
+  :unsure => "isn't sure"
+  :reject => "rejects it"
+}
+
+table tone(opinion: Opinion) -> Literal {
+  :accept => "success"
+  :unsure => "warning"
+  :reject => "danger"
+}

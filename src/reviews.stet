@@ -1,0 +1,75 @@
+// What each committee member makes of a claimed sighting. The app lists these, and never counts
+// them.
+import calls { Edit }
+import server/backend { Staff, Tx, User }
+import server/private_rows { Private }
+import ./access
+import ./account
+import ./records { Note, Opinion, Report, ReportKey, Review }
+import ./reports { ReportId }
+import ./state { State }
+
+pub data ReviewDetails { opinion: Opinion, reason: Note }
+pub data ShownReview { reviewer: Text, is_own: Bool, details: ReviewDetails }
+
+fn ReviewDetails.new(saved: Review) -> ReviewDetails {
+  ReviewDetails { opinion: saved.opinion, reason: saved.reason }
+}
+
+// There are none for someone who isn't on the committee.
+pub fn of_report(db: State, user: User, key: ReportKey) -> List<ShownReview> {
+  db.reviews.all().under(key).keys().filter_map(review_key => {
+    saved = try access.review(db, user, review_key)
+    reviewer_id = review_key.3
+    ShownReview {
+      reviewer: account.name_of(db, reviewer_id),
+      is_own: reviewer_id == user.id,
+      details: ReviewDetails(saved),
+    }
+  })
+}
+
+// The edit begins from none if the member hasn't reviewed this sighting yet.
+export mutation give(
+  staff: Staff,
+  edit db: State,
+  edit tx: Tx,
+  id: ReportId,
+  change: Edit<ReviewDetails?>,
+) -> ReviewDetails? {
+  user = User.of_staff(staff)
+  if access.review_refusal(tx.user_id, sighting(db, user, id)) is some(reason) {
+    fail calls.forbidden(reason)
+  }
+
+  key = (id.date, id.site_id, id.number, tx.user_id)
+  details = change.over(access.review(db, user, key).map(saved => ReviewDetails(saved)))
+    else fail calls.invalid("Choose what you make of it.", field: "opinion")
+  db.reviews.put(key, Private("committee", Review {
+    opinion: details.opinion,
+    reason: details.reason,
+  }))
+
+  db.readings.put(key, tx.now)
+  details
+}
+
+// A sighting that has appeared on the chair's screen may still have gone unnoticed. So each chair
+// says that they've read it, by this or by reviewing it, before they can publish.
+export mutation mark_read(staff: Staff, edit db: State, edit tx: Tx, id: ReportId) {
+  access.check_is_chair(staff)
+  _ = sighting(db, User.of_staff(staff), id)
+  db.readings.put((id.date, id.site_id, id.number, tx.user_id), tx.now)
+}
+
+pub fn has_read(db: State, user_id: Str, key: ReportKey) -> Bool {
+  db.readings.has((key.0, key.1, key.2, user_id))
+}
+
+fn sighting(db: State, user: User, id: ReportId) -> Report {
+  if access.report(db, user, id.row_key()) is some(report) and report.is_sighting() {
+    return report
+  }
+
+  fail calls.not_found("There's no such sighting.")
+}

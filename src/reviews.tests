@@ -1,0 +1,73 @@
+import test_tabs { css }
+import server/scenarios { TestClient }
+import ./board { statuses }
+import ./committee { jakarta, member, plan_tonight, wait_until }
+import ./evenings { tonight }
+import ./main { play }
+import ./people { invited, observer_at }
+import ./reports { report_id, seen_at, send_report }
+
+with scenarios
+
+pub fn give_review(reviewer: TestClient, id: ReportId, opinion: Opinion = :accept) {
+  _ = reviewer.send(Server.reviews.give(id, Edit.of(none, some(ReviewDetails {
+    opinion,
+    reason: "",
+  }))))
+}
+
+test "members review a sighting, and one that's rejected doesn't become a clear sky"
+    with test_tabs {
+  play(() => {
+    (chair, maryam, siti) = (plan_tonight(), member("maryam"), observer_at(jakarta, "siti"))
+    wait_until("11:40")
+    send_report(siti, jakarta, seen_at("18:30"))
+    tab = maryam.open_tab("/")
+    expect tab.is_visible("Not reviewed yet") and not tab.is_visible("I've read this")
+    tab.click("Review siti's sighting")
+    tab.click("Save review")
+    expect tab.has_text(css("dialog"), "Choose what you make of it.")
+    tab.click("I'm not sure")
+    tab.click("Save review")
+    expect tab.texts(css(".reviews .status")) == ["maryam isn't sure"]
+    expect not tab.is_visible("Not reviewed yet")
+
+    give_review(chair, report_id(jakarta), :reject)
+    tab.click("Review siti's sighting")
+    tab.click("I reject it")
+    tab.type("Your reasons", "It was probably Venus.")
+    tab.click("Save review")
+    expect tab.texts(css(".reviews .status")).sorted()
+      == ["The chair rejects it", "maryam rejects it"]
+    expect tab.is_visible("It was probably Venus.") and statuses(tab)[0] == "Sighting claimed"
+    expect siti.send(Server.board.on(tonight)).reports[0].reviews.is_empty()
+  })
+}
+
+test "a witness can't review their own sighting, even once they're on the committee" {
+  play(() => {
+    (chair, (siti, siti_id)) = (plan_tonight(), invited("siti", :observer, jakarta))
+    wait_until("11:40")
+    send_report(siti, jakarta, seen_at("18:30"))
+    expect give_review(siti, report_id(jakarta)) fails e and e.kind is :forbidden
+    chair.send(Server.people.set_role(siti_id, :member))
+    expect give_review(siti, report_id(jakarta)) fails e
+      and e.message == "You can't review your own sighting."
+    expect not siti.send(Server.board.on(tonight)).reports[0].may_review
+  })
+}
+
+test "only a sighting that has arrived can be read, and only one that stands can be reviewed" {
+  play(() => {
+    (chair, maryam, siti) = (plan_tonight(), member("maryam"), observer_at(jakarta, "siti"))
+    wait_until("11:40")
+    expect chair.send(Server.reviews.mark_read(report_id(jakarta))) fails e and e.kind is :not_found
+    send_report(siti, jakarta, seen_at("18:30"))
+    expect maryam.send(Server.reviews.mark_read(report_id(jakarta))) fails e
+      and e.kind is :forbidden
+    siti.send(Server.reports.withdraw(report_id(jakarta)))
+    send_report(siti, jakarta, :cloud)
+    expect give_review(maryam, report_id(jakarta)) fails e and e.message.contains("withdrawn")
+    expect give_review(maryam, report_id(jakarta, 2)) fails e and e.kind is :not_found
+  })
+}
