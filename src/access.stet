@@ -26,23 +26,25 @@ pub fn may_publish(user: User) -> Bool { roles.is_chair(user.role) }
 // A report belongs to its site.
 pub fn owner_for(site_id: SiteId) -> Text { "{site_id}" }
 
-pub fn may_read_site(db: State, user: User, site_id: SiteId) -> Bool {
-  roles.is_on_committee(user.role) or db.postings.get(user.id) == site_id
+pub fn may_read_site(db: State, user: User, date: Date, site_id: SiteId) -> Bool {
+  roles.is_on_committee(user.role) or db.postings.get(user.id) == site_id or db.is_decided(date)
 }
 
 // This is the only way that an export can look inside a report. One that's sealed from the user is
 // none, just as if it didn't exist.
 pub fn report(db: State, user: User, key: ReportKey) -> Report? {
-  claim if result is not none { user.role >= 1 or db.postings.row(user.id) == key.1 }
+  claim if result is not none {
+    user.role >= 1 or db.postings.row(user.id) == key.1 or db.decisions.count_in(:under(key.0)) > 0
+  }
 
-  if not may_read_site(db, user, key.1) { return none }
+  if not may_read_site(db, user, key.0, key.1) { return none }
   stored = try db.reports.get(key)
   stored.read(private_rows.read_as(stored.owner))
 }
 
 // A site's reports, oldest first, or no reports if they're sealed from the user.
 pub fn reports_at(db: State, user: User, date: Date, site_id: SiteId) -> List<(ReportKey, Report)> {
-  if not may_read_site(db, user, site_id) { return [] }
+  if not may_read_site(db, user, date, site_id) { return [] }
   db.reports.all()
     .under((date, site_id))
     .keys()

@@ -48,9 +48,9 @@ fn set_up_users(name: Str) -> Customer {
     people: [user],
     staff: [copy chair, copy clerk],  // They may see every user's data.
     staff_only: [
-      "/_calls/people/*", "/_calls/sites/*", "/_calls/reviews/*", "/_calls/reports/relay",
-      "/_calls/viewings/*", "/_calls/evenings/plan", "/_calls/evenings/update",
-      "/_calls/evenings/delete",
+      "/_calls/people/*", "/_calls/sites/*", "/_calls/decisions/*", "/_calls/reviews/*",
+      "/_calls/reports/relay", "/_calls/viewings/*", "/_calls/evenings/plan",
+      "/_calls/evenings/update", "/_calls/evenings/delete",
     ],
     refused: [(signed_out, "/_calls/account/my_name"), (clerk, only_for_chairs)],
     leavers: [(leaver, chair.new_call(Server.people.set_disabled(leaver_id, true)))],

@@ -2,8 +2,9 @@
 import time { Date, TimeOfDay }
 import server/backend { Now, User }
 import ./access { Audience }
+import ./announcements { Announcement }
 import ./evenings { EveningDetails }
-import ./records { Evening, SiteId, Viewing }
+import ./records { SiteId, Viewing }
 import ./reports
 import ./sites
 import ./state { State }
@@ -13,13 +14,13 @@ import ./testimony { ShownReport }
 pub data SiteLine {
   key id: SiteId,
   name: Text,
-  zone: Text,
   starts: TimeOfDay,
   ends: TimeOfDay,
   starts_at: Moment,
   ends_at: Moment,
   due_at: Moment,
-  status: Status?,  // none if it's sealed from this person
+  status: Status?,      // none if it's sealed from this person
+  is_unfinished: Bool,  // It hasn't reported, or could still see the crescent.
 }
 
 // The site that an observer is posted to. `why_closed` is none while it can report.
@@ -29,28 +30,31 @@ pub data Board {
   date: Date,
   evening: EveningDetails,
   audience: Audience,
+  may_publish: Bool,
   now: Moment,            // The page goes by this, since a device's clock may be wrong.
   sites: List<SiteLine>,  // in the order that their viewing begins
   last_to_report: SiteLine?,
   reports: List<ShownReport>,
   own_site: OwnSite?,
+  decisions: List<Announcement>,  // The newest, which is the one that stands, is first.
 }
 
 export query on(user: User?, db: State, now: Now, date: Date) -> Board by anyone {
-  board_for(db, user, date, now)
+  for_user(db, user, date, now)
 }
 
 // This is none if no evening has been planned.
 export query nearest(user: User?, db: State, now: Now) -> Board? by anyone {
-  evenings.nearest(db, now).map(date => board_for(db, user, date, now))
+  evenings.nearest(db, now).map(date => for_user(db, user, date, now))
 }
 
-fn board_for(db: State, user: User?, date: Date, now: Moment) -> Board {
+pub fn for_user(db: State, user: User?, date: Date, now: Moment) -> Board {
   evening = evenings.find(db, date)
   var lines = List<SiteLine>()
   for (_, site_id), viewing in db.viewings.all().under(date).to_map() {
-    shown = status_for(db, user, date, site_id, viewing, status.due_at(viewing, evening), now)
-    lines.push(site_line(db, site_id, viewing, evening, shown))
+    due_at = status.due_at(viewing, evening)
+    shown = status_for(db, user, (date, site_id), viewing.starts_at, due_at, now)
+    lines.push(site_line(db, site_id, viewing, due_at, shown, now))
   }
 
   lines.sort_by(line => line.starts_at)
@@ -58,52 +62,62 @@ fn board_for(db: State, user: User?, date: Date, now: Moment) -> Board {
     date,
     evening: EveningDetails(evening),
     audience: access.audience(user),
+    may_publish: user is some(known) and access.may_publish(known),
     now: to_the_minute(now),
     last_to_report: last_to_report(lines, now),
     sites: lines,
     own_site: own_site(db, user, date, now),
     reports: if user is some(reader) { testimony.for_evening(db, reader, date) } else { [] },
+    decisions: announcements.for_evening(db, date),
   }
 }
 
 fn status_for(
   db: State,
   user: User?,
-  date: Date,
-  site_id: SiteId,
-  viewing: Viewing,
+  key: (Date, SiteId),
+  starts_at: Moment,
   due_at: Moment,
   now: Moment,
 ) -> Status? {
-  if user is some(reader) and access.may_read_site(db, reader, site_id) {
+  (date, site_id) = key
+  if user is some(reader) and access.may_read_site(db, reader, date, site_id) {
     received = access.reports_at(db, reader, date, site_id).map(((_, report)) => copy report)
-    return status.of_site(received, viewing.starts_at, due_at, now)
+    return status.of_site(received, starts_at, due_at, now)
   }
 
+  // A visitor sees what the decision rested on, and not a later claim that nobody has judged.
+  if db.is_decided(date) { return announcements.status_of(db, date, site_id) }
+
   // No site can report before its viewing time, so this gives nothing away.
-  if now < viewing.starts_at { :to_come } else { none }
+  if now < starts_at { :to_come } else { none }
 }
 
 fn site_line(
   db: State,
   id: SiteId,
   viewing: Viewing,
-  evening: Evening,
+  due_at: Moment,
   shown: Status?,
+  now: Moment,
 ) -> SiteLine {
-  site = sites.find(db, id)
   Viewing { starts, ends, starts_at, ends_at } = viewing
-  due_at = status.due_at(viewing, evening)
+  is_unfinished = match shown {
+    some(:sighting) => false
+    some(:clear | :cloud) => now < ends_at
+    else => true
+  }
+
   SiteLine {
     id,
-    name: site.name,
-    zone: site.zone,
+    name: sites.find(db, id).name,
     starts,
     ends,
     starts_at,
     ends_at,
     due_at,
     status: shown,
+    is_unfinished,
   }
 }
 

@@ -1,6 +1,7 @@
 // The rows that the server saves. A form shows the message that follows each `where`.
 import time { Date, TimeOfDay }
 import ../share/months { Month }
+import ./status { Status }
 
 pub type UserName = Text
   where not it.is_blank() and it.char_count() <= 100, "Enter a name of up to 100 characters."
@@ -50,6 +51,7 @@ pub data Report {
   entered_by: Text,
   is_relayed: Bool,
   received_at: Moment,
+  decisions_before: Int = 0,  // how many had been published for the evening when this arrived
   withdrawal: Withdrawal? = none,
 }
 
@@ -65,3 +67,23 @@ pub type ReviewKey = (Date, SiteId, Int, Text)
 pub type Opinion = accept | unsure | reject
 
 pub data Review { opinion: Opinion, reason: Note }
+
+// The month's first day is the day after the evening, or else the old month completes thirty days,
+// and it's the day after that.
+pub type Ruling = month_begins | thirty_days
+
+pub type Statement = Text
+  where not it.is_blank() and it.char_count() <= 4_000,
+    "Enter a statement of up to 4,000 characters."
+
+pub data SiteStanding { site_id: SiteId, status: Status }
+
+// `sites` says where each site stood as this was published.
+pub data Decision {
+  ruling: Ruling,
+  statement: Statement,
+  chair_id: Text,
+  chair_name: UserName,
+  published_at: Moment,
+  sites: List<SiteStanding>,
+}

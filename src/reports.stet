@@ -83,8 +83,9 @@ fn add(edit db: State, date: Date, site_id: SiteId, report: Report) {
     )
   }
 
+  dated = Report { ..report, decisions_before: db.decisions.count_under(date) }
   number = db.reports.count_under((date, site_id)) + 1
-  db.reports.insert((date, site_id, number), Private(access.owner_for(site_id), report))
+  db.reports.insert((date, site_id, number), Private(access.owner_for(site_id), dated))
 }
 
 // A witness's watch may be a little fast.

@@ -79,3 +79,24 @@ pub fn readings_are_own(before: State, after: State, tx: Tx) -> Bool {
     key.3 == tx.user_id and before.reports.has((key.0, key.1, key.2))
   })
 }
+
+// ## Decisions
+
+pub fn chair_publishes(before: State, after: State, tx: Tx) -> Bool {
+  after.decisions.all_changes(before.decisions, (_, old_decision, new_decision) => {
+    old_decision is none and roles.is_chair(tx.role) and new_decision?.chair_id == tx.user_id
+  })
+}
+
+// The readings are those from before the change, so publishing can't mark a sighting as read
+// itself.
+pub fn sightings_are_heard(before: State, after: State, tx: Tx) -> Bool {
+  after.decisions.all_changes(before.decisions, (decision_key, _, _) => {
+    after.reports.all().under(decision_key.0).keys().all(key => {
+      report = opened(after.reports.get(key) else return true)
+      is_read = before.readings.has((key.0, key.1, key.2, tx.user_id))
+      needs_review = report.withdrawal is none and before.reviews.count_under(key) == 0
+      report.finding is not :seen(_) or (is_read and not needs_review)
+    })
+  })
+}

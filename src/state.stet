@@ -5,7 +5,9 @@ import server/members
 import server/private_rows { Private }
 import server/saved_state
 import server/store
-import ./records { Evening, Report, ReportKey, Review, ReviewKey, Site, SiteId, UserName, Viewing }
+import ./records {
+  Decision, Evening, Report, ReportKey, Review, ReviewKey, Site, SiteId, UserName, Viewing,
+}
 import ./roles { Role }
 import ./rules
 
@@ -18,10 +20,13 @@ pub type State {
   pub viewings: store.Table<(Date, SiteId), Viewing> = store.Table(),
   pub reports: store.Table<ReportKey, Private<Report>> = store.Table(),
   pub reviews: store.Table<ReviewKey, Private<Review>> = store.Table(),
-  pub readings: store.Table<ReviewKey, Moment> = store.Table(),  // when each sighting was read
+  pub readings: store.Table<ReviewKey, Moment> = store.Table(),       // when each sighting was read
+  pub decisions: store.Table<(Date, Int), Decision> = store.Table(),  // numbered from 1
 }
 
 pub State is store.Tables
+
+pub fn State.is_decided(self, date: Date) -> Bool { @decisions.count_under(date) > 0 }
 
 pub const database = saved_state.Database<State>.new()
 
@@ -52,6 +57,7 @@ pub State is saved_state.Stored {
       reports: _,
       reviews: _,
       readings: _,
+      decisions: _,
     } = after
 
     names_are_own = rules.names_are_own(before, after, tx)
@@ -83,5 +89,14 @@ pub State is saved_state.Stored {
     proved_own_readings =
       tx.keeps_rule("a sighting is marked as read by its reader, once it has come", own_readings)
     proved require proved_own_readings
+
+    chair_publishes = rules.chair_publishes(before, after, tx)
+    proved_chair = tx.keeps_rule("only the chair publishes, and a decision stays", chair_publishes)
+    proved require proved_chair
+
+    sightings_heard = rules.sightings_are_heard(before, after, tx)
+    proved_heard =
+      tx.keeps_rule("no sighting is unread or unreviewed at a decision", sightings_heard)
+    proved require proved_heard
   }
 }

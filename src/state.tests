@@ -1,8 +1,8 @@
 // These tests break each rule on purpose. The mutations never do, so nothing else would notice if
 // one were weakened or removed.
 import ./evenings { tonight }
-import ./records { Withdrawal }
-import ./status { report_of, seen }
+import ./records { Ruling, Withdrawal }
+import ./status { report_of, seen, withdrawn }
 
 // It's 19:00. Omar and Zaid are at site 1, where Omar has seen the crescent. Site 2 is looking too,
 // and site 3 hasn't begun.
@@ -35,7 +35,10 @@ fn put_report(edit db: State, site_id: SiteId, number: Int, report: Report) {
 fn relayed(report: Report) -> Report { Report { ..report, is_relayed: true } }
 
 fn is_allowed(user_id: Str, role: Role, make_edit: fn(edit State)) -> Bool {
-  before = sample_state()
+  is_allowed_from(sample_state(), user_id, role, make_edit)
+}
+
+fn is_allowed_from(before: State, user_id: Str, role: Role, make_edit: fn(edit State)) -> Bool {
   var after = copy before, tx = saved_state.fake_tx(user_id, at_hour(19), role.rank())
   make_edit(edit after)
   saved_state.run_rules(before, after, edit tx)
@@ -74,10 +77,10 @@ test "no site reports before its viewing time" {
 
 test "a report can be withdrawn, but not changed" {
   by = each("omar", "zaid")
-  withdrawn = Report { ..report_of(seen), withdrawal: Withdrawal { by, at: at_hour(19) } }
-  expect is_allowed(by, :member, db => put_report(edit db, 1, 1, withdrawn)) == (by == "omar")
+  taken_back = Report { ..report_of(seen), withdrawal: Withdrawal { by, at: at_hour(19) } }
+  expect is_allowed(by, :member, db => put_report(edit db, 1, 1, taken_back)) == (by == "omar")
   expect not is_allowed(by, :chair, db => put_report(edit db, 1, 1, Report {
-    ..withdrawn,
+    ..taken_back,
     finding: :clear,
   }))
 
@@ -97,4 +100,54 @@ test "a sighting is marked as read by its reader, once it has come" {
   expect is_allowed("idris", :chair, db => db.readings.put((tonight, 1, 1, "idris"), now))
   expect not is_allowed("maryam", :member, db => db.readings.put((tonight, 1, 1, "idris"), now))
   expect not is_allowed("idris", :chair, db => db.readings.put((tonight, 1, 2, "idris"), now))
+}
+
+fn decision_by(chair_id: Str, ruling: Ruling = :month_begins) -> Decision {
+  Decision {
+    ruling,
+    statement: "So decided.",
+    chair_id,
+    chair_name: "Idris",
+    published_at: at_hour(19),
+    sites: [],
+  }
+}
+
+fn publish(edit db: State, chair_id: Str) {
+  db.decisions.insert((tonight, 1), decision_by(chair_id))
+}
+
+fn read_and_review(edit db: State) {
+  db.readings.put((tonight, 1, 1, "idris"), at_hour(19))
+  db.reviews.put((tonight, 1, 1, "maryam"), Private("committee", Review {
+    opinion: :accept,
+    reason: "",
+  }))
+}
+
+test "only the chair publishes, and a decision stays" {
+  var heard = sample_state()
+  read_and_review(edit heard)
+  expect is_allowed_from(heard, "idris", :chair, db => publish(edit db, "idris"))
+  expect not is_allowed_from(heard, "idris", :member, db => publish(edit db, "idris"))
+  expect not is_allowed_from(heard, "idris", :chair, db => publish(edit db, "deputy"))
+
+  publish(edit heard, "idris")
+  reversed = decision_by("idris", :thirty_days)
+  expect is_allowed_from(heard, "idris", :chair, db => db.decisions.put((tonight, 2), reversed))
+  expect not is_allowed_from(heard, "idris", :chair, db => db.decisions.put((tonight, 1), reversed))
+  expect not is_allowed_from(heard, "idris", :chair, db => db.decisions.remove((tonight, 1)))
+}
+
+test "no sighting is unread or unreviewed at a decision" {
+  var before = sample_state()
+  read_and_review(edit before)
+  expect not is_allowed_from(before, "deputy", :chair, db => publish(edit db, "deputy"))
+  match each("unread", "unreviewed", "another") {
+    "unread" => before.readings.remove((tonight, 1, 1, "idris"))
+    "unreviewed" => before.reviews.remove((tonight, 1, 1, "maryam"))
+    else => put_report(edit before, 2, 1, withdrawn(report_of(seen)))
+  }
+
+  expect not is_allowed_from(before, "idris", :chair, db => publish(edit db, "idris"))
 }

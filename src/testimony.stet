@@ -18,6 +18,7 @@ pub data ShownReport {
   witness: Text,
   relayed_by: Text?,
   received_at: Moment,
+  decisions_before: Int,
   withdrawn_by: Text?,
   is_outside_viewing: Bool,
   reviews: List<ShownReview>,
@@ -50,6 +51,7 @@ fn shown(db: State, user: User, key: ReportKey, report: Report) -> ShownReport {
     witness: report.witness,
     relayed_by: if report.is_relayed { account.name_of(db, report.entered_by) } else { none },
     received_at: report.received_at,
+    decisions_before: report.decisions_before,
     withdrawn_by: report.withdrawal.map(withdrawal => account.name_of(db, withdrawal.by)),
     is_outside_viewing: is_outside_viewing(db, key, report),
     needs_review: is_for_review and report.stands() and given.is_empty(),

@@ -1,0 +1,115 @@
+// Publishing the committee's decision. The ruling is whatever the chair chose, and nothing here
+// works one out from the reports.
+import calls { Seen }
+import time { Date }
+import server/backend { Now, Staff, Tx, User }
+import ./access
+import ./board { Board }
+import ./account
+import ./evenings { EveningDetails }
+import ./records { Decision, ReportKey, Ruling, SiteId, SiteStanding, Statement }
+import ./reports { ReportId }
+import ./reviews { ReviewDetails }
+import ./sites
+import ./state { State }
+
+// All that a decision rests on, apart from the time.
+pub data Evidence {
+  evening: EveningDetails,
+  site_ids: List<SiteId>,
+  reports: List<Exhibit>,
+  decision_count: Int,
+}
+
+pub data Exhibit { id: ReportId, stands: Bool, reviews: List<ReviewDetails> }
+
+fn Evidence.new(shown: Board) -> Evidence {
+  Evidence {
+    evening: shown.evening,
+    site_ids: shown.sites.map(site => site.id),
+    reports: shown.reports.map(report => Exhibit {
+      id: report.id,
+      stands: report.withdrawn_by is none,
+      reviews: report.reviews.map(review => review.details),
+    }),
+    decision_count: shown.decisions.size,
+  }
+}
+
+pub data Papers { board: Board, evidence: Evidence }
+
+// These come in one reply, so that the evidence is always that of the board on the chair's screen.
+export query papers(staff: Staff, db: State, now: Now, date: Date) -> Papers {
+  access.check_is_chair(staff)
+  shown = board.for_user(db, User.of_staff(staff), date, now)
+  Papers { evidence: Evidence(shown), board: shown }
+}
+
+pub data Wording { ruling: Ruling, statement: Statement, is_not_waiting: Bool = false }
+
+// A second decision for an evening is a correction, and the first stays on the record.
+export mutation publish(
+  staff: Staff,
+  edit db: State,
+  edit tx: Tx,
+  date: Date,
+  seen: Seen<Evidence>,
+  wording: Wording,
+) {
+  access.check_is_chair(staff)
+  chair = User.of_staff(staff)
+  check_sightings(db, chair, tx.user_id, date)
+
+  current = board.for_user(db, chair, date, tx.now)
+  seen.check_unchanged(
+    Evidence(current),
+    message: "Nothing was published, since the reports or reviews have just changed. Look them over, and publish again.",
+  )
+  if current.sites.any(site => site.is_unfinished) and not wording.is_not_waiting {
+    fail calls.invalid(
+      "Some sites haven't finished. Wait for them, or say that you aren't waiting.",
+      field: "is_not_waiting",
+    )
+  }
+
+  decision = Decision {
+    ruling: wording.ruling,
+    statement: wording.statement,
+    chair_id: tx.user_id,
+    chair_name: account.name_of(db, tx.user_id),
+    published_at: tx.now,
+    sites: current.sites.map(site => SiteStanding {
+      site_id: site.id,
+      status: site.status else panic("nothing is sealed from the chair"),
+    }),
+  }
+
+  db.decisions.insert((date, db.decisions.count_under(date) + 1), decision)
+}
+
+fn check_sightings(db: State, chair: User, chair_id: Str, date: Date) {
+  keys = db.reports.all().under(date).keys()
+  if keys.first_where(key => is_unread(db, chair, chair_id, key)) is some((_, site_id, _)) {
+    site = sites.find(db, site_id).name
+    fail calls.invalid(
+      "Nothing was published. A sighting has arrived from {site} that you haven't read."
+    )
+  }
+
+  if keys.first_where(key => is_unreviewed(db, chair, key)) is some((_, site_id, _)) {
+    site = sites.find(db, site_id).name
+    fail calls.invalid("Nothing was published. The sighting from {site} hasn't been reviewed.")
+  }
+}
+
+// These two are true of a report that can't be opened, so that one could never be passed over.
+
+fn is_unread(db: State, chair: User, chair_id: Str, key: ReportKey) -> Bool {
+  report = access.report(db, chair, key) else return true
+  report.is_sighting() and not reviews.has_read(db, chair_id, key)
+}
+
+fn is_unreviewed(db: State, chair: User, key: ReportKey) -> Bool {
+  report = access.report(db, chair, key) else return true
+  report.is_sighting() and report.stands() and db.reviews.count_under(key) == 0
+}

@@ -1,0 +1,169 @@
+import calls { ExportCall }
+import tasks
+import server/scenarios { TestClient, anonymous, wait }
+import ./committee { jakarta, lagos, member, plan_tonight, wait_until }
+import ./evenings { tonight }
+import ./main { play }
+import ./people { invited, observer_at }
+import ./reports { report_id, seen_at, send_report, statuses_for }
+import ./reviews { give_review }
+
+with scenarios
+
+// The call that the chair's screen would make, from what it shows now.
+pub fn publishing(
+  chair: TestClient,
+  ruling: Ruling = :thirty_days,
+  is_not_waiting: Bool = true,
+) -> ExportCall<()> {
+  seen = Seen.of(chair.send(Server.decisions.papers(tonight)).evidence)
+  Server.decisions.publish(tonight, seen, Wording {
+    ruling,
+    statement: "So decided.",
+    is_not_waiting,
+  })
+}
+
+fn published() -> List<Ruling> {
+  anonymous().send(Server.board.on(tonight)).decisions.map(decision => decision.ruling)
+}
+
+test "publishing is refused until each sighting has been read by this chair, and reviewed" {
+  play(() => {
+    (chair, (deputy, _), maryam) = (plan_tonight(), invited("deputy", :chair), member("maryam"))
+    siti = observer_at(jakarta, "siti")
+    wait_until("11:40")
+    from_before = publishing(chair)
+    send_report(siti, jakarta, seen_at("18:30"))
+    unread = "Nothing was published. A sighting has arrived from Jakarta that you haven't read."
+    expect chair.send(from_before) fails e and e.message == unread
+
+    // It isn't enough that it's on their screen, or that another chair has read it.
+    deputy.send(Server.reviews.mark_read(report_id(jakarta)))
+    expect chair.send(publishing(chair)) fails e and e.message == unread
+    chair.send(Server.reviews.mark_read(report_id(jakarta)))
+    expect chair.send(publishing(chair)) fails e and e.message.contains("hasn't been reviewed")
+    give_review(maryam, report_id(jakarta))
+    expect published().is_empty()
+
+    // The ruling is the chair's, even against the reviews.
+    chair.send(publishing(chair, :thirty_days))
+    expect published() == [:thirty_days]
+  })
+}
+
+test "a withdrawn sighting has to be read, but needs no review" {
+  play(() => {
+    (chair, maryam) = (plan_tonight(), member("maryam"))
+    wait_until("11:40")
+    maryam.send(Server.reports.relay(tonight, jakarta, "Siti", seen_at("18:30"), ""))
+    maryam.send(Server.reports.withdraw(report_id(jakarta)))
+    expect chair.send(publishing(chair)) fails e and e.message.contains("you haven't read")
+    chair.send(Server.reviews.mark_read(report_id(jakarta)))
+    chair.send(publishing(chair))
+  })
+}
+
+test "publishing is refused if the evidence has changed since the chair saw it" {
+  play(() => {
+    (chair, maryam) = (plan_tonight(), member("maryam"))
+    (siti, bilal) = (observer_at(jakarta, "siti"), observer_at(lagos, "bilal"))
+    wait_until("18:30")
+    send_report(siti, jakarta, seen_at("18:30"))
+    give_review(chair, report_id(jakarta))
+    from_before = publishing(chair, :month_begins)
+    match each("withdrawal", "review", "report") {
+      "withdrawal" => siti.send(Server.reports.withdraw(report_id(jakarta)))
+      "review" => give_review(maryam, report_id(jakarta), :reject)
+      else => send_report(bilal, lagos, :clear)
+    }
+
+    expect chair.send(from_before) fails e and e.message.contains("have just changed")
+    chair.send(publishing(chair))
+  })
+}
+
+test "the chair has to say that they aren't waiting, until every site has finished" {
+  play(() => {
+    chair = plan_tonight()
+    wait_until("02:49")
+    for site_id in 1..=3 {
+      expect chair.send(publishing(chair, is_not_waiting: false)) fails e
+        and e.field == "is_not_waiting"
+      chair.send(Server.reports.relay(tonight, site_id, "Ali", :clear, ""))
+    }
+
+    // Los Angeles has reported, but has a minute left to look.
+    expect chair.send(publishing(chair, is_not_waiting: false)) fails e
+      and e.field == "is_not_waiting"
+    wait(1m)
+    chair.send(publishing(chair, is_not_waiting: false))
+  })
+}
+
+test "nobody but the chair publishes, and neither agreement nor time does it for them" {
+  play(() => {
+    (chair, maryam, siti) = (plan_tonight(), member("maryam"), observer_at(jakarta, "siti"))
+    wait_until("11:40")
+    send_report(siti, jakarta, seen_at("18:30"))
+    for reviewer in [copy chair, copy maryam] { give_review(reviewer, report_id(jakarta)) }
+    for other in [maryam, siti] {
+      expect other.send(publishing(chair)) fails e and e.kind is :forbidden
+    }
+
+    expect anonymous().send(publishing(chair)) fails e and e.kind is :signed_out
+    wait(96h)
+    expect published().is_empty()
+  })
+}
+
+test "a decision opens the reports to observers, and a later sighting is kept for a correction" {
+  play(() => {
+    (chair, siti, bilal) =
+      (plan_tonight(), observer_at(jakarta, "siti"), observer_at(lagos, "bilal"))
+    wait_until("18:30")
+    send_report(siti, jakarta, :cloud)
+    chair.send(publishing(chair))
+    expect statuses_for(bilal) == [some(:cloud), some(:watching), some(:to_come)]
+
+    send_report(bilal, lagos, seen_at("19:25"))
+    expect statuses_for(anonymous()) == [some(:cloud), some(:watching), some(:to_come)]
+    expect chair.send(publishing(chair)) fails e and e.message.contains("from Lagos")
+    give_review(chair, report_id(lagos))
+    chair.send(publishing(chair, :month_begins))
+    expect published() == [:month_begins, :thirty_days]
+    expect statuses_for(anonymous())[1] is some(:sighting)
+    expect anonymous().send(Server.board.on(tonight)).reports.is_empty()
+
+    for_siti = siti.send(Server.board.on(tonight)).reports
+    expect for_siti.map(report => (report.decisions_before, report.reviews.size))
+      == [(1, 0), (0, 0)]
+  })
+}
+
+test "when a sighting races two chairs, it either stops both or is marked as late" {
+  play(() => {
+    (chair, (deputy, _), siti) =
+      (plan_tonight(), invited("deputy", :chair), observer_at(jakarta, "siti"))
+    wait_until("11:40")
+    (people, call) = ([chair, deputy, siti], publishing(chair))
+    sighting = Server.reports.submit(tonight, jakarta, seen_at("18:30"), "")
+    simulate(only: [], () => {
+      replies =
+        tasks.map_index(3, i => people[i].post_call(if i < 2 { copy call } else { copy sighting }))
+      count = replies[..2].count(reply => reply.status() < 300)
+      expect count <= 1 and published().size == count
+      expect people[0].send(Server.board.on(tonight)).reports[0].decisions_before == count
+    })
+  })
+}
+
+test "a decision is published once, even if the server crashes or its disk fails" {
+  play(() => {
+    chair = plan_tonight().with_header("idempotency-key", "the-decision")
+    call = publishing(chair)
+    _ = simulate(() => chair.post_call(call))
+    chair.send(call)
+    expect published() == [:thirty_days]
+  })
+}
