@@ -24,6 +24,18 @@ pub fn find(db: State, date: Date) -> Evening {
   db.evenings.get(date) else fail calls.not_found("No evening is planned for that date.")
 }
 
+pub fn find_undecided(db: State, date: Date) -> Evening {
+  if db.is_decided(date) {
+    fail calls.invalid("The decision has been published, so this evening's plan can't be changed.")
+  }
+
+  find(db, date)
+}
+
+pub fn has_record(db: State, date: Date) -> Bool {
+  db.is_decided(date) or db.reports.count_under(date) > 0
+}
+
 // An evening goes round the world from about 06:00 UTC to the same time the next day, so this
 // measures from the middle of that.
 pub fn nearest(db: State, now: Moment) -> Date? {
@@ -61,12 +73,16 @@ export mutation update(
   date: Date,
   change: Edit<EveningDetails>,
 ) -> EveningDetails {
-  evening = change.over(EveningDetails(find(db, date)))
+  evening = change.over(EveningDetails(find_undecided(db, date)))
   db.evenings.put(date, evening.row())
   evening
 }
 
 export mutation delete(_: Staff, edit db: State, date: Date, seen: Seen<EveningDetails>) {
+  if has_record(db, date) {
+    fail calls.invalid("This evening has a report or a decision, so it can't be deleted.")
+  }
+
   seen.check_unchanged(EveningDetails(find(db, date)))
   for key in db.viewings.all().under(date).keys() { db.viewings.remove(key) }
   db.evenings.remove(date)

@@ -19,6 +19,17 @@ pub fn committee_plans(before: State, after: State, tx: Tx) -> Bool {
     and after.viewings.all_changes(before.viewings, (_, _, _) => is_on_committee)
 }
 
+pub fn plans_stay_on_record(before: State, after: State) -> Bool {
+  evenings_stay = after.evenings.all_changes(before.evenings, (date, _, new_evening) => {
+    before.decisions.count_under(date) == 0
+      and (new_evening is not none or before.reports.count_under(date) == 0)
+  })
+
+  evenings_stay and after.viewings.all_changes(before.viewings, (key, _, _) => {
+    before.decisions.count_under(key.0) == 0 and before.reports.count_under(key) == 0
+  })
+}
+
 // ## Reports
 
 // The claim in main.stet lets only `State.rules` call this.

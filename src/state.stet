@@ -67,6 +67,9 @@ pub State is saved_state.Stored {
     proved_plans = tx.keeps_rule("only the committee makes plans", committee_plans)
     proved require proved_plans
 
+    plans_stay = rules.plans_stay_on_record(before, after)
+    tx.guard_rule("a plan is fixed by a report or a decision", plans_stay)
+
     own_reports = rules.reports_are_own(before, after, tx)
     proved_own_reports =
       tx.keeps_rule("a report is in its sender's name, and for their site", own_reports)

@@ -1,8 +1,10 @@
 // These tests break each rule on purpose. The mutations never do, so nothing else would notice if
 // one were weakened or removed.
-import ./evenings { tonight }
+import ./evenings { days_later, tonight }
 import ./records { Ruling, Withdrawal }
 import ./status { report_of, seen, withdrawn }
+
+const ramadan = Evening { month: :ramadan, year: 1448, grace_minutes: 15 }
 
 // It's 19:00. Omar and Zaid are at site 1, where Omar has seen the crescent. Site 2 is looking too,
 // and site 3 hasn't begun.
@@ -56,7 +58,7 @@ test "only the committee makes plans" {
   site = Site { name: "Fez", zone: "UTC" }
   expect is_allowed("ann", role, db => db.sites.put(each(1, 2), site)) == (role is :member)
   expect is_allowed("ann", role, db => db.postings.put("ann", 1)) == (role is :member)
-  expect is_allowed("ann", role, db => db.evenings.remove(tonight)) == (role is :member)
+  expect is_allowed("ann", role, db => db.evenings.put(days_later(1), ramadan)) == (role is :member)
   expect is_allowed("ann", role, db => db.viewings.put((tonight, 2), from_hour(17)))
     == (role is :member)
 }
@@ -150,4 +152,15 @@ test "no sighting is unread or unreviewed at a decision" {
   }
 
   expect not is_allowed_from(before, "idris", :chair, db => publish(edit db, "idris"))
+}
+
+test "a plan is fixed by a report or a decision" {
+  expect not is_allowed("idris", :chair, db => db.viewings.put((tonight, 1), from_hour(20)))
+  expect not is_allowed("idris", :chair, db => db.evenings.remove(tonight))
+  expect is_allowed("idris", :chair, db => db.evenings.put(tonight, ramadan))
+
+  var decided = sample_state()
+  publish(edit decided, "idris")
+  expect not is_allowed_from(decided, "idris", :chair, db => db.evenings.put(tonight, ramadan))
+  expect not is_allowed_from(decided, "idris", :chair, db => db.viewings.remove((tonight, 3)))
 }

@@ -12,18 +12,42 @@ import ./state { State }
 pub data SiteTimes { key site_id: SiteId, starts: TimeOfDay?, ends: TimeOfDay? }
 pub data Schedule { rows: List<SiteTimes> }
 
-pub data PlannedSite { id: SiteId, name: Text, zone: Text, has_observers: Bool }
-pub data Plan { evening: EveningDetails, sites: List<PlannedSite>, schedule: Schedule }
+pub data PlannedSite { id: SiteId, name: Text, zone: Text, has_observers: Bool, is_fixed: Bool }
+
+pub data Plan {
+  evening: EveningDetails,
+  sites: List<PlannedSite>,
+  schedule: Schedule,
+  is_decided: Bool,
+  may_delete: Bool,
+}
 
 export query plan(_: Staff, db: State, date: Date) -> Plan {
   evening = EveningDetails(evenings.find(db, date))
   schedule = schedule_of(db, date)
-  Plan { evening, sites: schedule.rows.map(row => planned_site(db, row.site_id)), schedule }
+  Plan {
+    evening,
+    sites: schedule.rows.map(row => planned_site(db, date, row.site_id)),
+    schedule,
+    is_decided: db.is_decided(date),
+    may_delete: not evenings.has_record(db, date),
+  }
 }
 
-fn planned_site(db: State, id: SiteId) -> PlannedSite {
+fn planned_site(db: State, date: Date, id: SiteId) -> PlannedSite {
   Site { name, zone, .. } = sites.find(db, id)
-  PlannedSite { id, name, zone, has_observers: not sites.observers_at(db, id).is_empty() }
+  PlannedSite {
+    id,
+    name,
+    zone,
+    has_observers: not sites.observers_at(db, id).is_empty(),
+    is_fixed: is_fixed(db, date, id),
+  }
+}
+
+// Reports and decisions are judged against the times, so those can't be moved afterward.
+fn is_fixed(db: State, date: Date, site_id: SiteId) -> Bool {
+  db.is_decided(date) or db.reports.count_under((date, site_id)) > 0
 }
 
 // The sites go from east to west, as their evenings do.
@@ -41,13 +65,17 @@ fn saved_times(db: State, date: Date, site_id: SiteId) -> SiteTimes {
 }
 
 export mutation save(_: Staff, edit db: State, date: Date, change: Edit<Schedule>) -> Schedule {
-  _ = evenings.find(db, date)
+  _ = evenings.find_undecided(db, date)
   for position, row in change.over(schedule_of(db, date)).rows {
     if row == saved_times(db, date, row.site_id) { continue }
+    site = sites.find(db, row.site_id)
+    if is_fixed(db, date, row.site_id) {
+      fail calls.invalid("{site.name} has reported, so its times can't be changed.")
+    }
+
     if row.starts is none and row.ends is none {
       db.viewings.remove((date, row.site_id))
     } else {
-      site = sites.find(db, row.site_id)
       db.viewings.put((date, row.site_id), checked_viewing(date, row, site.zone, position))
     }
   }
@@ -80,6 +108,7 @@ fn in_zone(date: Date, starts: TimeOfDay, ends: TimeOfDay, zone: Str) -> Viewing
 // Keeps a site's times the same on its own clock, once its zone has been corrected.
 pub fn move_to_zone(edit db: State, site_id: SiteId, zone: Str) {
   for date in db.evenings.all().keys() {
+    if is_fixed(db, date, site_id) { continue }
     saved = db.viewings.get((date, site_id)) else continue
     moved = in_zone(date, saved.starts, saved.ends, zone)
       else fail calls.invalid("The clocks there change during this site's viewing time on {date}.")

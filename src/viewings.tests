@@ -1,9 +1,14 @@
+import calls { Seen }
 import test_tabs { css }
-import server/scenarios { TestClient }
+import server/scenarios { TestClient, wait }
 import ./account { signed_in }
+import ./committee { jakarta, lagos, plan_tonight, wait_until }
+import ./decisions { publishing }
 import ./evenings { shawwal, tonight }
 import ./main { play }
-import ./sites { add_site }
+import ./sites { SiteDetails, add_site }
+import ./reports
+import ./board
 
 with scenarios
 
@@ -71,5 +76,54 @@ test "a member edits an evening and deletes it, and its times go too" with test_
     expect tab.is_visible("No evening has been planned yet.")
     chair.send(Server.evenings.plan(tonight, shawwal))
     expect chair.send(Server.viewings.plan(tonight)).schedule.rows[0].starts is none
+  })
+}
+
+test "a site's times are fixed once it reports, and the whole plan once it's decided"
+    with test_tabs {
+  play(() => {
+    chair = plan_tonight()
+    wait_until("11:30")
+    chair.send(Server.reports.relay(tonight, jakarta, "Siti", :cloud, ""))
+    tab = chair.open_tab("/evenings/2027-03-01/plan")
+    expect tab.is_disabled("Jakarta ends")
+      and tab.is_enabled("Lagos ends")
+      and not tab.is_visible("Delete evening")
+    expect set_times(chair, jakarta, "", "") fails e and e.message.contains("Jakarta has reported")
+    expect chair.send(Server.evenings.delete(tonight, Seen.of(shawwal))) fails e
+      and e.message.contains("can't be deleted")
+    set_times(chair, lagos, "19:05", "19:50")
+
+    saved = SiteDetails { name: "Jakarta", zone: "Asia/Jakarta" }
+    _ = chair.send(Server.sites.update(jakarta, Edit.of(saved, SiteDetails {
+      ..saved,
+      zone: "UTC",
+    })))
+
+    expect "{chair.send(Server.board.on(tonight)).sites[0].starts_at}".contains("T11:10")
+
+    chair.send(publishing(chair))
+    expect set_times(chair, lagos, "", "") fails e and e.message.contains("has been published")
+    ramadan = EveningDetails { ..shawwal, month: :ramadan }
+    expect chair.send(Server.evenings.update(tonight, Edit.of(shawwal, ramadan))) fails e
+      and e.message.contains("has been published")
+    tab.reload()
+    expect not tab.is_visible("Save times") and not tab.is_visible("Save evening")
+  })
+}
+
+test "a site that reports while its times are being edited doesn't stop the others being saved"
+    with test_tabs {
+  play(() => {
+    chair = plan_tonight()
+    wait_until("11:30")
+    tab = chair.open_tab("/evenings/2027-03-01/plan")
+    tab.type("Jakarta ends", "19:30")
+    tab.type("Lagos ends", "20:00")
+    chair.send(Server.reports.relay(tonight, jakarta, "Siti", :cloud, ""))
+    wait(3s)
+    tab.click("Save times")
+    rows = chair.send(Server.viewings.plan(tonight)).schedule.rows
+    expect rows[..2].map(row => row.ends) == [TimeOfDay.parse("18:50"), TimeOfDay.parse("20:00")]
   })
 }

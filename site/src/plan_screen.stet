@@ -34,7 +34,11 @@ view PlanScreen(date: Date) at "/evenings/{date}/plan" in Layout {
     </section>
     <section>
       <h2>"The evening"</h2>
-      <EveningForm date={date} evening={@plan.evening}/>
+      if @plan.is_decided {
+        <p class="alert">"The decision has been published, so this plan can't be changed."</p>
+      } else {
+        <EveningForm date={date} evening={@plan.evening} may_delete={@plan.may_delete}/>
+      }
     </section>
   </div>
 }
@@ -56,29 +60,58 @@ view TimesForm(date: Date, plan: Plan) {
     <ul class="list times">
       for i, row in @draft.rows {
         site = plan.sites.first_where(it => it.id == row.site_id.value()) else continue
-        <TimesRow site={site} times={edit @draft.rows[i]}/>
+        saved = plan.schedule.rows.first_where(it => it.site_id == site.id) else continue
+        <TimesRow site={site} saved={saved} times={edit @draft.rows[i]}/>
       }
     </ul>
-    <footer><button class="primary">"Save times"</button></footer>
+    if not plan.is_decided {
+      <footer><button class="primary">"Save times"</button></footer>
+    }
   </form>
 }
 
-view TimesRow(site: PlannedSite, edit times: Draft<SiteTimes>) {
+view TimesRow(site: PlannedSite, saved: SiteTimes, edit times: Draft<SiteTimes>) {
+  // A site may report while its times are being edited. What was typed would then stop the whole
+  // form.
+  task put_back_fixed_times {
+    restart on site.is_fixed
+
+    if site.is_fixed { @times.set(saved) }
+  }
+
   <li>
     <div>
       <strong>{site.name}</strong>
       <small>
         {words.zone(site.zone)}
-        if not site.has_observers { " · No observer is posted here" }
+        if site.is_fixed {
+          " · Its times are fixed"
+        } else if not site.has_observers {
+          " · No observer is posted here"
+        }
       </small>
     </div>
-    <div><input type="time" aria-label="{site.name} begins" value={edit @times.starts}/></div>
+    <div>
+      <input
+        type="time"
+        disabled={site.is_fixed}
+        aria-label="{site.name} begins"
+        value={edit @times.starts}
+      />
+    </div>
     <span class="muted">"to"</span>
-    <div><input type="time" aria-label="{site.name} ends" value={edit @times.ends}/></div>
+    <div>
+      <input
+        type="time"
+        disabled={site.is_fixed}
+        aria-label="{site.name} ends"
+        value={edit @times.ends}
+      />
+    </div>
   </li>
 }
 
-view EveningForm(date: Date, evening: EveningDetails) {
+view EveningForm(date: Date, evening: EveningDetails, may_delete: Bool) {
   live decision = calls.deciding_on(evening)
   var draft = Draft.of(evening)
 
@@ -100,7 +133,11 @@ view EveningForm(date: Date, evening: EveningDetails) {
   >
     <EveningFields evening={edit @draft}/>
     <footer>
-      <button type="button" class="ghost danger" on.click={await delete()}>"Delete evening"</button>
+      if may_delete {
+        <button type="button" class="ghost danger" on.click={await delete()}>
+          "Delete evening"
+        </button>
+      }
       <button>"Save evening"</button>
     </footer>
   </form>
