@@ -1,6 +1,6 @@
 // Published decisions, as anyone may read them.
 import time { Date }
-import ./records { Ruling, SiteId }
+import ./records { Decision, Ruling, SiteId }
 import ./state { State }
 import ./status { Status }
 
@@ -27,8 +27,12 @@ pub fn for_evening(db: State, date: Date) -> List<Announcement> {
     })
 }
 
+// The decision that stands, which is the newest.
+pub fn standing(db: State, date: Date) -> Decision? {
+  db.decisions.get((date, db.decisions.count_under(date)))
+}
+
 // Where a site stood when the newest decision was published.
 pub fn status_of(db: State, date: Date, site_id: SiteId) -> Status? {
-  newest = try db.decisions.get((date, db.decisions.count_under(date)))
-  newest.sites.first_where(site => site.site_id == site_id)?.status
+  (try standing(db, date)).sites.first_where(site => site.site_id == site_id)?.status
 }

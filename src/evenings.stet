@@ -4,11 +4,12 @@ import fields
 import time { Date }
 import server/backend { Now, Staff }
 import ../share/months { Month }
-import ./records { Evening, GraceMinutes, HijriYear }
+import ./announcements
+import ./records { Evening, GraceMinutes, HijriYear, Ruling }
 import ./state { State }
 
 pub data EveningDetails { month: Month, year: HijriYear, grace_minutes: GraceMinutes = 15 }
-pub data ListedEvening { key date: Date, evening: EveningDetails }
+pub data ListedEvening { key date: Date, evening: EveningDetails, ruling: Ruling? }
 
 pub ListedEvening is fields.Fields
 
@@ -43,8 +44,11 @@ pub fn nearest(db: State, now: Moment) -> Date? {
 }
 
 export query list(db: State) -> List<ListedEvening> by anyone {
-  db.evenings.all()
-    .map(row => ListedEvening { date: row.key(), evening: EveningDetails(row.value()) })
+  db.evenings.all().map(row => ListedEvening {
+    date: row.key(),
+    evening: EveningDetails(row.value()),
+    ruling: announcements.standing(db, row.key())?.ruling,
+  })
 }
 
 const max_days_ahead = 731

@@ -1,18 +1,21 @@
 // An evening's board. The server sends each person only what they may see of it.
 import icons { Icon }
 import time { Date }
+import ../../src/account
 import ../../src/board { Board }
+import ./announcement { EarlierDecisions, Verdict }
 import ./layout { Layout }
 import ./own_site { OwnSitePanel }
 import ./report_forms { RelayDialog }
 import ./report_lists { OtherReports, Sightings, SiteReports }
-import ./sky { Headline, Sky }
+import ./sky { Heading, Progress, Sky }
 import ./statuses { Tally }
 import ./timeline { Timeline }
 import ./words
 
 view FrontPage() at "/" in Layout {
   live nearest = await Server.board.nearest()
+  live me = await Server.account.me()
 
   if @nearest is some(shown) {
     <EveningBoard board={shown} key={shown.date}/>
@@ -20,6 +23,13 @@ view FrontPage() at "/" in Layout {
     <Sky>
       <h1>"Waiting for the West"</h1>
       <p>"No evening has been planned yet."</p>
+      if @me is some(me) and me.role is not :observer {
+        <div class="row">
+          <a class="button" href="/sites">"1. List the sites"</a>
+          <a class="button" href="/people">"2. Invite their observers"</a>
+          <a class="button" href="/evenings">"3. Plan an evening"</a>
+        </div>
+      }
     </Sky>
   }
 }
@@ -31,30 +41,49 @@ view BoardScreen(date: Date) at "/evenings/{date}" in Layout {
 }
 
 view EveningBoard(board: Board) {
-  var is_relaying = false
+  live is_unsealed = board.audience is :committee or not board.decisions.is_empty()
 
   <title>{words.month(board.evening)}</title>
+  <Banner board={board}/>
+  if board.audience is :committee { <SightingAlert board={board}/> }
+  if board.audience is :observer {
+    <OwnSitePanel board={board}/>
+    if not @is_unsealed and not board.reports.is_empty() {
+      <SiteReports shown={board.reports} now={board.now}/>
+    }
+  }
+  if not board.sites.is_empty() {
+    if @is_unsealed { <Tally sites={board.sites}/> }
+    <Timeline board={board}/>
+    if @is_unsealed and board.audience is not :visitor {
+      <div class="columns">
+        <Sightings shown={board.reports} now={board.now}/>
+        <OtherReports shown={board.reports} now={board.now}/>
+      </div>
+    }
+  }
+  <EarlierDecisions board={board}/>
+}
+
+view Banner(board: Board) {
+  var is_relaying = false
+
   <Sky>
-    <Headline board={board}/>
+    if board.decisions.first() is some(decision) {
+      <Verdict board={board} decision={decision}/>
+    } else {
+      <Heading board={board}/>
+    }
+    if board.decisions.is_empty()
+        or (board.audience is :committee and board.last_to_report is not none) {
+      <Progress board={board}/>
+    }
     if board.audience is :committee {
       <CommitteeButtons board={board} on.relay={@is_relaying = true}/>
     }
   </Sky>
   if @is_relaying {
     <RelayDialog board={board} on.close={@is_relaying = false}/>
-  }
-  if board.sites.is_empty() { return }
-  if board.audience is :observer {
-    <OwnSitePanel board={board}/>
-    if not board.reports.is_empty() { <SiteReports shown={board.reports} now={board.now}/> }
-  }
-  if board.audience is :committee { <Tally sites={board.sites}/> }
-  <Timeline board={board}/>
-  if board.audience is :committee {
-    <div class="columns">
-      <Sightings shown={board.reports} now={board.now}/>
-      <OtherReports shown={board.reports} now={board.now}/>
-    </div>
   }
 }
 
@@ -63,8 +92,35 @@ view CommitteeButtons(board: Board, on.relay) {
     if board.sites.any(site => site.status is not some(:to_come)) {
       <button on.click={on.relay()}><Icon name={icons.phone}/>"Take down a report"</button>
     }
-    <a class="button" href="/evenings/{board.date}/plan">
-      <Icon name={icons.clock}/>"Viewing times"
-    </a>
+    if board.decisions.is_empty() {
+      <a class="button" href="/evenings/{board.date}/plan">
+        <Icon name={icons.clock}/>"Viewing times"
+      </a>
+    }
   </div>
+}
+
+// The sightings are far down a long board, so this says at the top when one needs attention.
+view SightingAlert(board: Board) {
+  live published = board.decisions.size
+  live late = board.reports.count(
+    report => report.finding is :seen(_)
+      and @published > 0
+      and report.decisions_before == @published
+  )
+  live unreviewed = board.reports.count(report => report.needs_review)
+
+  if @late > 0 {
+    <p class="alert danger" role="status">
+      <a href="#sightings">
+        "{@late.with_noun("sighting has", "sightings have")} arrived since the decision was published."
+      </a>
+    </p>
+  } else if @unreviewed > 0 {
+    <p class="alert warning" role="status">
+      <a href="#sightings">
+        "{@unreviewed.with_noun("sighting is", "sightings are")} waiting for review."
+      </a>
+    </p>
+  }
 }

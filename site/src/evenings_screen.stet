@@ -15,6 +15,7 @@ import ./words
 const columns = [
   data_table.column("evening.month", "Month", sortable: false),
   data_table.column("date", "Evening"),
+  data_table.column("ruling", "First day of the month", sortable: false),
 ]
 
 view EveningsScreen() at "/evenings" in Layout {
@@ -41,7 +42,14 @@ view EveningsScreen() at "/evenings" in Layout {
         "evening.month" => <a class="row-link" href="/evenings/{row.date}">
           <strong>{words.month(row.evening)}</strong>
         </a>
-        else => "{locale.date(row.date, :full)}"
+        "date" => "{locale.date(row.date, :full)}"
+        else => {
+          if row.ruling is some(ruling) {
+            {words.first_date(row.date, ruling)}
+          } else {
+            <span class="badge">"Not decided yet"</span>
+          }
+        }
       }
     }
   </data_table.Table>

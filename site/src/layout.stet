@@ -1,6 +1,7 @@
 // The frame that goes around every screen.
 import icons { Icon }
 import router
+import tab
 import widgets/dialog
 import widgets/menus
 import widgets/toasts
@@ -9,8 +10,18 @@ import ./sign_in { SignInAgain }
 
 pub view Layout(children: view()) {
   live me = await Server.account.me()
+  live is_signed_in = @me is not none
 
-  task live { await Server.follow_changes() }
+  // A whole community may wait on the front page, so visitors don't each hold a connection open.
+  task keep_up_to_date {
+    restart on @is_signed_in
+
+    if @is_signed_in { await Server.follow_changes() }
+    loop {
+      await sleep(15s)
+      if tab.visible { Server.refresh() }
+    }
+  }
 
   <title>"Waiting for the West"</title>
   if Server.session_ended { <SignInAgain/> }

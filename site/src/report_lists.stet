@@ -91,6 +91,7 @@ view ReportLines(shown: List<ShownReport>, now: Moment) {
 view Byline(report: ShownReport, now: Moment) {
   <p class="muted byline">
     "{report.witness}, received {words.when(report.received_at, now)}"
+    if report.decisions_before > 0 { ", after the decision" }
     if report.relayed_by is some(member) { ", taken down by {member}" }
   </p>
 }

@@ -17,11 +17,12 @@
 .sky :global(h1) { font-size: clamp(1.7rem, 4.5vw, 2.5rem); line-height: 1.15 }
 .sky :global(:is(button, .button):not(.primary)) { color: inherit; background: #ffffff24 }
 .sky :global(:is(button, .button):not(.primary):hover) { background: #ffffff3d }
-.eyebrow { margin-bottom: 0.35rem; color: #f8cf9a; font-weight: 500 }
-.headline { max-width: 46rem; color: #ddd6f7 }
-.lead { color: inherit; font-size: 1.2rem; font-weight: 600 }
+.sky :global(p) { max-width: 46rem; margin: 0 }
+.sky :global(.eyebrow) { margin-bottom: 0.35rem; color: #f8cf9a; font-weight: 500 }
+.sky :global(.lead) { font-size: 1.2rem; font-weight: 600 }
+.progress { display: grid; gap: 0.25rem }
 
 @media print {
   .sky { padding: 0; background: none }
-  .sky, .eyebrow, .headline { color: black }
+  .sky, .sky :global(*) { color: black !important }
 }

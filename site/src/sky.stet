@@ -6,12 +6,15 @@ import ./words
 // It has no moon in it, so that it can't be taken for an answer.
 pub view Sky(children: view()) { <div class="sky dark">children()</div> }
 
-pub view Headline(board: Board) {
+pub view Heading(board: Board) {
   <hgroup>
     <p class="eyebrow">"The evening of {locale.date(board.date, :full)}"</p>
     <h1>"The crescent of {words.month(board.evening)}"</h1>
   </hgroup>
-  <div>
+}
+
+pub view Progress(board: Board) {
+  <div class="progress">
     <p class="headline lead">{progress(board)}</p>
     if board.last_to_report is some(last) {
       <p class="headline">{last_report(last, board.now)}</p>

@@ -39,11 +39,21 @@ fn Scale.ticks(self) -> List<Moment> {
 pub view Timeline(board: Board) {
   scale = Scale.around(board.sites) else return
 
+  // A visitor is sent the statuses as they were at the decision, so the clock stops there too.
+  stopped_at = if board.audience is :visitor { board.decisions.first()?.published_at } else { none }
+
   <section class="timeline">
     <header>
-      <h2>"From east to west"</h2>
+      <h2>
+        if stopped_at is none {
+          "From east to west"
+        } else {
+          "Where each site stood at the decision"
+        }
+      </h2>
       <p class="muted">
-        "It's {locale.moment_time(board.now)} by your clock, which the scale follows."
+        if stopped_at is none { "It's now {locale.moment_time(board.now)}. " }
+        "The scale is by your own clock."
       </p>
     </header>
     <div>
@@ -57,13 +67,25 @@ pub view Timeline(board: Board) {
         </div>
       </div>
       <ol aria-label="Sites">
-        for site in board.sites { <SiteRow site={site} scale={scale} now={board.now}/> }
+        for site in board.sites {
+          <SiteRow
+            site={site}
+            scale={scale}
+            now={stopped_at else board.now}
+            is_live={stopped_at is none}
+          />
+        }
       </ol>
     </div>
+    if board.sites.any(site => site.status is none) {
+      <p class="muted">
+        "Each site's reports are sealed until the decision is published, so that no witness is swayed by another."
+      </p>
+    }
   </section>
 }
 
-view SiteRow(site: SiteLine, scale: Scale, now: Moment) {
+view SiteRow(site: SiteLine, scale: Scale, now: Moment, is_live: Bool) {
   <li class="line tone-{site.status?.name else "sealed"}">
     <div class="site">
       <strong>{site.name}</strong>
@@ -86,7 +108,7 @@ view SiteRow(site: SiteLine, scale: Scale, now: Moment) {
     </div>
     <div class="standing">
       <StatusBadge status={site.status}/>
-      <span class="timing muted">{timing(site, now)}</span>
+      if is_live { <span class="timing muted">{timing(site, now)}</span> }
     </div>
   </li>
 }

@@ -1,6 +1,8 @@
 // How the page words what the server sends.
 import locale
+import time { Date }
 import ../../src/evenings { EveningDetails }
+import ../../src/records { Ruling }
 
 pub fn month(evening: EveningDetails) -> Text { "{evening.month.title} {evening.year}" }
 
@@ -14,4 +16,23 @@ pub fn when(at: Moment, now: Moment) -> Text {
   } else {
     "{locale.moment_time(at)} on {locale.moment_date(at, :month_and_day)}"
   }
+}
+
+pub fn ruling(evening: EveningDetails, chosen: Ruling) -> Text {
+  match chosen {
+    :month_begins => "{evening.month.title} begins after this evening"
+    :thirty_days => "{evening.month.previous().title} completes thirty days"
+  }
+}
+
+pub fn first_day(evening: EveningDetails, date: Date, chosen: Ruling) -> Text {
+  "The first day of {month(evening)} is {first_date(date, chosen)}"
+}
+
+pub fn first_date(evening_date: Date, chosen: Ruling) -> Text {
+  days = if chosen is :month_begins { 1 } else { 2 }
+  locale.date(
+    evening_date.plus_days(days) else panic("an evening is at most two years away"),
+    :full,
+  )
 }

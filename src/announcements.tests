@@ -1,0 +1,72 @@
+import test_tabs { css, open_tab }
+import server/scenarios { becomes_true }
+import ./board { headline, statuses, tally }
+import ./committee { jakarta, lagos, plan_tonight, wait_until }
+import ./decisions { publishing }
+import ./main { play }
+import ./people { observer_at }
+import ./reports { report_id, seen_at, send_report }
+import ./reviews { give_review }
+
+with scenarios, test_tabs
+
+test "a waiting visitor sees the decision come, with where each site stood, and no witness" {
+  play(() => {
+    (chair, nurul) = (plan_tonight(), observer_at(jakarta, "nurul"))
+    wait_until("19:30")
+    send_report(nurul, jakarta, seen_at("18:30"), note: "Horns to the left")
+    give_review(chair, report_id(jakarta))
+    tab = open_tab("/")
+    expect statuses(tab) == ["Sealed", "Sealed", "Sun not set"]
+    expect headline(tab).starts_with("The committee hasn't announced its decision yet.")
+
+    chair.send(publishing(chair, :month_begins))
+    expect becomes_true(20s, () => tab.is_visible("So decided."))
+    expect tab.texts(css("h1")) == ["The first day of Shawwal 1448 is Tuesday, March 2, 2027"]
+    expect statuses(tab) == ["Sighting claimed", "Overdue", "Sun not set"]
+      and tally(tab) == "1 0 0 1 0 1"
+    expect not tab.received_text().contains("nurul") and not tab.received_text().contains("Horns")
+  })
+}
+
+test "a late sighting is flagged to the committee, and a correction keeps the first decision" {
+  play(() => {
+    (chair, bilal) = (plan_tonight(), observer_at(lagos, "bilal"))
+    wait_until("18:30")
+    chair.send(publishing(chair, :thirty_days))
+    visitor = open_tab("/evenings/2027-03-01")
+    expect visitor.texts(css("h1")) == ["The first day of Shawwal 1448 is Wednesday, March 3, 2027"]
+    expect visitor.is_visible("Ramadan completes thirty days.")
+
+    send_report(bilal, lagos, seen_at("19:25"))
+    office = chair.open_tab("/")
+    expect office.is_visible("1 sighting has arrived since the decision was published.")
+    expect office.has_text(css(".sighting"), "after the decision")
+    give_review(chair, report_id(lagos))
+    chair.send(publishing(chair, :month_begins))
+    expect becomes_true(
+      5s,
+      () => not office.has_text(css("main"), "since the decision was published"),
+    )
+
+    visitor.reload()
+    expect visitor.has_text(css("h1"), "Tuesday, March 2")
+      and visitor.has_text(css(".earlier"), "Wednesday, March 3")
+    visitor.click("Evenings")
+    expect visitor.texts(css("tbody td"))[2] == "Tuesday, March 2, 2027"
+  })
+}
+
+test "once the decision is published, an observer reads every site's reports" {
+  play(() => {
+    (chair, siti, bilal) =
+      (plan_tonight(), observer_at(jakarta, "siti"), observer_at(lagos, "bilal"))
+    wait_until("18:30")
+    send_report(siti, jakarta, seen_at("18:30"), note: "Horns to the left")
+    give_review(chair, report_id(jakarta))
+    chair.send(publishing(chair))
+    tab = bilal.open_tab("/")
+    expect tab.is_visible("Horns to the left") and tab.is_visible("Send report")
+    expect tab.count(css(".reviews")) == 0 and not tab.is_visible("Review")
+  })
+}
