@@ -1,6 +1,7 @@
 import calls { ExportCall }
 import tasks
-import server/scenarios { TestClient, anonymous, wait }
+import test_tabs { BrowserTab, css }
+import server/scenarios { TestClient, anonymous, becomes_true, wait }
 import ./committee { jakarta, lagos, member, plan_tonight, wait_until }
 import ./evenings { tonight }
 import ./main { play }
@@ -165,5 +166,88 @@ test "a decision is published once, even if the server crashes or its disk fails
     _ = simulate(() => chair.post_call(call))
     chair.send(call)
     expect published() == [:thirty_days]
+  })
+}
+
+// ## Through the page
+
+fn fill_in(tab: BrowserTab, ruling: Str) {
+  tab.click(ruling)
+  tab.type("Statement for visitors", "May it be a blessed month.")
+  tab.click("Publish without waiting for them")
+}
+
+fn press_publish(tab: BrowserTab) {
+  tab.click("Publish")
+  tab.click("Publish it")
+}
+
+test "the chair reads a sighting and publishes, with nothing chosen for them" with test_tabs {
+  play(() => {
+    (chair, maryam, siti) = (plan_tonight(), member("maryam"), observer_at(jakarta, "siti"))
+    wait_until("18:30")
+    send_report(siti, jakarta, seen_at("18:30"))
+    maryam.send(Server.reports.relay(tonight, lagos, "Musa", :cloud, ""))
+    expect maryam.open_tab("/evenings/2027-03-01/decision")
+      .is_visible("Only the chair can do that.")
+    tab = chair.open_tab("/")
+    expect tab.is_visible("1 sighting is waiting for review.")
+    give_review(maryam, report_id(jakarta))
+    tab.click("Record the decision")
+    expect tab.count(css("input:checked")) == 0
+    expect tab.texts(css(".checks li"))
+      == ["You have 1 sighting to read.", "No sighting is waiting for review."]
+    expect tab.texts(css(".unfinished li"))
+      == ["Lagos: cloud, but could still see it", "Los Angeles: sun not set"]
+
+    fill_in(tab, "Shawwal begins after this evening")
+    press_publish(tab)
+    expect tab.has_text(css("form"), "that you haven't read")
+    tab.click("I've read siti's sighting")
+    press_publish(tab)
+    expect tab.is_visible("May it be a blessed month.") and published() == [:month_begins]
+  })
+}
+
+test "a sighting that appears while the chair is confirming stops them, however often they press"
+    with test_tabs {
+  play(() => {
+    (chair, maryam, siti) = (plan_tonight(), member("maryam"), observer_at(jakarta, "siti"))
+    wait_until("11:40")
+    tab = chair.open_tab("/evenings/2027-03-01/decision")
+    fill_in(tab, "Ramadan completes thirty days")
+    tab.click("Publish")
+    send_report(siti, jakarta, seen_at("18:30"))
+    give_review(maryam, report_id(jakarta))
+    wait(3s)
+    tab.click("Publish it")
+    press_publish(tab)
+    expect published().is_empty() and tab.has_text(css("form"), "that you haven't read")
+    expect tab.value("Statement for visitors") == "May it be a blessed month."
+  })
+}
+
+test "a sighting that overtakes the chair's slow request stops it" with test_tabs {
+  play(() => {
+    (chair, siti) = (plan_tonight(), observer_at(jakarta, "siti"))
+    wait_until("11:40")
+    tab = chair.open_tab("/evenings/2027-03-01/decision")
+    fill_in(tab, "Ramadan completes thirty days")
+    tab.set_network(:late_request(2s))
+    press_publish(tab)
+    send_report(siti, jakarta, seen_at("18:30"))
+    expect becomes_true(10s, () => tab.has_text(css("form"), "that you haven't read"))
+    expect published().is_empty()
+  })
+}
+
+test "a decision whose reply is lost isn't published again as a correction" with test_tabs {
+  play(() => {
+    tab = plan_tonight().open_tab("/evenings/2027-03-01/decision")
+    fill_in(tab, "Ramadan completes thirty days")
+    tab.set_network(:lost_reply(1))
+    press_publish(tab)
+    wait(45s)
+    expect published() == [:thirty_days] and tab.address() == "/evenings/2027-03-01"
   })
 }

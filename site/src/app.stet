@@ -5,6 +5,7 @@ import site
 import ./layout { Layout }
 import ./account_screen
 import ./board_screen
+import ./decision_screen
 import ./evenings_screen
 import ./people_screen
 import ./plan_screen

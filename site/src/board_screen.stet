@@ -89,6 +89,16 @@ view Banner(board: Board) {
 
 view CommitteeButtons(board: Board, on.relay) {
   <div class="row">
+    if board.may_publish {
+      <a
+        class="button"
+        class.primary={board.decisions.is_empty()}
+        href="/evenings/{board.date}/decision"
+      >
+        <Icon name={icons.scroll_text}/>
+        if board.decisions.is_empty() { "Record the decision" } else { "Correct the decision" }
+      </a>
+    }
     if board.sites.any(site => site.status is not some(:to_come)) {
       <button on.click={on.relay()}><Icon name={icons.phone}/>"Take down a report"</button>
     }

@@ -1,0 +1,9 @@
+.halves { display: grid; grid-template-columns: repeat(auto-fit, minmax(min(24rem, 100%), 1fr)); gap: 0 2.5rem; align-items: start }
+form { max-width: none }
+.choices { grid-template-columns: 1fr }
+
+.checks { display: grid; gap: 0.35rem; margin: 0; padding: 0; list-style: none }
+.checks li { display: flex; gap: 0.5rem; align-items: center; font-weight: 500 }
+
+.unfinished { display: grid; gap: 0.5rem; padding: 0.9rem; border-radius: var(--radius); background: var(--warning-soft) }
+.unfinished :is(ul, p) { margin: 0 }

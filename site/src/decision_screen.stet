@@ -1,0 +1,138 @@
+// Where the chair reads each sighting, and records the committee's decision.
+import calls
+import icons { Icon }
+import router
+import time { Date }
+import widgets/dialog
+import ../../src/board { Board }
+import ../../src/decisions { Evidence, Wording }
+import ../../src/records { Ruling }
+import ./layout { Layout }
+import ./report_lists { Sightings }
+import ./statuses { Tally, status_name }
+import ./words
+
+view DecisionScreen(date: Date) at "/evenings/{date}/decision" in Layout {
+  live papers = await Server.decisions.papers(date)
+  live board = @papers.board
+  live title = if @board.decisions.is_empty() {
+    "Record the decision"
+  } else {
+    "Correct the decision"
+  }
+
+  <title>{@title}</title>
+  <header>
+    <hgroup>
+      <h1>{@title}</h1>
+      <p>"The crescent of {words.month(@board.evening)}"</p>
+    </hgroup>
+    <a class="button" href="/evenings/{date}">"Go to the board"</a>
+  </header>
+  <Tally sites={@board.sites}/>
+  <div class="halves">
+    <Sightings shown={@board.reports} now={@board.now}/>
+    <section>
+      <h2>"The committee's decision"</h2>
+      if @board.decisions.first() is some(published) {
+        <p class="alert">
+          "{published.chair_name} has published this: {words.first_day(@board.evening, date, published.ruling)}. A correction takes its place, and both stay on the record."
+        </p>
+      }
+      <Readiness board={@board}/>
+      <DecisionForm board={@board} evidence={@papers.evidence}/>
+    </section>
+  </div>
+}
+
+view Readiness(board: Board) {
+  live unread = board.reports.count(report => report.needs_reading)
+  live unreviewed = board.reports.count(report => report.needs_review)
+
+  if not board.reports.any(report => report.finding is :seen(_)) { return }
+  <ul class="checks" aria-live="polite">
+    <Check is_met={@unread == 0}>
+      if @unread == 0 {
+        "You've read every sighting."
+      } else {
+        "You have {@unread.with_noun("sighting", "sightings")} to read."
+      }
+    </Check>
+    <Check is_met={@unreviewed == 0}>
+      if @unreviewed == 0 {
+        "No sighting is waiting for review."
+      } else {
+        "{@unreviewed.with_noun("sighting is", "sightings are")} waiting for review."
+      }
+    </Check>
+  </ul>
+}
+
+view Check(is_met: Bool, children: view()) {
+  <li class={if is_met { "success" } else { "danger" }}>
+    <Icon name={if is_met { icons.circle_check } else { icons.circle_alert }}/>
+    children()
+  </li>
+}
+
+view DecisionForm(board: Board, evidence: Evidence) {
+  live decision = calls.deciding_on(evidence)
+  live unfinished = board.sites.filter(site => site.is_unfinished)
+
+  fn publish(wording: Wording) {
+    detail = "{words.first_day(board.evening, board.date, wording.ruling)}. Anyone will be able to read that, and it can't be taken back."
+    if await dialog.confirm("Publish this decision?", detail: detail, accept: "Publish it") {
+      await Server.decisions.publish(board.date, @decision.seen, wording)
+      router.push("/evenings/{board.date}")
+    }
+  }
+
+  <form on.submit={await publish(form)}>
+    <fieldset class="choices" name="ruling">
+      <legend>"What has the committee decided?"</legend>
+      for ruling in Ruling.all {
+        <label class="choice">
+          <input
+            type="radio"
+            name="ruling"
+            value={ruling.name}
+            aria-label={words.ruling(board.evening, ruling)}
+            required
+          />
+          <span>
+            <strong>{words.ruling(board.evening, ruling)}</strong>
+            <small class="muted">{words.first_day(board.evening, board.date, ruling)}</small>
+          </span>
+        </label>
+      }
+    </fieldset>
+    <div>
+      <label>
+        "Statement for visitors" <textarea name="statement" rows="5" required></textarea>
+      </label>
+    </div>
+    if not @unfinished.is_empty() {
+      <div class="unfinished">
+        <strong>"{@unfinished.size.with_noun("site hasn't", "sites haven't")} finished"</strong>
+        <ul>
+          for site in @unfinished {
+            status = site.status else continue
+            <li>
+              "{site.name}: {status_name(status).lower_ascii()}"
+              if status is :clear | :cloud { ", but could still see it" }
+            </li>
+          }
+        </ul>
+        if board.decisions.is_empty() {
+          <p>"Publishing lets their observers read every other site's reports."</p>
+        }
+        <div>
+          <label>
+            <input type="checkbox" name="is_not_waiting"/>"Publish without waiting for them"
+          </label>
+        </div>
+      </div>
+    }
+    <footer><button class="primary">"Publish"</button></footer>
+  </form>
+}
