@@ -1,24 +1,151 @@
+import calls { Edit, Seen }
 import server/access_test { Customer }
-import server/scenarios { anonymous }
+import server/scenarios { TestClient, anonymous }
 import server/two_worlds
 import ./account { signed_in }
+import ./committee { jakarta, lagos, member, plan_tonight, wait_until }
+import ./decisions { publishing }
+import ./evenings { days_later, shawwal, tonight }
 import ./main { play }
-import ./people { invited }
+import ./people { invited, observer_at }
+import ./records { Finding }
+import ./reports { report_id, seen_at, send_report }
+import ./reviews { ReviewDetails, give_review }
+import ./sites { add_site }
+import ./viewings { set_times }
+import ./board
 
-// This fails if a user can see or change what's another's, or use what's only for staff. It finds
-// each export by itself, so keep it when you replace the example. If the app is meant to share
-// something, list that here.
-test "each route keeps users apart" with scenarios {
+with scenarios
+
+// This fails if an observer can see or change what's another site's, or if anyone can use what's
+// above their role. It finds each export by itself. The tests below it cover the board.
+test "each route keeps sites apart, and each role in its place" {
   set_time_limit(5m)
-  access_test.run(play, set_up_users, [
-    :shared("/_calls/reset/*"), :shared("/_calls/evenings/list"), :shared("/_calls/board/*"),
+  access_test.run(play_with_an_evening, set_up_site, [
+    :shared("/_calls/reset/*"),
+    :shared("/_calls/evenings/list"),
+    :shared("/_calls/board/*"),
+    // Every site numbers its reports from 1, so it's `site_id` that says whose one is.
+    :shared_input("POST /_calls/reports/withdraw", "number"),
   ])
 }
 
-// The test above lets a `:shared` route send anything. This one plays a scene twice, changing only
-// a secret, and fails if any route then sends an outsider something different. Copy it for each
-// thing that your app hides, such as a private title or a bid.
-test "only the committee can tell what someone's email address is" with scenarios {
+// Each list says what a role may use, after `except`, so that a route that's added later is
+// refused.
+const not_for_observers = """
+  /_calls/* except /_calls/account/* /_calls/reset/* /_calls/session /_calls/sign_out
+  /_calls/board/* /_calls/evenings/list /_calls/reports/submit /_calls/reports/withdraw
+  """
+
+const only_for_chairs = """
+  /_calls/decisions/* /_calls/reviews/* /_calls/people/* except /_calls/reviews/give
+  /_calls/people/list /_calls/people/invite /_calls/people/withdraw /_calls/people/set_disabled
+  /_calls/people/post
+  """
+
+// As a scene starts, it's already evening in Auckland.
+fn play_with_an_evening(scene: fn()) {
+  play(() => {
+    chair = signed_in("chair")
+    chair.send(Server.evenings.plan(tonight, shawwal))
+    for name in access_test.names {
+      set_times(chair, add_site(chair, name, "Pacific/Auckland"), "20:00", "23:00")
+    }
+
+    scene()
+  })
+}
+
+// This is called for each of two sites, on one server.
+fn set_up_site(name: Str) -> Customer {
+  chair = signed_in("chair")
+  site_id = (access_test.names.find(name) else never) + 1
+  (observer, signed_out) = (observer_at(site_id, name), observer_at(site_id, "old-{name}"))
+  expect signed_out.post("/_calls/sign_out", "").status() == 204
+  ((clerk, _), (leaver, leaver_id)) =
+    (invited("clerk-{name}", :member), invited("left-{name}", :member))
+
+  send_report(observer, site_id, :cloud, note: "{name} had cloud")
+  observer.send(Server.reports.withdraw(report_id(site_id)))
+  send_report(observer, site_id, seen_at("20:30"), note: "{name} saw it")
+  give_review(chair, report_id(site_id, 2))
+  chair.send(Server.evenings.plan(days_later(site_id), shawwal))
+  chair.send(Server.evenings.delete(days_later(site_id), Seen.of(shawwal)))
+  Customer {
+    people: [copy observer],
+    staff: [copy chair, copy clerk],
+    staff_only: [
+      "/_calls/people/*", "/_calls/sites/*", "/_calls/viewings/*", "/_calls/reviews/*",
+      "/_calls/decisions/*", "/_calls/reports/relay", "/_calls/evenings/plan",
+      "/_calls/evenings/update", "/_calls/evenings/delete",
+    ],
+    refused: [
+      (signed_out, "/_calls/account/my_name"),
+      (observer, not_for_observers),
+      (clerk, only_for_chairs),
+    ],
+    leavers: [(leaver, chair.new_call(Server.people.set_disabled(leaver_id, true)))],
+  }
+}
+
+// Each test from here on plays a scene twice, changing only a secret, and fails if any route then
+// sends an outsider something different.
+
+test "until the decision, no other observer or visitor can tell whether a site has reported" {
+  set_time_limit(5m)
+  finding: Finding = each(seen_at("18:30"), :cloud)
+  two_worlds.run(
+    play,
+    worlds => {
+      _ = plan_tonight()
+      (siti, bilal) = (observer_at(jakarta, "siti"), observer_at(lagos, "bilal"))
+      wait_until("18:30")
+      _ = worlds.secretly(
+        owner: siti,
+        outsiders: [bilal, anonymous()],
+        () => siti.post_call(Server.reports.submit(tonight, jakarta, finding, "Low in the west")),
+      )
+
+      probe(bilal)
+    },
+    except: [sign_in_route],
+  )
+}
+
+// The outsider's wrong passwords get this route to stall, and the random token that it then gives
+// differs between the two runs. It reads none of the app's tables.
+const sign_in_route = "POST /_calls/account/sign_in"
+
+// Makes the calls that would give Jakarta's report away, if any did.
+fn probe(bilal: TestClient) {
+  _ = bilal.post_call(Server.reports.withdraw(report_id(jakarta)))
+  for site_id in [jakarta, lagos] {
+    _ = bilal.post_call(Server.reports.submit(tonight, site_id, :clear, ""))
+  }
+
+  for outsider in [copy bilal, anonymous()] { _ = outsider.send(Server.board.on(tonight)) }
+}
+
+test "even after the decision, only the committee can tell what a review said" {
+  set_time_limit(5m)
+  two_worlds.run(play, worlds => {
+    (chair, maryam, siti) = (plan_tonight(), member("maryam"), observer_at(jakarta, "siti"))
+    wait_until("11:40")
+    send_report(siti, jakarta, seen_at("18:30"))
+    give_review(chair, report_id(jakarta))
+    doubt = Edit.of(none, some(ReviewDetails { opinion: :reject, reason: "It was Venus" }))
+    _ = worlds.secretly(
+      owner: maryam,
+      outsiders: [siti, anonymous()],
+      () => maryam.post_call(Server.reviews.give(report_id(jakarta), doubt)),
+    )
+
+    chair.send(publishing(chair))
+    _ = siti.send(Server.board.on(tonight))
+  })
+}
+
+test "only the committee can tell what someone's email address is" {
   set_time_limit(5m)
   two_worlds.run(play, worlds => {
     (chair, (bo, _)) = (signed_in("chair"), invited("bo"))
@@ -29,30 +156,4 @@ test "only the committee can tell what someone's email address is" with scenario
       () => chair.post_call(Server.people.invite("Ann", "amy@example.com", :observer)),
     )
   })
-}
-
-// List what a lower role may use after `except`, so that a route that's added later is refused too.
-const only_for_chairs = """
-  /_calls/people/* except /_calls/people/list /_calls/people/invite /_calls/people/withdraw
-  /_calls/people/set_disabled /_calls/people/post
-  """
-
-// This is called for each of two users, on one server. If the test can't make an export work, it
-// prints a line to add here, and a release waits for that.
-fn set_up_users(name: Str) -> Customer {
-  (user, signed_out, chair) = (invited(name).0, invited("old-{name}").0, signed_in("chair"))
-  expect signed_out.post("/_calls/sign_out", "").status() == 204
-  ((clerk, _), (leaver, leaver_id)) =
-    (invited("clerk-{name}", :member), invited("left-{name}", :member))
-  Customer {
-    people: [user],
-    staff: [copy chair, copy clerk],  // They may see every user's data.
-    staff_only: [
-      "/_calls/people/*", "/_calls/sites/*", "/_calls/decisions/*", "/_calls/reviews/*",
-      "/_calls/reports/relay", "/_calls/viewings/*", "/_calls/evenings/plan",
-      "/_calls/evenings/update", "/_calls/evenings/delete",
-    ],
-    refused: [(signed_out, "/_calls/account/my_name"), (clerk, only_for_chairs)],
-    leavers: [(leaver, chair.new_call(Server.people.set_disabled(leaver_id, true)))],
-  }
 }
