@@ -15,14 +15,14 @@ The brief leaves these open. Each has been decided as it says here, and the owne
 |-|-|-|
 | A visitor | The evenings, their sites and viewing times, and each published decision with where every site stood at the time. Never a witness's name or words | Nothing |
 | An observer | That, and their own site's reports. Once the decision is published, every site's reports. Never a review | Reports for their own site, and withdraws their own report |
-| A committee member | Every report and review | Lists sites, invites observers and posts them to sites, plans evenings, enters viewing times, takes down reports that are phoned in, and reviews sightings |
+| A committee member | Every report and review | Lists sites, invites observers and posts them to sites, plans evenings, enters viewing times, enters reports that are phoned in, and reviews sightings |
 | The chair | The same | All that a member does. Also gives out roles, and publishes the decision |
 
 ### The evening
 1. Silence or cloud never counts as a clear sky with no crescent. Nor does a sighting that the committee rejects.
 2. Nobody can report for a site before its viewing time begins.
 3. An observer can't find out what another site has reported, or whether it has, until the decision is published.
-4. Nobody can report in another observer's name, or for a site that isn't theirs. A report that the committee takes down says who took it.
+4. Nobody can report in another observer's name, or for a site that isn't theirs. A report that's phoned in says which member entered it.
 5. A report is never edited or erased. It can be withdrawn, and then stays on the record and no longer counts.
 6. Only the committee reviews sightings, each in their own name, and nobody reviews their own sighting.
 7. The app never declares the month. Only the chair publishes a decision, and nothing is chosen for them.

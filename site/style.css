@@ -4,6 +4,7 @@
 @palette { color: #4a3fa3 }
 
 :root {
+  --column-width: 22rem;
   --radius: 0.625rem;
   --font-heading: "Iowan Old Style", "Palatino Linotype", Palatino, Georgia, "Liberation Serif", serif;
 }
@@ -18,7 +19,7 @@
 .tone-sealed { --tone: var(--muted-foreground); --tone-soft: var(--muted) }
 
 /* Radio buttons as large tiles, which are easy to press on a hillside in the dark. */
-.choices { display: grid; grid-template-columns: repeat(auto-fit, minmax(15rem, 1fr)); gap: 0.5rem; padding: 0; border: 0 }
+.choices { display: grid; grid-template-columns: repeat(auto-fit, minmax(min(17rem, 100%), 1fr)); gap: 0.5rem; padding: 0; border: 0 }
 .choice { display: flex; gap: 0.7rem; align-items: center; padding: 0.8rem; border: 1px solid var(--input); border-radius: var(--radius); cursor: pointer }
 .choice > span { display: grid; flex: 1 }
 .choice > svg { width: 1.5rem; height: 1.5rem; color: var(--tone) }
@@ -28,6 +29,8 @@
   box-shadow: 0 0 0 1px var(--tone, var(--ring));
 }
 
+.alert { max-width: none }
+.alert a { color: inherit; font-weight: 600 }
 .one-column { width: 100%; max-width: 30rem }
 
 .sign-in { width: 100%; max-width: 24rem; margin-inline: auto }

@@ -27,8 +27,8 @@ test "the board shows who is overdue, who is still to come, and when the last co
     expect statuses(tab) == ["Overdue", "Watching", "Sun not set"]
     expect tally(tab) == "0 0 0 1 1 1"
     expect headline(tab)
-      == "Waiting for 2 sites, and 1 is overdue. "
-        + "The last is Los Angeles, which can look from 1:50 AM and is due to report by 3:05 AM, in 8h 6m."
+      == "Waiting for 2 sites, and 1 more is overdue. "
+        + "The last site is Los Angeles, which can look from 1:50 AM and is due to report by 3:05 AM, in 8h 6m."
 
     wait_until("19:00")
     expect becomes_true(5s, () => statuses(tab) == ["Overdue", "Overdue", "Sun not set"])
@@ -57,7 +57,7 @@ test "a reader sees the sites' times by their clocks, and the rest by the reader
     (_, tab) = (plan_tonight(), open_blank_tab())
     tab.set_time_zone("Asia/Kolkata")
     tab.visit("/")
-    expect tab.texts(css(".timeline small"))[0] == "6:10 PM – 6:50 PM local"
+    expect tab.texts(css(".timeline small"))[0] == "6:10 PM – 6:50 PM site time"
     expect headline(tab).contains("from 7:20 AM and is due to report by 8:35 AM")
   })
 }

@@ -42,7 +42,7 @@ pub data Withdrawal { by: Text, at: Moment }
 // A site's reports on an evening are numbered from 1, so a key says nothing of any other site's.
 pub type ReportKey = (Date, SiteId, Int)
 
-// `entered_by` is the witness's own user id, unless a committee member took the report down for
+// `entered_by` is the witness's own user id, unless a committee member entered the report for
 // them, and so `is_relayed`.
 pub data Report {
   finding: Finding,

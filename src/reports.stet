@@ -1,4 +1,4 @@
-// What observers report, and what the committee takes down for those who phone in.
+// What observers report, and what the committee enters for those who phone in.
 import calls
 import time { Date }
 import server/backend { Staff, Tx, User }

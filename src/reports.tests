@@ -93,7 +93,7 @@ test "nobody reports for a site that isn't theirs, or withdraws an observer's re
   })
 }
 
-test "a member takes down a report by phone, and another withdraws it" {
+test "a member enters a phoned-in report, and another withdraws it" {
   play(() => {
     (chair, maryam) = (plan_tonight(), member("maryam"))
     wait_until("12:30")
@@ -145,7 +145,7 @@ test "an observer waits for sunset, reports a sighting, and then corrects it" wi
     wait_until("11:09")
     tab = siti.open_tab("/")
     expect tab.is_visible(
-      "Look from 6:10 PM to 6:50 PM local time. You can report here once that begins, in 1m."
+      "Look from 6:10 PM to 6:50 PM site time. You can report here once that begins, in 1m."
     )
     expect not tab.is_visible("Send report")
     wait(65s)
@@ -160,7 +160,7 @@ test "an observer waits for sunset, reports a sighting, and then corrects it" wi
     expect tab.has_text(css(".pair"), "That time hasn't come yet")
     tab.type("Time first seen, at the site", "18:10")
     tab.click("Send report")
-    expect tab.is_visible("Seen at 6:10 PM local time, with binoculars.")
+    expect tab.is_visible("Seen at 6:10 PM site time, with binoculars.")
 
     tab.click("Withdraw siti's report")
     tab.click("Withdraw it")
@@ -184,12 +184,12 @@ test "a report reaches the committee's open board once, whatever the network doe
   })
 }
 
-test "a member takes down a sighting from the board" with test_tabs {
+test "a member enters a phoned-in sighting from the board" with test_tabs {
   play(() => {
     (_, maryam) = (plan_tonight(), member("maryam"))
     wait_until("18:30")
     tab = maryam.open_tab("/")
-    tab.click("Take down a report")
+    tab.click("Enter a phoned-in report")
     tab.type("Site", "Lagos")
     tab.type("Witness's name", "Imam Musa")
     tab.click("The crescent")
@@ -197,7 +197,7 @@ test "a member takes down a sighting from the board" with test_tabs {
     tab.type("Seen with", "The naked eye")
     tab.click("Save report")
     expect statuses(tab) == ["Overdue", "Sighting claimed", "Sun not set"]
-    expect tab.is_visible("Imam Musa, received 6:30 PM, taken down by maryam")
+    expect tab.is_visible("Imam Musa, received 6:30 PM, phoned in to maryam")
   })
 }
 

@@ -37,7 +37,7 @@ pub fn observers_at(db: State, id: SiteId) -> List<Text> {
   names.sorted()
 }
 
-const max_zones_offered = 30
+const max_zones_offered = 8
 
 // The time zones whose names have what was typed in them.
 export query zones(_: Staff, typed: Text) -> List<Text> {

@@ -25,7 +25,7 @@ test "the committee reads each report, and the board tells a clear sky from clou
     expect tally(tab) == "0 2 1 0 0 0"
     expect tab.texts(css(".timing")) == ["Could still see it until 2:50 AM"]
     expect tab.texts(css(".others .byline")) == [
-      "Ali, received 2:10 AM, taken down by maryam",
+      "Ali, received 2:10 AM, phoned in to maryam",
       "bilal, received 6:20 PM",
       "siti, received 11:55 AM",
     ]

@@ -100,7 +100,7 @@ view CommitteeButtons(board: Board, on.relay) {
       </a>
     }
     if board.sites.any(site => site.status is not some(:to_come)) {
-      <button on.click={on.relay()}><Icon name={icons.phone}/>"Take down a report"</button>
+      <button on.click={on.relay()}><Icon name={icons.phone}/>"Enter a phoned-in report"</button>
     }
     if board.decisions.is_empty() {
       <a class="button" href="/evenings/{board.date}/plan">

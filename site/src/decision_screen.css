@@ -1,4 +1,3 @@
-.halves { display: grid; grid-template-columns: repeat(auto-fit, minmax(min(24rem, 100%), 1fr)); gap: 0 2.5rem; align-items: start }
 form { max-width: none }
 .choices { grid-template-columns: 1fr }
 

@@ -8,7 +8,7 @@ import ../../src/board { Board }
 import ../../src/decisions { Evidence, Wording }
 import ../../src/records { Ruling }
 import ./layout { Layout }
-import ./report_lists { Sightings }
+import ./report_lists { OtherReports, Sightings }
 import ./statuses { Tally, status_name }
 import ./words
 
@@ -30,7 +30,7 @@ view DecisionScreen(date: Date) at "/evenings/{date}/decision" in Layout {
     <a class="button" href="/evenings/{date}">"Go to the board"</a>
   </header>
   <Tally sites={@board.sites}/>
-  <div class="halves">
+  <div class="columns">
     <Sightings shown={@board.reports} now={@board.now}/>
     <section>
       <h2>"The committee's decision"</h2>
@@ -43,6 +43,7 @@ view DecisionScreen(date: Date) at "/evenings/{date}/decision" in Layout {
       <DecisionForm board={@board} evidence={@papers.evidence}/>
     </section>
   </div>
+  <OtherReports shown={@board.reports} now={@board.now}/>
 }
 
 view Readiness(board: Board) {
@@ -128,7 +129,8 @@ view DecisionForm(board: Board, evidence: Evidence) {
         }
         <div>
           <label>
-            <input type="checkbox" name="is_not_waiting"/>"Publish without waiting for them"
+            <input type="checkbox" name="is_not_waiting" required/>
+            "Publish without waiting for them"
           </label>
         </div>
       </div>

@@ -19,7 +19,7 @@ pub view OwnSitePanel(board: Board) {
 }
 
 view Reporting(board: Board, own: OwnSite, site: SiteLine) {
-  times = "from {locale.time(site.starts)} to {locale.time(site.ends)} local time"
+  times = "from {locale.time(site.starts)} to {locale.time(site.ends)} site time"
 
   if own.has_reported {
     <p>

@@ -28,8 +28,8 @@ pub view ReportForm(board: Board, site: SiteLine) {
 pub view RelayDialog(board: Board, on.close) {
   var draft = Draft<Finding>.blank()
 
-  <dialog.Dialog class="relay" aria-label="Take down a report" on.close={on.close()}>
-    <h2>"Take down a report"</h2>
+  <dialog.Dialog aria-label="Enter a phoned-in report" on.close={on.close()}>
+    <h2>"Enter a phoned-in report"</h2>
     <form
       edits={edit @draft}
       key={1}

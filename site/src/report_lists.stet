@@ -22,9 +22,10 @@ table status_of(finding: Finding) -> Status {
 }
 
 pub view Sightings(shown: List<ShownReport>, now: Moment) {
-  live sightings = shown.filter(report => report.finding is :seen(_))
+  // A new one goes at the end, so that it can't slide under a press that was meant for another.
+  live sightings = shown.filter(report => report.finding is :seen(_)).reversed()
 
-  <section id="sightings" class="wide">
+  <section id="sightings">
     <h2>"Claimed sightings"</h2>
     if @sightings.is_empty() { <p class="empty">"No sighting has been claimed."</p> }
     for report in @sightings { <SightingCard report={report} now={now}/> }
@@ -43,7 +44,7 @@ view SightingCard(report: ShownReport, now: Moment) {
       <div class="end"><Withdrawal report={report}/></div>
     </div>
     <p class="claim">
-      "Seen at {locale.time(sighting.at)} local time, with {aid_name(sighting.aid).lower_ascii()}."
+      "Seen at {locale.time(sighting.at)} site time, with {aid_name(sighting.aid).lower_ascii()}."
     </p>
     if report.is_outside_viewing {
       <p class="alert warning">"That's outside the site's viewing time."</p>
@@ -92,7 +93,7 @@ view Byline(report: ShownReport, now: Moment) {
   <p class="muted byline">
     "{report.witness}, received {words.when(report.received_at, now)}"
     if report.decisions_before > 0 { ", after the decision" }
-    if report.relayed_by is some(member) { ", taken down by {member}" }
+    if report.relayed_by is some(member) { ", phoned in to {member}" }
   </p>
 }
 

@@ -32,7 +32,7 @@ fn progress(board: Board) -> Text {
     (0, 0) => "Every site has reported."
     (0, _) => "{overdue.with_noun("site is", "sites are")} overdue, and no other is still to come."
     (_, 0) => "Waiting for {awaited.with_noun("site", "sites")}."
-    else => "Waiting for {awaited.with_noun("site", "sites")}, and {overdue.with_noun("is", "are")} overdue."
+    else => "Waiting for {awaited.with_noun("site", "sites")}, and {overdue.with_noun("more is", "more are")} overdue."
   }
 }
 
@@ -44,5 +44,5 @@ fn last_report(site: SiteLine, now: Moment) -> Text {
   }
 
   due = "{words.when(site.due_at, now)}, in {locale.duration(site.due_at - now)}"
-  "The last is {site.name}, which{begins} is due to report by {due}."
+  "The last site is {site.name}, which{begins} is due to report by {due}."
 }

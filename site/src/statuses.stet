@@ -13,12 +13,12 @@ pub table status_name(status: Status) -> Str {
 }
 
 table meaning(status: Status) -> Str {
-  :sighting => "For the committee to judge"
+  :sighting => "A witness reported it"
   :clear    => "Looked, and no crescent"
   :cloud    => "Couldn't tell either way"
   :overdue  => "Silent past its time"
   :watching => "No report yet"
-  :to_come  => "Still to come"
+  :to_come  => "Too early to look"
 }
 
 fn icon_for(status: Status) -> icons.Drawing {

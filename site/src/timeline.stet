@@ -53,7 +53,7 @@ pub view Timeline(board: Board) {
       </h2>
       <p class="muted">
         if stopped_at is none { "It's now {locale.moment_time(board.now)}. " }
-        "The scale is by your own clock."
+        "Times are yours, unless they say site time."
       </p>
     </header>
     <div>
@@ -89,7 +89,7 @@ view SiteRow(site: SiteLine, scale: Scale, now: Moment, is_live: Bool) {
   <li class="line tone-{site.status?.name else "sealed"}">
     <div class="site">
       <strong>{site.name}</strong>
-      <small class="muted">"{locale.time(site.starts)} – {locale.time(site.ends)} local"</small>
+      <small class="muted">"{locale.time(site.starts)} – {locale.time(site.ends)} site time"</small>
     </div>
     <div class="track" aria-hidden="true">
       if scale.start < now < scale.end {
