@@ -37,7 +37,7 @@ The brief leaves these open. Each has been decided as it says here, and the owne
 - Viewing times are entered by the site's own clock. They begin between noon and 3 in the morning, and last up to six hours. A time before noon is taken to be after that evening's midnight.
 - A site's viewing times are fixed once it has reported, or the decision is published. Until then, correcting the site's time zone moves them too.
 - A site is overdue once its viewing time has ended, the evening's time allowed (15 minutes unless it's changed) has passed, and it has no report that stands.
-- "The last report" is the one that's due latest, among the sites that haven't reported and aren't yet overdue.
+- "The last site" is the one that's due latest, among those that aren't overdue and either haven't reported or could still see the crescent. For an observer or a visitor, a sealed site counts until it's due.
 - A site may report before its viewing time ends. The board and the chair are then told that it could still see the crescent.
 - Reports are taken until two days after the site's viewing time ends.
 - An observer has one report standing in an evening. To change it, they withdraw it and report again. Any committee member can withdraw a report that was phoned in.

@@ -19,8 +19,9 @@ pub data SiteLine {
   starts_at: Moment,
   ends_at: Moment,
   due_at: Moment,
-  status: Status?,      // none if it's sealed from this person
-  is_unfinished: Bool,  // It hasn't reported, or could still see the crescent.
+  status: Status?,             // none if it's sealed from this person
+  is_unfinished: Bool,         // It hasn't reported, or could still see the crescent.
+  observers: List<Text> = [],  // for the committee, so that they know whom to chase
 }
 
 // The site that an observer is posted to. `why_closed` is none while it can report.
@@ -54,7 +55,9 @@ pub fn for_user(db: State, user: User?, date: Date, now: Moment) -> Board {
   for (_, site_id), viewing in db.viewings.all().under(date).to_map() {
     due_at = status.due_at(viewing, evening)
     shown = status_for(db, user, (date, site_id), viewing.starts_at, due_at, now)
-    lines.push(site_line(db, site_id, viewing, due_at, shown, now))
+    var line = site_line(db, site_id, viewing, due_at, shown, now)
+    if access.audience(user) is :committee { line.observers = sites.observers_at(db, site_id) }
+    lines.push(line)
   }
 
   lines.sort_by(line => line.starts_at)
@@ -135,11 +138,16 @@ fn own_site(db: State, user: User?, date: Date, now: Moment) -> OwnSite? {
 // A board that had the exact time would be sent again at every refresh.
 fn to_the_minute(at: Moment) -> Moment { Moment.from_ms(at.ms() - at.ms().floor_mod(60_000)) }
 
-// A sealed site counts until it's due, so that the answer doesn't show whether it has reported.
-fn is_awaited(line: SiteLine, now: Moment) -> Bool {
-  now < line.due_at and line.status is none | some(:to_come | :watching)
-}
-
+// A sealed site is always unfinished, so the answer doesn't show whether it has reported.
 fn last_to_report(lines: [SiteLine], now: Moment) -> SiteLine? {
-  lines.filter(line => is_awaited(line, now)).max_by(line => line.due_at)
+  // The committee is never given a time while an unfinished site has until later.
+  claim every line in lines {
+    if line.is_unfinished and now < line.due_at {
+      result is some(last) and line.due_at <= last.due_at
+    }
+  }
+
+  claim if result is some(last) { last.is_unfinished and now < last.due_at }
+
+  lines.filter(line => line.is_unfinished and now < line.due_at).max_by(line => line.due_at)
 }

@@ -5,6 +5,8 @@ import ./account { signed_in }
 import ./committee { jakarta, lagos, plan_tonight, wait_until }
 import ./evenings { days_later, shawwal, tonight }
 import ./main { play }
+import ./people { observer_at }
+import ./reports { report_id }
 import ./sites { SiteDetails }
 import ./viewings { set_times }
 
@@ -21,14 +23,17 @@ test "the board shows who is overdue, who is still to come, and when the last co
     with test_tabs {
   play(() => {
     chair = plan_tonight()
+    _ = (observer_at(jakarta, "siti"), observer_at(jakarta, "adi"), observer_at(lagos, "bilal"))
     wait_until("18:59")
     tab = chair.open_tab("/")
     expect tab.texts(css(".timeline strong")) == ["Jakarta", "Lagos", "Los Angeles"]
     expect statuses(tab) == ["Overdue", "Watching", "Sun not set"]
     expect tally(tab) == "0 0 0 1 1 1"
+    expect tab.texts(css(".chase")) == ["Ask adi or siti"]
+    expect anonymous().send(Server.board.on(tonight)).sites.all(site => site.observers.is_empty())
     expect headline(tab)
       == "Waiting for 2 sites, and 1 more is overdue. "
-        + "The last site is Los Angeles, which can look from 1:50 AM and is due to report by 3:05 AM, in 8h 6m."
+        + "The last site is Los Angeles, which can look from 1:50 AM and has until 3:05 AM to report. That's in 8h 6m."
 
     wait_until("19:00")
     expect becomes_true(5s, () => statuses(tab) == ["Overdue", "Overdue", "Sun not set"])
@@ -58,7 +63,7 @@ test "a reader sees the sites' times by their clocks, and the rest by the reader
     tab.set_time_zone("Asia/Kolkata")
     tab.visit("/")
     expect tab.texts(css(".timeline small"))[0] == "6:10 PM – 6:50 PM site time"
-    expect headline(tab).contains("from 7:20 AM and is due to report by 8:35 AM")
+    expect headline(tab).contains("from 7:20 AM and has until 8:35 AM")
   })
 }
 
@@ -99,5 +104,26 @@ test "correcting a site's time zone moves its viewing time" {
     })))
 
     expect "{chair.send(Server.board.on(tonight)).sites[0].starts_at}".contains("T09:10")
+  })
+}
+
+test "the board waits for a site that has reported early, but not for one that's overdue"
+    with test_tabs {
+  play(() => {
+    chair = plan_tonight()
+    wait_until("02:49")
+    for site_id in 1..=3 {
+      chair.send(Server.reports.relay(tonight, site_id, "Ali", :cloud, ""))
+    }
+
+    tab = chair.open_tab("/")
+    expect headline(tab)
+      == "Every site has reported, but 1 could still see the crescent. "
+        + "The last site is Los Angeles, which has until 3:05 AM to report. That's in 16m."
+
+    wait_until("02:50")
+    expect becomes_true(5s, () => headline(tab) == "Every site has reported.")
+    chair.send(Server.reports.withdraw(report_id(lagos)))
+    expect becomes_true(5s, () => headline(tab) == "1 site is overdue.")
   })
 }

@@ -28,9 +28,11 @@ fn progress(board: Board) -> Text {
 
   awaited = board.sites.count(site => site.status is some(:to_come | :watching))
   overdue = board.sites.count(site => site.status is some(:overdue))
+  looking = board.sites.count(site => site.is_unfinished)
   match (awaited, overdue) {
+    (0, 0) if looking > 0 => "Every site has reported, but {looking} could still see the crescent."
     (0, 0) => "Every site has reported."
-    (0, _) => "{overdue.with_noun("site is", "sites are")} overdue, and no other is still to come."
+    (0, _) => "{overdue.with_noun("site is", "sites are")} overdue."
     (_, 0) => "Waiting for {awaited.with_noun("site", "sites")}."
     else => "Waiting for {awaited.with_noun("site", "sites")}, and {overdue.with_noun("more is", "more are")} overdue."
   }
@@ -43,6 +45,6 @@ fn last_report(site: SiteLine, now: Moment) -> Text {
     ""
   }
 
-  due = "{words.when(site.due_at, now)}, in {locale.duration(site.due_at - now)}"
-  "The last site is {site.name}, which{begins} is due to report by {due}."
+  (due, left) = (words.when(site.due_at, now), locale.duration(site.due_at - now))
+  "The last site is {site.name}, which{begins} has until {due} to report. That's in {left}."
 }

@@ -10,7 +10,7 @@ ol { margin: 0; padding: 0; list-style: none }
 .site, .standing { display: grid; align-content: center; justify-items: start; padding-block: 0.55rem }
 .site { grid-area: site; overflow-wrap: anywhere }
 .standing { grid-area: standing; gap: 0.15rem }
-.timing { font-size: 0.8rem }
+.timing, .chase { font-size: 0.8rem }
 .timing:empty { display: none }
 
 .track { grid-area: track; position: relative; min-height: 1.5rem }

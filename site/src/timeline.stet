@@ -108,7 +108,12 @@ view SiteRow(site: SiteLine, scale: Scale, now: Moment, is_live: Bool) {
     </div>
     <div class="standing">
       <StatusBadge status={site.status}/>
-      if is_live { <span class="timing muted">{timing(site, now)}</span> }
+      if is_live {
+        <span class="timing muted">{timing(site, now)}</span>
+        if site.status is some(:overdue) and not site.observers.is_empty() {
+          <span class="chase muted">"Ask {locale.list(site.observers, :disjunction)}"</span>
+        }
+      }
     </div>
   </li>
 }
