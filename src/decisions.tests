@@ -251,3 +251,21 @@ test "a decision whose reply is lost isn't published again as a correction" with
     expect published() == [:thirty_days] and tab.address() == "/evenings/2027-03-01"
   })
 }
+
+test "the chair reviews a sighting on the decision's screen, and publishes at the first press"
+    with test_tabs {
+  play(() => {
+    (chair, siti) = (plan_tonight(), observer_at(jakarta, "siti"))
+    wait_until("11:40")
+    send_report(siti, jakarta, seen_at("18:30"))
+    tab = chair.open_tab("/evenings/2027-03-01/decision")
+    expect tab.texts(css(".checks li"))[1] == "1 sighting is waiting for review."
+    tab.click("Review siti's sighting")
+    tab.click("I accept it")
+    tab.click("Save review")
+    expect tab.texts(css(".checks li"))[0] == "You've read every sighting."
+    fill_in(tab, "Shawwal begins after this evening")
+    press_publish(tab)
+    expect published() == [:month_begins]
+  })
+}

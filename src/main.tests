@@ -1,6 +1,9 @@
 // Scenes run the real main on a simulated network, disk and clock.
+import test_tabs { css }
 import server/scenarios
-import ./account { signed_in }  // so that stet eval has it
+import ./committee { jakarta, plan_tonight, wait_until }
+import ./people { observer_at }
+import ./reports { seen_at, send_report }
 
 // Starts the server and runs a scene.
 pub fn play(scene: fn()) {
@@ -13,4 +16,44 @@ pub fn play(scene: fn()) {
   ]
 
   scenarios.run(main, settings: settings, scene)
+}
+
+test "every screen fits a phone, even with a long unbroken note" with scenarios, test_tabs {
+  play(() => {
+    (chair, siti) = (plan_tonight(), observer_at(jakarta, "siti"))
+    wait_until("11:40")
+    send_report(siti, jakarta, seen_at("18:30"), note: "x".repeat(1_000))
+    tab = chair.open_tab("/")
+    tab.resize(360, 740)
+    for address in [
+      "/", "/evenings", "/evenings/2027-03-01/plan", "/evenings/2027-03-01/decision", "/sites",
+      "/people",
+    ] {
+      tab.visit(address)
+      expect not tab.overflows_horizontally(css("html"))
+    }
+  })
+}
+
+test "each link in the header leads to its screen" with scenarios, test_tabs {
+  play(() => {
+    tab = plan_tonight().open_tab("/account")
+    for (link, address) in [
+      ("Board", "/"), ("Evenings", "/evenings"), ("Sites", "/sites"), ("People", "/people"),
+    ] {
+      tab.click(link)
+      expect tab.address() == address and tab.texts(css("nav a[aria-current]")) == [link]
+    }
+  })
+}
+
+test "the page doesn't panic, whatever the chair presses" with scenarios, test_tabs {
+  set_time_limit(3m)
+  play(() => {
+    (chair, siti) = (plan_tonight(), observer_at(jakarta, "siti"))
+    wait_until("11:40")
+    send_report(siti, jakarta, seen_at("18:30"))
+    chair.open_tab(each("/", "/evenings/2027-03-01/plan", "/evenings/2027-03-01/decision"))
+      .run_random_steps(40)
+  })
 }

@@ -62,7 +62,7 @@ pub fn reports_follow_sunset(before: State, after: State, tx: Tx) -> Bool {
 pub fn reports_stay(before: State, after: State, tx: Tx) -> Bool {
   after.reports.all_changes(before.reports, (_, old_row, new_row) => {
     was = opened(old_row else return true)
-    now = opened(new_row else return false)
+    saved = opened(new_row else return false)
     may_withdraw = if was.is_relayed {
       roles.is_on_committee(tx.role)
     } else {
@@ -71,7 +71,7 @@ pub fn reports_stay(before: State, after: State, tx: Tx) -> Bool {
 
     may_withdraw
       and was.withdrawal is none
-      and now == Report { ..was, withdrawal: Withdrawal { by: tx.user_id, at: tx.now } }
+      and saved == Report { ..was, withdrawal: Withdrawal { by: tx.user_id, at: tx.now } }
   })
 }
 

@@ -68,8 +68,7 @@ fn shown(db: State, user: User, key: ReportKey, report: Report) -> ShownReport {
 fn is_outside_viewing(db: State, key: ReportKey, report: Report) -> Bool {
   :seen(sighting) = report.finding else return false
   viewing = db.viewings.get((key.0, key.1)) else panic("only a site that's observing can report")
-  [starts, at, ends] = [viewing.starts, sighting.at, viewing.ends].map(
-    clock => site_clock.moment_of(key.0, clock, "UTC")
-  ) else never
-  not (starts <= at <= ends)
+  starts = site_clock.moment_of(key.0, viewing.starts, "UTC")
+  ends = site_clock.moment_of(key.0, viewing.ends, "UTC")
+  not (starts <= site_clock.moment_of(key.0, sighting.at, "UTC") <= ends)
 }

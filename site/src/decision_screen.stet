@@ -36,7 +36,9 @@ view DecisionScreen(date: Date) at "/evenings/{date}/decision" in Layout {
       <h2>"The committee's decision"</h2>
       if @board.decisions.first() is some(published) {
         <p class="alert">
-          "{published.chair_name} has published this: {words.first_day(@board.evening, date, published.ruling)}. A correction takes its place, and both stay on the record."
+          "{published.chair_name} has already published a decision. "
+          "{words.first_day(@board.evening, date, published.ruling)}. "
+          "A correction takes its place, and both stay on the record."
         </p>
       }
       <Readiness board={@board}/>
@@ -81,7 +83,8 @@ view DecisionForm(board: Board, evidence: Evidence) {
   live unfinished = board.sites.filter(site => site.is_unfinished)
 
   fn publish(wording: Wording) {
-    detail = "{words.first_day(board.evening, board.date, wording.ruling)}. Anyone will be able to read that, and it can't be taken back."
+    first_day = words.first_day(board.evening, board.date, wording.ruling)
+    detail = "{first_day}. Anyone will be able to read that, and it can't be taken back."
     if await dialog.confirm("Publish this decision?", detail: detail, accept: "Publish it") {
       await Server.decisions.publish(board.date, @decision.seen, wording)
       router.push("/evenings/{board.date}")

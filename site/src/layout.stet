@@ -48,17 +48,18 @@ pub view Layout(children: view()) {
 
 view Navigation(is_on_committee: Bool) {
   <nav>
-    <Link section="" icon={icons.sunset}>"Board"</Link>
-    <Link section="evenings" icon={icons.calendar_days}>"Evenings"</Link>
+    <Link href="/" section="" icon={icons.sunset}>"Board"</Link>
+    <Link href="/evenings" section="evenings" icon={icons.calendar_days}>"Evenings"</Link>
     if is_on_committee {
-      <Link section="sites" icon={icons.map_pin}>"Sites"</Link>
-      <Link section="people" icon={icons.users}>"People"</Link>
+      <Link href="/sites" section="sites" icon={icons.map_pin}>"Sites"</Link>
+      <Link href="/people" section="people" icon={icons.users}>"People"</Link>
     }
   </nav>
 }
 
-view Link(section: Str, icon: icons.Drawing, children: view()) {
-  <a href="/{section}" aria-current={if (router.segments().first() else "") == section { "page" }}>
+// `section` is how the addresses that this link stands for begin.
+view Link(section: Str, icon: icons.Drawing, children: view(), ...a) {
+  <a ... aria-current={if (router.segments().first() else "") == section { "page" }}>
     <Icon name={icon}/>
     children()
   </a>

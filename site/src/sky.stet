@@ -29,12 +29,13 @@ fn progress(board: Board) -> Text {
   awaited = board.sites.count(site => site.status is some(:to_come | :watching))
   overdue = board.sites.count(site => site.status is some(:overdue))
   looking = board.sites.count(site => site.is_unfinished)
+  waiting = "Waiting for {awaited.with_noun("site", "sites")}"
   match (awaited, overdue) {
     (0, 0) if looking > 0 => "Every site has reported, but {looking} could still see the crescent."
     (0, 0) => "Every site has reported."
     (0, _) => "{overdue.with_noun("site is", "sites are")} overdue."
-    (_, 0) => "Waiting for {awaited.with_noun("site", "sites")}."
-    else => "Waiting for {awaited.with_noun("site", "sites")}, and {overdue.with_noun("more is", "more are")} overdue."
+    (_, 0) => "{waiting}."
+    else => "{waiting}, and {overdue.with_noun("more is", "more are")} overdue."
   }
 }
 
