@@ -13,7 +13,7 @@ The brief leaves these open. Each has been decided as it says here, and the owne
 ### Who may see and do what
 | | Sees | Does |
 |-|-|-|
-| A visitor | The evenings, their sites and viewing times, and each published decision with where every site stood at the time. Never a witness's name or words | Nothing |
+| A visitor | The evenings, their sites and viewing times, and each published decision with where every site stood at the time. Never a witness's name or words, or a report that came after the latest decision | Nothing |
 | An observer | That, and their own site's reports. Once the decision is published, every site's reports. Never a review | Reports for their own site, and withdraws their own report |
 | A committee member | Every report and review | Lists sites, invites observers and posts them to sites, plans evenings, enters viewing times, enters reports that are phoned in, and reviews sightings |
 | The chair | The same | All that a member does. Also gives out roles, and publishes the decision |
@@ -32,8 +32,8 @@ The brief leaves these open. Each has been decided as it says here, and the owne
 
 ## Other rules that a user would notice
 - Nobody joins by themselves. The committee invites them by email.
-- An observer is posted to one site at a time. Someone who joins the committee loses their post, since they can then read every report.
-- There's one evening to a date, and its date can't be changed. It can be deleted until it has a report or a decision, and its month, year and time allowed can be edited until it has a decision.
+- An observer is posted to one site at a time, and reads and withdraws reports only there, so one who is moved sees the new site's reports in place of the old one's. Someone who is disabled loses their post. So does someone who joins the committee, since they can then read every report.
+- An evening can be planned from yesterday to two years ahead. There's one to a date, and its date can't be changed. It can be deleted until it has a report or a decision, and its month, year and time allowed can be edited until it has a decision.
 - Viewing times are entered by the site's own clock. They begin between noon and 3 in the morning, and last up to six hours. A time before noon is taken to be after that evening's midnight.
 - A site's viewing times are fixed once it has reported, or the decision is published. Until then, correcting the site's time zone moves them too.
 - A site is overdue once its viewing time has ended, the evening's time allowed (15 minutes unless it's changed) has passed, and it has no report that stands.
@@ -44,5 +44,7 @@ The brief leaves these open. Each has been decided as it says here, and the owne
 - A sighting can't be timed in the future. One that's timed outside the viewing time is taken, and flagged.
 - A member can change their review, which replaces it. When the chair reviews a sighting, that marks it as read.
 - Publishing is also stopped if any report or review has changed since the chair's screen showed them. The chair can then press again.
-- Sites aren't deleted. A retired one isn't offered for new viewing times.
+- The chair chooses one of two rulings, and writes a statement. The month's first day is the day after the evening, or else the old month completes thirty days and it's the day after that.
+- A visitor's page catches up every 15 seconds, and a signed-in one within about two.
+- No two sites have the same name. Sites aren't deleted. A retired one isn't offered for new viewing times.
 - The front page and the board open on the evening that's nearest to now.

@@ -22,7 +22,8 @@ view FrontPage() at "/" in Layout {
   } else {
     <Sky>
       <h1>"Waiting for the West"</h1>
-      <p>"No evening has been planned yet."</p>
+      <p class="lead">"No evening has been planned yet."</p>
+      <p>"The search for each new crescent is followed here, as sunset moves from site to site."</p>
       if @me is some(me) and me.role is not :observer {
         <div class="row">
           <a class="button" href="/sites">"1. List the sites"</a>

@@ -14,12 +14,12 @@
     linear-gradient(#12133a, #2b2468 62%, #4c3078);
 }
 
-.sky :global(h1) { font-size: clamp(1.7rem, 4.5vw, 2.5rem); line-height: 1.15 }
+.sky :global(h1) { margin: 0; font-size: clamp(1.7rem, 4.5vw, 2.5rem); line-height: 1.15 }
 .sky :global(:is(button, .button):not(.primary)) { color: inherit; background: #ffffff24 }
 .sky :global(:is(button, .button):not(.primary):hover) { background: #ffffff3d }
 .sky :global(.primary) { color: #241a05; background: #f8cf9a }
 .sky :global(.primary:hover) { background: #fbdfba }
-.sky :global(p) { max-width: 46rem; margin: 0 }
+.sky :global(p) { max-width: 52rem; margin: 0 }
 .sky :global(.eyebrow) { margin-bottom: 0.35rem; color: #f8cf9a; font-weight: 500 }
 .sky :global(.lead) { font-size: 1.2rem; font-weight: 600 }
 .progress { display: grid; gap: 0.25rem }
