@@ -3,7 +3,7 @@ import test_tabs { BrowserTab, css, open_blank_tab, open_tab }
 import server/scenarios { anonymous, becomes_true }
 import ./account { signed_in }
 import ./committee { jakarta, lagos, plan_tonight, wait_until }
-import ./evenings { days_later, shawwal, tonight }
+import ./evenings { EveningDetails, days_later, shawwal, tonight }
 import ./main { play }
 import ./people { observer_at }
 import ./reports { report_id }
@@ -29,6 +29,8 @@ test "the board shows who is overdue, who is still to come, and when the last co
     expect tab.texts(css(".timeline strong")) == ["Jakarta", "Lagos", "Los Angeles"]
     expect statuses(tab) == ["Overdue", "Watching", "Sun not set"]
     expect tally(tab) == "0 0 0 1 1 1"
+    expect tab.texts(css(".timing"))
+      == ["Was due at 12:05 PM", "Due by 7:00 PM", "Begins in 6h 51m"]
     expect tab.texts(css(".chase")) == ["Ask adi or siti"]
     expect anonymous().send(Server.board.on(tonight)).sites.all(site => site.observers.is_empty())
     expect headline(tab)
@@ -125,5 +127,16 @@ test "the board waits for a site that has reported early, but not for one that's
     expect becomes_true(5s, () => headline(tab) == "Every site has reported.")
     chair.send(Server.reports.withdraw(report_id(lagos)))
     expect becomes_true(5s, () => headline(tab) == "1 site is overdue.")
+  })
+}
+
+test "allowing more time to report takes a site off the overdue list" {
+  play(() => {
+    chair = plan_tonight()
+    wait_until("12:30")
+    expect chair.send(Server.board.on(tonight)).sites[0].status is some(:overdue)
+    patient = EveningDetails { ..shawwal, grace_minutes: 41 }
+    _ = chair.send(Server.evenings.update(tonight, Edit.of(shawwal, patient)))
+    expect chair.send(Server.board.on(tonight)).sites[0].status is some(:watching)
   })
 }

@@ -4,7 +4,7 @@ import server/scenarios { TestClient, wait }
 import ./account { signed_in }
 import ./committee { jakarta, lagos, plan_tonight, wait_until }
 import ./decisions { publishing }
-import ./evenings { shawwal, tonight }
+import ./evenings { days_later, shawwal, tonight }
 import ./main { play }
 import ./sites { SiteDetails, add_site }
 import ./reports
@@ -125,5 +125,21 @@ test "a site that reports while its times are being edited doesn't stop the othe
     tab.click("Save times")
     rows = chair.send(Server.viewings.plan(tonight)).schedule.rows
     expect rows[..2].map(row => row.ends) == [TimeOfDay.parse("18:50"), TimeOfDay.parse("20:00")]
+  })
+}
+
+test "a retired site keeps the times that it has, and isn't offered for new ones" {
+  play(() => {
+    chair = plan_tonight()
+    saved = SiteDetails { name: "Lagos", zone: "Africa/Lagos" }
+    _ = chair.send(Server.sites.update(lagos, Edit.of(saved, SiteDetails {
+      ..saved,
+      is_retired: true,
+    })))
+
+    chair.send(Server.evenings.plan(days_later(29), shawwal))
+    expect chair.send(Server.viewings.plan(tonight)).sites.size == 3
+    expect chair.send(Server.viewings.plan(days_later(29))).sites.map(site => site.name)
+      == ["Jakarta", "Los Angeles"]
   })
 }
