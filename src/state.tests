@@ -1,5 +1,5 @@
 // These tests break each rule on purpose. The mutations never do, so nothing else would notice if
-// one were weakened or removed.
+// one were weakened or removed. Each names the rule, so that another can't refuse in its place.
 import ./evenings { days_later, tonight }
 import ./records { Ruling, Withdrawal }
 import ./status { report_of, seen, withdrawn }
@@ -36,72 +36,81 @@ fn put_report(edit db: State, site_id: SiteId, number: Int, report: Report) {
 
 fn relayed(report: Report) -> Report { Report { ..report, is_relayed: true } }
 
-fn is_allowed(user_id: Str, role: Role, make_edit: fn(edit State)) -> Bool {
-  is_allowed_from(sample_state(), user_id, role, make_edit)
+// Returns the name of the first rule that the edit breaks, or none if it's allowed.
+fn broken_by(user_id: Str, role: Role, make_edit: fn(edit State)) -> Text? {
+  broken_from(sample_state(), user_id, role, make_edit)
 }
 
-fn is_allowed_from(before: State, user_id: Str, role: Role, make_edit: fn(edit State)) -> Bool {
+fn broken_from(before: State, user_id: Str, role: Role, make_edit: fn(edit State)) -> Text? {
   var after = copy before, tx = saved_state.fake_tx(user_id, at_hour(19), role.rank())
   make_edit(edit after)
   saved_state.run_rules(before, after, edit tx)
-  tx.broken_rule is none
+  tx.broken_rule.map(broken => "{broken.text()}")
 }
 
 test "only the committee can set someone else's name" {
-  expect is_allowed("omar", :observer, db => db.names.put("omar", "Omar"))
-  expect not is_allowed("zaid", :observer, db => db.names.put("omar", "Omar"))
-  expect is_allowed("maryam", :member, db => db.names.put("omar", "Omar"))
+  rule = "only the committee can set someone else's name"
+  expect broken_by("omar", :observer, db => db.names.put("omar", "Omar")) is none
+  expect broken_by("zaid", :observer, db => db.names.put("omar", "Omar")) == rule
+  expect broken_by("maryam", :member, db => db.names.put("omar", "Omar")) is none
 }
 
 test "only the committee makes plans" {
   role = each(Role.observer, Role.member)
+  expected: Text? = if role is :member { none } else { "only the committee makes plans" }
   site = Site { name: "Fez", zone: "UTC" }
-  expect is_allowed("ann", role, db => db.sites.put(each(1, 2), site)) == (role is :member)
-  expect is_allowed("ann", role, db => db.postings.put("ann", 1)) == (role is :member)
-  expect is_allowed("ann", role, db => db.evenings.put(days_later(1), ramadan)) == (role is :member)
-  expect is_allowed("ann", role, db => db.viewings.put((tonight, 2), from_hour(17)))
-    == (role is :member)
+  expect broken_by("ann", role, db => db.sites.put(each(1, 2), site)) == expected
+  expect broken_by("ann", role, db => db.postings.put("ann", 1)) == expected
+  expect broken_by("ann", role, db => db.evenings.put(days_later(1), ramadan)) == expected
+  expect broken_by("ann", role, db => db.viewings.put((tonight, 2), from_hour(17))) == expected
 }
 
 test "a report is in its sender's name, and for their site" {
+  rule = "a report is in its sender's name, and for their site"
   zaids = report_of(:clear, by: "zaid")
-  expect is_allowed("zaid", :observer, db => put_report(edit db, 1, 2, zaids))
-  expect not is_allowed("omar", :observer, db => put_report(edit db, 1, 2, zaids))
-  expect not is_allowed("zaid", :observer, db => put_report(edit db, 2, 1, zaids))
-  expect not is_allowed("zaid", :observer, db => put_report(edit db, 1, 2, relayed(zaids)))
+  expect broken_by("zaid", :observer, db => put_report(edit db, 1, 2, zaids)) is none
+  expect broken_by("omar", :observer, db => put_report(edit db, 1, 2, zaids)) == rule
+  expect broken_by("zaid", :observer, db => put_report(edit db, 2, 1, zaids)) == rule
+  expect broken_by("zaid", :observer, db => put_report(edit db, 1, 2, relayed(zaids))) == rule
 }
 
 test "no site reports before its viewing time" {
+  rule = "no site reports before its viewing time"
   phoned_in = relayed(report_of(:clear, by: "maryam"))
-  expect is_allowed("maryam", :member, db => put_report(edit db, 2, 1, phoned_in))
-  expect not is_allowed("maryam", :member, db => put_report(edit db, each(3, 4), 1, phoned_in))
+  expect broken_by("maryam", :member, db => put_report(edit db, 2, 1, phoned_in)) is none
+  expect broken_by("maryam", :member, db => put_report(edit db, each(3, 4), 1, phoned_in)) == rule
 }
 
 test "a report can be withdrawn, but not changed" {
+  rule = "a report can be withdrawn, but not changed"
   by = each("omar", "zaid")
+  expected: Text? = if by == "omar" { none } else { rule }
   taken_back = Report { ..report_of(seen), withdrawal: Withdrawal { by, at: at_hour(19) } }
-  expect is_allowed(by, :member, db => put_report(edit db, 1, 1, taken_back)) == (by == "omar")
-  expect not is_allowed(by, :chair, db => put_report(edit db, 1, 1, Report {
+  expect broken_by(by, :member, db => put_report(edit db, 1, 1, taken_back)) == expected
+  expect broken_by(by, :chair, db => put_report(edit db, 1, 1, Report {
     ..taken_back,
     finding: :clear,
-  }))
+  })) == rule
 
-  expect not is_allowed(by, :chair, db => db.reports.remove((tonight, 1, 1)))
+  expect broken_by(by, :chair, db => db.reports.remove((tonight, 1, 1))) == rule
 }
 
 test "a member reviews as themselves, and not their own sighting" {
+  rule = "a member reviews as themselves, and not their own sighting"
   review = Private("committee", Review { opinion: :accept, reason: "" })
-  expect is_allowed("maryam", :member, db => db.reviews.put((tonight, 1, 1, "maryam"), review))
-  expect not is_allowed("idris", :chair, db => db.reviews.put((tonight, 1, 1, "maryam"), review))
-  expect not is_allowed("zaid", :observer, db => db.reviews.put((tonight, 1, 1, "zaid"), review))
-  expect not is_allowed("omar", :member, db => db.reviews.put((tonight, 1, 1, "omar"), review))
+  expect broken_by("maryam", :member, db => db.reviews.put((tonight, 1, 1, "maryam"), review))
+    is none
+  expect broken_by("idris", :chair, db => db.reviews.put((tonight, 1, 1, "maryam"), review)) == rule
+  expect broken_by("zaid", :observer, db => db.reviews.put((tonight, 1, 1, "zaid"), review)) == rule
+  expect broken_by("omar", :member, db => db.reviews.put((tonight, 1, 1, "omar"), review)) == rule
 }
 
 test "a sighting is marked as read by its reader, once it has come" {
+  rule = "a sighting is marked as read by its reader, once it has come"
   now = at_hour(19)
-  expect is_allowed("idris", :chair, db => db.readings.put((tonight, 1, 1, "idris"), now))
-  expect not is_allowed("maryam", :member, db => db.readings.put((tonight, 1, 1, "idris"), now))
-  expect not is_allowed("idris", :chair, db => db.readings.put((tonight, 1, 2, "idris"), now))
+  expect broken_by("idris", :chair, db => db.readings.put((tonight, 1, 1, "idris"), now)) is none
+  expect broken_by("maryam", :member, db => db.readings.put((tonight, 1, 1, "idris"), now)) == rule
+  expect broken_by("idris", :chair, db => db.readings.put((tonight, 1, 2, "idris"), now)) == rule
 }
 
 fn decision_by(chair_id: Str, ruling: Ruling = :month_begins) -> Decision {
@@ -128,39 +137,42 @@ fn read_and_review(edit db: State) {
 }
 
 test "only the chair publishes, and a decision stays" {
+  rule = "only the chair publishes, and a decision stays"
   var heard = sample_state()
   read_and_review(edit heard)
-  expect is_allowed_from(heard, "idris", :chair, db => publish(edit db, "idris"))
-  expect not is_allowed_from(heard, "idris", :member, db => publish(edit db, "idris"))
-  expect not is_allowed_from(heard, "idris", :chair, db => publish(edit db, "deputy"))
+  expect broken_from(heard, "idris", :chair, db => publish(edit db, "idris")) is none
+  expect broken_from(heard, "idris", :member, db => publish(edit db, "idris")) == rule
+  expect broken_from(heard, "idris", :chair, db => publish(edit db, "deputy")) == rule
 
   publish(edit heard, "idris")
   reversed = decision_by("idris", :thirty_days)
-  expect is_allowed_from(heard, "idris", :chair, db => db.decisions.put((tonight, 2), reversed))
-  expect not is_allowed_from(heard, "idris", :chair, db => db.decisions.put((tonight, 1), reversed))
-  expect not is_allowed_from(heard, "idris", :chair, db => db.decisions.remove((tonight, 1)))
+  expect broken_from(heard, "idris", :chair, db => db.decisions.put((tonight, 2), reversed)) is none
+  expect broken_from(heard, "idris", :chair, db => db.decisions.put((tonight, 1), reversed)) == rule
+  expect broken_from(heard, "idris", :chair, db => db.decisions.remove((tonight, 1))) == rule
 }
 
 test "no sighting is unread or unreviewed at a decision" {
+  rule = "no sighting is unread or unreviewed at a decision"
   var before = sample_state()
   read_and_review(edit before)
-  expect not is_allowed_from(before, "deputy", :chair, db => publish(edit db, "deputy"))
+  expect broken_from(before, "deputy", :chair, db => publish(edit db, "deputy")) == rule
   match each("unread", "unreviewed", "another") {
     "unread" => before.readings.remove((tonight, 1, 1, "idris"))
     "unreviewed" => before.reviews.remove((tonight, 1, 1, "maryam"))
     else => put_report(edit before, 2, 1, withdrawn(report_of(seen)))
   }
 
-  expect not is_allowed_from(before, "idris", :chair, db => publish(edit db, "idris"))
+  expect broken_from(before, "idris", :chair, db => publish(edit db, "idris")) == rule
 }
 
 test "a plan is fixed by a report or a decision" {
-  expect not is_allowed("idris", :chair, db => db.viewings.put((tonight, 1), from_hour(20)))
-  expect not is_allowed("idris", :chair, db => db.evenings.remove(tonight))
-  expect is_allowed("idris", :chair, db => db.evenings.put(tonight, ramadan))
+  rule = "a plan is fixed by a report or a decision"
+  expect broken_by("idris", :chair, db => db.viewings.put((tonight, 1), from_hour(20))) == rule
+  expect broken_by("idris", :chair, db => db.evenings.remove(tonight)) == rule
+  expect broken_by("idris", :chair, db => db.evenings.put(tonight, ramadan)) is none
 
   var decided = sample_state()
   publish(edit decided, "idris")
-  expect not is_allowed_from(decided, "idris", :chair, db => db.evenings.put(tonight, ramadan))
-  expect not is_allowed_from(decided, "idris", :chair, db => db.viewings.remove((tonight, 3)))
+  expect broken_from(decided, "idris", :chair, db => db.evenings.put(tonight, ramadan)) == rule
+  expect broken_from(decided, "idris", :chair, db => db.viewings.remove((tonight, 3))) == rule
 }
