@@ -6,6 +6,7 @@ import server/backend { Now, Staff }
 import ../share/months { Month }
 import ./announcements
 import ./records { Evening, GraceMinutes, HijriYear, Ruling }
+import ./rules
 import ./state { State }
 
 pub data EveningDetails { month: Month, year: HijriYear, grace_minutes: GraceMinutes = 15 }
@@ -64,7 +65,7 @@ export mutation plan(_: Staff, edit db: State, now: Now, date: Date, evening: Ev
     fail calls.invalid("That's more than two years away. Check the year.", field: "date")
   }
 
-  if db.evenings.has(date) {
+  if db.evenings.has(date) or db.is_decided(date) {
     fail calls.invalid("An evening is already planned for that date.", field: "date")
   }
 
@@ -88,6 +89,11 @@ export mutation delete(_: Staff, edit db: State, date: Date, seen: Seen<EveningD
   }
 
   seen.check_unchanged(EveningDetails(find(db, date)))
-  for key in db.viewings.all().under(date).keys() { db.viewings.remove(key) }
+  for key in db.viewings.all().under(date).keys() {
+    invariant rules.keeps_fixed_times(old db, db)
+
+    db.viewings.remove(key)
+  }
+
   db.evenings.remove(date)
 }

@@ -1,8 +1,9 @@
 // The rules that every change to the saved data has to follow. `State.rules` names each one, and
 // applies it. The mutations refuse first, in words that suit the person.
+import time { Date }
 import server/private_rows { Private }
 import server/saved_state { Tx }
-import ./records { Report, Withdrawal }
+import ./records { Report, SiteId, Withdrawal }
 import ./roles
 import ./state { State }
 
@@ -28,6 +29,15 @@ pub fn plans_stay_on_record(before: State, after: State) -> Bool {
   evenings_stay and after.viewings.all_changes(before.viewings, (key, _, _) => {
     before.decisions.count_under(key.0) == 0 and before.reports.count_under(key) == 0
   })
+}
+
+// What a loop that edits viewing times has to keep true, for the rule above to be proved.
+pub spec fn keeps_fixed_times(before: State, after: State) -> Bool {
+  every key: (Date, SiteId) {
+    if before.decisions.count_in(:under(key.0)) > 0 or before.reports.count_in(:under(key)) > 0 {
+      identical(after.viewings.row(key), before.viewings.row(key))
+    }
+  }
 }
 
 // ## Reports

@@ -68,7 +68,8 @@ pub State is saved_state.Stored {
     proved require proved_plans
 
     plans_stay = rules.plans_stay_on_record(before, after)
-    tx.guard_rule("a plan is fixed by a report or a decision", plans_stay)
+    proved_plans_stay = tx.keeps_rule("a plan is fixed by a report or a decision", plans_stay)
+    proved require proved_plans_stay
 
     own_reports = rules.reports_are_own(before, after, tx)
     proved_own_reports =

@@ -4,6 +4,7 @@ import time { Date, TimeOfDay }
 import server/backend { Staff }
 import ./evenings { EveningDetails }
 import ./records { Site, SiteId, Viewing }
+import ./rules
 import ./site_clock
 import ./sites
 import ./state { State }
@@ -67,6 +68,8 @@ fn saved_times(db: State, date: Date, site_id: SiteId) -> SiteTimes {
 export mutation save(_: Staff, edit db: State, date: Date, change: Edit<Schedule>) -> Schedule {
   _ = evenings.find_undecided(db, date)
   for position, row in change.over(schedule_of(db, date)).rows {
+    invariant rules.keeps_fixed_times(old db, db)
+
     if row == saved_times(db, date, row.site_id) { continue }
     site = sites.find(db, row.site_id)
     if is_fixed(db, date, row.site_id) {
@@ -108,6 +111,8 @@ fn in_zone(date: Date, starts: TimeOfDay, ends: TimeOfDay, zone: Str) -> Viewing
 // Keeps a site's times the same on its own clock, once its zone has been corrected.
 pub fn move_to_zone(edit db: State, site_id: SiteId, zone: Str) {
   for date in db.evenings.all().keys() {
+    invariant rules.keeps_fixed_times(old db, db)
+
     if is_fixed(db, date, site_id) { continue }
     saved = db.viewings.get((date, site_id)) else continue
     moved = in_zone(date, saved.starts, saved.ends, zone)
