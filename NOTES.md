@@ -32,6 +32,7 @@ The brief leaves these open. Each has been decided as it says here, and the owne
 
 ## Other rules that a user would notice
 - Nobody joins by themselves. The committee invites them by email.
+- Nobody can take, or be invited by, a name that someone else has, even someone who is disabled. Capitals, spaces and characters that don't show make no difference. A chair who is added by ADMIN_EMAIL begins as "The chair", with a number if that's taken.
 - An observer is posted to one site at a time, and reads and withdraws reports only there, so one who is moved sees the new site's reports in place of the old one's. Someone who is disabled loses their post. So does someone who joins the committee, since they can then read every report.
 - An evening can be planned from yesterday to two years ahead. There's one to a date, and its date can't be changed. It can be deleted until it has a report or a decision, and its month, year and time allowed can be edited until it has a decision.
 - Viewing times are entered by the site's own clock. They begin between noon and 3 in the morning, and last up to six hours. A time before noon is taken to be after that evening's midnight.

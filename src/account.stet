@@ -1,6 +1,7 @@
 // Signing in, and a user's own account. Nobody joins by themselves: people.stet invites them.
 import calls { Edit }
-import server/backend { Password, Session, User }
+import server/backend { Password, Session, Tx, User }
+import ./names
 import ./records { UserName }
 import ./roles { Role }
 import ./state { database, State }
@@ -16,9 +17,9 @@ export query me(user: User?, db: State) -> Me? by anyone {
 
 export query my_name(user: User, db: State) -> UserName { name_of(db, user.id) }
 
-export mutation rename(user: User, edit db: State, change: Edit<UserName>) -> UserName {
-  name = change.over(name_of(db, user.id))
-  db.names.put(user.id, name)
+export mutation rename(_: User, edit db: State, edit tx: Tx, change: Edit<UserName>) -> UserName {
+  name = change.over(name_of(db, tx.user_id))
+  names.give(edit db, tx.user_id, name)
   name
 }
 

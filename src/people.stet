@@ -12,6 +12,7 @@ import server/password_reset
 import ./access
 import ./account
 import ./account_mail
+import ./names
 import ./records { SiteId, UserName }
 import ./roles { Role }
 import ./sites
@@ -25,8 +26,18 @@ pub fn add_first_chair() {
     "ADMIN_PASSWORD",
     database,
     Role.chair.rank(),
-    (draft, chair) => { draft.state.names.insert(chair.id, "The chair") },
+    (draft, _) => { name_new_chair(edit draft.state, draft.tx.user_id) },
   )
+}
+
+fn name_new_chair(edit db: State, id: Str) {
+  var name = "The chair", number = 1
+  while not names.is_free_for(db, id, name) {
+    number += 1
+    name = "The chair {number}"
+  }
+
+  db.names.insert(id, name)
 }
 
 // The site that an observer reports for.
@@ -83,7 +94,7 @@ Invitation is backend.Change {
     if @role is not :observer { access.check_is_chair(staff) }
     member = password_reset.invite(edit tx, @email, members.as_staff(staff), database)
     members.set_role(edit tx, member.id, @role.rank(), members.as_staff(staff), database)
-    db.names.put(member.id, @name)
+    names.give(edit db, member.id, @name)
     set_post(edit db, member.id, if @role is :observer { @site_id } else { none })
   }
 }

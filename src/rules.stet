@@ -3,13 +3,25 @@
 import time { Date }
 import server/private_rows { Private }
 import server/saved_state { Tx }
+import ./names
 import ./records { Report, SiteId, Withdrawal }
 import ./roles
 import ./state { State }
 
 pub fn names_are_own(before: State, after: State, tx: Tx) -> Bool {
-  roles.is_on_committee(tx.role)
-    or after.names.all_changes(before.names, (id, _, _) => id == tx.user_id)
+  after.names.all_changes(
+    before.names,
+    (id, _, _) => id == tx.user_id or roles.is_on_committee(tx.role),
+  )
+}
+
+pub fn names_differ(before: State, after: State) -> Bool {
+  after.names.all_changes(before.names, (id, _, new_name) => {
+    taken = names.key_of(new_name else return true)
+    after.names.all().keys().all(other_id => {
+      other_id == id or names.key_of(after.names.get(other_id) else return true) != taken
+    })
+  })
 }
 
 pub fn committee_plans(before: State, after: State, tx: Tx) -> Bool {

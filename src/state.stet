@@ -61,7 +61,13 @@ pub State is saved_state.Stored {
     } = after
 
     names_are_own = rules.names_are_own(before, after, tx)
-    tx.guard_rule("only the committee can set someone else's name", names_are_own)
+    proved_own_names =
+      tx.keeps_rule("only the committee can set someone else's name", names_are_own)
+    proved require proved_own_names
+
+    names_differ = rules.names_differ(before, after)
+    proved_names_differ = tx.keeps_rule("nobody takes a name that's in use", names_differ)
+    proved require proved_names_differ
 
     committee_plans = rules.committee_plans(before, after, tx)
     proved_plans = tx.keeps_rule("only the committee makes plans", committee_plans)

@@ -12,6 +12,10 @@ fn sample_state() -> State {
   var sample = State {}
   sample.sites.insert(1, Site { name: "Rabat", zone: "UTC" })
   sample.evenings.insert(tonight, Evening { month: :shawwal, year: 1448, grace_minutes: 15 })
+  for name in ["Omar", "Zaid", "Maryam", "Idris", "Deputy"] {
+    sample.names.insert(name.lower_ascii(), name)
+  }
+
   for id in ["omar", "zaid"] { sample.postings.insert(id, 1) }
   for id in 1..=3 { sample.viewings.insert((tonight, id), from_hour(17 + id)) }
   put_report(edit sample, 1, 1, report_of(seen))
@@ -50,9 +54,16 @@ fn broken_from(before: State, user_id: Str, role: Role, make_edit: fn(edit State
 
 test "only the committee can set someone else's name" {
   rule = "only the committee can set someone else's name"
-  expect broken_by("omar", :observer, db => db.names.put("omar", "Omar")) is none
-  expect broken_by("zaid", :observer, db => db.names.put("omar", "Omar")) == rule
-  expect broken_by("maryam", :member, db => db.names.put("omar", "Omar")) is none
+  expect broken_by("omar", :observer, db => db.names.put("omar", "Umar")) is none
+  expect broken_by("zaid", :observer, db => db.names.put("omar", "Umar")) == rule
+  expect broken_by("maryam", :member, db => db.names.put("omar", "Umar")) is none
+}
+
+test "nobody takes a name that's in use" {
+  rule = "nobody takes a name that's in use"
+  expect broken_by("zaid", :observer, db => db.names.put("zaid", "ZAID")) is none
+  expect broken_by("zaid", :observer, db => db.names.put("zaid", " omar")) == rule
+  expect broken_by("idris", :chair, db => db.names.put("ann", "Omar")) == rule
 }
 
 test "only the committee makes plans" {

@@ -1,0 +1,82 @@
+import calls { Edit }
+import tasks
+import test_tabs { css }
+import server/scenarios { TestClient, kill, start }
+import ./account { signed_in }
+import ./main { play }
+import ./people { id_of, invited }
+import ./records { UserName }
+
+pub fn change_name(client: TestClient, name: UserName) {
+  _ = client.send(Server.account.rename(Edit.of(client.send(Server.account.my_name()), name)))
+}
+
+test "capitals, spaces and hidden characters don't make a new name" {
+  disguised = each(
+    "bob lee",
+    " Bob  Lee ",
+    "BobLee",
+    "Bob\u{a0}Lee",
+    "Bob\nLee",
+    "B\u{200b}ob Lee",
+    "Bob Lee\u{3164}",
+    "\u{ff22}ob Lee",
+    "Bob\u{1} Lee",
+  )
+  expect key_of(disguised) == key_of("Bob Lee")
+}
+
+expect key_of("Ame\u{301}lie") == key_of("Am\u{e9}lie")
+expect key_of("Bob Lee") != key_of("Bob Lea") and key_of("Bob 1") != key_of("Bob 2")
+expect key_of("عمر") != key_of("عامر")
+
+test "nobody takes a name that's in use, or is invited by it" with scenarios, test_tabs {
+  play(() => {
+    ((ann, _), _, chair) = (invited("ann"), invited("bob"), signed_in("chair"))
+    tab = ann.open_tab("/account")
+    tab.type("Your name", "Bob")
+    tab.click("Save name")
+    expect tab.has_text(css("main"), "Someone else has that name.")
+    expect chair.send(Server.people.invite("Bob", "bob2@example.com", :observer)) fails e
+      and e.message.contains("Someone else has that name.")
+    expect chair.send(Server.people.list()).size == 3
+
+    change_name(ann, "Ann")
+    expect ann.send(Server.account.my_name()) == "Ann"
+  })
+}
+
+test "an invitation can be sent again, and withdrawing it frees the name" with scenarios {
+  play(() => {
+    chair = signed_in("chair")
+    for _ in 0..2 {
+      chair.send(Server.people.invite("Bob", "bbo@example.com", :observer))
+    }
+
+    chair.send(Server.people.withdraw(id_of(chair, "bbo")))
+    expect chair.send(Server.people.invite("Bob", "bob@example.com", :observer)) succeeds
+  })
+}
+
+test "when two people ask for a name at once, one of them gets it" with scenarios {
+  play(() => {
+    old_names: List<UserName> = ["ann", "bob"]
+    clients = old_names.map(name => invited(name).0)
+    simulate(only: [], () => {
+      replies = tasks.map_index(
+        2,
+        i => clients[i].post_call(Server.account.rename(Edit.of(old_names[i], "Cy"))),
+      )
+      expect replies.count(reply => reply.status() < 300) == 1
+      expect replies.count(reply => reply.contains("Someone else has that name.")) == 1
+    })
+  })
+}
+
+test "a chair who is added to replace the first gets a name of their own" with scenarios {
+  play(() => {
+    kill()
+    start(["ADMIN_EMAIL=rescuer@example.com"])
+    expect signed_in("rescuer").send(Server.account.my_name()) == "The chair 2"
+  })
+}
