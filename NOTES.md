@@ -22,7 +22,7 @@ The brief leaves these open. Each has been decided as it says here, and the owne
 1. Silence or cloud never counts as a clear sky with no crescent. Nor does a sighting that the committee rejects.
 2. Nobody can report for a site before its viewing time begins.
 3. An observer can't find out what another site has reported, or whether it has, until the decision is published.
-4. Nobody can report in another observer's name, or for a site that isn't theirs. A report that's phoned in says which member entered it.
+4. Nobody can report in another observer's name, or for a site that isn't theirs. An observer's report has the name that they had as they sent it. A name can be made to look like another, so the committee, and nobody else, also sees their email address on it. A report that's phoned in says which member entered it.
 5. A report is never edited or erased. It can be withdrawn, and then stays on the record and no longer counts.
 6. Only the committee reviews sightings, each in their own name, and nobody reviews their own sighting.
 7. The app never declares the month. Only the chair publishes a decision, and nothing is chosen for them.

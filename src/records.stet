@@ -53,6 +53,8 @@ pub data Report {
   received_at: Moment,
   decisions_before: Int = 0,  // how many had been published for the evening when this arrived
   withdrawal: Withdrawal? = none,
+  // This is none if it was phoned in, or saved before these were kept.
+  witness_email: Text? = none,
 }
 
 pub fn Report.stands(self) -> Bool { @withdrawal is none }

@@ -38,6 +38,7 @@ export mutation submit(
     finding,
     note,
     witness,
+    witness_email: tx.members.get(tx.user_id)?.name,
     entered_by: tx.user_id,
     is_relayed: false,
     received_at: tx.now,

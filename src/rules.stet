@@ -74,6 +74,32 @@ pub fn reports_are_own(before: State, after: State, tx: Tx) -> Bool {
   })
 }
 
+// The committee reads the name and the address, and not `entered_by`.
+pub fn reports_are_signed(before: State, after: State, tx: Tx) -> Bool {
+  after.reports.all_changes(before.reports, (_, old_row, new_row) => {
+    if old_row is not none { return true }
+    report = opened(new_row else return true)
+    if report.is_relayed { return report.witness_email is none }
+    is_own_name(before, tx, report.witness)
+      and report.witness_email == tx.members.get(tx.user_id)?.name
+  })
+}
+
+fn is_own_name(before: State, tx: Tx, name: Str) -> Bool {
+  name == (before.names.get(tx.user_id) else "Someone")
+}
+
+// Otherwise a report that came after the decision could pass as one that it rested on.
+pub fn reports_are_dated(before: State, after: State, tx: Tx) -> Bool {
+  after.reports.all_changes(before.reports, (key, old_row, new_row) => {
+    if old_row is not none { return true }
+    report = opened(new_row else return true)
+    report.received_at == tx.now
+      and report.decisions_before == before.decisions.count_under(key.0)
+      and report.withdrawal is none
+  })
+}
+
 pub fn reports_follow_sunset(before: State, after: State, tx: Tx) -> Bool {
   after.reports.all_changes(before.reports, (key, old_row, _) => {
     old_row is not none

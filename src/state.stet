@@ -82,6 +82,14 @@ pub State is saved_state.Stored {
       tx.keeps_rule("a report is in its sender's name, and for their site", own_reports)
     proved require proved_own_reports
 
+    signed = rules.reports_are_signed(before, after, tx)
+    proved_signed = tx.keeps_rule("an observer's report has their own name and address", signed)
+    proved require proved_signed
+
+    dated = rules.reports_are_dated(before, after, tx)
+    proved_dated = tx.keeps_rule("a new report stands, and says when it came", dated)
+    proved require proved_dated
+
     after_sunset = rules.reports_follow_sunset(before, after, tx)
     proved_after_sunset = tx.keeps_rule("no site reports before its viewing time", after_sunset)
     proved require proved_after_sunset

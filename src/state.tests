@@ -1,7 +1,7 @@
 // These tests break each rule on purpose. The mutations never do, so nothing else would notice if
 // one were weakened or removed. Each names the rule, so that another can't refuse in its place.
 import ./evenings { days_later, tonight }
-import ./records { Ruling, Withdrawal }
+import ./records { Finding, Ruling, Withdrawal }
 import ./status { report_of, seen, withdrawn }
 
 const ramadan = Evening { month: :ramadan, year: 1448, grace_minutes: 15 }
@@ -36,6 +36,11 @@ fn from_hour(hour: Int) -> Viewing {
 
 fn put_report(edit db: State, site_id: SiteId, number: Int, report: Report) {
   db.reports.put((tonight, site_id, number), Private("{site_id}", report))
+}
+
+// A report as this person would send it now.
+fn sent_by(name: UserName, finding: Finding = :clear) -> Report {
+  Report { ..report_of(finding, by: name.lower_ascii()), witness: name, received_at: at_hour(19) }
 }
 
 fn relayed(report: Report) -> Report { Report { ..report, is_relayed: true } }
@@ -78,16 +83,36 @@ test "only the committee makes plans" {
 
 test "a report is in its sender's name, and for their site" {
   rule = "a report is in its sender's name, and for their site"
-  zaids = report_of(:clear, by: "zaid")
+  zaids = sent_by("Zaid")
   expect broken_by("zaid", :observer, db => put_report(edit db, 1, 2, zaids)) is none
   expect broken_by("omar", :observer, db => put_report(edit db, 1, 2, zaids)) == rule
   expect broken_by("zaid", :observer, db => put_report(edit db, 2, 1, zaids)) == rule
   expect broken_by("zaid", :observer, db => put_report(edit db, 1, 2, relayed(zaids))) == rule
 }
 
+test "an observer's report has their own name and address" {
+  forged = each(
+    Report { ..sent_by("Zaid"), witness: "Omar" },
+    Report { ..sent_by("Zaid"), witness_email: "omar@example.com" },
+    Report { ..relayed(sent_by("Zaid")), witness: "Ali", witness_email: "ali@example.com" },
+  )
+  expect broken_by("zaid", :member, db => put_report(edit db, 1, 2, forged))
+    == "an observer's report has their own name and address"
+}
+
+test "a new report stands, and says when it came" {
+  forged = each(
+    Report { ..sent_by("Zaid"), received_at: at_hour(18) },
+    Report { ..sent_by("Zaid"), decisions_before: 1 },
+    withdrawn(sent_by("Zaid")),
+  )
+  expect broken_by("zaid", :observer, db => put_report(edit db, 1, 2, forged))
+    == "a new report stands, and says when it came"
+}
+
 test "no site reports before its viewing time" {
   rule = "no site reports before its viewing time"
-  phoned_in = relayed(report_of(:clear, by: "maryam"))
+  phoned_in = relayed(sent_by("Maryam"))
   expect broken_by("maryam", :member, db => put_report(edit db, 2, 1, phoned_in)) is none
   expect broken_by("maryam", :member, db => put_report(edit db, each(3, 4), 1, phoned_in)) == rule
 }

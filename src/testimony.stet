@@ -16,6 +16,7 @@ pub data ShownReport {
   finding: Finding,
   note: Text,
   witness: Text,
+  witness_email: Text?,  // for the committee, since a name can be made to look like another
   relayed_by: Text?,
   received_at: Moment,
   decisions_before: Int,
@@ -41,6 +42,16 @@ pub fn for_evening(db: State, user: User, date: Date) -> List<ShownReport> {
 }
 
 fn shown(db: State, user: User, key: ReportKey, report: Report) -> ShownReport {
+  claim if succeeds {
+    result.witness == report.witness
+      and result.finding == report.finding
+      and if user.role >= 1 {
+        result.witness_email == report.witness_email
+      } else {
+        result.witness_email is none
+      }
+  }
+
   given = reviews.of_report(db, user, key)
   is_for_review = report.is_sighting() and access.audience(user) is :committee
   ShownReport {
@@ -49,6 +60,7 @@ fn shown(db: State, user: User, key: ReportKey, report: Report) -> ShownReport {
     finding: report.finding,
     note: report.note,
     witness: report.witness,
+    witness_email: if access.audience(user) is :committee { report.witness_email } else { none },
     relayed_by: if report.is_relayed { account.name_of(db, report.entered_by) } else { none },
     received_at: report.received_at,
     decisions_before: report.decisions_before,

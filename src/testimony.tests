@@ -4,6 +4,7 @@ import ./board { statuses, tally }
 import ./committee { jakarta, lagos, los_angeles, member, plan_tonight, wait_until }
 import ./evenings { tonight }
 import ./main { play }
+import ./names { change_name }
 import ./people { observer_at }
 import ./reports { seen_at, send_report }
 
@@ -60,5 +61,19 @@ test "an observer's page has their own site's reports, and is never sent another
     expect statuses(tab) == ["Sealed", "Cloud", "Sun not set"]
     expect tab.received_text().contains("Harmattan") and not tab.received_text().contains("Horns")
     expect not tab.is_visible("No sighting has been claimed.") and tally(tab) == ""
+  })
+}
+
+test "a witness who takes a name like another's is given away by their address" with test_tabs {
+  play(() => {
+    (chair, ann, bob) = (plan_tonight(), observer_at(jakarta, "ann"), observer_at(jakarta, "bob"))
+    wait_until("11:40")
+    expect change_name(ann, "bob") fails e and e.message.contains("Someone else has that name.")
+    change_name(ann, "b\u{43e}b")  // That's a Cyrillic o.
+    send_report(ann, jakarta, seen_at("18:30"))
+    change_name(ann, "ann")
+
+    expect chair.open_tab("/").has_text(css(".sighting"), "Sent by ann@example.com")
+    expect bob.send(Server.board.on(tonight)).reports[0].witness_email is none
   })
 }

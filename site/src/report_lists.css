@@ -2,7 +2,7 @@
 .sighting h3 { font-size: 1.1rem }
 .claim { font-weight: 600 }
 .withdrawn .claim { color: var(--muted-foreground); text-decoration: line-through }
-.byline { font-size: 0.85rem }
+.byline, .sender { font-size: 0.85rem }
 p { margin: 0 }
 blockquote { margin: 0; padding-inline: 0.75rem 0; border-inline-start: 3px solid var(--border); color: inherit; white-space: pre-line }
 

@@ -95,6 +95,7 @@ view Byline(report: ShownReport, now: Moment) {
     if report.decisions_before > 0 { ", after the decision" }
     if report.relayed_by is some(member) { ", phoned in to {member}" }
   </p>
+  if report.witness_email is some(email) { <p class="muted sender">"Sent by {email}"</p> }
 }
 
 view Withdrawal(report: ShownReport) {
