@@ -7,6 +7,7 @@ The brief leaves these open. Each has been decided as it says here, and the owne
 - **What happens to a report that arrives after the decision?** It's kept, and marked as late. The decision stands unless the chair publishes a correction, and both stay on the record.
 - **What if a site's observers disagree?** Any sighting makes it a claimed sighting. Otherwise any report of cloud makes it cloud, even if another observer there had a clear sky.
 - **How many reviews does a sighting need?** One, which may be the chair's. The app doesn't count votes, and the chair's decision needn't follow the reviews.
+- **May the member who enters a phoned-in sighting review it?** No, since they type the witness's name, and could give their own sighting any name. So a chair who takes such a call needs another member's review before publishing, and a committee needs at least two people.
 
 ## Rules that must always hold
 
@@ -24,7 +25,7 @@ The brief leaves these open. Each has been decided as it says here, and the owne
 3. An observer can't find out what another site has reported, or whether it has, until the decision is published.
 4. Nobody can report in another observer's name, or for a site that isn't theirs. An observer's report has the name that they had as they sent it. A name can be made to look like another, so the committee, and nobody else, also sees their email address on it. A report that's phoned in says which member entered it.
 5. A report is never edited or erased. It can be withdrawn, and then stays on the record and no longer counts.
-6. Only the committee reviews sightings, each in their own name, and nobody reviews their own sighting.
+6. Only the committee reviews sightings, each in their own name, and nobody reviews their own sighting. One that's phoned in counts as their own if they entered it, or if its witness has the name that they had then or have now.
 7. The app never declares the month. Only the chair publishes a decision, and nothing is chosen for them.
 8. Publishing is refused if a sighting has arrived that this chair hasn't marked as read, even one that has been withdrawn.
 9. Publishing is refused while a sighting that stands has no review.

@@ -4,6 +4,7 @@ import calls
 import time { Date }
 import server/backend { Staff, Tx, User }
 import server/private_rows
+import ./names
 import ./records { Report, ReportKey, Review, ReviewKey, SiteId }
 import ./roles
 import ./state { State }
@@ -73,8 +74,25 @@ pub fn review(db: State, user: User, key: ReviewKey) -> Review? {
 }
 
 // Returns why a committee member can't review this sighting, or none if they can.
-pub fn review_refusal(user_id: Str, sighting: Report) -> Text? {
-  if sighting.is_witnessed_by(user_id) { return "You can't review your own sighting." }
+pub fn review_refusal(db: State, user_id: Str, sighting: Report) -> Text? {
+  if sighting.is_witnessed_by(user_id) or is_named_as_witness(db, user_id, sighting) {
+    return "You can't review your own sighting."
+  }
+
+  // They typed the witness's name, so it can't show that the witness was someone else.
+  if sighting.entered_by == user_id {
+    return "You entered this sighting, so another member has to review it."
+  }
+
   if not sighting.stands() { return "That sighting has been withdrawn." }
   none
+}
+
+// Their name counts as it was when the call came, and as it is now, since they may have joined
+// later.
+fn is_named_as_witness(db: State, user_id: Str, sighting: Report) -> Bool {
+  if sighting.witness_ids.has(user_id) { return true }
+  sighting.is_relayed
+    and db.names.get(user_id) is some(name)
+    and names.key_of(name) == names.key_of(sighting.witness)
 }

@@ -55,6 +55,8 @@ pub data Report {
   withdrawal: Withdrawal? = none,
   // This is none if it was phoned in, or saved before these were kept.
   witness_email: Text? = none,
+  // If it was phoned in, the ids of those who then had the witness's name.
+  witness_ids: List<Text> = [],
 }
 
 pub fn Report.stands(self) -> Bool { @withdrawal is none }

@@ -5,6 +5,7 @@ import server/backend { Staff, Tx, User }
 import server/private_rows { Private }
 import ./access
 import ./account
+import ./names
 import ./records { Finding, Note, Report, ReportKey, SiteId, UserName, Withdrawal }
 import ./site_clock
 import ./sites
@@ -59,6 +60,7 @@ export mutation relay(
     finding,
     note,
     witness,
+    witness_ids: names.holders(db, witness),
     entered_by: tx.user_id,
     is_relayed: true,
     received_at: tx.now,

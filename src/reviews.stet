@@ -38,7 +38,7 @@ export mutation give(
   change: Edit<ReviewDetails?>,
 ) -> ReviewDetails? {
   user = User.of_staff(staff)
-  if access.review_refusal(tx.user_id, sighting(db, user, id)) is some(reason) {
+  if access.review_refusal(db, tx.user_id, sighting(db, user, id)) is some(reason) {
     fail calls.forbidden(reason)
   }
 

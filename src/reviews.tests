@@ -2,9 +2,12 @@ import test_tabs { css }
 import server/scenarios { TestClient }
 import ./board { statuses }
 import ./committee { jakarta, member, plan_tonight, wait_until }
+import ./decisions { publishing }
 import ./evenings { tonight }
 import ./main { play }
+import ./names { change_name }
 import ./people { invited, observer_at }
+import ./records { UserName }
 import ./reports { report_id, seen_at, send_report }
 
 with scenarios
@@ -54,6 +57,41 @@ test "a witness can't review their own sighting, even once they're on the commit
     expect give_review(siti, report_id(jakarta)) fails e
       and e.message == "You can't review your own sighting."
     expect not siti.send(Server.board.on(tonight)).reports[0].may_review
+  })
+}
+
+test "whoever enters a phoned-in sighting can't review it, whatever they call the witness" {
+  play(() => {
+    (chair, maryam) = (plan_tonight(), member("maryam"))
+    wait_until("11:40")
+    (witness, refusal): (UserName, Str) = each(
+      ("Maryam", "You can't review your own sighting."),
+      ("Umm Yusuf", "You entered this sighting, so another member has to review it."),
+    )
+    maryam.send(Server.reports.relay(tonight, jakarta, witness, seen_at("18:30"), ""))
+    expect give_review(maryam, report_id(jakarta)) fails e and e.message == refusal
+    expect not maryam.send(Server.board.on(tonight)).reports[0].may_review
+
+    chair.send(Server.reviews.mark_read(report_id(jakarta)))
+    expect chair.send(publishing(chair)) fails e and e.message.contains("hasn't been reviewed")
+    give_review(chair, report_id(jakarta))
+    chair.send(publishing(chair))
+  })
+}
+
+test "a witness who phoned can't review their sighting, though they change their name or join later" {
+  play(() => {
+    (chair, maryam) = (plan_tonight(), member("maryam"))
+    wait_until("11:40")
+    chair.send(Server.reports.relay(tonight, jakarta, "Maryam", seen_at("18:30"), ""))
+    chair.send(Server.reports.relay(tonight, jakarta, "Musa", seen_at("18:31"), ""))
+    change_name(maryam, "Umm Yusuf")
+    musa = member("musa")
+    own = "You can't review your own sighting."
+    expect give_review(maryam, report_id(jakarta, 1)) fails e and e.message == own
+    expect give_review(musa, report_id(jakarta, 2)) fails e and e.message == own
+    give_review(maryam, report_id(jakarta, 2))
+    give_review(musa, report_id(jakarta, 1))
   })
 }
 

@@ -125,11 +125,28 @@ pub fn reports_stay(before: State, after: State, tx: Tx) -> Bool {
 
 // ## Reviews
 
+// This is what stops a witness from changing their name, and then reviewing their own sighting.
+pub fn witnesses_are_noted(before: State, after: State) -> Bool {
+  after.reports.all_changes(before.reports, (_, old_row, new_row) => {
+    if old_row is not none { return true }
+    report = opened(new_row else return true)
+    if not report.is_relayed { return true }
+    witness = names.key_of(report.witness)
+    before.names.all().keys().all(id => {
+      report.witness_ids.has(id) or names.key_of(before.names.get(id) else return true) != witness
+    })
+  })
+}
+
 pub fn reviews_are_own(before: State, after: State, tx: Tx) -> Bool {
   after.reviews.all_changes(before.reviews, (key, _, _) => {
     report = opened(before.reports.get((key.0, key.1, key.2)) else return false)
-    is_own_sighting = not report.is_relayed and report.entered_by == tx.user_id
-    roles.is_on_committee(tx.role) and key.3 == tx.user_id and not is_own_sighting
+    has_their_name = before.names.get(tx.user_id) is some(name)
+      and names.key_of(name) == names.key_of(report.witness)
+    may_be_own_sighting = report.entered_by == tx.user_id
+      or report.witness_ids.has(tx.user_id)
+      or (report.is_relayed and has_their_name)
+    roles.is_on_committee(tx.role) and key.3 == tx.user_id and not may_be_own_sighting
   })
 }
 

@@ -98,6 +98,10 @@ pub State is saved_state.Stored {
     proved_reports_stay = tx.keeps_rule("a report can be withdrawn, but not changed", reports_stay)
     proved require proved_reports_stay
 
+    noted = rules.witnesses_are_noted(before, after)
+    proved_noted = tx.keeps_rule("a phoned-in report notes who has the witness's name", noted)
+    proved require proved_noted
+
     own_reviews = rules.reviews_are_own(before, after, tx)
     proved_own_reviews =
       tx.keeps_rule("a member reviews as themselves, and not their own sighting", own_reviews)

@@ -43,7 +43,7 @@ fn sent_by(name: UserName, finding: Finding = :clear) -> Report {
   Report { ..report_of(finding, by: name.lower_ascii()), witness: name, received_at: at_hour(19) }
 }
 
-fn relayed(report: Report) -> Report { Report { ..report, is_relayed: true } }
+fn relayed(report: Report) -> Report { Report { ..report, witness: "Ali", is_relayed: true } }
 
 // Returns the name of the first rule that the edit breaks, or none if it's allowed.
 fn broken_by(user_id: Str, role: Role, make_edit: fn(edit State)) -> Text? {
@@ -94,7 +94,7 @@ test "an observer's report has their own name and address" {
   forged = each(
     Report { ..sent_by("Zaid"), witness: "Omar" },
     Report { ..sent_by("Zaid"), witness_email: "omar@example.com" },
-    Report { ..relayed(sent_by("Zaid")), witness: "Ali", witness_email: "ali@example.com" },
+    Report { ..relayed(sent_by("Zaid")), witness_email: "ali@example.com" },
   )
   expect broken_by("zaid", :member, db => put_report(edit db, 1, 2, forged))
     == "an observer's report has their own name and address"
@@ -139,6 +139,34 @@ test "a member reviews as themselves, and not their own sighting" {
   expect broken_by("idris", :chair, db => db.reviews.put((tonight, 1, 1, "maryam"), review)) == rule
   expect broken_by("zaid", :observer, db => db.reviews.put((tonight, 1, 1, "zaid"), review)) == rule
   expect broken_by("omar", :member, db => db.reviews.put((tonight, 1, 1, "omar"), review)) == rule
+}
+
+test "a phoned-in report notes who has the witness's name" {
+  from_idris = Report { ..relayed(sent_by("Maryam", seen)), witness: "idris" }
+  noted = Report { ..from_idris, witness_ids: ["idris"] }
+  expect broken_by("maryam", :member, db => put_report(edit db, 2, 1, noted)) is none
+  expect broken_by("maryam", :member, db => put_report(edit db, 2, 1, from_idris))
+    == "a phoned-in report notes who has the witness's name"
+}
+
+test "a member doesn't review a phoned-in sighting that they entered, or that names them" {
+  from_ali = relayed(sent_by("Idris", seen))
+  sighting = each(
+    from_ali,
+    Report { ..from_ali, entered_by: "maryam" },
+    Report { ..from_ali, witness: "MARYAM" },
+    Report { ..from_ali, witness_ids: ["maryam"] },
+  )
+  var before = sample_state()
+  put_report(edit before, 2, 1, sighting)
+  review = Private("committee", Review { opinion: :accept, reason: "" })
+  broken =
+    broken_from(before, "maryam", :member, db => db.reviews.put((tonight, 2, 1, "maryam"), review))
+  if sighting == from_ali {
+    expect broken is none
+  } else {
+    expect broken == "a member reviews as themselves, and not their own sighting"
+  }
 }
 
 test "a sighting is marked as read by its reader, once it has come" {

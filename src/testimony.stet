@@ -71,7 +71,7 @@ fn shown(db: State, user: User, key: ReportKey, report: Report) -> ShownReport {
       and access.may_publish(user)
       and not reviews.has_read(db, user.id, key),
     reviews: given,
-    may_review: is_for_review and access.review_refusal(user.id, report) is none,
+    may_review: is_for_review and access.review_refusal(db, user.id, report) is none,
     may_withdraw: report.stands() and access.may_withdraw(user.id, user.role, report),
   }
 }

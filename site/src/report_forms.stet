@@ -53,6 +53,7 @@ pub view RelayDialog(board: Board, on.close) {
       </div>
       <Field label="Witness's name" name="witness" required autocomplete="off"/>
       <FindingFields finding={edit @draft} question="What did they see?"/>
+      <p class="muted">"If it's a sighting, another member will have to review it."</p>
       <footer>
         <button type="button" on.click={on.close()}>"Cancel"</button>
         <button class="primary">"Save report"</button>
