@@ -29,7 +29,7 @@ The brief leaves these open. Each has been decided as it says here, and the owne
 7. The app never declares the month. Only the chair publishes a decision, and nothing is chosen for them.
 8. Publishing is refused if a sighting has arrived that this chair hasn't marked as read, even one that has been withdrawn.
 9. Publishing is refused while a sighting that stands has no review.
-10. A published decision is never edited or erased.
+10. A published decision is never edited or erased. Nor is a mark as read, and a review that a decision rested on stays on the record.
 
 ## Other rules that a user would notice
 - Nobody joins by themselves. The committee invites them by email.
@@ -44,7 +44,7 @@ The brief leaves these open. Each has been decided as it says here, and the owne
 - Reports are taken until two days after the site's viewing time ends.
 - An observer has one report standing in an evening. To change it, they withdraw it and report again. Any committee member can withdraw a report that was phoned in.
 - A sighting can't be timed in the future. One that's timed outside the viewing time is taken, and flagged.
-- A member can change their review, which replaces it. When the chair reviews a sighting, that marks it as read.
+- A member can change their review, which replaces it. If a decision has been published since the sighting came, the committee still sees the old one, below the new. When the chair reviews a sighting, that marks it as read.
 - Publishing is also stopped if any report or review has changed since the chair's screen showed them. The chair can then press again.
 - The chair chooses one of two rulings, and writes a statement. The month's first day is the day after the evening, or else the old month completes thirty days and it's the day after that.
 - A visitor's page catches up every 15 seconds, and a signed-in one within about two.

@@ -70,7 +70,11 @@ pub fn Report.is_witnessed_by(self, user_id: Str) -> Bool {
 pub type ReviewKey = (Date, SiteId, Int, Text)
 pub type Opinion = accept | unsure | reject
 
-pub data Review { opinion: Opinion, reason: Note }
+// `earlier` has what this replaced after a decision, which may have rested on it. The oldest is
+// first.
+pub data Review { opinion: Opinion, reason: Note, earlier: List<EarlierReview> = [] }
+
+pub data EarlierReview { opinion: Opinion, reason: Note, replaced_at: Moment }
 
 // The month's first day is the day after the evening, or else the old month completes thirty days,
 // and it's the day after that.

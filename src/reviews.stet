@@ -5,12 +5,18 @@ import server/backend { Staff, Tx, User }
 import server/private_rows { Private }
 import ./access
 import ./account
-import ./records { Note, Opinion, Report, ReportKey, Review }
+import ./records { EarlierReview, Note, Opinion, Report, ReportKey, Review }
 import ./reports { ReportId }
 import ./state { State }
 
 pub data ReviewDetails { opinion: Opinion, reason: Note }
-pub data ShownReview { reviewer: Text, is_own: Bool, details: ReviewDetails }
+
+pub data ShownReview {
+  reviewer: Text,
+  is_own: Bool,
+  details: ReviewDetails,
+  earlier: List<EarlierReview>,
+}
 
 fn ReviewDetails.new(saved: Review) -> ReviewDetails {
   ReviewDetails { opinion: saved.opinion, reason: saved.reason }
@@ -25,6 +31,7 @@ pub fn of_report(db: State, user: User, key: ReportKey) -> List<ShownReview> {
       reviewer: account.name_of(db, reviewer_id),
       is_own: reviewer_id == user.id,
       details: ReviewDetails(saved),
+      earlier: saved.earlier,
     }
   })
 }
@@ -38,19 +45,29 @@ export mutation give(
   change: Edit<ReviewDetails?>,
 ) -> ReviewDetails? {
   user = User.of_staff(staff)
-  if access.review_refusal(db, tx.user_id, sighting(db, user, id)) is some(reason) {
-    fail calls.forbidden(reason)
-  }
+  report = sighting(db, user, id)
+  if access.review_refusal(db, tx.user_id, report) is some(reason) { fail calls.forbidden(reason) }
 
   key = (id.date, id.site_id, id.number, tx.user_id)
-  details = change.over(access.review(db, user, key).map(saved => ReviewDetails(saved)))
+  previous = access.review(db, user, key)
+  details = change.over(previous.map(saved => ReviewDetails(saved)))
     else fail calls.invalid("Choose what you make of it.", field: "opinion")
-  db.reviews.put(key, Private("committee", Review {
-    opinion: details.opinion,
-    reason: details.reason,
-  }))
 
-  db.readings.put(key, tx.now)
+  var review = Review { opinion: details.opinion, reason: details.reason }
+  if previous is some(was) {
+    review.earlier = was.earlier
+    if db.decisions.count_under(id.date) > report.decisions_before
+        and details != ReviewDetails(was) {
+      review.earlier.push(EarlierReview {
+        opinion: was.opinion,
+        reason: was.reason,
+        replaced_at: tx.now,
+      })
+    }
+  }
+
+  db.reviews.put(key, Private("committee", review))
+  note_reading(edit db, tx, id)
   details
 }
 
@@ -59,7 +76,13 @@ export mutation give(
 export mutation mark_read(staff: Staff, edit db: State, edit tx: Tx, id: ReportId) {
   access.check_is_chair(staff)
   _ = sighting(db, User.of_staff(staff), id)
-  db.readings.put((id.date, id.site_id, id.number, tx.user_id), tx.now)
+  note_reading(edit db, tx, id)
+}
+
+// The first time is the one that's kept, since it shows that the reading came before the decision.
+fn note_reading(edit db: State, tx: Tx, id: ReportId) {
+  key = (id.date, id.site_id, id.number, tx.user_id)
+  if not db.readings.has(key) { db.readings.put(key, tx.now) }
 }
 
 pub fn has_read(db: State, user_id: Str, key: ReportKey) -> Bool {

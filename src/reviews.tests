@@ -47,6 +47,27 @@ test "members review a sighting, and one that's rejected doesn't become a clear 
   })
 }
 
+test "a review that's changed after the decision leaves the old one on the record" with test_tabs {
+  play(() => {
+    (chair, siti) = (plan_tonight(), observer_at(jakarta, "siti"))
+    wait_until("11:40")
+    send_report(siti, jakarta, seen_at("18:30"))
+    give_review(chair, report_id(jakarta), :accept)
+    chair.send(publishing(chair, :month_begins))
+
+    wait_until("12:30")
+    tab = chair.open_tab("/")
+    for _ in 0..2 {
+      tab.click("Review siti's sighting")
+      tab.click("I reject it")
+      tab.click("Save review")
+    }
+
+    expect tab.texts(css(".reviews .status")) == ["The chair rejects it"]
+    expect tab.texts(css(".reviews small")) == ["Until Mar 1, 2027, 12:30 PM: I accept it."]
+  })
+}
+
 test "a witness can't review their own sighting, even once they're on the committee" {
   play(() => {
     (chair, (siti, siti_id)) = (plan_tonight(), invited("siti", :observer, jakarta))

@@ -4,7 +4,7 @@ import time { Date }
 import server/private_rows { Private }
 import server/saved_state { Tx }
 import ./names
-import ./records { Report, SiteId, Withdrawal }
+import ./records { EarlierReview, Report, SiteId, Withdrawal }
 import ./roles
 import ./state { State }
 
@@ -154,6 +154,27 @@ pub fn readings_are_own(before: State, after: State, tx: Tx) -> Bool {
   after.readings.all_changes(before.readings, (key, _, _) => {
     key.3 == tx.user_id and before.reports.has((key.0, key.1, key.2))
   })
+}
+
+// A review can be replaced. If there's been a decision since the sighting came, the old one is
+// kept.
+pub fn reviews_stay(before: State, after: State, tx: Tx) -> Bool {
+  after.reviews.all_changes(before.reviews, (key, old_row, new_row) => {
+    saved = opened(new_row else return false)
+    was = opened(old_row else return saved.earlier.is_empty())
+    report = opened(before.reports.get((key.0, key.1, key.2)) else return false)
+    is_replaced = saved.opinion != was.opinion or saved.reason != was.reason
+    if is_replaced and before.decisions.count_under(key.0) > report.decisions_before {
+      kept = EarlierReview { opinion: was.opinion, reason: was.reason, replaced_at: tx.now }
+      saved.earlier == was.earlier + [kept]
+    } else {
+      saved.earlier == was.earlier
+    }
+  })
+}
+
+pub fn readings_stay(before: State, after: State) -> Bool {
+  after.readings.all_old_rows(before.readings, _ => false)
 }
 
 // ## Decisions

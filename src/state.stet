@@ -112,6 +112,14 @@ pub State is saved_state.Stored {
       tx.keeps_rule("a sighting is marked as read by its reader, once it has come", own_readings)
     proved require proved_own_readings
 
+    reviews_stay = rules.reviews_stay(before, after, tx)
+    proved_reviews_stay = tx.keeps_rule("a review that a decision rested on is kept", reviews_stay)
+    proved require proved_reviews_stay
+
+    readings_stay = rules.readings_stay(before, after)
+    proved_readings_stay = tx.keeps_rule("a mark as read is never changed or erased", readings_stay)
+    proved require proved_readings_stay
+
     chair_publishes = rules.chair_publishes(before, after, tx)
     proved_chair = tx.keeps_rule("only the chair publishes, and a decision stays", chair_publishes)
     proved require proved_chair

@@ -1,7 +1,7 @@
 // These tests break each rule on purpose. The mutations never do, so nothing else would notice if
 // one were weakened or removed. Each names the rule, so that another can't refuse in its place.
 import ./evenings { days_later, tonight }
-import ./records { Finding, Ruling, Withdrawal }
+import ./records { EarlierReview, Finding, Ruling, Withdrawal }
 import ./status { report_of, seen, withdrawn }
 
 const ramadan = Evening { month: :ramadan, year: 1448, grace_minutes: 15 }
@@ -227,6 +227,44 @@ test "no sighting is unread or unreviewed at a decision" {
   }
 
   expect broken_from(before, "idris", :chair, db => publish(edit db, "idris")) == rule
+}
+
+test "a review that a decision rested on is kept" {
+  rule = "a review that a decision rested on is kept"
+  key: ReviewKey = (tonight, 1, 1, "maryam")
+  rejection = Review { opinion: :reject, reason: "" }
+  acceptance = EarlierReview { opinion: :accept, reason: "", replaced_at: at_hour(19) }
+  (replacing, keeping) = (
+    Private("committee", rejection),
+    Private("committee", Review { ..rejection, earlier: [acceptance] }),
+  )
+
+  var before = sample_state()
+  read_and_review(edit before)
+  expect broken_from(before, "maryam", :member, db => db.reviews.put(key, replacing)) is none
+
+  publish(edit before, "idris")
+  expect broken_from(before, "maryam", :member, db => db.reviews.remove(key)) == rule
+  expect broken_from(before, "maryam", :member, db => db.reviews.put(key, replacing)) == rule
+  expect broken_from(before, "maryam", :member, db => db.reviews.put(key, keeping)) is none
+  expect broken_from(
+    before,
+    "idris",
+    :chair,
+    db => db.reviews.put((tonight, 1, 1, "idris"), keeping),
+  ) == rule
+
+  before.reviews.put(key, keeping)
+  expect broken_from(before, "maryam", :member, db => db.reviews.put(key, replacing)) == rule
+}
+
+test "a mark as read is never changed or erased" {
+  rule = "a mark as read is never changed or erased"
+  key: ReviewKey = (tonight, 1, 1, "idris")
+  var before = sample_state()
+  read_and_review(edit before)
+  expect broken_from(before, "idris", :chair, db => db.readings.remove(key)) == rule
+  expect broken_from(before, "idris", :chair, db => db.readings.put(key, at_hour(20))) == rule
 }
 
 test "a plan is fixed by a report or a decision" {

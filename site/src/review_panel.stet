@@ -1,6 +1,7 @@
 // The committee's part of a sighting's card.
 import editing { Draft }
 import icons { Icon }
+import locale
 import widgets/dialog
 import ../../src/records { Opinion }
 import ../../src/reviews
@@ -20,6 +21,11 @@ pub view ReviewPanel(report: ShownReport) {
           </span>
           if not review.details.reason.is_blank() {
             <span class="muted">{review.details.reason}</span>
+          }
+          for j, earlier in review.earlier key j {
+            <small class="muted">
+              "Until {locale.date_time(earlier.replaced_at)}: {choice(earlier.opinion)}. {earlier.reason}"
+            </small>
           }
         </li>
       }
