@@ -7,7 +7,7 @@ import server/private_rows
 import ./names
 import ./records { Report, ReportKey, Review, ReviewKey, SiteId }
 import ./roles
-import ./state { State }
+import ./state { ReportRows, State }
 
 pub fn check_is_chair(staff: Staff) {
   if not roles.is_chair(staff.role) { fail calls.forbidden("Only the chair can do that.") }
@@ -24,32 +24,63 @@ pub fn may_publish(user: User) -> Bool { roles.is_chair(user.role) }
 
 // ## Reports
 
-// A report belongs to its site.
-pub fn owner_for(site_id: SiteId) -> Text { "{site_id}" }
-
 pub fn may_read_site(db: State, user: User, date: Date, site_id: SiteId) -> Bool {
   roles.is_on_committee(user.role) or db.postings.get(user.id) == site_id or db.is_decided(date)
 }
 
+// This is for claims. It doesn't call `may_read_site`, or a slip there would change them too.
+pub spec fn is_sealed_from(db: State, user: User, date: Date, site_id: SiteId) -> Bool {
+  user.role < 1 and db.postings.row(user.id) != site_id and db.decisions.count_in(:under(date)) == 0
+}
+
+// What's saved, whoever may read it. Only a claim can call this.
+pub spec fn saved_report(db: State, key: ReportKey) -> Report? {
+  stored = try db.report_rows().row(key)
+  stored.read(private_rows.read_as(stored.owner))
+}
+
 // This is the only way that an export can look inside a report. One that's sealed from the user is
 // none, just as if it didn't exist.
-pub fn report(db: State, user: User, key: ReportKey) -> Report? {
-  claim if result is not none {
-    user.role >= 1 or db.postings.row(user.id) == key.1 or db.decisions.count_in(:under(key.0)) > 0
+pub fn report(db: State, user: User, key: ReportKey) -> Report? fails nothing {
+  claim if is_sealed_from(db, user, key.0, key.1) {
+    result is none
+  } else {
+    identical(result, saved_report(db, key))
   }
 
   if not may_read_site(db, user, key.0, key.1) { return none }
-  stored = try db.reports.get(key)
+  stored = try db.report_rows().get(key)
   stored.read(private_rows.read_as(stored.owner))
 }
 
 // A site's reports, oldest first, or no reports if they're sealed from the user.
-pub fn reports_at(db: State, user: User, date: Date, site_id: SiteId) -> List<(ReportKey, Report)> {
+pub fn reports_at(db: State, user: User, date: Date, site_id: SiteId) -> List<(ReportKey, Report)>
+    fails nothing {
+  claim every (key, found) in result {
+    key.0 == date and key.1 == site_id and identical(saved_report(db, key), some(found))
+  }
+
+  claim if is_sealed_from(db, user, date, site_id) {
+    result.is_empty()
+  } else {
+    every key: ReportKey {
+      if key.0 == date and key.1 == site_id and saved_report(db, key) is not none {
+        any (listed, _) in result { listed == key }
+      }
+    }
+  }
+
   if not may_read_site(db, user, date, site_id) { return [] }
-  db.reports.all()
-    .under((date, site_id))
-    .keys()
-    .filter_map(key => some((key, try report(db, user, key))))
+  keys = db.report_rows().keys_in(:under((date, site_id)))
+  prove every key in keys { key.0 == date and key.1 == site_id }
+  keys.filter_map(key => some((key, try report(db, user, key))))
+}
+
+// Only the committee can list or count every site's reports.
+pub fn report_rows(db: State, _: Staff) -> read ReportRows {
+  from db
+
+  db.report_rows()
 }
 
 pub fn check_is_posted_at(db: State, tx: Tx, site_id: SiteId) {

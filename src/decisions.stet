@@ -58,7 +58,7 @@ export mutation publish(
 ) {
   access.check_is_chair(staff)
   chair = User.of_staff(staff)
-  check_sightings(db, chair, tx.user_id, date)
+  check_sightings(db, staff, tx.user_id, date)
 
   current = board.for_user(db, chair, date, tx.now)
   seen.check_unchanged(
@@ -87,8 +87,9 @@ export mutation publish(
   db.decisions.insert((date, db.decisions.count_under(date) + 1), decision)
 }
 
-fn check_sightings(db: State, chair: User, chair_id: Str, date: Date) {
-  keys = db.reports.all().under(date).keys()
+fn check_sightings(db: State, staff: Staff, chair_id: Str, date: Date) {
+  chair = User.of_staff(staff)
+  keys = access.report_rows(db, staff).all().under(date).keys()
   if keys.first_where(key => is_unread(db, chair, chair_id, key)) is some((_, site_id, _)) {
     site = sites.find(db, site_id).name
     fail calls.invalid(

@@ -4,6 +4,7 @@ import fields
 import time { Date }
 import server/backend { Now, Staff }
 import ../share/months { Month }
+import ./access
 import ./announcements
 import ./records { Evening, GraceMinutes, HijriYear, Ruling }
 import ./rules
@@ -34,8 +35,8 @@ pub fn find_undecided(db: State, date: Date) -> Evening {
   find(db, date)
 }
 
-pub fn has_record(db: State, date: Date) -> Bool {
-  db.is_decided(date) or db.reports.count_under(date) > 0
+pub fn has_record(db: State, staff: Staff, date: Date) -> Bool {
+  db.is_decided(date) or access.report_rows(db, staff).count_under(date) > 0
 }
 
 // An evening goes round the world from about 06:00 UTC to the same time the next day, so this
@@ -83,8 +84,8 @@ export mutation update(
   evening
 }
 
-export mutation delete(_: Staff, edit db: State, date: Date, seen: Seen<EveningDetails>) {
-  if has_record(db, date) {
+export mutation delete(staff: Staff, edit db: State, date: Date, seen: Seen<EveningDetails>) {
+  if has_record(db, staff, date) {
     fail calls.invalid("This evening has a report or a decision, so it can't be deleted.")
   }
 

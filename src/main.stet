@@ -20,6 +20,15 @@ import ./state { database }
 // Only these can look inside a saved report or review. This doesn't cover a copy of what's in one.
 claim never uses private_rows.read_as except [access.report, access.review, state.State.rules]
 
+// Only these can tell whether a report exists. The first two claim that they give nothing of a
+// sealed site's, and the third is for the committee.
+claim never uses state.State.report_rows except [
+  access.report,
+  access.reports_at,
+  access.report_rows,
+  state.State.rules,
+]
+
 fn main() {
   system.private_file_modes()  // so that this machine's other users can't read what it saves
   host = settings.host("HOST") else "127.0.0.1"

@@ -2,7 +2,6 @@
 import calls
 import time { Date }
 import server/backend { Staff, Tx, User }
-import server/private_rows { Private }
 import ./access
 import ./account
 import ./names
@@ -87,8 +86,7 @@ fn add(edit db: State, date: Date, site_id: SiteId, report: Report) {
   }
 
   dated = Report { ..report, decisions_before: db.decisions.count_under(date) }
-  number = db.reports.count_under((date, site_id)) + 1
-  db.reports.insert((date, site_id, number), Private(access.owner_for(site_id), dated))
+  db.add_report(date, site_id, dated)
 }
 
 // A witness's watch may be a little fast.
@@ -122,5 +120,5 @@ export mutation withdraw(user: User, edit db: State, edit tx: Tx, id: ReportId) 
 
   if not report.stands() { return }
   withdrawn = Report { ..report, withdrawal: Withdrawal { by: tx.user_id, at: tx.now } }
-  db.reports.put(id.row_key(), Private(access.owner_for(id.site_id), withdrawn))
+  db.put_report(id.row_key(), withdrawn)
 }

@@ -35,18 +35,19 @@ pub fn committee_plans(before: State, after: State, tx: Tx) -> Bool {
 pub fn plans_stay_on_record(before: State, after: State) -> Bool {
   evenings_stay = after.evenings.all_changes(before.evenings, (date, _, new_evening) => {
     before.decisions.count_under(date) == 0
-      and (new_evening is not none or before.reports.count_under(date) == 0)
+      and (new_evening is not none or before.report_rows().count_under(date) == 0)
   })
 
   evenings_stay and after.viewings.all_changes(before.viewings, (key, _, _) => {
-    before.decisions.count_under(key.0) == 0 and before.reports.count_under(key) == 0
+    before.decisions.count_under(key.0) == 0 and before.report_rows().count_under(key) == 0
   })
 }
 
 // What a loop that edits viewing times has to keep true, for the rule above to be proved.
 pub spec fn keeps_fixed_times(before: State, after: State) -> Bool {
   every key: (Date, SiteId) {
-    if before.decisions.count_in(:under(key.0)) > 0 or before.reports.count_in(:under(key)) > 0 {
+    if before.decisions.count_in(:under(key.0)) > 0
+        or before.report_rows().count_in(:under(key)) > 0 {
       identical(after.viewings.row(key), before.viewings.row(key))
     }
   }
@@ -62,7 +63,7 @@ fn opened<T>(stored: Private<T>) -> read T {
 }
 
 pub fn reports_are_own(before: State, after: State, tx: Tx) -> Bool {
-  after.reports.all_changes(before.reports, (key, old_row, new_row) => {
+  after.report_rows().all_changes(before.report_rows(), (key, old_row, new_row) => {
     if old_row is not none { return true }
     report = opened(new_row else return true)
     report.entered_by == tx.user_id
@@ -76,7 +77,7 @@ pub fn reports_are_own(before: State, after: State, tx: Tx) -> Bool {
 
 // The committee reads the name and the address, and not `entered_by`.
 pub fn reports_are_signed(before: State, after: State, tx: Tx) -> Bool {
-  after.reports.all_changes(before.reports, (_, old_row, new_row) => {
+  after.report_rows().all_changes(before.report_rows(), (_, old_row, new_row) => {
     if old_row is not none { return true }
     report = opened(new_row else return true)
     if report.is_relayed { return report.witness_email is none }
@@ -91,7 +92,7 @@ fn is_own_name(before: State, tx: Tx, name: Str) -> Bool {
 
 // Otherwise a report that came after the decision could pass as one that it rested on.
 pub fn reports_are_dated(before: State, after: State, tx: Tx) -> Bool {
-  after.reports.all_changes(before.reports, (key, old_row, new_row) => {
+  after.report_rows().all_changes(before.report_rows(), (key, old_row, new_row) => {
     if old_row is not none { return true }
     report = opened(new_row else return true)
     report.received_at == tx.now
@@ -101,14 +102,14 @@ pub fn reports_are_dated(before: State, after: State, tx: Tx) -> Bool {
 }
 
 pub fn reports_follow_sunset(before: State, after: State, tx: Tx) -> Bool {
-  after.reports.all_changes(before.reports, (key, old_row, _) => {
+  after.report_rows().all_changes(before.report_rows(), (key, old_row, _) => {
     old_row is not none
       or (after.viewings.get((key.0, key.1)) is some(viewing) and viewing.starts_at <= tx.now)
   })
 }
 
 pub fn reports_stay(before: State, after: State, tx: Tx) -> Bool {
-  after.reports.all_changes(before.reports, (_, old_row, new_row) => {
+  after.report_rows().all_changes(before.report_rows(), (_, old_row, new_row) => {
     was = opened(old_row else return true)
     saved = opened(new_row else return false)
     may_withdraw = if was.is_relayed {
@@ -127,7 +128,7 @@ pub fn reports_stay(before: State, after: State, tx: Tx) -> Bool {
 
 // This is what stops a witness from changing their name, and then reviewing their own sighting.
 pub fn witnesses_are_noted(before: State, after: State) -> Bool {
-  after.reports.all_changes(before.reports, (_, old_row, new_row) => {
+  after.report_rows().all_changes(before.report_rows(), (_, old_row, new_row) => {
     if old_row is not none { return true }
     report = opened(new_row else return true)
     if not report.is_relayed { return true }
@@ -140,7 +141,7 @@ pub fn witnesses_are_noted(before: State, after: State) -> Bool {
 
 pub fn reviews_are_own(before: State, after: State, tx: Tx) -> Bool {
   after.reviews.all_changes(before.reviews, (key, _, _) => {
-    report = opened(before.reports.get((key.0, key.1, key.2)) else return false)
+    report = opened(before.report_rows().get((key.0, key.1, key.2)) else return false)
     has_their_name = before.names.get(tx.user_id) is some(name)
       and names.key_of(name) == names.key_of(report.witness)
     may_be_own_sighting = report.entered_by == tx.user_id
@@ -152,7 +153,7 @@ pub fn reviews_are_own(before: State, after: State, tx: Tx) -> Bool {
 
 pub fn readings_are_own(before: State, after: State, tx: Tx) -> Bool {
   after.readings.all_changes(before.readings, (key, _, _) => {
-    key.3 == tx.user_id and before.reports.has((key.0, key.1, key.2))
+    key.3 == tx.user_id and before.report_rows().has((key.0, key.1, key.2))
   })
 }
 
@@ -162,7 +163,7 @@ pub fn reviews_stay(before: State, after: State, tx: Tx) -> Bool {
   after.reviews.all_changes(before.reviews, (key, old_row, new_row) => {
     saved = opened(new_row else return false)
     was = opened(old_row else return saved.earlier.is_empty())
-    report = opened(before.reports.get((key.0, key.1, key.2)) else return false)
+    report = opened(before.report_rows().get((key.0, key.1, key.2)) else return false)
     is_replaced = saved.opinion != was.opinion or saved.reason != was.reason
     if is_replaced and before.decisions.count_under(key.0) > report.decisions_before {
       kept = EarlierReview { opinion: was.opinion, reason: was.reason, replaced_at: tx.now }
@@ -189,8 +190,8 @@ pub fn chair_publishes(before: State, after: State, tx: Tx) -> Bool {
 // itself.
 pub fn sightings_are_heard(before: State, after: State, tx: Tx) -> Bool {
   after.decisions.all_changes(before.decisions, (decision_key, _, _) => {
-    after.reports.all().under(decision_key.0).keys().all(key => {
-      report = opened(after.reports.get(key) else return true)
+    after.report_rows().all().under(decision_key.0).keys().all(key => {
+      report = opened(after.report_rows().get(key) else return true)
       is_read = before.readings.has((key.0, key.1, key.2, tx.user_id))
       needs_review = report.withdrawal is none and before.reviews.count_under(key) == 0
       report.finding is not :seen(_) or (is_read and not needs_review)

@@ -54,14 +54,14 @@ export mutation add(_: Staff, edit db: State, details: SiteDetails) -> SiteId {
 }
 
 export mutation update(
-  _: Staff,
+  staff: Staff,
   edit db: State,
   id: SiteId,
   change: Edit<SiteDetails>,
 ) -> SiteDetails {
   saved = find(db, id)
   site = checked_site(db, id, change.over(details_of(saved)))
-  if site.zone != saved.zone { viewings.move_to_zone(edit db, id, site.zone) }
+  if site.zone != saved.zone { viewings.move_to_zone(edit db, staff, id, site.zone) }
   db.sites.put(id, site)
   details_of(site)
 }

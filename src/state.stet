@@ -11,6 +11,8 @@ import ./records {
 import ./roles { Role }
 import ./rules
 
+pub type ReportRows = store.Table<ReportKey, Private<Report>>
+
 pub type State {
   // By user id. Show these to others, and not email addresses.
   pub names: store.Table<Text, UserName> = store.Table(),
@@ -18,7 +20,8 @@ pub type State {
   pub postings: store.Table<Text, SiteId> = store.Table(),  // each observer's site, by user id
   pub evenings: store.Table<Date, Evening> = store.Table(),
   pub viewings: store.Table<(Date, SiteId), Viewing> = store.Table(),
-  pub reports: store.Table<ReportKey, Private<Report>> = store.Table(),
+  // Even a count of these would give a sealed site away, so other modules go through `report_rows`.
+  reports: ReportRows = store.Table(),
   pub reviews: store.Table<ReviewKey, Private<Review>> = store.Table(),
   pub readings: store.Table<ReviewKey, Moment> = store.Table(),       // when each sighting was read
   pub decisions: store.Table<(Date, Int), Decision> = store.Table(),  // numbered from 1
@@ -27,6 +30,20 @@ pub type State {
 pub State is store.Tables
 
 pub fn State.is_decided(self, date: Date) -> Bool { @decisions.count_under(date) > 0 }
+
+// A claim in main.stet lists the few functions that may call this.
+pub fn State.report_rows(self) -> read ReportRows { @reports }
+
+// These two return nothing, so they can't tell their caller what's in the table.
+
+pub fn State.add_report(edit self, date: Date, site_id: SiteId, report: Report) {
+  number = @reports.count_under((date, site_id)) + 1
+  @reports.insert((date, site_id, number), Private("{site_id}", report))
+}
+
+pub fn State.put_report(edit self, key: ReportKey, report: Report) {
+  @reports.put(key, Private("{key.1}", report))
+}
 
 pub const database = saved_state.Database<State>.new()
 

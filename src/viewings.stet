@@ -2,6 +2,7 @@
 import calls { Edit }
 import time { Date, TimeOfDay }
 import server/backend { Staff }
+import ./access
 import ./evenings { EveningDetails }
 import ./records { Site, SiteId, Viewing }
 import ./rules
@@ -23,32 +24,32 @@ pub data Plan {
   may_delete: Bool,
 }
 
-export query plan(_: Staff, db: State, date: Date) -> Plan {
+export query plan(staff: Staff, db: State, date: Date) -> Plan {
   evening = EveningDetails(evenings.find(db, date))
   schedule = schedule_of(db, date)
   Plan {
     evening,
-    sites: schedule.rows.map(row => planned_site(db, date, row.site_id)),
+    sites: schedule.rows.map(row => planned_site(db, staff, date, row.site_id)),
     schedule,
     is_decided: db.is_decided(date),
-    may_delete: not evenings.has_record(db, date),
+    may_delete: not evenings.has_record(db, staff, date),
   }
 }
 
-fn planned_site(db: State, date: Date, id: SiteId) -> PlannedSite {
+fn planned_site(db: State, staff: Staff, date: Date, id: SiteId) -> PlannedSite {
   Site { name, zone, .. } = sites.find(db, id)
   PlannedSite {
     id,
     name,
     zone,
     has_observers: not sites.observers_at(db, id).is_empty(),
-    is_fixed: is_fixed(db, date, id),
+    is_fixed: is_fixed(db, staff, date, id),
   }
 }
 
 // Reports and decisions are judged against the times, so those can't be moved afterward.
-fn is_fixed(db: State, date: Date, site_id: SiteId) -> Bool {
-  db.is_decided(date) or db.reports.count_under((date, site_id)) > 0
+fn is_fixed(db: State, staff: Staff, date: Date, site_id: SiteId) -> Bool {
+  db.is_decided(date) or access.report_rows(db, staff).count_under((date, site_id)) > 0
 }
 
 // The sites go from east to west, as their evenings do.
@@ -65,14 +66,14 @@ fn saved_times(db: State, date: Date, site_id: SiteId) -> SiteTimes {
   SiteTimes { site_id, starts: viewing?.starts, ends: viewing?.ends }
 }
 
-export mutation save(_: Staff, edit db: State, date: Date, change: Edit<Schedule>) -> Schedule {
+export mutation save(staff: Staff, edit db: State, date: Date, change: Edit<Schedule>) -> Schedule {
   _ = evenings.find_undecided(db, date)
   for position, row in change.over(schedule_of(db, date)).rows {
     invariant rules.keeps_fixed_times(old db, db)
 
     if row == saved_times(db, date, row.site_id) { continue }
     site = sites.find(db, row.site_id)
-    if is_fixed(db, date, row.site_id) {
+    if is_fixed(db, staff, date, row.site_id) {
       fail calls.invalid("{site.name} has reported, so its times can't be changed.")
     }
 
@@ -109,11 +110,11 @@ fn in_zone(date: Date, starts: TimeOfDay, ends: TimeOfDay, zone: Str) -> Viewing
 }
 
 // Keeps a site's times the same on its own clock, once its zone has been corrected.
-pub fn move_to_zone(edit db: State, site_id: SiteId, zone: Str) {
+pub fn move_to_zone(edit db: State, staff: Staff, site_id: SiteId, zone: Str) {
   for date in db.evenings.all().keys() {
     invariant rules.keeps_fixed_times(old db, db)
 
-    if is_fixed(db, date, site_id) { continue }
+    if is_fixed(db, staff, date, site_id) { continue }
     saved = db.viewings.get((date, site_id)) else continue
     moved = in_zone(date, saved.starts, saved.ends, zone)
       else fail calls.invalid("The clocks there change during this site's viewing time on {date}.")
