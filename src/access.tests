@@ -1,4 +1,4 @@
-import calls { Edit, Seen }
+import calls { Edit, ExportCall, Seen }
 import server/access_test { Customer }
 import server/scenarios { TestClient, anonymous }
 import server/two_worlds
@@ -8,7 +8,7 @@ import ./decisions { publishing }
 import ./evenings { days_later, shawwal, tonight }
 import ./main { play }
 import ./people { invited, observer_at }
-import ./records { Finding }
+import ./records { Note }
 import ./reports { report_id, seen_at, send_report }
 import ./reviews { ReviewDetails, give_review }
 import ./sites { add_site }
@@ -91,25 +91,51 @@ fn set_up_site(name: Str) -> Customer {
 // Each test from here on plays a scene twice, changing only a secret, and fails if any route then
 // sends an outsider something different.
 
+type Secret = sighting | clear_sky | cloud | phoned_in | withdrawal
+
 test "until the decision, no other observer or visitor can tell whether a site has reported" {
   set_time_limit(5m)
-  finding: Finding = each(seen_at("18:30"), :cloud)
+  secret = each(Secret.all)
   two_worlds.run(
     play,
     worlds => {
-      _ = plan_tonight()
+      chair = plan_tonight()
       (siti, bilal) = (observer_at(jakarta, "siti"), observer_at(lagos, "bilal"))
+      decide_other_evenings(chair, siti)
       wait_until("18:30")
+      if secret is :withdrawal { send_report(siti, jakarta, seen_at("18:30")) }
+      owner = if secret is :phoned_in { chair } else { siti }
       _ = worlds.secretly(
-        owner: siti,
+        owner: owner,
         outsiders: [bilal, anonymous()],
-        () => siti.post_call(Server.reports.submit(tonight, jakarta, finding, "Low in the west")),
+        () => owner.post_call(call_for(secret)),
       )
 
       probe(bilal)
     },
     except: [sign_in_route],
   )
+}
+
+fn call_for(secret: Secret) -> ExportCall<()> {
+  note: Note = "Low in the west"
+  match secret {
+    :sighting => Server.reports.submit(tonight, jakarta, seen_at("18:30"), note)
+    :clear_sky => Server.reports.submit(tonight, jakarta, :clear, note)
+    :cloud => Server.reports.submit(tonight, jakarta, :cloud, note)
+    :phoned_in => Server.reports.relay(tonight, jakarta, "Adi", seen_at("18:30"), note)
+    :withdrawal => Server.reports.withdraw(report_id(jakarta))
+  }
+}
+
+// A decision for the day before or the day after mustn't unseal tonight's reports.
+fn decide_other_evenings(chair: TestClient, siti: TestClient) {
+  for date in [days_later(-1), days_later(1)] {
+    chair.send(Server.evenings.plan(date, shawwal))
+    set_times(chair, jakarta, "18:10", "18:50", date)
+    if date < tonight { siti.send(Server.reports.submit(date, jakarta, :cloud, "")) }
+    chair.send(publishing(chair, date: date))
+  }
 }
 
 // The outsider's wrong passwords get this route to stall, and the random token that it then gives
@@ -123,7 +149,11 @@ fn probe(bilal: TestClient) {
     _ = bilal.post_call(Server.reports.submit(tonight, site_id, :clear, ""))
   }
 
-  for outsider in [copy bilal, anonymous()] { _ = outsider.send(Server.board.on(tonight)) }
+  _ = bilal.post_call(Server.account.rename(Edit.of("bilal", "Adi")))
+  for outsider in [copy bilal, anonymous()] {
+    _ = outsider.send(Server.board.on(tonight))
+    _ = outsider.post_call(Server.evenings.delete(tonight, Seen.of(shawwal)))
+  }
 }
 
 test "even after the decision, only the committee can tell what a review said" {

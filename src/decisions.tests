@@ -16,9 +16,10 @@ pub fn publishing(
   chair: TestClient,
   ruling: Ruling = :thirty_days,
   is_not_waiting: Bool = true,
+  date: Date = tonight,
 ) -> ExportCall<()> {
-  seen = Seen.of(chair.send(Server.decisions.papers(tonight)).evidence)
-  Server.decisions.publish(tonight, seen, Wording {
+  seen = Seen.of(chair.send(Server.decisions.papers(date)).evidence)
+  Server.decisions.publish(date, seen, Wording {
     ruling,
     statement: "So decided.",
     is_not_waiting,
