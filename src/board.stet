@@ -4,7 +4,7 @@ import server/backend { Now, User }
 import ./access { Audience }
 import ./announcements { Announcement }
 import ./evenings { EveningDetails }
-import ./records { SiteId, Viewing }
+import ./records { Evening, SiteId, Viewing }
 import ./reports
 import ./sites
 import ./state { State }
@@ -41,6 +41,8 @@ pub data Board {
 }
 
 export query on(user: User?, db: State, now: Now, date: Date) -> Board by anyone {
+  claim if succeeds { are_true(result.sites, db, user, date, now) }
+
   for_user(db, user, date, now)
 }
 
@@ -50,17 +52,10 @@ export query nearest(user: User?, db: State, now: Now) -> Board? by anyone {
 }
 
 pub fn for_user(db: State, user: User?, date: Date, now: Moment) -> Board {
-  evening = evenings.find(db, date)
-  var lines = List<SiteLine>()
-  for (_, site_id), viewing in db.viewings.all().under(date).to_map() {
-    due_at = status.due_at(viewing, evening)
-    shown = status_for(db, user, (date, site_id), viewing.starts_at, due_at, now)
-    var line = site_line(db, site_id, viewing, due_at, shown, now)
-    if access.audience(user) is :committee { line.observers = sites.observers_at(db, site_id) }
-    lines.push(line)
-  }
+  claim if succeeds { are_true(result.sites, db, user, date, now) }
 
-  lines.sort_by(line => line.starts_at)
+  evening = evenings.find(db, date)
+  lines = site_lines(db, user, date, evening, now)
   Board {
     date,
     evening: EveningDetails(evening),
@@ -73,6 +68,61 @@ pub fn for_user(db: State, user: User?, date: Date, now: Moment) -> Board {
     reports: if user is some(reader) { testimony.for_evening(db, reader, date) } else { [] },
     decisions: announcements.for_evening(db, date),
   }
+}
+
+fn site_lines(db: State, user: User?, date: Date, evening: Evening, now: Moment) -> List<SiteLine> {
+  proved require db.evenings.row(date) == evening
+  claim if succeeds { are_true(result, db, user, date, now) }
+
+  keys = db.viewings.keys_in(:under(date))
+  prove every key in keys { key.0 == date }
+  var lines = keys.map(key => line_for(db, user, key, evening, now))
+  lines.sort_by(line => line.starts_at)
+  lines
+}
+
+// Every site that's observing has a line, with the status that this person ought to see.
+pub spec fn are_true(lines: [SiteLine], db: State, user: User?, date: Date, now: Moment) -> Bool {
+  has_every_site = every site_id: SiteId {
+    if db.viewings.row((date, site_id)) is not none {
+      any line in lines { line.id == site_id }
+    }
+  }
+
+  has_every_site
+    and lines.size == db.viewings.count_in(:under(date))
+    and every line in lines { is_true(line, db, user, date, now) }
+}
+
+spec fn is_true(line: SiteLine, db: State, user: User?, date: Date, now: Moment) -> Bool {
+  viewing = db.viewings.row((date, line.id)) else return false
+  if user is some(reader) and not access.is_sealed_from(db, reader, date, line.id) {
+    line.status == status.on_record(db, date, line.id, now)
+  } else if db.decisions.count_in(:under(date)) > 0 {
+    line.status == announcements.status_of(db, date, line.id)
+  } else if now < viewing.starts_at {
+    line.status is some(:to_come)
+  } else {
+    line.status is none
+  }
+}
+
+fn line_for(
+  db: State,
+  user: User?,
+  key: (Date, SiteId),
+  evening: Evening,
+  now: Moment,
+) -> SiteLine {
+  proved require db.evenings.row(key.0) == evening
+  claim if succeeds { result.id == key.1 and is_true(result, db, user, key.0, now) }
+
+  viewing = db.viewings.get(key) else panic("only a site that's observing has a line")
+  due_at = status.due_at(viewing, evening)
+  shown = status_for(db, user, key, viewing.starts_at, due_at, now)
+  var line = site_line(db, key.1, viewing, due_at, shown, now)
+  if access.audience(user) is :committee { line.observers = sites.observers_at(db, key.1) }
+  line
 }
 
 fn status_for(

@@ -19,11 +19,7 @@ pub fn publishing(
   date: Date = tonight,
 ) -> ExportCall<()> {
   seen = Seen.of(chair.send(Server.decisions.papers(date)).evidence)
-  Server.decisions.publish(date, seen, Wording {
-    ruling,
-    statement: "So decided.",
-    is_not_waiting,
-  })
+  Server.decisions.publish(date, seen, Wording { ruling, statement: "So decided.", is_not_waiting })
 }
 
 fn published() -> List<Ruling> {

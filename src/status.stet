@@ -1,6 +1,9 @@
 // Where a site stands on an evening. This is the one place that turns reports and silence into a
 // status, and it never adds them up into a verdict on the month.
-import ./records { Evening, Report, Viewing }
+import time { Date }
+import ./access
+import ./records { Evening, Finding, Report, ReportKey, SiteId, Viewing }
+import ./state { State }
 
 // The first three are kinds of silence, which differ only in the time.
 pub type Status = to_come | watching | overdue | cloud | clear | sighting
@@ -28,4 +31,34 @@ pub fn of_site(reports: [Report], starts_at: Moment, due_at: Moment, now: Moment
   if reports.any(report => report.stands() and report.finding is :cloud) { return :cloud }
   if reports.any(report => report.stands()) { return :clear }
   if now < starts_at { :to_come } else if now < due_at { :watching } else { :overdue }
+}
+
+// ## For claims
+
+// Where a site really stands, by the saved rows alone. It's none if the site isn't observing.
+pub spec fn on_record(db: State, date: Date, site_id: SiteId, now: Moment) -> Status? {
+  (evening, viewing) = (try db.evenings.row(date), try db.viewings.row((date, site_id)))
+  if any key: ReportKey { standing_finding(db, date, site_id, key) is some(:seen(_)) } {
+    return :sighting
+  }
+
+  if any key: ReportKey { standing_finding(db, date, site_id, key) is some(:cloud) } {
+    return :cloud
+  }
+
+  if any key: ReportKey { standing_finding(db, date, site_id, key) is some(:clear) } {
+    return :clear
+  }
+
+  if now < viewing.starts_at { return :to_come }
+  if now < viewing.ends_at + 1m * evening.grace_minutes { :watching } else { :overdue }
+}
+
+pub spec fn standing_finding(db: State, date: Date, site_id: SiteId, key: ReportKey) -> Finding? {
+  report = try access.saved_report(db, key)
+  if key.0 == date and key.1 == site_id and report.withdrawal is none {
+    report.finding
+  } else {
+    none
+  }
 }
