@@ -34,8 +34,8 @@ pub spec fn is_sealed_from(db: State, user: User, date: Date, site_id: SiteId) -
 }
 
 // What's saved, whoever may read it. Only a claim can call this.
-pub spec fn saved_report(db: State, key: ReportKey) -> Report? {
-  stored = try db.report_rows().row(key)
+pub spec fn saved_report(rows: ReportRows, key: ReportKey) -> Report? {
+  stored = try rows.row(key)
   stored.read(private_rows.read_as(stored.owner))
 }
 
@@ -45,7 +45,7 @@ pub fn report(db: State, user: User, key: ReportKey) -> Report? fails nothing {
   claim if is_sealed_from(db, user, key.0, key.1) {
     result is none
   } else {
-    identical(result, saved_report(db, key))
+    identical(result, saved_report(db.report_rows(), key))
   }
 
   if not may_read_site(db, user, key.0, key.1) { return none }
@@ -57,14 +57,16 @@ pub fn report(db: State, user: User, key: ReportKey) -> Report? fails nothing {
 pub fn reports_at(db: State, user: User, date: Date, site_id: SiteId) -> List<(ReportKey, Report)>
     fails nothing {
   claim every (key, found) in result {
-    key.0 == date and key.1 == site_id and identical(saved_report(db, key), some(found))
+    key.0 == date
+      and key.1 == site_id
+      and identical(saved_report(db.report_rows(), key), some(found))
   }
 
   claim if is_sealed_from(db, user, date, site_id) {
     result.is_empty()
   } else {
     every key: ReportKey {
-      if key.0 == date and key.1 == site_id and saved_report(db, key) is not none {
+      if key.0 == date and key.1 == site_id and saved_report(db.report_rows(), key) is not none {
         any (listed, _) in result { listed == key }
       }
     }

@@ -12,6 +12,7 @@ import ./reports { ReportId }
 import ./reviews { ReviewDetails }
 import ./sites
 import ./state { State }
+import ./status
 
 // All that a decision rests on, apart from the time.
 pub data Evidence {
@@ -72,16 +73,29 @@ export mutation publish(
     )
   }
 
+  if access.audience(chair) is not :committee { panic("the chair is on the committee") }
+  standings = current.sites.map(site => SiteStanding {
+    site_id: site.id,
+    status: site.status else panic("nothing is sealed from the chair"),
+  })
+
+  prove every site in standings {
+    status.on_record(db, date, site.site_id, tx.now) == site.status
+  }
+
+  prove every key: (Date, SiteId) {
+    if key.0 == date and db.viewings.row(key) is not none {
+      any site in standings { site.site_id == key.1 }
+    }
+  }
+
   decision = Decision {
     ruling: wording.ruling,
     statement: wording.statement,
     chair_id: tx.user_id,
     chair_name: account.name_of(db, tx.user_id),
     published_at: tx.now,
-    sites: current.sites.map(site => SiteStanding {
-      site_id: site.id,
-      status: site.status else panic("nothing is sealed from the chair"),
-    }),
+    sites: standings,
   }
 
   db.decisions.insert((date, db.decisions.count_under(date) + 1), decision)

@@ -4,9 +4,10 @@ import time { Date }
 import server/private_rows { Private }
 import server/saved_state { Tx }
 import ./names
-import ./records { EarlierReview, Report, SiteId, Withdrawal }
+import ./records { EarlierReview, Finding, Report, ReportKey, SiteId, SiteStanding, Withdrawal }
 import ./roles
 import ./state { State }
+import ./status { Status }
 
 pub fn names_are_own(before: State, after: State, tx: Tx) -> Bool {
   after.names.all_changes(
@@ -196,5 +197,61 @@ pub fn sightings_are_heard(before: State, after: State, tx: Tx) -> Bool {
       needs_review = report.withdrawal is none and before.reviews.count_under(key) == 0
       report.finding is not :seen(_) or (is_read and not needs_review)
     })
+  })
+}
+
+// The newest decision is found by its number, and visitors read its name and time.
+pub fn decisions_are_signed(before: State, after: State, tx: Tx) -> Bool {
+  after.decisions.all_changes(before.decisions, (key, _, new_decision) => {
+    decision = new_decision else return true
+    key.1 == before.decisions.count_under(key.0) + 1
+      and is_own_name(before, tx, decision.chair_name)
+      and decision.published_at == tx.now
+  })
+}
+
+// These statuses are all that a visitor ever learns of the reports.
+pub fn standings_are_true(before: State, after: State, tx: Tx) -> Bool {
+  after.decisions.all_changes(before.decisions, (key, _, new_decision) => {
+    decision = new_decision else return true
+    lists_each_site_once(after, key.0, decision.sites)
+      and decision.sites.all(site => true_status(after, key.0, site.site_id, tx.now) == site.status)
+  })
+}
+
+fn lists_each_site_once(db: State, date: Date, sites: [SiteStanding]) -> Bool {
+  claim result
+    == (sites.size == db.viewings.count_in(:under(date)) and every key: (Date, SiteId) {
+      if key.0 == date and db.viewings.row(key) is not none {
+        any site in sites { site.site_id == key.1 }
+      }
+    })
+
+  observing = db.viewings.keys_in(:under(date))
+  prove every key in observing { key.0 == date }
+  sites.size == observing.size and observing.all(key => sites.any(site => site.site_id == key.1))
+}
+
+// This doesn't call `status.of_site`, or a slip there would be in the rule too.
+fn true_status(db: State, date: Date, site_id: SiteId, now: Moment) -> Status? {
+  claim result == status.on_record(db, date, site_id, now)
+
+  (evening, viewing) = (try db.evenings.get(date), try db.viewings.get((date, site_id)))
+  if has_reported(db, date, site_id, :sighting) { return :sighting }
+  if has_reported(db, date, site_id, :cloud) { return :cloud }
+  if has_reported(db, date, site_id, :clear) { return :clear }
+  if now < viewing.starts_at { return :to_come }
+  if now < viewing.ends_at + 1m * evening.grace_minutes { :watching } else { :overdue }
+}
+
+fn has_reported(db: State, date: Date, site_id: SiteId, kind: Status) -> Bool {
+  claim result == status.is_reported(db.report_rows(), date, site_id, kind)
+
+  keys = db.report_rows().keys_in(:under((date, site_id)))
+  prove every key in keys { key.0 == date and key.1 == site_id }
+  keys.any(key => {
+    report = opened(db.report_rows().get(key) else return false)
+    report.withdrawal is none
+      and (report.finding, kind) is (:seen(_), :sighting) | (:cloud, :cloud) | (:clear, :clear)
   })
 }

@@ -145,5 +145,16 @@ pub State is saved_state.Stored {
     proved_heard =
       tx.keeps_rule("no sighting is unread or unreviewed at a decision", sightings_heard)
     proved require proved_heard
+
+    decisions_signed = rules.decisions_are_signed(before, after, tx)
+    proved_decisions_signed = tx.keeps_rule(
+      "a decision has the next number, the chair's name and the time",
+      decisions_signed,
+    )
+    proved require proved_decisions_signed
+
+    standings = rules.standings_are_true(before, after, tx)
+    proved_standings = tx.keeps_rule("a decision says where each site really stood", standings)
+    proved require proved_standings
   }
 }

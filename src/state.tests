@@ -1,8 +1,8 @@
 // These tests break each rule on purpose. The mutations never do, so nothing else would notice if
 // one were weakened or removed. Each names the rule, so that another can't refuse in its place.
 import ./evenings { days_later, tonight }
-import ./records { EarlierReview, Finding, Ruling, Withdrawal }
-import ./status { report_of, seen, withdrawn }
+import ./records { EarlierReview, Finding, Ruling, SiteStanding, Withdrawal }
+import ./status { Status, report_of, seen, withdrawn }
 
 const ramadan = Evening { month: :ramadan, year: 1448, grace_minutes: 15 }
 
@@ -184,8 +184,12 @@ fn decision_by(chair_id: Str, ruling: Ruling = :month_begins) -> Decision {
     chair_id,
     chair_name: "Idris",
     published_at: at_hour(19),
-    sites: [],
+    sites: standings([(1, :sighting), (2, :watching), (3, :to_come)]),
   }
+}
+
+fn standings(statuses: [(SiteId, Status)]) -> List<SiteStanding> {
+  statuses.map(((site_id, status)) => SiteStanding { site_id, status })
 }
 
 fn publish(edit db: State, chair_id: Str) {
@@ -227,6 +231,60 @@ test "no sighting is unread or unreviewed at a decision" {
   }
 
   expect broken_from(before, "idris", :chair, db => publish(edit db, "idris")) == rule
+}
+
+// What's broken if Idris publishes this, once Omar's sighting has been read and reviewed.
+fn broken_by_decision(unread: State, decision: Decision, number: Int = 1) -> Text? {
+  var before = copy unread
+  read_and_review(edit before)
+  broken_from(before, "idris", :chair, db => db.decisions.put((tonight, number), decision))
+}
+
+test "a decision has the next number, the chair's name and the time" {
+  honest = decision_by("idris")
+  (decision, number) = each(
+    (honest, 0),
+    (honest, 2),
+    (Decision { ..honest, chair_name: "Deputy" }, 1),
+    (Decision { ..honest, published_at: at_hour(18) }, 1),
+  )
+  expect broken_by_decision(sample_state(), decision, number)
+    == "a decision has the next number, the chair's name and the time"
+}
+
+test "a decision says where each site really stood" {
+  (clear, cloud) = (report_of(:clear), report_of(:cloud))
+  (reports, truth): (List<Report>, Status) = each(
+    ([], :watching),
+    ([withdrawn(clear)], :watching),
+    ([cloud], :cloud),
+    ([clear, cloud], :cloud),
+    ([withdrawn(cloud), clear], :clear),
+  )
+  var before = sample_state()
+  for index, report in reports { put_report(edit before, 2, index + 1, report) }
+  for said in Status.all {
+    sites = standings([(1, :sighting), (2, said), (3, :to_come)])
+    expected: Text? = if said == truth {
+      none
+    } else {
+      "a decision says where each site really stood"
+    }
+
+    expect broken_by_decision(before, Decision { ..decision_by("idris"), sites }) == expected
+  }
+}
+
+test "a decision doesn't hide a sighting, or leave out, repeat or add a site" {
+  sites = each(
+    standings([(1, :clear), (2, :watching), (3, :to_come)]),
+    standings([(2, :watching), (3, :to_come)]),
+    standings([(2, :watching), (2, :watching), (3, :to_come)]),
+    standings([(1, :sighting), (1, :sighting), (2, :watching), (3, :to_come)]),
+    standings([(1, :sighting), (2, :watching), (3, :to_come), (4, :overdue)]),
+  )
+  expect broken_by_decision(sample_state(), Decision { ..decision_by("idris"), sites })
+    == "a decision says where each site really stood"
 }
 
 test "a review that a decision rested on is kept" {

@@ -2,8 +2,8 @@
 // status, and it never adds them up into a verdict on the month.
 import time { Date }
 import ./access
-import ./records { Evening, Finding, Report, ReportKey, SiteId, Viewing }
-import ./state { State }
+import ./records { Evening, Report, ReportKey, SiteId, Viewing }
+import ./state { ReportRows, State }
 
 // The first three are kinds of silence, which differ only in the time.
 pub type Status = to_come | watching | overdue | cloud | clear | sighting
@@ -38,27 +38,26 @@ pub fn of_site(reports: [Report], starts_at: Moment, due_at: Moment, now: Moment
 // Where a site really stands, by the saved rows alone. It's none if the site isn't observing.
 pub spec fn on_record(db: State, date: Date, site_id: SiteId, now: Moment) -> Status? {
   (evening, viewing) = (try db.evenings.row(date), try db.viewings.row((date, site_id)))
-  if any key: ReportKey { standing_finding(db, date, site_id, key) is some(:seen(_)) } {
-    return :sighting
-  }
-
-  if any key: ReportKey { standing_finding(db, date, site_id, key) is some(:cloud) } {
-    return :cloud
-  }
-
-  if any key: ReportKey { standing_finding(db, date, site_id, key) is some(:clear) } {
-    return :clear
-  }
-
+  if is_reported(db.report_rows(), date, site_id, :sighting) { return :sighting }
+  if is_reported(db.report_rows(), date, site_id, :cloud) { return :cloud }
+  if is_reported(db.report_rows(), date, site_id, :clear) { return :clear }
   if now < viewing.starts_at { return :to_come }
   if now < viewing.ends_at + 1m * evening.grace_minutes { :watching } else { :overdue }
 }
 
-pub spec fn standing_finding(db: State, date: Date, site_id: SiteId, key: ReportKey) -> Finding? {
-  report = try access.saved_report(db, key)
-  if key.0 == date and key.1 == site_id and report.withdrawal is none {
-    report.finding
-  } else {
-    none
+// Whether the site has a report of this kind that hasn't been withdrawn.
+pub spec fn is_reported(rows: ReportRows, date: Date, site_id: SiteId, kind: Status) -> Bool {
+  any key: ReportKey {
+    key.0 == date and key.1 == site_id and kind_of(rows, key) == kind
+  }
+}
+
+pub spec fn kind_of(rows: ReportRows, key: ReportKey) -> Status? {
+  report = try access.saved_report(rows, key)
+  if report.withdrawal is not none { return none }
+  match report.finding {
+    :seen(_) => :sighting
+    :cloud => :cloud
+    :clear => :clear
   }
 }
