@@ -14,17 +14,33 @@ pub data Announcement {
 
 // The newest is first.
 pub fn for_evening(db: State, date: Date) -> List<Announcement> {
-  db.decisions.all()
-    .under(date)
-    .reversed()
-    .to_list()
-    .map((((_, number), decision)) => Announcement {
-      number,
+  claim are_true(result, db, date)
+
+  keys = db.decisions.keys_in(:under(date))
+  prove every key in keys { key.0 == date }
+  keys.reversed().map(key => {
+    decision = db.decisions.get(key) else panic("its key has just been listed")
+    Announcement {
+      number: key.1,
       ruling: decision.ruling,
       statement: decision.statement,
       chair_name: decision.chair_name,
       published_at: decision.published_at,
-    })
+    }
+  })
+}
+
+// They're all of that evening's decisions as they were saved, with the newest first.
+pub spec fn are_true(shown: [Announcement], db: State, date: Date) -> Bool {
+  are_as_saved = every item in shown {
+    db.decisions.row((date, item.number)) is some(saved)
+      and item.ruling == saved.ruling
+      and item.statement == saved.statement
+  }
+
+  are_as_saved
+    and shown.size == db.decisions.count_in(:under(date))
+    and every i in 1..shown.size { shown[i].number < shown[i - 1].number }
 }
 
 // The decision that stands, which is the newest.
@@ -34,5 +50,16 @@ pub fn standing(db: State, date: Date) -> Decision? {
 
 // Where a site stood when the newest decision was published.
 pub fn status_of(db: State, date: Date, site_id: SiteId) -> Status? {
+  claim is_status_as_saved(result, db, date, site_id)
+
   (try standing(db, date)).sites.first_where(site => site.site_id == site_id)?.status
+}
+
+pub spec fn is_status_as_saved(shown: Status?, db: State, date: Date, site_id: SiteId) -> Bool {
+  newest = db.decisions.row((date, db.decisions.count_in(:under(date)))) else return shown is none
+  if shown is none {
+    return every site in newest.sites { site.site_id != site_id }
+  }
+
+  any site in newest.sites { site.site_id == site_id and site.status == shown }
 }

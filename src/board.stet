@@ -40,19 +40,25 @@ pub data Board {
   decisions: List<Announcement>,  // The newest, which is the one that stands, is first.
 }
 
+spec fn Board.is_true(self, db: State, user: User?, now: Moment) -> Bool {
+  are_true(@sites, db, user, @date, now) and announcements.are_true(@decisions, db, @date)
+}
+
 export query on(user: User?, db: State, now: Now, date: Date) -> Board by anyone {
-  claim if succeeds { are_true(result.sites, db, user, date, now) }
+  claim if succeeds { result.date == date and result.is_true(db, user, now) }
 
   for_user(db, user, date, now)
 }
 
 // This is none if no evening has been planned.
 export query nearest(user: User?, db: State, now: Now) -> Board? by anyone {
+  claim if succeeds and result is some(shown) { shown.is_true(db, user, now) }
+
   evenings.nearest(db, now).map(date => for_user(db, user, date, now))
 }
 
 pub fn for_user(db: State, user: User?, date: Date, now: Moment) -> Board {
-  claim if succeeds { are_true(result.sites, db, user, date, now) }
+  claim if succeeds { result.date == date and result.is_true(db, user, now) }
 
   evening = evenings.find(db, date)
   lines = site_lines(db, user, date, evening, now)
@@ -99,7 +105,7 @@ spec fn is_true(line: SiteLine, db: State, user: User?, date: Date, now: Moment)
   if user is some(reader) and not access.is_sealed_from(db, reader, date, line.id) {
     line.status == status.on_record(db, date, line.id, now)
   } else if db.decisions.count_in(:under(date)) > 0 {
-    line.status == announcements.status_of(db, date, line.id)
+    announcements.is_status_as_saved(line.status, db, date, line.id)
   } else if now < viewing.starts_at {
     line.status is some(:to_come)
   } else {

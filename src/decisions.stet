@@ -57,6 +57,15 @@ export mutation publish(
   seen: Seen<Evidence>,
   wording: Wording,
 ) {
+  // It saves the ruling and the words that the chair sent, for that evening and no other.
+  spec next = (date, (old db).decisions.count_in(:under(date)) + 1)
+  claim if succeeds {
+    db.decisions.differs_only_at((old db).decisions, next)
+      and db.decisions.row(next) is some(saved)
+      and saved.ruling == wording.ruling
+      and saved.statement == wording.statement
+  }
+
   access.check_is_chair(staff)
   chair = User.of_staff(staff)
   check_sightings(db, staff, tx.user_id, date)
@@ -98,7 +107,7 @@ export mutation publish(
     sites: standings,
   }
 
-  db.decisions.insert((date, db.decisions.count_under(date) + 1), decision)
+  db.add_decision(date, decision)
 }
 
 fn check_sightings(db: State, staff: Staff, chair_id: Str, date: Date) {

@@ -13,6 +13,7 @@ import server/http
 import server/private_rows
 import server/saved_state
 import ./access
+import ./decisions
 import ./people
 import ./routes
 import ./state { database }
@@ -28,6 +29,9 @@ claim never uses state.State.report_rows except [
   access.report_rows,
   state.State.rules,
 ]
+
+// The app never declares the month: no other mutation or job can add a decision.
+claim never uses state.State.add_decision except [decisions.publish]
 
 fn main() {
   system.private_file_modes()  // so that this machine's other users can't read what it saves

@@ -23,13 +23,18 @@ pub type State {
   // Even a count of these would give a sealed site away, so other modules go through `report_rows`.
   reports: ReportRows = store.Table(),
   pub reviews: store.Table<ReviewKey, Private<Review>> = store.Table(),
-  pub readings: store.Table<ReviewKey, Moment> = store.Table(),       // when each sighting was read
-  pub decisions: store.Table<(Date, Int), Decision> = store.Table(),  // numbered from 1
+  pub readings: store.Table<ReviewKey, Moment> = store.Table(),  // when each sighting was read
+  pub readonly decisions: store.Table<(Date, Int), Decision> = store.Table(),  // numbered from 1
 }
 
 pub State is store.Tables
 
 pub fn State.is_decided(self, date: Date) -> Bool { @decisions.count_under(date) > 0 }
+
+// A claim in main.stet lets only `decisions.publish` call this.
+pub fn State.add_decision(edit self, date: Date, decision: Decision) {
+  @decisions.insert((date, @decisions.count_under(date) + 1), decision)
+}
 
 // A claim in main.stet lists the few functions that may call this.
 pub fn State.report_rows(self) -> read ReportRows { @reports }
