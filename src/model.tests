@@ -1,0 +1,238 @@
+// Plays generated evenings on the real server, and on a plain model that's written from NOTES.md.
+// A server that refused everything would keep the rules in state.stet, so this checks that each
+// step is accepted exactly when it should be, and then what everyone is shown.
+import calls { Edit }
+import server/scenarios { TestClient, anonymous, wait }
+import ./committee { jakarta, lagos, los_angeles, member, plan_tonight, wait_until }
+import ./decisions { publishing }
+import ./evenings { tonight }
+import ./main { play }
+import ./people { observer_at }
+import ./records { Finding, Opinion, Ruling, SiteId, UserName }
+import ./reports { ReportId, report_id, seen_at }
+import ./reviews { ReviewDetails }
+import ./status { Status }
+import ./board
+
+table Person | title: UserName | site: SiteId? {
+  siti       | "siti"          | jakarta
+  adi        | "adi"           | jakarta
+  bilal      | "bilal"         | lagos
+  maryam     | "maryam"        | none
+  chair      | "The chair"     | none
+}
+
+fn Person.is_on_committee(self) -> Bool { self is :maryam | :chair }
+
+type Sky = crescent | clear | cloud
+
+// `pick` chooses one of the reports so far.
+type Step =
+  | submit(by: Person, sky: Sky)
+  | relay(by: Person, witness: Person, sky: Sky)
+  | withdraw(by: Person, pick: u8)
+  | review(by: Person, pick: u8, opinion: Opinion)
+  | mark_read(by: Person, pick: u8)
+  | publish(ruling: Ruling)
+  | wait_a_while
+
+data Entry {
+  id: ReportId,
+  sky: Sky,
+  witness: Person,
+  phoned_to: Person?,
+  stands: Bool = true,
+  is_read: Bool = false,
+  reviews: Map<Person, Opinion> = Map(),
+}
+
+// `minutes` counts from 17:30 UTC, when Jakarta is already overdue. The newest ruling is first.
+data Model {
+  minutes: Int = 0,
+  entries: List<Entry> = [],
+  rulings: List<Ruling> = [],
+  announced: List<Status> = [],
+}
+
+const east_to_west = [jakarta, lagos, los_angeles]
+
+fn Model.silence_at(self, site: SiteId) -> Status {
+  (starts, due) = if site == jakarta {
+    (-380, -325)
+  } else if site == lagos {
+    (30, 90)
+  } else {
+    (500, 575)
+  }
+
+  if @minutes < starts { :to_come } else if @minutes < due { :watching } else { :overdue }
+}
+
+fn Model.status_at(self, site: SiteId) -> Status {
+  skies =
+    @entries.filter(entry => entry.stands and entry.id.site_id == site).map(entry => entry.sky)
+  if skies.is_empty() { return @silence_at(site) }
+  if skies.all(sky => sky is :clear) { return :clear }
+  if skies.has(:crescent) { :sighting } else { :cloud }
+}
+
+// Someone who has no post is taken to be at Jakarta.
+fn site_of(witness: Person) -> SiteId { witness.site else jakarta }
+
+fn Model.add(edit self, witness: Person, sky: Sky, phoned_to: Person?) -> Bool {
+  site = site_of(witness)
+  if @silence_at(site) is :to_come { return false }
+  id = report_id(site, @entries.count(entry => entry.id.site_id == site) + 1)
+  @entries.push(Entry { id, sky, witness, phoned_to })
+  true
+}
+
+fn Model.picked(self, pick: u8) -> edit Entry? {
+  if @entries.is_empty() { return none }
+  @entries[Int(pick) % @entries.size]
+}
+
+// Returns whether the step is allowed.
+fn Model.apply(edit self, step: Step) -> Bool {
+  match step {
+    :submit(by, sky) => {
+      has_reported = @entries.any(it => it.stands and it.witness == by and it.phoned_to is none)
+      return not by.is_on_committee() and not has_reported and @add(by, sky, none)
+    }
+    :relay(by, witness, sky) => return by.is_on_committee() and @add(witness, sky, by)
+    :withdraw(by, pick) => {
+      edit entry = @picked(pick) else return false
+      is_theirs = if entry.phoned_to is none { entry.witness == by } else { by.is_on_committee() }
+      if not is_theirs { return false }
+      entry.stands = false
+    }
+    :review(by, pick, opinion) => {
+      edit entry = @picked(pick) else return false
+      if not by.is_on_committee() or entry.witness == by or entry.phoned_to == by { return false }
+      if entry.sky is not :crescent or not entry.stands { return false }
+      entry.reviews[by] = opinion
+      if by is :chair { entry.is_read = true }
+    }
+    :mark_read(by, pick) => {
+      edit entry = @picked(pick) else return false
+      if by is not :chair or entry.sky is not :crescent { return false }
+      entry.is_read = true
+    }
+    :publish(ruling) => {
+      sightings = @entries.filter(entry => entry.sky is :crescent)
+      if sightings.any(it => not it.is_read or (it.stands and it.reviews.size == 0)) {
+        return false
+      }
+
+      @rulings.insert(0, ruling)
+      @announced = east_to_west.map(site => @status_at(site))
+    }
+    :wait_a_while => @minutes += 30
+  }
+
+  true
+}
+
+fn finding_of(sky: Sky, witness: Person) -> Finding {
+  match sky {
+    :crescent => seen_at(if site_of(witness) == lagos { "19:00" } else { "18:30" })
+    :clear => :clear
+    :cloud => :cloud
+  }
+}
+
+// Takes the step on the server, and fails if it's refused.
+fn send(clients: [TestClient], model: Model, step: Step) {
+  match step {
+    :submit(by, sky) =>
+      clients[Int(by)].send(Server.reports.submit(tonight, site_of(by), finding_of(sky, by), ""))
+    :relay(by, witness, sky) => clients[Int(by)].send(
+      Server.reports.relay(tonight, site_of(witness), witness.title, finding_of(sky, witness), "")
+    )
+    :withdraw(by, pick) => clients[Int(by)].send(Server.reports.withdraw(id_for(model, pick)))
+    :review(by, pick, opinion) => {
+      was = model.picked(pick)?.reviews
+        .get(by)
+        .map(held => ReviewDetails { opinion: held, reason: "" })
+      change = Edit.of(was, some(ReviewDetails { opinion, reason: "" }))
+      _ = clients[Int(by)].send(Server.reviews.give(id_for(model, pick), change))
+    }
+    :mark_read(by, pick) => clients[Int(by)].send(Server.reviews.mark_read(id_for(model, pick)))
+    :publish(ruling) => {
+      chair = clients[Int(Person.chair)]
+      chair.send(publishing(chair, ruling))
+    }
+    :wait_a_while => wait(30m)
+  }
+}
+
+fn id_for(model: Model, pick: u8) -> ReportId { model.picked(pick)?.id else report_id(jakarta) }
+
+// A reader of none is a visitor.
+fn check_board(client: TestClient, reader: Person?, model: Model) {
+  shown = client.send(Server.board.on(tonight))
+  is_decided = not model.rulings.is_empty()
+  is_member = reader is some(person) and person.is_on_committee()
+  expect shown.decisions.map(decision => decision.ruling) == model.rulings
+  for index, site in east_to_west {
+    may_read = is_member or reader?.site == site or (reader is not none and is_decided)
+    expected: Status? = if may_read {
+      model.status_at(site)
+    } else if is_decided {
+      model.announced[index]
+    } else if model.silence_at(site) is :to_come {
+      :to_come
+    } else {
+      none
+    }
+
+    expect shown.sites[index].status == expected
+    entries = model.entries.filter(entry => may_read and entry.id.site_id == site)
+    listed = shown.reports
+      .filter(report => report.id.site_id == site)
+      .sorted_by(report => report.id.number)
+    expect listed.map(report => report.id) == entries.map(entry => entry.id)
+    for position, entry in entries {
+      report = listed[position]
+      expect report.finding == finding_of(entry.sky, entry.witness)
+      expect report.witness == entry.witness.title and report.relayed_by == entry.phoned_to?.title
+      expect (report.withdrawn_by is none) == entry.stands
+      expect report.reviews.size == if is_member { entry.reviews.size } else { 0 }
+      expect report.reviews.all(review => entry.reviews.any((by, opinion) => {
+        by.title == review.reviewer and opinion == review.details.opinion
+      }))
+    }
+  }
+}
+
+type Steps = List<Step> where 20 <= it.size <= 40
+
+test "the server takes just the steps that the rules allow, and shows each person their share" (
+  steps: Steps,
+) with scenarios {
+  set_time_limit(5m)
+  play(() => {
+    chair = plan_tonight()
+    clients = [
+      observer_at(jakarta, "siti"),
+      observer_at(jakarta, "adi"),
+      observer_at(lagos, "bilal"),
+      member("maryam"),
+      chair,
+    ]
+    wait_until("17:30")
+    var model = Model {}
+    for step in steps {
+      var is_accepted = true
+      send(clients, model, step) catch refusal {
+        expect refusal.kind is :invalid | :forbidden | :not_found
+        is_accepted = false
+      }
+
+      is_allowed = model.apply(step)
+      expect is_accepted == is_allowed
+      for person in Person.all { check_board(clients[Int(person)], person, model) }
+      check_board(anonymous(), none, model)
+    }
+  })
+}
