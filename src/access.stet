@@ -62,6 +62,7 @@ pub fn reports_at(db: State, user: User, date: Date, site_id: SiteId) -> List<(R
       and identical(saved_report(db.report_rows(), key), some(found))
   }
 
+  claim every i in 1..result.size { result[i - 1].0 < result[i].0 }
   claim if is_sealed_from(db, user, date, site_id) {
     result.is_empty()
   } else {
@@ -75,7 +76,7 @@ pub fn reports_at(db: State, user: User, date: Date, site_id: SiteId) -> List<(R
   if not may_read_site(db, user, date, site_id) { return [] }
   keys = db.report_rows().keys_in(:under((date, site_id)))
   prove every key in keys { key.0 == date and key.1 == site_id }
-  keys.filter_map(key => some((key, try report(db, user, key))))
+  keys.map(key => (key, report(db, user, key) else panic("the site isn't sealed")))
 }
 
 // Only the committee can list or count every site's reports.
@@ -98,12 +99,29 @@ pub fn may_withdraw(user_id: Str, rank: Int, saved: Report) -> Bool {
 // ## Reviews
 
 // This is the only way that an export can look inside a review.
-pub fn review(db: State, user: User, key: ReviewKey) -> Review? {
+pub fn review(db: State, user: User, key: ReviewKey) -> Review? fails nothing {
   claim if result is not none { user.role >= 1 }
 
   if not roles.is_on_committee(user.role) { return none }
-  stored = try db.reviews.get(key)
+  stored = try db.review_rows().get(key)
   stored.read(private_rows.read_as(stored.owner))
+}
+
+pub fn review_keys(db: State, user: User, key: ReportKey) -> List<ReviewKey> fails nothing {
+  claim if user.role >= 1 {
+    result.size == db.review_rows().count_in(:under(key))
+  } else {
+    result.is_empty()
+  }
+
+  if not roles.is_on_committee(user.role) { return [] }
+  db.review_rows().keys_in(:under(key))
+}
+
+pub fn is_read_by(db: State, user: User, reader_id: Str, key: ReportKey) -> Bool fails nothing {
+  claim if result { user.role >= 1 }
+
+  roles.is_on_committee(user.role) and db.reading_rows().has((key.0, key.1, key.2, reader_id))
 }
 
 // Returns why a committee member can't review this sighting, or none if they can.

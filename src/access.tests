@@ -91,7 +91,7 @@ fn set_up_site(name: Str) -> Customer {
 // Each test from here on plays a scene twice, changing only a secret, and fails if any route then
 // sends an outsider something different.
 
-type Secret = sighting | clear_sky | cloud | phoned_in | withdrawal
+type Secret = sighting | clear_sky | cloud | phoned_in | withdrawal | marked_as_read
 
 test "until the decision, no other observer or visitor can tell whether a site has reported" {
   set_time_limit(5m)
@@ -103,8 +103,8 @@ test "until the decision, no other observer or visitor can tell whether a site h
       (siti, bilal) = (observer_at(jakarta, "siti"), observer_at(lagos, "bilal"))
       decide_other_evenings(chair, siti)
       wait_until("18:30")
-      if secret is :withdrawal { send_report(siti, jakarta, seen_at("18:30")) }
-      owner = if secret is :phoned_in { chair } else { siti }
+      if secret is :withdrawal | :marked_as_read { send_report(siti, jakarta, seen_at("18:30")) }
+      owner = if secret is :phoned_in | :marked_as_read { chair } else { siti }
       _ = worlds.secretly(
         owner: owner,
         outsiders: [bilal, anonymous()],
@@ -125,6 +125,7 @@ fn call_for(secret: Secret) -> ExportCall<()> {
     :cloud => Server.reports.submit(tonight, jakarta, :cloud, note)
     :phoned_in => Server.reports.relay(tonight, jakarta, "Adi", seen_at("18:30"), note)
     :withdrawal => Server.reports.withdraw(report_id(jakarta))
+    :marked_as_read => Server.reviews.mark_read(report_id(jakarta))
   }
 }
 

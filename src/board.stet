@@ -41,7 +41,9 @@ pub data Board {
 }
 
 spec fn Board.is_true(self, db: State, user: User?, now: Moment) -> Bool {
-  are_true(@sites, db, user, @date, now) and announcements.are_true(@decisions, db, @date)
+  are_true(@sites, db, user, @date, now)
+    and announcements.are_true(@decisions, db, @date)
+    and (user is not none or @reports.is_empty())
 }
 
 export query on(user: User?, db: State, now: Now, date: Date) -> Board by anyone {

@@ -130,10 +130,10 @@ fn check_sightings(db: State, staff: Staff, chair_id: Str, date: Date) {
 
 fn is_unread(db: State, chair: User, chair_id: Str, key: ReportKey) -> Bool {
   report = access.report(db, chair, key) else return true
-  report.is_sighting() and not reviews.has_read(db, chair_id, key)
+  report.is_sighting() and not access.is_read_by(db, chair, chair_id, key)
 }
 
 fn is_unreviewed(db: State, chair: User, key: ReportKey) -> Bool {
   report = access.report(db, chair, key) else return true
-  report.is_sighting() and report.stands() and db.reviews.count_under(key) == 0
+  report.is_sighting() and report.stands() and access.review_keys(db, chair, key).is_empty()
 }

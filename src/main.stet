@@ -30,6 +30,15 @@ claim never uses state.State.report_rows except [
   state.State.rules,
 ]
 
+// The same goes for a review or a mark as read, since each is of a sighting.
+claim never uses state.State.review_rows except [
+  access.review,
+  access.review_keys,
+  state.State.rules,
+]
+
+claim never uses state.State.reading_rows except [access.is_read_by, state.State.rules]
+
 // The app never declares the month: no other mutation or job can add a decision.
 claim never uses state.State.add_decision except [decisions.publish]
 

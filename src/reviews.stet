@@ -2,7 +2,6 @@
 // them.
 import calls { Edit }
 import server/backend { Staff, Tx, User }
-import server/private_rows { Private }
 import ./access
 import ./account
 import ./records { EarlierReview, Note, Opinion, Report, ReportKey, Review }
@@ -24,7 +23,7 @@ fn ReviewDetails.new(saved: Review) -> ReviewDetails {
 
 // There are none for someone who isn't on the committee.
 pub fn of_report(db: State, user: User, key: ReportKey) -> List<ShownReview> {
-  db.reviews.all().under(key).keys().filter_map(review_key => {
+  access.review_keys(db, user, key).filter_map(review_key => {
     saved = try access.review(db, user, review_key)
     reviewer_id = review_key.3
     ShownReview {
@@ -66,8 +65,8 @@ export mutation give(
     }
   }
 
-  db.reviews.put(key, Private("committee", review))
-  note_reading(edit db, tx, id)
+  db.put_review(key, review)
+  db.note_reading(key, tx.now)
   details
 }
 
@@ -76,17 +75,7 @@ export mutation give(
 export mutation mark_read(staff: Staff, edit db: State, edit tx: Tx, id: ReportId) {
   access.check_is_chair(staff)
   _ = sighting(db, User.of_staff(staff), id)
-  note_reading(edit db, tx, id)
-}
-
-// The first time is the one that's kept, since it shows that the reading came before the decision.
-fn note_reading(edit db: State, tx: Tx, id: ReportId) {
-  key = (id.date, id.site_id, id.number, tx.user_id)
-  if not db.readings.has(key) { db.readings.put(key, tx.now) }
-}
-
-pub fn has_read(db: State, user_id: Str, key: ReportKey) -> Bool {
-  db.readings.has((key.0, key.1, key.2, user_id))
+  db.note_reading((id.date, id.site_id, id.number, tx.user_id), tx.now)
 }
 
 fn sighting(db: State, user: User, id: ReportId) -> Report {

@@ -141,7 +141,7 @@ pub fn witnesses_are_noted(before: State, after: State) -> Bool {
 }
 
 pub fn reviews_are_own(before: State, after: State, tx: Tx) -> Bool {
-  after.reviews.all_changes(before.reviews, (key, _, _) => {
+  after.review_rows().all_changes(before.review_rows(), (key, _, _) => {
     report = opened(before.report_rows().get((key.0, key.1, key.2)) else return false)
     has_their_name = before.names.get(tx.user_id) is some(name)
       and names.key_of(name) == names.key_of(report.witness)
@@ -153,7 +153,7 @@ pub fn reviews_are_own(before: State, after: State, tx: Tx) -> Bool {
 }
 
 pub fn readings_are_own(before: State, after: State, tx: Tx) -> Bool {
-  after.readings.all_changes(before.readings, (key, _, _) => {
+  after.reading_rows().all_changes(before.reading_rows(), (key, _, _) => {
     key.3 == tx.user_id and before.report_rows().has((key.0, key.1, key.2))
   })
 }
@@ -161,7 +161,7 @@ pub fn readings_are_own(before: State, after: State, tx: Tx) -> Bool {
 // A review can be replaced. If there's been a decision since the sighting came, the old one is
 // kept.
 pub fn reviews_stay(before: State, after: State, tx: Tx) -> Bool {
-  after.reviews.all_changes(before.reviews, (key, old_row, new_row) => {
+  after.review_rows().all_changes(before.review_rows(), (key, old_row, new_row) => {
     saved = opened(new_row else return false)
     was = opened(old_row else return saved.earlier.is_empty())
     report = opened(before.report_rows().get((key.0, key.1, key.2)) else return false)
@@ -176,7 +176,7 @@ pub fn reviews_stay(before: State, after: State, tx: Tx) -> Bool {
 }
 
 pub fn readings_stay(before: State, after: State) -> Bool {
-  after.readings.all_old_rows(before.readings, _ => false)
+  after.reading_rows().all_old_rows(before.reading_rows(), _ => false)
 }
 
 // ## Decisions
@@ -193,8 +193,8 @@ pub fn sightings_are_heard(before: State, after: State, tx: Tx) -> Bool {
   after.decisions.all_changes(before.decisions, (decision_key, _, _) => {
     after.report_rows().all().under(decision_key.0).keys().all(key => {
       report = opened(after.report_rows().get(key) else return true)
-      is_read = before.readings.has((key.0, key.1, key.2, tx.user_id))
-      needs_review = report.withdrawal is none and before.reviews.count_under(key) == 0
+      is_read = before.reading_rows().has((key.0, key.1, key.2, tx.user_id))
+      needs_review = report.withdrawal is none and before.review_rows().count_under(key) == 0
       report.finding is not :seen(_) or (is_read and not needs_review)
     })
   })

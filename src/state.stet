@@ -20,10 +20,12 @@ pub type State {
   pub postings: store.Table<Text, SiteId> = store.Table(),  // each observer's site, by user id
   pub evenings: store.Table<Date, Evening> = store.Table(),
   pub viewings: store.Table<(Date, SiteId), Viewing> = store.Table(),
-  // Even a count of these would give a sealed site away, so other modules go through `report_rows`.
+
+  // These three are private, since even a key or a count would give a sealed site away.
   reports: ReportRows = store.Table(),
-  pub reviews: store.Table<ReviewKey, Private<Review>> = store.Table(),
-  pub readings: store.Table<ReviewKey, Moment> = store.Table(),  // when each sighting was read
+  reviews: store.Table<ReviewKey, Private<Review>> = store.Table(),
+  readings: store.Table<ReviewKey, Moment> = store.Table(),  // when each sighting was first read
+
   pub readonly decisions: store.Table<(Date, Int), Decision> = store.Table(),  // numbered from 1
 }
 
@@ -36,10 +38,12 @@ pub fn State.add_decision(edit self, date: Date, decision: Decision) {
   @decisions.insert((date, @decisions.count_under(date) + 1), decision)
 }
 
-// A claim in main.stet lists the few functions that may call this.
+// A claim in main.stet lists the few functions that may call these.
 pub fn State.report_rows(self) -> read ReportRows { @reports }
+pub fn State.review_rows(self) -> read store.Table<ReviewKey, Private<Review>> { @reviews }
+pub fn State.reading_rows(self) -> read store.Table<ReviewKey, Moment> { @readings }
 
-// These two return nothing, so they can't tell their caller what's in the table.
+// These four return nothing, so they can't tell their caller what's in a table.
 
 pub fn State.add_report(edit self, date: Date, site_id: SiteId, report: Report) {
   number = @reports.count_under((date, site_id)) + 1
@@ -48,6 +52,15 @@ pub fn State.add_report(edit self, date: Date, site_id: SiteId, report: Report) 
 
 pub fn State.put_report(edit self, key: ReportKey, report: Report) {
   @reports.put(key, Private("{key.1}", report))
+}
+
+pub fn State.put_review(edit self, key: ReviewKey, review: Review) {
+  @reviews.put(key, Private("committee", review))
+}
+
+// The first time is the one that's kept, since it shows that the reading came before the decision.
+pub fn State.note_reading(edit self, key: ReviewKey, now: Moment) {
+  if not @readings.has(key) { @readings.put(key, now) }
 }
 
 pub const database = saved_state.Database<State>.new()

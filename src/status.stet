@@ -61,3 +61,24 @@ pub spec fn kind_of(rows: ReportRows, key: ReportKey) -> Status? {
     :clear => :clear
   }
 }
+
+// The harm: a month is put off because a site is said to have looked at a clear sky, when nobody
+// there says so, or somebody there says otherwise.
+pub proof fn clear_is_never_assumed(db: State, date: Date, site_id: SiteId, now: Moment) {
+  require on_record(db, date, site_id, now) is some(:clear)
+
+  claim any key: ReportKey {
+    key.0 == date
+      and key.1 == site_id
+      and access.saved_report(db.report_rows(), key) is some(report)
+      and report.withdrawal is none
+  }
+
+  claim every key: ReportKey {
+    if key.0 == date
+        and key.1 == site_id
+        and access.saved_report(db.report_rows(), key) is some(report) {
+      report.withdrawal is not none or report.finding is :clear
+    }
+  }
+}

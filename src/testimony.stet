@@ -69,7 +69,7 @@ fn shown(db: State, user: User, key: ReportKey, report: Report) -> ShownReport {
     needs_review: is_for_review and report.stands() and given.is_empty(),
     needs_reading: is_for_review
       and access.may_publish(user)
-      and not reviews.has_read(db, user.id, key),
+      and not access.is_read_by(db, user, user.id, key),
     reviews: given,
     may_review: is_for_review and access.review_refusal(db, user.id, report) is none,
     may_withdraw: report.stands() and access.may_withdraw(user.id, user.role, report),
