@@ -28,6 +28,8 @@ export mutation submit(
   finding: Finding,
   note: Note,
 ) {
+  claim if succeeds { is_added(old db, db, date, site_id, finding, note) }
+
   access.check_is_posted_at(db, tx, site_id)
   if has_standing_report(db, user, date, site_id) {
     fail calls.invalid("You've already reported. To change your report, withdraw it first.")
@@ -55,6 +57,8 @@ export mutation relay(
   finding: Finding,
   note: Note,
 ) {
+  claim if succeeds { is_added(old db, db, date, site_id, finding, note) }
+
   add(edit db, date, site_id, Report {
     finding,
     note,
@@ -64,6 +68,22 @@ export mutation relay(
     is_relayed: true,
     received_at: tx.now,
   })
+}
+
+// Just one report is added, for that site and evening, and it says what was sent.
+spec fn is_added(
+  before: State,
+  after: State,
+  date: Date,
+  site_id: SiteId,
+  finding: Finding,
+  note: Note,
+) -> Bool {
+  next = (date, site_id, before.report_rows().count_in(:under((date, site_id))) + 1)
+  after.report_rows().differs_only_at(before.report_rows(), next)
+    and access.saved_report(after.report_rows(), next) is some(saved)
+    and saved.finding == finding
+    and saved.note == note
 }
 
 pub fn has_standing_report(db: State, user: User, date: Date, site_id: SiteId) -> Bool {
