@@ -7,18 +7,28 @@ An evening board for a crescent sighting committee. The committee lists its site
 Open http://127.0.0.1:8081, sign in as the chair, and put your name in under Your account. Then add sites, invite people and plan an evening. Until mail is set up, each invitation's link is printed in the terminal. Any chair can demote or disable another. That command and `stet test` need Node 22.15 or later.
 
 ## What's proved, and what's tested
-`stet prove` shows these for every mutation, including any that's added later. They're checked again on every write.
-- No decision is saved while a sighting from that evening lacks that chair's mark as read, or stands without a review. Nobody can make that mark for someone else, or before the sighting arrives.
-- Only a chair publishes, in their own name, and a decision is never edited or erased. That the ruling saved is the one they chose is only tested.
-- A report comes from an observer at that site, or is marked as phoned in to a committee member. None is taken before the viewing time, and none is changed, except to be withdrawn.
-- Only the committee changes sites, postings and plans, or reviews sightings. Nobody reviews in another's name, or a sighting that they sent as an observer.
+The numbers are those of the rules in NOTES.md. The proofs are of the server. They trust Stet's store, and its sign-in to say who is calling and in what role.
 
-These are proved of one function each.
-- A site is "Clear, not seen" exactly when it has a report that stands, and all that stand say so. It's a claimed sighting exactly when one that stands says so. Gathering its reports, working out its times and adding up the tally are only tested.
+**Proved for every mutation,** including any that's added later, and checked again on every write. These are about changes, so they say nothing of rows that an earlier release saved.
+- A decision lists each observing site once, with the status that its reports and the time then gave it. It's "Clear, not seen" only if a report stands there, and all that stand say so (1).
+- No report is taken before its site's saved viewing time (2). Working that out from the site's clock is only tested.
+- A report comes from an observer at that site, with their own name and email address, or is marked as phoned in to the member who entered it (4). It says when it came, and is never changed, except to be withdrawn (5).
+- Nobody takes a name that's in use, and only the committee sets someone else's (4). Which spellings count as the same name is only tested.
+- Only the committee reviews, each as themselves. Nobody reviews a sighting that they sent or entered, or a phoned-in one whose witness has the name that they had then or have now (6). The app can't tell if a member phones a colleague, who enters them under some other name.
+- Only a chair publishes, under their own name (7). No decision is saved while a sighting from that evening lacks that chair's mark as read (8), or stands without a review (9). Nobody can make that mark for someone else, or before the sighting arrives.
+- A decision or a mark as read is never edited or erased. A review is never erased, and one that's replaced after a decision is kept (10).
+- Only the committee changes sites, postings and plans. A report fixes its site's viewing times and stops the evening from being deleted, and a decision fixes the whole evening's plan.
+
+**Proved of particular calls,** whenever they succeed.
+- Sending or entering a report saves the finding and the note that were sent. Publishing saves the ruling and the statement that the chair sent, and the compiler checks that nothing else adds a decision (7).
+- A board lists each observing site once. Its status agrees with the saved reports, for someone who may read them (1). Anyone else gets the status that was saved with the newest decision, or before that, only whether its viewing time has begun (3). The board has every decision's ruling and statement as they were saved, newest first, and a visitor's has no reports.
+- Asking for a site's reports gives exactly those, or nothing if they're sealed. Asking for reviews or marks as read gives nothing to someone outside the committee. The compiler checks that a query or a mutation has no other way to read or count those rows, except that a committee-only one may count reports (3).
 - No unfinished site that still has time is due later than the one that's named as the last. Which sites are unfinished is only tested.
-- A report is opened only for the committee, for its own site's observers, or once the evening has a decision. A review is opened only for the committee. The compiler checks that queries and mutations have no other way to look inside either.
 
-The rest is only tested, mostly by scenes that run the real page and server. That includes which account has which role, that allowed actions succeed, that an outsider can't tell whether a site has reported, races with publishing, lost replies, crashes, and all that the page shows. That a plan can't change after a report or a decision is checked on every write, and not proved.
+**Only tested,** mostly by scenes that run the real page and server.
+- That allowed actions succeed. src/model.tests plays generated evenings against a plain model, and compares what's accepted and what each person is shown.
+- That every byte of an outsider's replies is the same whether or not a sealed site has reported, withdrawn or had its sighting read. Sign-in is left out of that test, and nothing checks how long a reply takes.
+- Which account has which role, races, lost replies, crashes, the ruling in the list of evenings, and all that the page sends and shows, including the tally and the month's first day.
 
 ## The code
 Start with src/records.stet, which has the saved rows, then src/rules.stet, src/access.stet and src/status.stet. The other files in src/ export what the screens in site/src/ call, and each has its tests beside it. Run `stet accept` after a saved type changes.
