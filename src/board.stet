@@ -4,7 +4,7 @@ import server/backend { Now, User }
 import ./access { Audience }
 import ./announcements { Announcement }
 import ./evenings { EveningDetails }
-import ./records { Evening, SiteId, Viewing }
+import ./records { Evening, Report, SiteId, Viewing }
 import ./reports
 import ./sites
 import ./state { State }
@@ -143,8 +143,7 @@ fn status_for(
 ) -> Status? {
   (date, site_id) = key
   if user is some(reader) and access.may_read_site(db, reader, date, site_id) {
-    received = access.reports_at(db, reader, date, site_id).map(((_, report)) => copy report)
-    return status.of_site(received, starts_at, due_at, now)
+    return status.of_site(received_from(db, reader, date, site_id), starts_at, due_at, now)
   }
 
   // A visitor sees what the decision rested on, and not a later claim that nobody has judged.
@@ -152,6 +151,19 @@ fn status_for(
 
   // No site can report before its viewing time, so this gives nothing away.
   if now < starts_at { :to_come } else { none }
+}
+
+fn received_from(db: State, reader: User, date: Date, site_id: SiteId) -> List<Report> {
+  proved require not access.is_sealed_from(db, reader, date, site_id)
+  spec rows = db.report_rows()
+  claim status.is_reported(rows, date, site_id, :sighting)
+    == any report in result { report.withdrawal is none and report.finding is :seen(_) }
+  claim status.is_reported(rows, date, site_id, :cloud)
+    == any report in result { report.withdrawal is none and report.finding is :cloud }
+  claim status.is_reported(rows, date, site_id, :clear)
+    == any report in result { report.withdrawal is none and report.finding is :clear }
+
+  access.reports_at(db, reader, date, site_id).map(((_, report)) => copy report)
 }
 
 fn site_line(

@@ -22,8 +22,16 @@ pub fn key_of(name: Str) -> Text {
 // The ids of those who have this name. There's only more than one if they took it before names had
 // to differ.
 pub fn holders(db: State, name: Str) -> List<Text> {
+  claim has_every_holder(result, db, name)
+
   wanted = key_of(name)
   db.names.all().keys().filter(id => db.names.get(id) is some(held) and key_of(held) == wanted)
+}
+
+pub spec fn has_every_holder(ids: [Text], db: State, name: Str) -> Bool {
+  every id: Text {
+    if db.names.row(id) is some(held) and key_of(held) == key_of(name) { ids.has(id) }
+  }
 }
 
 pub fn is_free_for(db: State, user_id: Str, name: Str) -> Bool {

@@ -28,7 +28,12 @@ export mutation submit(
   finding: Finding,
   note: Note,
 ) {
-  claim if succeeds { is_added(old db, db, date, site_id, finding, note) }
+  claim if succeeds {
+    added_report(old db, db, date, site_id) is some(saved)
+      and saved.finding == finding
+      and saved.note == note
+      and not saved.is_relayed
+  }
 
   access.check_is_posted_at(db, tx, site_id)
   if has_standing_report(db, user, date, site_id) {
@@ -57,7 +62,15 @@ export mutation relay(
   finding: Finding,
   note: Note,
 ) {
-  claim if succeeds { is_added(old db, db, date, site_id, finding, note) }
+  claim if succeeds {
+    added_report(old db, db, date, site_id) is some(saved)
+      and saved.finding == finding
+      and saved.note == note
+      and saved.is_relayed
+      and saved.witness == witness
+      and saved.witness_email is none
+      and names.has_every_holder(saved.witness_ids, old db, witness)
+  }
 
   add(edit db, date, site_id, Report {
     finding,
@@ -70,20 +83,11 @@ export mutation relay(
   })
 }
 
-// Just one report is added, for that site and evening, and it says what was sent.
-spec fn is_added(
-  before: State,
-  after: State,
-  date: Date,
-  site_id: SiteId,
-  finding: Finding,
-  note: Note,
-) -> Bool {
+// The site's new report. It's none if there isn't one, or if any other report has changed.
+spec fn added_report(before: State, after: State, date: Date, site_id: SiteId) -> Report? {
   next = (date, site_id, before.report_rows().count_in(:under((date, site_id))) + 1)
-  after.report_rows().differs_only_at(before.report_rows(), next)
-    and access.saved_report(after.report_rows(), next) is some(saved)
-    and saved.finding == finding
-    and saved.note == note
+  if not after.report_rows().differs_only_at(before.report_rows(), next) { return none }
+  access.saved_report(after.report_rows(), next)
 }
 
 pub fn has_standing_report(db: State, user: User, date: Date, site_id: SiteId) -> Bool {
