@@ -1,13 +1,13 @@
 import calls { Edit }
 import test_tabs { BrowserTab, css, open_blank_tab, open_tab }
-import server/scenarios { anonymous, becomes_true }
+import server/scenarios { anonymous, becomes_true, wait }
 import ./account { signed_in }
 import ./committee { jakarta, lagos, plan_tonight, wait_until }
 import ./evenings { EveningDetails, days_later, shawwal, tonight }
 import ./main { play }
 import ./people { observer_at }
 import ./reports { report_id }
-import ./sites { SiteDetails }
+import ./sites { SiteDetails, add_site }
 import ./viewings { set_times }
 
 with scenarios
@@ -85,6 +85,38 @@ test "the front page stays on tonight while the west is looking, though tomorrow
     expect anonymous().send(Server.board.nearest())?.date == tonight
     wait_until("08:59")
     expect anonymous().send(Server.board.nearest())?.date == days_later(1)
+  })
+}
+
+test "while one evening ends in the west and the next begins in the east, each observer gets theirs"
+    with test_tabs {
+  play(() => {
+    chair = signed_in("chair")
+    auckland = add_site(chair, "Auckland", "Pacific/Auckland")
+    hawaii = add_site(chair, "Hawaii", "Pacific/Honolulu")
+
+    // On June 6 in UTC, Auckland begins that day's evening at 05:11, and Hawaii looks for the day
+    // before's until 06:20.
+    (june_5, june_6) = (days_later(96), days_later(97))
+    for date in [june_5, june_6] {
+      chair.send(Server.evenings.plan(date, shawwal))
+      set_times(chair, auckland, "17:11", "17:55", date)
+      set_times(chair, hawaii, "19:12", "20:20", date)
+    }
+
+    _ = (observer_at(auckland, "ana"), observer_at(hawaii, "kai"))
+    wait(june_6.start_of_day() + 5h + 40m - Clock.now())
+    tab = signed_in("ana").open_tab("/")
+    tab.click("The crescent")
+    tab.type("Time first seen, at the site", "17:35")
+    tab.type("Seen with", "Binoculars")
+    tab.click("Send report")
+    office = signed_in("chair")
+    expect [june_5, june_6].map(date => office.send(Server.board.on(date)).reports.size) == [0, 1]
+
+    wait(25m)
+    expect signed_in("kai").open_tab("/").is_visible("Send report")
+    expect office.send(Server.board.nearest())?.date == june_5
   })
 }
 
