@@ -1,5 +1,7 @@
 import calls { Edit }
 import test_tabs { BrowserTab, css, open_blank_tab, open_tab }
+import time
+import tzdata
 import server/scenarios { anonymous, becomes_true, wait }
 import ./account { signed_in }
 import ./committee { jakarta, lagos, plan_tonight, wait_until }
@@ -117,6 +119,37 @@ test "while one evening ends in the west and the next begins in the east, each o
     wait(25m)
     expect signed_in("kai").open_tab("/").is_visible("Send report")
     expect office.send(Server.board.nearest())?.date == june_5
+  })
+}
+
+// Viewing begins between noon and 3 in the morning, and lasts up to six hours.
+type MinutesAfterNoon = Int where 0 <= it < 900
+type ViewingMinutes = Int where 1 <= it <= 360
+
+test "wherever and whenever a site looks, the front page is on that evening until it's due" (
+  zone_pick: u16,
+  begins: MinutesAfterNoon,
+  lasts: ViewingMinutes,
+) {
+  set_time_limit(3m)
+  play(() => {
+    (chair, zones) = (signed_in("chair"), tzdata.names())
+    site_id = add_site(chair, "Somewhere", zones[Int(zone_pick) % zones.size])
+    starts = tonight.start_of_day() + 12h + 1m * begins
+    ends = starts + 1m * lasts
+    for date in [days_later(1), days_later(2), days_later(3)] {
+      chair.send(Server.evenings.plan(date, shawwal))
+      set_times(chair, site_id, "{time.time_of_day(starts)}", "{time.time_of_day(ends)}", date)
+    }
+
+    readers = [observer_at(site_id, "ana"), copy chair, anonymous()]
+    line = copy chair.send(Server.board.on(days_later(2))).sites[0]
+    for at in [line.starts_at, line.due_at - 1m] {
+      wait(at - Clock.now())
+      for reader in readers {
+        expect reader.send(Server.board.nearest())?.date == days_later(2)
+      }
+    }
   })
 }
 
