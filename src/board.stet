@@ -56,7 +56,13 @@ export query on(user: User?, db: State, now: Now, date: Date) -> Board by anyone
 export query nearest(user: User?, db: State, now: Now) -> Board? by anyone {
   claim if succeeds and result is some(shown) { shown.is_true(db, user, now) }
 
-  evenings.nearest(db, now).map(date => for_user(db, user, date, now))
+  shown_date = if user is some(known) and db.postings.get(known.id) is some(site_id) {
+    evenings.nearest_at(db, sites.find(db, site_id), now)
+  } else {
+    evenings.nearest(db, now)
+  }
+
+  shown_date.map(date => for_user(db, user, date, now))
 }
 
 pub fn for_user(db: State, user: User?, date: Date, now: Moment) -> Board {

@@ -1,14 +1,16 @@
 // The evenings on which the committee looks for a new crescent. Anyone may see them.
 import calls { Edit, Seen }
 import fields
-import time { Date }
+import time { Date, TimeOfDay }
 import server/backend { Now, Staff }
 import ../share/months { Month }
 import ./access
 import ./announcements
-import ./records { Evening, GraceMinutes, HijriYear, Ruling }
+import ./records { Evening, GraceMinutes, HijriYear, Ruling, Site }
 import ./rules
+import ./site_clock
 import ./state { State }
+import ./status
 
 pub data EveningDetails { month: Month, year: HijriYear, grace_minutes: GraceMinutes = 15 }
 pub data ListedEvening { key date: Date, evening: EveningDetails, ruling: Ruling? }
@@ -39,10 +41,28 @@ pub fn has_record(db: State, staff: Staff, date: Date) -> Bool {
   db.is_decided(date) or access.report_rows(db, staff).count_under(date) > 0
 }
 
-// An evening goes round the world from about 06:00 UTC to the same time the next day, so this
-// measures from the middle of that.
+// One evening can begin in the east before the last has ended in the west. So someone who is posted
+// to a site goes by its clock, where an evening runs from noon to noon.
+pub fn nearest_at(db: State, site: Site, now: Moment) -> Date? {
+  midnight = TimeOfDay { hour: 0, minute: 0, second: 0, ms: 0 }
+  db.evenings.all().keys()
+    .min_by(date => (site_clock.moment_of(date, midnight, site.zone) - now).ms().abs())
+}
+
+// Anyone else stays with an evening until its last site is due. Otherwise this measures from an
+// evening's middle, as it goes round the world from about 06:00 UTC to the same time the next day.
 pub fn nearest(db: State, now: Moment) -> Date? {
-  db.evenings.all().keys().min_by(date => (date.start_of_day() + 18h - now).ms().abs())
+  dates = db.evenings.all().keys()
+  if dates.first_where(date => is_under_way(db, date, now)) is some(date) { return date }
+  dates.min_by(date => (date.start_of_day() + 18h - now).ms().abs())
+}
+
+fn is_under_way(db: State, date: Date, now: Moment) -> Bool {
+  // No site is due this long after its date, so this saves reading every past evening's times.
+  if now > date.start_of_day() + 72h { return false }
+  (evening, viewings) = (find(db, date), db.viewings.all().under(date).values())
+  viewings.any(viewing => viewing.starts_at <= now)
+    and viewings.any(viewing => now < status.due_at(viewing, evening))
 }
 
 export query list(db: State) -> List<ListedEvening> by anyone {

@@ -190,6 +190,7 @@ test "a member enters a phoned-in sighting from the board" with test_tabs {
     wait_until("18:30")
     tab = maryam.open_tab("/")
     tab.click("Enter a phoned-in report")
+    expect tab.is_visible("It's for the evening of Monday, March 1, 2027.")
     tab.type("Site", "Lagos")
     tab.type("Witness's name", "Imam Musa")
     tab.click("The crescent")

@@ -1,6 +1,7 @@
 // Making a report, as an observer or on behalf of one who has phoned in.
 import editing { Draft }
 import icons { Icon }
+import locale
 import widgets/dialog
 import widgets/toasts
 import ../../src/board { Board, SiteLine }
@@ -30,6 +31,7 @@ pub view RelayDialog(board: Board, on.close) {
 
   <dialog.Dialog aria-label="Enter a phoned-in report" on.close={on.close()}>
     <h2>"Enter a phoned-in report"</h2>
+    <p>"It's for the evening of {locale.date(board.date, :full)}."</p>
     <form
       edits={edit @draft}
       key={1}
