@@ -213,3 +213,28 @@ test "an observer who has been moved can't report for their old site, or read it
     expect statuses_for(siti) == [none, some(:watching), some(:to_come)]
   })
 }
+
+test "an observer who has been moved has to withdraw their report before they send another"
+    with test_tabs {
+  play(() => {
+    (chair, (siti, siti_id)) = (plan_tonight(), invited("siti", :observer, jakarta))
+    adi = observer_at(jakarta, "adi")
+    wait_until("18:30")
+    send_report(siti, jakarta, :clear)
+    send_report(adi, jakarta, :clear, note: "Only Venus")
+    _ = chair.send(
+      Server.people.post(siti_id, Edit.of(Post { site_id: jakarta }, Post { site_id: lagos }))
+    )
+    expect send_report(siti, lagos, :clear) fails e and e.message.contains("already reported")
+    expect siti.send(Server.reports.withdraw(report_id(jakarta, 2))) fails e
+      and e.kind is :not_found
+
+    tab = siti.open_tab("/")
+    tab.click("Withdraw siti's report")
+    tab.click("Withdraw it")
+    tab.click("Hidden by cloud")
+    tab.click("Send report")
+    expect statuses(tab) == ["Sealed", "Cloud", "Sun not set"]
+    expect not tab.received_text().contains("Only Venus")
+  })
+}
