@@ -7,14 +7,14 @@ import ./committee { jakarta, lagos, los_angeles, member, plan_tonight, wait_unt
 import ./decisions { publishing }
 import ./evenings { tonight }
 import ./main { play }
-import ./people { observer_at }
+import ./people { Post, id_of, observer_at }
 import ./records { Finding, Opinion, Ruling, SiteId, UserName }
 import ./reports { ReportId, report_id, seen_at }
 import ./reviews { ReviewDetails }
 import ./status { Status }
 import ./board
 
-table Person | title: UserName | site: SiteId? {
+table Person | title: UserName | first_post: SiteId? {
   siti       | "siti"          | jakarta
   adi        | "adi"           | jakarta
   bilal      | "bilal"         | lagos
@@ -34,6 +34,7 @@ type Step =
   | review(by: Person, pick: u8, opinion: Opinion)
   | mark_read(by: Person, pick: u8)
   | publish(ruling: Ruling)
+  | move(who: Person)  // from Jakarta to Lagos, or back
   | wait_a_while
 
 data Entry {
@@ -49,6 +50,7 @@ data Entry {
 // `minutes` counts from 17:30 UTC, when Jakarta is already overdue. The newest ruling is first.
 data Model {
   minutes: Int = 0,
+  moves: Map<Person, SiteId> = Map(),
   entries: List<Entry> = [],
   rulings: List<Ruling> = [],
   announced: List<Status> = [],
@@ -76,11 +78,17 @@ fn Model.status_at(self, site: SiteId) -> Status {
   if skies.has(:crescent) { :sighting } else { :cloud }
 }
 
+fn Model.post_of(self, person: Person) -> SiteId? { @moves.get(person) else person.first_post }
+
 // Someone who has no post is taken to be at Jakarta.
-fn site_of(witness: Person) -> SiteId { witness.site else jakarta }
+fn Model.site_of(self, witness: Person) -> SiteId { @post_of(witness) else jakarta }
+
+fn Model.next_post(self, person: Person) -> SiteId {
+  if @site_of(person) == jakarta { lagos } else { jakarta }
+}
 
 fn Model.add(edit self, witness: Person, sky: Sky, phoned_to: Person?) -> Bool {
-  site = site_of(witness)
+  site = @site_of(witness)
   if @silence_at(site) is :to_come { return false }
   id = report_id(site, @entries.count(entry => entry.id.site_id == site) + 1)
   @entries.push(Entry { id, sky, witness, phoned_to })
@@ -127,15 +135,19 @@ fn Model.apply(edit self, step: Step) -> Bool {
       @rulings.insert(0, ruling)
       @announced = east_to_west.map(site => @status_at(site))
     }
+    :move(who) => {
+      if who.is_on_committee() { return false }
+      @moves[who] = @next_post(who)
+    }
     :wait_a_while => @minutes += 30
   }
 
   true
 }
 
-fn finding_of(sky: Sky, witness: Person) -> Finding {
+fn finding_of(sky: Sky, site: SiteId) -> Finding {
   match sky {
-    :crescent => seen_at(if site_of(witness) == lagos { "19:00" } else { "18:30" })
+    :crescent => seen_at(if site == lagos { "19:00" } else { "18:30" })
     :clear => :clear
     :cloud => :cloud
   }
@@ -144,11 +156,16 @@ fn finding_of(sky: Sky, witness: Person) -> Finding {
 // Takes the step on the server, and fails if it's refused.
 fn send(clients: [TestClient], model: Model, step: Step) {
   match step {
-    :submit(by, sky) =>
-      clients[Int(by)].send(Server.reports.submit(tonight, site_of(by), finding_of(sky, by), ""))
-    :relay(by, witness, sky) => clients[Int(by)].send(
-      Server.reports.relay(tonight, site_of(witness), witness.title, finding_of(sky, witness), "")
-    )
+    :submit(by, sky) => {
+      site = model.site_of(by)
+      clients[Int(by)].send(Server.reports.submit(tonight, site, finding_of(sky, site), ""))
+    }
+    :relay(by, witness, sky) => {
+      site = model.site_of(witness)
+      clients[Int(by)].send(
+        Server.reports.relay(tonight, site, witness.title, finding_of(sky, site), "")
+      )
+    }
     :withdraw(by, pick) => clients[Int(by)].send(Server.reports.withdraw(id_for(model, pick)))
     :review(by, pick, opinion) => {
       was = model.picked(pick)?.reviews
@@ -161,6 +178,11 @@ fn send(clients: [TestClient], model: Model, step: Step) {
     :publish(ruling) => {
       chair = clients[Int(Person.chair)]
       chair.send(publishing(chair, ruling))
+    }
+    :move(who) => {
+      chair = clients[Int(Person.chair)]
+      change = Edit.of(Post { site_id: model.post_of(who) }, Post { site_id: model.next_post(who) })
+      _ = chair.send(Server.people.post(id_of(chair, who.name), change))
     }
     :wait_a_while => wait(30m)
   }
@@ -175,7 +197,8 @@ fn check_board(client: TestClient, reader: Person?, model: Model) {
   is_member = reader is some(person) and person.is_on_committee()
   expect shown.decisions.map(decision => decision.ruling) == model.rulings
   for index, site in east_to_west {
-    may_read = is_member or reader?.site == site or (reader is not none and is_decided)
+    may_read =
+      is_member or (reader is some(person) and (is_decided or model.post_of(person) == site))
     expected: Status? = if may_read {
       model.status_at(site)
     } else if is_decided {
@@ -187,14 +210,18 @@ fn check_board(client: TestClient, reader: Person?, model: Model) {
     }
 
     expect shown.sites[index].status == expected
-    entries = model.entries.filter(entry => may_read and entry.id.site_id == site)
+    entries = model.entries.filter(entry => {
+      is_own = entry.phoned_to is none and reader == entry.witness
+      entry.id.site_id == site and (may_read or is_own)
+    })
+
     listed = shown.reports
       .filter(report => report.id.site_id == site)
       .sorted_by(report => report.id.number)
     expect listed.map(report => report.id) == entries.map(entry => entry.id)
     for position, entry in entries {
       report = listed[position]
-      expect report.finding == finding_of(entry.sky, entry.witness)
+      expect report.finding == finding_of(entry.sky, site)
       expect report.witness == entry.witness.title and report.relayed_by == entry.phoned_to?.title
       expect (report.withdrawn_by is none) == entry.stands
       expect report.reviews.size == if is_member { entry.reviews.size } else { 0 }

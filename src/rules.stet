@@ -109,6 +109,21 @@ pub fn reports_follow_sunset(before: State, after: State, tx: Tx) -> Bool {
   })
 }
 
+// Otherwise one witness could stand for two sites, or both see the crescent and not see it.
+pub fn observers_count_once(before: State, after: State) -> Bool {
+  after.report_rows().all_changes(before.report_rows(), (key, old_row, new_row) => {
+    if old_row is not none { return true }
+    report = opened(new_row else return true)
+    report.is_relayed or after.report_rows().all().under(key.0).keys().all(other_key => {
+      other = opened(after.report_rows().get(other_key) else return true)
+      other_key == key
+        or other.is_relayed
+        or other.entered_by != report.entered_by
+        or other.withdrawal is not none
+    })
+  })
+}
+
 pub fn reports_stay(before: State, after: State, tx: Tx) -> Bool {
   after.report_rows().all_changes(before.report_rows(), (_, old_row, new_row) => {
     was = opened(old_row else return true)

@@ -129,6 +129,10 @@ pub State is saved_state.Stored {
     proved_after_sunset = tx.keeps_rule("no site reports before its viewing time", after_sunset)
     proved require proved_after_sunset
 
+    once = rules.observers_count_once(before, after)
+    proved_once = tx.keeps_rule("an observer has one report standing in an evening", once)
+    proved require proved_once
+
     reports_stay = rules.reports_stay(before, after, tx)
     proved_reports_stay = tx.keeps_rule("a report can be withdrawn, but not changed", reports_stay)
     proved require proved_reports_stay

@@ -117,6 +117,20 @@ test "no site reports before its viewing time" {
   expect broken_by("maryam", :member, db => put_report(edit db, each(3, 4), 1, phoned_in)) == rule
 }
 
+test "an observer has one report standing in an evening" {
+  rule = "an observer has one report standing in an evening"
+  (site_id, number) = each((1, 2), (2, 1))
+  var before = sample_state()
+  before.postings.put("omar", site_id)
+  again = sent_by("Omar")
+  expect broken_from(before, "omar", :observer, db => put_report(edit db, site_id, number, again))
+    == rule
+
+  put_report(edit before, 1, 1, withdrawn(report_of(seen)))
+  expect broken_from(before, "omar", :observer, db => put_report(edit db, site_id, number, again))
+    is none
+}
+
 test "a report can be withdrawn, but not changed" {
   rule = "a report can be withdrawn, but not changed"
   by = each("omar", "zaid")
