@@ -15,7 +15,7 @@ The brief leaves these open. Each has been decided as it says here, and the owne
 | | Sees | Does |
 |-|-|-|
 | A visitor | The evenings, their sites and viewing times, and each published decision with where every site stood at the time. Never a witness's name or words, or a report that came after the latest decision | Nothing |
-| An observer | That, and their own site's reports. Once the decision is published, every site's reports. Never a review | Reports for their own site, and withdraws their own report |
+| An observer | That, their own reports and their own site's. Once the decision is published, every site's reports. Never a review | Reports for their own site, and withdraws their own report |
 | A committee member | Every report and review | Lists sites, invites observers and posts them to sites, plans evenings, enters viewing times, enters reports that are phoned in, and reviews sightings |
 | The chair | The same | All that a member does. Also gives out roles, and publishes the decision |
 
@@ -34,7 +34,7 @@ The brief leaves these open. Each has been decided as it says here, and the owne
 ## Other rules that a user would notice
 - Nobody joins by themselves. The committee invites them by email.
 - Nobody can take, or be invited by, a name that someone else has, even someone who is disabled. Capitals, spaces and characters that don't show make no difference. A chair who is added by ADMIN_EMAIL begins as "The chair", with a number if that's taken.
-- An observer is posted to one site at a time, and reads and withdraws reports only there, so one who is moved sees the new site's reports in place of the old one's. Someone who is disabled loses their post. So does someone who joins the committee, since they can then read every report.
+- An observer is posted to one site at a time, so one who is moved sees the new site's reports in place of the old one's. They can still read and withdraw their own. Someone who is disabled loses their post. So does someone who joins the committee, since they can then read every report.
 - An evening can be planned from yesterday to two years ahead. There's one to a date, and its date can't be changed. It can be deleted until it has a report or a decision, and its month, year and time allowed can be edited until it has a decision.
 - Viewing times are entered by the site's own clock. They begin between noon and 3 in the morning, and last up to six hours. A time before noon is taken to be after that evening's midnight.
 - A site's viewing times are fixed once it has reported, or the decision is published. Until then, correcting the site's time zone moves them too.
@@ -42,7 +42,7 @@ The brief leaves these open. Each has been decided as it says here, and the owne
 - "The last site" is the one that's due latest, among those that aren't overdue and either haven't reported or could still see the crescent. For an observer or a visitor, a sealed site counts until it's due.
 - A site may report before its viewing time ends. The board and the chair are then told that it could still see the crescent.
 - Reports are taken until two days after the site's viewing time ends.
-- An observer has one report standing in an evening. To change it, they withdraw it and report again. Any committee member can withdraw a report that was phoned in.
+- An observer has one report standing in an evening, even if they're moved to another site. To change it, they withdraw it and report again. Any committee member can withdraw a report that was phoned in.
 - A sighting can't be timed in the future. One that's timed outside the viewing time is taken, and flagged.
 - A member can change their review, which replaces it. If a decision has been published since the sighting came, the committee still sees the old one, below the new. When the chair reviews a sighting, that marks it as read.
 - Publishing is also stopped if any report or review has changed since the chair's screen showed them. The chair can then press again.

@@ -13,6 +13,7 @@ The numbers are those of the rules in NOTES.md. The proofs are of the server. Th
 - A decision lists each observing site once, with the status that its reports and the time then gave it. It's "Clear, not seen" only if a report stands there, and all that stand say so (1).
 - No report is taken before its site's saved viewing time (2). Working that out from the site's clock is only tested.
 - A report comes from an observer at that site, with their own name and email address, or is marked as phoned in to the member who entered it (4). It says when it came, and is never changed, except to be withdrawn (5).
+- An observer never has two reports standing in an evening, even at different sites. One that's phoned in for them isn't counted.
 - Nobody takes a name that's in use, and only the committee sets someone else's (4). Which spellings count as the same name is only tested.
 - Only the committee reviews, each as themselves. Nobody reviews a sighting that they sent or entered, or a phoned-in one whose witness has the name that they had then or have now (6). The app can't tell if a member phones a colleague, who enters them under some other name.
 - Only a chair publishes, under their own name (7). No decision is saved while a sighting from that evening lacks that chair's mark as read (8), or stands without a review (9). Nobody can make that mark for someone else, or before the sighting arrives.
@@ -22,7 +23,7 @@ The numbers are those of the rules in NOTES.md. The proofs are of the server. Th
 **Proved of particular calls,** whenever they succeed.
 - Sending or entering a report saves the finding and the note that were sent. Publishing saves the ruling and the statement that the chair sent, and the compiler checks that nothing else adds a decision (7).
 - A board lists each observing site once. Its status agrees with the saved reports, for someone who may read them (1). Anyone else gets the status that was saved with the newest decision, or before that, only whether its viewing time has begun (3). The board has every decision's ruling and statement as they were saved, newest first, and a visitor's has no reports.
-- Asking for a site's reports gives exactly those, or nothing if they're sealed. Asking for reviews or marks as read gives nothing to someone outside the committee. The compiler checks that a query or a mutation has no other way to read or count those rows, except that a committee-only one may count reports (3).
+- Asking for a site's reports gives exactly those, or nothing if they're sealed. Asking for your own gives exactly those that you sent. Asking for reviews or marks as read gives nothing to someone outside the committee. The compiler checks that a query or a mutation has no other way to read or count those rows, except that a committee-only one may count reports (3).
 - No unfinished site that still has time is due later than the one that's named as the last. Which sites are unfinished is only tested.
 
 **Only tested,** mostly by scenes that run the real page and server.

@@ -39,8 +39,7 @@ pub spec fn saved_report(rows: ReportRows, key: ReportKey) -> Report? {
   stored.read(private_rows.read_as(stored.owner))
 }
 
-// This is the only way that an export can look inside a report. One that's sealed from the user is
-// none, just as if it didn't exist.
+// A report that's sealed from the user is none, just as if it didn't exist.
 pub fn report(db: State, user: User, key: ReportKey) -> Report? fails nothing {
   claim if is_sealed_from(db, user, key.0, key.1) {
     result is none
@@ -77,6 +76,44 @@ pub fn reports_at(db: State, user: User, date: Date, site_id: SiteId) -> List<(R
   keys = db.report_rows().keys_in(:under((date, site_id)))
   prove every key in keys { key.0 == date and key.1 == site_id }
   keys.map(key => (key, report(db, user, key) else panic("the site isn't sealed")))
+}
+
+// The reports that the user sent as a witness. These stay theirs to read and withdraw, even at a
+// site that's been sealed from them by a move.
+pub fn own_reports(db: State, user: User, date: Date) -> List<(ReportKey, Report)> fails nothing {
+  claim every (key, found) in result {
+    key.0 == date
+      and identical(saved_report(db.report_rows(), key), some(found))
+      and not found.is_relayed
+      and found.entered_by == user.id
+  }
+
+  claim every key: ReportKey {
+    if key.0 == date
+        and saved_report(db.report_rows(), key) is some(saved)
+        and not saved.is_relayed
+        and saved.entered_by == user.id {
+      any (listed, _) in result { listed == key }
+    }
+  }
+
+  keys = db.report_rows().keys_in(:under(date))
+  prove every key in keys { key.0 == date }
+  keys.filter_map(key => (key, try own_report(db, user, key)))
+}
+
+pub fn own_report(db: State, user: User, key: ReportKey) -> Report? fails nothing {
+  claim if saved_report(db.report_rows(), key) is some(saved)
+      and not saved.is_relayed
+      and saved.entered_by == user.id {
+    identical(result, some(saved))
+  } else {
+    result is none
+  }
+
+  stored = try db.report_rows().get(key)
+  found = try stored.read(private_rows.read_as(stored.owner))
+  if found.is_witnessed_by(user.id) { found } else { none }
 }
 
 // Only the committee can list or count every site's reports.

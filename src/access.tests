@@ -7,7 +7,7 @@ import ./committee { jakarta, lagos, member, plan_tonight, wait_until }
 import ./decisions { publishing }
 import ./evenings { days_later, shawwal, tonight }
 import ./main { play }
-import ./people { invited, observer_at }
+import ./people { Post, invited, observer_at }
 import ./records { Note }
 import ./reports { report_id, seen_at, send_report }
 import ./reviews { ReviewDetails, give_review }
@@ -155,6 +155,27 @@ fn probe(bilal: TestClient) {
     _ = outsider.send(Server.board.on(tonight))
     _ = outsider.post_call(Server.evenings.delete(tonight, Seen.of(shawwal)))
   }
+}
+
+test "an observer who has been moved learns nothing more of their old site" {
+  set_time_limit(5m)
+  two_worlds.run(
+    play,
+    worlds => {
+      (chair, (adi, adi_id)) = (plan_tonight(), invited("adi", :observer, jakarta))
+      siti = observer_at(jakarta, "siti")
+      wait_until("18:30")
+      send_report(adi, jakarta, :cloud)
+      to_lagos = Edit.of(Post { site_id: jakarta }, Post { site_id: lagos })
+      _ = chair.send(Server.people.post(adi_id, to_lagos))
+      _ = worlds.secretly(owner: siti, outsiders: [adi], () => siti.post_call(call_for(:sighting)))
+
+      _ = adi.post_call(Server.reports.withdraw(report_id(jakarta, 2)))
+      adi.send(Server.reports.withdraw(report_id(jakarta)))
+      probe(adi)
+    },
+    except: [sign_in_route],
+  )
 }
 
 test "even after the decision, only the committee can tell what a review said" {

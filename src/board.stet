@@ -206,7 +206,7 @@ fn own_site(db: State, user: User?, date: Date, now: Moment) -> OwnSite? {
   OwnSite {
     id,
     name: sites.find(db, id).name,
-    has_reported: reports.has_standing_report(db, observer, date, id),
+    has_reported: reports.has_standing_report(db, observer, date),
     why_closed: reports.why_closed(db, date, id, now),
   }
 }

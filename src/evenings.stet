@@ -45,7 +45,8 @@ pub fn has_record(db: State, staff: Staff, date: Date) -> Bool {
 // to a site goes by its clock, where an evening runs from noon to noon.
 pub fn nearest_at(db: State, site: Site, now: Moment) -> Date? {
   midnight = TimeOfDay { hour: 0, minute: 0, second: 0, ms: 0 }
-  db.evenings.all().keys()
+  db.evenings.all()
+    .keys()
     .min_by(date => (site_clock.moment_of(date, midnight, site.zone) - now).ms().abs())
 }
 

@@ -19,13 +19,21 @@ import ./routes
 import ./state { database }
 
 // Only these can look inside a saved report or review. This doesn't cover a copy of what's in one.
-claim never uses private_rows.read_as except [access.report, access.review, state.State.rules]
+claim never uses private_rows.read_as except [
+  access.report,
+  access.own_report,
+  access.review,
+  state.State.rules,
+]
 
 // Only these can tell whether a report exists. The first two claim that they give nothing of a
-// sealed site's, and the third is for the committee.
+// sealed site's, the next two that they give only the user's own, and the fifth is for the
+// committee.
 claim never uses state.State.report_rows except [
   access.report,
   access.reports_at,
+  access.own_report,
+  access.own_reports,
   access.report_rows,
   state.State.rules,
 ]

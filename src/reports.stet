@@ -33,10 +33,20 @@ export mutation submit(
       and saved.finding == finding
       and saved.note == note
       and not saved.is_relayed
+      and saved.entered_by == tx.user_id
   }
 
+  claim if succeeds {
+    every key: ReportKey {
+      if key.0 == date and access.saved_report((old db).report_rows(), key) is some(other) {
+        other.is_relayed or other.entered_by != tx.user_id or other.withdrawal is not none
+      }
+    }
+  }
+
+  if user.id != tx.user_id { panic("a change is made in its caller's name") }
   access.check_is_posted_at(db, tx, site_id)
-  if has_standing_report(db, user, date, site_id) {
+  if has_standing_report(db, user, date) {
     fail calls.invalid("You've already reported. To change your report, withdraw it first.")
   }
 
@@ -90,9 +100,8 @@ spec fn added_report(before: State, after: State, date: Date, site_id: SiteId) -
   access.saved_report(after.report_rows(), next)
 }
 
-pub fn has_standing_report(db: State, user: User, date: Date, site_id: SiteId) -> Bool {
-  access.reports_at(db, user, date, site_id)
-    .any(((_, report)) => report.stands() and report.is_witnessed_by(user.id))
+pub fn has_standing_report(db: State, user: User, date: Date) -> Bool {
+  access.own_reports(db, user, date).any(((_, report)) => report.stands())
 }
 
 fn add(edit db: State, date: Date, site_id: SiteId, report: Report) {
@@ -136,8 +145,10 @@ pub fn why_closed(db: State, date: Date, site_id: SiteId, now: Moment) -> Text? 
 
 // A report can't be edited, so its id is enough to say what the person saw.
 export mutation withdraw(user: User, edit db: State, edit tx: Tx, id: ReportId) {
-  report =
-    access.report(db, user, id.row_key()) else fail calls.not_found("There's no such report.")
+  report = access.report(db, user, id.row_key())
+    else access.own_report(db, user, id.row_key())
+    else fail calls.not_found("There's no such report.")
+
   if not access.may_withdraw(tx.user_id, tx.role, report) {
     fail calls.forbidden("Only the observer who made a report can withdraw it.")
   }

@@ -3,6 +3,7 @@
 import time { Date }
 import server/private_rows { Private }
 import server/saved_state { Tx }
+import ./access
 import ./names
 import ./records { EarlierReview, Finding, Report, ReportKey, SiteId, SiteStanding, Withdrawal }
 import ./roles
@@ -114,13 +115,24 @@ pub fn observers_count_once(before: State, after: State) -> Bool {
   after.report_rows().all_changes(before.report_rows(), (key, old_row, new_row) => {
     if old_row is not none { return true }
     report = opened(new_row else return true)
-    report.is_relayed or after.report_rows().all().under(key.0).keys().all(other_key => {
-      other = opened(after.report_rows().get(other_key) else return true)
-      other_key == key
-        or other.is_relayed
-        or other.entered_by != report.entered_by
-        or other.withdrawal is not none
-    })
+    report.is_relayed or no_other_stands(after, key, report.entered_by)
+  })
+}
+
+fn no_other_stands(db: State, key: ReportKey, user_id: Str) -> Bool {
+  claim result == every other_key: ReportKey {
+    if other_key.0 == key.0
+        and other_key != key
+        and access.saved_report(db.report_rows(), other_key) is some(other) {
+      other.is_relayed or other.entered_by != user_id or other.withdrawal is not none
+    }
+  }
+
+  keys = db.report_rows().keys_in(:under(key.0))
+  prove every other_key in keys { other_key.0 == key.0 }
+  keys.all(other_key => {
+    other = opened(db.report_rows().get(other_key) else return true)
+    other_key == key or not other.is_witnessed_by(user_id) or not other.stands()
   })
 }
 

@@ -38,6 +38,10 @@ pub fn for_evening(db: State, user: User, date: Date) -> List<ShownReport> {
     }
   }
 
+  for (key, report) in access.own_reports(db, user, date) {
+    if not access.may_read_site(db, user, date, key.1) { found.push(shown(db, user, key, report)) }
+  }
+
   found.sorted_by(report => report.received_at).reversed()
 }
 

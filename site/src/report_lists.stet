@@ -67,7 +67,7 @@ pub view OtherReports(shown: List<ShownReport>, now: Moment) {
 // An observer mustn't be told that there are no sightings, when other sites' are only sealed.
 pub view SiteReports(shown: List<ShownReport>, now: Moment) {
   <section>
-    <h2>"Reports from your site"</h2>
+    <h2>"Reports from you and your site"</h2>
     for report in shown { <SightingCard report={report} now={now}/> }
     <ReportLines shown={shown.filter(report => report.finding is not :seen(_))} now={now}/>
   </section>
