@@ -238,3 +238,16 @@ test "an observer who has been moved has to withdraw their report before they se
     expect not tab.received_text().contains("Only Venus")
   })
 }
+
+test "an observer isn't told to withdraw and report again once it's too late to report"
+    with test_tabs {
+  play(() => {
+    (_, siti) = (plan_tonight(), observer_at(jakarta, "siti"))
+    wait_until("11:50")
+    send_report(siti, jakarta, :clear)
+    wait(49h)
+    tab = siti.open_tab("/")
+    expect not tab.has_text(css(".own-site"), "report again")
+    expect tab.has_text(css(".own-site"), "It's too late to report.")
+  })
+}
