@@ -251,3 +251,30 @@ test "an observer isn't told to withdraw and report again once it's too late to 
     expect tab.has_text(css(".own-site"), "It's too late to report.")
   })
 }
+
+type Since = nothing | two_days_pass | moved_to_lagos | moved_before_sunset | unposted
+
+test "an observer is told to withdraw and report again exactly when that would work"
+    with test_tabs {
+  play(() => {
+    (chair, (siti, siti_id)) = (plan_tonight(), invited("siti", :observer, jakarta))
+    wait_until("18:30")
+    send_report(siti, jakarta, :clear)
+    var site_id: SiteId? = jakarta
+    match each(Since.all) {
+      :nothing => {}
+      :two_days_pass => wait(48h)
+      :moved_to_lagos => site_id = lagos
+      :moved_before_sunset => site_id = los_angeles
+      :unposted => site_id = none
+    }
+
+    _ = chair.send(
+      Server.people.post(siti_id, Edit.of(Post { site_id: jakarta }, Post { site_id }))
+    )
+    is_told = siti.open_tab("/").has_text(css(".own-site"), "report again")
+    siti.send(Server.reports.withdraw(siti.send(Server.board.on(tonight)).reports[0].id))
+    reply = siti.post_call(Server.reports.submit(tonight, site_id else jakarta, :cloud, ""))
+    expect is_told == (reply.status() < 300)
+  })
+}
