@@ -21,7 +21,11 @@ pub view OwnSitePanel(board: Board) {
 view Reporting(board: Board, own: OwnSite, site: SiteLine) {
   times = "from {locale.time(site.starts)} to {locale.time(site.ends)} site time"
 
-  if own.has_reported {
+  if own.has_reported and own.why_closed is some(reason) {
+    <p>
+      "Your report has reached the committee. If you withdraw it, you can't send another now. {reason}"
+    </p>
+  } else if own.has_reported {
     <p>
       "Your report has reached the committee. To change it, withdraw it below and report again."
     </p>
