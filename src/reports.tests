@@ -4,11 +4,12 @@ import test_tabs { css }
 import time { TimeOfDay }
 import server/scenarios { TestClient, anonymous, becomes_true, kill, start, wait }
 import ./committee { jakarta, lagos, los_angeles, member, plan_tonight, wait_until }
-import ./evenings { days_later, tonight }
+import ./evenings { days_later, shawwal, tonight }
 import ./main { play }
 import ./people { Post, invited, observer_at }
 import ./records { Sighting }
 import ./status { Status }
+import ./viewings { set_times }
 import ./board { statuses }
 
 with scenarios
@@ -276,5 +277,25 @@ test "an observer is told to withdraw and report again exactly when that would w
     siti.send(Server.reports.withdraw(siti.send(Server.board.on(tonight)).reports[0].id))
     reply = siti.post_call(Server.reports.submit(tonight, site_id else jakarta, :cloud, ""))
     expect is_told == (reply.status() < 300)
+  })
+}
+
+test "an observer can correct their report nine times, and then has to phone in" {
+  play(() => {
+    (chair, siti, adi) = (plan_tonight(), observer_at(jakarta, "siti"), observer_at(jakarta, "adi"))
+    wait_until("11:40")
+    for number in 1..=10 {
+      send_report(siti, jakarta, seen_at("18:30"))
+      siti.send(Server.reports.withdraw(report_id(jakarta, number)))
+    }
+
+    expect send_report(siti, jakarta, seen_at("18:30")) fails e and e.message.contains("Phone")
+
+    // It stops nobody else, and no other evening.
+    send_report(adi, jakarta, :cloud)
+    chair.send(Server.reports.relay(tonight, jakarta, "siti", seen_at("18:30"), ""))
+    chair.send(Server.evenings.plan(days_later(-1), shawwal))
+    set_times(chair, jakarta, "18:10", "18:50", days_later(-1))
+    expect siti.send(Server.reports.submit(days_later(-1), jakarta, :cloud, "")) succeeds
   })
 }
