@@ -39,6 +39,13 @@ pub spec fn saved_report(rows: ReportRows, key: ReportKey) -> Report? {
   stored.read(private_rows.read_as(stored.owner))
 }
 
+// How many reports someone has sent as a witness on an evening, withdrawn or not.
+pub spec fn sent_count(rows: ReportRows, date: Date, user_id: Str) -> Int {
+  rows.keys_in(:under(date)).count(key => {
+    saved_report(rows, key) is some(saved) and not saved.is_relayed and saved.entered_by == user_id
+  })
+}
+
 // A report that's sealed from the user is none, just as if it didn't exist.
 pub fn report(db: State, user: User, key: ReportKey) -> Report? fails nothing {
   claim if is_sealed_from(db, user, key.0, key.1) {

@@ -42,6 +42,10 @@ pub data Withdrawal { by: Text, at: Moment }
 // A site's reports on an evening are numbered from 1, so a key says nothing of any other site's.
 pub type ReportKey = (Date, SiteId, Int)
 
+// Reports can't be erased and the chair has to read every sighting, so an observer who could send
+// any number could put off the decision for good. This counts those that they've withdrawn.
+pub const max_reports_an_evening = 10
+
 // `entered_by` is the witness's own user id, unless a committee member entered the report for
 // them, and so `is_relayed`.
 pub data Report {

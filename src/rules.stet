@@ -5,7 +5,10 @@ import server/private_rows { Private }
 import server/saved_state { Tx }
 import ./access
 import ./names
-import ./records { EarlierReview, Finding, Report, ReportKey, SiteId, SiteStanding, Withdrawal }
+import ./records {
+  EarlierReview, Finding, Report, ReportKey, SiteId, SiteStanding, Withdrawal,
+  max_reports_an_evening,
+}
 import ./roles
 import ./state { State }
 import ./status { Status }
@@ -134,6 +137,22 @@ fn no_other_stands(db: State, key: ReportKey, user_id: Str) -> Bool {
     other = opened(db.report_rows().get(other_key) else return true)
     other_key == key or not other.is_witnessed_by(user_id) or not other.stands()
   })
+}
+
+pub fn reports_are_few(before: State, after: State) -> Bool {
+  after.report_rows().all_changes(before.report_rows(), (key, old_row, new_row) => {
+    if old_row is not none { return true }
+    report = opened(new_row else return true)
+    report.is_relayed or count_sent(before, key.0, report.entered_by) < max_reports_an_evening
+  })
+}
+
+fn count_sent(db: State, date: Date, user_id: Str) -> Int {
+  claim result == access.sent_count(db.report_rows(), date, user_id)
+
+  db.report_rows()
+    .keys_in(:under(date))
+    .count(key => opened(db.report_rows().get(key) else return false).is_witnessed_by(user_id))
 }
 
 pub fn reports_stay(before: State, after: State, tx: Tx) -> Bool {

@@ -133,6 +133,10 @@ pub State is saved_state.Stored {
     proved_once = tx.keeps_rule("an observer has one report standing in an evening", once)
     proved require proved_once
 
+    few = rules.reports_are_few(before, after)
+    proved_few = tx.keeps_rule("an observer sends only a few reports in an evening", few)
+    proved require proved_few
+
     reports_stay = rules.reports_stay(before, after, tx)
     proved_reports_stay = tx.keeps_rule("a report can be withdrawn, but not changed", reports_stay)
     proved require proved_reports_stay

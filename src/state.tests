@@ -131,6 +131,18 @@ test "an observer has one report standing in an evening" {
     is none
 }
 
+test "an observer sends only a few reports in an evening" {
+  (sent, expected): (Int, Text?) =
+    each((9, none), (10, "an observer sends only a few reports in an evening"))
+  var before = sample_state()
+  for number in 1..=sent {
+    put_report(edit before, 2, number, withdrawn(sent_by("Zaid")))
+  }
+
+  expect broken_from(before, "zaid", :observer, db => put_report(edit db, 1, 2, sent_by("Zaid")))
+    == expected
+}
+
 test "a report can be withdrawn, but not changed" {
   rule = "a report can be withdrawn, but not changed"
   by = each("omar", "zaid")
