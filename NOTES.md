@@ -42,7 +42,7 @@ The brief leaves these open. Each has been decided as it says here, and the owne
 - "The last site" is the one that's due latest, among those that aren't overdue and either haven't reported or could still see the crescent. For an observer or a visitor, a sealed site counts until it's due.
 - A site may report before its viewing time ends. The board and the chair are then told that it could still see the crescent.
 - Reports are taken until two days after the site's viewing time ends.
-- An observer has one report standing in an evening, even if they're moved to another site. To change it, they withdraw it and report again. Any committee member can withdraw a report that was phoned in.
+- An observer has one report standing in an evening, even if they're moved to another site. To change it, they withdraw it and report again. They can send ten in an evening, counting those that they've withdrawn, and after that have to phone the committee. Any committee member can withdraw a report that was phoned in.
 - A sighting can't be timed in the future. One that's timed outside the viewing time is taken, and flagged.
 - A member can change their review, which replaces it. If a decision has been published since the sighting came, the committee still sees the old one, below the new. When the chair reviews a sighting, that marks it as read.
 - Publishing is also stopped if any report or review has changed since the chair's screen showed them. The chair can then press again.

@@ -88,6 +88,7 @@ pub fn reports_at(db: State, user: User, date: Date, site_id: SiteId) -> List<(R
 // The reports that the user sent as a witness. These stay theirs to read and withdraw, even at a
 // site that's been sealed from them by a move.
 pub fn own_reports(db: State, user: User, date: Date) -> List<(ReportKey, Report)> fails nothing {
+  claim result.size == sent_count(db.report_rows(), date, user.id)
   claim every (key, found) in result {
     key.0 == date
       and identical(saved_report(db.report_rows(), key), some(found))
@@ -104,9 +105,13 @@ pub fn own_reports(db: State, user: User, date: Date) -> List<(ReportKey, Report
     }
   }
 
-  keys = db.report_rows().keys_in(:under(date))
-  prove every key in keys { key.0 == date }
-  keys.filter_map(key => (key, try own_report(db, user, key)))
+  proof keys_have_date(db.report_rows(), date)
+  db.report_rows().keys_in(:under(date)).filter_map(key => (key, try own_report(db, user, key)))
+}
+
+// As a step beside those claims, this takes a long search.
+proof fn keys_have_date(rows: ReportRows, date: Date) {
+  claim every key in rows.keys_in(:under(date)) { key.0 == date }
 }
 
 pub fn own_report(db: State, user: User, key: ReportKey) -> Report? fails nothing {

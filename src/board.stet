@@ -24,7 +24,7 @@ pub data SiteLine {
   observers: List<Text> = [],  // for the committee, so that they know whom to chase
 }
 
-// The site that an observer is posted to. `why_closed` is none while it can report.
+// The site that an observer is posted to. `why_closed` is none while they can report there.
 pub data OwnSite { id: SiteId, name: Text, has_reported: Bool, why_closed: Text? }
 
 pub data Board {
@@ -207,7 +207,7 @@ fn own_site(db: State, user: User?, date: Date, now: Moment) -> OwnSite? {
     id,
     name: sites.find(db, id).name,
     has_reported: reports.has_standing_report(db, observer, date),
-    why_closed: reports.why_closed(db, date, id, now),
+    why_closed: reports.why_closed(db, date, id, now) else reports.why_at_limit(db, observer, date),
   }
 }
 

@@ -104,8 +104,9 @@ fn Model.picked(self, pick: u8) -> edit Entry? {
 fn Model.apply(edit self, step: Step) -> Bool {
   match step {
     :submit(by, sky) => {
-      has_reported = @entries.any(it => it.stands and it.witness == by and it.phoned_to is none)
-      return not by.is_on_committee() and not has_reported and @add(by, sky, none)
+      sent = @entries.filter(it => it.witness == by and it.phoned_to is none)
+      if by.is_on_committee() or sent.any(it => it.stands) or sent.size >= 10 { return false }
+      return @add(by, sky, none)
     }
     :relay(by, witness, sky) => return by.is_on_committee() and @add(witness, sky, by)
     :withdraw(by, pick) => {

@@ -5,7 +5,9 @@ import server/backend { Staff, Tx, User }
 import ./access
 import ./account
 import ./names
-import ./records { Finding, Note, Report, ReportKey, SiteId, UserName, Withdrawal }
+import ./records {
+  Finding, Note, Report, ReportKey, SiteId, UserName, Withdrawal, max_reports_an_evening,
+}
 import ./site_clock
 import ./sites
 import ./state { State }
@@ -44,11 +46,17 @@ export mutation submit(
     }
   }
 
+  claim if succeeds {
+    access.sent_count((old db).report_rows(), date, tx.user_id) < max_reports_an_evening
+  }
+
   if user.id != tx.user_id { panic("a change is made in its caller's name") }
   access.check_is_posted_at(db, tx, site_id)
   if has_standing_report(db, user, date) {
     fail calls.invalid("You've already reported. To change your report, withdraw it first.")
   }
+
+  if why_at_limit(db, user, date) is some(reason) { fail calls.invalid(reason) }
 
   witness = account.name_of(db, tx.user_id)
   add(edit db, date, site_id, Report {
@@ -102,6 +110,12 @@ spec fn added_report(before: State, after: State, date: Date, site_id: SiteId) -
 
 pub fn has_standing_report(db: State, user: User, date: Date) -> Bool {
   access.own_reports(db, user, date).any(((_, report)) => report.stands())
+}
+
+// Returns none while the user may send more.
+pub fn why_at_limit(db: State, user: User, date: Date) -> Text? {
+  if access.own_reports(db, user, date).size < max_reports_an_evening { return none }
+  "You've sent {max_reports_an_evening} reports for this evening. Phone the committee with any more."
 }
 
 fn add(edit db: State, date: Date, site_id: SiteId, report: Report) {

@@ -253,7 +253,13 @@ test "an observer isn't told to withdraw and report again once it's too late to 
   })
 }
 
-type Since = nothing | two_days_pass | moved_to_lagos | moved_before_sunset | unposted
+type Since =
+  | nothing
+  | two_days_pass
+  | moved_to_lagos
+  | moved_before_sunset
+  | unposted
+  | nine_corrections
 
 test "an observer is told to withdraw and report again exactly when that would work"
     with test_tabs {
@@ -268,6 +274,12 @@ test "an observer is told to withdraw and report again exactly when that would w
       :moved_to_lagos => site_id = lagos
       :moved_before_sunset => site_id = los_angeles
       :unposted => site_id = none
+      :nine_corrections => {
+        for number in 1..=9 {
+          siti.send(Server.reports.withdraw(report_id(jakarta, number)))
+          send_report(siti, jakarta, :clear)
+        }
+      }
     }
 
     _ = chair.send(
