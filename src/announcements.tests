@@ -70,3 +70,14 @@ test "once the decision is published, an observer reads every site's reports" {
     expect tab.count(css(".reviews")) == 0 and not tab.is_visible("Review")
   })
 }
+
+test "a visitor is told that a clear site could still see the crescent at the decision" {
+  play(() => {
+    (chair, siti) = (plan_tonight(), observer_at(jakarta, "siti"))
+    wait_until("11:11")
+    send_report(siti, jakarta, :clear)
+    chair.send(publishing(chair))
+    wait_until("19:00")
+    expect open_tab("/").texts(css(".timing")) == ["Could still see it until 11:50 AM"]
+  })
+}
