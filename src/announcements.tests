@@ -5,6 +5,7 @@ import ./committee { jakarta, lagos, plan_tonight, wait_until }
 import ./decisions { publishing }
 import ./main { play }
 import ./people { observer_at }
+import ./records { Finding }
 import ./reports { report_id, seen_at, send_report }
 import ./reviews { give_review }
 
@@ -79,5 +80,22 @@ test "a visitor is told that a clear site could still see the crescent at the de
     chair.send(publishing(chair))
     wait_until("19:00")
     expect open_tab("/").texts(css(".timing")) == ["Could still see it until 11:50 AM"]
+  })
+}
+
+test "the announcement has the warning that the chair had about a site's report, and no other" {
+  play(() => {
+    (chair, siti) = (plan_tonight(), observer_at(jakarta, "siti"))
+    wait_until(each("11:49", "11:50"))
+    finding = each(Finding.clear, Finding.cloud, seen_at("18:30"))
+    send_report(siti, jakarta, finding)
+    if finding is :seen(_) { give_review(chair, report_id(jakarta)) }
+    was_warned = chair.open_tab("/evenings/2027-03-01/decision")
+      .has_text(css(".unfinished"), "could still see it")
+    chair.send(publishing(chair))
+
+    wait_until("19:00")
+    visitor = open_tab("/", browser: "visitor")
+    expect visitor.has_text(css(".timeline"), "Could still see it") == was_warned
   })
 }
