@@ -108,11 +108,13 @@ view SiteRow(site: SiteLine, scale: Scale, now: Moment, is_live: Bool) {
     </div>
     <div class="standing">
       <StatusBadge status={site.status}/>
-      if is_live {
+      // A countdown is no use once the clock has stopped, but an early report still needs its
+      // warning.
+      if is_live or site.status is some(:clear | :cloud) {
         <span class="timing muted">{timing(site, now)}</span>
-        if site.status is some(:overdue) and not site.observers.is_empty() {
-          <span class="chase muted">"Ask {locale.list(site.observers, :disjunction)}"</span>
-        }
+      }
+      if site.status is some(:overdue) and not site.observers.is_empty() {
+        <span class="chase muted">"Ask {locale.list(site.observers, :disjunction)}"</span>
       }
     </div>
   </li>
