@@ -98,3 +98,19 @@ test "someone who joins the committee loses their post, and can't be given one" 
       and e.message.contains("can't be posted")
   })
 }
+
+test "someone who is disabled while they're being posted gets no post" with scenarios, test_tabs {
+  play(() => {
+    (chair, (member, _), (_, omar_id)) =
+      (signed_in("chair"), invited("maryam", :member), invited("omar"))
+    _ = add_site(chair, "Rabat", "UTC")
+    tab = member.open_tab("/people")
+    tab.click("Actions for omar")
+    tab.click("Post to a site")
+    tab.type("Their site", "Rabat")
+    chair.send(Server.people.set_disabled(omar_id, true))
+    tab.click("Save")
+    expect chair.send(Server.sites.list())[0].observers.is_empty()
+    expect tab.has_text(css("dialog"), "has been disabled")
+  })
+}
