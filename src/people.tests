@@ -114,3 +114,41 @@ test "someone who is disabled while they're being posted gets no post" with scen
     expect tab.has_text(css("dialog"), "has been disabled")
   })
 }
+
+type AccountChange = post | disable | enable | set_role(Role) | invite_again(Role) | withdraw
+type AccountChanges = List<AccountChange> where 10 <= it.size <= 20
+
+test "whatever is done to an account, only an observer who isn't disabled has a post" (
+  has_accepted: Bool,
+  changes: AccountChanges,
+) with scenarios {
+  set_time_limit(3m)
+  play(() => {
+    chair = signed_in("chair")
+    rabat = add_site(chair, "Rabat", "UTC")
+    if has_accepted {
+      _ = invited("omar")
+    } else {
+      chair.send(Server.people.invite("omar", "omar@example.com", :observer))
+    }
+
+    id = id_of(chair, "omar")
+    to_rabat = Edit.of(Post { site_id: none }, Post { site_id: rabat })
+    for change in changes {
+      reply = match change {
+        :post => chair.post_call(Server.people.post(id, to_rabat))
+        :disable | :enable => chair.post_call(Server.people.set_disabled(id, change is :disable))
+        :set_role(role) => chair.post_call(Server.people.set_role(id, role))
+        :invite_again(role) =>
+          chair.post_call(Server.people.invite("omar", "omar@example.com", role, rabat))
+        :withdraw => chair.post_call(Server.people.withdraw(id))
+      }
+
+      expect reply.status() < 500
+      able = chair.send(Server.people.list())
+        .filter(person => person.role is :observer and not person.is_disabled)
+      posted = chair.send(Server.sites.list())[0].observers
+      expect posted.all(name => able.any(person => person.name == name))
+    }
+  })
+}
