@@ -107,6 +107,10 @@ export mutation post(_: Staff, edit db: State, edit tx: Tx, id: Text, change: Ed
     )
   }
 
+  if person.disabled {
+    fail calls.invalid("Their account has been disabled, so they can't be posted to a site.")
+  }
+
   new_post = change.over(Post { site_id: db.postings.get(id) })
   set_post(edit db, id, new_post.site_id)
   new_post
