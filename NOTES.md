@@ -48,5 +48,5 @@ The brief leaves these open. Each has been decided as it says here, and the owne
 - Publishing is also stopped if any report or review has changed since the chair's screen showed them. The chair can then press again.
 - The chair chooses one of two rulings, and writes a statement. The month's first day is the day after the evening, or else the old month completes thirty days and it's the day after that.
 - A visitor's page catches up every 15 seconds, and a signed-in one within about two.
-- No two sites have the same name. Sites aren't deleted. A retired one isn't offered for new viewing times.
+- No two sites have the same name, compared as people's are. Sites aren't deleted. A retired one isn't offered for new viewing times.
 - The front page opens on the evening that's nearest to now. For an observer who is posted, that's by their site's clock, from noon to noon. Anyone else stays on an evening from when its first site begins until its last is due, even if the next has begun in the east.

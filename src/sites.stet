@@ -3,9 +3,9 @@ import calls { Edit }
 import fields
 import text_search
 import tzdata
-import unicode
 import server/backend { Staff }
 import ./account
+import ./names
 import ./records { Site, SiteId, SiteName }
 import ./state { State }
 import ./viewings
@@ -29,12 +29,12 @@ export query list(_: Staff, db: State) -> List<ListedSite> {
 
 // The names of those who are posted to a site.
 pub fn observers_at(db: State, id: SiteId) -> List<Text> {
-  var names = List<Text>()
+  var posted = List<Text>()
   for user_id, site_id in db.postings.all().to_map() {
-    if site_id == id { names.push(account.name_of(db, user_id)) }
+    if site_id == id { posted.push(account.name_of(db, user_id)) }
   }
 
-  names.sorted()
+  posted.sorted()
 }
 
 const max_zones_offered = 8
@@ -77,7 +77,7 @@ fn checked_site(db: State, id: SiteId, details: SiteDetails) -> Site {
   }
 
   for other_id, other in db.sites.all().to_map() {
-    if other_id != id and unicode.name_key(other.name) == unicode.name_key(name) {
+    if other_id != id and names.key_of(other.name) == names.key_of(name) {
       fail calls.invalid("There's already a site with that name.", field: "name")
     }
   }

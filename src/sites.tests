@@ -58,13 +58,13 @@ test "spaces and characters that don't show don't make a new name for a site" {
   play(() => {
     chair = signed_in("chair")
     _ = add_site(chair, "Cape Town", "UTC")
-    names: List<SiteName> = [
+    alike: List<SiteName> = [
       "Cape  Town",
       "Cape\u{a0}Town",
       "Cape Town\u{200f}",
       "Ca\u{200b}pe Town",
     ]
-    for name in names {
+    for name in alike {
       expect add_site(chair, name, "UTC") fails e
         and e.message == "There's already a site with that name."
     }
