@@ -21,7 +21,7 @@ The numbers are those of the rules in NOTES.md. The proofs are of the server. Th
 - Only the committee changes sites, postings and plans. A report fixes its site's viewing times and stops the evening from being deleted, and a decision fixes the whole evening's plan.
 
 **Proved of particular calls,** whenever they succeed.
-- Sending or entering a report saves the finding and the note that were sent. Publishing saves the ruling and the statement that the chair sent, and the compiler checks that nothing else adds a decision (7).
+- Sending or entering a report saves the finding and the note that were sent. Publishing saves the ruling and the statement that the chair sent, and the compiler checks that nothing else adds a decision (7). It checks too that only sending or entering a report adds one (1), only withdrawing changes one (5), and only reviewing or pressing "I've read this" marks a sighting as read (8).
 - A board lists each observing site once. Its status agrees with the saved reports, for someone who may read them (1). Anyone else gets the status that was saved with the newest decision, or before that, only whether its viewing time has begun (3). The board has every decision's ruling and statement as they were saved, newest first, and a visitor's has no reports.
 - Asking for a site's reports gives exactly those, or nothing if they're sealed. Asking for your own gives exactly those that you sent. Asking for reviews or marks as read gives nothing to someone outside the committee. The compiler checks that a query or a mutation has no other way to read or count those rows, except that a committee-only one may count reports (3).
 - No unfinished site that still has time is due later than the one that's named as the last. Which sites are unfinished is only tested.

@@ -15,6 +15,8 @@ import server/saved_state
 import ./access
 import ./decisions
 import ./people
+import ./reports
+import ./reviews
 import ./routes
 import ./state { database }
 
@@ -46,6 +48,12 @@ claim never uses state.State.review_rows except [
 ]
 
 claim never uses state.State.reading_rows except [access.is_read_by, state.State.rules]
+
+// The rules would let any of the committee's mutations fill in a silent site's report, or mark a
+// sighting as read for the chair. These say that each takes a call that's meant for it.
+claim never uses state.State.add_report except [reports.submit, reports.relay]
+claim never uses state.State.put_report except [reports.withdraw]
+claim never uses state.State.note_reading except [reviews.give, reviews.mark_read]
 
 // The app never declares the month: no other mutation or job can add a decision.
 claim never uses state.State.add_decision except [decisions.publish]
