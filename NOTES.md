@@ -8,6 +8,12 @@ The brief leaves these open. Each has been decided as it says here, and the owne
 - **What if a site's observers disagree?** Any sighting makes it a claimed sighting. Otherwise any report of cloud makes it cloud, even if another observer there had a clear sky.
 - **How many reviews does a sighting need?** One, which may be the chair's. The app doesn't count votes, and the chair's decision needn't follow the reviews.
 - **May the member who enters a phoned-in sighting review it?** No, since they type the witness's name, and could give their own sighting any name. So a chair who takes such a call needs another member's review before publishing, and a committee needs at least two people.
+- **Should a member be trusted not to review their own sighting in disguise?** They are. One can invite a second address of their own as an observer, or phone a colleague and give another name. A witness who joins the committee after phoning in can change their name, review, and change it back. A review shows only its author's present name, which can be made to look like another's. Requiring two reviews, or letting only a chair invite and rename people, would narrow all of these.
+- **Does an early report of a clear sky stand for the whole viewing time?** Yes. One that's sent in the first minute and followed by silence is plain "Clear, not seen" once the time ends. The alternative is to take that report only near the end.
+- **Should the committee be alerted if a sighting is withdrawn after the decision?** It isn't, even if the month began on that sighting alone. Its card is marked as withdrawn, and visitors still see it as claimed. Nor is a review marked if it's first given after the decision. The alternative is an alert like the one for a late sighting.
+- **May any member withdraw a phoned-in sighting?** Yes, to undo a slip. It then needs no review, and if a report of a clear sky stands beside it, the site is "Clear, not seen". The chair still has to read it. The alternative is to leave that to whoever entered it, or to the chair.
+- **May the chair publish before an evening has begun?** Yes, even months ahead, and that fixes its plan and unseals its reports for good. If it has no viewing times, they aren't even asked whether they're waiting. The alternative is to refuse until the first site begins.
+- **Does renaming a site change past announcements?** Yes, they show its present name, so a member could move an old sighting to another town. The alternative is to save the names with the decision.
 
 ## Rules that must always hold
 

@@ -15,21 +15,21 @@ The numbers are those of the rules in NOTES.md. The proofs are of the server. Th
 - A report comes from an observer at that site, with their own name and email address, or is marked as phoned in to the member who entered it (4). It says when it came, and is never changed, except to be withdrawn (5).
 - An observer never has two reports standing in an evening, even at different sites, and sends at most ten. One that's phoned in for them isn't counted.
 - Nobody takes a name that's in use, and only the committee sets someone else's (4). Which spellings count as the same name is only tested.
-- Only the committee reviews, each as themselves. Nobody reviews a sighting that they sent or entered, or a phoned-in one whose witness has the name that they had then or have now (6). The app can't tell if a member phones a colleague, who enters them under some other name.
+- Only the committee reviews, each as themselves. Nobody reviews a sighting that they sent or entered, or a phoned-in one whose witness has the name that they had then or have now (6). That goes by accounts and names, so it doesn't stop a member who uses a second account or another name (see NOTES.md).
 - Only a chair publishes, under their own name (7). No decision is saved while a sighting from that evening lacks that chair's mark as read (8), or stands without a review (9). Nobody can make that mark for someone else, or before the sighting arrives.
 - A decision or a mark as read is never edited or erased. A review is never erased, and one that's replaced after a decision is kept (10).
-- Only the committee changes sites, postings and plans. A report fixes its site's viewing times and stops the evening from being deleted, and a decision fixes the whole evening's plan.
+- Only the committee changes sites, postings and plans. A report fixes its site's viewing times and stops the evening from being deleted, and a decision fixes the whole evening's plan. A site's name isn't fixed, so renaming it changes past announcements too.
 
 **Proved of particular calls,** whenever they succeed.
-- Sending or entering a report saves the finding and the note that were sent. Publishing saves the ruling and the statement that the chair sent, and the compiler checks that nothing else adds a decision (7). It checks too that only sending or entering a report adds one (1), only withdrawing changes one (5), and only reviewing or pressing "I've read this" marks a sighting as read (8).
+- Sending or entering a report saves the finding and the note that were sent. Publishing saves the ruling and the statement that the chair sent, and the compiler checks that nothing else adds a decision (7). It checks too that only sending or entering a report adds one (1), that only withdrawing changes one (5), and that only the calls for reviewing and for "I've read this" mark a sighting as read (8).
 - A board lists each observing site once. Its status agrees with the saved reports, for someone who may read them (1). Anyone else gets the status that was saved with the newest decision, or before that, only whether its viewing time has begun (3). The board has every decision's ruling and statement as they were saved, newest first, and a visitor's has no reports.
 - Asking for a site's reports gives exactly those, or nothing if they're sealed. Asking for your own gives exactly those that you sent. Asking for reviews or marks as read gives nothing to someone outside the committee. The compiler checks that a query or a mutation has no other way to read or count those rows, except that a committee-only one may count reports (3).
 - No unfinished site that still has time is due later than the one that's named as the last. Which sites are unfinished is only tested.
 
 **Only tested,** mostly by scenes that run the real page and server.
 - That allowed actions succeed. src/model.tests plays generated evenings against a plain model, and compares what's accepted and what each person is shown.
-- That every byte of an outsider's replies is the same whether or not a sealed site has reported, withdrawn or had its sighting read. Sign-in is left out of that test, and nothing checks how long a reply takes.
-- Which account has which role, races, lost replies, crashes, the ruling in the list of evenings, and all that the page sends and shows, including the tally and the month's first day.
+- That every byte of an outsider's replies is the same whether or not a sealed site has reported, withdrawn or had its sighting read. Sign-in is left out of that test, and nothing checks how long a reply takes. An observer's board takes about a microsecond longer for each of the evening's reports, sealed or not.
+- Which account has which role, that only an observer who isn't disabled has a post, which evening the front page opens on, races, lost replies, crashes, the ruling in the list of evenings, and all that the page sends and shows, including the tally and the month's first day.
 
 ## The code
 Start with src/records.stet, which has the saved rows, then src/rules.stet, src/access.stet and src/status.stet. The other files in src/ export what the screens in site/src/ call, and each has its tests beside it. Run `stet accept` after a saved type changes.

@@ -38,6 +38,7 @@ export mutation submit(
       and saved.entered_by == tx.user_id
   }
 
+  // The proofs of `State.rules` need these two.
   claim if succeeds {
     every key: ReportKey {
       if key.0 == date and access.saved_report((old db).report_rows(), key) is some(other) {
@@ -50,6 +51,7 @@ export mutation submit(
     access.sent_count((old db).report_rows(), date, tx.user_id) < max_reports_an_evening
   }
 
+  // The checks below go by `user` and the rules by `tx`, which a proof doesn't know are the same.
   if user.id != tx.user_id { panic("a change is made in its caller's name") }
   access.check_is_posted_at(db, tx, site_id)
   if has_standing_report(db, user, date) {
