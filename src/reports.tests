@@ -311,3 +311,72 @@ test "an observer can correct their report nine times, and then has to phone in"
     expect siti.send(Server.reports.submit(days_later(-1), jakarta, :cloud, "")) succeeds
   })
 }
+
+// ## When a clear sky is taken
+
+test "a clear sky that's sent or phoned in early is refused, and the site goes overdue"
+    with test_tabs {
+  play(() => {
+    (chair, maryam, siti) = (plan_tonight(), member("maryam"), observer_at(jakarta, "siti"))
+    refusal = "It's too early to report a clear sky. That's taken from 18:40 site time."
+    wait_until("11:11")
+    tab = siti.open_tab("/")
+    tab.click("Clear sky, no crescent")
+    tab.click("Send report")
+    expect statuses_for(chair)[0] is some(:watching)
+    expect tab.is_visible(refusal)
+
+    wait_until("11:39")
+    expect maryam.send(Server.reports.relay(tonight, jakarta, "Adi", :clear, "")) fails e
+      and e.message == refusal
+    wait_until("12:05")
+    expect statuses_for(chair)[0] is some(:overdue)
+  })
+}
+
+test "both forms say from when a clear sky can be reported" with test_tabs {
+  play(() => {
+    (_, maryam, siti) = (plan_tonight(), member("maryam"), observer_at(jakarta, "siti"))
+    wait_until("11:11")
+    expect siti.open_tab("/")
+      .has_text(css("form"), "A clear sky can be reported from 6:40 PM site time.")
+
+    wait_until("18:10")
+    office = maryam.open_tab("/")
+    office.click("Enter a phoned-in report")
+    expect office.has_text(css("dialog"), "only in a site's last ten minutes, or afterward.")
+    for (site, from) in [("Lagos", "7:35 PM"), ("Jakarta", "6:40 PM")] {
+      office.type("Site", site)
+      expect office.has_text(css("dialog"), "A clear sky can be reported from {from} site time.")
+    }
+  })
+}
+
+test "cloud is taken at once, and a clear sky with ten minutes left" with test_tabs {
+  play(() => {
+    (chair, siti) = (plan_tonight(), observer_at(jakarta, "siti"))
+    wait_until("11:11")
+    send_report(siti, jakarta, :cloud)
+    wait_until("11:40")
+    siti.send(Server.reports.withdraw(report_id(jakarta)))
+    send_report(siti, jakarta, :clear)
+
+    tab = chair.open_tab("/")
+    expect statuses(tab)[0] == "Clear, not seen"
+    wait_until("11:49")
+    expect tab.is_visible("Could still see it until 11:50 AM")
+    wait_until("11:50")
+    expect becomes_true(5s, () => not tab.is_visible("Could still see it until 11:50 AM"))
+  })
+}
+
+test "in a viewing time of under ten minutes, a clear sky is taken from when it begins" {
+  play(() => {
+    (chair, siti) = (plan_tonight(), observer_at(jakarta, "siti"))
+    set_times(chair, jakarta, "18:10", "18:15")
+    wait_until("11:09")
+    expect send_report(siti, jakarta, :clear) fails e and e.message.contains("from 18:10 site time")
+    wait_until("11:10")
+    expect send_report(siti, jakarta, :clear) succeeds
+  })
+}
