@@ -123,8 +123,8 @@ test "while one evening ends in the west and the next begins in the east, each o
 }
 
 // Viewing begins between noon and 3 in the morning, and lasts up to six hours.
-type MinutesAfterNoon = Int where 0 <= it < 900
-type ViewingMinutes = Int where 1 <= it <= 360
+pub type MinutesAfterNoon = Int where 0 <= it < 900
+pub type ViewingMinutes = Int where 1 <= it <= 360
 
 test "wherever and whenever a site looks, the front page is on that evening until it's due" (
   zone_pick: u16,

@@ -58,16 +58,14 @@ data Model {
 
 const east_to_west = [jakarta, lagos, los_angeles]
 
-fn Model.silence_at(self, site: SiteId) -> Status {
-  (starts, due) = if site == jakarta {
-    (-380, -325)
-  } else if site == lagos {
-    (30, 90)
-  } else {
-    (500, 575)
-  }
+// When a site's viewing time begins and ends, in the model's minutes.
+fn viewing_at(site: SiteId) -> (Int, Int) {
+  if site == jakarta { (-380, -340) } else if site == lagos { (30, 75) } else { (500, 560) }
+}
 
-  if @minutes < starts { :to_come } else if @minutes < due { :watching } else { :overdue }
+fn Model.silence_at(self, site: SiteId) -> Status {
+  (starts, ends) = viewing_at(site)
+  if @minutes < starts { :to_come } else if @minutes < ends + 15 { :watching } else { :overdue }
 }
 
 fn Model.status_at(self, site: SiteId) -> Status {
@@ -90,6 +88,7 @@ fn Model.next_post(self, person: Person) -> SiteId {
 fn Model.add(edit self, witness: Person, sky: Sky, phoned_to: Person?) -> Bool {
   site = @site_of(witness)
   if @silence_at(site) is :to_come { return false }
+  if sky is :clear and viewing_at(site).1 - @minutes > 10 { return false }
   id = report_id(site, @entries.count(entry => entry.id.site_id == site) + 1)
   @entries.push(Entry { id, sky, witness, phoned_to })
   true

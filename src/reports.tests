@@ -2,15 +2,18 @@ import calls { Edit }
 import tasks
 import test_tabs { css }
 import time { TimeOfDay }
+import tzdata
 import server/scenarios { TestClient, anonymous, becomes_true, kill, start, wait }
+import ./account { signed_in }
 import ./committee { jakarta, lagos, los_angeles, member, plan_tonight, wait_until }
 import ./evenings { days_later, shawwal, tonight }
 import ./main { play }
 import ./people { Post, invited, observer_at }
 import ./records { Sighting }
+import ./sites { SiteDetails, add_site }
 import ./status { Status }
 import ./viewings { set_times }
-import ./board { statuses }
+import ./board { MinutesAfterNoon, ViewingMinutes, statuses }
 
 with scenarios
 
@@ -378,5 +381,41 @@ test "in a viewing time of under ten minutes, a clear sky is taken from when it 
     expect send_report(siti, jakarta, :clear) fails e and e.message.contains("from 18:10 site time")
     wait_until("11:10")
     expect send_report(siti, jakarta, :clear) succeeds
+  })
+}
+
+test "wherever and whenever a site looks, a clear sky is taken from the time that a refusal gives" (
+  zone_pick: u16,
+  begins: MinutesAfterNoon,
+  lasts: ViewingMinutes,
+) {
+  set_time_limit(3m)
+  play(() => {
+    (chair, zones, date) = (signed_in("chair"), tzdata.names(), days_later(2))
+    site_id = add_site(chair, "Somewhere", zones[Int(zone_pick) % zones.size])
+    starts = tonight.start_of_day() + 12h + 1m * begins
+    chair.send(Server.evenings.plan(date, shawwal))
+    ends = starts + 1m * lasts
+    set_times(chair, site_id, "{time.time_of_day(starts)}", "{time.time_of_day(ends)}", date)
+
+    too_early_for = 1m * max(lasts - 10, 0)
+    from = "{time.time_of_day(starts + too_early_for)}".first_bytes(5)
+    reporting = Server.reports.relay(date, site_id, "Ali", :clear, "")
+    wait(chair.send(Server.board.on(date)).sites[0].starts_at + too_early_for - 1s - Clock.now())
+    expect chair.send(reporting) fails e and e.message.contains("from {from} site time")
+    wait(1s)
+    expect chair.send(reporting) succeeds
+  })
+}
+
+test "the time for a clear sky is the one on the site's clock, even as the clocks go forward" {
+  play(() => {
+    // London's go from 01:00 to 02:00, so ten minutes before 02:05 they show 00:55.
+    (chair, date) = (signed_in("chair"), days_later(26))
+    london = add_site(chair, "London", "Europe/London")
+    chair.send(Server.evenings.plan(date, shawwal))
+    set_times(chair, london, "00:30", "02:05", date)
+    expect chair.send(Server.reports.relay(date, london, "Ali", :clear, "")) fails e
+      and e.message.contains("from 00:55 site time")
   })
 }

@@ -113,6 +113,17 @@ pub fn reports_follow_sunset(before: State, after: State, tx: Tx) -> Bool {
   })
 }
 
+// Otherwise the silence after an early report would count as a clear sky. This doesn't call
+// `reports.clear_from`, or a slip there would be in the rule too.
+pub fn clear_skies_come_late(before: State, after: State, tx: Tx) -> Bool {
+  after.report_rows().all_changes(before.report_rows(), (key, old_row, new_row) => {
+    if old_row is not none { return true }
+    report = opened(new_row else return true)
+    report.finding is not :clear
+      or (after.viewings.get((key.0, key.1)) is some(viewing) and viewing.ends_at - tx.now <= 10m)
+  })
+}
+
 // Otherwise one witness could stand for two sites, or both see the crescent and not see it.
 pub fn observers_count_once(before: State, after: State) -> Bool {
   after.report_rows().all_changes(before.report_rows(), (key, old_row, new_row) => {

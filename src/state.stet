@@ -129,6 +129,11 @@ pub State is saved_state.Stored {
     proved_after_sunset = tx.keeps_rule("no site reports before its viewing time", after_sunset)
     proved require proved_after_sunset
 
+    clear_late = rules.clear_skies_come_late(before, after, tx)
+    proved_clear_late =
+      tx.keeps_rule("no clear sky is reported with over ten minutes left to look", clear_late)
+    proved require proved_clear_late
+
     once = rules.observers_count_once(before, after)
     proved_once = tx.keeps_rule("an observer has one report standing in an evening", once)
     proved require proved_once

@@ -39,7 +39,7 @@ fn put_report(edit db: State, site_id: SiteId, number: Int, report: Report) {
 }
 
 // A report as this person would send it now.
-fn sent_by(name: UserName, finding: Finding = :clear) -> Report {
+fn sent_by(name: UserName, finding: Finding = :cloud) -> Report {
   Report { ..report_of(finding, by: name.lower_ascii()), witness: name, received_at: at_hour(19) }
 }
 
@@ -115,6 +115,16 @@ test "no site reports before its viewing time" {
   phoned_in = relayed(sent_by("Maryam"))
   expect broken_by("maryam", :member, db => put_report(edit db, 2, 1, phoned_in)) is none
   expect broken_by("maryam", :member, db => put_report(edit db, each(3, 4), 1, phoned_in)) == rule
+}
+
+test "no clear sky is reported with over ten minutes left to look" {
+  rule = "no clear sky is reported with over ten minutes left to look"
+  (left, finding) = (each(0m, 10m, 10m + 1ms, 1h), each(Finding.clear, Finding.cloud, seen))
+  expected: Text? = if finding is :clear and left > 10m { rule } else { none }
+  var before = sample_state()
+  before.viewings.put((tonight, 1), Viewing { ..from_hour(18), ends_at: at_hour(19) + left })
+  report = each(sent_by("Zaid", finding), relayed(sent_by("Zaid", finding)))
+  expect broken_from(before, "zaid", :member, db => put_report(edit db, 1, 2, report)) == expected
 }
 
 test "an observer has one report standing in an evening" {
