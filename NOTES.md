@@ -9,7 +9,6 @@ The brief leaves these open. Each has been decided as it says here, and the owne
 - **How many reviews does a sighting need?** One, which may be the chair's. The app doesn't count votes, and the chair's decision needn't follow the reviews.
 - **May the member who enters a phoned-in sighting review it?** No, since they type the witness's name, and could give their own sighting any name. So a chair who takes such a call needs another member's review before publishing, and a committee needs at least two people.
 - **Should a member be trusted not to review their own sighting in disguise?** They are. One can invite a second address of their own as an observer, or phone a colleague and give another name. A witness who joins the committee after phoning in can change their name, review, and change it back. A review shows only its author's present name, which can be made to look like another's. Requiring two reviews, or letting only a chair invite and rename people, would narrow all of these.
-- **Does an early report of a clear sky stand for the whole viewing time?** Yes. One that's sent in the first minute and followed by silence is plain "Clear, not seen" once the time ends. The alternative is to take that report only near the end.
 - **Should the committee be alerted if a sighting is withdrawn after the decision?** It isn't, even if the month began on that sighting alone. Its card is marked as withdrawn, and visitors still see it as claimed. Nor is a review marked if it's first given after the decision. The alternative is an alert like the one for a late sighting.
 - **May any member withdraw a phoned-in sighting?** Yes, to undo a slip. It then needs no review, and if a report of a clear sky stands beside it, the site is "Clear, not seen". The chair still has to read it. The alternative is to leave that to whoever entered it, or to the chair.
 - **May the chair publish before an evening has begun?** Yes, even months ahead, and that fixes its plan and unseals its reports for good. If it has no viewing times, they aren't even asked whether they're waiting. The alternative is to refuse until the first site begins.
@@ -27,7 +26,7 @@ The brief leaves these open. Each has been decided as it says here, and the owne
 
 ### The evening
 1. Silence or cloud never counts as a clear sky with no crescent. Nor does a sighting that the committee rejects.
-2. Nobody can report for a site before its viewing time begins.
+2. Nobody can report for a site before its viewing time begins. No report of a clear sky, sent or phoned in, is taken while more than ten minutes of that time remain.
 3. An observer can't find out what another site has reported, or whether it has, until the decision is published.
 4. Nobody can report in another observer's name, or for a site that isn't theirs. An observer's report has the name that they had as they sent it. A name can be made to look like another, so the committee, and nobody else, also sees their email address on it. A report that's phoned in says which member entered it.
 5. A report is never edited or erased. It can be withdrawn, and then stays on the record and no longer counts.
@@ -47,6 +46,7 @@ The brief leaves these open. Each has been decided as it says here, and the owne
 - A site is overdue once its viewing time has ended, the evening's time allowed (15 minutes unless it's changed) has passed, and it has no report that stands.
 - "The last site" is the one that's due latest, among those that aren't overdue and either haven't reported or could still see the crescent. For an observer or a visitor, a sealed site counts until it's due.
 - A site may report before its viewing time ends. The board and the chair are then told that it could still see the crescent, and so is a visitor if the decision is published by then.
+- Both forms say from when, by the site's clock, a clear sky can be reported, and so does the refusal of an earlier one. One that an earlier release took sooner still counts.
 - Reports are taken until two days after the site's viewing time ends.
 - An observer has one report standing in an evening, even if they're moved to another site. To change it, they withdraw it and report again. They can send ten in an evening, counting those that they've withdrawn, and after that have to phone the committee. Any committee member can withdraw a report that was phoned in.
 - A sighting can't be timed in the future. One that's timed outside the viewing time is taken, and flagged.

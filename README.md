@@ -11,7 +11,7 @@ The numbers are those of the rules in NOTES.md. The proofs are of the server. Th
 
 **Proved for every mutation,** including any that's added later, and checked again on every write. These are about changes, so they say nothing of rows that an earlier release saved.
 - A decision lists each observing site once, with the status that its reports and the time then gave it. It's "Clear, not seen" only if a report stands there, and all that stand say so (1).
-- No report is taken before its site's saved viewing time (2). Working that out from the site's clock is only tested.
+- No report is taken before its site's saved viewing time, and no clear sky while more than ten minutes of it remain (2). Working those times out from the site's clock, and back, is only tested.
 - A report comes from an observer at that site, with their own name and email address, or is marked as phoned in to the member who entered it (4). It says when it came, and is never changed, except to be withdrawn (5).
 - An observer never has two reports standing in an evening, even at different sites, and sends at most ten. One that's phoned in for them isn't counted.
 - Nobody takes a name that's in use, and only the committee sets someone else's (4). Which spellings count as the same name is only tested.

@@ -102,7 +102,7 @@ test "until the decision, no other observer or visitor can tell whether a site h
       chair = plan_tonight()
       (siti, bilal) = (observer_at(jakarta, "siti"), observer_at(lagos, "bilal"))
       decide_other_evenings(chair, siti)
-      wait_until("18:30")
+      wait_until("18:40")
       if secret is :withdrawal | :marked_as_read { send_report(siti, jakarta, seen_at("18:30")) }
       owner = if secret is :phoned_in | :marked_as_read { chair } else { siti }
       _ = worlds.secretly(
@@ -164,7 +164,7 @@ test "an observer who has been moved learns nothing more of their old site" {
     worlds => {
       (chair, (adi, adi_id)) = (plan_tonight(), invited("adi", :observer, jakarta))
       siti = observer_at(jakarta, "siti")
-      wait_until("18:30")
+      wait_until("18:40")
       send_report(adi, jakarta, :cloud)
       to_lagos = Edit.of(Post { site_id: jakarta }, Post { site_id: lagos })
       _ = chair.send(Server.people.post(adi_id, to_lagos))

@@ -75,7 +75,7 @@ test "once the decision is published, an observer reads every site's reports" {
 test "a visitor is told that a clear site could still see the crescent at the decision" {
   play(() => {
     (chair, siti) = (plan_tonight(), observer_at(jakarta, "siti"))
-    wait_until("11:11")
+    wait_until("11:41")
     send_report(siti, jakarta, :clear)
     chair.send(publishing(chair))
     wait_until("19:00")

@@ -22,6 +22,8 @@ pub data SiteLine {
   status: Status?,             // none if it's sealed from this person
   is_unfinished: Bool,         // It hasn't reported, or could still see the crescent.
   observers: List<Text> = [],  // for the committee, so that they know whom to chase
+  // When a clear sky can first be reported, by the site's clock. It's none for a visitor.
+  clear_from: TimeOfDay? = none,
 }
 
 // The site that an observer is posted to. `why_closed` is none while they can report there.
@@ -136,6 +138,10 @@ fn line_for(
   shown = status_for(db, user, key, viewing.starts_at, due_at, now)
   var line = site_line(db, key.1, viewing, due_at, shown, now)
   if access.audience(user) is :committee { line.observers = sites.observers_at(db, key.1) }
+  if user is not none {
+    line.clear_from = reports.clear_from_by_site_clock(db, key.1, viewing)
+  }
+
   line
 }
 

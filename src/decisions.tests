@@ -66,7 +66,7 @@ test "publishing is refused if the evidence has changed since the chair saw it" 
   play(() => {
     (chair, maryam) = (plan_tonight(), member("maryam"))
     (siti, bilal) = (observer_at(jakarta, "siti"), observer_at(lagos, "bilal"))
-    wait_until("18:30")
+    wait_until("18:40")
     send_report(siti, jakarta, seen_at("18:30"))
     give_review(chair, report_id(jakarta))
     from_before = publishing(chair, :month_begins)

@@ -1,12 +1,12 @@
 // What observers report, and what the committee enters for those who phone in.
 import calls
-import time { Date }
+import time { Date, TimeOfDay }
 import server/backend { Staff, Tx, User }
 import ./access
 import ./account
 import ./names
 import ./records {
-  Finding, Note, Report, ReportKey, SiteId, UserName, Withdrawal, max_reports_an_evening,
+  Finding, Note, Report, ReportKey, SiteId, UserName, Viewing, Withdrawal, max_reports_an_evening,
 }
 import ./site_clock
 import ./sites
@@ -121,6 +121,18 @@ pub fn why_at_limit(db: State, user: User, date: Date) -> Text? {
 }
 
 fn add(edit db: State, date: Date, site_id: SiteId, report: Report) {
+  // This comes first, so that one from before the viewing time isn't told to wait only for that.
+  if report.finding is :clear
+      and db.viewings.get((date, site_id)) is some(viewing)
+      and report.received_at < clear_from(viewing) {
+    clock = clear_from_by_site_clock(db, site_id, viewing)
+    from = "{clock.hour.zero_pad(2)}:{clock.minute.zero_pad(2)}"
+    fail calls.invalid(
+      "It's too early to report a clear sky. That's taken from {from} site time.",
+      field: "finding",
+    )
+  }
+
   if why_closed(db, date, site_id, report.received_at) is some(reason) {
     fail calls.invalid(reason)
   }
@@ -136,6 +148,13 @@ fn add(edit db: State, date: Date, site_id: SiteId, report: Report) {
 
   dated = Report { ..report, decisions_before: db.decisions.count_under(date) }
   db.add_report(date, site_id, dated)
+}
+
+// A clear sky speaks for the whole viewing time, so it's only taken once that's nearly over.
+fn clear_from(viewing: Viewing) -> Moment { max(viewing.starts_at, viewing.ends_at - 10m) }
+
+pub fn clear_from_by_site_clock(db: State, site_id: SiteId, viewing: Viewing) -> TimeOfDay {
+  site_clock.minute_from(clear_from(viewing), sites.find(db, site_id).zone)
 }
 
 // A witness's watch may be a little fast.

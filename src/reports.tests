@@ -52,7 +52,10 @@ test "a report is refused before the viewing time, and more than two days after 
     _ = plan_tonight()
     (siti, adi) = (observer_at(jakarta, "siti"), observer_at(jakarta, "adi"))
     wait_until("11:09")
-    expect send_report(siti, jakarta, :clear) fails e and e.message.contains("too early")
+    for finding in [Finding.clear, Finding.cloud] {
+      expect send_report(siti, jakarta, finding) fails e and e.message.contains("too early")
+    }
+
     wait_until("11:49")
     wait(48h)
     send_report(siti, jakarta, :clear)

@@ -16,7 +16,7 @@ test "the committee reads each report, and the board tells a clear sky from clou
     (siti, bilal) = (observer_at(jakarta, "siti"), observer_at(lagos, "bilal"))
     wait_until("11:55")
     send_report(siti, jakarta, :clear)
-    wait_until("18:20")
+    wait_until("18:40")
     send_report(bilal, lagos, :clear)
     wait_until("02:10")
     maryam.send(Server.reports.relay(tonight, los_angeles, "Ali", :cloud, "Sea fog"))
@@ -27,7 +27,7 @@ test "the committee reads each report, and the board tells a clear sky from clou
     expect tab.texts(css(".timing")) == ["Could still see it until 2:50 AM"]
     expect tab.texts(css(".others .byline")) == [
       "Ali, received 2:10 AM, phoned in to maryam",
-      "bilal, received 6:20 PM",
+      "bilal, received 6:40 PM",
       "siti, received 11:55 AM",
     ]
     expect tab.is_visible("Sea fog") and tab.is_visible("No sighting has been claimed.")

@@ -2,10 +2,11 @@
 import editing { Draft }
 import icons { Icon }
 import locale
+import time { TimeOfDay }
 import widgets/dialog
 import widgets/toasts
 import ../../src/board { Board, SiteLine }
-import ../../src/records { Aid, Finding }
+import ../../src/records { Aid, Finding, SiteId }
 import ../../src/reports
 import ./layout { Field }
 import ./report_lists { aid_name }
@@ -21,13 +22,15 @@ pub view ReportForm(board: Board, site: SiteLine) {
       toasts.show("Your report has reached the committee.", kind: :success)
     }
   >
-    <FindingFields finding={edit @draft} question="What did you see?"/>
+    <FindingFields finding={edit @draft} question="What did you see?" clear_from={site.clear_from}/>
     <footer><button class="primary">"Send report"</button></footer>
   </form>
 }
 
 pub view RelayDialog(board: Board, on.close) {
   var draft = Draft<Finding>.blank()
+  var site_id: SiteId? = none
+  live clear_from = board.sites.first_where(site => site.id == @site_id)?.clear_from
 
   <dialog.Dialog aria-label="Enter a phoned-in report" on.close={on.close()}>
     <h2>"Enter a phoned-in report"</h2>
@@ -43,7 +46,7 @@ pub view RelayDialog(board: Board, on.close) {
       <div>
         <label>
           "Site"
-          <select name="site_id" required>
+          <select name="site_id" value={edit @site_id} required>
             <option value="">"Choose a site"</option>
             for site in board.sites {
               <option value="{site.id}" disabled={site.status is some(:to_come)}>
@@ -54,7 +57,7 @@ pub view RelayDialog(board: Board, on.close) {
         </label>
       </div>
       <Field label="Witness's name" name="witness" required autocomplete="off"/>
-      <FindingFields finding={edit @draft} question="What did they see?"/>
+      <FindingFields finding={edit @draft} question="What did they see?" clear_from={@clear_from}/>
       <p class="muted">"If it's a sighting, another member will have to review it."</p>
       <footer>
         <button type="button" on.click={on.close()}>"Cancel"</button>
@@ -64,7 +67,7 @@ pub view RelayDialog(board: Board, on.close) {
   </dialog.Dialog>
 }
 
-view FindingFields(edit finding: Draft<Finding>, question: Str) {
+view FindingFields(edit finding: Draft<Finding>, question: Str, clear_from: TimeOfDay?) {
   <fieldset class="choices" name="finding">
     <legend>{question}</legend>
     <label class="choice tone-sighting">
@@ -88,7 +91,7 @@ view FindingFields(edit finding: Draft<Finding>, question: Str) {
       <Choice
         icon={icons.sparkles}
         title="Clear sky, no crescent"
-        hint="The western horizon stayed clear."
+        hint="The western horizon stayed clear. A clear sky can be reported {clear_when(clear_from)}."
       />
     </label>
     <label class="choice tone-cloud">
@@ -127,6 +130,12 @@ view FindingFields(edit finding: Draft<Finding>, question: Str) {
       <textarea name="note" rows="2" placeholder={note_prompt(@finding.seen.is_on())}></textarea>
     </label>
   </div>
+}
+
+// The time is none until a site has been chosen.
+fn clear_when(clear_from: TimeOfDay?) -> Text {
+  from = clear_from else return "only in a site's last ten minutes, or afterward"
+  "from {locale.time(from)} site time"
 }
 
 table note_prompt(is_sighting: Bool) -> Str {
