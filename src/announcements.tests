@@ -1,8 +1,9 @@
-import test_tabs { css, open_tab }
-import server/scenarios { becomes_true }
+import test_tabs { BrowserTab, css, open_tab }
+import server/scenarios { anonymous, becomes_true }
 import ./board { headline, statuses, tally }
-import ./committee { jakarta, lagos, plan_tonight, wait_until }
+import ./committee { jakarta, lagos, member, plan_tonight, wait_until }
 import ./decisions { publishing }
+import ./evenings { tonight }
 import ./main { play }
 import ./people { observer_at }
 import ./records { Finding }
@@ -97,5 +98,47 @@ test "the announcement has the warning that the chair had about a site's report,
     wait_until("19:00")
     visitor = open_tab("/", browser: "visitor")
     expect visitor.has_text(css(".timeline"), "Could still see it") == was_warned
+  })
+}
+
+// ## A sighting that's withdrawn after the decision
+
+const decision_screen = "/evenings/2027-03-01/decision"
+
+// Those at the top of the screen, and not those inside a card or a form.
+fn alerts(tab: BrowserTab) -> List<Text> { tab.texts(css("main > .alert")) }
+
+fn withdrawal_alert(witness: Str, site: Str) -> Text {
+  "{witness}'s sighting at {site} stood when the decision was published, and has been withdrawn."
+}
+
+test "the committee alone is alerted to a withdrawn sighting, until there's a correction" {
+  play(() => {
+    (chair, maryam, noor) = (plan_tonight(), member("maryam"), member("noor"))
+    siti = observer_at(jakarta, "siti")
+    wait_until("11:30")
+    send_report(siti, jakarta, seen_at("18:30"))
+    give_review(chair, report_id(jakarta))
+    chair.send(publishing(chair, :month_begins))
+    (office, announced) = (maryam.open_tab("/"), anonymous().send(Server.board.on(tonight)))
+
+    siti.send(Server.reports.withdraw(report_id(jakarta)))
+    alert = withdrawal_alert("siti", "Jakarta")
+    expect becomes_true(5s, () => alerts(office) == [alert])
+    for address in ["/", decision_screen] { expect alerts(chair.open_tab(address)) == [alert] }
+    visitor = open_tab("/", browser: "visitor")
+    expect alerts(siti.open_tab("/")).is_empty() and alerts(visitor).is_empty()
+    expect statuses(visitor)[0] == "Sighting claimed"
+    expect anonymous().send(Server.board.on(tonight)) == announced
+
+    maryam.send(Server.reports.relay(tonight, jakarta, "Adi", seen_at("18:29"), ""))
+    late = "1 sighting has arrived since the decision was published."
+    expect becomes_true(5s, () => alerts(office) == [copy alert, late])
+
+    give_review(noor, report_id(jakarta, 2))
+    chair.send(Server.reviews.mark_read(report_id(jakarta, 2)))
+    chair.send(publishing(chair, :month_begins))
+    expect becomes_true(5s, () => alerts(office).is_empty())
+    expect alerts(chair.open_tab(decision_screen)).is_empty()
   })
 }
