@@ -1,12 +1,12 @@
 import test_tabs { BrowserTab, css, open_tab }
-import server/scenarios { anonymous, becomes_true }
+import server/scenarios { anonymous, becomes_true, move_clock }
 import ./board { headline, statuses, tally }
 import ./committee { jakarta, lagos, member, plan_tonight, wait_until }
 import ./decisions { publishing }
 import ./evenings { tonight }
 import ./main { play }
 import ./people { observer_at }
-import ./records { Finding }
+import ./records { Finding, Ruling }
 import ./reports { report_id, seen_at, send_report }
 import ./reviews { give_review }
 
@@ -140,5 +140,45 @@ test "the committee alone is alerted to a withdrawn sighting, until there's a co
     chair.send(publishing(chair, :month_begins))
     expect becomes_true(5s, () => alerts(office).is_empty())
     expect alerts(chair.open_tab(decision_screen)).is_empty()
+  })
+}
+
+// The chair publishes twice, and a report comes and goes before, between or after those. The
+// server's clock may be put back at each step, so the times needn't show which came first.
+test "the alert shows exactly while the newest decision rests on a sighting that's been withdrawn" {
+  set_time_limit(3m)
+  play(() => {
+    (chair, maryam) = (plan_tonight(), member("maryam"))
+    wait_until("18:40")
+    comes = each(0..=2)
+    goes = each(comes..=2)
+    (finding, clock_step) =
+      each((seen_at("19:20"), 0s), (seen_at("19:20"), -1m), (Finding.clear, 0s))
+    var stands = false, was_relied_on = false
+    for round in 0..=2 {
+      if round > 0 {
+        chair.send(publishing(chair, Ruling.all[round - 1]))
+        was_relied_on = stands and finding is :seen(_)
+        move_clock(clock_step)
+      }
+
+      if round == comes {
+        maryam.send(Server.reports.relay(tonight, lagos, "Musa", finding, ""))
+        if finding is :seen(_) { give_review(chair, report_id(lagos)) }
+        stands = true
+      }
+
+      if round == goes {
+        maryam.send(Server.reports.withdraw(report_id(lagos)))
+        stands = false
+        move_clock(clock_step)
+      }
+
+      for address in ["/", decision_screen] {
+        tab = chair.open_tab(address)
+        expect alerts(tab).has(withdrawal_alert("Musa", "Lagos")) == (was_relied_on and not stands)
+        tab.close()
+      }
+    }
   })
 }
