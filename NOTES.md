@@ -9,7 +9,6 @@ The brief leaves these open. Each has been decided as it says here, and the owne
 - **How many reviews does a sighting need?** One, which may be the chair's. The app doesn't count votes, and the chair's decision needn't follow the reviews.
 - **May the member who enters a phoned-in sighting review it?** No, since they type the witness's name, and could give their own sighting any name. So a chair who takes such a call needs another member's review before publishing, and a committee needs at least two people.
 - **Should a member be trusted not to review their own sighting in disguise?** They are. One can invite a second address of their own as an observer, or phone a colleague and give another name. A witness who joins the committee after phoning in can change their name, review, and change it back. A review shows only its author's present name, which can be made to look like another's. Requiring two reviews, or letting only a chair invite and rename people, would narrow all of these.
-- **Should the committee be alerted if a sighting is withdrawn after the decision?** It isn't, even if the month began on that sighting alone. Its card is marked as withdrawn, and visitors still see it as claimed. Nor is a review marked if it's first given after the decision. The alternative is an alert like the one for a late sighting.
 - **May any member withdraw a phoned-in sighting?** Yes, to undo a slip. It then needs no review, and if a report of a clear sky stands beside it, the site is "Clear, not seen". The chair still has to read it. The alternative is to leave that to whoever entered it, or to the chair.
 - **May the chair publish before an evening has begun?** Yes, even months ahead, and that fixes its plan and unseals its reports for good. If it has no viewing times, they aren't even asked whether they're waiting. The alternative is to refuse until the first site begins.
 - **Does renaming a site change past announcements?** Yes, they show its present name, so a member could move an old sighting to another town. The alternative is to save the names with the decision.
@@ -51,6 +50,8 @@ The brief leaves these open. Each has been decided as it says here, and the owne
 - An observer has one report standing in an evening, even if they're moved to another site. To change it, they withdraw it and report again. They can send ten in an evening, counting those that they've withdrawn, and after that have to phone the committee. Any committee member can withdraw a report that was phoned in.
 - A sighting can't be timed in the future. One that's timed outside the viewing time is taken, and flagged.
 - A member can change their review, which replaces it. If a decision has been published since the sighting came, the committee still sees the old one, below the new. When the chair reviews a sighting, that marks it as read.
+- When a sighting that stood at the newest decision is withdrawn, whatever the ruling, the committee's board and the chair's decision screen have an alert that names the site and the witness. It shows beside any other, until the next decision. Nobody else gets it, and visitors read what they did before.
+- A review that's first given after the decision isn't marked as late.
 - Publishing is also stopped if any report or review has changed since the chair's screen showed them. The chair can then press again.
 - The chair chooses one of two rulings, and writes a statement. The month's first day is the day after the evening, or else the old month completes thirty days and it's the day after that.
 - A visitor's page catches up every 15 seconds, and a signed-in one within about two.

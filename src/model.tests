@@ -43,6 +43,7 @@ data Entry {
   witness: Person,
   phoned_to: Person?,
   stands: Bool = true,
+  stood_at_decision: Bool = false,
   is_read: Bool = false,
   reviews: Map<Person, Opinion> = Map(),
 }
@@ -133,6 +134,7 @@ fn Model.apply(edit self, step: Step) -> Bool {
       }
 
       @rulings.insert(0, ruling)
+      for edit entry in @entries { entry.stood_at_decision = entry.stands }
       @announced = east_to_west.map(site => @status_at(site))
     }
     :move(who) => {
@@ -224,6 +226,8 @@ fn check_board(client: TestClient, reader: Person?, model: Model) {
       expect report.finding == finding_of(entry.sky, site)
       expect report.witness == entry.witness.title and report.relayed_by == entry.phoned_to?.title
       expect (report.withdrawn_by is none) == entry.stands
+      expect report.undermines_decision
+        == (is_member and entry.sky is :crescent and entry.stood_at_decision and not entry.stands)
       expect report.reviews.size == if is_member { entry.reviews.size } else { 0 }
       expect report.reviews.all(review => entry.reviews.any((by, opinion) => {
         by.title == review.reviewer and opinion == review.details.opinion

@@ -37,7 +37,12 @@ pub data Sighting { at: TimeOfDay, aid: Aid }
 // `clear` means that the sky was clear and the crescent wasn't seen.
 pub type Finding = seen(Sighting) | clear | cloud
 
-pub data Withdrawal { by: Text, at: Moment }
+pub data Withdrawal {
+  by: Text,
+  at: Moment,
+  // How many had been published for the evening. It's none if this was saved before that was kept.
+  decisions_before: Int? = none,
+}
 
 // A site's reports on an evening are numbered from 1, so a key says nothing of any other site's.
 pub type ReportKey = (Date, SiteId, Int)

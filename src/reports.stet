@@ -189,6 +189,7 @@ export mutation withdraw(user: User, edit db: State, edit tx: Tx, id: ReportId) 
   }
 
   if not report.stands() { return }
-  withdrawn = Report { ..report, withdrawal: Withdrawal { by: tx.user_id, at: tx.now } }
-  db.put_report(id.row_key(), withdrawn)
+  decisions_before = db.decisions.count_under(id.date)
+  withdrawal = Withdrawal { by: tx.user_id, at: tx.now, decisions_before }
+  db.put_report(id.row_key(), Report { ..report, withdrawal })
 }

@@ -167,7 +167,7 @@ fn count_sent(db: State, date: Date, user_id: Str) -> Int {
 }
 
 pub fn reports_stay(before: State, after: State, tx: Tx) -> Bool {
-  after.report_rows().all_changes(before.report_rows(), (_, old_row, new_row) => {
+  after.report_rows().all_changes(before.report_rows(), (key, old_row, new_row) => {
     was = opened(old_row else return true)
     saved = opened(new_row else return false)
     may_withdraw = if was.is_relayed {
@@ -176,9 +176,9 @@ pub fn reports_stay(before: State, after: State, tx: Tx) -> Bool {
       was.entered_by == tx.user_id
     }
 
-    may_withdraw
-      and was.withdrawal is none
-      and saved == Report { ..was, withdrawal: Withdrawal { by: tx.user_id, at: tx.now } }
+    decisions_before = before.decisions.count_under(key.0)
+    withdrawal = Withdrawal { by: tx.user_id, at: tx.now, decisions_before }
+    may_withdraw and was.withdrawal is none and saved == Report { ..was, withdrawal }
   })
 }
 

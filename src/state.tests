@@ -157,13 +157,16 @@ test "a report can be withdrawn, but not changed" {
   rule = "a report can be withdrawn, but not changed"
   by = each("omar", "zaid")
   expected: Text? = if by == "omar" { none } else { rule }
-  taken_back = Report { ..report_of(seen), withdrawal: Withdrawal { by, at: at_hour(19) } }
+  withdrawal = Withdrawal { by, at: at_hour(19), decisions_before: 0 }
+  taken_back = Report { ..report_of(seen), withdrawal }
   expect broken_by(by, :member, db => put_report(edit db, 1, 1, taken_back)) == expected
   expect broken_by(by, :chair, db => put_report(edit db, 1, 1, Report {
     ..taken_back,
     finding: :clear,
   })) == rule
 
+  misdated = Report { ..taken_back, withdrawal: Withdrawal { ..withdrawal, decisions_before: 1 } }
+  expect broken_by(by, :chair, db => put_report(edit db, 1, 1, misdated)) == rule
   expect broken_by(by, :chair, db => db.reports.remove((tonight, 1, 1))) == rule
 }
 

@@ -3,6 +3,7 @@ import time { Date }
 import server/backend { User }
 import ./access
 import ./account
+import ./announcements
 import ./records { Finding, Report, ReportKey }
 import ./reports { ReportId }
 import ./reviews { ShownReview }
@@ -21,6 +22,8 @@ pub data ShownReport {
   received_at: Moment,
   decisions_before: Int,
   withdrawn_by: Text?,
+  // For the committee: it's a sighting that stood at the newest decision, and no longer does.
+  undermines_decision: Bool,
   is_outside_viewing: Bool,
   reviews: List<ShownReview>,
   needs_review: Bool,
@@ -69,6 +72,7 @@ fn shown(db: State, user: User, key: ReportKey, report: Report) -> ShownReport {
     received_at: report.received_at,
     decisions_before: report.decisions_before,
     withdrawn_by: report.withdrawal.map(withdrawal => account.name_of(db, withdrawal.by)),
+    undermines_decision: is_for_review and is_withdrawn_since_decision(db, key.0, report),
     is_outside_viewing: is_outside_viewing(db, key, report),
     needs_review: is_for_review and report.stands() and given.is_empty(),
     needs_reading: is_for_review
@@ -78,6 +82,17 @@ fn shown(db: State, user: User, key: ReportKey, report: Report) -> ShownReport {
     may_review: is_for_review and access.review_refusal(db, user.id, report) is none,
     may_withdraw: report.stands() and access.may_withdraw(user.id, user.role, report),
   }
+}
+
+// Whether it stood when the newest decision was published, and has been withdrawn since.
+fn is_withdrawn_since_decision(db: State, date: Date, report: Report) -> Bool {
+  withdrawal = report.withdrawal else return false
+  published = db.decisions.count_under(date)
+  if report.decisions_before >= published { return false }
+
+  // The clock can be put back, so it's only trusted for a withdrawal that has no count.
+  if withdrawal.decisions_before is some(count) { return count == published }
+  announcements.standing(db, date) is some(newest) and newest.published_at <= withdrawal.at
 }
 
 // Both times are by the site's clock, so they're compared with no time zone.

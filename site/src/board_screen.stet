@@ -7,7 +7,7 @@ import ./announcement { EarlierDecisions, Verdict }
 import ./layout { Layout }
 import ./own_site { OwnSitePanel }
 import ./report_forms { RelayDialog }
-import ./report_lists { OtherReports, Sightings, SiteReports }
+import ./report_lists { OtherReports, Sightings, SiteReports, WithdrawalAlerts }
 import ./sky { Heading, Progress, Sky }
 import ./statuses { Tally }
 import ./timeline { Timeline }
@@ -46,7 +46,10 @@ view EveningBoard(board: Board) {
 
   <title>{words.month(board.evening)}</title>
   <Banner board={board}/>
-  if board.audience is :committee { <SightingAlert board={board}/> }
+  if board.audience is :committee {
+    <WithdrawalAlerts shown={board.reports}/>
+    <SightingAlert board={board}/>
+  }
   if board.audience is :observer {
     <OwnSitePanel board={board}/>
     if not @is_unsealed and not board.reports.is_empty() {

@@ -8,7 +8,7 @@ import ../../src/board { Board }
 import ../../src/decisions { Evidence, Wording }
 import ../../src/records { Ruling }
 import ./layout { Layout }
-import ./report_lists { OtherReports, Sightings }
+import ./report_lists { OtherReports, Sightings, WithdrawalAlerts }
 import ./statuses { Tally, status_name }
 import ./words
 
@@ -29,6 +29,7 @@ view DecisionScreen(date: Date) at "/evenings/{date}/decision" in Layout {
     </hgroup>
     <a class="button" href="/evenings/{date}">"Go to the board"</a>
   </header>
+  <WithdrawalAlerts shown={@board.reports}/>
   <Tally sites={@board.sites}/>
   <div class="columns">
     <Sightings shown={@board.reports} now={@board.now}/>
