@@ -6,6 +6,7 @@ import tzdata
 import server/scenarios { TestClient, anonymous, becomes_true, kill, start, wait }
 import ./account { signed_in }
 import ./committee { jakarta, lagos, los_angeles, member, plan_tonight, wait_until }
+import ./decisions { publishing }
 import ./evenings { days_later, shawwal, tonight }
 import ./main { play }
 import ./people { Post, invited, observer_at }
@@ -100,7 +101,7 @@ test "nobody reports for a site that isn't theirs, or withdraws an observer's re
   })
 }
 
-test "a member enters a phoned-in report, and another withdraws it" {
+test "a member enters a phoned-in report, and the chair withdraws it" {
   play(() => {
     (chair, maryam) = (plan_tonight(), member("maryam"))
     wait_until("12:30")
@@ -110,6 +111,42 @@ test "a member enters a phoned-in report, and another withdraws it" {
       and e.message.contains("too early")
     chair.send(Server.reports.withdraw(report_id(jakarta)))
     expect statuses_for(chair)[0] is some(:overdue)
+  })
+}
+
+test "only a chair, or the member who entered it, withdraws a phoned-in sighting" with test_tabs {
+  play(() => {
+    (chair, maryam, noor) = (plan_tonight(), member("maryam"), member("noor"))
+    siti = observer_at(jakarta, "siti")
+    wait_until("11:45")
+    send_report(siti, jakarta, :clear)
+    maryam.send(Server.reports.relay(tonight, jakarta, "Adi", seen_at("18:30"), ""))
+    expect noor.send(Server.reports.withdraw(report_id(jakarta, 2))) fails e
+      and e.kind is :forbidden
+      and e.message.contains("Only a chair, or the member who entered")
+    noors_tab = noor.open_tab("/")
+    expect not noors_tab.is_visible("Withdraw") and statuses(noors_tab)[0] == "Sighting claimed"
+
+    allowed = if each(true, false) { chair } else { maryam }
+    expect allowed.send(Server.reports.withdraw(report_id(jakarta))) fails e
+      and e.kind is :forbidden
+    tab = allowed.open_tab("/")
+    expect not tab.is_visible("Withdraw siti's report")
+    tab.click("Withdraw Adi's report")
+    tab.click("Withdraw it")
+    expect statuses(tab)[0] == "Clear, not seen"
+  })
+}
+
+test "a member who has left the committee can't withdraw a report that they entered" {
+  play(() => {
+    (chair, (maryam, maryam_id)) = (plan_tonight(), invited("maryam", :member))
+    wait_until("11:45")
+    maryam.send(Server.reports.relay(tonight, jakarta, "Adi", :cloud, ""))
+    chair.send(publishing(chair))
+    chair.send(Server.people.set_role(maryam_id, :observer))
+    expect not maryam.send(Server.board.on(tonight)).reports[0].may_withdraw
+    expect maryam.send(Server.reports.withdraw(report_id(jakarta))) fails e and e.kind is :forbidden
   })
 }
 
