@@ -48,6 +48,10 @@ data Entry {
   reviews: Map<Person, Opinion> = Map(),
 }
 
+fn Entry.may_be_withdrawn_by(self, person: Person) -> Bool {
+  if @phoned_to is none { @witness == person } else { @phoned_to == person or person is :chair }
+}
+
 // `minutes` counts from 17:30 UTC, when Jakarta is already overdue. The newest ruling is first.
 data Model {
   minutes: Int = 0,
@@ -111,8 +115,7 @@ fn Model.apply(edit self, step: Step) -> Bool {
     :relay(by, witness, sky) => return by.is_on_committee() and @add(witness, sky, by)
     :withdraw(by, pick) => {
       edit entry = @picked(pick) else return false
-      is_theirs = if entry.phoned_to is none { entry.witness == by } else { by.is_on_committee() }
-      if not is_theirs { return false }
+      if not entry.may_be_withdrawn_by(by) { return false }
       entry.stands = false
     }
     :review(by, pick, opinion) => {
@@ -226,6 +229,8 @@ fn check_board(client: TestClient, reader: Person?, model: Model) {
       expect report.finding == finding_of(entry.sky, site)
       expect report.witness == entry.witness.title and report.relayed_by == entry.phoned_to?.title
       expect (report.withdrawn_by is none) == entry.stands
+      expect report.may_withdraw
+        == (entry.stands and reader is some(person) and entry.may_be_withdrawn_by(person))
       expect report.undermines_decision
         == (is_member and entry.sky is :crescent and entry.stood_at_decision and not entry.stands)
       expect report.reviews.size == if is_member { entry.reviews.size } else { 0 }

@@ -170,15 +170,19 @@ pub fn reports_stay(before: State, after: State, tx: Tx) -> Bool {
   after.report_rows().all_changes(before.report_rows(), (key, old_row, new_row) => {
     was = opened(old_row else return true)
     saved = opened(new_row else return false)
-    may_withdraw = if was.is_relayed {
-      roles.is_on_committee(tx.role)
-    } else {
-      was.entered_by == tx.user_id
-    }
-
     decisions_before = before.decisions.count_under(key.0)
     withdrawal = Withdrawal { by: tx.user_id, at: tx.now, decisions_before }
-    may_withdraw and was.withdrawal is none and saved == Report { ..was, withdrawal }
+    was.withdrawal is none and saved == Report { ..was, withdrawal }
+  })
+}
+
+// Otherwise one person could take away evidence that they dislike. This doesn't call
+// `access.may_withdraw`, or a slip there would be in the rule too.
+pub fn withdrawals_are_own(before: State, after: State, tx: Tx) -> Bool {
+  after.report_rows().all_changes(before.report_rows(), (_, old_row, _) => {
+    was = opened(old_row else return true)
+    if was.entered_by != tx.user_id { return was.is_relayed and roles.is_chair(tx.role) }
+    not was.is_relayed or roles.is_on_committee(tx.role)
   })
 }
 

@@ -146,6 +146,13 @@ pub State is saved_state.Stored {
     proved_reports_stay = tx.keeps_rule("a report can be withdrawn, but not changed", reports_stay)
     proved require proved_reports_stay
 
+    own_withdrawals = rules.withdrawals_are_own(before, after, tx)
+    proved_own_withdrawals = tx.keeps_rule(
+      "a report is withdrawn by its sender, or by a chair if it was phoned in",
+      own_withdrawals,
+    )
+    proved require proved_own_withdrawals
+
     noted = rules.witnesses_are_noted(before, after)
     proved_noted = tx.keeps_rule("a phoned-in report notes who has the witness's name", noted)
     proved require proved_noted

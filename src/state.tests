@@ -153,10 +153,12 @@ test "an observer sends only a few reports in an evening" {
     == expected
 }
 
+const withdrawal_rule = "a report is withdrawn by its sender, or by a chair if it was phoned in"
+
 test "a report can be withdrawn, but not changed" {
   rule = "a report can be withdrawn, but not changed"
   by = each("omar", "zaid")
-  expected: Text? = if by == "omar" { none } else { rule }
+  expected: Text? = if by == "omar" { none } else { withdrawal_rule }
   withdrawal = Withdrawal { by, at: at_hour(19), decisions_before: 0 }
   taken_back = Report { ..report_of(seen), withdrawal }
   expect broken_by(by, :member, db => put_report(edit db, 1, 1, taken_back)) == expected
@@ -168,6 +170,27 @@ test "a report can be withdrawn, but not changed" {
   misdated = Report { ..taken_back, withdrawal: Withdrawal { ..withdrawal, decisions_before: 1 } }
   expect broken_by(by, :chair, db => put_report(edit db, 1, 1, misdated)) == rule
   expect broken_by(by, :chair, db => db.reports.remove((tonight, 1, 1))) == rule
+}
+
+test "a report is withdrawn by its sender, or by a chair if it was phoned in" {
+  sent = sent_by("Zaid", each(seen, :clear, :cloud))
+  (report, by, allowed): (Report, Text, List<Role>) = each(
+    (sent, "zaid", [:observer, :member, :chair]),
+    (sent, "maryam", []),
+    (relayed(sent), "zaid", [:member, :chair]),
+    (relayed(sent), "maryam", [:chair]),
+  )
+  var before = sample_state()
+  put_report(edit before, 1, 2, report)
+  taken_back = Report {
+    ..report,
+    withdrawal: Withdrawal { by, at: at_hour(19), decisions_before: 0 },
+  }
+
+  for role in Role.all {
+    expected: Text? = if allowed.has(role) { none } else { withdrawal_rule }
+    expect broken_from(before, by, role, db => put_report(edit db, 1, 2, taken_back)) == expected
+  }
 }
 
 test "a member reviews as themselves, and not their own sighting" {
