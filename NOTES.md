@@ -9,7 +9,6 @@ The brief leaves these open. Each has been decided as it says here, and the owne
 - **How many reviews does a sighting need?** One, which may be the chair's. The app doesn't count votes, and the chair's decision needn't follow the reviews.
 - **May the member who enters a phoned-in sighting review it?** No, since they type the witness's name, and could give their own sighting any name. So a chair who takes such a call needs another member's review before publishing, and a committee needs at least two people.
 - **Should a member be trusted not to review their own sighting in disguise?** They are. One can invite a second address of their own as an observer, or phone a colleague and give another name. A witness who joins the committee after phoning in can change their name, review, and change it back. A review shows only its author's present name, which can be made to look like another's. Requiring two reviews, or letting only a chair invite and rename people, would narrow all of these.
-- **May any member withdraw a phoned-in sighting?** Yes, to undo a slip. It then needs no review, and if a report of a clear sky stands beside it, the site is "Clear, not seen". The chair still has to read it. The alternative is to leave that to whoever entered it, or to the chair.
 - **May the chair publish before an evening has begun?** Yes, even months ahead, and that fixes its plan and unseals its reports for good. If it has no viewing times, they aren't even asked whether they're waiting. The alternative is to refuse until the first site begins.
 - **Does renaming a site change past announcements?** Yes, they show its present name, so a member could move an old sighting to another town. The alternative is to save the names with the decision.
 
@@ -20,15 +19,15 @@ The brief leaves these open. Each has been decided as it says here, and the owne
 |-|-|-|
 | A visitor | The evenings, their sites and viewing times, and each published decision with where every site stood at the time. Never a witness's name or words, or a report that came after the latest decision | Nothing |
 | An observer | That, their own reports and their own site's. Once the decision is published, every site's reports. Never a review | Reports for their own site, and withdraws their own report |
-| A committee member | Every report and review | Lists sites, invites observers and posts them to sites, plans evenings, enters viewing times, enters reports that are phoned in, and reviews sightings |
-| The chair | The same | All that a member does. Also gives out roles, and publishes the decision |
+| A committee member | Every report and review | Lists sites, invites observers and posts them to sites, plans evenings, enters viewing times, enters reports that are phoned in, withdraws those that they entered, and reviews sightings |
+| The chair | The same | All that a member does. Also gives out roles, withdraws any report that was phoned in, and publishes the decision |
 
 ### The evening
 1. Silence or cloud never counts as a clear sky with no crescent. Nor does a sighting that the committee rejects.
 2. Nobody can report for a site before its viewing time begins. No report of a clear sky, sent or phoned in, is taken while more than ten minutes of that time remain.
 3. An observer can't find out what another site has reported, or whether it has, until the decision is published.
 4. Nobody can report in another observer's name, or for a site that isn't theirs. An observer's report has the name that they had as they sent it. A name can be made to look like another, so the committee, and nobody else, also sees their email address on it. A report that's phoned in says which member entered it.
-5. A report is never edited or erased. It can be withdrawn, and then stays on the record and no longer counts.
+5. A report is never edited or erased. It can be withdrawn, and then stays on the record and no longer counts. An observer's report is withdrawn only by them. One that was phoned in is withdrawn only by a chair, or by the member who entered it while they're on the committee.
 6. Only the committee reviews sightings, each in their own name, and nobody reviews their own sighting. One that's phoned in counts as their own if they entered it, or if its witness has the name that they had then or have now.
 7. The app never declares the month. Only the chair publishes a decision, and nothing is chosen for them.
 8. Publishing is refused if a sighting has arrived that this chair hasn't marked as read, even one that has been withdrawn.
@@ -47,7 +46,7 @@ The brief leaves these open. Each has been decided as it says here, and the owne
 - A site may report before its viewing time ends. The board and the chair are then told that it could still see the crescent, and so is a visitor if the decision is published by then.
 - Both forms say from when, by the site's clock, a clear sky can be reported, and so does the refusal of an earlier one. One that an earlier release took sooner still counts.
 - Reports are taken until two days after the site's viewing time ends.
-- An observer has one report standing in an evening, even if they're moved to another site. To change it, they withdraw it and report again. They can send ten in an evening, counting those that they've withdrawn, and after that have to phone the committee. Any committee member can withdraw a report that was phoned in.
+- An observer has one report standing in an evening, even if they're moved to another site. To change it, they withdraw it and report again. They can send ten in an evening, counting those that they've withdrawn, and after that have to phone the committee.
 - A sighting can't be timed in the future. One that's timed outside the viewing time is taken, and flagged.
 - A member can change their review, which replaces it. If a decision has been published since the sighting came, the committee still sees the old one, below the new. When the chair reviews a sighting, that marks it as read.
 - When a sighting that stood at the newest decision is withdrawn, whatever the ruling, the committee's board and the chair's decision screen have an alert that names the site and the witness. It shows beside any other, until the next decision. Nobody else gets it, and visitors read what they did before.

@@ -13,6 +13,7 @@ The numbers are those of the rules in NOTES.md. The proofs are of the server. Th
 - A decision lists each observing site once, with the status that its reports and the time then gave it. It's "Clear, not seen" only if a report stands there, and all that stand say so (1).
 - No report is taken before its site's saved viewing time, and no clear sky while more than ten minutes of it remain (2). Working those times out from the site's clock, and back, is only tested.
 - A report comes from an observer at that site, with their own name and email address, or is marked as phoned in to the member who entered it (4). It says when it came, and is never changed, except to be withdrawn (5).
+- Nobody but a chair withdraws a report that someone else sent or entered, and a chair only one that was phoned in. Nobody outside the committee withdraws one of those (5).
 - An observer never has two reports standing in an evening, even at different sites, and sends at most ten. One that's phoned in for them isn't counted.
 - Nobody takes a name that's in use, and only the committee sets someone else's (4). Which spellings count as the same name is only tested.
 - Only the committee reviews, each as themselves. Nobody reviews a sighting that they sent or entered, or a phoned-in one whose witness has the name that they had then or have now (6). That goes by accounts and names, so it doesn't stop a member who uses a second account or another name (see NOTES.md).

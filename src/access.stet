@@ -142,7 +142,9 @@ pub fn check_is_posted_at(db: State, tx: Tx, site_id: SiteId) {
 }
 
 pub fn may_withdraw(user_id: Str, rank: Int, saved: Report) -> Bool {
-  if saved.is_relayed { roles.is_on_committee(rank) } else { saved.entered_by == user_id }
+  is_own = saved.entered_by == user_id
+  if not saved.is_relayed { return is_own }
+  roles.is_chair(rank) or (is_own and roles.is_on_committee(rank))
 }
 
 // ## Reviews

@@ -185,7 +185,13 @@ export mutation withdraw(user: User, edit db: State, edit tx: Tx, id: ReportId) 
     else fail calls.not_found("There's no such report.")
 
   if not access.may_withdraw(tx.user_id, tx.role, report) {
-    fail calls.forbidden("Only the observer who made a report can withdraw it.")
+    fail calls.forbidden(
+      if report.is_relayed {
+        "Only a chair, or the member who entered a phoned-in report, can withdraw it."
+      } else {
+        "Only the observer who made a report can withdraw it."
+      }
+    )
   }
 
   if not report.stands() { return }
