@@ -3,11 +3,12 @@ import tasks
 import test_tabs { BrowserTab, css }
 import server/scenarios { TestClient, anonymous, becomes_true, wait }
 import ./committee { jakarta, lagos, member, plan_tonight, wait_until }
-import ./evenings { tonight }
+import ./evenings { days_later, shawwal, tonight }
 import ./main { play }
 import ./people { invited, observer_at }
 import ./reports { report_id, seen_at, send_report, statuses_for }
 import ./reviews { give_review }
+import ./viewings { set_times }
 
 with scenarios
 
@@ -96,6 +97,20 @@ test "the chair has to say that they aren't waiting, until every site has finish
       and e.field == "is_not_waiting"
     wait(1m)
     chair.send(publishing(chair, is_not_waiting: false))
+  })
+}
+
+test "an evening that's far ahead, or has no viewing times, can't be decided" {
+  play(() => {
+    (chair, ahead, past) = (plan_tonight(), days_later(700), days_later(-1))
+    for date in [ahead, past] { chair.send(Server.evenings.plan(date, shawwal)) }
+    set_times(chair, jakarta, "18:10", "18:50", ahead)
+    wait_until(each("09:01", "18:30", "08:59"))
+    expect chair.send(publishing(chair, date: ahead)) fails e
+      and e.message.contains("No site has begun")
+    expect chair.send(publishing(chair, date: past)) fails e
+      and e.message.contains("no viewing times")
+    expect chair.send(Server.evenings.list()).all(evening => evening.ruling is none)
   })
 }
 
@@ -203,6 +218,27 @@ test "the chair reads a sighting and publishes, with nothing chosen for them" wi
     tab.click("I've read siti's sighting")
     press_publish(tab)
     expect tab.is_visible("May it be a blessed month.") and published() == [:month_begins]
+  })
+}
+
+test "the decision's screen says that no site has begun, and publishing waits until one has"
+    with test_tabs {
+  play(() => {
+    chair = plan_tonight()
+    wait_until("11:09")
+    tab = chair.open_tab("/evenings/2027-03-01/decision")
+    reason = "No site has begun its viewing time, so the decision can't be published yet."
+    was_told = tab.is_visible(reason)
+    fill_in(tab, "Ramadan completes thirty days")
+    press_publish(tab)
+    expect published().is_empty()
+    expect was_told and tab.has_text(css("form"), reason)
+    set_times(chair, lagos, "19:05", "19:50")
+
+    wait_until("11:10")
+    expect becomes_true(5s, () => tab.count(css(".too-soon")) == 0)
+    press_publish(tab)
+    expect published() == [:thirty_days]
   })
 }
 
