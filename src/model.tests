@@ -131,6 +131,7 @@ fn Model.apply(edit self, step: Step) -> Bool {
       entry.is_read = true
     }
     :publish(ruling) => {
+      if east_to_west.all(site => @silence_at(site) is :to_come) { return false }
       sightings = @entries.filter(entry => entry.sky is :crescent)
       if sightings.any(it => not it.is_read or (it.stands and it.reviews.size == 0)) {
         return false
@@ -256,8 +257,9 @@ test "the server takes just the steps that the rules allow, and shows each perso
       member("maryam"),
       chair,
     ]
-    wait_until("17:30")
-    var model = Model {}
+    (start, minutes) = each(("17:30", 0), ("11:00", -390))
+    wait_until(start)
+    var model = Model { minutes }
     for step in steps {
       var is_accepted = true
       send(clients, model, step) catch refusal {

@@ -248,6 +248,16 @@ pub fn chair_publishes(before: State, after: State, tx: Tx) -> Bool {
   })
 }
 
+// A correction is let off, since an earlier release may have saved a decision sooner than this.
+pub fn decisions_follow_sunset(before: State, after: State, tx: Tx) -> Bool {
+  after.decisions.all_changes(before.decisions, (key, _, _) => {
+    before.decisions.count_under(key.0) > 0
+      or after.viewings.keys_in(:under(key.0)).any(site_key => {
+        after.viewings.get(site_key) is some(viewing) and viewing.starts_at <= tx.now
+      })
+  })
+}
+
 // The readings are those from before the change, so publishing can't mark a sighting as read
 // itself.
 pub fn sightings_are_heard(before: State, after: State, tx: Tx) -> Bool {

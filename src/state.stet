@@ -179,6 +179,11 @@ pub State is saved_state.Stored {
     proved_chair = tx.keeps_rule("only the chair publishes, and a decision stays", chair_publishes)
     proved require proved_chair
 
+    not_too_soon = rules.decisions_follow_sunset(before, after, tx)
+    proved_not_too_soon =
+      tx.keeps_rule("no evening is decided before a site could look", not_too_soon)
+    proved require proved_not_too_soon
+
     sightings_heard = rules.sightings_are_heard(before, after, tx)
     proved_heard =
       tx.keeps_rule("no sighting is unread or unreviewed at a decision", sightings_heard)

@@ -302,6 +302,27 @@ fn broken_by_decision(unread: State, decision: Decision, number: Int = 1) -> Tex
   broken_from(before, "idris", :chair, db => db.decisions.put((tonight, number), decision))
 }
 
+test "no evening is decided before a site could look" {
+  rule = "no evening is decided before a site could look"
+  (hours, statuses, expected): (List<Int>, List<(SiteId, Status)>, Text?) = each(
+    ([], [], rule),
+    ([20, 21], [(1, :to_come), (2, :to_come)], rule),
+    ([20, 19], [(1, :to_come), (2, :watching)], none),
+  )
+
+  // Tonight's sites have begun, which mustn't count for another evening.
+  date = days_later(-1)
+  var before = sample_state()
+  before.evenings.insert(date, ramadan)
+  for index, hour in hours { before.viewings.insert((date, index + 1), from_hour(hour)) }
+  decision = Decision { ..decision_by("idris"), sites: standings(statuses) }
+  expect broken_from(before, "idris", :chair, db => db.decisions.put((date, 1), decision))
+    == expected
+
+  before.decisions.insert((date, 1), decision)
+  expect broken_from(before, "idris", :chair, db => db.decisions.put((date, 2), decision)) is none
+}
+
 test "a decision has the next number, the chair's name and the time" {
   honest = decision_by("idris")
   (decision, number) = each(
