@@ -9,7 +9,6 @@ The brief leaves these open. Each has been decided as it says here, and the owne
 - **How many reviews does a sighting need?** One, which may be the chair's. The app doesn't count votes, and the chair's decision needn't follow the reviews.
 - **May the member who enters a phoned-in sighting review it?** No, since they type the witness's name, and could give their own sighting any name. So a chair who takes such a call needs another member's review before publishing, and a committee needs at least two people.
 - **Should a member be trusted not to review their own sighting in disguise?** They are. One can invite a second address of their own as an observer, or phone a colleague and give another name. A witness who joins the committee after phoning in can change their name, review, and change it back. A review shows only its author's present name, which can be made to look like another's. Requiring two reviews, or letting only a chair invite and rename people, would narrow all of these.
-- **May the chair publish before an evening has begun?** Yes, even months ahead, and that fixes its plan and unseals its reports for good. If it has no viewing times, they aren't even asked whether they're waiting. The alternative is to refuse until the first site begins.
 - **Does renaming a site change past announcements?** Yes, they show its present name, so a member could move an old sighting to another town. The alternative is to save the names with the decision.
 
 ## Rules that must always hold
@@ -29,7 +28,7 @@ The brief leaves these open. Each has been decided as it says here, and the owne
 4. Nobody can report in another observer's name, or for a site that isn't theirs. An observer's report has the name that they had as they sent it. A name can be made to look like another, so the committee, and nobody else, also sees their email address on it. A report that's phoned in says which member entered it.
 5. A report is never edited or erased. It can be withdrawn, and then stays on the record and no longer counts. An observer's report is withdrawn only by them. One that was phoned in is withdrawn only by a chair, or by the member who entered it while they're on the committee.
 6. Only the committee reviews sightings, each in their own name, and nobody reviews their own sighting. One that's phoned in counts as their own if they entered it, or if its witness has the name that they had then or have now.
-7. The app never declares the month. Only the chair publishes a decision, and nothing is chosen for them.
+7. The app never declares the month. Only the chair publishes a decision, and nothing is chosen for them. An evening gets no first decision until one of its sites has begun its viewing time, so none if it has no sites.
 8. Publishing is refused if a sighting has arrived that this chair hasn't marked as read, even one that has been withdrawn.
 9. Publishing is refused while a sighting that stands has no review.
 10. A published decision is never edited or erased. Nor is a mark as read, and a review that a decision rested on stays on the record.
@@ -51,6 +50,7 @@ The brief leaves these open. Each has been decided as it says here, and the owne
 - A member can change their review, which replaces it. If a decision has been published since the sighting came, the committee still sees the old one, below the new. When the chair reviews a sighting, that marks it as read.
 - When a sighting that stood at the newest decision is withdrawn, whatever the ruling, the committee's board and the chair's decision screen have an alert that names the site and the witness. It shows beside any other, until the next decision. Nobody else gets it, and visitors read what they did before.
 - A review that's first given after the decision isn't marked as late.
+- The decision screen says beforehand if it's too soon to publish. A decision can always be corrected, even one that an earlier release took too soon.
 - Publishing is also stopped if any report or review has changed since the chair's screen showed them. The chair can then press again.
 - The chair chooses one of two rulings, and writes a statement. The month's first day is the day after the evening, or else the old month completes thirty days and it's the day after that.
 - A visitor's page catches up every 15 seconds, and a signed-in one within about two.

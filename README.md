@@ -17,7 +17,7 @@ The numbers are those of the rules in NOTES.md. The proofs are of the server. Th
 - An observer never has two reports standing in an evening, even at different sites, and sends at most ten. One that's phoned in for them isn't counted.
 - Nobody takes a name that's in use, and only the committee sets someone else's (4). Which spellings count as the same name is only tested.
 - Only the committee reviews, each as themselves. Nobody reviews a sighting that they sent or entered, or a phoned-in one whose witness has the name that they had then or have now (6). That goes by accounts and names, so it doesn't stop a member who uses a second account or another name (see NOTES.md).
-- Only a chair publishes, under their own name (7). No decision is saved while a sighting from that evening lacks that chair's mark as read (8), or stands without a review (9). Nobody can make that mark for someone else, or before the sighting arrives.
+- Only a chair publishes, under their own name, and no evening gets its first decision before the saved viewing time of one of its sites has begun (7). No decision is saved while a sighting from that evening lacks that chair's mark as read (8), or stands without a review (9). Nobody can make that mark for someone else, or before the sighting arrives.
 - A decision or a mark as read is never edited or erased. A review is never erased, and one that's replaced after a decision is kept (10).
 - Only the committee changes sites, postings and plans. A report fixes its site's viewing times and stops the evening from being deleted, and a decision fixes the whole evening's plan. A site's name isn't fixed, so renaming it changes past announcements too.
 

@@ -52,6 +52,11 @@ fn play_with_an_evening(scene: fn()) {
       set_times(chair, add_site(chair, name, "Pacific/Auckland"), "20:00", "23:00")
     }
 
+    // Yesterday's only site has finished, so that there's an evening to decide without waiting.
+    (yesterday, suva) = (days_later(-1), add_site(chair, "Suva", "Pacific/Fiji"))
+    chair.send(Server.evenings.plan(yesterday, shawwal))
+    set_times(chair, suva, "18:30", "19:10", yesterday)
+    chair.send(Server.reports.relay(yesterday, suva, "Ali", :cloud, ""))
     scene()
   })
 }
@@ -71,6 +76,7 @@ fn set_up_site(name: Str) -> Customer {
   give_review(chair, report_id(site_id, 2))
   chair.send(Server.evenings.plan(days_later(site_id), shawwal))
   chair.send(Server.evenings.delete(days_later(site_id), Seen.of(shawwal)))
+  chair.send(publishing(chair, is_not_waiting: false, date: days_later(-1)))
   Customer {
     people: [copy observer],
     staff: [copy chair, copy clerk],
@@ -102,7 +108,6 @@ test "until the decision, no other observer or visitor can tell whether a site h
       chair = plan_tonight()
       (siti, bilal) = (observer_at(jakarta, "siti"), observer_at(lagos, "bilal"))
       decide_other_evenings(chair, siti)
-      wait_until("18:40")
       if secret is :withdrawal | :marked_as_read { send_report(siti, jakarta, seen_at("18:30")) }
       owner = if secret is :phoned_in | :marked_as_read { chair } else { siti }
       _ = worlds.secretly(
@@ -129,14 +134,19 @@ fn call_for(secret: Secret) -> ExportCall<()> {
   }
 }
 
-// A decision for the day before or the day after mustn't unseal tonight's reports.
+// A decision for the day before or the day after mustn't unseal tonight's reports. This waits until
+// 22:00 UTC, when it's noon on the day after in Kiritimati, and Los Angeles is still to come.
 fn decide_other_evenings(chair: TestClient, siti: TestClient) {
-  for date in [days_later(-1), days_later(1)] {
+  (yesterday, tomorrow) = (days_later(-1), days_later(1))
+  for date in [yesterday, tomorrow] {
     chair.send(Server.evenings.plan(date, shawwal))
     set_times(chair, jakarta, "18:10", "18:50", date)
-    if date < tonight { siti.send(Server.reports.submit(date, jakarta, :cloud, "")) }
-    chair.send(publishing(chair, date: date))
   }
+
+  siti.send(Server.reports.submit(yesterday, jakarta, :cloud, ""))
+  set_times(chair, add_site(chair, "Kiritimati", "Pacific/Kiritimati"), "12:00", "13:00", tomorrow)
+  wait_until("22:00")
+  for date in [yesterday, tomorrow] { chair.send(publishing(chair, date: date)) }
 }
 
 // The outsider's wrong passwords get this route to stall, and the random token that it then gives

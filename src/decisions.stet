@@ -37,13 +37,28 @@ fn Evidence.new(shown: Board) -> Evidence {
   }
 }
 
-pub data Papers { board: Board, evidence: Evidence }
+pub data Papers { board: Board, evidence: Evidence, why_too_soon: Text? }
 
 // These come in one reply, so that the evidence is always that of the board on the chair's screen.
 export query papers(staff: Staff, db: State, now: Now, date: Date) -> Papers {
   access.check_is_chair(staff)
   shown = board.for_user(db, User.of_staff(staff), date, now)
-  Papers { evidence: Evidence(shown), board: shown }
+  Papers { evidence: Evidence(shown), board: shown, why_too_soon: why_too_soon(db, date, now) }
+}
+
+// Returns none once a site could have looked, or if there's already a decision to correct.
+fn why_too_soon(db: State, date: Date, now: Moment) -> Text? {
+  if db.is_decided(date) { return none }
+  keys = db.viewings.keys_in(:under(date))
+  if keys.is_empty() {
+    return "This evening has no viewing times, so no site has begun, and it can't be decided."
+  }
+
+  if keys.any(key => db.viewings.get(key) is some(viewing) and viewing.starts_at <= now) {
+    return none
+  }
+
+  "No site has begun its viewing time, so the decision can't be published yet."
 }
 
 pub data Wording { ruling: Ruling, statement: Statement, is_not_waiting: Bool = false }
@@ -71,6 +86,7 @@ export mutation publish(
   check_sightings(db, staff, tx.user_id, date)
 
   current = board.for_user(db, chair, date, tx.now)
+  if why_too_soon(db, date, tx.now) is some(reason) { fail calls.invalid(reason) }
   seen.check_unchanged(
     Evidence(current),
     message: "Nothing was published, since the reports or reviews have just changed. Look them over, and publish again.",

@@ -174,6 +174,7 @@ test "when a sighting races two chairs, it either stops both or is marked as lat
 test "a decision is published once, even if the server crashes or its disk fails" {
   play(() => {
     chair = plan_tonight().with_header("idempotency-key", "the-decision")
+    wait_until("11:10")
     call = publishing(chair)
     _ = simulate(() => chair.post_call(call))
     chair.send(call)
@@ -276,7 +277,9 @@ test "a sighting that overtakes the chair's slow request stops it" with test_tab
 
 test "a decision whose reply is lost isn't published again as a correction" with test_tabs {
   play(() => {
-    tab = plan_tonight().open_tab("/evenings/2027-03-01/decision")
+    chair = plan_tonight()
+    wait_until("11:10")
+    tab = chair.open_tab("/evenings/2027-03-01/decision")
     fill_in(tab, "Ramadan completes thirty days")
     tab.set_network(:lost_reply(1))
     press_publish(tab)

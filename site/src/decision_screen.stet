@@ -42,6 +42,7 @@ view DecisionScreen(date: Date) at "/evenings/{date}/decision" in Layout {
           "A correction takes its place, and both stay on the record."
         </p>
       }
+      if @papers.why_too_soon is some(reason) { <p class="alert warning too-soon">{reason}</p> }
       <Readiness board={@board}/>
       <DecisionForm board={@board} evidence={@papers.evidence}/>
     </section>
