@@ -1,14 +1,16 @@
 import test_tabs { BrowserTab, css, open_tab }
-import server/scenarios { anonymous, becomes_true, move_clock }
+import server/scenarios { anonymous, becomes_true, kill, move_clock, start }
 import ./board { headline, statuses, tally }
 import ./committee { jakarta, lagos, member, plan_tonight, wait_until }
 import ./decisions { publishing }
-import ./evenings { tonight }
+import ./evenings { days_later, shawwal, tonight }
 import ./main { play }
 import ./people { observer_at }
 import ./records { Finding, Ruling }
 import ./reports { report_id, seen_at, send_report }
 import ./reviews { give_review }
+import ./sites { edit_site }
+import ./viewings { set_times }
 
 with scenarios, test_tabs
 
@@ -180,5 +182,38 @@ test "the alert shows exactly while the newest decision rests on a sighting that
         tab.close()
       }
     }
+  })
+}
+
+// ## A decision doesn't change
+
+test "a decided evening keeps a site's name, through a correction and a restart" {
+  play(() => {
+    (chair, noor, siti) = (plan_tonight(), member("noor"), observer_at(jakarta, "siti"))
+    chair.send(Server.evenings.plan(days_later(29), shawwal))
+    set_times(chair, jakarta, "18:10", "18:50", days_later(29))
+    wait_until("11:30")
+    send_report(siti, jakarta, :cloud)
+    chair.send(publishing(chair))
+    edit_site(noor, jakarta, site => { site.name = "Bandung" })
+    if each(false, true) {
+      chair.send(publishing(chair))
+      kill()
+      start([])
+    }
+
+    (visitor, hillside, office) =
+      (open_tab("/", browser: "visitor"), siti.open_tab("/"), chair.open_tab("/"))
+    for tab in [visitor, hillside, office] {
+      expect tab.texts(css(".timeline strong")) == ["Jakarta", "Lagos", "Los Angeles"]
+    }
+
+    for tab in [hillside, office] { expect tab.texts(css(".others .claim")) == ["Jakarta"] }
+    expect hillside.is_visible("Your site: Jakarta")
+
+    visitor.visit("/evenings/2027-03-30")
+    expect visitor.texts(css(".timeline strong")) == ["Bandung"]
+    office.visit("/sites")
+    expect office.is_visible("Bandung") and not office.is_visible("Jakarta")
   })
 }
