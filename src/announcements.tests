@@ -1,10 +1,11 @@
 import test_tabs { BrowserTab, css, open_tab }
-import server/scenarios { anonymous, becomes_true, kill, move_clock, start }
+import server/scenarios { anonymous, becomes_true, kill, move_clock, start, wait }
 import ./board { headline, statuses, tally }
 import ./committee { jakarta, lagos, member, plan_tonight, wait_until }
 import ./decisions { publishing }
 import ./evenings { days_later, shawwal, tonight }
 import ./main { play }
+import ./names { change_name }
 import ./people { observer_at }
 import ./records { Finding, Ruling }
 import ./reports { report_id, seen_at, send_report }
@@ -187,6 +188,19 @@ test "the alert shows exactly while the newest decision rests on a sighting that
 
 // ## A decision doesn't change
 
+test "a refusal to publish a correction names the site as its evening does" {
+  play(() => {
+    (chair, siti) = (plan_tonight(), observer_at(jakarta, "siti"))
+    wait_until("11:30")
+    chair.send(publishing(chair))
+    edit_site(chair, jakarta, site => { site.name = "Bandung" })
+    send_report(siti, jakarta, seen_at("18:30"))
+    expect chair.send(publishing(chair)) fails e and e.message.contains("from Jakarta that you")
+    chair.send(Server.reviews.mark_read(report_id(jakarta)))
+    expect chair.send(publishing(chair)) fails e and e.message.contains("from Jakarta hasn't been")
+  })
+}
+
 test "a decided evening keeps a site's name, through a correction and a restart" {
   play(() => {
     (chair, noor, siti) = (plan_tonight(), member("noor"), observer_at(jakarta, "siti"))
@@ -215,5 +229,59 @@ test "a decided evening keeps a site's name, through a correction and a restart"
     expect visitor.texts(css(".timeline strong")) == ["Bandung"]
     office.visit("/sites")
     expect office.is_visible("Bandung") and not office.is_visible("Jakarta")
+  })
+}
+
+type Later =
+  | site_is_renamed
+  | zone_is_corrected
+  | site_is_retired
+  | chair_is_renamed
+  | report_comes
+  | sighting_is_withdrawn
+  | day_passes
+  | correction
+
+type Afterward = List<Later> where 1 <= it.size <= 10
+
+test "whatever happens after a decision, visitors read the same, and its sites keep their names" (
+  afterward: Afterward,
+) {
+  set_time_limit(3m)
+  play(() => {
+    (chair, siti) = (plan_tonight(), observer_at(jakarta, "siti"))
+    wait_until("18:40")
+    send_report(siti, jakarta, seen_at("18:30"))
+    give_review(chair, report_id(jakarta))
+    edit_site(chair, jakarta, site => { site.name = "Batavia" })
+    chair.send(publishing(chair))
+    address = "/evenings/2027-03-01"
+    visitor = open_tab(address, browser: "visitor")
+    var announced = visitor.screen()
+
+    for index, later in afterward {
+      match later {
+        :site_is_renamed => edit_site(chair, jakarta, site => { site.name = "Renamed {index}" })
+        :zone_is_corrected => edit_site(chair, jakarta, site => { site.zone = "Asia/Makassar" })
+        :site_is_retired => edit_site(chair, jakarta, site => { site.is_retired = true })
+        :chair_is_renamed => change_name(chair, "Chair {index}")
+        :report_comes =>
+          _ = chair.post_call(Server.reports.relay(tonight, lagos, "Ali", :clear, ""))
+        :sighting_is_withdrawn => siti.send(Server.reports.withdraw(report_id(jakarta)))
+        :day_passes => wait(24h)
+        :correction => chair.send(publishing(chair))
+      }
+
+      visitor.reload()
+      if later is :correction { announced = visitor.screen() }
+      expect visitor.screen() == announced
+    }
+
+    for tab in [
+      visitor, siti.open_tab(address), chair.open_tab(address),
+      chair.open_tab("{address}/decision"), chair.open_tab("{address}/plan"),
+    ] {
+      expect tab.screen().contains("Batavia") and not tab.received_text().contains("Renamed")
+    }
   })
 }
