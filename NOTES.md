@@ -9,7 +9,6 @@ The brief leaves these open. Each has been decided as it says here, and the owne
 - **How many reviews does a sighting need?** One, which may be the chair's. The app doesn't count votes, and the chair's decision needn't follow the reviews.
 - **May the member who enters a phoned-in sighting review it?** No, since they type the witness's name, and could give their own sighting any name. So a chair who takes such a call needs another member's review before publishing, and a committee needs at least two people.
 - **Should a member be trusted not to review their own sighting in disguise?** They are. One can invite a second address of their own as an observer, or phone a colleague and give another name. A witness who joins the committee after phoning in can change their name, review, and change it back. A review shows only its author's present name, which can be made to look like another's. Requiring two reviews, or letting only a chair invite and rename people, would narrow all of these.
-- **Does renaming a site change past announcements?** Yes, they show its present name, so a member could move an old sighting to another town. The alternative is to save the names with the decision.
 
 ## Rules that must always hold
 
@@ -32,6 +31,7 @@ The brief leaves these open. Each has been decided as it says here, and the owne
 8. Publishing is refused if a sighting has arrived that this chair hasn't marked as read, even one that has been withdrawn.
 9. Publishing is refused while a sighting that stands has no review.
 10. A published decision is never edited or erased. Nor is a mark as read, and a review that a decision rested on stays on the record.
+11. What a decision told visitors never changes. An evening's first decision fixes its sites' names, wherever that evening is shown and through corrections too. Undecided evenings and the lists of sites and people follow a rename.
 
 ## Other rules that a user would notice
 - Nobody joins by themselves. The committee invites them by email.

@@ -19,11 +19,12 @@ The numbers are those of the rules in NOTES.md. The proofs are of the server. Th
 - Only the committee reviews, each as themselves. Nobody reviews a sighting that they sent or entered, or a phoned-in one whose witness has the name that they had then or have now (6). That goes by accounts and names, so it doesn't stop a member who uses a second account or another name (see NOTES.md).
 - Only a chair publishes, under their own name, and no evening gets its first decision before the saved viewing time of one of its sites has begun (7). No decision is saved while a sighting from that evening lacks that chair's mark as read (8), or stands without a review (9). Nobody can make that mark for someone else, or before the sighting arrives.
 - A decision or a mark as read is never edited or erased. A review is never erased, and one that's replaced after a decision is kept (10).
-- Only the committee changes sites, postings and plans. A report fixes its site's viewing times and stops the evening from being deleted, and a decision fixes the whole evening's plan. A site's name isn't fixed, so renaming it changes past announcements too.
+- Only the committee changes sites, postings and plans. A report fixes its site's viewing times and stops the evening from being deleted, and a decision fixes the whole evening's plan.
+- An evening's first decision saves each observing site's name, and a correction saves the same ones (11). A decision from an earlier release has no names, so its evening follows a rename until it's next corrected, which fixes them as they are then.
 
 **Proved of particular calls,** whenever they succeed.
 - Sending or entering a report saves the finding and the note that were sent. Publishing saves the ruling and the statement that the chair sent, and the compiler checks that nothing else adds a decision (7). It checks too that only sending or entering a report adds one (1), that only withdrawing changes one (5), and that only the calls for reviewing and for "I've read this" mark a sighting as read (8).
-- A board lists each observing site once. Its status agrees with the saved reports, for someone who may read them (1). Anyone else gets the status that was saved with the newest decision, or before that, only whether its viewing time has begun (3). The board has every decision's ruling and statement as they were saved, newest first, and a visitor's has no reports.
+- A board lists each observing site once, by the name that the newest decision saved, if any (11). Its status agrees with the saved reports, for someone who may read them (1). Anyone else gets the status that was saved with the newest decision, or before that, only whether its viewing time has begun (3). The board has every decision's ruling and statement as they were saved, newest first, and a visitor's has no reports.
 - Asking for a site's reports gives exactly those, or nothing if they're sealed. Asking for your own gives exactly those that you sent. Asking for reviews or marks as read gives nothing to someone outside the committee. The compiler checks that a query or a mutation has no other way to read or count those rows, except that a committee-only one may count reports (3).
 - No unfinished site that still has time is due later than the one that's named as the last. Which sites are unfinished is only tested.
 

@@ -1,6 +1,7 @@
 // Published decisions, as anyone may read them.
 import time { Date }
-import ./records { Decision, Ruling, SiteId }
+import ./records { Decision, Ruling, SiteId, SiteName, SiteStanding }
+import ./sites
 import ./state { State }
 import ./status { Status }
 
@@ -52,7 +53,15 @@ pub fn standing(db: State, date: Date) -> Decision? {
 pub fn status_of(db: State, date: Date, site_id: SiteId) -> Status? {
   claim is_status_as_saved(result, db, date, site_id)
 
-  (try standing(db, date)).sites.first_where(site => site.site_id == site_id)?.status
+  site_standing(db, date, site_id)?.status
+}
+
+// A board asks this for each site and report, so it doesn't copy the whole decision.
+fn site_standing(db: State, date: Date, site_id: SiteId) -> SiteStanding? {
+  newest = (date, db.decisions.count_under(date))
+  try db.decisions.read(newest, decision => {
+    some(copy try decision.sites.first_where(site => site.site_id == site_id))
+  })
 }
 
 pub spec fn is_status_as_saved(shown: Status?, db: State, date: Date, site_id: SiteId) -> Bool {
@@ -62,4 +71,23 @@ pub spec fn is_status_as_saved(shown: Status?, db: State, date: Date, site_id: S
   }
 
   any site in newest.sites { site.site_id == site_id and site.status == shown }
+}
+
+// What a site is called wherever this evening is shown. Its first decision fixes that, and each
+// correction passes it on.
+pub fn site_name(db: State, date: Date, site_id: SiteId) -> SiteName {
+  claim if succeeds { is_name_as_saved(result, db, date, site_id) }
+
+  site_standing(db, date, site_id)?.name else sites.find(db, site_id).name
+}
+
+// It's the name in the newest decision, and only follows the site's own if that has none.
+pub spec fn is_name_as_saved(shown: Str, db: State, date: Date, site_id: SiteId) -> Bool {
+  if db.decisions.row((date, db.decisions.count_in(:under(date)))) is some(newest)
+      and newest.sites.first_where(site => site.site_id == site_id) is some(announced)
+      and announced.name is some(name) {
+    return shown == name
+  }
+
+  db.sites.row(site_id) is some(site) and shown == site.name
 }

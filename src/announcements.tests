@@ -228,8 +228,16 @@ test "a decided evening keeps a site's name, through a correction and a restart"
     visitor.visit("/evenings/2027-03-30")
     expect visitor.texts(css(".timeline strong")) == ["Bandung"]
     office.visit("/sites")
-    expect office.is_visible("Bandung") and not office.is_visible("Jakarta")
+    expect office.texts(css("tbody td"))[..2] == ["Bandung", "Asia/Jakarta"]
   })
+}
+
+// A tab that was left open would ask again every 15 seconds, which makes a day slow to pass.
+fn visitors_screen(address: Str) -> Text {
+  tab = open_tab(address, browser: "visitor")
+  shown = tab.screen()
+  tab.close()
+  shown
 }
 
 type Later =
@@ -256,8 +264,7 @@ test "whatever happens after a decision, visitors read the same, and its sites k
     edit_site(chair, jakarta, site => { site.name = "Batavia" })
     chair.send(publishing(chair))
     address = "/evenings/2027-03-01"
-    visitor = open_tab(address, browser: "visitor")
-    var announced = visitor.screen()
+    var announced = visitors_screen(address)
 
     for index, later in afterward {
       match later {
@@ -272,13 +279,12 @@ test "whatever happens after a decision, visitors read the same, and its sites k
         :correction => chair.send(publishing(chair))
       }
 
-      visitor.reload()
-      if later is :correction { announced = visitor.screen() }
-      expect visitor.screen() == announced
+      shown = visitors_screen(address)
+      if later is :correction { announced = shown } else { expect shown == announced }
     }
 
     for tab in [
-      visitor, siti.open_tab(address), chair.open_tab(address),
+      open_tab(address, browser: "visitor"), siti.open_tab(address), chair.open_tab(address),
       chair.open_tab("{address}/decision"), chair.open_tab("{address}/plan"),
     ] {
       expect tab.screen().contains("Batavia") and not tab.received_text().contains("Renamed")

@@ -4,7 +4,7 @@ import server/backend { Now, User }
 import ./access { Audience }
 import ./announcements { Announcement }
 import ./evenings { EveningDetails }
-import ./records { Evening, Report, SiteId, Viewing }
+import ./records { Evening, Report, SiteId, SiteName, Viewing }
 import ./reports
 import ./sites
 import ./state { State }
@@ -13,7 +13,7 @@ import ./testimony { ShownReport }
 
 pub data SiteLine {
   key id: SiteId,
-  name: Text,
+  name: SiteName,
   starts: TimeOfDay,
   ends: TimeOfDay,
   starts_at: Moment,
@@ -97,7 +97,8 @@ fn site_lines(db: State, user: User?, date: Date, evening: Evening, now: Moment)
   lines
 }
 
-// Every site that's observing has a line, with the status that this person ought to see.
+// Every site that's observing has a line, with the name and the status that this person ought to
+// see.
 pub spec fn are_true(lines: [SiteLine], db: State, user: User?, date: Date, now: Moment) -> Bool {
   has_every_site = every site_id: SiteId {
     if db.viewings.row((date, site_id)) is not none {
@@ -112,6 +113,7 @@ pub spec fn are_true(lines: [SiteLine], db: State, user: User?, date: Date, now:
 
 spec fn is_true(line: SiteLine, db: State, user: User?, date: Date, now: Moment) -> Bool {
   viewing = db.viewings.row((date, line.id)) else return false
+  if not announcements.is_name_as_saved(line.name, db, date, line.id) { return false }
   if user is some(reader) and not access.is_sealed_from(db, reader, date, line.id) {
     line.status == status.on_record(db, date, line.id, now)
   } else if db.decisions.count_in(:under(date)) > 0 {
@@ -136,7 +138,7 @@ fn line_for(
   viewing = db.viewings.get(key) else panic("only a site that's observing has a line")
   due_at = status.due_at(viewing, evening)
   shown = status_for(db, user, key, viewing.starts_at, due_at, now)
-  var line = site_line(db, key.1, viewing, due_at, shown, now)
+  var line = site_line(db, key, viewing, due_at, shown, now)
   if access.audience(user) is :committee { line.observers = sites.observers_at(db, key.1) }
   if user is not none {
     line.clear_from = reports.clear_from_by_site_clock(db, key.1, viewing)
@@ -180,7 +182,7 @@ fn received_from(db: State, reader: User, date: Date, site_id: SiteId) -> List<R
 
 fn site_line(
   db: State,
-  id: SiteId,
+  key: (Date, SiteId),
   viewing: Viewing,
   due_at: Moment,
   shown: Status?,
@@ -194,8 +196,8 @@ fn site_line(
   }
 
   SiteLine {
-    id,
-    name: sites.find(db, id).name,
+    id: key.1,
+    name: announcements.site_name(db, key.0, key.1),
     starts,
     ends,
     starts_at,
@@ -211,7 +213,7 @@ fn own_site(db: State, user: User?, date: Date, now: Moment) -> OwnSite? {
   id = try db.postings.get(observer.id)
   OwnSite {
     id,
-    name: sites.find(db, id).name,
+    name: announcements.site_name(db, date, id),
     has_reported: reports.has_standing_report(db, observer, date),
     why_closed: reports.why_closed(db, date, id, now) else reports.why_at_limit(db, observer, date),
   }

@@ -6,11 +6,11 @@ import server/backend { Now, Staff, Tx, User }
 import ./access
 import ./board { Board }
 import ./account
+import ./announcements
 import ./evenings { EveningDetails }
 import ./records { Decision, ReportKey, Ruling, SiteId, SiteStanding, Statement }
 import ./reports { ReportId }
 import ./reviews { ReviewDetails }
-import ./sites
 import ./state { State }
 import ./status
 
@@ -102,6 +102,7 @@ export mutation publish(
   standings = current.sites.map(site => SiteStanding {
     site_id: site.id,
     status: site.status else panic("nothing is sealed from the chair"),
+    name: site.name,
   })
 
   prove every site in standings {
@@ -130,14 +131,14 @@ fn check_sightings(db: State, staff: Staff, chair_id: Str, date: Date) {
   chair = User.of_staff(staff)
   keys = access.report_rows(db, staff).all().under(date).keys()
   if keys.first_where(key => is_unread(db, chair, chair_id, key)) is some((_, site_id, _)) {
-    site = sites.find(db, site_id).name
+    site = announcements.site_name(db, date, site_id)
     fail calls.invalid(
       "Nothing was published. A sighting has arrived from {site} that you haven't read."
     )
   }
 
   if keys.first_where(key => is_unreviewed(db, chair, key)) is some((_, site_id, _)) {
-    site = sites.find(db, site_id).name
+    site = announcements.site_name(db, date, site_id)
     fail calls.invalid("Nothing was published. The sighting from {site} hasn't been reviewed.")
   }
 }

@@ -93,7 +93,8 @@ pub type Statement = Text
   where not it.is_blank() and it.char_count() <= 4_000,
     "Enter a statement of up to 4,000 characters."
 
-pub data SiteStanding { site_id: SiteId, status: Status }
+// `name` is none in a decision that was saved before these were kept.
+pub data SiteStanding { site_id: SiteId, status: Status, name: SiteName? = none }
 
 // `sites` says where each site stood as this was published.
 pub data Decision {

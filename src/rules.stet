@@ -4,6 +4,7 @@ import time { Date }
 import server/private_rows { Private }
 import server/saved_state { Tx }
 import ./access
+import ./announcements
 import ./names
 import ./records {
   EarlierReview, Finding, Report, ReportKey, SiteId, SiteStanding, Withdrawal,
@@ -288,6 +289,28 @@ pub fn standings_are_true(before: State, after: State, tx: Tx) -> Bool {
     lists_each_site_once(after, key.0, decision.sites)
       and decision.sites.all(site => true_status(after, key.0, site.site_id, tx.now) == site.status)
   })
+}
+
+// A first decision saves each site's present name, and a correction the one that it had before.
+pub fn site_names_stay(before: State, after: State) -> Bool {
+  after.decisions.all_changes(before.decisions, (key, _, new_decision) => {
+    decision = new_decision else return true
+    decision.sites.all(site => keeps_name(before, key.0, site))
+  })
+}
+
+// This doesn't call `announcements.site_name`, or a slip there would be in the rule too.
+fn keeps_name(db: State, date: Date, site: SiteStanding) -> Bool {
+  claim result
+    == (site.name is some(name) and announcements.is_name_as_saved(name, db, date, site.site_id))
+
+  if db.decisions.get((date, db.decisions.count_under(date))) is some(newest)
+      and newest.sites.first_where(it => it.site_id == site.site_id) is some(announced)
+      and announced.name is not none {
+    return site.name == announced.name
+  }
+
+  db.sites.get(site.site_id) is some(listed) and site.name == listed.name
 }
 
 fn lists_each_site_once(db: State, date: Date, sites: [SiteStanding]) -> Bool {

@@ -199,5 +199,9 @@ pub State is saved_state.Stored {
     standings = rules.standings_are_true(before, after, tx)
     proved_standings = tx.keeps_rule("a decision says where each site really stood", standings)
     proved require proved_standings
+
+    site_names_stay = rules.site_names_stay(before, after)
+    proved_site_names = tx.keeps_rule("a first decision fixes its sites' names", site_names_stay)
+    proved require proved_site_names
   }
 }

@@ -1,7 +1,7 @@
 // These tests break each rule on purpose. The mutations never do, so nothing else would notice if
 // one were weakened or removed. Each names the rule, so that another can't refuse in its place.
 import ./evenings { days_later, tonight }
-import ./records { EarlierReview, Finding, Ruling, SiteStanding, Withdrawal }
+import ./records { EarlierReview, Finding, Ruling, SiteName, SiteStanding, Withdrawal }
 import ./status { Status, report_of, seen, withdrawn }
 
 const ramadan = Evening { month: :ramadan, year: 1448, grace_minutes: 15 }
@@ -10,7 +10,10 @@ const ramadan = Evening { month: :ramadan, year: 1448, grace_minutes: 15 }
 // and site 3 hasn't begun.
 fn sample_state() -> State {
   var sample = State {}
-  sample.sites.insert(1, Site { name: "Rabat", zone: "UTC" })
+  for id in 1..=3 {
+    sample.sites.insert(id, Site { name: "Site {id}", zone: "UTC" })
+  }
+
   sample.evenings.insert(tonight, Evening { month: :shawwal, year: 1448, grace_minutes: 15 })
   for name in ["Omar", "Zaid", "Maryam", "Idris", "Deputy"] {
     sample.names.insert(name.lower_ascii(), name)
@@ -251,7 +254,7 @@ fn decision_by(chair_id: Str, ruling: Ruling = :month_begins) -> Decision {
 }
 
 fn standings(statuses: [(SiteId, Status)]) -> List<SiteStanding> {
-  statuses.map(((site_id, status)) => SiteStanding { site_id, status })
+  statuses.map(((site_id, status)) => SiteStanding { site_id, status, name: "Site {site_id}" })
 }
 
 fn publish(edit db: State, chair_id: Str) {
@@ -368,6 +371,31 @@ test "a decision doesn't hide a sighting, or leave out, repeat or add a site" {
   )
   expect broken_by_decision(sample_state(), Decision { ..decision_by("idris"), sites })
     == "a decision says where each site really stood"
+}
+
+test "a first decision fixes its sites' names" {
+  rule = "a first decision fixes its sites' names"
+  var before = sample_state(), decision = decision_by("idris"), number = 1
+  right: SiteName = match each("first", "correction", "correction of one with no names") {
+    "first" => "Fez"
+    "correction" => {
+      publish(edit before, "idris")
+      number = 2
+      "Site 2"
+    }
+    else => {
+      nameless = decision.sites.map(site => SiteStanding { ..site, name: none })
+      before.decisions.insert((tonight, 1), Decision { ..decision, sites: nameless })
+      number = 2
+      "Fez"
+    }
+  }
+
+  before.sites.put(2, Site { name: "Fez", zone: "UTC" })
+  name: SiteName? = each(some("Fez"), some("Site 2"), none)
+  decision.sites[1].name = name
+  expected: Text? = if name == right { none } else { rule }
+  expect broken_by_decision(before, decision, number) == expected
 }
 
 test "a review that a decision rested on is kept" {

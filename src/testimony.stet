@@ -8,7 +8,6 @@ import ./records { Finding, Report, ReportKey }
 import ./reports { ReportId }
 import ./reviews { ShownReview }
 import ./site_clock
-import ./sites
 import ./state { State }
 
 pub data ShownReport {
@@ -63,7 +62,7 @@ fn shown(db: State, user: User, key: ReportKey, report: Report) -> ShownReport {
   is_for_review = report.is_sighting() and access.audience(user) is :committee
   ShownReport {
     id: ReportId(key),
-    site_name: sites.find(db, key.1).name,
+    site_name: announcements.site_name(db, key.0, key.1),
     finding: report.finding,
     note: report.note,
     witness: report.witness,

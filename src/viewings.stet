@@ -3,8 +3,9 @@ import calls { Edit }
 import time { Date, TimeOfDay }
 import server/backend { Staff }
 import ./access
+import ./announcements
 import ./evenings { EveningDetails }
-import ./records { Site, SiteId, Viewing }
+import ./records { SiteId, Viewing }
 import ./rules
 import ./site_clock
 import ./sites
@@ -37,11 +38,10 @@ export query plan(staff: Staff, db: State, date: Date) -> Plan {
 }
 
 fn planned_site(db: State, staff: Staff, date: Date, id: SiteId) -> PlannedSite {
-  Site { name, zone, .. } = sites.find(db, id)
   PlannedSite {
     id,
-    name,
-    zone,
+    name: announcements.site_name(db, date, id),
+    zone: sites.find(db, id).zone,
     has_observers: not sites.observers_at(db, id).is_empty(),
     is_fixed: is_fixed(db, staff, date, id),
   }
