@@ -130,3 +130,15 @@ test "only a sighting that has arrived can be read, and only one that stands can
     expect give_review(maryam, report_id(jakarta, 2)) fails e and e.kind is :not_found
   })
 }
+
+test "the card of a sighting that someone entered says that another member has to review it"
+    with test_tabs {
+  play(() => {
+    (chair, maryam) = (plan_tonight(), member("maryam"))
+    wait_until("11:45")
+    (clerk, address) = each((maryam, "/"), (chair, "/evenings/2027-03-01/decision"))
+    clerk.send(Server.reports.relay(tonight, jakarta, "Adi", seen_at("18:30"), ""))
+    expect clerk.open_tab(address)
+      .has_text(css(".sighting"), "You entered this sighting, so another member has to review it.")
+  })
+}
