@@ -142,3 +142,38 @@ test "the card of a sighting that someone entered says that another member has t
       .has_text(css(".sighting"), "You entered this sighting, so another member has to review it.")
   })
 }
+
+type Tie = no_tie | witnessed_it | entered_it | is_named | was_named
+type Stage = waiting | reviewed | withdrawn
+
+test "a sighting that needs a review offers each member the button or the reason, and no observer"
+    with test_tabs {
+  set_time_limit(3m)
+  play(() => {
+    (chair, noor, adi) = (plan_tonight(), member("noor"), observer_at(jakarta, "adi"))
+    (siti, siti_id) = invited("siti", :observer, jakarta)
+    wait_until("11:45")
+    (tie, stage) = (each(Tie.all), each(Stage.all))
+    if tie is :witnessed_it { send_report(siti, jakarta, seen_at("18:30")) }
+    chair.send(Server.people.set_role(siti_id, :member))
+    sender = if tie is :witnessed_it | :entered_it { siti } else { chair }
+    if tie is not :witnessed_it {
+      witness: UserName = if tie is :is_named | :was_named { "Siti" } else { "Ali" }
+      sender.send(Server.reports.relay(tonight, jakarta, witness, seen_at("18:30"), ""))
+    }
+
+    if tie is :was_named { change_name(siti, "Umm Yusuf") }
+    match stage {
+      :waiting => {}
+      :reviewed => give_review(noor, report_id(jakarta))
+      :withdrawn => sender.send(Server.reports.withdraw(report_id(jakarta)))
+    }
+
+    tab = siti.open_tab("/")
+    expect tab.has_text(css(".sighting"), "another member has to")
+      == (stage is :waiting and tie is not :no_tie)
+    expect tab.texts(css(".sighting button")).has("Review")
+      == (stage is not :withdrawn and tie is :no_tie)
+    expect not adi.open_tab("/").has_text(css(".sighting"), "another member has to")
+  })
+}
