@@ -47,6 +47,7 @@ The brief leaves these open. Each has been decided as it says here, and the owne
 - Reports are taken until two days after the site's viewing time ends.
 - An observer has one report standing in an evening, even if they're moved to another site. To change it, they withdraw it and report again. They can send ten in an evening, counting those that they've withdrawn, and after that have to phone the committee.
 - A sighting can't be timed in the future. One that's timed outside the viewing time is taken, and flagged.
+- If a sighting needs a review that a member may not give, its card tells them why, and that another member has to.
 - A member can change their review, which replaces it. If a decision has been published since the sighting came, the committee still sees the old one, below the new. When the chair reviews a sighting, that marks it as read.
 - When a sighting that stood at the newest decision is withdrawn, whatever the ruling, the committee's board and the chair's decision screen have an alert that names the site and the witness. It shows beside any other, until the next decision. Nobody else gets it, and visitors read what they did before.
 - A review that's first given after the decision isn't marked as late.

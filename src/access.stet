@@ -178,7 +178,7 @@ pub fn is_read_by(db: State, user: User, reader_id: Str, key: ReportKey) -> Bool
 // Returns why a committee member can't review this sighting, or none if they can.
 pub fn review_refusal(db: State, user_id: Str, sighting: Report) -> Text? {
   if sighting.is_witnessed_by(user_id) or is_named_as_witness(db, user_id, sighting) {
-    return "You can't review your own sighting."
+    return "You can't review your own sighting, so another member has to."
   }
 
   // They typed the witness's name, so it can't show that the witness was someone else.

@@ -76,7 +76,7 @@ test "a witness can't review their own sighting, even once they're on the commit
     expect give_review(siti, report_id(jakarta)) fails e and e.kind is :forbidden
     chair.send(Server.people.set_role(siti_id, :member))
     expect give_review(siti, report_id(jakarta)) fails e
-      and e.message == "You can't review your own sighting."
+      and e.message == "You can't review your own sighting, so another member has to."
     expect not siti.send(Server.board.on(tonight)).reports[0].may_review
   })
 }
@@ -86,7 +86,7 @@ test "whoever enters a phoned-in sighting can't review it, whatever they call th
     (chair, maryam) = (plan_tonight(), member("maryam"))
     wait_until("11:40")
     (witness, refusal): (UserName, Str) = each(
-      ("Maryam", "You can't review your own sighting."),
+      ("Maryam", "You can't review your own sighting, so another member has to."),
       ("Umm Yusuf", "You entered this sighting, so another member has to review it."),
     )
     maryam.send(Server.reports.relay(tonight, jakarta, witness, seen_at("18:30"), ""))
@@ -108,7 +108,7 @@ test "a witness who phoned can't review their sighting, though they change their
     chair.send(Server.reports.relay(tonight, jakarta, "Musa", seen_at("18:31"), ""))
     change_name(maryam, "Umm Yusuf")
     musa = member("musa")
-    own = "You can't review your own sighting."
+    own = "You can't review your own sighting, so another member has to."
     expect give_review(maryam, report_id(jakarta, 1)) fails e and e.message == own
     expect give_review(musa, report_id(jakarta, 2)) fails e and e.message == own
     give_review(maryam, report_id(jakarta, 2))

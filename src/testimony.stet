@@ -28,6 +28,7 @@ pub data ShownReport {
   needs_review: Bool,
   needs_reading: Bool,  // by this chair
   may_review: Bool,
+  why_others_review: Text?,  // if it needs a review that this member may not give
   may_withdraw: Bool,
 }
 
@@ -60,6 +61,8 @@ fn shown(db: State, user: User, key: ReportKey, report: Report) -> ShownReport {
 
   given = reviews.of_report(db, user, key)
   is_for_review = report.is_sighting() and access.audience(user) is :committee
+  needs_review = is_for_review and report.stands() and given.is_empty()
+  refusal = if is_for_review { access.review_refusal(db, user.id, report) } else { none }
   ShownReport {
     id: ReportId(key),
     site_name: announcements.site_name(db, key.0, key.1),
@@ -73,12 +76,13 @@ fn shown(db: State, user: User, key: ReportKey, report: Report) -> ShownReport {
     withdrawn_by: report.withdrawal.map(withdrawal => account.name_of(db, withdrawal.by)),
     undermines_decision: is_for_review and is_withdrawn_since_decision(db, key.0, report),
     is_outside_viewing: is_outside_viewing(db, key, report),
-    needs_review: is_for_review and report.stands() and given.is_empty(),
+    needs_review,
     needs_reading: is_for_review
       and access.may_publish(user)
       and not access.is_read_by(db, user, user.id, key),
     reviews: given,
-    may_review: is_for_review and access.review_refusal(db, user.id, report) is none,
+    may_review: is_for_review and refusal is none,
+    why_others_review: if needs_review { refusal } else { none },
     may_withdraw: report.stands() and access.may_withdraw(user.id, user.role, report),
   }
 }

@@ -50,6 +50,7 @@ pub view ReviewPanel(report: ShownReport) {
       if report.needs_review { <span class="badge warning end">"Not reviewed yet"</span> }
     </div>
   }
+  if report.why_others_review is some(reason) { <p class="muted reason">{reason}</p> }
   if @is_reviewing {
     <ReviewDialog report={report} on.close={@is_reviewing = false}/>
   }
