@@ -1,9 +1,14 @@
 // Scenes run the real main on a simulated network, disk and clock.
 import test_tabs { css }
-import server/scenarios
+import server/scenarios { anonymous, kill, start, wait, write_file }
+import ./account { signed_in }
 import ./committee { jakarta, plan_tonight, wait_until }
+import ./decisions { publishing }
+import ./evenings { days_later, tonight }
 import ./people { observer_at }
-import ./reports { seen_at, send_report }
+import ./reports { seen_at, send_report, statuses_for }
+import ./sites { edit_site }
+import ./board
 
 // Starts the server and runs a scene.
 pub fn play(scene: fn()) {
@@ -55,5 +60,64 @@ test "the page doesn't panic, whatever the chair presses" with scenarios, test_t
     send_report(siti, jakarta, seen_at("18:30"))
     chair.open_tab(each("/", "/evenings/2027-03-01/plan", "/evenings/2027-03-01/decision"))
       .run_random_steps(40)
+  })
+}
+
+// ## Data from an earlier release
+
+// A scene saved this, on the release whose types are in saved/0002. After `plan_tonight`:
+// - The chair decided the evenings 200 and 700 days ahead. Only the first has a site, Jakarta.
+// - Siti reported a clear sky at 18:11 in Jakarta.
+// - In Lagos, Musa's sighting was withdrawn before tonight's decision, and Bilal's after it.
+const earlier_data = embed "earlier_data/"
+
+fn restart_on_earlier_data() {
+  kill()
+
+  // Every scene's calls have the same idempotency keys, so the saved ones have to expire first.
+  wait(72h)
+  for (name, bytes) in earlier_data { write_file("data/{name}", bytes) }
+  start([])
+}
+
+test "an early clear sky still counts, and a decision from months ahead can be corrected"
+    with scenarios {
+  play(() => {
+    restart_on_earlier_data()
+    chair = signed_in("chair")
+    for client in [copy chair, anonymous()] { expect statuses_for(client)[0] is some(:clear) }
+    for date in [days_later(200), days_later(700)] {
+      expect anonymous().send(Server.board.on(date)).decisions.size == 1
+      expect chair.send(Server.decisions.papers(date)).why_too_soon is none
+      chair.send(publishing(chair, :month_begins, date: date))
+      expect anonymous().send(Server.board.on(date)).decisions.map(decision => decision.ruling)
+        == [:month_begins, :thirty_days]
+    }
+  })
+}
+
+test "an earlier release's withdrawal raises the alert only if it came after the decision"
+    with scenarios {
+  play(() => {
+    restart_on_earlier_data()
+    chair = signed_in("chair")
+    shown = chair.send(Server.board.on(tonight)).reports
+    expect shown.map(report => (report.witness[..], report.undermines_decision))
+      == [("bilal", true), ("Musa", false), ("siti", false)]
+    chair.send(publishing(chair))
+    expect not chair.send(Server.board.on(tonight)).reports.any(it => it.undermines_decision)
+  })
+}
+
+test "an evening that an earlier release decided follows a rename until it's corrected"
+    with scenarios {
+  play(() => {
+    restart_on_earlier_data()
+    chair = signed_in("chair")
+    edit_site(chair, jakarta, site => { site.name = "Bandung" })
+    expect anonymous().send(Server.board.on(tonight)).sites[0].name == "Bandung"
+    chair.send(publishing(chair))
+    edit_site(chair, jakarta, site => { site.name = "Bogor" })
+    expect anonymous().send(Server.board.on(tonight)).sites[0].name == "Bandung"
   })
 }
