@@ -2,13 +2,14 @@
 import test_tabs { css }
 import server/scenarios { anonymous, kill, start, wait, write_file }
 import ./account { signed_in }
-import ./committee { jakarta, plan_tonight, wait_until }
+import ./committee { jakarta, member, plan_tonight, wait_until }
 import ./decisions { publishing }
 import ./evenings { days_later, tonight }
 import ./people { observer_at }
-import ./reports { seen_at, send_report, statuses_for }
+import ./reports { report_id, seen_at, send_report, statuses_for }
 import ./sites { edit_site }
 import ./board
+import ./reviews { give_review }
 
 // Starts the server and runs a scene.
 pub fn play(scene: fn()) {
@@ -37,6 +38,22 @@ test "every screen fits a phone, even with a long unbroken note" with scenarios,
       tab.visit(address)
       expect not tab.overflows_horizontally(css("html"))
     }
+  })
+}
+
+test "the alert for a withdrawn sighting fits a phone, even with a long unbroken name"
+    with scenarios, test_tabs {
+  play(() => {
+    (chair, maryam) = (plan_tonight(), member("maryam"))
+    wait_until("11:40")
+    maryam.send(Server.reports.relay(tonight, jakarta, "x".repeat(100), seen_at("18:30"), ""))
+    give_review(chair, report_id(jakarta))
+    chair.send(publishing(chair))
+    maryam.send(Server.reports.withdraw(report_id(jakarta)))
+    tab = chair.open_tab("/")
+    tab.resize(360, 740)
+    expect tab.has_text(css("main > :first-child"), "has been withdrawn")
+    expect not tab.overflows_horizontally(css("html"))
   })
 }
 

@@ -7,10 +7,11 @@ import ./announcement { EarlierDecisions, Verdict }
 import ./layout { Layout }
 import ./own_site { OwnSitePanel }
 import ./report_forms { RelayDialog }
-import ./report_lists { OtherReports, Sightings, SiteReports, WithdrawalAlerts }
+import ./report_lists { OtherReports, Sightings, SiteReports }
 import ./sky { Heading, Progress, Sky }
 import ./statuses { Tally }
 import ./timeline { Timeline }
+import ./withdrawal_alerts { WithdrawalAlerts }
 import ./words
 
 view FrontPage() at "/" in Layout {
@@ -45,11 +46,9 @@ view EveningBoard(board: Board) {
   live is_unsealed = board.audience is :committee or not board.decisions.is_empty()
 
   <title>{words.month(board.evening)}</title>
+  <WithdrawalAlerts shown={board.reports}/>
   <Banner board={board}/>
-  if board.audience is :committee {
-    <WithdrawalAlerts shown={board.reports}/>
-    <SightingAlert board={board}/>
-  }
+  if board.audience is :committee { <SightingAlert board={board}/> }
   if board.audience is :observer {
     <OwnSitePanel board={board}/>
     if not @is_unsealed and not board.reports.is_empty() {

@@ -8,8 +8,9 @@ import ../../src/board { Board }
 import ../../src/decisions { Evidence, Wording }
 import ../../src/records { Ruling }
 import ./layout { Layout }
-import ./report_lists { OtherReports, Sightings, WithdrawalAlerts }
+import ./report_lists { OtherReports, Sightings }
 import ./statuses { Tally, status_name }
+import ./withdrawal_alerts { WithdrawalAlerts }
 import ./words
 
 view DecisionScreen(date: Date) at "/evenings/{date}/decision" in Layout {

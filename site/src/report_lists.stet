@@ -32,17 +32,6 @@ pub view Sightings(shown: List<ShownReport>, now: Moment) {
   </section>
 }
 
-// This goes at the top of a screen, since a sighting's card may be far down it.
-pub view WithdrawalAlerts(shown: List<ShownReport>) {
-  for report in shown if report.undermines_decision {
-    <p class="alert danger" role="status">
-      <a href="#sightings">
-        "{report.witness}'s sighting at {report.site_name} stood when the decision was published, and has been withdrawn."
-      </a>
-    </p>
-  }
-}
-
 view SightingCard(report: ShownReport, now: Moment) {
   :seen(sighting) = report.finding else return
 
