@@ -171,6 +171,23 @@ test "when a sighting races two chairs, it either stops both or is marked as lat
   })
 }
 
+test "when a withdrawal races the chair, it either stops them or raises the alert" {
+  play(() => {
+    (chair, siti) = (plan_tonight(), observer_at(jakarta, "siti"))
+    wait_until("11:40")
+    send_report(siti, jakarta, seen_at("18:30"))
+    give_review(chair, report_id(jakarta))
+    people = [copy chair, siti]
+    racing = [publishing(chair, :month_begins), Server.reports.withdraw(report_id(jakarta))]
+    simulate(only: [], () => {
+      replies = tasks.map_index(2, i => people[i].post_call(racing[i]))
+      shown = people[0].send(Server.board.on(tonight)).reports[0]
+      expect shown.withdrawn_by == "siti"
+      expect shown.undermines_decision == (replies[0].status() < 300)
+    })
+  })
+}
+
 test "a decision is published once, even if the server crashes or its disk fails" {
   play(() => {
     chair = plan_tonight().with_header("idempotency-key", "the-decision")

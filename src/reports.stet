@@ -127,10 +127,7 @@ fn add(edit db: State, date: Date, site_id: SiteId, report: Report) {
       and report.received_at < clear_from(viewing) {
     clock = clear_from_by_site_clock(db, site_id, viewing)
     from = "{clock.hour.zero_pad(2)}:{clock.minute.zero_pad(2)}"
-    fail calls.invalid(
-      "It's too early to report a clear sky. That's taken from {from} site time.",
-      field: "finding",
-    )
+    fail calls.invalid("It's too early to report a clear sky. That's taken from {from} site time.")
   }
 
   if why_closed(db, date, site_id, report.received_at) is some(reason) {

@@ -377,6 +377,19 @@ test "a clear sky that's sent or phoned in early is refused, and the site goes o
   })
 }
 
+test "an observer who was too early with a clear sky only has to press again" with test_tabs {
+  play(() => {
+    (_, siti) = (plan_tonight(), observer_at(jakarta, "siti"))
+    wait_until("11:39")
+    tab = siti.open_tab("/")
+    tab.click("Clear sky, no crescent")
+    tab.click("Send report")
+    wait_until("11:40")
+    tab.click("Send report")
+    expect statuses(tab)[0] == "Clear, not seen"
+  })
+}
+
 test "both forms say from when a clear sky can be reported" with test_tabs {
   play(() => {
     (_, maryam, siti) = (plan_tonight(), member("maryam"), observer_at(jakarta, "siti"))
