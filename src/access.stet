@@ -135,6 +135,11 @@ pub fn report_rows(db: State, _: Staff) -> read ReportRows {
   db.report_rows()
 }
 
+// As its observer, or by entering what's phoned in.
+pub fn may_report_for(db: State, user: User, site_id: SiteId) -> Bool {
+  roles.is_on_committee(user.role) or db.postings.get(user.id) == site_id
+}
+
 pub fn check_is_posted_at(db: State, tx: Tx, site_id: SiteId) {
   if db.postings.get(tx.user_id) != site_id {
     fail calls.forbidden("You aren't posted to that site, so you can't report for it.")
