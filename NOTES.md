@@ -1,14 +1,7 @@
 # Notes
 
 ## Open questions
-The brief leaves these open. Each has been decided as it says here, and the owner may want otherwise.
-
-- **May the chair publish before every site has reported?** Yes, since one sighting in the east may settle the matter. The chair has to say that they aren't waiting, and the announcement shows which sites hadn't reported. Observers who are still to look can then read the other reports.
-- **What happens to a report that arrives after the decision?** It's kept, and marked as late. The decision stands unless the chair publishes a correction, and both stay on the record.
-- **What if a site's observers disagree?** Any sighting makes it a claimed sighting. Otherwise any report of cloud makes it cloud, even if another observer there had a clear sky.
-- **How many reviews does a sighting need?** One, which may be the chair's. The app doesn't count votes, and the chair's decision needn't follow the reviews.
-- **May the member who enters a phoned-in sighting review it?** No, since they type the witness's name, and could give their own sighting any name. So a chair who takes such a call needs another member's review before publishing, and a committee needs at least two people.
-- **Should a member be trusted not to review their own sighting in disguise?** They are. One can invite a second address of their own as an observer, or phone a colleague and give another name. A witness who joins the committee after phoning in can change their name, review, and change it back. A review shows only its author's present name, which can be made to look like another's. Requiring two reviews, or letting only a chair invite and rename people, would narrow all of these.
+There are none.
 
 ## Rules that must always hold
 
@@ -31,7 +24,7 @@ The brief leaves these open. Each has been decided as it says here, and the owne
 8. Publishing is refused if a sighting has arrived that this chair hasn't marked as read, even one that has been withdrawn.
 9. Publishing is refused while a sighting that stands has no review.
 10. A published decision is never edited or erased. Nor is a mark as read, and a review that a decision rested on stays on the record.
-11. What a decision told visitors never changes. An evening's first decision fixes its sites' names, wherever that evening is shown and through corrections too. Undecided evenings and the lists of sites and people follow a rename.
+11. What a decision told visitors never changes. An evening's first decision fixes its sites' names, wherever that evening is shown and through corrections too. Undecided evenings and the lists of sites and people follow a rename. README.md has the exception for evenings that an earlier release decided.
 
 ## Other rules that a user would notice
 - Nobody joins by themselves. The committee invites them by email.
@@ -40,6 +33,7 @@ The brief leaves these open. Each has been decided as it says here, and the owne
 - An evening can be planned from yesterday to two years ahead. There's one to a date, and its date can't be changed. It can be deleted until it has a report or a decision, and its month, year and time allowed can be edited until it has a decision.
 - Viewing times are entered by the site's own clock. They begin between noon and 3 in the morning, and last up to six hours. A time before noon is taken to be after that evening's midnight.
 - A site's viewing times are fixed once it has reported, or the decision is published. Until then, correcting the site's time zone moves them too.
+- If a site's observers disagree, any sighting makes it a claimed sighting. Otherwise any report of cloud makes it cloud, even if another observer there had a clear sky.
 - A site is overdue once its viewing time has ended, the evening's time allowed (15 minutes unless it's changed) has passed, and it has no report that stands.
 - "The last site" is the one that's due latest, among those that aren't overdue and either haven't reported or could still see the crescent. For an observer or a visitor, a sealed site counts until it's due.
 - A site may report before its viewing time ends. The board and the chair are then told that it could still see the crescent, and so is a visitor if the decision is published by then.
@@ -47,11 +41,16 @@ The brief leaves these open. Each has been decided as it says here, and the owne
 - Reports are taken until two days after the site's viewing time ends.
 - An observer has one report standing in an evening, even if they're moved to another site. To change it, they withdraw it and report again. They can send ten in an evening, counting those that they've withdrawn, and after that have to phone the committee.
 - A sighting can't be timed in the future. One that's timed outside the viewing time is taken, and flagged.
+- A sighting needs one review, which may be the chair's. The app doesn't count votes, and the chair's decision needn't follow the reviews.
+- The member who enters a phoned-in sighting can't review it, since they could give their own sighting any name. So a chair who takes such a call needs another member's review before publishing, and a committee needs at least two people.
+- Members are trusted not to review their own sighting in disguise, as by a second account or another name. A review shows only its author's present name, which can be made to look like another's.
 - If a sighting needs a review that a member may not give, its card tells them why, and that another member has to.
 - A member can change their review, which replaces it. If a decision has been published since the sighting came, the committee still sees the old one, below the new. When the chair reviews a sighting, that marks it as read.
+- The chair may publish before every site has reported, since one sighting in the east may settle the matter. They have to say that they aren't waiting, and the announcement shows which sites hadn't reported. Observers who are still to look can then read the other reports.
+- A report that arrives after the decision is kept, and marked as late. The decision stands unless the chair publishes a correction, and both stay on the record.
 - When a sighting that stood at the newest decision is withdrawn, whatever the ruling, the committee's board and the chair's decision screen have an alert that names the site and the witness. It shows beside any other, until the next decision. Nobody else gets it, and visitors read what they did before.
 - A review that's first given after the decision isn't marked as late.
-- The decision screen says beforehand if it's too soon to publish. A decision can always be corrected, even one that an earlier release took too soon.
+- The decision screen says beforehand if it's too soon to publish. It's never too soon for a correction, even of a decision that an earlier release took months ahead.
 - Publishing is also stopped if any report or review has changed since the chair's screen showed them. The chair can then press again.
 - The chair chooses one of two rulings, and writes a statement. The month's first day is the day after the evening, or else the old month completes thirty days and it's the day after that.
 - A visitor's page catches up every 15 seconds, and a signed-in one within about two.

@@ -13,7 +13,7 @@ The numbers are those of the rules in NOTES.md. The proofs are of the server. Th
 - A decision lists each observing site once, with the status that its reports and the time then gave it. It's "Clear, not seen" only if a report stands there, and all that stand say so (1).
 - No report is taken before its site's saved viewing time, and no clear sky while more than ten minutes of it remain (2). Working those times out from the site's clock, and back, is only tested.
 - A report comes from an observer at that site, with their own name and email address, or is marked as phoned in to the member who entered it (4). It says when it came, and is never changed, except to be withdrawn (5).
-- Nobody but a chair withdraws a report that someone else sent or entered, and a chair only one that was phoned in. Nobody outside the committee withdraws one of those (5).
+- Nobody but a chair withdraws a report that someone else sent or entered, and a chair only one that was phoned in. Nobody outside the committee withdraws a phoned-in report, even one that they entered (5).
 - An observer never has two reports standing in an evening, even at different sites, and sends at most ten. One that's phoned in for them isn't counted.
 - Nobody takes a name that's in use, and only the committee sets someone else's (4). Which spellings count as the same name is only tested.
 - Only the committee reviews, each as themselves. Nobody reviews a sighting that they sent or entered, or a phoned-in one whose witness has the name that they had then or have now (6). That goes by accounts and names, so it doesn't stop a member who uses a second account or another name (see NOTES.md).
@@ -31,6 +31,9 @@ The numbers are those of the rules in NOTES.md. The proofs are of the server. Th
 **Only tested,** mostly by scenes that run the real page and server.
 - That allowed actions succeed. src/model.tests plays generated evenings against a plain model, and compares what's accepted and what each person is shown.
 - That every byte of an outsider's replies is the same whether or not a sealed site has reported, withdrawn or had its sighting read. Sign-in is left out of that test, and nothing checks how long a reply takes. An observer's board takes about a microsecond longer for each of the evening's reports, sealed or not.
+- The alert for a sighting that's withdrawn after the decision, and that only the committee gets it. It's proved that a withdrawal saves how many decisions came before it. One from an earlier release goes by its time.
+- That reports, the plan and an observer's own panel name a site as the timeline does, and that a visitor's whole page reads the same until a correction (11).
+- That data from the last release opens and counts as it did. src/earlier_data has a sample.
 - Which account has which role, that only an observer who isn't disabled has a post, which evening the front page opens on, races, lost replies, crashes, the ruling in the list of evenings, and all that the page sends and shows, including the tally and the month's first day.
 
 ## The code
@@ -45,5 +48,6 @@ For a hosting service, run `stet release --verify --target x86_64-linux-gnu` and
 - HOST=0.0.0.0 serves other machines, and PORT is 8080 by default. HOSTS lists the names that people call it by, separated by commas, such as crescent.example.com. The server refuses any other, apart from an address or a local name such as localhost.
 - STET_BEHIND_PROXY=https says that a proxy in front of it handles TLS. With no proxy, as on a local network, set it to `none`. Passwords and cookies then travel unencrypted.
 - DATA is the folder that it saves in, which has to be on a disk that lasts. After the first start, set DATA_THERE=1, so that it won't start empty if that disk is missing. Back it up with `out/backup --from FOLDER --to NEW_FOLDER`, and never with cp.
+- Back up before an upgrade. A release from before decisions kept their sites' names refuses this one's data, so going back to it takes that backup.
 - ADMIN_EMAIL and ADMIN_PASSWORD add the first chair. Use an address that's yours, since its mail can reset the password. If no chair can sign in, a new address adds another.
 - SMTP is the mail relay's HOST:PORT, and SMTP_LOGIN is user:password@HOST if it needs a login. MAIL_FROM is the sender's address, and SITE_URL is where a mail's links lead.
