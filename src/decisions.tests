@@ -191,7 +191,7 @@ test "when a withdrawal races the chair, it either stops them or raises the aler
 test "a decision is published once, even if the server crashes or its disk fails" {
   play(() => {
     chair = plan_tonight().with_header("idempotency-key", "the-decision")
-    wait_until("11:10")
+    wait_until("08:00")  // One fault puts the clock back, and Jakarta still has to have begun.
     call = publishing(chair)
     _ = simulate(() => chair.post_call(call))
     chair.send(call)
