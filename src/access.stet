@@ -80,8 +80,8 @@ pub fn reports_at(db: State, user: User, date: Date, site_id: SiteId) -> List<(R
   }
 
   if not may_read_site(db, user, date, site_id) { return [] }
+  proof keys_have_site(db.report_rows(), date, site_id)
   keys = db.report_rows().keys_in(:under((date, site_id)))
-  prove every key in keys { key.0 == date and key.1 == site_id }
   keys.map(key => (key, report(db, user, key) else panic("the site isn't sealed")))
 }
 
@@ -109,9 +109,14 @@ pub fn own_reports(db: State, user: User, date: Date) -> List<(ReportKey, Report
   db.report_rows().keys_in(:under(date)).filter_map(key => (key, try own_report(db, user, key)))
 }
 
-// As a step beside those claims, this takes a long search.
-proof fn keys_have_date(rows: ReportRows, date: Date) {
+// As steps beside other claims, these two take a long search.
+
+pub proof fn keys_have_date(rows: ReportRows, date: Date) {
   claim every key in rows.keys_in(:under(date)) { key.0 == date }
+}
+
+proof fn keys_have_site(rows: ReportRows, date: Date, site_id: SiteId) {
+  claim every key in rows.keys_in(:under((date, site_id))) { key.0 == date and key.1 == site_id }
 }
 
 pub fn own_report(db: State, user: User, key: ReportKey) -> Report? fails nothing {

@@ -143,8 +143,8 @@ fn no_other_stands(db: State, key: ReportKey, user_id: Str) -> Bool {
     }
   }
 
+  proof access.keys_have_date(db.report_rows(), key.0)
   keys = db.report_rows().keys_in(:under(key.0))
-  prove every other_key in keys { other_key.0 == key.0 }
   keys.all(other_key => {
     other = opened(db.report_rows().get(other_key) else return true)
     other_key == key or not other.is_witnessed_by(user_id) or not other.stands()
