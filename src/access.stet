@@ -5,9 +5,9 @@ import time { Date }
 import server/backend { Staff, Tx, User }
 import server/private_rows
 import ./names
-import ./records { Report, ReportKey, Review, ReviewKey, SiteId }
+import ./records { Question, QuestionKey, Report, ReportKey, Review, ReviewKey, SiteId }
 import ./roles
-import ./state { ReportRows, State }
+import ./state { QuestionRows, ReportRows, State }
 
 pub fn check_is_chair(staff: Staff) {
   if not roles.is_chair(staff.role) { fail calls.forbidden("Only the chair can do that.") }
@@ -207,4 +207,51 @@ fn is_named_as_witness(db: State, user_id: Str, sighting: Report) -> Bool {
   sighting.is_relayed
     and db.names.get(user_id) is some(name)
     and names.key_of(name) == names.key_of(sighting.witness)
+}
+
+// ## Questions
+
+fn may_read_questions(db: State, user: User, key: ReportKey) -> Bool {
+  roles.is_on_committee(user.role) or own_report(db, user, key) is not none
+}
+
+// They're neither on the committee nor this sighting's witness. This is for claims, so it doesn't
+// call `may_read_questions`.
+pub spec fn is_outside_hearing(db: State, user: User, key: ReportKey) -> Bool {
+  is_witness = saved_report(db.report_rows(), key) is some(saved)
+    and not saved.is_relayed
+    and saved.entered_by == user.id
+  user.role < 1 and not is_witness
+}
+
+// What's saved, whoever may read it. Only a claim can call this.
+pub spec fn saved_question(rows: QuestionRows, key: QuestionKey) -> Question? {
+  stored = try rows.row(key)
+  stored.read(private_rows.read_as(stored.owner))
+}
+
+// A question that the user may not read is none, just as if it hadn't been asked.
+pub fn question(db: State, user: User, key: QuestionKey) -> Question? fails nothing {
+  claim if is_outside_hearing(db, user, (key.0, key.1, key.2)) {
+    result is none
+  } else {
+    identical(result, saved_question(db.question_rows(), key))
+  }
+
+  if not may_read_questions(db, user, (key.0, key.1, key.2)) { return none }
+  stored = try db.question_rows().get(key)
+  stored.read(private_rows.read_as(stored.owner))
+}
+
+// A sighting's questions with their numbers, oldest first, or none if the user may not read them.
+pub fn questions_on(db: State, user: User, key: ReportKey) -> List<(Int, Question)> fails nothing {
+  claim if is_outside_hearing(db, user, key) { result.is_empty() }
+
+  if not may_read_questions(db, user, key) { return [] }
+  keys = db.question_rows().keys_in(:under(key))
+  keys.map(asked => (asked.3, question(db, user, asked) else panic("its key has just been listed")))
+}
+
+pub fn may_answer(user_id: Str, rank: Int, sighting: Report) -> Bool {
+  if sighting.is_relayed { roles.is_on_committee(rank) } else { sighting.entered_by == user_id }
 }

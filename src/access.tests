@@ -8,6 +8,7 @@ import ./decisions { publishing }
 import ./evenings { days_later, shawwal, tonight }
 import ./main { play }
 import ./people { Post, invited, observer_at }
+import ./questions { move_to_lagos, put_question }
 import ./records { Note }
 import ./reports { report_id, seen_at, send_report }
 import ./reviews { ReviewDetails, give_review }
@@ -27,6 +28,7 @@ test "each route keeps sites apart, and each role in its place" {
     :shared("/_calls/board/*"),
     // Every site numbers its reports from 1, so it's `site_id` that says whose one is.
     :shared_input("POST /_calls/reports/withdraw", "number"),
+    :shared_input("POST /_calls/questions/answer", "number"),
   ])
 }
 
@@ -35,6 +37,7 @@ test "each route keeps sites apart, and each role in its place" {
 const not_for_observers = """
   /_calls/* except /_calls/account/* /_calls/reset/* /_calls/session /_calls/sign_out
   /_calls/board/* /_calls/evenings/list /_calls/reports/submit /_calls/reports/withdraw
+  /_calls/questions/answer
   """
 
 const only_for_chairs = """
@@ -74,6 +77,11 @@ fn set_up_site(name: Str) -> Customer {
   observer.send(Server.reports.withdraw(report_id(site_id)))
   send_report(observer, site_id, seen_at("20:30"), note: "{name} saw it")
   give_review(chair, report_id(site_id, 2))
+  for _ in 0..2 {
+    clerk.send(Server.questions.ask(report_id(site_id, 2), "Where, {name}?"))
+  }
+
+  observer.send(Server.questions.answer(report_id(site_id, 2), 1, "Over {name}'s hill"))
   chair.send(Server.evenings.plan(days_later(site_id), shawwal))
   chair.send(Server.evenings.delete(days_later(site_id), Seen.of(shawwal)))
   chair.send(publishing(chair, is_not_waiting: false, date: days_later(-1)))
@@ -83,7 +91,7 @@ fn set_up_site(name: Str) -> Customer {
     staff_only: [
       "/_calls/people/*", "/_calls/sites/*", "/_calls/viewings/*", "/_calls/reviews/*",
       "/_calls/decisions/*", "/_calls/reports/relay", "/_calls/evenings/plan",
-      "/_calls/evenings/update", "/_calls/evenings/delete",
+      "/_calls/evenings/update", "/_calls/evenings/delete", "/_calls/questions/ask",
     ],
     refused: [
       (signed_out, "/_calls/account/my_name"),
@@ -204,6 +212,58 @@ test "even after the decision, only the committee can tell what a review said" {
 
     chair.send(publishing(chair))
     _ = siti.send(Server.board.on(tonight))
+  })
+}
+
+test "nobody but the committee and the witness can tell that a question was asked or answered" {
+  set_time_limit(5m)
+  is_answer = each(false, true)
+  two_worlds.run(
+    play,
+    worlds => {
+      (chair, maryam) = (plan_tonight(), member("maryam"))
+      (siti, dewi) = (observer_at(jakarta, "siti"), observer_at(jakarta, "dewi"))
+      wait_until("11:20")
+      send_report(siti, jakarta, seen_at("18:20"))
+      answering = Server.questions.answer(report_id(jakarta), 1, "Up and to the left")
+      asking = Server.questions.ask(report_id(jakarta), "Which way did the horns point?")
+      if is_answer { put_question(maryam) }
+      move_to_lagos(chair, "siti")
+      (owner, secret) = if is_answer { (siti, copy answering) } else { (maryam, copy asking) }
+      outsiders = [dewi, anonymous()]
+      _ = worlds.secretly(owner: owner, outsiders: outsiders, () => owner.post_call(secret))
+
+      for is_decided in [false, true] {
+        if is_decided {
+          give_review(chair, report_id(jakarta))
+          chair.send(publishing(chair))
+        }
+
+        for outsider in outsiders {
+          _ = (outsider.post_call(asking), outsider.post_call(answering))
+          _ = outsider.send(Server.board.on(tonight))
+        }
+      }
+    },
+    except: [sign_in_route],
+  )
+}
+
+test "a witness can't tell which member asked" {
+  set_time_limit(5m)
+  two_worlds.run(play, worlds => {
+    (chair, maryam, siti) = (plan_tonight(), member("maryam"), observer_at(jakarta, "siti"))
+    wait_until("11:20")
+    send_report(siti, jakarta, seen_at("18:20"))
+    asking = Server.questions.ask(report_id(jakarta), "How high was it?")
+    _ = worlds.secretly_either(
+      owner: chair,
+      outsiders: [copy siti],
+      () => chair.post_call(asking),
+      () => maryam.post_call(asking),
+    )
+
+    siti.send(Server.questions.answer(report_id(jakarta), 1, "Two fingers up"))
   })
 }
 

@@ -15,16 +15,18 @@ import server/saved_state
 import ./access
 import ./decisions
 import ./people
+import ./questions
 import ./reports
 import ./reviews
 import ./routes
 import ./state { database }
 
-// Only these can look inside a saved report or review. This doesn't cover a copy of what's in one.
+// Only these can look inside a saved report, review or question. This doesn't cover a copy of what's in one.
 claim never uses private_rows.read_as except [
   access.report,
   access.own_report,
   access.review,
+  access.question,
   state.State.rules,
 ]
 
@@ -49,11 +51,20 @@ claim never uses state.State.review_rows except [
 
 claim never uses state.State.reading_rows except [access.is_read_by, state.State.rules]
 
+// These two claim that they give nothing, except to the committee or the witness.
+claim never uses state.State.question_rows except [
+  access.question,
+  access.questions_on,
+  state.State.rules,
+]
+
 // The rules would let any of the committee's mutations fill in a silent site's report, or mark a
 // sighting as read for the chair. These say that each takes a call that's meant for it.
 claim never uses state.State.add_report except [reports.submit, reports.relay]
 claim never uses state.State.put_report except [reports.withdraw]
 claim never uses state.State.note_reading except [reviews.give, reviews.mark_read]
+claim never uses state.State.add_question except [questions.ask]
+claim never uses state.State.put_question except [questions.answer]
 
 // The app never declares the month: no other mutation or job can add a decision.
 claim never uses state.State.add_decision except [decisions.publish]

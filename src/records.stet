@@ -85,6 +85,17 @@ pub data Review { opinion: Opinion, reason: Note, earlier: List<EarlierReview> =
 
 pub data EarlierReview { opinion: Opinion, reason: Note, replaced_at: Moment }
 
+pub type Message = Text
+  where not it.is_blank() and it.char_count() <= 1_000, "Enter up to 1,000 characters."
+
+// A sighting's key, and then a number from 1.
+pub type QuestionKey = (Date, SiteId, Int, Int)
+
+// `asked_by` and `written_by` are user ids.
+pub data Question { text: Message, asked_by: Text, asked_at: Moment, answer: Answer? = none }
+
+pub data Answer { text: Message, written_by: Text, answered_at: Moment }
+
 // The month's first day is the day after the evening, or else the old month completes thirty days,
 // and it's the day after that.
 pub type Ruling = month_begins | thirty_days

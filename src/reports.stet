@@ -6,7 +6,7 @@ import ./access
 import ./account
 import ./names
 import ./records {
-  Finding, Note, Report, ReportKey, SiteId, UserName, Viewing, Withdrawal, max_reports_an_evening,
+  Finding, Note, QuestionKey, Report, ReportKey, SiteId, UserName, Viewing, Withdrawal, max_reports_an_evening,
 }
 import ./site_clock
 import ./sites
@@ -19,6 +19,29 @@ pub fn ReportId.new(key: ReportKey) -> ReportId {
 }
 
 pub fn ReportId.row_key(self) -> ReportKey { (@date, @site_id, @number) }
+
+pub fn ReportId.question_key(self, question: Int) -> QuestionKey {
+  (@date, @site_id, @number, question)
+}
+
+// A witness still finds their own, after a move to another site.
+pub fn find(db: State, user: User, id: ReportId) -> Report {
+  access.report(db, user, id.row_key())
+    else access.own_report(db, user, id.row_key())
+    else fail calls.not_found("There's no such report.")
+}
+
+pub fn find_sighting(db: State, user: User, id: ReportId) -> Report {
+  if access.report(db, user, id.row_key()) is some(report) and report.is_sighting() {
+    return report
+  }
+
+  fail calls.not_found("There's no such sighting.")
+}
+
+pub fn check_stands(claimed: Report) {
+  if not claimed.stands() { fail calls.invalid("That sighting has been withdrawn.") }
+}
 
 // `site_id` is the site that the observer's screen showed, in case they've been moved since.
 export mutation submit(
@@ -177,10 +200,7 @@ pub fn why_closed(db: State, date: Date, site_id: SiteId, now: Moment) -> Text? 
 
 // A report can't be edited, so its id is enough to say what the person saw.
 export mutation withdraw(user: User, edit db: State, edit tx: Tx, id: ReportId) {
-  report = access.report(db, user, id.row_key())
-    else access.own_report(db, user, id.row_key())
-    else fail calls.not_found("There's no such report.")
-
+  report = find(db, user, id)
   if not access.may_withdraw(tx.user_id, tx.role, report) {
     fail calls.forbidden(
       if report.is_relayed {

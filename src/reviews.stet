@@ -44,7 +44,7 @@ export mutation give(
   change: Edit<ReviewDetails?>,
 ) -> ReviewDetails? {
   user = User.of_staff(staff)
-  report = sighting(db, user, id)
+  report = reports.find_sighting(db, user, id)
   if access.review_refusal(db, tx.user_id, report) is some(reason) { fail calls.forbidden(reason) }
 
   key = (id.date, id.site_id, id.number, tx.user_id)
@@ -74,14 +74,6 @@ export mutation give(
 // says that they've read it, by this or by reviewing it, before they can publish.
 export mutation mark_read(staff: Staff, edit db: State, edit tx: Tx, id: ReportId) {
   access.check_is_chair(staff)
-  _ = sighting(db, User.of_staff(staff), id)
+  _ = reports.find_sighting(db, User.of_staff(staff), id)
   db.note_reading((id.date, id.site_id, id.number, tx.user_id), tx.now)
-}
-
-fn sighting(db: State, user: User, id: ReportId) -> Report {
-  if access.report(db, user, id.row_key()) is some(report) and report.is_sighting() {
-    return report
-  }
-
-  fail calls.not_found("There's no such sighting.")
 }

@@ -7,6 +7,7 @@ import ./board
 import ./decisions
 import ./evenings
 import ./people
+import ./questions
 import ./reports
 import ./reset
 import ./reviews
@@ -28,6 +29,7 @@ pub fn add(edit router: backend.Router) {
   decisions.add_routes(edit router)
   evenings.add_routes(edit router)
   people.add_routes(edit router)
+  questions.add_routes(edit router)
   reports.add_routes(edit router)
   reset.add_routes(edit router)
   reviews.add_routes(edit router)

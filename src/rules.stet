@@ -7,7 +7,7 @@ import ./access
 import ./announcements
 import ./names
 import ./records {
-  EarlierReview, Finding, Report, ReportKey, SiteId, SiteStanding, Withdrawal,
+  EarlierReview, Finding, Question, Report, ReportKey, SiteId, SiteStanding, Withdrawal,
   max_reports_an_evening,
 }
 import ./roles
@@ -239,6 +239,48 @@ pub fn reviews_stay(before: State, after: State, tx: Tx) -> Bool {
 
 pub fn readings_stay(before: State, after: State) -> Bool {
   after.reading_rows().all_old_rows(before.reading_rows(), _ => false)
+}
+
+// ## Questions
+
+pub fn questions_are_own(before: State, after: State, tx: Tx) -> Bool {
+  after.question_rows().all_changes(before.question_rows(), (key, old_row, new_row) => {
+    if old_row is not none { return true }
+    question = opened(new_row else return true)
+    report = opened(before.report_rows().get((key.0, key.1, key.2)) else return false)
+    roles.is_on_committee(tx.role)
+      and report.finding is :seen(_)
+      and report.withdrawal is none
+      and question.asked_by == tx.user_id
+      and question.asked_at == tx.now
+      and question.answer is none
+  })
+}
+
+pub fn questions_stay(before: State, after: State, tx: Tx) -> Bool {
+  after.question_rows().all_changes(before.question_rows(), (_, old_row, new_row) => {
+    was = opened(old_row else return true)
+    saved = opened(new_row else return false)
+    answer = saved.answer else return false
+    was.answer is none
+      and saved == Question { ..was, answer }
+      and answer.written_by == tx.user_id
+      and answer.answered_at == tx.now
+  })
+}
+
+// This doesn't call `access.may_answer`, or a slip there would be in the rule too.
+pub fn answers_are_own(before: State, after: State, tx: Tx) -> Bool {
+  after.question_rows().all_changes(before.question_rows(), (key, old_row, _) => {
+    if old_row is none { return true }
+    report = opened(before.report_rows().get((key.0, key.1, key.2)) else return false)
+    report.withdrawal is none
+      and if report.is_relayed {
+        roles.is_on_committee(tx.role)
+      } else {
+        report.entered_by == tx.user_id
+      }
+  })
 }
 
 // ## Decisions

@@ -6,12 +6,14 @@ import server/private_rows { Private }
 import server/saved_state
 import server/store
 import ./records {
-  Decision, Evening, Report, ReportKey, Review, ReviewKey, Site, SiteId, UserName, Viewing,
+  Decision, Evening, Question, QuestionKey, Report, ReportKey, Review, ReviewKey, Site, SiteId,
+  UserName, Viewing,
 }
 import ./roles { Role }
 import ./rules
 
 pub type ReportRows = store.Table<ReportKey, Private<Report>>
+pub type QuestionRows = store.Table<QuestionKey, Private<Question>>
 
 pub type State {
   // By user id. Show these to others, and not email addresses.
@@ -21,10 +23,11 @@ pub type State {
   pub evenings: store.Table<Date, Evening> = store.Table(),
   pub viewings: store.Table<(Date, SiteId), Viewing> = store.Table(),
 
-  // These three are private, since even a key or a count would give a sealed site away.
+  // These are private, since even a key or a count would give a sealed site away.
   reports: ReportRows = store.Table(),
   reviews: store.Table<ReviewKey, Private<Review>> = store.Table(),
   readings: store.Table<ReviewKey, Moment> = store.Table(),  // when each sighting was first read
+  questions: QuestionRows = store.Table(),
 
   pub readonly decisions: store.Table<(Date, Int), Decision> = store.Table(),  // numbered from 1
 }
@@ -42,8 +45,9 @@ pub fn State.add_decision(edit self, date: Date, decision: Decision) {
 pub fn State.report_rows(self) -> read ReportRows { @reports }
 pub fn State.review_rows(self) -> read store.Table<ReviewKey, Private<Review>> { @reviews }
 pub fn State.reading_rows(self) -> read store.Table<ReviewKey, Moment> { @readings }
+pub fn State.question_rows(self) -> read QuestionRows { @questions }
 
-// These four return nothing, so they can't tell their caller what's in a table.
+// These return nothing, so they can't tell their caller what's in a table.
 
 pub fn State.add_report(edit self, date: Date, site_id: SiteId, report: Report) {
   number = @reports.count_under((date, site_id)) + 1
@@ -61,6 +65,15 @@ pub fn State.put_review(edit self, key: ReviewKey, review: Review) {
 // The first time is the one that's kept, since it shows that the reading came before the decision.
 pub fn State.note_reading(edit self, key: ReviewKey, now: Moment) {
   if not @readings.has(key) { @readings.put(key, now) }
+}
+
+pub fn State.add_question(edit self, key: ReportKey, question: Question) {
+  number = @questions.count_under(key) + 1
+  @questions.insert((key.0, key.1, key.2, number), Private("committee", question))
+}
+
+pub fn State.put_question(edit self, key: QuestionKey, question: Question) {
+  @questions.put(key, Private("committee", question))
 }
 
 pub const database = saved_state.Database<State>.new()
@@ -92,6 +105,7 @@ pub State is saved_state.Stored {
       reports: _,
       reviews: _,
       readings: _,
+      questions: _,
       decisions: _,
     } = after
 
@@ -174,6 +188,23 @@ pub State is saved_state.Stored {
     readings_stay = rules.readings_stay(before, after)
     proved_readings_stay = tx.keeps_rule("a mark as read is never changed or erased", readings_stay)
     proved require proved_readings_stay
+
+    own_questions = rules.questions_are_own(before, after, tx)
+    proved_own_questions =
+      tx.keeps_rule("a member questions a standing sighting, as themselves", own_questions)
+    proved require proved_own_questions
+
+    questions_stay = rules.questions_stay(before, after, tx)
+    proved_questions_stay =
+      tx.keeps_rule("a question can be answered once, but not changed", questions_stay)
+    proved require proved_questions_stay
+
+    own_answers = rules.answers_are_own(before, after, tx)
+    proved_own_answers = tx.keeps_rule(
+      "a standing sighting's witness answers, or a member if it was phoned in",
+      own_answers,
+    )
+    proved require proved_own_answers
 
     chair_publishes = rules.chair_publishes(before, after, tx)
     proved_chair = tx.keeps_rule("only the chair publishes, and a decision stays", chair_publishes)

@@ -1,7 +1,7 @@
 // These tests break each rule on purpose. The mutations never do, so nothing else would notice if
 // one were weakened or removed. Each names the rule, so that another can't refuse in its place.
 import ./evenings { days_later, tonight }
-import ./records { EarlierReview, Finding, Ruling, SiteName, SiteStanding, Withdrawal }
+import ./records { Answer, EarlierReview, Finding, Ruling, SiteName, SiteStanding, Withdrawal }
 import ./status { Status, report_of, seen, withdrawn }
 
 const ramadan = Evening { month: :ramadan, year: 1448, grace_minutes: 15 }
@@ -240,6 +240,77 @@ test "a sighting is marked as read by its reader, once it has come" {
   expect broken_by("idris", :chair, db => db.readings.put((tonight, 1, 1, "idris"), now)) is none
   expect broken_by("maryam", :member, db => db.readings.put((tonight, 1, 1, "idris"), now)) == rule
   expect broken_by("idris", :chair, db => db.readings.put((tonight, 1, 2, "idris"), now)) == rule
+}
+
+fn asked_by(user_id: Str) -> Question {
+  Question { text: "How high?", asked_by: user_id, asked_at: at_hour(19) }
+}
+
+fn answered_by(user_id: Str) -> Question {
+  answer = Answer { text: "Low", written_by: user_id, answered_at: at_hour(19) }
+  Question { ..asked_by("maryam"), answer }
+}
+
+// It's the first question on Omar's sighting.
+fn put_question(edit db: State, question: Question) {
+  db.questions.put((tonight, 1, 1, 1), Private("committee", question))
+}
+
+test "a member questions a standing sighting, as themselves" {
+  rule = "a member questions a standing sighting, as themselves"
+  honest = asked_by("maryam")
+  expect broken_by("maryam", :member, db => put_question(edit db, honest)) is none
+  expect broken_by("maryam", :observer, db => put_question(edit db, honest)) == rule
+  for forged in [
+    asked_by("idris"),
+    Question { ..honest, asked_at: at_hour(18) },
+    answered_by("omar"),
+  ] {
+    expect broken_by("maryam", :member, db => put_question(edit db, forged)) == rule
+  }
+
+  var before = sample_state()
+  put_report(edit before, 1, 1, each(withdrawn(report_of(seen)), report_of(:cloud)))
+  expect broken_from(before, "maryam", :member, db => put_question(edit db, honest)) == rule
+}
+
+test "a question can be answered once, but not changed" {
+  rule = "a question can be answered once, but not changed"
+  var before = sample_state()
+  put_question(edit before, asked_by("maryam"))
+  honest = answered_by("omar")
+  expect broken_from(before, "omar", :observer, db => put_question(edit db, honest)) is none
+  expect broken_from(before, "omar", :chair, db => db.questions.remove((tonight, 1, 1, 1))) == rule
+
+  backdated = Answer { text: "Low", written_by: "omar", answered_at: at_hour(18) }
+  for forged in [
+    Question { ..honest, text: "How low?" }, Question { ..honest, answer: backdated },
+    answered_by("zaid"), asked_by("omar"),
+  ] {
+    expect broken_from(before, "omar", :chair, db => put_question(edit db, forged)) == rule
+  }
+
+  put_question(edit before, Question { ..honest, answer: backdated })
+  expect broken_from(before, "omar", :chair, db => put_question(edit db, honest)) == rule
+}
+
+test "a standing sighting's witness answers, or a member if it was phoned in" {
+  rule = "a standing sighting's witness answers, or a member if it was phoned in"
+  sent = report_of(seen)
+  (report, by, allowed): (Report, Text, List<Role>) = each(
+    (sent, "omar", [:observer, :member, :chair]),
+    (sent, "zaid", []),
+    (withdrawn(sent), "omar", []),
+    (relayed(sent), "omar", [:member, :chair]),
+    (relayed(sent), "zaid", [:member, :chair]),
+  )
+  var before = sample_state()
+  put_report(edit before, 1, 1, report)
+  put_question(edit before, asked_by("maryam"))
+  for role in Role.all {
+    expected: Text? = if allowed.has(role) { none } else { rule }
+    expect broken_from(before, by, role, db => put_question(edit db, answered_by(by))) == expected
+  }
 }
 
 fn decision_by(chair_id: Str, ruling: Ruling = :month_begins) -> Decision {

@@ -4,6 +4,7 @@ import server/backend { User }
 import ./access
 import ./account
 import ./announcements
+import ./questions { ShownQuestion }
 import ./records { Finding, Report, ReportKey }
 import ./reports { ReportId }
 import ./reviews { ShownReview }
@@ -30,6 +31,9 @@ pub data ShownReport {
   may_review: Bool,
   why_others_review: Text?,  // if it needs a review that this member may not give
   may_withdraw: Bool,
+  questions: List<ShownQuestion>,
+  may_ask: Bool,
+  may_answer: Bool,
 }
 
 // The newest is first.
@@ -59,6 +63,8 @@ fn shown(db: State, user: User, key: ReportKey, report: Report) -> ShownReport {
       }
   }
 
+  claim if succeeds and access.is_outside_hearing(db, user, key) { result.questions.is_empty() }
+
   given = reviews.of_report(db, user, key)
   is_for_review = report.is_sighting() and access.audience(user) is :committee
   needs_review = is_for_review and report.stands() and given.is_empty()
@@ -84,6 +90,11 @@ fn shown(db: State, user: User, key: ReportKey, report: Report) -> ShownReport {
     may_review: is_for_review and refusal is none,
     why_others_review: if needs_review { refusal } else { none },
     may_withdraw: report.stands() and access.may_withdraw(user.id, user.role, report),
+    questions: if report.is_sighting() { questions.of_report(db, user, key) } else { [] },
+    may_ask: is_for_review and report.stands(),
+    may_answer: report.is_sighting()
+      and report.stands()
+      and access.may_answer(user.id, user.role, report),
   }
 }
 

@@ -1,0 +1,143 @@
+import calls { Edit }
+import tasks
+import server/scenarios { TestClient, anonymous, kill, start }
+import ./committee { jakarta, lagos, member, plan_tonight, wait_until }
+import ./decisions { publishing }
+import ./evenings { tonight }
+import ./main { play }
+import ./people { Post, id_of, observer_at }
+import ./reports { report_id, seen_at, send_report }
+import ./board
+
+with scenarios
+
+// These three are about Jakarta's first report.
+
+pub fn put_question(asker: TestClient, text: Message = "How high was it?") {
+  asker.send(Server.questions.ask(report_id(jakarta), text))
+}
+
+pub fn give_answer(witness: TestClient, number: Int = 1, text: Message = "Two fingers up") {
+  witness.send(Server.questions.answer(report_id(jakarta), number, text))
+}
+
+fn questions_for(reader: TestClient) -> List<ShownQuestion> {
+  shown = reader.send(Server.board.on(tonight)).reports
+  shown.first_where(report => report.id == report_id(jakarta))?.questions else []
+}
+
+pub fn move_to_lagos(chair: TestClient, name: Str) {
+  change = Edit.of(Post { site_id: jakarta }, Post { site_id: lagos })
+  _ = chair.send(Server.people.post(id_of(chair, name), change))
+}
+
+// A call can't be built with text that its type refuses, so this goes round that.
+fn post_text(sender: TestClient, route: Str, number: Str, text: Str) -> Int {
+  id = `{"date":"2027-03-01","site_id":3,"number":1}`
+  sender.post("/_calls/questions/{route}", "\{\"id\":{id},{number}\"text\":\"{text}\"}").status()
+}
+
+test "a member asks, and only the witness answers, once, even after moving site" {
+  play(() => {
+    (chair, maryam) = (plan_tonight(), member("maryam"))
+    (siti, dewi) = (observer_at(jakarta, "siti"), observer_at(jakarta, "dewi"))
+    wait_until("11:20")
+    send_report(siti, jakarta, seen_at("18:20"))
+    put_question(maryam, "Which way did the horns point?")
+    expect questions_for(siti).map(it => (it.text[..], it.asked_by))
+      == [("Which way did the horns point?", none)]
+    expect questions_for(chair)[0].asked_by == "maryam" and questions_for(dewi).is_empty()
+
+    for observer in [copy dewi, copy siti] {
+      expect put_question(observer) fails e and e.kind is :forbidden
+    }
+
+    expect give_answer(dewi) fails e and e.kind is :not_found
+    expect give_answer(maryam) fails e and e.kind is :forbidden
+    expect give_answer(siti, 2) fails e and e.kind is :not_found
+
+    move_to_lagos(chair, "siti")
+    give_answer(siti, 1, "Up and to the left")
+    expect give_answer(siti) fails e and e.message == "That question has already been answered."
+    kill()
+    start([])
+    for reader in [siti, chair] {
+      expect questions_for(reader)[0].answer is some(given)
+        and (given.text[..], given.written_by[..]) == ("Up and to the left", "siti")
+    }
+  })
+}
+
+test "a question or an answer has up to 1,000 characters, and isn't blank" {
+  play(() => {
+    (chair, siti) = (plan_tonight(), observer_at(jakarta, "siti"))
+    wait_until("11:20")
+    send_report(siti, jakarta, seen_at("18:20"))
+    for (sender, route, number) in [(copy chair, "ask", ""), (siti, "answer", `"number":1,`)] {
+      for text in ["", " \u{a0}", "ق".repeat(1_001)] {
+        expect post_text(sender, route, number, text) == 400
+      }
+
+      expect post_text(sender, route, number, "ق".repeat(1_000)) < 300
+    }
+
+    expect questions_for(chair).map(it => it.answer?.text.char_count()) == [some(1_000)]
+  })
+}
+
+test "any member enters the answer for a phoned-in sighting, and no observer does or reads it" {
+  play(() => {
+    (chair, maryam, noor) = (plan_tonight(), member("maryam"), member("noor"))
+    siti = observer_at(jakarta, "siti")
+    wait_until("11:20")
+    noor.send(Server.reports.relay(tonight, jakarta, "siti", seen_at("18:20"), ""))
+    put_question(maryam)
+    chair.send(Server.people.set_role(id_of(chair, "noor"), :observer))
+    for observer in [siti, noor] {
+      expect give_answer(observer) fails e and e.kind is :not_found
+      expect questions_for(observer).is_empty()
+    }
+
+    give_answer(maryam)
+    expect questions_for(chair)[0].answer?.written_by == "maryam"
+  })
+}
+
+test "only a sighting that stands takes a question or an answer, and those stay on the record" {
+  play(() => {
+    (chair, siti) = (plan_tonight(), observer_at(jakarta, "siti"))
+    wait_until("11:20")
+    expect put_question(chair) fails e and e.kind is :not_found
+    if each(false, true) { chair.send(publishing(chair)) }
+    send_report(siti, jakarta, seen_at("18:20"))
+    put_question(chair)
+    siti.send(Server.reports.withdraw(report_id(jakarta)))
+    expect put_question(chair) fails e and e.message == "That sighting has been withdrawn."
+    expect give_answer(siti) fails e and e.message == "That sighting has been withdrawn."
+    expect questions_for(chair).size == 1 and questions_for(siti).size == 1
+
+    send_report(siti, jakarta, :cloud)
+    expect chair.send(Server.questions.ask(report_id(jakarta, 2), "Why?")) fails e
+      and e.kind is :not_found
+  })
+}
+
+test "when two members each ask and answer at once, both questions are kept, and one answer" {
+  play(() => {
+    members = [plan_tonight(), member("maryam")]
+    wait_until("11:20")
+    members[0].send(Server.reports.relay(tonight, jakarta, "Adi", seen_at("18:20"), ""))
+    answers: List<Message> = ["Left", "Right"]
+    simulate(only: [], () => {
+      were_taken = tasks.map_index(2, i => {
+        _ = members[i].post_call(Server.questions.ask(report_id(jakarta), "Which way?"))
+        members[i].post_call(Server.questions.answer(report_id(jakarta), 1, answers[i])).status()
+          < 300
+      })
+
+      expect were_taken[0] != were_taken[1]
+      kept = if were_taken[0] { "Left" } else { "Right" }
+      expect questions_for(members[0]).map(it => it.answer?.text else "") == [kept, ""]
+    })
+  })
+}
