@@ -1,6 +1,7 @@
 import calls { Edit }
 import tasks
-import server/scenarios { TestClient, anonymous, kill, start }
+import test_tabs { css }
+import server/scenarios { TestClient, becomes_true, kill, start, wait }
 import ./committee { jakarta, lagos, member, plan_tonight, wait_until }
 import ./decisions { publishing }
 import ./evenings { tonight }
@@ -139,5 +140,70 @@ test "when two members each ask and answer at once, both questions are kept, and
       kept = if were_taken[0] { "Left" } else { "Right" }
       expect questions_for(members[0]).map(it => it.answer?.text else "") == [kept, ""]
     })
+  })
+}
+
+// ## Through the page
+
+test "a member asks from the card, and the witness answers at the top of her board" with test_tabs {
+  play(() => {
+    (chair, maryam) = (plan_tonight(), member("maryam"))
+    (siti, dewi) = (observer_at(jakarta, "siti"), observer_at(jakarta, "dewi"))
+    wait_until("11:20")
+    send_report(siti, jakarta, seen_at("18:20"))
+    (office, hillside, neighbor) = (maryam.open_tab("/"), siti.open_tab("/"), dewi.open_tab("/"))
+    office.click("Question siti's sighting")
+    office.type("Your question", "Which way did the horns point?")
+    office.click("Send question")
+    expect becomes_true(5s, () => hillside.is_visible("Which way did the horns point?"))
+    expect hillside.texts(css(".questions small")) == ["Asked by the committee at 11:20 AM"]
+    expect not hillside.received_text().contains("maryam")
+    expect not hillside.is_visible("Ask a question") and not office.is_visible("Enter the answer")
+    expect office.count(css(".waiting")) == 0
+
+    move_to_lagos(chair, "siti")
+    wait_until("11:25")
+    hillside.type("Your answer to question 1", " ")
+    hillside.click("Send answer to question 1")
+    expect questions_for(chair)[0].answer is none
+    hillside.type("Your answer to question 1", "Up and to the left")
+    hillside.click("Send answer to question 1")
+    expect hillside.count(css(".waiting")) == 0 and hillside.is_visible("Up and to the left")
+    expect becomes_true(5s, () => office.is_visible("Up and to the left"))
+    expect office.texts(css(".questions small"))
+      == ["Asked by maryam at 11:20 AM", "Answered by siti at 11:25 AM"]
+    expect not neighbor.received_text().contains("horns point")
+    expect not neighbor.received_text().contains("to the left")
+  })
+}
+
+test "a member enters a caller's answer, and the card says who did" with test_tabs {
+  play(() => {
+    (chair, maryam) = (plan_tonight(), member("maryam"))
+    wait_until("11:20")
+    chair.send(Server.reports.relay(tonight, jakarta, "Adi", seen_at("18:20"), ""))
+    for _ in 0..2 { put_question(chair) }
+    tab = maryam.open_tab("/")
+    expect tab.count(css(".waiting")) == 0
+    tab.click("Enter the answer to question 2 for Adi")
+    tab.type("Their answer", "Just over the sea")
+    tab.click("Save answer")
+    expect questions_for(chair).map(it => it.answer?.text else "") == ["", "Just over the sea"]
+    expect tab.is_visible("Answer entered by maryam at 11:20 AM")
+  })
+}
+
+test "a question whose reply is lost isn't asked twice" with test_tabs {
+  play(() => {
+    (chair, siti) = (plan_tonight(), observer_at(jakarta, "siti"))
+    wait_until("11:20")
+    send_report(siti, jakarta, seen_at("18:20"))
+    tab = chair.open_tab("/")
+    tab.click("Question siti's sighting")
+    tab.type("Your question", "How high was it?")
+    tab.set_network(:lost_reply(1))
+    tab.click("Send question")
+    wait(45s)
+    expect questions_for(chair).size == 1 and tab.count(css("dialog")) == 0
   })
 }

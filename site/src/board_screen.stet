@@ -6,6 +6,7 @@ import ../../src/board { Board }
 import ./announcement { EarlierDecisions, Verdict }
 import ./layout { Layout }
 import ./own_site { OwnSitePanel }
+import ./question_panel { WaitingQuestions }
 import ./report_forms { RelayDialog }
 import ./report_lists { OtherReports, Sightings, SiteReports }
 import ./sky { Heading, Progress, Sky }
@@ -47,6 +48,7 @@ view EveningBoard(board: Board) {
 
   <title>{words.month(board.evening)}</title>
   <WithdrawalAlerts shown={board.reports}/>
+  <WaitingQuestions shown={board.reports} now={board.now}/>
   <Banner board={board}/>
   if board.audience is :committee { <SightingAlert board={board}/> }
   if board.audience is :observer {

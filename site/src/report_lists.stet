@@ -5,6 +5,7 @@ import ../../src/records { Aid, Finding }
 import ../../src/reports
 import ../../src/status { Status }
 import ../../src/testimony { ShownReport }
+import ./question_panel { QuestionList }
 import ./review_panel { ReviewPanel }
 import ./statuses { StatusBadge }
 import ./words
@@ -50,6 +51,7 @@ view SightingCard(report: ShownReport, now: Moment) {
       <p class="alert warning">"That's outside the site's viewing time."</p>
     }
     if not report.note.is_blank() { <blockquote>{report.note}</blockquote> }
+    <QuestionList report={report} now={now}/>
     <ReviewPanel report={report}/>
   </article>
 }

@@ -6,6 +6,7 @@ import widgets/dialog
 import ../../src/records { Opinion }
 import ../../src/reviews
 import ../../src/testimony { ShownReport }
+import ./question_panel { AskButton }
 
 pub view ReviewPanel(report: ShownReport) {
   live has_reviewed = report.reviews.any(review => review.is_own)
@@ -31,7 +32,7 @@ pub view ReviewPanel(report: ShownReport) {
       }
     </ul>
   }
-  if report.may_review or report.needs_review or report.needs_reading {
+  if report.may_ask or report.needs_reading {
     <div class="row">
       if report.needs_reading {
         <button
@@ -47,6 +48,7 @@ pub view ReviewPanel(report: ShownReport) {
           if @has_reviewed { "Change my review" } else { "Review" }
         </button>
       }
+      <AskButton report={report}/>
       if report.needs_review { <span class="badge warning end">"Not reviewed yet"</span> }
     </div>
   }

@@ -1,0 +1,149 @@
+// The questions that the committee has put to a sighting, and their answers.
+import icons { Icon }
+import widgets/dialog
+import widgets/toasts
+import ../../src/questions { ShownQuestion }
+import ../../src/testimony { ShownReport }
+import ./words
+
+// This goes on a sighting's card.
+pub view QuestionList(report: ShownReport, now: Moment) {
+  if report.questions.is_empty() { return }
+
+  <ol class="questions" aria-label="Questions">
+    for question in report.questions { <Exchange report={report} question={question} now={now}/> }
+  </ol>
+}
+
+view Exchange(report: ShownReport, question: ShownQuestion, now: Moment) {
+  live is_phoned_in = report.relayed_by is not none
+  var is_entering = false
+
+  <li>
+    <p class="question">{question.text}</p>
+    <small class="muted">{asked(question, now)}</small>
+    if question.answer is some(answer) {
+      verb = if @is_phoned_in { "Answer entered" } else { "Answered" }
+      <p class="answer">{answer.text}</p>
+      <small class="muted">
+        "{verb} by {answer.written_by} at {words.when(answer.answered_at, now)}"
+      </small>
+    } else {
+      <div class="row">
+        <span class="badge">"Not answered"</span>
+        if report.may_answer and @is_phoned_in {
+          <button
+            class="small"
+            aria-label="Enter the answer to question {question.number} for {report.witness}"
+            on.click={@is_entering = true}
+          >
+            "Enter the answer"
+          </button>
+        }
+      </div>
+    }
+    if @is_entering {
+      <AnswerDialog report={report} question={question} on.close={@is_entering = false}/>
+    }
+  </li>
+}
+
+fn asked(question: ShownQuestion, now: Moment) -> Text {
+  "Asked by {question.asked_by else "the committee"} at {words.when(question.asked_at, now)}"
+}
+
+view AnswerDialog(report: ShownReport, question: ShownQuestion, on.close) {
+  <dialog.Dialog aria-label="Enter an answer" on.close={on.close()}>
+    <h2>"What did {report.witness} say?"</h2>
+    <p class="question">{question.text}</p>
+    <form
+      on.submit={
+        await Server.questions.answer(report.id, question.number, form)
+        on.close()
+      }
+    >
+      <div><label>"Their answer" <textarea name="text" rows="3" required></textarea></label></div>
+      <p class="muted">"It will say that you entered it, and can't be changed."</p>
+      <footer>
+        <button type="button" on.click={on.close()}>"Cancel"</button>
+        <button class="primary">"Save answer"</button>
+      </footer>
+    </form>
+  </dialog.Dialog>
+}
+
+pub view AskButton(report: ShownReport) {
+  var is_asking = false
+
+  if report.may_ask {
+    <button aria-label="Question {report.witness}'s sighting" on.click={@is_asking = true}>
+      <Icon name={icons.message_circle}/>"Ask a question"
+    </button>
+  }
+  if @is_asking { <AskDialog report={report} on.close={@is_asking = false}/> }
+}
+
+view AskDialog(report: ShownReport, on.close) {
+  <dialog.Dialog aria-label="Ask a question" on.close={on.close()}>
+    <h2>"{report.witness}'s sighting at {report.site_name}"</h2>
+    <form
+      on.submit={
+        await Server.questions.ask(report.id, form)
+        on.close()
+      }
+    >
+      <div><label>"Your question" <textarea name="text" rows="3" required></textarea></label></div>
+      <p class="muted">
+        if report.relayed_by is none {
+          "The witness will read it without your name."
+        } else {
+          "This sighting was phoned in, so a member has to call the witness and enter the answer."
+        }
+        " A question can't be changed."
+      </p>
+      <footer>
+        <button type="button" on.click={on.close()}>"Cancel"</button>
+        <button class="primary">"Send question"</button>
+      </footer>
+    </form>
+  </dialog.Dialog>
+}
+
+// Those that wait for the reader's own answer. This goes at the top of the board, where a witness
+// on a phone can't miss it.
+pub view WaitingQuestions(shown: List<ShownReport>, now: Moment) {
+  for report in shown if report.may_answer and report.relayed_by is none {
+    for question in report.questions if question.answer is none {
+      <WaitingQuestion report={report} question={question} now={now}/>
+    }
+  }
+}
+
+view WaitingQuestion(report: ShownReport, question: ShownQuestion, now: Moment) {
+  <article class="card stack waiting">
+    <h2>"A question about your sighting at {report.site_name}"</h2>
+    <div>
+      <p class="question">{question.text}</p>
+      <small class="muted">{asked(question, now)}</small>
+    </div>
+    <form
+      on.submit={
+        await Server.questions.answer(report.id, question.number, form)
+        toasts.show("Your answer has reached the committee.", kind: :success)
+      }
+    >
+      <div>
+        <label>
+          "Your answer to question {question.number}"
+          <textarea name="text" rows="2" required></textarea>
+        </label>
+        <small class="muted">"Only the committee will read it, and it can't be changed."</small>
+      </div>
+      <footer>
+        <button class="primary" aria-label="Send answer to question {question.number}">
+          "Send answer"
+        </button>
+      </footer>
+    </form>
+  </article>
+}
