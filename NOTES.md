@@ -55,7 +55,7 @@
 - A member can change their review, which replaces it. If a decision has been published since the sighting came, the committee still sees the old one, below the new. When the chair reviews a sighting, that marks it as read, with the answers that its card had as they began the review.
 - A question or an answer has up to 1,000 characters, and isn't blank. Questions can be put before or after a decision.
 - A witness finds their waiting questions at the top of that evening's board, even after moving site. Nobody is mailed. An observer whose sighting was phoned in isn't shown its questions.
-- An answer makes its sighting unread again for every chair, even one who entered it, and their board says so beside any other alert.
+- An answer makes its sighting unread again for every chair, even one who entered it, and their board says so beside any other alert. If another appears while they have one to read, their next press of "I've read this" is stopped, and they press again.
 - An unanswered question doesn't stop publishing, but the decision screen lists it.
 - A verdict is accepted, or not accepted for one of four reasons: "Not visible there at that time", "Description didn't fit", "Not corroborated" or "Witness not reached". Nothing is preselected, and it needn't follow the reviews. A chair may record it on a sighting that they entered, and that doesn't mark the sighting as read.
 - Where a verdict differs from the one in the newest decision, the committee's card shows both.

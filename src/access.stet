@@ -252,6 +252,19 @@ pub fn questions_on(db: State, user: User, key: ReportKey) -> List<(Int, Questio
   keys.map(asked => (asked.3, question(db, user, asked) else panic("its key has just been listed")))
 }
 
+// Only the committee can list every sighting's questions.
+pub fn question_keys(db: State, _: Staff, date: Date) -> List<QuestionKey> {
+  db.question_rows().all().under(date).keys()
+}
+
+pub fn is_answer_read_by(db: State, user: User, reader_id: Str, key: QuestionKey) -> Bool
+    fails nothing {
+  claim if result { user.role >= 1 }
+
+  roles.is_on_committee(user.role)
+    and db.answer_reading_rows().has((key.0, key.1, key.2, key.3, reader_id))
+}
+
 pub fn may_answer(user_id: Str, rank: Int, sighting: Report) -> Bool {
   if sighting.is_relayed { roles.is_on_committee(rank) } else { sighting.entered_by == user_id }
 }

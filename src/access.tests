@@ -8,7 +8,7 @@ import ./decisions { publishing }
 import ./evenings { days_later, shawwal, tonight }
 import ./main { play }
 import ./people { Post, invited, observer_at }
-import ./questions { move_to_lagos, put_question }
+import ./questions { answers_for, move_to_lagos, put_question }
 import ./records { Note }
 import ./reports { report_id, seen_at, send_report }
 import ./reviews { ReviewDetails, give_review }
@@ -138,7 +138,7 @@ fn call_for(secret: Secret) -> ExportCall<()> {
     :cloud => Server.reports.submit(tonight, jakarta, :cloud, note)
     :phoned_in => Server.reports.relay(tonight, jakarta, "Adi", seen_at("18:30"), note)
     :withdrawal => Server.reports.withdraw(report_id(jakarta))
-    :marked_as_read => Server.reviews.mark_read(report_id(jakarta))
+    :marked_as_read => Server.reviews.mark_read(report_id(jakarta), Seen.of([]))
   }
 }
 
@@ -207,7 +207,7 @@ test "even after the decision, only the committee can tell what a review said" {
     _ = worlds.secretly(
       owner: maryam,
       outsiders: [siti, anonymous()],
-      () => maryam.post_call(Server.reviews.give(report_id(jakarta), doubt)),
+      () => maryam.post_call(Server.reviews.give(report_id(jakarta), [], doubt)),
     )
 
     chair.send(publishing(chair))
@@ -235,7 +235,7 @@ test "nobody but the committee and the witness can tell that a question was aske
 
       for is_decided in [false, true] {
         if is_decided {
-          give_review(chair, report_id(jakarta))
+          give_review(chair, report_id(jakarta), answers: answers_for(chair))
           chair.send(publishing(chair))
         }
 

@@ -9,7 +9,7 @@ import ./names { change_name }
 import ./people { observer_at }
 import ./records { Finding, Ruling }
 import ./reports { report_id, seen_at, send_report }
-import ./reviews { give_review }
+import ./reviews { give_review, mark_as_read }
 import ./sites { edit_site }
 import ./viewings { set_times }
 
@@ -139,7 +139,7 @@ test "the committee alone is alerted to a withdrawn sighting, until there's a co
     expect becomes_true(5s, () => alerts(office) == [copy alert, late])
 
     give_review(noor, report_id(jakarta, 2))
-    chair.send(Server.reviews.mark_read(report_id(jakarta, 2)))
+    mark_as_read(chair, report_id(jakarta, 2))
     chair.send(publishing(chair, :month_begins))
     expect becomes_true(5s, () => alerts(office).is_empty())
     expect alerts(chair.open_tab(decision_screen)).is_empty()
@@ -196,7 +196,7 @@ test "a refusal to publish a correction names the site as its evening does" {
     edit_site(chair, jakarta, site => { site.name = "Bandung" })
     send_report(siti, jakarta, seen_at("18:30"))
     expect chair.send(publishing(chair)) fails e and e.message.contains("from Jakarta that you")
-    chair.send(Server.reviews.mark_read(report_id(jakarta)))
+    mark_as_read(chair, report_id(jakarta))
     expect chair.send(publishing(chair)) fails e and e.message.contains("from Jakarta hasn't been")
   })
 }

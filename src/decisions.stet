@@ -8,7 +8,7 @@ import ./board { Board }
 import ./account
 import ./announcements
 import ./evenings { EveningDetails }
-import ./records { Decision, ReportKey, Ruling, SiteId, SiteStanding, Statement }
+import ./records { Decision, QuestionKey, ReportKey, Ruling, SiteId, SiteStanding, Statement }
 import ./reports { ReportId }
 import ./reviews { ReviewDetails }
 import ./state { State }
@@ -137,17 +137,31 @@ fn check_sightings(db: State, staff: Staff, chair_id: Str, date: Date) {
     )
   }
 
+  asked = access.question_keys(db, staff, date)
+  if asked.first_where(key => is_answer_unread(db, chair, chair_id, key))
+      is some((_, site_id, _, _)) {
+    site = announcements.site_name(db, date, site_id)
+    fail calls.invalid(
+      "Nothing was published. An answer has arrived from {site} that you haven't read."
+    )
+  }
+
   if keys.first_where(key => is_unreviewed(db, chair, key)) is some((_, site_id, _)) {
     site = announcements.site_name(db, date, site_id)
     fail calls.invalid("Nothing was published. The sighting from {site} hasn't been reviewed.")
   }
 }
 
-// These two are true of a report that can't be opened, so that one could never be passed over.
+// These are true of a row that can't be opened, so that one could never be passed over.
 
 fn is_unread(db: State, chair: User, chair_id: Str, key: ReportKey) -> Bool {
   report = access.report(db, chair, key) else return true
   report.is_sighting() and not access.is_read_by(db, chair, chair_id, key)
+}
+
+fn is_answer_unread(db: State, chair: User, chair_id: Str, key: QuestionKey) -> Bool {
+  question = access.question(db, chair, key) else return true
+  question.answer is not none and not access.is_answer_read_by(db, chair, chair_id, key)
 }
 
 fn is_unreviewed(db: State, chair: User, key: ReportKey) -> Bool {

@@ -7,7 +7,7 @@ import ./evenings { days_later, shawwal, tonight }
 import ./main { play }
 import ./people { invited, observer_at }
 import ./reports { report_id, seen_at, send_report, statuses_for }
-import ./reviews { give_review }
+import ./reviews { give_review, mark_as_read }
 import ./viewings { set_times }
 
 with scenarios
@@ -23,7 +23,7 @@ pub fn publishing(
   Server.decisions.publish(date, seen, Wording { ruling, statement: "So decided.", is_not_waiting })
 }
 
-fn published() -> List<Ruling> {
+pub fn published() -> List<Ruling> {
   anonymous().send(Server.board.on(tonight)).decisions.map(decision => decision.ruling)
 }
 
@@ -38,9 +38,9 @@ test "publishing is refused until each sighting has been read by this chair, and
     expect chair.send(from_before) fails e and e.message == unread
 
     // It isn't enough that it's on their screen, or that another chair has read it.
-    deputy.send(Server.reviews.mark_read(report_id(jakarta)))
+    mark_as_read(deputy, report_id(jakarta))
     expect chair.send(publishing(chair)) fails e and e.message == unread
-    chair.send(Server.reviews.mark_read(report_id(jakarta)))
+    mark_as_read(chair, report_id(jakarta))
     expect chair.send(publishing(chair)) fails e and e.message.contains("hasn't been reviewed")
     give_review(maryam, report_id(jakarta))
     expect published().is_empty()
@@ -58,7 +58,7 @@ test "a withdrawn sighting has to be read, but needs no review" {
     maryam.send(Server.reports.relay(tonight, jakarta, "Siti", seen_at("18:30"), ""))
     maryam.send(Server.reports.withdraw(report_id(jakarta)))
     expect chair.send(publishing(chair)) fails e and e.message.contains("you haven't read")
-    chair.send(Server.reviews.mark_read(report_id(jakarta)))
+    mark_as_read(chair, report_id(jakarta))
     chair.send(publishing(chair))
   })
 }
@@ -201,13 +201,13 @@ test "a decision is published once, even if the server crashes or its disk fails
 
 // ## Through the page
 
-fn fill_in(tab: BrowserTab, ruling: Str) {
+pub fn fill_in(tab: BrowserTab, ruling: Str) {
   tab.click(ruling)
   tab.type("Statement for visitors", "May it be a blessed month.")
   tab.click("Publish without waiting for them")
 }
 
-fn press_publish(tab: BrowserTab) {
+pub fn press_publish(tab: BrowserTab) {
   tab.click("Publish")
   tab.click("Publish it")
 }

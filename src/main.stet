@@ -51,10 +51,17 @@ claim never uses state.State.review_rows except [
 
 claim never uses state.State.reading_rows except [access.is_read_by, state.State.rules]
 
-// These two claim that they give nothing, except to the committee or the witness.
+// The first two claim that they give nothing, except to the committee or the witness, and the third
+// is for the committee.
 claim never uses state.State.question_rows except [
   access.question,
   access.questions_on,
+  access.question_keys,
+  state.State.rules,
+]
+
+claim never uses state.State.answer_reading_rows except [
+  access.is_answer_read_by,
   state.State.rules,
 ]
 

@@ -10,7 +10,7 @@ import ./main { play }
 import ./people { Post, id_of, observer_at }
 import ./records { Finding, Opinion, Ruling, SiteId, UserName }
 import ./reports { ReportId, report_id, seen_at }
-import ./reviews { ReviewDetails }
+import ./reviews { ReviewDetails, mark_as_read }
 import ./status { Status }
 import ./board
 
@@ -178,9 +178,9 @@ fn send(clients: [TestClient], model: Model, step: Step) {
         .get(by)
         .map(held => ReviewDetails { opinion: held, reason: "" })
       change = Edit.of(was, some(ReviewDetails { opinion, reason: "" }))
-      _ = clients[Int(by)].send(Server.reviews.give(id_for(model, pick), change))
+      _ = clients[Int(by)].send(Server.reviews.give(id_for(model, pick), [], change))
     }
-    :mark_read(by, pick) => clients[Int(by)].send(Server.reviews.mark_read(id_for(model, pick)))
+    :mark_read(by, pick) => mark_as_read(clients[Int(by)], id_for(model, pick))
     :publish(ruling) => {
       chair = clients[Int(Person.chair)]
       chair.send(publishing(chair, ruling))

@@ -15,7 +15,12 @@ pub data ShownQuestion {
   answer: ShownAnswer?,
 }
 
-pub data ShownAnswer { text: Text, written_by: Text, answered_at: Moment }
+pub data ShownAnswer {
+  text: Text,
+  written_by: Text,
+  answered_at: Moment,
+  needs_reading: Bool,  // by this chair
+}
 
 // The oldest is first. There are none for someone who is neither its witness nor on the committee.
 pub fn of_report(db: State, user: User, key: ReportKey) -> List<ShownQuestion> {
@@ -32,6 +37,8 @@ pub fn of_report(db: State, user: User, key: ReportKey) -> List<ShownQuestion> {
       text: given.text,
       written_by: account.name_of(db, given.written_by),
       answered_at: given.answered_at,
+      needs_reading: access.may_publish(user)
+        and not access.is_answer_read_by(db, user, user.id, (key.0, key.1, key.2, number)),
     }),
   })
 }

@@ -1,18 +1,19 @@
-import calls { Edit }
+import calls { Edit, Seen }
 import tasks
 import test_tabs { css }
 import server/scenarios { TestClient, becomes_true, kill, start, wait }
 import ./committee { jakarta, lagos, member, plan_tonight, wait_until }
-import ./decisions { publishing }
+import ./decisions { fill_in, press_publish, published, publishing }
 import ./evenings { tonight }
 import ./main { play }
-import ./people { Post, id_of, observer_at }
+import ./people { Post, id_of, invited, observer_at }
 import ./reports { report_id, seen_at, send_report }
+import ./reviews { give_review, mark_as_read }
 import ./board
 
 with scenarios
 
-// These three are about Jakarta's first report.
+// These are about Jakarta's first report.
 
 pub fn put_question(asker: TestClient, text: Message = "How high was it?") {
   asker.send(Server.questions.ask(report_id(jakarta), text))
@@ -25,6 +26,10 @@ pub fn give_answer(witness: TestClient, number: Int = 1, text: Message = "Two fi
 fn questions_for(reader: TestClient) -> List<ShownQuestion> {
   shown = reader.send(Server.board.on(tonight)).reports
   shown.first_where(report => report.id == report_id(jakarta))?.questions else []
+}
+
+pub fn answers_for(reader: TestClient) -> List<Int> {
+  questions_for(reader).filter(it => it.answer is not none).map(it => it.number)
 }
 
 pub fn move_to_lagos(chair: TestClient, name: Str) {
@@ -143,6 +148,86 @@ test "when two members each ask and answer at once, both questions are kept, and
   })
 }
 
+// ## Reading the answers
+
+const unread = "Nothing was published. An answer has arrived from Jakarta that you haven't read."
+
+// Returns the chair and Siti, whose sighting is ready for a decision and has three questions.
+fn with_three_questions() -> (TestClient, TestClient) {
+  (chair, maryam, siti) = (plan_tonight(), member("maryam"), observer_at(jakarta, "siti"))
+  wait_until("11:20")
+  send_report(siti, jakarta, seen_at("18:20"))
+  give_review(maryam, report_id(jakarta))
+  mark_as_read(chair, report_id(jakarta))
+  texts: List<Message> = ["How high?", "How long?", "Who else saw it?"]
+  for text in texts { put_question(maryam, text) }
+  (chair, siti)
+}
+
+test "a mark as read, or a review, covers only the answers that were shown, and only for that chair" {
+  play(() => {
+    ((chair, siti), (deputy, _)) = (with_three_questions(), invited("deputy", :chair))
+    mark_as_read(deputy, report_id(jakarta))
+    give_answer(siti, 3)
+    expect chair.send(publishing(chair, :month_begins)) fails e and e.message == unread
+
+    shown = answers_for(chair)
+    give_answer(siti, 1)
+    if each(false, true) {
+      give_review(chair, report_id(jakarta), answers: shown)
+    } else {
+      mark_as_read(chair, report_id(jakarta), answers: shown)
+    }
+
+    expect questions_for(chair).map(it => it.answer?.needs_reading)
+      == [some(true), none, some(false)]
+    expect chair.send(publishing(chair, :month_begins)) fails e and e.message == unread
+    mark_as_read(chair, report_id(jakarta), answers: [1, 3])
+    expect deputy.send(publishing(deputy, :month_begins)) fails e and e.message == unread
+    chair.send(publishing(chair, :month_begins))
+
+    give_answer(siti, 2)
+    expect chair.send(publishing(chair, :month_begins)) fails e and e.message == unread
+  })
+}
+
+test "an answer can't be marked as read before it comes, and has to be read though it's withdrawn" {
+  play(() => {
+    (chair, siti) = with_three_questions()
+    for number in [0, 1, 4] {
+      expect mark_as_read(chair, report_id(jakarta), answers: [number]) fails e
+        and e.kind is :not_found
+      expect give_review(chair, report_id(jakarta), answers: [number]) fails e
+        and e.kind is :not_found
+    }
+
+    give_answer(siti)
+    siti.send(Server.reports.withdraw(report_id(jakarta)))
+    expect chair.send(publishing(chair)) fails e and e.message == unread
+    mark_as_read(chair, report_id(jakarta), answers: [1])
+    chair.send(publishing(chair))
+  })
+}
+
+test "when an answer races the chair's mark and decision, it's left unread" {
+  play(() => {
+    (chair, siti) = with_three_questions()
+    marking = Server.reviews.mark_read(report_id(jakarta), Seen.of([]))
+    racing = [
+      publishing(chair, :month_begins),
+      marking,
+      Server.questions.answer(report_id(jakarta), 1, "Low"),
+    ]
+    people = [copy chair, chair, siti]
+    simulate(only: [], () => {
+      replies = tasks.map_index(3, i => people[i].post_call(racing[i]))
+      expect replies[0].status() < 300 or replies[0].text_at("message") == unread
+      expect replies[1].status() < 300 and replies[2].status() < 300
+      expect questions_for(people[0])[0].answer?.needs_reading == true
+    })
+  })
+}
+
 // ## Through the page
 
 test "a member asks from the card, and the witness answers at the top of her board" with test_tabs {
@@ -205,5 +290,55 @@ test "a question whose reply is lost isn't asked twice" with test_tabs {
     tab.click("Send question")
     wait(45s)
     expect questions_for(chair).size == 1 and tab.count(css("dialog")) == 0
+  })
+}
+
+test "an answer that comes just before the chair's mark still stops them, and a question doesn't"
+    with test_tabs {
+  play(() => {
+    (chair, siti) = with_three_questions()
+    tab = chair.open_tab("/")
+    expect tab.count(css("main > .alert")) == 0
+    give_answer(siti, 1, "A hand's width")
+    expect becomes_true(5s, () => tab.is_visible("You have 1 answer to read."))
+    wait(1s)
+    tab.click("Record the decision")
+    fill_in(tab, "Shawwal begins after this evening")
+    press_publish(tab)
+    expect tab.has_text(css("form"), unread) and tab.is_visible("A hand's width")
+
+    match each("overtakes the press", "appears just before it", "appears behind a review") {
+      "overtakes the press" => {
+        tab.set_network(:late_request(2s))
+        tab.click("I've read siti's sighting")
+        give_answer(siti, 2)
+        wait(5s)
+        tab.set_network(:ok)
+      }
+      "appears just before it" => {
+        give_answer(siti, 2)
+        wait(3s)
+        tab.click("I've read siti's sighting")
+      }
+      else => {
+        tab.click("Review siti's sighting")
+        give_answer(siti, 2)
+        wait(3s)
+        tab.click("I accept it")
+        tab.click("Save review")
+        expect questions_for(chair)[1].answer?.needs_reading == true
+
+        // The answer is new to the card, so the first press only tells them of it.
+        tab.click("I've read siti's sighting")
+        expect tab.has_text(css("body"), "this has changed since you opened it")
+      }
+    }
+
+    expect chair.send(publishing(chair, :month_begins)) fails e and e.message == unread
+    expect tab.texts(css(".checks li"))[0] == "You have 1 sighting to read."
+    tab.click("I've read siti's sighting")
+    expect tab.texts(css(".unanswered li")) == ["siti at Jakarta: Who else saw it?"]
+    press_publish(tab)
+    expect published() == [:month_begins]
   })
 }

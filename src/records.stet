@@ -96,6 +96,9 @@ pub data Question { text: Message, asked_by: Text, asked_at: Moment, answer: Ans
 
 pub data Answer { text: Message, written_by: Text, answered_at: Moment }
 
+// An answered question's key, and then the user id of whoever read the answer.
+pub type AnswerReadingKey = (Date, SiteId, Int, Int, Text)
+
 // The month's first day is the day after the evening, or else the old month completes thirty days,
 // and it's the day after that.
 pub type Ruling = month_begins | thirty_days

@@ -1,6 +1,6 @@
 // What each committee member makes of a claimed sighting. The app lists these, and never counts
 // them.
-import calls { Edit }
+import calls { Edit, Seen }
 import server/backend { Staff, Tx, User }
 import ./access
 import ./account
@@ -35,18 +35,21 @@ pub fn of_report(db: State, user: User, key: ReportKey) -> List<ShownReview> {
   })
 }
 
-// The edit begins from none if the member hasn't reviewed this sighting yet.
+// The edit begins from none if the member hasn't reviewed this sighting yet. `answers_shown` has
+// the numbers of the questions whose answers were on their screen.
 export mutation give(
   staff: Staff,
   edit db: State,
   edit tx: Tx,
   id: ReportId,
+  answers_shown: List<Int>,
   change: Edit<ReviewDetails?>,
 ) -> ReviewDetails? {
   user = User.of_staff(staff)
   report = reports.find_sighting(db, user, id)
   if access.review_refusal(db, tx.user_id, report) is some(reason) { fail calls.forbidden(reason) }
 
+  check_answered(db, user, id, answers_shown)
   key = (id.date, id.site_id, id.number, tx.user_id)
   previous = access.review(db, user, key)
   details = change.over(previous.map(saved => ReviewDetails(saved)))
@@ -66,14 +69,30 @@ export mutation give(
   }
 
   db.put_review(key, review)
-  db.note_reading(key, tx.now)
+  db.note_reading(key, answers_shown, tx.now)
   details
 }
 
 // A sighting that has appeared on the chair's screen may still have gone unnoticed. So each chair
 // says that they've read it, by this or by reviewing it, before they can publish.
-export mutation mark_read(staff: Staff, edit db: State, edit tx: Tx, id: ReportId) {
+// An answer that has come since `answers_shown` stays unread.
+export mutation mark_read(
+  staff: Staff,
+  edit db: State,
+  edit tx: Tx,
+  id: ReportId,
+  answers_shown: Seen<List<Int>>,
+) {
   access.check_is_chair(staff)
-  _ = reports.find_sighting(db, User.of_staff(staff), id)
-  db.note_reading((id.date, id.site_id, id.number, tx.user_id), tx.now)
+  chair = User.of_staff(staff)
+  _ = reports.find_sighting(db, chair, id)
+  check_answered(db, chair, id, answers_shown.value)
+  db.note_reading((id.date, id.site_id, id.number, tx.user_id), answers_shown.value, tx.now)
+}
+
+// Otherwise an answer could be marked as read before it came.
+fn check_answered(db: State, user: User, id: ReportId, numbers: [Int]) {
+  if numbers.any(number => access.question(db, user, id.question_key(number))?.answer is none) {
+    fail calls.not_found("There's no such answer.")
+  }
 }

@@ -12,11 +12,20 @@ import ./reports { report_id, seen_at, send_report }
 
 with scenarios
 
-pub fn give_review(reviewer: TestClient, id: ReportId, opinion: Opinion = :accept) {
-  _ = reviewer.send(Server.reviews.give(id, Edit.of(none, some(ReviewDetails {
+pub fn give_review(
+  reviewer: TestClient,
+  id: ReportId,
+  opinion: Opinion = :accept,
+  answers: List<Int> = [],
+) {
+  _ = reviewer.send(Server.reviews.give(id, answers, Edit.of(none, some(ReviewDetails {
     opinion,
     reason: "",
   }))))
+}
+
+pub fn mark_as_read(reader: TestClient, id: ReportId, answers: List<Int> = []) {
+  reader.send(Server.reviews.mark_read(id, Seen.of(answers)))
 }
 
 test "members review a sighting, and one that's rejected doesn't become a clear sky"
@@ -93,7 +102,7 @@ test "whoever enters a phoned-in sighting can't review it, whatever they call th
     expect give_review(maryam, report_id(jakarta)) fails e and e.message == refusal
     expect not maryam.send(Server.board.on(tonight)).reports[0].may_review
 
-    chair.send(Server.reviews.mark_read(report_id(jakarta)))
+    mark_as_read(chair, report_id(jakarta))
     expect chair.send(publishing(chair)) fails e and e.message.contains("hasn't been reviewed")
     give_review(chair, report_id(jakarta))
     chair.send(publishing(chair))
@@ -120,10 +129,9 @@ test "only a sighting that has arrived can be read, and only one that stands can
   play(() => {
     (chair, maryam, siti) = (plan_tonight(), member("maryam"), observer_at(jakarta, "siti"))
     wait_until("11:40")
-    expect chair.send(Server.reviews.mark_read(report_id(jakarta))) fails e and e.kind is :not_found
+    expect mark_as_read(chair, report_id(jakarta)) fails e and e.kind is :not_found
     send_report(siti, jakarta, seen_at("18:30"))
-    expect maryam.send(Server.reviews.mark_read(report_id(jakarta))) fails e
-      and e.kind is :forbidden
+    expect mark_as_read(maryam, report_id(jakarta)) fails e and e.kind is :forbidden
     siti.send(Server.reports.withdraw(report_id(jakarta)))
     send_report(siti, jakarta, :cloud)
     expect give_review(maryam, report_id(jakarta)) fails e and e.message.contains("withdrawn")

@@ -283,6 +283,13 @@ pub fn answers_are_own(before: State, after: State, tx: Tx) -> Bool {
   })
 }
 
+pub fn answer_readings_are_own(before: State, after: State, tx: Tx) -> Bool {
+  after.answer_reading_rows().all_changes(before.answer_reading_rows(), (key, old_row, _) => {
+    question = opened(before.question_rows().get((key.0, key.1, key.2, key.3)) else return false)
+    old_row is none and key.4 == tx.user_id and question.answer is not none
+  })
+}
+
 // ## Decisions
 
 pub fn chair_publishes(before: State, after: State, tx: Tx) -> Bool {
@@ -310,6 +317,17 @@ pub fn sightings_are_heard(before: State, after: State, tx: Tx) -> Bool {
       is_read = before.reading_rows().has((key.0, key.1, key.2, tx.user_id))
       needs_review = report.withdrawal is none and before.review_rows().count_under(key) == 0
       report.finding is not :seen(_) or (is_read and not needs_review)
+    })
+  })
+}
+
+// This covers a sighting that has been withdrawn too.
+pub fn answers_are_heard(before: State, after: State, tx: Tx) -> Bool {
+  after.decisions.all_changes(before.decisions, (decision_key, _, _) => {
+    after.question_rows().all().under(decision_key.0).keys().all(key => {
+      question = opened(after.question_rows().get(key) else return true)
+      question.answer is none
+        or before.answer_reading_rows().has((key.0, key.1, key.2, key.3, tx.user_id))
     })
   })
 }

@@ -6,8 +6,8 @@ import server/private_rows { Private }
 import server/saved_state
 import server/store
 import ./records {
-  Decision, Evening, Question, QuestionKey, Report, ReportKey, Review, ReviewKey, Site, SiteId,
-  UserName, Viewing,
+  AnswerReadingKey, Decision, Evening, Question, QuestionKey, Report, ReportKey, Review, ReviewKey,
+  Site, SiteId, UserName, Viewing,
 }
 import ./roles { Role }
 import ./rules
@@ -28,6 +28,7 @@ pub type State {
   reviews: store.Table<ReviewKey, Private<Review>> = store.Table(),
   readings: store.Table<ReviewKey, Moment> = store.Table(),  // when each sighting was first read
   questions: QuestionRows = store.Table(),
+  answer_readings: store.Table<AnswerReadingKey, Moment> = store.Table(),
 
   pub readonly decisions: store.Table<(Date, Int), Decision> = store.Table(),  // numbered from 1
 }
@@ -47,6 +48,10 @@ pub fn State.review_rows(self) -> read store.Table<ReviewKey, Private<Review>> {
 pub fn State.reading_rows(self) -> read store.Table<ReviewKey, Moment> { @readings }
 pub fn State.question_rows(self) -> read QuestionRows { @questions }
 
+pub fn State.answer_reading_rows(self) -> read store.Table<AnswerReadingKey, Moment> {
+  @answer_readings
+}
+
 // These return nothing, so they can't tell their caller what's in a table.
 
 pub fn State.add_report(edit self, date: Date, site_id: SiteId, report: Report) {
@@ -62,9 +67,14 @@ pub fn State.put_review(edit self, key: ReviewKey, review: Review) {
   @reviews.put(key, Private("committee", review))
 }
 
-// The first time is the one that's kept, since it shows that the reading came before the decision.
-pub fn State.note_reading(edit self, key: ReviewKey, now: Moment) {
+// Marks a sighting as read, with the answers to the questions that have these numbers. The first
+// time is the one that's kept, since it shows that the reading came before the decision.
+pub fn State.note_reading(edit self, key: ReviewKey, answers: [Int], now: Moment) {
   if not @readings.has(key) { @readings.put(key, now) }
+  for number in answers {
+    answer_key = (key.0, key.1, key.2, number, key.3)
+    if not @answer_readings.has(answer_key) { @answer_readings.put(answer_key, now) }
+  }
 }
 
 pub fn State.add_question(edit self, key: ReportKey, question: Question) {
@@ -106,6 +116,7 @@ pub State is saved_state.Stored {
       reviews: _,
       readings: _,
       questions: _,
+      answer_readings: _,
       decisions: _,
     } = after
 
@@ -206,6 +217,13 @@ pub State is saved_state.Stored {
     )
     proved require proved_own_answers
 
+    own_answer_readings = rules.answer_readings_are_own(before, after, tx)
+    proved_own_answer_readings = tx.keeps_rule(
+      "an answer is marked as read by its reader, once it has come, and stays so",
+      own_answer_readings,
+    )
+    proved require proved_own_answer_readings
+
     chair_publishes = rules.chair_publishes(before, after, tx)
     proved_chair = tx.keeps_rule("only the chair publishes, and a decision stays", chair_publishes)
     proved require proved_chair
@@ -219,6 +237,10 @@ pub State is saved_state.Stored {
     proved_heard =
       tx.keeps_rule("no sighting is unread or unreviewed at a decision", sightings_heard)
     proved require proved_heard
+
+    answers_heard = rules.answers_are_heard(before, after, tx)
+    proved_answers_heard = tx.keeps_rule("no answer is unread at a decision", answers_heard)
+    proved require proved_answers_heard
 
     decisions_signed = rules.decisions_are_signed(before, after, tx)
     proved_decisions_signed = tx.keeps_rule(

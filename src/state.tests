@@ -313,6 +313,23 @@ test "a standing sighting's witness answers, or a member if it was phoned in" {
   }
 }
 
+test "an answer is marked as read by its reader, once it has come, and stays so" {
+  rule = "an answer is marked as read by its reader, once it has come, and stays so"
+  key: AnswerReadingKey = (tonight, 1, 1, 1, "idris")
+  now = at_hour(19)
+  var before = sample_state()
+  expect broken_from(before, "idris", :chair, db => db.answer_readings.put(key, now)) == rule
+  put_question(edit before, asked_by("maryam"))
+  expect broken_from(before, "idris", :chair, db => db.answer_readings.put(key, now)) == rule
+  put_question(edit before, answered_by("omar"))
+  expect broken_from(before, "idris", :chair, db => db.answer_readings.put(key, now)) is none
+  expect broken_from(before, "deputy", :chair, db => db.answer_readings.put(key, now)) == rule
+
+  before.answer_readings.put(key, at_hour(18))
+  expect broken_from(before, "idris", :chair, db => db.answer_readings.put(key, now)) == rule
+  expect broken_from(before, "idris", :chair, db => db.answer_readings.remove(key)) == rule
+}
+
 fn decision_by(chair_id: Str, ruling: Ruling = :month_begins) -> Decision {
   Decision {
     ruling,
@@ -374,6 +391,18 @@ fn broken_by_decision(unread: State, decision: Decision, number: Int = 1) -> Tex
   var before = copy unread
   read_and_review(edit before)
   broken_from(before, "idris", :chair, db => db.decisions.put((tonight, number), decision))
+}
+
+test "no answer is unread at a decision" {
+  rule = "no answer is unread at a decision"
+  var before = sample_state()
+  put_question(edit before, asked_by("maryam"))
+  expect broken_by_decision(before, decision_by("idris")) is none
+  put_question(edit before, answered_by("omar"))
+  before.answer_readings.put((tonight, 1, 1, 1, "deputy"), at_hour(19))
+  expect broken_by_decision(before, decision_by("idris")) == rule
+  before.answer_readings.put((tonight, 1, 1, 1, "idris"), at_hour(19))
+  expect broken_by_decision(before, decision_by("idris")) is none
 }
 
 test "no evening is decided before a site could look" {

@@ -27,7 +27,7 @@ pub data ShownReport {
   is_outside_viewing: Bool,
   reviews: List<ShownReview>,
   needs_review: Bool,
-  needs_reading: Bool,  // by this chair
+  needs_reading: Bool,  // This chair hasn't read it, or one of its answers.
   may_review: Bool,
   why_others_review: Text?,  // if it needs a review that this member may not give
   may_withdraw: Bool,
@@ -66,6 +66,7 @@ fn shown(db: State, user: User, key: ReportKey, report: Report) -> ShownReport {
   claim if succeeds and access.is_outside_hearing(db, user, key) { result.questions.is_empty() }
 
   given = reviews.of_report(db, user, key)
+  asked: List<ShownQuestion> = if report.is_sighting() { questions.of_report(db, user, key) } else { [] }
   is_for_review = report.is_sighting() and access.audience(user) is :committee
   needs_review = is_for_review and report.stands() and given.is_empty()
   refusal = if is_for_review { access.review_refusal(db, user.id, report) } else { none }
@@ -85,12 +86,13 @@ fn shown(db: State, user: User, key: ReportKey, report: Report) -> ShownReport {
     needs_review,
     needs_reading: is_for_review
       and access.may_publish(user)
-      and not access.is_read_by(db, user, user.id, key),
+      and (not access.is_read_by(db, user, user.id, key)
+        or asked.any(question => question.answer?.needs_reading == true)),
     reviews: given,
     may_review: is_for_review and refusal is none,
     why_others_review: if needs_review { refusal } else { none },
     may_withdraw: report.stands() and access.may_withdraw(user.id, user.role, report),
-    questions: if report.is_sighting() { questions.of_report(db, user, key) } else { [] },
+    questions: asked,
     may_ask: is_for_review and report.stands(),
     may_answer: report.is_sighting()
       and report.stands()

@@ -6,7 +6,7 @@ import ../../src/board { Board }
 import ./announcement { EarlierDecisions, Verdict }
 import ./layout { Layout }
 import ./own_site { OwnSitePanel }
-import ./question_panel { WaitingQuestions }
+import ./question_panel { UnreadAnswersAlert, WaitingQuestions }
 import ./report_forms { RelayDialog }
 import ./report_lists { OtherReports, Sightings, SiteReports }
 import ./sky { Heading, Progress, Sky }
@@ -51,6 +51,7 @@ view EveningBoard(board: Board) {
   <WaitingQuestions shown={board.reports} now={board.now}/>
   <Banner board={board}/>
   if board.audience is :committee { <SightingAlert board={board}/> }
+  <UnreadAnswersAlert shown={board.reports}/>
   if board.audience is :observer {
     <OwnSitePanel board={board}/>
     if not @is_unsealed and not board.reports.is_empty() {

@@ -8,6 +8,7 @@ import ../../src/board { Board }
 import ../../src/decisions { Evidence, Wording }
 import ../../src/records { Ruling }
 import ./layout { Layout }
+import ./question_panel { UnansweredQuestions }
 import ./report_lists { OtherReports, Sightings }
 import ./statuses { Tally, status_name }
 import ./withdrawal_alerts { WithdrawalAlerts }
@@ -45,6 +46,7 @@ view DecisionScreen(date: Date) at "/evenings/{date}/decision" in Layout {
       }
       if @papers.why_too_soon is some(reason) { <p class="alert warning too-soon">{reason}</p> }
       <Readiness board={@board}/>
+      <UnansweredQuestions shown={@board.reports}/>
       <DecisionForm board={@board} evidence={@papers.evidence}/>
     </section>
   </div>

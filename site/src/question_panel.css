@@ -6,7 +6,9 @@ h2 { overflow-wrap: anywhere }
 
 .questions { display: grid; margin: 0; padding: 0; list-style: none }
 .questions > li { display: grid; gap: 0.1rem; padding-block: 0.6rem; border-top: 1px solid var(--border) }
-.questions .row { margin-top: 0.25rem }
 
 .waiting { --gap: 0.65rem; border-color: var(--warning); background: var(--warning-soft) }
 .waiting textarea { background: var(--background) }
+
+.unanswered { display: grid; gap: 0.5rem; padding: 0.9rem; border-radius: var(--radius); background: var(--muted); overflow-wrap: anywhere }
+.unanswered :is(ul, p) { margin: 0 }

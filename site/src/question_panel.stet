@@ -25,9 +25,12 @@ view Exchange(report: ShownReport, question: ShownQuestion, now: Moment) {
     if question.answer is some(answer) {
       verb = if @is_phoned_in { "Answer entered" } else { "Answered" }
       <p class="answer">{answer.text}</p>
-      <small class="muted">
-        "{verb} by {answer.written_by} at {words.when(answer.answered_at, now)}"
-      </small>
+      <div class="row">
+        <small class="muted">
+          "{verb} by {answer.written_by} at {words.when(answer.answered_at, now)}"
+        </small>
+        if answer.needs_reading { <span class="badge warning">"Unread"</span> }
+      </div>
     } else {
       <div class="row">
         <span class="badge">"Not answered"</span>
@@ -146,4 +149,35 @@ view WaitingQuestion(report: ShownReport, question: ShownQuestion, now: Moment) 
       </footer>
     </form>
   </article>
+}
+
+pub view UnreadAnswersAlert(shown: List<ShownReport>) {
+  live unread = shown.sum(report => report.questions.count(it => it.answer?.needs_reading == true))
+
+  if @unread == 0 { return }
+  <p class="alert warning" role="status">
+    <a href="#sightings">"You have {@unread.with_noun("answer", "answers")} to read."</a>
+  </p>
+}
+
+// The chair may publish without these, but should know of them.
+pub view UnansweredQuestions(shown: List<ShownReport>) {
+  live count = shown.sum(report => report.questions.count(question => question.answer is none))
+
+  if @count == 0 { return }
+  <div class="unanswered">
+    <strong>"{@count.with_noun("question is", "questions are")} unanswered"</strong>
+    <ul>
+      for report in shown.reversed() {
+        for question in report.questions if question.answer is none {
+          <li>
+            "{report.witness} at {report.site_name}"
+            if report.withdrawn_by is not none { " (withdrawn)" }
+            ": {question.text}"
+          </li>
+        }
+      }
+    </ul>
+    <p class="muted">"That doesn't stop you from publishing."</p>
+  </div>
 }

@@ -1,4 +1,5 @@
 // The committee's part of a sighting's card.
+import calls
 import editing { Draft }
 import icons { Icon }
 import locale
@@ -10,7 +11,6 @@ import ./question_panel { AskButton }
 
 pub view ReviewPanel(report: ShownReport) {
   live has_reviewed = report.reviews.any(review => review.is_own)
-  live whose = "{report.witness}'s sighting"
   var is_reviewing = false
 
   if not report.reviews.is_empty() {
@@ -34,17 +34,9 @@ pub view ReviewPanel(report: ShownReport) {
   }
   if report.may_ask or report.needs_reading {
     <div class="row">
-      if report.needs_reading {
-        <button
-          class="primary"
-          aria-label="I've read {@whose}"
-          on.click={await Server.reviews.mark_read(report.id)}
-        >
-          <Icon name={icons.check}/>"I've read this"
-        </button>
-      }
+      if report.needs_reading { <ReadButton report={report}/> }
       if report.may_review {
-        <button aria-label="Review {@whose}" on.click={@is_reviewing = true}>
+        <button aria-label="Review {report.witness}'s sighting" on.click={@is_reviewing = true}>
           if @has_reviewed { "Change my review" } else { "Review" }
         </button>
       }
@@ -58,8 +50,29 @@ pub view ReviewPanel(report: ShownReport) {
   }
 }
 
+// The numbers of the questions whose answers are on the card.
+fn answers_on(report: ShownReport) -> List<Int> {
+  report.questions.filter(question => question.answer is not none).map(question => question.number)
+}
+
+view ReadButton(report: ShownReport) {
+  // An answer that appears while the chair is reading stops their next press, and they're told why.
+  live reading = calls.deciding_on(answers_on(report))
+
+  <button
+    class="primary"
+    aria-label="I've read {report.witness}'s sighting"
+    on.click={await Server.reviews.mark_read(report.id, @reading.seen)}
+  >
+    <Icon name={icons.check}/>"I've read this"
+  </button>
+}
+
 view ReviewDialog(report: ShownReport, on.close) {
   var draft = Draft.of(report.reviews.first_where(review => review.is_own)?.details)
+
+  // This doesn't follow the card, since the dialog hides an answer that comes while it's open.
+  var answers_shown = answers_on(report)
 
   <dialog.Dialog aria-label="Review a sighting" on.close={on.close()}>
     <h2>"{report.witness}'s sighting at {report.site_name}"</h2>
@@ -67,7 +80,7 @@ view ReviewDialog(report: ShownReport, on.close) {
       edits={edit @draft}
       key={report.id.number}
       on.submit={
-        await Server.reviews.give(report.id, form)
+        await Server.reviews.give(report.id, @answers_shown, form)
         on.close()
       }
     >
