@@ -5,9 +5,9 @@ import time { Date }
 import server/backend { Staff, Tx, User }
 import server/private_rows
 import ./names
-import ./records { Question, QuestionKey, Report, ReportKey, Review, ReviewKey, SiteId }
+import ./records { Question, QuestionKey, Report, ReportKey, Review, ReviewKey, SiteId, Verdict }
 import ./roles
-import ./state { QuestionRows, ReportRows, State }
+import ./state { QuestionRows, ReportRows, State, VerdictRows }
 
 pub fn check_is_chair(staff: Staff) {
   if not roles.is_chair(staff.role) { fail calls.forbidden("Only the chair can do that.") }
@@ -267,4 +267,20 @@ pub fn is_answer_read_by(db: State, user: User, reader_id: Str, key: QuestionKey
 
 pub fn may_answer(user_id: Str, rank: Int, sighting: Report) -> Bool {
   if sighting.is_relayed { roles.is_on_committee(rank) } else { sighting.entered_by == user_id }
+}
+
+// ## Verdicts
+
+// What's saved, whoever may read it. Only a claim can call this.
+pub spec fn saved_verdict(rows: VerdictRows, key: ReportKey) -> Verdict? {
+  stored = try rows.row(key)
+  stored.read(private_rows.read_as(stored.owner))
+}
+
+pub fn verdict(db: State, user: User, key: ReportKey) -> Verdict? fails nothing {
+  claim result == if user.role >= 1 { saved_verdict(db.verdict_rows(), key) } else { none }
+
+  if not roles.is_on_committee(user.role) { return none }
+  stored = try db.verdict_rows().get(key)
+  stored.read(private_rows.read_as(stored.owner))
 }

@@ -13,6 +13,7 @@ import ./records { Note }
 import ./reports { report_id, seen_at, send_report }
 import ./reviews { ReviewDetails, give_review }
 import ./sites { add_site }
+import ./verdicts { give_verdict }
 import ./viewings { set_times }
 import ./board
 
@@ -41,9 +42,9 @@ const not_for_observers = """
   """
 
 const only_for_chairs = """
-  /_calls/decisions/* /_calls/reviews/* /_calls/people/* except /_calls/reviews/give
-  /_calls/people/list /_calls/people/invite /_calls/people/withdraw /_calls/people/set_disabled
-  /_calls/people/post
+  /_calls/decisions/* /_calls/reviews/* /_calls/verdicts/* /_calls/people/* except
+  /_calls/reviews/give /_calls/people/list /_calls/people/invite /_calls/people/withdraw
+  /_calls/people/set_disabled /_calls/people/post
   """
 
 // As a scene starts, it's already evening in Auckland.
@@ -77,6 +78,7 @@ fn set_up_site(name: Str) -> Customer {
   observer.send(Server.reports.withdraw(report_id(site_id)))
   send_report(observer, site_id, seen_at("20:30"), note: "{name} saw it")
   give_review(chair, report_id(site_id, 2))
+  give_verdict(chair, report_id(site_id, 2))
   for _ in 0..2 {
     clerk.send(Server.questions.ask(report_id(site_id, 2), "Where, {name}?"))
   }
@@ -92,6 +94,7 @@ fn set_up_site(name: Str) -> Customer {
       "/_calls/people/*", "/_calls/sites/*", "/_calls/viewings/*", "/_calls/reviews/*",
       "/_calls/decisions/*", "/_calls/reports/relay", "/_calls/evenings/plan",
       "/_calls/evenings/update", "/_calls/evenings/delete", "/_calls/questions/ask",
+      "/_calls/verdicts/*",
     ],
     refused: [
       (signed_out, "/_calls/account/my_name"),

@@ -20,13 +20,15 @@ import ./reports
 import ./reviews
 import ./routes
 import ./state { database }
+import ./verdicts
 
-// Only these can look inside a saved report, review or question. This doesn't cover a copy of what's in one.
+// Only these can look inside a saved report, review, question or verdict. This doesn't cover a copy of what's in one.
 claim never uses private_rows.read_as except [
   access.report,
   access.own_report,
   access.review,
   access.question,
+  access.verdict,
   state.State.rules,
 ]
 
@@ -65,6 +67,9 @@ claim never uses state.State.answer_reading_rows except [
   state.State.rules,
 ]
 
+// This claims that only the committee gets a verdict from these rows.
+claim never uses state.State.verdict_rows except [access.verdict, state.State.rules]
+
 // The rules would let any of the committee's mutations fill in a silent site's report, or mark a
 // sighting as read for the chair. These say that each takes a call that's meant for it.
 claim never uses state.State.add_report except [reports.submit, reports.relay]
@@ -72,6 +77,7 @@ claim never uses state.State.put_report except [reports.withdraw]
 claim never uses state.State.note_reading except [reviews.give, reviews.mark_read]
 claim never uses state.State.add_question except [questions.ask]
 claim never uses state.State.put_question except [questions.answer]
+claim never uses state.State.put_verdict except [verdicts.record]
 
 // The app never declares the month: no other mutation or job can add a decision.
 claim never uses state.State.add_decision except [decisions.publish]

@@ -99,6 +99,9 @@ pub data Answer { text: Message, written_by: Text, answered_at: Moment }
 // An answered question's key, and then the user id of whoever read the answer.
 pub type AnswerReadingKey = (Date, SiteId, Int, Int, Text)
 
+// Each case after the first is a reason for not accepting a sighting.
+pub type Verdict = accepted | not_visible | did_not_fit | not_corroborated | witness_not_reached
+
 // The month's first day is the day after the evening, or else the old month completes thirty days,
 // and it's the day after that.
 pub type Ruling = month_begins | thirty_days

@@ -13,6 +13,7 @@ import ./reset
 import ./reviews
 import ./sites
 import ./state { database }
+import ./verdicts
 import ./viewings
 
 // To keep one user from filling the server, add `calls_per_tenant` (`stet doc OVERLOAD`).
@@ -34,6 +35,7 @@ pub fn add(edit router: backend.Router) {
   reset.add_routes(edit router)
   reviews.add_routes(edit router)
   sites.add_routes(edit router)
+  verdicts.add_routes(edit router)
   viewings.add_routes(edit router)
   backend.add_sign_out(edit router, database)
   router.background(() => account_mail.send_links(database))

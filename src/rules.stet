@@ -290,6 +290,19 @@ pub fn answer_readings_are_own(before: State, after: State, tx: Tx) -> Bool {
   })
 }
 
+// ## Verdicts
+
+pub fn chair_records_verdicts(before: State, after: State, tx: Tx) -> Bool {
+  after.verdict_rows().all_changes(before.verdict_rows(), (key, _, new_row) => {
+    report = opened(before.report_rows().get(key) else return false)
+    roles.is_chair(tx.role)
+      and new_row is not none
+      and report.finding is :seen(_)
+      and report.withdrawal is none
+      and before.review_rows().count_under(key) > 0
+  })
+}
+
 // ## Decisions
 
 pub fn chair_publishes(before: State, after: State, tx: Tx) -> Bool {

@@ -7,13 +7,14 @@ import server/saved_state
 import server/store
 import ./records {
   AnswerReadingKey, Decision, Evening, Question, QuestionKey, Report, ReportKey, Review, ReviewKey,
-  Site, SiteId, UserName, Viewing,
+  Site, SiteId, UserName, Verdict, Viewing,
 }
 import ./roles { Role }
 import ./rules
 
 pub type ReportRows = store.Table<ReportKey, Private<Report>>
 pub type QuestionRows = store.Table<QuestionKey, Private<Question>>
+pub type VerdictRows = store.Table<ReportKey, Private<Verdict>>
 
 pub type State {
   // By user id. Show these to others, and not email addresses.
@@ -29,6 +30,7 @@ pub type State {
   readings: store.Table<ReviewKey, Moment> = store.Table(),  // when each sighting was first read
   questions: QuestionRows = store.Table(),
   answer_readings: store.Table<AnswerReadingKey, Moment> = store.Table(),
+  verdicts: VerdictRows = store.Table(),
 
   pub readonly decisions: store.Table<(Date, Int), Decision> = store.Table(),  // numbered from 1
 }
@@ -47,6 +49,7 @@ pub fn State.report_rows(self) -> read ReportRows { @reports }
 pub fn State.review_rows(self) -> read store.Table<ReviewKey, Private<Review>> { @reviews }
 pub fn State.reading_rows(self) -> read store.Table<ReviewKey, Moment> { @readings }
 pub fn State.question_rows(self) -> read QuestionRows { @questions }
+pub fn State.verdict_rows(self) -> read VerdictRows { @verdicts }
 
 pub fn State.answer_reading_rows(self) -> read store.Table<AnswerReadingKey, Moment> {
   @answer_readings
@@ -86,6 +89,10 @@ pub fn State.put_question(edit self, key: QuestionKey, question: Question) {
   @questions.put(key, Private("committee", question))
 }
 
+pub fn State.put_verdict(edit self, key: ReportKey, verdict: Verdict) {
+  @verdicts.put(key, Private("committee", verdict))
+}
+
 pub const database = saved_state.Database<State>.new()
 
 // Users sign in with an email address that they've shown is theirs. Their session is in a cookie.
@@ -117,6 +124,7 @@ pub State is saved_state.Stored {
       readings: _,
       questions: _,
       answer_readings: _,
+      verdicts: _,
       decisions: _,
     } = after
 
@@ -223,6 +231,13 @@ pub State is saved_state.Stored {
       own_answer_readings,
     )
     proved require proved_own_answer_readings
+
+    chair_judges = rules.chair_records_verdicts(before, after, tx)
+    proved_chair_judges = tx.keeps_rule(
+      "a chair records a verdict, on a standing sighting that has a review",
+      chair_judges,
+    )
+    proved require proved_chair_judges
 
     chair_publishes = rules.chair_publishes(before, after, tx)
     proved_chair = tx.keeps_rule("only the chair publishes, and a decision stays", chair_publishes)

@@ -357,6 +357,23 @@ fn read_and_review(edit db: State) {
   }))
 }
 
+test "a chair records a verdict, on a standing sighting that has a review" {
+  rule = "a chair records a verdict, on a standing sighting that has a review"
+  key: ReportKey = (tonight, 1, 1)
+  expect broken_by("idris", :chair, db => db.put_verdict(key, :not_visible)) == rule
+  var before = sample_state()
+  read_and_review(edit before)
+  if each(false, true) {
+    before.put_verdict(key, :accepted)
+    expect broken_from(before, "idris", :chair, db => db.verdicts.remove(key)) == rule
+  }
+
+  expect broken_from(before, "idris", :chair, db => db.put_verdict(key, :not_visible)) is none
+  expect broken_from(before, "maryam", :member, db => db.put_verdict(key, :not_visible)) == rule
+  put_report(edit before, 1, 1, each(withdrawn(report_of(seen)), report_of(:cloud)))
+  expect broken_from(before, "idris", :chair, db => db.put_verdict(key, :not_visible)) == rule
+}
+
 test "only the chair publishes, and a decision stays" {
   rule = "only the chair publishes, and a decision stays"
   var heard = sample_state()

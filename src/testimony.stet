@@ -5,7 +5,7 @@ import ./access
 import ./account
 import ./announcements
 import ./questions { ShownQuestion }
-import ./records { Finding, Report, ReportKey }
+import ./records { Finding, Report, ReportKey, Verdict }
 import ./reports { ReportId }
 import ./reviews { ShownReview }
 import ./site_clock
@@ -34,6 +34,9 @@ pub data ShownReport {
   questions: List<ShownQuestion>,
   may_ask: Bool,
   may_answer: Bool,
+  verdict: Verdict?,
+  needs_verdict: Bool,
+  may_record_verdict: Bool,
 }
 
 // The newest is first.
@@ -69,6 +72,8 @@ fn shown(db: State, user: User, key: ReportKey, report: Report) -> ShownReport {
   asked: List<ShownQuestion> = if report.is_sighting() { questions.of_report(db, user, key) } else { [] }
   is_for_review = report.is_sighting() and access.audience(user) is :committee
   needs_review = is_for_review and report.stands() and given.is_empty()
+  verdict = if report.is_sighting() { access.verdict(db, user, key) } else { none }
+  may_record_verdict = access.may_publish(user) and report.stands() and not given.is_empty()
   refusal = if is_for_review { access.review_refusal(db, user.id, report) } else { none }
   ShownReport {
     id: ReportId(key),
@@ -97,6 +102,9 @@ fn shown(db: State, user: User, key: ReportKey, report: Report) -> ShownReport {
     may_answer: report.is_sighting()
       and report.stands()
       and access.may_answer(user.id, user.role, report),
+    verdict,
+    needs_verdict: is_for_review and report.stands() and verdict is none,
+    may_record_verdict,
   }
 }
 

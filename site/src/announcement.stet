@@ -5,7 +5,7 @@ import ../../src/board { Board }
 import ./words
 
 // This goes in the banner, in place of the headline.
-pub view Verdict(board: Board, decision: Announcement) {
+pub view StandingDecision(board: Board, decision: Announcement) {
   <hgroup>
     <p class="eyebrow">
       if decision.number > 1 { "The corrected decision" } else { "The committee's decision" }

@@ -3,7 +3,7 @@ import icons { Icon }
 import time { Date }
 import ../../src/account
 import ../../src/board { Board }
-import ./announcement { EarlierDecisions, Verdict }
+import ./announcement { EarlierDecisions, StandingDecision }
 import ./layout { Layout }
 import ./own_site { OwnSitePanel }
 import ./question_panel { UnreadAnswersAlert, WaitingQuestions }
@@ -76,7 +76,7 @@ view Banner(board: Board) {
 
   <Sky>
     if board.decisions.first() is some(decision) {
-      <Verdict board={board} decision={decision}/>
+      <StandingDecision board={board} decision={decision}/>
     } else {
       <Heading board={board}/>
     }

@@ -8,6 +8,7 @@ import ../../src/records { Opinion }
 import ../../src/reviews
 import ../../src/testimony { ShownReport }
 import ./question_panel { AskButton }
+import ./verdict_panel { VerdictButton, VerdictLines }
 
 pub view ReviewPanel(report: ShownReport) {
   live has_reviewed = report.reviews.any(review => review.is_own)
@@ -32,6 +33,7 @@ pub view ReviewPanel(report: ShownReport) {
       }
     </ul>
   }
+  <VerdictLines report={report}/>
   if report.may_ask or report.needs_reading {
     <div class="row">
       if report.needs_reading { <ReadButton report={report}/> }
@@ -41,7 +43,12 @@ pub view ReviewPanel(report: ShownReport) {
         </button>
       }
       <AskButton report={report}/>
-      if report.needs_review { <span class="badge warning end">"Not reviewed yet"</span> }
+      <VerdictButton report={report}/>
+      if report.needs_review {
+        <span class="badge warning end">"Not reviewed yet"</span>
+      } else if report.needs_verdict {
+        <span class="badge warning end">"No verdict yet"</span>
+      }
     </div>
   }
   if report.why_others_review is some(reason) { <p class="muted reason">{reason}</p> }

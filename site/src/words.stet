@@ -2,7 +2,7 @@
 import locale
 import time { Date }
 import ../../src/evenings { EveningDetails }
-import ../../src/records { Ruling }
+import ../../src/records { Ruling, Verdict }
 
 pub fn month(evening: EveningDetails) -> Text { "{evening.month.title} {evening.year}" }
 
@@ -16,6 +16,18 @@ pub fn when(at: Moment, now: Moment) -> Text {
   } else {
     "{locale.moment_time(at)} on {locale.moment_date(at, :month_and_day)}"
   }
+}
+
+pub fn verdict(found: Verdict) -> Text {
+  if reason(found) is some(why) { "Not accepted: {why}" } else { "Accepted" }
+}
+
+pub table reason(found: Verdict) -> Str? {
+  :accepted => none
+  :not_visible => "Not visible there at that time"
+  :did_not_fit => "Description didn't fit"
+  :not_corroborated => "Not corroborated"
+  :witness_not_reached => "Witness not reached"
 }
 
 pub fn ruling(evening: EveningDetails, chosen: Ruling) -> Text {

@@ -1,0 +1,1 @@
+.verdicts p { margin: 0 }

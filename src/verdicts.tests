@@ -1,0 +1,102 @@
+import tasks
+import test_tabs { css }
+import server/scenarios { TestClient }
+import ./committee { jakarta, member, plan_tonight, wait_until }
+import ./evenings { tonight }
+import ./main { play }
+import ./people { invited, observer_at }
+import ./reports { report_id, seen_at, send_report }
+import ./reviews { give_review }
+import ./board
+
+with scenarios
+
+fn verdict_for(reader: TestClient, id: ReportId = report_id(jakarta)) -> Verdict? {
+  reader.send(Server.board.on(id.date)).reports.first_where(report => report.id == id)?.verdict
+}
+
+pub fn give_verdict(chair: TestClient, id: ReportId, verdict: Verdict = :accepted) {
+  _ = chair.send(Server.verdicts.record(id, Edit.of(verdict_for(chair, id), some(verdict))))
+}
+
+test "only a chair records a verdict, on a sighting that stands and has a review" {
+  play(() => {
+    (chair, maryam, siti) = (plan_tonight(), member("maryam"), observer_at(jakarta, "siti"))
+    wait_until("11:20")
+    id = report_id(jakarta)
+    expect give_verdict(chair, id) fails e and e.kind is :not_found
+    chair.send(Server.reports.relay(tonight, jakarta, "Adi", seen_at("18:20"), ""))
+    expect give_verdict(chair, id) fails e and e.message.contains("has to be reviewed")
+    give_review(maryam, id, :reject)
+    for other in [copy maryam, copy siti] {
+      expect give_verdict(other, id) fails e and e.kind is :forbidden
+    }
+
+    // The chair entered it, and the only review is against it.
+    give_verdict(chair, id, :accepted)
+    expect verdict_for(maryam) is some(:accepted) and verdict_for(siti) is none
+    expect chair.send(Server.board.on(tonight)).reports[0].needs_reading
+
+    chair.send(Server.reports.withdraw(id))
+    expect give_verdict(chair, id, :not_visible) fails e and e.message.contains("withdrawn")
+    send_report(siti, jakarta, :cloud)
+    expect give_verdict(chair, report_id(jakarta, 2)) fails e and e.kind is :not_found
+  })
+}
+
+test "when two chairs record different verdicts at once, one is kept and the other is told" {
+  play(() => {
+    (chairs, siti) = ([plan_tonight(), invited("deputy", :chair).0], observer_at(jakarta, "siti"))
+    wait_until("11:20")
+    send_report(siti, jakarta, seen_at("18:20"))
+    give_review(chairs[0], report_id(jakarta))
+    simulate(only: [], () => {
+      were_taken = tasks.map_index(2, i => {
+        change = Edit.of(none, some(Verdict.all[i]))
+        chairs[i].post_call(Server.verdicts.record(report_id(jakarta), change)).status() < 300
+      })
+
+      expect were_taken[0] != were_taken[1]
+      expect verdict_for(chairs[0]) == Verdict.all[if were_taken[0] { 0 } else { 1 }]
+    })
+  })
+}
+
+// ## Through the page
+
+test "the chair records a verdict with nothing chosen for them, and changes it" with test_tabs {
+  play(() => {
+    (chair, maryam, siti) = (plan_tonight(), member("maryam"), observer_at(jakarta, "siti"))
+    wait_until("11:20")
+    send_report(siti, jakarta, seen_at("18:20"))
+    expect not chair.open_tab("/").is_visible("Record the verdict")
+    give_review(maryam, report_id(jakarta))
+    for (reader, is_told) in [(maryam, true), (siti, false)] {
+      other = reader.open_tab("/")
+      expect other.is_visible("No verdict yet") == is_told
+      expect not other.is_visible("Record the verdict")
+    }
+
+    tab = chair.open_tab("/")
+    tab.click("Verdict on siti's sighting")
+    expect tab.count(css("input:checked")) == 0
+    expect tab.texts(css("dialog .choice")) == [
+      "Accepted",
+      "Not accepted: Not visible there at that time",
+      "Not accepted: Description didn't fit",
+      "Not accepted: Not corroborated",
+      "Not accepted: Witness not reached",
+    ]
+    tab.click("Save verdict")
+    expect tab.has_text(css("dialog"), "Choose the committee's verdict.")
+    tab.click("Not accepted: Description didn't fit")
+    tab.click("Save verdict")
+    expect tab.texts(css(".verdicts p")) == ["Verdict: Not accepted: Description didn't fit"]
+    expect not tab.is_visible("No verdict yet")
+
+    tab.click("Verdict on siti's sighting")
+    tab.click("Accepted")
+    tab.click("Save verdict")
+    expect tab.texts(css(".verdicts p")) == ["Verdict: Accepted"]
+  })
+}
