@@ -4,6 +4,7 @@ import calls
 import time { Date }
 import server/backend { Staff, Tx, User }
 import server/private_rows
+import ./announcements
 import ./names
 import ./records { Question, QuestionKey, Report, ReportKey, Review, ReviewKey, SiteId, Verdict }
 import ./roles
@@ -277,10 +278,19 @@ pub spec fn saved_verdict(rows: VerdictRows, key: ReportKey) -> Verdict? {
   stored.read(private_rows.read_as(stored.owner))
 }
 
-pub fn verdict(db: State, user: User, key: ReportKey) -> Verdict? fails nothing {
-  claim result == if user.role >= 1 { saved_verdict(db.verdict_rows(), key) } else { none }
+// The committee goes by the verdict as it is now, and anyone else by the newest decision's.
+pub spec fn verdict_known_to(db: State, user: User, key: ReportKey) -> Verdict? {
+  if user.role >= 1 {
+    saved_verdict(db.verdict_rows(), key)
+  } else {
+    announcements.published_verdict(db, key)
+  }
+}
 
-  if not roles.is_on_committee(user.role) { return none }
+pub fn verdict(db: State, user: User, key: ReportKey) -> Verdict? fails nothing {
+  claim result == verdict_known_to(db, user, key)
+
+  if not roles.is_on_committee(user.role) { return announcements.verdict_on(db, key) }
   stored = try db.verdict_rows().get(key)
   stored.read(private_rows.read_as(stored.owner))
 }

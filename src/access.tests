@@ -9,7 +9,7 @@ import ./evenings { days_later, shawwal, tonight }
 import ./main { play }
 import ./people { Post, invited, observer_at }
 import ./questions { answers_for, move_to_lagos, put_question }
-import ./records { Note }
+import ./records { Note, Verdict }
 import ./reports { report_id, seen_at, send_report }
 import ./reviews { ReviewDetails, give_review }
 import ./sites { add_site }
@@ -206,6 +206,7 @@ test "even after the decision, only the committee can tell what a review said" {
     wait_until("11:40")
     send_report(siti, jakarta, seen_at("18:30"))
     give_review(chair, report_id(jakarta))
+    give_verdict(chair, report_id(jakarta))
     doubt = Edit.of(none, some(ReviewDetails { opinion: :reject, reason: "It was Venus" }))
     _ = worlds.secretly(
       owner: maryam,
@@ -239,6 +240,7 @@ test "nobody but the committee and the witness can tell that a question was aske
       for is_decided in [false, true] {
         if is_decided {
           give_review(chair, report_id(jakarta), answers: answers_for(chair))
+          give_verdict(chair, report_id(jakarta))
           chair.send(publishing(chair))
         }
 
@@ -246,6 +248,34 @@ test "nobody but the committee and the witness can tell that a question was aske
           _ = (outsider.post_call(asking), outsider.post_call(answering))
           _ = outsider.send(Server.board.on(tonight))
         }
+      }
+    },
+    except: [sign_in_route],
+  )
+}
+
+test "nobody outside the committee can tell that a verdict was recorded, or has since changed" {
+  set_time_limit(5m)
+  (was, now): (Verdict?, Verdict) =
+    each((none, :accepted), (none, :did_not_fit), (some(:did_not_fit), :accepted))
+  two_worlds.run(
+    play,
+    worlds => {
+      (chair, siti) = (plan_tonight(), observer_at(jakarta, "siti"))
+      bilal = observer_at(lagos, "bilal")
+      wait_until("11:20")
+      send_report(siti, jakarta, seen_at("18:20"))
+      give_review(chair, report_id(jakarta))
+      if was is some(published) {
+        give_verdict(chair, report_id(jakarta), published)
+        chair.send(publishing(chair))
+      }
+
+      recording = Server.verdicts.record(report_id(jakarta), Edit.of(was, some(now)))
+      outsiders = [siti, bilal, anonymous()]
+      _ = worlds.secretly(owner: chair, outsiders: outsiders, () => chair.post_call(recording))
+      for outsider in outsiders {
+        _ = (outsider.post_call(recording), outsider.send(Server.board.on(tonight)))
       }
     },
     except: [sign_in_route],

@@ -1,6 +1,6 @@
 // Published decisions, as anyone may read them.
 import time { Date }
-import ./records { Decision, Ruling, SiteId, SiteName, SiteStanding }
+import ./records { Decision, ReportKey, Ruling, SiteId, SiteName, SiteStanding, Verdict }
 import ./sites
 import ./state { State }
 import ./status { Status }
@@ -71,6 +71,19 @@ pub spec fn is_status_as_saved(shown: Status?, db: State, date: Date, site_id: S
   }
 
   any site in newest.sites { site.site_id == site_id and site.status == shown }
+}
+
+// A sighting's verdict in the newest decision.
+pub fn verdict_on(db: State, key: ReportKey) -> Verdict? {
+  claim result == published_verdict(db, key)
+
+  newest = (key.0, db.decisions.count_under(key.0))
+  try db.decisions.read(newest, decision => some(copy try decision.verdicts?.get(key)))
+}
+
+pub spec fn published_verdict(db: State, key: ReportKey) -> Verdict? {
+  newest = try db.decisions.row((key.0, db.decisions.count_in(:under(key.0))))
+  (try newest.verdicts).get(key)
 }
 
 // What a site is called wherever this evening is shown. Its first decision fixes that, and each

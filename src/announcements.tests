@@ -11,6 +11,7 @@ import ./records { Finding, Ruling }
 import ./reports { report_id, seen_at, send_report }
 import ./reviews { give_review, mark_as_read }
 import ./sites { edit_site }
+import ./verdicts { give_verdict }
 import ./viewings { set_times }
 
 with scenarios, test_tabs
@@ -21,6 +22,7 @@ test "a waiting visitor sees the decision come, with where each site stood, and 
     wait_until("19:30")
     send_report(nurul, jakarta, seen_at("18:30"), note: "Horns to the left")
     give_review(chair, report_id(jakarta))
+    give_verdict(chair, report_id(jakarta))
     tab = open_tab("/")
     expect statuses(tab) == ["Sealed", "Sealed", "Sun not set"]
     expect headline(tab).starts_with("The committee hasn't announced its decision yet.")
@@ -48,6 +50,7 @@ test "a late sighting is flagged to the committee, and a correction keeps the fi
     expect office.is_visible("1 sighting has arrived since the decision was published.")
     expect office.has_text(css(".sighting"), "after the decision")
     give_review(chair, report_id(lagos))
+    give_verdict(chair, report_id(lagos))
     chair.send(publishing(chair, :month_begins))
     expect becomes_true(
       5s,
@@ -69,6 +72,7 @@ test "once the decision is published, an observer reads every site's reports" {
     wait_until("18:30")
     send_report(siti, jakarta, seen_at("18:30"), note: "Horns to the left")
     give_review(chair, report_id(jakarta))
+    give_verdict(chair, report_id(jakarta))
     chair.send(publishing(chair))
     tab = bilal.open_tab("/")
     expect tab.is_visible("Horns to the left") and tab.is_visible("Send report")
@@ -93,7 +97,11 @@ test "the announcement has the warning that the chair had about a site's report,
     wait_until(each("11:49", "11:50"))
     finding = each(Finding.clear, Finding.cloud, seen_at("18:30"))
     send_report(siti, jakarta, finding)
-    if finding is :seen(_) { give_review(chair, report_id(jakarta)) }
+    if finding is :seen(_) {
+      give_review(chair, report_id(jakarta))
+      give_verdict(chair, report_id(jakarta))
+    }
+
     was_warned = chair.open_tab("/evenings/2027-03-01/decision")
       .has_text(css(".unfinished"), "could still see it")
     chair.send(publishing(chair))
@@ -122,6 +130,7 @@ test "the committee alone is alerted to a withdrawn sighting, until there's a co
     wait_until("11:30")
     send_report(siti, jakarta, seen_at("18:30"))
     give_review(chair, report_id(jakarta))
+    give_verdict(chair, report_id(jakarta))
     chair.send(publishing(chair, :month_begins))
     (office, announced) = (maryam.open_tab("/"), anonymous().send(Server.board.on(tonight)))
 
@@ -140,6 +149,7 @@ test "the committee alone is alerted to a withdrawn sighting, until there's a co
 
     give_review(noor, report_id(jakarta, 2))
     mark_as_read(chair, report_id(jakarta, 2))
+    give_verdict(chair, report_id(jakarta, 2))
     chair.send(publishing(chair, :month_begins))
     expect becomes_true(5s, () => alerts(office).is_empty())
     expect alerts(chair.open_tab(decision_screen)).is_empty()
@@ -167,7 +177,11 @@ test "the alert shows exactly while the newest decision rests on a sighting that
 
       if round == comes {
         maryam.send(Server.reports.relay(tonight, lagos, "Musa", finding, ""))
-        if finding is :seen(_) { give_review(chair, report_id(lagos)) }
+        if finding is :seen(_) {
+          give_review(chair, report_id(lagos))
+          give_verdict(chair, report_id(lagos))
+        }
+
         stands = true
       }
 
@@ -261,6 +275,7 @@ test "whatever happens after a decision, visitors read the same, and its sites k
     wait_until("18:40")
     send_report(siti, jakarta, seen_at("18:30"))
     give_review(chair, report_id(jakarta))
+    give_verdict(chair, report_id(jakarta))
     edit_site(chair, jakarta, site => { site.name = "Batavia" })
     chair.send(publishing(chair))
     address = "/evenings/2027-03-01"

@@ -8,7 +8,9 @@ import ./board { Board }
 import ./account
 import ./announcements
 import ./evenings { EveningDetails }
-import ./records { Decision, QuestionKey, ReportKey, Ruling, SiteId, SiteStanding, Statement }
+import ./records {
+  Decision, QuestionKey, ReportKey, Ruling, SiteId, SiteStanding, Statement, Verdict,
+}
 import ./reports { ReportId }
 import ./reviews { ReviewDetails }
 import ./state { State }
@@ -22,7 +24,7 @@ pub data Evidence {
   decision_count: Int,
 }
 
-pub data Exhibit { id: ReportId, stands: Bool, reviews: List<ReviewDetails> }
+pub data Exhibit { id: ReportId, stands: Bool, reviews: List<ReviewDetails>, verdict: Verdict? }
 
 fn Evidence.new(shown: Board) -> Evidence {
   Evidence {
@@ -32,6 +34,7 @@ fn Evidence.new(shown: Board) -> Evidence {
       id: report.id,
       stands: report.withdrawn_by is none,
       reviews: report.reviews.map(review => review.details),
+      verdict: report.verdict,
     }),
     decision_count: shown.decisions.size,
   }
@@ -84,12 +87,13 @@ export mutation publish(
   access.check_is_chair(staff)
   chair = User.of_staff(staff)
   check_sightings(db, staff, tx.user_id, date)
+  verdicts = standing_verdicts(db, staff, date)
 
   current = board.for_user(db, chair, date, tx.now)
   if why_too_soon(db, date, tx.now) is some(reason) { fail calls.invalid(reason) }
   seen.check_unchanged(
     Evidence(current),
-    message: "Nothing was published, since the reports or reviews have just changed. Look them over, and publish again.",
+    message: "Nothing was published, since the reports, reviews or verdicts have just changed. Look them over, and publish again.",
   )
   if current.sites.any(site => site.is_unfinished) and not wording.is_not_waiting {
     fail calls.invalid(
@@ -122,6 +126,7 @@ export mutation publish(
     chair_name: account.name_of(db, tx.user_id),
     published_at: tx.now,
     sites: standings,
+    verdicts,
   }
 
   db.add_decision(date, decision)
@@ -150,6 +155,22 @@ fn check_sightings(db: State, staff: Staff, chair_id: Str, date: Date) {
     site = announcements.site_name(db, date, site_id)
     fail calls.invalid("Nothing was published. The sighting from {site} hasn't been reviewed.")
   }
+}
+
+// Fails if a sighting that stands has none.
+fn standing_verdicts(db: State, staff: Staff, date: Date) -> Map<ReportKey, Verdict> {
+  chair = User.of_staff(staff)
+  var found = Map<ReportKey, Verdict>()
+  for key in access.report_rows(db, staff).keys_in(:under(date)) {
+    report = access.report(db, chair, key) else panic("nothing is sealed from the chair")
+    if not report.is_sighting() or not report.stands() { continue }
+    found[key] = access.verdict(db, chair, key) else {
+      site = announcements.site_name(db, date, key.1)
+      fail calls.invalid("Nothing was published. The sighting from {site} has no verdict.")
+    }
+  }
+
+  found
 }
 
 // These are true of a row that can't be opened, so that one could never be passed over.

@@ -8,6 +8,7 @@ import ./main { play }
 import ./people { invited, observer_at }
 import ./reports { report_id, seen_at, send_report, statuses_for }
 import ./reviews { give_review, mark_as_read }
+import ./verdicts { give_verdict }
 import ./viewings { set_times }
 
 with scenarios
@@ -27,7 +28,7 @@ pub fn published() -> List<Ruling> {
   anonymous().send(Server.board.on(tonight)).decisions.map(decision => decision.ruling)
 }
 
-test "publishing is refused until each sighting has been read by this chair, and reviewed" {
+test "publishing is refused until each sighting has been read by this chair, reviewed and judged" {
   play(() => {
     (chair, (deputy, _), maryam) = (plan_tonight(), invited("deputy", :chair), member("maryam"))
     siti = observer_at(jakarta, "siti")
@@ -43,6 +44,9 @@ test "publishing is refused until each sighting has been read by this chair, and
     mark_as_read(chair, report_id(jakarta))
     expect chair.send(publishing(chair)) fails e and e.message.contains("hasn't been reviewed")
     give_review(maryam, report_id(jakarta))
+    expect chair.send(publishing(chair)) fails e
+      and e.message == "Nothing was published. The sighting from Jakarta has no verdict."
+    give_verdict(deputy, report_id(jakarta))
     expect published().is_empty()
 
     // The ruling is the chair's, even against the reviews.
@@ -51,7 +55,7 @@ test "publishing is refused until each sighting has been read by this chair, and
   })
 }
 
-test "a withdrawn sighting has to be read, but needs no review" {
+test "a withdrawn sighting has to be read, but needs no review or verdict" {
   play(() => {
     (chair, maryam) = (plan_tonight(), member("maryam"))
     wait_until("11:40")
@@ -70,10 +74,12 @@ test "publishing is refused if the evidence has changed since the chair saw it" 
     wait_until("18:40")
     send_report(siti, jakarta, seen_at("18:30"))
     give_review(chair, report_id(jakarta))
+    give_verdict(chair, report_id(jakarta))
     from_before = publishing(chair, :month_begins)
-    match each("withdrawal", "review", "report") {
+    match each("withdrawal", "review", "verdict", "report") {
       "withdrawal" => siti.send(Server.reports.withdraw(report_id(jakarta)))
       "review" => give_review(maryam, report_id(jakarta), :reject)
+      "verdict" => give_verdict(chair, report_id(jakarta), :witness_not_reached)
       else => send_report(bilal, lagos, :clear)
     }
 
@@ -120,6 +126,7 @@ test "nobody but the chair publishes, and neither agreement nor time does it for
     wait_until("11:40")
     send_report(siti, jakarta, seen_at("18:30"))
     for reviewer in [copy chair, copy maryam] { give_review(reviewer, report_id(jakarta)) }
+    give_verdict(chair, report_id(jakarta))
     for other in [maryam, siti] {
       expect other.send(publishing(chair)) fails e and e.kind is :forbidden
     }
@@ -143,6 +150,7 @@ test "a decision opens the reports to observers, and a later sighting is kept fo
     expect statuses_for(anonymous()) == [some(:cloud), some(:watching), some(:to_come)]
     expect chair.send(publishing(chair)) fails e and e.message.contains("from Lagos")
     give_review(chair, report_id(lagos))
+    give_verdict(chair, report_id(lagos))
     chair.send(publishing(chair, :month_begins))
     expect published() == [:month_begins, :thirty_days]
     expect statuses_for(anonymous())[1] is some(:sighting)
@@ -177,6 +185,7 @@ test "when a withdrawal races the chair, it either stops them or raises the aler
     wait_until("11:40")
     send_report(siti, jakarta, seen_at("18:30"))
     give_review(chair, report_id(jakarta))
+    give_verdict(chair, report_id(jakarta))
     people = [copy chair, siti]
     racing = [publishing(chair, :month_begins), Server.reports.withdraw(report_id(jakarta))]
     simulate(only: [], () => {
@@ -223,10 +232,14 @@ test "the chair reads a sighting and publishes, with nothing chosen for them" wi
     tab = chair.open_tab("/")
     expect tab.is_visible("1 sighting is waiting for review.")
     give_review(maryam, report_id(jakarta))
+    give_verdict(chair, report_id(jakarta))
     tab.click("Record the decision")
     expect tab.count(css("input:checked")) == 0
-    expect tab.texts(css(".checks li"))
-      == ["You have 1 sighting to read.", "No sighting is waiting for review."]
+    expect tab.texts(css(".checks li")) == [
+      "You have 1 sighting to read.",
+      "No sighting is waiting for review.",
+      "No sighting is waiting for a verdict.",
+    ]
     expect tab.texts(css(".unfinished li"))
       == ["Lagos: cloud, but could still see it", "Los Angeles: sun not set"]
 
@@ -305,7 +318,7 @@ test "a decision whose reply is lost isn't published again as a correction" with
   })
 }
 
-test "the chair reviews a sighting on the decision's screen, and publishes at the first press"
+test "the chair reviews and judges a sighting on the decision's screen, and publishes at once"
     with test_tabs {
   play(() => {
     (chair, siti) = (plan_tonight(), observer_at(jakarta, "siti"))
@@ -317,6 +330,10 @@ test "the chair reviews a sighting on the decision's screen, and publishes at th
     tab.click("I accept it")
     tab.click("Save review")
     expect tab.texts(css(".checks li"))[0] == "You've read every sighting."
+    expect tab.texts(css(".checks li"))[2] == "1 sighting is waiting for a verdict."
+    tab.click("Verdict on siti's sighting")
+    tab.click("Accepted")
+    tab.click("Save verdict")
     fill_in(tab, "Shawwal begins after this evening")
     press_publish(tab)
     expect published() == [:month_begins]

@@ -22,7 +22,8 @@ import ./routes
 import ./state { database }
 import ./verdicts
 
-// Only these can look inside a saved report, review, question or verdict. This doesn't cover a copy of what's in one.
+// Only these can look inside a saved report, review, question or verdict. This doesn't cover a copy
+// of what's in one.
 claim never uses private_rows.read_as except [
   access.report,
   access.own_report,

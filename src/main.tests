@@ -8,8 +8,9 @@ import ./evenings { days_later, tonight }
 import ./people { observer_at }
 import ./reports { report_id, seen_at, send_report, statuses_for }
 import ./sites { edit_site }
-import ./board
+import ./board { statuses }
 import ./reviews { give_review }
+import ./verdicts { give_verdict }
 
 // Starts the server and runs a scene.
 pub fn play(scene: fn()) {
@@ -48,6 +49,7 @@ test "the alert for a withdrawn sighting fits a phone, even with a long unbroken
     wait_until("11:40")
     maryam.send(Server.reports.relay(tonight, jakarta, "x".repeat(100), seen_at("18:30"), ""))
     give_review(chair, report_id(jakarta))
+    give_verdict(chair, report_id(jakarta))
     chair.send(publishing(chair))
     maryam.send(Server.reports.withdraw(report_id(jakarta)))
     tab = chair.open_tab("/")
@@ -88,19 +90,19 @@ test "the page doesn't panic, whatever the chair presses" with scenarios, test_t
 // - In Lagos, Musa's sighting was withdrawn before tonight's decision, and Bilal's after it.
 const earlier_data = embed "earlier_data/"
 
-fn restart_on_earlier_data() {
+fn restart_on(files: [(Str, [u8])]) {
   kill()
 
   // Every scene's calls have the same idempotency keys, so the saved ones have to expire first.
   wait(72h)
-  for (name, bytes) in earlier_data { write_file("data/{name}", bytes) }
+  for (name, bytes) in files { write_file("data/{name}", bytes) }
   start([])
 }
 
 test "an early clear sky still counts, and a decision from months ahead can be corrected"
     with scenarios {
   play(() => {
-    restart_on_earlier_data()
+    restart_on(earlier_data)
     chair = signed_in("chair")
     for client in [copy chair, anonymous()] { expect statuses_for(client)[0] is some(:clear) }
     for date in [days_later(200), days_later(700)] {
@@ -116,7 +118,7 @@ test "an early clear sky still counts, and a decision from months ahead can be c
 test "an earlier release's withdrawal raises the alert only if it came after the decision"
     with scenarios {
   play(() => {
-    restart_on_earlier_data()
+    restart_on(earlier_data)
     chair = signed_in("chair")
     shown = chair.send(Server.board.on(tonight)).reports
     expect shown.map(report => (report.witness[..], report.undermines_decision))
@@ -129,12 +131,33 @@ test "an earlier release's withdrawal raises the alert only if it came after the
 test "an evening that an earlier release decided follows a rename until it's corrected"
     with scenarios {
   play(() => {
-    restart_on_earlier_data()
+    restart_on(earlier_data)
     chair = signed_in("chair")
     edit_site(chair, jakarta, site => { site.name = "Bandung" })
     expect anonymous().send(Server.board.on(tonight)).sites[0].name == "Bandung"
     chair.send(publishing(chair))
     edit_site(chair, jakarta, site => { site.name = "Bogor" })
     expect anonymous().send(Server.board.on(tonight)).sites[0].name == "Bandung"
+  })
+}
+
+// A scene saved this, on the release whose types are in saved/0004. Only Jakarta is observing. Siti
+// saw the crescent at 18:20, Maryam reviewed that, and the chair read it and began the month.
+const data_before_verdicts = embed "data_before_verdicts/"
+
+test "a decision from before verdicts reads as it did, and correcting it takes them"
+    with scenarios, test_tabs {
+  play(() => {
+    restart_on(data_before_verdicts)
+    chair = signed_in("chair")
+    for reader in [anonymous(), signed_in("siti"), copy chair] {
+      expect statuses(reader.open_tab("/")) == ["Sighting claimed"]
+    }
+
+    sighting = copy chair.send(Server.board.on(tonight)).reports[0]
+    expect not sighting.needs_reading
+    expect chair.send(publishing(chair)) fails e and e.message.contains("has no verdict")
+    give_verdict(chair, sighting.id, :not_corroborated)
+    chair.send(publishing(chair))
   })
 }

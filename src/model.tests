@@ -8,10 +8,11 @@ import ./decisions { publishing }
 import ./evenings { tonight }
 import ./main { play }
 import ./people { Post, id_of, observer_at }
-import ./records { Finding, Opinion, Ruling, SiteId, UserName }
+import ./records { Finding, Opinion, Ruling, SiteId, UserName, Verdict }
 import ./reports { ReportId, report_id, seen_at }
 import ./reviews { ReviewDetails, mark_as_read }
 import ./status { Status }
+import ./verdicts { give_verdict }
 import ./board
 
 table Person | title: UserName | first_post: SiteId? {
@@ -33,6 +34,7 @@ type Step =
   | withdraw(by: Person, pick: u8)
   | review(by: Person, pick: u8, opinion: Opinion)
   | mark_read(by: Person, pick: u8)
+  | judge(by: Person, pick: u8, verdict: Verdict)
   | publish(ruling: Ruling)
   | move(who: Person)  // from Jakarta to Lagos, or back
   | wait_a_while
@@ -46,6 +48,8 @@ data Entry {
   stood_at_decision: Bool = false,
   is_read: Bool = false,
   reviews: Map<Person, Opinion> = Map(),
+  verdict: Verdict? = none,
+  published_verdict: Verdict? = none,
 }
 
 fn Entry.may_be_withdrawn_by(self, person: Person) -> Bool {
@@ -130,15 +134,26 @@ fn Model.apply(edit self, step: Step) -> Bool {
       if by is not :chair or entry.sky is not :crescent { return false }
       entry.is_read = true
     }
+    :judge(by, pick, verdict) => {
+      edit entry = @picked(pick) else return false
+      if by is not :chair or not entry.stands or entry.reviews.size == 0 { return false }
+      entry.verdict = verdict
+    }
     :publish(ruling) => {
       if east_to_west.all(site => @silence_at(site) is :to_come) { return false }
       sightings = @entries.filter(entry => entry.sky is :crescent)
-      if sightings.any(it => not it.is_read or (it.stands and it.reviews.size == 0)) {
+      if sightings.any(
+        it => not it.is_read or (it.stands and (it.reviews.size == 0 or it.verdict is none))
+      ) {
         return false
       }
 
       @rulings.insert(0, ruling)
-      for edit entry in @entries { entry.stood_at_decision = entry.stands }
+      for edit entry in @entries {
+        entry.stood_at_decision = entry.stands
+        entry.published_verdict = if entry.stands { entry.verdict } else { none }
+      }
+
       @announced = east_to_west.map(site => @status_at(site))
     }
     :move(who) => {
@@ -181,6 +196,7 @@ fn send(clients: [TestClient], model: Model, step: Step) {
       _ = clients[Int(by)].send(Server.reviews.give(id_for(model, pick), [], change))
     }
     :mark_read(by, pick) => mark_as_read(clients[Int(by)], id_for(model, pick))
+    :judge(by, pick, verdict) => give_verdict(clients[Int(by)], id_for(model, pick), verdict)
     :publish(ruling) => {
       chair = clients[Int(Person.chair)]
       chair.send(publishing(chair, ruling))
@@ -234,6 +250,8 @@ fn check_board(client: TestClient, reader: Person?, model: Model) {
         == (entry.stands and reader is some(person) and entry.may_be_withdrawn_by(person))
       expect report.undermines_decision
         == (is_member and entry.sky is :crescent and entry.stood_at_decision and not entry.stands)
+      expect report.verdict == if is_member { entry.verdict } else { entry.published_verdict }
+      expect report.published_verdict == entry.published_verdict
       expect report.reviews.size == if is_member { entry.reviews.size } else { 0 }
       expect report.reviews.all(review => entry.reviews.any((by, opinion) => {
         by.title == review.reviewer and opinion == review.details.opinion

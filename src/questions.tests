@@ -9,6 +9,7 @@ import ./main { play }
 import ./people { Post, id_of, invited, observer_at }
 import ./reports { report_id, seen_at, send_report }
 import ./reviews { give_review, mark_as_read }
+import ./verdicts { give_verdict }
 import ./board
 
 with scenarios
@@ -159,6 +160,7 @@ fn with_three_questions() -> (TestClient, TestClient) {
   send_report(siti, jakarta, seen_at("18:20"))
   give_review(maryam, report_id(jakarta))
   mark_as_read(chair, report_id(jakarta))
+  give_verdict(chair, report_id(jakarta))
   texts: List<Message> = ["How high?", "How long?", "Who else saw it?"]
   for text in texts { put_question(maryam, text) }
   (chair, siti)

@@ -121,4 +121,6 @@ pub data Decision {
   chair_name: UserName,
   published_at: Moment,
   sites: List<SiteStanding>,
+  // Those on the sightings that then stood. It's none in a decision from before there were any.
+  verdicts: Map<ReportKey, Verdict>? = none,
 }

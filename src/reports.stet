@@ -6,7 +6,8 @@ import ./access
 import ./account
 import ./names
 import ./records {
-  Finding, Note, QuestionKey, Report, ReportKey, SiteId, UserName, Viewing, Withdrawal, max_reports_an_evening,
+  Finding, Note, QuestionKey, Report, ReportKey, SiteId, UserName, Viewing, Withdrawal,
+  max_reports_an_evening,
 }
 import ./site_clock
 import ./sites

@@ -9,6 +9,7 @@ import ./names { change_name }
 import ./people { invited, observer_at }
 import ./records { UserName }
 import ./reports { report_id, seen_at, send_report }
+import ./verdicts { give_verdict }
 
 with scenarios
 
@@ -62,6 +63,7 @@ test "a review that's changed after the decision leaves the old one on the recor
     wait_until("11:40")
     send_report(siti, jakarta, seen_at("18:30"))
     give_review(chair, report_id(jakarta), :accept)
+    give_verdict(chair, report_id(jakarta))
     chair.send(publishing(chair, :month_begins))
 
     wait_until("12:30")
@@ -105,6 +107,7 @@ test "whoever enters a phoned-in sighting can't review it, whatever they call th
     mark_as_read(chair, report_id(jakarta))
     expect chair.send(publishing(chair)) fails e and e.message.contains("hasn't been reviewed")
     give_review(chair, report_id(jakarta))
+    give_verdict(chair, report_id(jakarta))
     chair.send(publishing(chair))
   })
 }

@@ -7,7 +7,7 @@ import ./access
 import ./announcements
 import ./names
 import ./records {
-  EarlierReview, Finding, Question, Report, ReportKey, SiteId, SiteStanding, Withdrawal,
+  EarlierReview, Finding, Question, Report, ReportKey, SiteId, SiteStanding, Verdict, Withdrawal,
   max_reports_an_evening,
 }
 import ./roles
@@ -343,6 +343,40 @@ pub fn answers_are_heard(before: State, after: State, tx: Tx) -> Bool {
         or before.answer_reading_rows().has((key.0, key.1, key.2, key.3, tx.user_id))
     })
   })
+}
+
+pub fn sightings_have_verdicts(before: State, after: State) -> Bool {
+  after.decisions.all_changes(before.decisions, (decision_key, _, _) => {
+    after.report_rows().keys_in(:under(decision_key.0)).all(key => {
+      not is_standing_sighting(after, key) or before.verdict_rows().has(key)
+    })
+  })
+}
+
+// It has the verdict on each of that evening's standing sightings, and no other.
+pub fn verdicts_are_true(before: State, after: State) -> Bool {
+  after.decisions.all_changes(before.decisions, (decision_key, _, new_decision) => {
+    decision = new_decision else return true
+    published = decision.verdicts else return false
+    has_each = after.report_rows()
+      .keys_in(:under(decision_key.0))
+      .all(key => { not is_standing_sighting(after, key) or published.has(key) })
+
+    has_each and published.all((key, verdict) => {
+      key.0 == decision_key.0
+        and is_standing_sighting(after, key)
+        and recorded_verdict(before, key) == verdict
+    })
+  })
+}
+
+fn is_standing_sighting(db: State, key: ReportKey) -> Bool {
+  report = opened(db.report_rows().get(key) else return false)
+  report.finding is :seen(_) and report.withdrawal is none
+}
+
+fn recorded_verdict(db: State, key: ReportKey) -> Verdict? {
+  opened(try db.verdict_rows().get(key))
 }
 
 // The newest decision is found by its number, and visitors read its name and time.

@@ -257,6 +257,15 @@ pub State is saved_state.Stored {
     proved_answers_heard = tx.keeps_rule("no answer is unread at a decision", answers_heard)
     proved require proved_answers_heard
 
+    judged = rules.sightings_have_verdicts(before, after)
+    proved_judged = tx.keeps_rule("no standing sighting lacks a verdict at a decision", judged)
+    proved require proved_judged
+
+    true_verdicts = rules.verdicts_are_true(before, after)
+    proved_true_verdicts =
+      tx.keeps_rule("a decision saves the verdicts on the sightings that stand", true_verdicts)
+    proved require proved_true_verdicts
+
     decisions_signed = rules.decisions_are_signed(before, after, tx)
     proved_decisions_signed = tx.keeps_rule(
       "a decision has the next number, the chair's name and the time",

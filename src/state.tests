@@ -338,7 +338,14 @@ fn decision_by(chair_id: Str, ruling: Ruling = :month_begins) -> Decision {
     chair_name: "Idris",
     published_at: at_hour(19),
     sites: standings([(1, :sighting), (2, :watching), (3, :to_come)]),
+    verdicts: at_site_1([:accepted]),
   }
+}
+
+fn at_site_1(verdicts: [Verdict]) -> Map<ReportKey, Verdict> {
+  var found = Map<ReportKey, Verdict>()
+  for index, verdict in verdicts { found[(tonight, 1, index + 1)] = verdict }
+  found
 }
 
 fn standings(statuses: [(SiteId, Status)]) -> List<SiteStanding> {
@@ -349,7 +356,9 @@ fn publish(edit db: State, chair_id: Str) {
   db.decisions.insert((tonight, 1), decision_by(chair_id))
 }
 
-fn read_and_review(edit db: State) {
+// Omar's sighting is read by Idris, reviewed and accepted.
+fn hear(edit db: State) {
+  db.put_verdict((tonight, 1, 1), :accepted)
   db.readings.put((tonight, 1, 1, "idris"), at_hour(19))
   db.reviews.put((tonight, 1, 1, "maryam"), Private("committee", Review {
     opinion: :accept,
@@ -362,12 +371,9 @@ test "a chair records a verdict, on a standing sighting that has a review" {
   key: ReportKey = (tonight, 1, 1)
   expect broken_by("idris", :chair, db => db.put_verdict(key, :not_visible)) == rule
   var before = sample_state()
-  read_and_review(edit before)
-  if each(false, true) {
-    before.put_verdict(key, :accepted)
-    expect broken_from(before, "idris", :chair, db => db.verdicts.remove(key)) == rule
-  }
-
+  hear(edit before)
+  expect broken_from(before, "idris", :chair, db => db.verdicts.remove(key)) == rule
+  if each(false, true) { before.verdicts.remove(key) }
   expect broken_from(before, "idris", :chair, db => db.put_verdict(key, :not_visible)) is none
   expect broken_from(before, "maryam", :member, db => db.put_verdict(key, :not_visible)) == rule
   put_report(edit before, 1, 1, each(withdrawn(report_of(seen)), report_of(:cloud)))
@@ -377,7 +383,7 @@ test "a chair records a verdict, on a standing sighting that has a review" {
 test "only the chair publishes, and a decision stays" {
   rule = "only the chair publishes, and a decision stays"
   var heard = sample_state()
-  read_and_review(edit heard)
+  hear(edit heard)
   expect broken_from(heard, "idris", :chair, db => publish(edit db, "idris")) is none
   expect broken_from(heard, "idris", :member, db => publish(edit db, "idris")) == rule
   expect broken_from(heard, "idris", :chair, db => publish(edit db, "deputy")) == rule
@@ -392,7 +398,7 @@ test "only the chair publishes, and a decision stays" {
 test "no sighting is unread or unreviewed at a decision" {
   rule = "no sighting is unread or unreviewed at a decision"
   var before = sample_state()
-  read_and_review(edit before)
+  hear(edit before)
   expect broken_from(before, "deputy", :chair, db => publish(edit db, "deputy")) == rule
   match each("unread", "unreviewed", "another") {
     "unread" => before.readings.remove((tonight, 1, 1, "idris"))
@@ -403,10 +409,10 @@ test "no sighting is unread or unreviewed at a decision" {
   expect broken_from(before, "idris", :chair, db => publish(edit db, "idris")) == rule
 }
 
-// What's broken if Idris publishes this, once Omar's sighting has been read and reviewed.
+// What's broken if Idris publishes this, once Omar's sighting has been heard.
 fn broken_by_decision(unread: State, decision: Decision, number: Int = 1) -> Text? {
   var before = copy unread
-  read_and_review(edit before)
+  hear(edit before)
   broken_from(before, "idris", :chair, db => db.decisions.put((tonight, number), decision))
 }
 
@@ -422,6 +428,31 @@ test "no answer is unread at a decision" {
   expect broken_by_decision(before, decision_by("idris")) is none
 }
 
+test "no standing sighting lacks a verdict at a decision" {
+  rule = "no standing sighting lacks a verdict at a decision"
+  var before = sample_state()
+  hear(edit before)
+  before.verdicts.remove((tonight, 1, 1))
+  expect broken_from(before, "idris", :chair, db => publish(edit db, "idris")) == rule
+  expect broken_from(before, "idris", :chair, db => {
+    db.put_verdict((tonight, 1, 1), :accepted)
+    publish(edit db, "idris")
+  }) == rule
+}
+
+test "a decision saves the verdicts on the sightings that stand" {
+  var before = sample_state()
+  put_report(edit before, 1, 2, withdrawn(report_of(seen)))
+  before.readings.put((tonight, 1, 2, "idris"), at_hour(19))
+  before.put_verdict((tonight, 1, 2), :accepted)
+  expect broken_by_decision(before, decision_by("idris")) is none
+
+  verdicts: Map<ReportKey, Verdict>? =
+    each(none, at_site_1([]), at_site_1([:not_visible]), at_site_1([:accepted, :accepted]))
+  expect broken_by_decision(before, Decision { ..decision_by("idris"), verdicts })
+    == "a decision saves the verdicts on the sightings that stand"
+}
+
 test "no evening is decided before a site could look" {
   rule = "no evening is decided before a site could look"
   (hours, statuses, expected): (List<Int>, List<(SiteId, Status)>, Text?) = each(
@@ -435,7 +466,12 @@ test "no evening is decided before a site could look" {
   var before = sample_state()
   before.evenings.insert(date, ramadan)
   for index, hour in hours { before.viewings.insert((date, index + 1), from_hour(hour)) }
-  decision = Decision { ..decision_by("idris"), sites: standings(statuses) }
+  decision = Decision {
+    ..decision_by("idris"),
+    sites: standings(statuses),
+    verdicts: at_site_1([]),
+  }
+
   expect broken_from(before, "idris", :chair, db => db.decisions.put((date, 1), decision))
     == expected
 
@@ -526,7 +562,7 @@ test "a review that a decision rested on is kept" {
   )
 
   var before = sample_state()
-  read_and_review(edit before)
+  hear(edit before)
   expect broken_from(before, "maryam", :member, db => db.reviews.put(key, replacing)) is none
 
   publish(edit before, "idris")
@@ -548,7 +584,7 @@ test "a mark as read is never changed or erased" {
   rule = "a mark as read is never changed or erased"
   key: ReviewKey = (tonight, 1, 1, "idris")
   var before = sample_state()
-  read_and_review(edit before)
+  hear(edit before)
   expect broken_from(before, "idris", :chair, db => db.readings.remove(key)) == rule
   expect broken_from(before, "idris", :chair, db => db.readings.put(key, at_hour(20))) == rule
 }

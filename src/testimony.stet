@@ -34,7 +34,8 @@ pub data ShownReport {
   questions: List<ShownQuestion>,
   may_ask: Bool,
   may_answer: Bool,
-  verdict: Verdict?,
+  verdict: Verdict?,  // Outside the committee, it's the published one.
+  published_verdict: Verdict?,
   needs_verdict: Bool,
   may_record_verdict: Bool,
 }
@@ -67,9 +68,17 @@ fn shown(db: State, user: User, key: ReportKey, report: Report) -> ShownReport {
   }
 
   claim if succeeds and access.is_outside_hearing(db, user, key) { result.questions.is_empty() }
+  claim if succeeds and result.verdict is not none {
+    result.verdict == access.verdict_known_to(db, user, key)
+  }
 
   given = reviews.of_report(db, user, key)
-  asked: List<ShownQuestion> = if report.is_sighting() { questions.of_report(db, user, key) } else { [] }
+  asked: List<ShownQuestion> = if report.is_sighting() {
+    questions.of_report(db, user, key)
+  } else {
+    []
+  }
+
   is_for_review = report.is_sighting() and access.audience(user) is :committee
   needs_review = is_for_review and report.stands() and given.is_empty()
   verdict = if report.is_sighting() { access.verdict(db, user, key) } else { none }
@@ -103,6 +112,7 @@ fn shown(db: State, user: User, key: ReportKey, report: Report) -> ShownReport {
       and report.stands()
       and access.may_answer(user.id, user.role, report),
     verdict,
+    published_verdict: if verdict is none { none } else { announcements.verdict_on(db, key) },
     needs_verdict: is_for_review and report.stands() and verdict is none,
     may_record_verdict,
   }

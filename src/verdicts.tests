@@ -1,7 +1,8 @@
 import tasks
 import test_tabs { css }
-import server/scenarios { TestClient }
+import server/scenarios { TestClient, wait }
 import ./committee { jakarta, member, plan_tonight, wait_until }
+import ./decisions { fill_in, press_publish, published, publishing }
 import ./evenings { tonight }
 import ./main { play }
 import ./people { invited, observer_at }
@@ -62,6 +63,30 @@ test "when two chairs record different verdicts at once, one is kept and the oth
   })
 }
 
+test "when a change of verdict races the chair, it either stops them or is left unpublished" {
+  play(() => {
+    (chair, deputy, siti) =
+      (plan_tonight(), invited("deputy", :chair).0, observer_at(jakarta, "siti"))
+    wait_until("11:20")
+    send_report(siti, jakarta, seen_at("18:20"))
+    give_review(chair, report_id(jakarta))
+    give_verdict(chair, report_id(jakarta))
+    call = publishing(chair, :month_begins)
+    change =
+      Server.verdicts.record(report_id(jakarta), Edit.of(some(:accepted), some(:not_visible)))
+    simulate(only: [], () => {
+      replies = tasks.map_index(2, i => if i == 0 {
+        chair.post_call(call)
+      } else {
+        deputy.post_call(change)
+      })
+
+      expected: Verdict? = if replies[0].status() < 300 { :accepted } else { none }
+      expect verdict_for(siti) == expected and verdict_for(chair) is some(:not_visible)
+    })
+  })
+}
+
 // ## Through the page
 
 test "the chair records a verdict with nothing chosen for them, and changes it" with test_tabs {
@@ -99,4 +124,53 @@ test "the chair records a verdict with nothing chosen for them, and changes it" 
     tab.click("Save verdict")
     expect tab.texts(css(".verdicts p")) == ["Verdict: Accepted"]
   })
+}
+
+test "a verdict that a second chair changes stops the first, whether or not their screen has it yet"
+    with test_tabs {
+  play(() => {
+    (chair, deputy, siti) =
+      (plan_tonight(), invited("deputy", :chair).0, observer_at(jakarta, "siti"))
+    wait_until("11:20")
+    send_report(siti, jakarta, seen_at("18:20"))
+    give_review(chair, report_id(jakarta))
+    give_verdict(chair, report_id(jakarta))
+    (tab, from_before) =
+      (chair.open_tab("/evenings/2027-03-01/decision"), publishing(chair, :month_begins))
+    fill_in(tab, "Shawwal begins after this evening")
+    tab.click("Publish")
+
+    give_verdict(deputy, report_id(jakarta), :witness_not_reached)
+    wait(each(0s, 3s))
+    tab.click("Publish it")
+    expect tab.has_text(css("form"), "changed")
+    expect chair.send(from_before) fails e and e.message.contains("verdicts have just changed")
+    expect published().is_empty()
+  })
+}
+
+test "once a verdict differs from the published one, the committee's card shows both"
+    with test_tabs {
+  play(() => {
+    (chair, siti) = (plan_tonight(), observer_at(jakarta, "siti"))
+    wait_until("11:20")
+    send_report(siti, jakarta, seen_at("18:20"))
+    give_review(chair, report_id(jakarta))
+    give_verdict(chair, report_id(jakarta), :did_not_fit)
+    expect verdict_lines(siti).is_empty()
+    chair.send(publishing(chair))
+    not_accepted: List<Text> = ["Verdict: Not accepted: Description didn't fit"]
+    expect verdict_lines(chair) == not_accepted and verdict_lines(siti) == not_accepted
+
+    give_verdict(chair, report_id(jakarta), :accepted)
+    expect verdict_lines(chair)
+      == ["Verdict: Accepted", "Published as: Not accepted: Description didn't fit"]
+    expect verdict_lines(siti) == not_accepted
+    chair.send(publishing(chair, :month_begins))
+    for reader in [chair, siti] { expect verdict_lines(reader) == ["Verdict: Accepted"] }
+  })
+}
+
+fn verdict_lines(reader: TestClient) -> List<Text> {
+  reader.open_tab("/").texts(css(".verdicts p"))
 }

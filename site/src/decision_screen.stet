@@ -56,6 +56,7 @@ view DecisionScreen(date: Date) at "/evenings/{date}/decision" in Layout {
 view Readiness(board: Board) {
   live unread = board.reports.count(report => report.needs_reading)
   live unreviewed = board.reports.count(report => report.needs_review)
+  live unjudged = board.reports.count(report => report.needs_verdict)
 
   if not board.reports.any(report => report.finding is :seen(_)) { return }
   <ul class="checks" aria-live="polite">
@@ -71,6 +72,13 @@ view Readiness(board: Board) {
         "No sighting is waiting for review."
       } else {
         "{@unreviewed.with_noun("sighting is", "sightings are")} waiting for review."
+      }
+    </Check>
+    <Check is_met={@unjudged == 0}>
+      if @unjudged == 0 {
+        "No sighting is waiting for a verdict."
+      } else {
+        "{@unjudged.with_noun("sighting is", "sightings are")} waiting for a verdict."
       }
     </Check>
   </ul>

@@ -11,7 +11,9 @@ pub view QuestionList(report: ShownReport, now: Moment) {
   if report.questions.is_empty() { return }
 
   <ol class="questions" aria-label="Questions">
-    for question in report.questions { <Exchange report={report} question={question} now={now}/> }
+    for question in report.questions {
+      <Exchange report={report} question={question} now={now}/>
+    }
   </ol>
 }
 
@@ -83,7 +85,9 @@ pub view AskButton(report: ShownReport) {
       <Icon name={icons.message_circle}/>"Ask a question"
     </button>
   }
-  if @is_asking { <AskDialog report={report} on.close={@is_asking = false}/> }
+  if @is_asking {
+    <AskDialog report={report} on.close={@is_asking = false}/>
+  }
 }
 
 view AskDialog(report: ShownReport, on.close) {

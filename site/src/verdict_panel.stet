@@ -12,6 +12,9 @@ pub view VerdictLines(report: ShownReport) {
 
   <div class="verdicts">
     <p><strong>"Verdict: {words.verdict(verdict)}"</strong></p>
+    if report.published_verdict is some(published) and published != verdict {
+      <p class="warning">"Published as: {words.verdict(published)}"</p>
+    }
   </div>
 }
 
@@ -24,7 +27,9 @@ pub view VerdictButton(report: ShownReport) {
       if report.verdict is none { "Record the verdict" } else { "Change the verdict" }
     </button>
   }
-  if @is_recording { <VerdictDialog report={report} on.close={@is_recording = false}/> }
+  if @is_recording {
+    <VerdictDialog report={report} on.close={@is_recording = false}/>
+  }
 }
 
 view VerdictDialog(report: ShownReport, on.close) {

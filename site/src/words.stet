@@ -23,10 +23,10 @@ pub fn verdict(found: Verdict) -> Text {
 }
 
 pub table reason(found: Verdict) -> Str? {
-  :accepted => none
-  :not_visible => "Not visible there at that time"
-  :did_not_fit => "Description didn't fit"
-  :not_corroborated => "Not corroborated"
+  :accepted            => none
+  :not_visible         => "Not visible there at that time"
+  :did_not_fit         => "Description didn't fit"
+  :not_corroborated    => "Not corroborated"
   :witness_not_reached => "Witness not reached"
 }
 
