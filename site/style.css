@@ -9,8 +9,10 @@
   --font-heading: "Iowan Old Style", "Palatino Linotype", Palatino, Georgia, "Liberation Serif", serif;
 }
 
-/* Each status has a color, and a softer one to go behind it. */
-.tone-sighting { --tone: light-dark(#0b7a4b, #6fe0a8); --tone-soft: light-dark(#e0f6ea, #12352a) }
+/* Each status has a color, and a softer one to go behind it. Only an accepted sighting is green. */
+.tone-accepted { --tone: light-dark(#0b7a4b, #6fe0a8); --tone-soft: light-dark(#e0f6ea, #12352a) }
+.tone-sighting { --tone: light-dark(#a81f72, #ffa1d6); --tone-soft: light-dark(#fde9f5, #421a35) }
+.tone-not_accepted { --tone: light-dark(#6f4e3a, #d9bba6); --tone-soft: light-dark(#f1e8e1, #382b23) }
 .tone-clear { --tone: light-dark(#2447b8, #9db8ff); --tone-soft: light-dark(#e6edff, #1b2750) }
 .tone-cloud { --tone: light-dark(#56606e, #b9c2cf); --tone-soft: light-dark(#e9ecf0, #2d323b) }
 .tone-overdue { --tone: light-dark(#b42323, #ff9d94); --tone-soft: light-dark(#fdeaea, #431d1f) }

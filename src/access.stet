@@ -278,17 +278,23 @@ pub spec fn saved_verdict(rows: VerdictRows, key: ReportKey) -> Verdict? {
   stored.read(private_rows.read_as(stored.owner))
 }
 
-// The committee goes by the verdict as it is now, and anyone else by the newest decision's.
-pub spec fn verdict_known_to(db: State, user: User, key: ReportKey) -> Verdict? {
-  if user.role >= 1 {
-    saved_verdict(db.verdict_rows(), key)
-  } else {
-    announcements.published_verdict(db, key)
+// For claims. The committee goes by the verdicts as they're recorded now, and anyone else by those
+// that the newest decision published.
+pub type Basis = recorded | published
+
+pub spec fn basis_for(user: User) -> Basis {
+  if user.role >= 1 { :recorded } else { :published }
+}
+
+pub spec fn verdict_as(basis: Basis, db: State, key: ReportKey) -> Verdict? {
+  match basis {
+    :recorded => saved_verdict(db.verdict_rows(), key)
+    :published => announcements.published_verdict(db, key)
   }
 }
 
 pub fn verdict(db: State, user: User, key: ReportKey) -> Verdict? fails nothing {
-  claim result == verdict_known_to(db, user, key)
+  claim result == verdict_as(basis_for(user), db, key)
 
   if not roles.is_on_committee(user.role) { return announcements.verdict_on(db, key) }
   stored = try db.verdict_rows().get(key)

@@ -7,7 +7,7 @@ import ./evenings { days_later, shawwal, tonight }
 import ./main { play }
 import ./names { change_name }
 import ./people { observer_at }
-import ./records { Finding, Ruling }
+import ./records { Finding, Ruling, Verdict }
 import ./reports { report_id, seen_at, send_report }
 import ./reviews { give_review, mark_as_read }
 import ./sites { edit_site }
@@ -30,8 +30,8 @@ test "a waiting visitor sees the decision come, with where each site stood, and 
     chair.send(publishing(chair, :month_begins))
     expect becomes_true(20s, () => tab.is_visible("So decided."))
     expect tab.texts(css("h1")) == ["The first day of Shawwal 1448 is Tuesday, March 2, 2027"]
-    expect statuses(tab) == ["Sighting claimed", "Overdue", "Sun not set"]
-      and tally(tab) == "1 0 0 1 0 1"
+    expect statuses(tab) == ["Sighting accepted", "Overdue", "Sun not set"]
+      and tally(tab) == "1 0 0 0 0 1 0 1"
     expect not tab.received_text().contains("nurul") and not tab.received_text().contains("Horns")
   })
 }
@@ -99,7 +99,7 @@ test "the announcement has the warning that the chair had about a site's report,
     send_report(siti, jakarta, finding)
     if finding is :seen(_) {
       give_review(chair, report_id(jakarta))
-      give_verdict(chair, report_id(jakarta))
+      give_verdict(chair, report_id(jakarta), each(Verdict.accepted, Verdict.not_visible))
     }
 
     was_warned = chair.open_tab("/evenings/2027-03-01/decision")
@@ -140,7 +140,7 @@ test "the committee alone is alerted to a withdrawn sighting, until there's a co
     for address in ["/", decision_screen] { expect alerts(chair.open_tab(address)) == [alert] }
     visitor = open_tab("/", browser: "visitor")
     expect alerts(siti.open_tab("/")).is_empty() and alerts(visitor).is_empty()
-    expect statuses(visitor)[0] == "Sighting claimed"
+    expect statuses(visitor)[0] == "Sighting accepted"
     expect anonymous().send(Server.board.on(tonight)) == announced
 
     maryam.send(Server.reports.relay(tonight, jakarta, "Adi", seen_at("18:29"), ""))

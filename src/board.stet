@@ -4,11 +4,11 @@ import server/backend { Now, User }
 import ./access { Audience }
 import ./announcements { Announcement }
 import ./evenings { EveningDetails }
-import ./records { Evening, Report, SiteId, SiteName, Viewing }
+import ./records { Evening, SiteId, SiteName, Viewing }
 import ./reports
 import ./sites
 import ./state { State }
-import ./status { Status }
+import ./status { Judged, Status }
 import ./testimony { ShownReport }
 
 pub data SiteLine {
@@ -114,8 +114,12 @@ pub spec fn are_true(lines: [SiteLine], db: State, user: User?, date: Date, now:
 spec fn is_true(line: SiteLine, db: State, user: User?, date: Date, now: Moment) -> Bool {
   viewing = db.viewings.row((date, line.id)) else return false
   if not announcements.is_name_as_saved(line.name, db, date, line.id) { return false }
+  if line.status is some(:not_accepted) and line.is_unfinished != (now < viewing.ends_at) {
+    return false
+  }
+
   if user is some(reader) and not access.is_sealed_from(db, reader, date, line.id) {
-    line.status == status.on_record(db, date, line.id, now)
+    line.status == status.on_record(db, access.basis_for(reader), date, line.id, now)
   } else if db.decisions.count_in(:under(date)) > 0 {
     announcements.is_status_as_saved(line.status, db, date, line.id)
   } else if now < viewing.starts_at {
@@ -167,17 +171,17 @@ fn status_for(
   if now < starts_at { :to_come } else { none }
 }
 
-fn received_from(db: State, reader: User, date: Date, site_id: SiteId) -> List<Report> {
+fn received_from(db: State, reader: User, date: Date, site_id: SiteId) -> List<Judged> {
   proved require not access.is_sealed_from(db, reader, date, site_id)
-  spec rows = db.report_rows()
-  claim status.is_reported(rows, date, site_id, :sighting)
-    == any report in result { report.withdrawal is none and report.finding is :seen(_) }
-  claim status.is_reported(rows, date, site_id, :cloud)
-    == any report in result { report.withdrawal is none and report.finding is :cloud }
-  claim status.is_reported(rows, date, site_id, :clear)
-    == any report in result { report.withdrawal is none and report.finding is :clear }
+  claim every kind: Status {
+    status.is_reported(db, access.basis_for(reader), date, site_id, kind)
+      == any item in result { status.kind_of(item.report, item.verdict) == kind }
+  }
 
-  access.reports_at(db, reader, date, site_id).map(((_, report)) => copy report)
+  access.reports_at(db, reader, date, site_id).map(((key, report)) => Judged {
+    report,
+    verdict: if report.is_sighting() { access.verdict(db, reader, key) } else { none },
+  })
 }
 
 fn site_line(
@@ -190,8 +194,8 @@ fn site_line(
 ) -> SiteLine {
   Viewing { starts, ends, starts_at, ends_at } = viewing
   is_unfinished = match shown {
-    some(:sighting) => false
-    some(:clear | :cloud) => now < ends_at
+    some(:sighting | :accepted) => false
+    some(:clear | :cloud | :not_accepted) => now < ends_at
     else => true
   }
 

@@ -16,7 +16,8 @@ with scenarios
 
 pub fn statuses(tab: BrowserTab) -> List<Text> { tab.texts(css(".timeline .badge")) }
 
-// The counts of sightings, clear skies, cloud, overdue, watching and still to come.
+// The counts of sightings that are accepted, claimed and not accepted, and then of clear skies,
+// cloud, overdue, watching and still to come.
 pub fn tally(tab: BrowserTab) -> Text { tab.texts(css(".tally .count")).join(" ") }
 
 pub fn headline(tab: BrowserTab) -> Text { tab.texts(css(".headline")).join(" ") }
@@ -30,7 +31,7 @@ test "the board shows who is overdue, who is still to come, and when the last co
     tab = chair.open_tab("/")
     expect tab.texts(css(".timeline strong")) == ["Jakarta", "Lagos", "Los Angeles"]
     expect statuses(tab) == ["Overdue", "Watching", "Sun not set"]
-    expect tally(tab) == "0 0 0 1 1 1"
+    expect tally(tab) == "0 0 0 0 0 1 1 1"
     expect tab.texts(css(".timing"))
       == ["Was due at 12:05 PM", "Due by 7:00 PM", "Begins in 6h 51m"]
     expect tab.texts(css(".chase")) == ["Ask adi or siti"]
@@ -41,7 +42,7 @@ test "the board shows who is overdue, who is still to come, and when the last co
 
     wait_until("19:00")
     expect becomes_true(5s, () => statuses(tab) == ["Overdue", "Overdue", "Sun not set"])
-    expect tally(tab) == "0 0 0 2 0 1"
+    expect tally(tab) == "0 0 0 0 0 2 0 1"
   })
 }
 

@@ -27,6 +27,13 @@ pub fn plan_tonight() -> TestClient {
   chair
 }
 
+// The same, but only Jakarta is observing.
+pub fn plan_jakarta() -> TestClient {
+  chair = plan_tonight()
+  for site_id in [lagos, los_angeles] { set_times(chair, site_id, "", "") }
+  chair
+}
+
 pub fn member(name: Str) -> TestClient { invited(name, :member).0 }
 
 // Waits until a time in UTC. One before 09:00 is on the next day.

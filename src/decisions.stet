@@ -84,6 +84,15 @@ export mutation publish(
       and saved.statement == wording.statement
   }
 
+  // The harm: a site whose sightings weren't accepted is given up on, unnoticed, with time to look.
+  claim if succeeds and not wording.is_not_waiting {
+    every site_id: SiteId {
+      if status.on_record(old db, :recorded, date, site_id, tx.now) is some(:not_accepted) {
+        db.viewings.row((date, site_id)) is some(viewing) and viewing.ends_at <= tx.now
+      }
+    }
+  }
+
   access.check_is_chair(staff)
   chair = User.of_staff(staff)
   check_sightings(db, staff, tx.user_id, date)
@@ -110,7 +119,7 @@ export mutation publish(
   })
 
   prove every site in standings {
-    status.on_record(db, date, site.site_id, tx.now) == site.status
+    status.on_record(db, :recorded, date, site.site_id, tx.now) == site.status
   }
 
   prove every key: (Date, SiteId) {

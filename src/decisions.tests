@@ -153,7 +153,7 @@ test "a decision opens the reports to observers, and a later sighting is kept fo
     give_verdict(chair, report_id(lagos))
     chair.send(publishing(chair, :month_begins))
     expect published() == [:month_begins, :thirty_days]
-    expect statuses_for(anonymous())[1] is some(:sighting)
+    expect statuses_for(anonymous())[1] is some(:accepted)
     expect anonymous().send(Server.board.on(tonight)).reports.is_empty()
 
     for_siti = siti.send(Server.board.on(tonight)).reports

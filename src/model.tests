@@ -77,12 +77,16 @@ fn Model.silence_at(self, site: SiteId) -> Status {
   if @minutes < starts { :to_come } else if @minutes < ends + 15 { :watching } else { :overdue }
 }
 
-fn Model.status_at(self, site: SiteId) -> Status {
-  skies =
-    @entries.filter(entry => entry.stands and entry.id.site_id == site).map(entry => entry.sky)
-  if skies.is_empty() { return @silence_at(site) }
-  if skies.all(sky => sky is :clear) { return :clear }
-  if skies.has(:crescent) { :sighting } else { :cloud }
+fn Model.status_at(self, site: SiteId, is_member: Bool = true) -> Status {
+  standing = @entries.filter(entry => entry.stands and entry.id.site_id == site)
+  if standing.is_empty() { return @silence_at(site) }
+  if standing.all(entry => entry.sky is :clear) { return :clear }
+  verdicts = standing
+    .filter(entry => entry.sky is :crescent)
+    .map(entry => if is_member { entry.verdict } else { entry.published_verdict })
+  if verdicts.is_empty() { return :cloud }
+  if verdicts.has(some(:accepted)) { return :accepted }
+  if verdicts.all(verdict => verdict is not none) { :not_accepted } else { :sighting }
 }
 
 fn Model.post_of(self, person: Person) -> SiteId? { @moves.get(person) else person.first_post }
@@ -222,7 +226,7 @@ fn check_board(client: TestClient, reader: Person?, model: Model) {
     may_read =
       is_member or (reader is some(person) and (is_decided or model.post_of(person) == site))
     expected: Status? = if may_read {
-      model.status_at(site)
+      model.status_at(site, is_member)
     } else if is_decided {
       model.announced[index]
     } else if model.silence_at(site) is :to_come {

@@ -389,7 +389,7 @@ pub fn decisions_are_signed(before: State, after: State, tx: Tx) -> Bool {
   })
 }
 
-// These statuses are all that a visitor ever learns of the reports.
+// These statuses and the verdicts are all that a visitor ever learns of the reports.
 pub fn standings_are_true(before: State, after: State, tx: Tx) -> Bool {
   after.decisions.all_changes(before.decisions, (key, _, new_decision) => {
     decision = new_decision else return true
@@ -435,10 +435,12 @@ fn lists_each_site_once(db: State, date: Date, sites: [SiteStanding]) -> Bool {
 
 // This doesn't call `status.of_site`, or a slip there would be in the rule too.
 fn true_status(db: State, date: Date, site_id: SiteId, now: Moment) -> Status? {
-  claim result == status.on_record(db, date, site_id, now)
+  claim result == status.on_record(db, :recorded, date, site_id, now)
 
   (evening, viewing) = (try db.evenings.get(date), try db.viewings.get((date, site_id)))
+  if has_reported(db, date, site_id, :accepted) { return :accepted }
   if has_reported(db, date, site_id, :sighting) { return :sighting }
+  if has_reported(db, date, site_id, :not_accepted) { return :not_accepted }
   if has_reported(db, date, site_id, :cloud) { return :cloud }
   if has_reported(db, date, site_id, :clear) { return :clear }
   if now < viewing.starts_at { return :to_come }
@@ -446,13 +448,18 @@ fn true_status(db: State, date: Date, site_id: SiteId, now: Moment) -> Status? {
 }
 
 fn has_reported(db: State, date: Date, site_id: SiteId, kind: Status) -> Bool {
-  claim result == status.is_reported(db.report_rows(), date, site_id, kind)
+  claim result == status.is_reported(db, :recorded, date, site_id, kind)
 
   keys = db.report_rows().keys_in(:under((date, site_id)))
   prove every key in keys { key.0 == date and key.1 == site_id }
   keys.any(key => {
     report = opened(db.report_rows().get(key) else return false)
-    report.withdrawal is none
-      and (report.finding, kind) is (:seen(_), :sighting) | (:cloud, :cloud) | (:clear, :clear)
+    report.withdrawal is none and match (report.finding, recorded_verdict(db, key)) {
+      (:seen(_), some(:accepted)) => kind is :accepted
+      (:seen(_), some(_)) => kind is :not_accepted
+      (:seen(_), none) => kind is :sighting
+      (:cloud, _) => kind is :cloud
+      (:clear, _) => kind is :clear
+    }
   })
 }

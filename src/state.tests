@@ -337,7 +337,7 @@ fn decision_by(chair_id: Str, ruling: Ruling = :month_begins) -> Decision {
     chair_id,
     chair_name: "Idris",
     published_at: at_hour(19),
-    sites: standings([(1, :sighting), (2, :watching), (3, :to_come)]),
+    sites: standings([(1, :accepted), (2, :watching), (3, :to_come)]),
     verdicts: at_site_1([:accepted]),
   }
 }
@@ -356,11 +356,11 @@ fn publish(edit db: State, chair_id: Str) {
   db.decisions.insert((tonight, 1), decision_by(chair_id))
 }
 
-// Omar's sighting is read by Idris, reviewed and accepted.
-fn hear(edit db: State) {
-  db.put_verdict((tonight, 1, 1), :accepted)
-  db.readings.put((tonight, 1, 1, "idris"), at_hour(19))
-  db.reviews.put((tonight, 1, 1, "maryam"), Private("committee", Review {
+// A sighting at site 1, of which Omar's is the first, is read by Idris, reviewed and accepted.
+fn hear(edit db: State, number: Int = 1) {
+  db.put_verdict((tonight, 1, number), :accepted)
+  db.readings.put((tonight, 1, number, "idris"), at_hour(19))
+  db.reviews.put((tonight, 1, number, "maryam"), Private("committee", Review {
     opinion: :accept,
     reason: "",
   }))
@@ -503,7 +503,7 @@ test "a decision says where each site really stood" {
   var before = sample_state()
   for index, report in reports { put_report(edit before, 2, index + 1, report) }
   for said in Status.all {
-    sites = standings([(1, :sighting), (2, said), (3, :to_come)])
+    sites = standings([(1, :accepted), (2, said), (3, :to_come)])
     expected: Text? = if said == truth {
       none
     } else {
@@ -514,13 +514,33 @@ test "a decision says where each site really stood" {
   }
 }
 
+test "a decision says where a site stood by the verdicts on all of its sightings" {
+  (second, truth): (Verdict, Status) = each((:accepted, :accepted), (:did_not_fit, :not_accepted))
+  var before = sample_state()
+  put_report(edit before, 1, 2, sent_by("Zaid", seen))
+  for number in 1..=2 { hear(edit before, number) }
+  before.put_verdict((tonight, 1, 1), :not_visible)
+  before.put_verdict((tonight, 1, 2), second)
+  for said in Status.all {
+    decision = Decision {
+      ..decision_by("idris"),
+      sites: standings([(1, said), (2, :watching), (3, :to_come)]),
+      verdicts: at_site_1([:not_visible, second]),
+    }
+
+    broken = broken_from(before, "idris", :chair, db => db.decisions.put((tonight, 1), decision))
+    expect broken
+      == if said == truth { none } else { some("a decision says where each site really stood") }
+  }
+}
+
 test "a decision doesn't hide a sighting, or leave out, repeat or add a site" {
   sites = each(
     standings([(1, :clear), (2, :watching), (3, :to_come)]),
     standings([(2, :watching), (3, :to_come)]),
     standings([(2, :watching), (2, :watching), (3, :to_come)]),
-    standings([(1, :sighting), (1, :sighting), (2, :watching), (3, :to_come)]),
-    standings([(1, :sighting), (2, :watching), (3, :to_come), (4, :overdue)]),
+    standings([(1, :accepted), (1, :accepted), (2, :watching), (3, :to_come)]),
+    standings([(1, :accepted), (2, :watching), (3, :to_come), (4, :overdue)]),
   )
   expect broken_by_decision(sample_state(), Decision { ..decision_by("idris"), sites })
     == "a decision says where each site really stood"

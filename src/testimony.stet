@@ -69,7 +69,7 @@ fn shown(db: State, user: User, key: ReportKey, report: Report) -> ShownReport {
 
   claim if succeeds and access.is_outside_hearing(db, user, key) { result.questions.is_empty() }
   claim if succeeds and result.verdict is not none {
-    result.verdict == access.verdict_known_to(db, user, key)
+    result.verdict == access.verdict_as(access.basis_for(user), db, key)
   }
 
   given = reviews.of_report(db, user, key)

@@ -23,7 +23,7 @@ test "the committee reads each report, and the board tells a clear sky from clou
 
     tab = chair.open_tab("/")
     expect statuses(tab) == ["Clear, not seen", "Clear, not seen", "Cloud"]
-    expect tally(tab) == "0 2 1 0 0 0"
+    expect tally(tab) == "0 0 0 2 1 0 0 0"
     expect tab.texts(css(".timing")) == ["Could still see it until 2:50 AM"]
     expect tab.texts(css(".others .byline")) == [
       "Ali, received 2:10 AM, phoned in to maryam",

@@ -1,14 +1,14 @@
 import tasks
 import test_tabs { css }
-import server/scenarios { TestClient, wait }
-import ./committee { jakarta, member, plan_tonight, wait_until }
+import server/scenarios { TestClient, anonymous, becomes_true, wait }
+import ./committee { jakarta, member, plan_jakarta, plan_tonight, wait_until }
 import ./decisions { fill_in, press_publish, published, publishing }
 import ./evenings { tonight }
 import ./main { play }
 import ./people { invited, observer_at }
 import ./reports { report_id, seen_at, send_report }
 import ./reviews { give_review }
-import ./board
+import ./board { headline, statuses, tally }
 
 with scenarios
 
@@ -173,4 +173,57 @@ test "once a verdict differs from the published one, the committee's card shows 
 
 fn verdict_lines(reader: TestClient) -> List<Text> {
   reader.open_tab("/").texts(css(".verdicts p"))
+}
+
+// ## The board
+
+test "a site whose sighting isn't accepted is waited for, until its viewing time ends"
+    with test_tabs {
+  play(() => {
+    (chair, siti, dewi) =
+      (plan_jakarta(), observer_at(jakarta, "siti"), observer_at(jakarta, "dewi"))
+    wait_until("11:20")
+    send_report(siti, jakarta, seen_at("18:20"))
+    give_review(chair, report_id(jakarta), :reject)
+    for_siti = siti.send(Server.board.on(tonight))
+    give_verdict(chair, report_id(jakarta), :did_not_fit)
+
+    office = chair.open_tab("/")
+    expect statuses(office) == ["Sighting not accepted"] and tally(office) == "0 0 1 0 0 0 0 0"
+    expect headline(office)
+      == "Every site has reported, but 1 could still see the crescent. "
+        + "The last site is Jakarta, which has until 12:05 PM to report. That's in 45m."
+    expect office.texts(css(".timing")) == ["Could still see it until 11:50 AM"]
+    expect chair.open_tab("/evenings/2027-03-01/decision").texts(css(".unfinished li"))
+      == ["Jakarta: sighting not accepted, but could still see it"]
+    expect siti.send(Server.board.on(tonight)) == for_siti
+    expect statuses(siti.open_tab("/")) == ["Sighting claimed"]
+
+    wait_until("11:45")
+    send_report(dewi, jakarta, :clear)
+    expect becomes_true(5s, () => office.is_visible("dewi, received 11:45 AM"))
+    expect statuses(office) == ["Sighting not accepted"]
+    wait_until("11:49")
+    expect chair.send(publishing(chair, is_not_waiting: false)) fails e
+      and e.field == "is_not_waiting"
+    wait_until("11:50")
+    chair.send(publishing(chair, is_not_waiting: false))
+    expect statuses(anonymous().open_tab("/")) == ["Sighting not accepted"]
+  })
+}
+
+test "a site's sighting only gets the green tone once it's accepted" with test_tabs {
+  play(() => {
+    (chair, siti) = (plan_jakarta(), observer_at(jakarta, "siti"))
+    wait_until("11:20")
+    send_report(siti, jakarta, seen_at("18:20"))
+    give_review(chair, report_id(jakarta))
+    tab = chair.open_tab("/")
+    verdicts: List<Verdict?> = [none, :not_visible, :accepted]
+    for verdict in verdicts {
+      if verdict is some(found) { give_verdict(chair, report_id(jakarta), found) }
+      tab.reload()
+      expect (tab.count(css(".timeline .tone-accepted")) > 0) == (verdict is some(:accepted))
+    }
+  })
 }

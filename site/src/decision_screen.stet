@@ -136,7 +136,7 @@ view DecisionForm(board: Board, evidence: Evidence) {
             status = site.status else continue
             <li>
               "{site.name}: {status_name(status).lower_ascii()}"
-              if status is :clear | :cloud { ", but could still see it" }
+              if status is :clear | :cloud | :not_accepted { ", but could still see it" }
             </li>
           }
         </ul>

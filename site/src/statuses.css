@@ -1,6 +1,6 @@
 .toned { color: var(--tone); background: var(--tone-soft); white-space: nowrap }
 
-.tally { display: grid; grid-template-columns: repeat(6, 1fr); gap: 0.5rem }
+.tally { display: grid; grid-template-columns: repeat(8, auto); gap: 0.5rem }
 .tally > div { padding: 0.75rem 0.875rem; border-radius: var(--radius); background: var(--tone-soft) }
 .tally > .none { --tone: var(--muted-foreground); background: none; box-shadow: inset 0 0 0 1px var(--border) }
 .tally dt { display: flex; gap: 0.375rem; align-items: center; color: var(--tone); font-weight: 600 }
@@ -9,7 +9,7 @@
 .count { color: var(--tone); font-size: 1.9rem; font-weight: 600; line-height: 1.25 }
 
 @media (width < 64rem) {
-  .tally { grid-template-columns: repeat(3, 1fr) }
+  .tally { grid-template-columns: repeat(4, 1fr) }
 }
 
 @media (width < 40rem) {

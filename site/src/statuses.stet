@@ -4,26 +4,32 @@ import ../../src/board { SiteLine }
 import ../../src/status { Status }
 
 pub table status_name(status: Status) -> Str {
-  :sighting => "Sighting claimed"
-  :clear    => "Clear, not seen"
-  :cloud    => "Cloud"
-  :overdue  => "Overdue"
-  :watching => "Watching"
-  :to_come  => "Sun not set"
+  :accepted     => "Sighting accepted"
+  :sighting     => "Sighting claimed"
+  :not_accepted => "Sighting not accepted"
+  :clear        => "Clear, not seen"
+  :cloud        => "Cloud"
+  :overdue      => "Overdue"
+  :watching     => "Watching"
+  :to_come      => "Sun not set"
 }
 
 table meaning(status: Status) -> Str {
-  :sighting => "A witness reported it"
-  :clear    => "Looked, and no crescent"
-  :cloud    => "Couldn't tell either way"
-  :overdue  => "Silent past its time"
-  :watching => "No report yet"
-  :to_come  => "Too early to look"
+  :accepted     => "By the committee"
+  :sighting     => "A witness reported it"
+  :not_accepted => "By the committee"
+  :clear        => "Looked, and no crescent"
+  :cloud        => "Couldn't tell either way"
+  :overdue      => "Silent past its time"
+  :watching     => "No report yet"
+  :to_come      => "Too early to look"
 }
 
 fn icon_for(status: Status) -> icons.Drawing {
   match status {
+    :accepted => icons.badge_check
     :sighting => icons.moon
+    :not_accepted => icons.circle_slash
     :clear => icons.sparkles
     :cloud => icons.cloud
     :overdue => icons.clock_alert

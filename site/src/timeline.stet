@@ -110,7 +110,7 @@ view SiteRow(site: SiteLine, scale: Scale, now: Moment, is_live: Bool) {
       <StatusBadge status={site.status}/>
       // A countdown is no use once the clock has stopped, but an early report still needs its
       // warning.
-      if is_live or site.status is some(:clear | :cloud) {
+      if is_live or site.status is some(:clear | :cloud | :not_accepted) {
         <span class="timing muted">{timing(site, now)}</span>
       }
       if site.status is some(:overdue) and not site.observers.is_empty() {
@@ -125,7 +125,7 @@ fn timing(site: SiteLine, now: Moment) -> Text {
     some(:to_come) => "Begins in {locale.duration(site.starts_at - now)}"
     some(:watching) => "Due by {words.when(site.due_at, now)}"
     some(:overdue) => "Was due at {words.when(site.due_at, now)}"
-    some(:clear | :cloud) if now < site.ends_at =>
+    some(:clear | :cloud | :not_accepted) if now < site.ends_at =>
       "Could still see it until {words.when(site.ends_at, now)}"
     none if now < site.ends_at => "Viewing until {words.when(site.ends_at, now)}"
     else => ""
