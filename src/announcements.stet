@@ -11,7 +11,12 @@ pub data Announcement {
   statement: Text,
   chair_name: Text,
   published_at: Moment,
+  // The sites that had standing sightings. It's none in a decision from before there were verdicts.
+  verdicts: List<SiteVerdicts>?,
 }
+
+// `reasons` has one for each sighting that wasn't accepted.
+pub data SiteVerdicts { key site_id: SiteId, name: SiteName, accepted: Int, reasons: List<Verdict> }
 
 // The newest is first.
 pub fn for_evening(db: State, date: Date) -> List<Announcement> {
@@ -27,8 +32,50 @@ pub fn for_evening(db: State, date: Date) -> List<Announcement> {
       statement: decision.statement,
       chair_name: decision.chair_name,
       published_at: decision.published_at,
+      verdicts: decision.verdicts.map(published => by_site(decision.sites, published)),
     }
   })
+}
+
+fn by_site(standings: [SiteStanding], published: Map<ReportKey, Verdict>) -> List<SiteVerdicts> {
+  claim are_all_listed(result, standings, published)
+
+  standings
+    .map(site => verdicts_at(site, published))
+    .filter(site => site.accepted > 0 or not site.reasons.is_empty())
+}
+
+fn verdicts_at(site: SiteStanding, published: Map<ReportKey, Verdict>) -> SiteVerdicts {
+  claim result.site_id == site.site_id and is_counted(result, published)
+
+  found = published.filter((key, _) => key.1 == site.site_id).values()
+  SiteVerdicts {
+    site_id: site.site_id,
+    name: site.name else panic("a decision that has verdicts has names"),
+    accepted: found.count(verdict => verdict is :accepted),
+    reasons: found.filter(verdict => verdict is not :accepted),
+  }
+}
+
+spec fn is_counted(site: SiteVerdicts, published: Map<ReportKey, Verdict>) -> Bool {
+  every kind: Verdict {
+    shown = if kind is :accepted { site.accepted } else { site.reasons.count(it => it == kind) }
+    shown == published.count((key, verdict) => key.1 == site.site_id and verdict == kind)
+  }
+}
+
+spec fn are_all_listed(
+  shown: [SiteVerdicts],
+  standings: [SiteStanding],
+  published: Map<ReportKey, Verdict>,
+) -> Bool {
+  has_every_site = every site in standings {
+    if (any key, _ in published { key.1 == site.site_id }) {
+      any listed in shown { listed.site_id == site.site_id }
+    }
+  }
+
+  has_every_site and every listed in shown { is_counted(listed, published) }
 }
 
 // They're all of that evening's decisions as they were saved, with the newest first.
@@ -37,6 +84,11 @@ pub spec fn are_true(shown: [Announcement], db: State, date: Date) -> Bool {
     db.decisions.row((date, item.number)) is some(saved)
       and item.ruling == saved.ruling
       and item.statement == saved.statement
+      and if saved.verdicts is some(published) {
+        item.verdicts is some(listed) and are_all_listed(listed, saved.sites, published)
+      } else {
+        item.verdicts is none
+      }
   }
 
   are_as_saved

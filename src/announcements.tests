@@ -1,12 +1,13 @@
 import test_tabs { BrowserTab, css, open_tab }
 import server/scenarios { anonymous, becomes_true, kill, move_clock, start, wait }
 import ./board { headline, statuses, tally }
-import ./committee { jakarta, lagos, member, plan_tonight, wait_until }
+import ./committee { jakarta, lagos, member, plan_jakarta, plan_tonight, wait_until }
 import ./decisions { publishing }
 import ./evenings { days_later, shawwal, tonight }
 import ./main { play }
 import ./names { change_name }
 import ./people { observer_at }
+import ./questions { give_answer, put_question }
 import ./records { Finding, Ruling, Verdict }
 import ./reports { report_id, seen_at, send_report }
 import ./reviews { give_review, mark_as_read }
@@ -109,6 +110,105 @@ test "the announcement has the warning that the chair had about a site's report,
     wait_until("19:00")
     visitor = open_tab("/", browser: "visitor")
     expect visitor.has_text(css(".timeline"), "Could still see it") == was_warned
+  })
+}
+
+// ## What the committee found
+
+pub fn findings(tab: BrowserTab, within: Str = ".sky") -> List<Text> {
+  tab.texts(css("{within} .findings p, {within} .findings li"))
+}
+
+test "the announcement counts each site's verdicts, with the reasons, and leaves out the rest" {
+  play(() => {
+    (chair, maryam) = (plan_tonight(), member("maryam"))
+    wait_until("18:40")
+    for (site_id, verdicts) in [
+      (lagos, [Verdict.not_corroborated, :accepted, :not_visible, :not_corroborated]),
+      (jakarta, [Verdict.accepted, :witness_not_reached, :accepted, :did_not_fit]),
+    ] {
+      for index, verdict in verdicts {
+        maryam.send(Server.reports.relay(tonight, site_id, "Ali", seen_at("18:30"), ""))
+        give_review(chair, report_id(site_id, index + 1))
+        give_verdict(chair, report_id(site_id, index + 1), verdict)
+      }
+    }
+
+    maryam.send(Server.reports.withdraw(report_id(jakarta, 4)))
+    chair.send(publishing(chair, :month_begins))
+    for reader in [anonymous(), chair] {
+      expect findings(reader.open_tab("/")) == [
+        "Jakarta: 2 accepted, 1 not accepted (Witness not reached)",
+        "Lagos: 1 accepted, 3 not accepted (Not visible there at that time; Not corroborated × 2)",
+      ]
+    }
+  })
+}
+
+test "an evening with no sighting says that none was accepted, but only once it's decided" {
+  play(() => {
+    chair = plan_tonight()
+    wait_until("11:20")
+    expect findings(open_tab("/")).is_empty()
+    chair.send(publishing(chair))
+    expect findings(open_tab("/")) == ["No sighting was accepted."]
+  })
+}
+
+test "a caller's sighting is announced as accepted, without their name or their words" {
+  play(() => {
+    (chair, maryam) = (plan_jakarta(), member("maryam"))
+    wait_until("11:20")
+    chair.send(Server.reports.relay(tonight, jakarta, "Harun", seen_at("18:20"), "Over the sea"))
+    give_review(maryam, report_id(jakarta), :reject)
+    put_question(maryam, "Which way did the horns point?")
+    give_answer(maryam, 1, "Up and to the left")
+    mark_as_read(chair, report_id(jakarta), answers: [1])
+    expect chair.send(publishing(chair, :month_begins)) fails e and e.message.contains("no verdict")
+    give_verdict(chair, report_id(jakarta), :accepted)
+    chair.send(publishing(chair, :month_begins, is_not_waiting: false))
+
+    tab = open_tab("/")
+    expect statuses(tab) == ["Sighting accepted"]
+    expect findings(tab) == ["Jakarta: 1 accepted, 0 not accepted"]
+    for secret in ["Harun", "Over the sea", "did the horns", "to the left"] {
+      expect not tab.received_text().contains(secret)
+    }
+  })
+}
+
+test "a changed verdict is announced only by a correction, and the first decision keeps its list" {
+  play(() => {
+    (chair, siti) = (plan_jakarta(), observer_at(jakarta, "siti"))
+    wait_until("11:50")
+    send_report(siti, jakarta, seen_at("18:20"))
+    give_review(chair, report_id(jakarta))
+    give_verdict(chair, report_id(jakarta), :did_not_fit)
+    chair.send(publishing(chair, :thirty_days, is_not_waiting: false))
+    first: List<Text> = [
+      "No sighting was accepted.",
+      "Jakarta: 0 accepted, 1 not accepted (Description didn't fit)",
+    ]
+
+    give_verdict(chair, report_id(jakarta), :accepted)
+    expect statuses(chair.open_tab("/")) == ["Sighting accepted"]
+    for reader in [copy siti, anonymous()] {
+      tab = reader.open_tab("/")
+      expect statuses(tab) == ["Sighting not accepted"] and findings(tab) == first
+    }
+
+    chair.send(publishing(chair, :month_begins, is_not_waiting: false))
+    if each(false, true) {
+      kill()
+      start([])
+    }
+
+    for reader in [siti, anonymous()] {
+      tab = reader.open_tab("/")
+      expect statuses(tab) == ["Sighting accepted"]
+      expect findings(tab) == ["Jakarta: 1 accepted, 0 not accepted"]
+      expect findings(tab, within: ".earlier") == first
+    }
   })
 }
 
@@ -261,6 +361,8 @@ type Later =
   | chair_is_renamed
   | report_comes
   | sighting_is_withdrawn
+  | verdict_is_changed
+  | question_is_asked
   | day_passes
   | correction
 
@@ -290,6 +392,15 @@ test "whatever happens after a decision, visitors read the same, and its sites k
         :report_comes =>
           _ = chair.post_call(Server.reports.relay(tonight, lagos, "Ali", :clear, ""))
         :sighting_is_withdrawn => siti.send(Server.reports.withdraw(report_id(jakarta)))
+        // These two are refused once the sighting has been withdrawn.
+        :verdict_is_changed => _ = give_verdict(
+          chair,
+          report_id(jakarta),
+          Verdict.all[(index + 1) % 5],
+        ) catch refusal {
+          expect refusal.message.contains("withdrawn")
+        }
+        :question_is_asked => _ = chair.post_call(Server.questions.ask(report_id(jakarta), "When?"))
         :day_passes => wait(24h)
         :correction => chair.send(publishing(chair))
       }

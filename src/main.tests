@@ -151,7 +151,8 @@ test "a decision from before verdicts reads as it did, and correcting it takes t
     restart_on(data_before_verdicts)
     chair = signed_in("chair")
     for reader in [anonymous(), signed_in("siti"), copy chair] {
-      expect statuses(reader.open_tab("/")) == ["Sighting claimed"]
+      tab = reader.open_tab("/")
+      expect statuses(tab) == ["Sighting claimed"] and tab.count(css(".findings")) == 0
     }
 
     sighting = copy chair.send(Server.board.on(tonight)).reports[0]
@@ -159,5 +160,11 @@ test "a decision from before verdicts reads as it did, and correcting it takes t
     expect chair.send(publishing(chair)) fails e and e.message.contains("has no verdict")
     give_verdict(chair, sighting.id, :not_corroborated)
     chair.send(publishing(chair))
+    visitor = anonymous().open_tab("/")
+    expect statuses(visitor) == ["Sighting not accepted"]
+    expect visitor.texts(css(".sky .findings li"))
+      == ["Jakarta: 0 accepted, 1 not accepted (Not corroborated)"]
+    expect visitor.has_text(css(".earlier"), "Tuesday, March 2")
+    expect visitor.count(css(".earlier .findings")) == 0
   })
 }

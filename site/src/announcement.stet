@@ -1,7 +1,8 @@
 // A published decision, and any that it corrected.
 import locale
-import ../../src/announcements { Announcement }
+import ../../src/announcements { Announcement, SiteVerdicts }
 import ../../src/board { Board }
+import ../../src/records { Verdict }
 import ./words
 
 // This goes in the banner, in place of the headline.
@@ -16,6 +17,7 @@ pub view StandingDecision(board: Board, decision: Announcement) {
   if decision.ruling is :thirty_days {
     <p class="lead">{words.ruling(board.evening, decision.ruling)}"."</p>
   }
+  <Findings decision={decision}/>
   <blockquote class="statement">{decision.statement}</blockquote>
   <p class="signature">{signature(decision)}</p>
 }
@@ -28,11 +30,40 @@ pub view EarlierDecisions(board: Board) {
     for decision in board.decisions[1..] {
       <div>
         <strong>{words.first_day(board.evening, board.date, decision.ruling)}</strong>
+        <Findings decision={decision}/>
         <blockquote class="statement">{decision.statement}</blockquote>
         <p class="muted">{signature(decision)}</p>
       </div>
     }
   </section>
+}
+
+view Findings(decision: Announcement) {
+  sites = decision.verdicts else return
+
+  <div class="findings">
+    if sites.all(site => site.accepted == 0) { <p><strong>"No sighting was accepted."</strong></p> }
+    if not sites.is_empty() {
+      <ul aria-label="Sightings by site">
+        for site in sites { <li><strong>"{site.name}:"</strong>" {counts(site)}"</li> }
+      </ul>
+    }
+  </div>
+}
+
+// As in "1 accepted, 3 not accepted (Description didn't fit; Not corroborated × 2)".
+fn counts(site: SiteVerdicts) -> Text {
+  reasons = Verdict.all.filter_map(verdict => {
+    reason = try words.reason(verdict)
+    match site.reasons.count(given => given == verdict) {
+      0 => none
+      1 => some("{reason}")
+      times => some("{reason} × {times}")
+    }
+  })
+
+  totals = "{site.accepted} accepted, {site.reasons.size} not accepted"
+  if reasons.is_empty() { totals } else { "{totals} ({reasons.join("; ")})" }
 }
 
 fn signature(decision: Announcement) -> Text {
