@@ -166,7 +166,7 @@ test "a caller's sighting is announced as accepted, without their name or their 
     mark_as_read(chair, report_id(jakarta), answers: [1])
     expect chair.send(publishing(chair, :month_begins)) fails e and e.message.contains("no verdict")
     give_verdict(chair, report_id(jakarta), :accepted)
-    chair.send(publishing(chair, :month_begins, is_not_waiting: false))
+    chair.send(publishing(chair, :month_begins, is_not_waiting: false, is_meant: false))
 
     tab = open_tab("/")
     expect statuses(tab) == ["Sighting accepted"]
@@ -184,7 +184,7 @@ test "a changed verdict is announced only by a correction, and the first decisio
     send_report(siti, jakarta, seen_at("18:20"))
     give_review(chair, report_id(jakarta))
     give_verdict(chair, report_id(jakarta), :did_not_fit)
-    chair.send(publishing(chair, :thirty_days, is_not_waiting: false))
+    chair.send(publishing(chair, :thirty_days, is_not_waiting: false, is_meant: false))
     first: List<Text> = [
       "No sighting was accepted.",
       "Jakarta: 0 accepted, 1 not accepted (Description didn't fit)",
@@ -197,7 +197,7 @@ test "a changed verdict is announced only by a correction, and the first decisio
       expect statuses(tab) == ["Sighting not accepted"] and findings(tab) == first
     }
 
-    chair.send(publishing(chair, :month_begins, is_not_waiting: false))
+    chair.send(publishing(chair, :month_begins, is_not_waiting: false, is_meant: false))
     if each(false, true) {
       kill()
       start([])

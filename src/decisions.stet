@@ -3,6 +3,7 @@
 import calls { Seen }
 import time { Date }
 import server/backend { Now, Staff, Tx, User }
+import ../share/rulings
 import ./access
 import ./board { Board }
 import ./account
@@ -64,7 +65,13 @@ fn why_too_soon(db: State, date: Date, now: Moment) -> Text? {
   "No site has begun its viewing time, so the decision can't be published yet."
 }
 
-pub data Wording { ruling: Ruling, statement: Statement, is_not_waiting: Bool = false }
+// `is_meant` confirms a ruling that goes against the verdicts.
+pub data Wording {
+  ruling: Ruling,
+  statement: Statement,
+  is_not_waiting: Bool = false,
+  is_meant: Bool = false,
+}
 
 // A second decision for an evening is a correction, and the first stays on the record.
 export mutation publish(
@@ -82,6 +89,15 @@ export mutation publish(
       and db.decisions.row(next) is some(saved)
       and saved.ruling == wording.ruling
       and saved.statement == wording.statement
+  }
+
+  // Unless the chair confirms otherwise, the month begins just if a standing sighting is accepted.
+  claim if succeeds and not wording.is_meant {
+    (wording.ruling is :month_begins) == any key: ReportKey {
+      key.0 == date
+        and is_standing_sighting(old db, key)
+        and access.saved_verdict((old db).verdict_rows(), key) is some(:accepted)
+    }
   }
 
   // The harm: a site whose sightings weren't accepted is given up on, unnoticed, with time to look.
@@ -109,6 +125,12 @@ export mutation publish(
       "Some sites haven't finished. Wait for them, or say that you aren't waiting.",
       field: "is_not_waiting",
     )
+  }
+
+  has_accepted = verdicts.any((_, verdict) => verdict is :accepted)
+  if not wording.is_meant
+      and rulings.why_to_confirm(wording.ruling is :month_begins, has_accepted) is some(reason) {
+    fail calls.invalid("{reason} Confirm that it's meant.", field: "is_meant")
   }
 
   if access.audience(chair) is not :committee { panic("the chair is on the committee") }
@@ -139,6 +161,10 @@ export mutation publish(
   }
 
   db.add_decision(date, decision)
+}
+
+spec fn is_standing_sighting(db: State, key: ReportKey) -> Bool {
+  access.saved_report(db.report_rows(), key) is some(report) and status.is_claimed(report)
 }
 
 fn check_sightings(db: State, staff: Staff, chair_id: Str, date: Date) {

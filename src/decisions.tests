@@ -2,7 +2,8 @@ import calls { ExportCall }
 import tasks
 import test_tabs { BrowserTab, css }
 import server/scenarios { TestClient, anonymous, becomes_true, wait }
-import ./committee { jakarta, lagos, member, plan_tonight, wait_until }
+import ./announcements { findings }
+import ./committee { jakarta, lagos, member, plan_jakarta, plan_tonight, wait_until }
 import ./evenings { days_later, shawwal, tonight }
 import ./main { play }
 import ./people { invited, observer_at }
@@ -10,6 +11,7 @@ import ./reports { report_id, seen_at, send_report, statuses_for }
 import ./reviews { give_review, mark_as_read }
 import ./verdicts { give_verdict }
 import ./viewings { set_times }
+import ./questions
 
 with scenarios
 
@@ -18,10 +20,16 @@ pub fn publishing(
   chair: TestClient,
   ruling: Ruling = :thirty_days,
   is_not_waiting: Bool = true,
+  is_meant: Bool = true,
   date: Date = tonight,
 ) -> ExportCall<()> {
   seen = Seen.of(chair.send(Server.decisions.papers(date)).evidence)
-  Server.decisions.publish(date, seen, Wording { ruling, statement: "So decided.", is_not_waiting })
+  Server.decisions.publish(date, seen, Wording {
+    ruling,
+    statement: "So decided.",
+    is_not_waiting,
+    is_meant,
+  })
 }
 
 pub fn published() -> List<Ruling> {
@@ -103,6 +111,30 @@ test "the chair has to say that they aren't waiting, until every site has finish
       and e.field == "is_not_waiting"
     wait(1m)
     chair.send(publishing(chair, is_not_waiting: false))
+  })
+}
+
+test "a ruling against the verdicts has to be confirmed, which is separate from not waiting" {
+  play(() => {
+    (chair, siti) = (plan_tonight(), observer_at(jakarta, "siti"))
+    wait_until("11:40")
+    (verdict, expected): (Verdict?, Ruling) =
+      each((none, :thirty_days), (:not_visible, :thirty_days), (:accepted, :month_begins))
+    if verdict is some(found) {
+      send_report(siti, jakarta, seen_at("18:30"))
+      give_review(chair, report_id(jakarta))
+      give_verdict(chair, report_id(jakarta), found)
+    }
+
+    against: Ruling = if expected is :month_begins { :thirty_days } else { :month_begins }
+    expect chair.send(publishing(chair, against, is_meant: false)) fails e and e.field == "is_meant"
+    expect chair.send(publishing(chair, against, is_not_waiting: false)) fails e
+      and e.field == "is_not_waiting"
+    expect published().is_empty()
+    chair.send(publishing(chair, expected, is_meant: false))
+    expect chair.send(publishing(chair, against, is_meant: false)) fails e and e.field == "is_meant"
+    chair.send(publishing(chair, against))
+    expect published() == [against, expected]
   })
 }
 
@@ -337,5 +369,79 @@ test "the chair reviews and judges a sighting on the decision's screen, and publ
     fill_in(tab, "Shawwal begins after this evening")
     press_publish(tab)
     expect published() == [:month_begins]
+  })
+}
+
+test "a withdrawal leaves no accepted sighting, so it's the other ruling that has to be confirmed"
+    with test_tabs {
+  play(() => {
+    (chair, siti, dewi) =
+      (plan_jakarta(), observer_at(jakarta, "siti"), observer_at(jakarta, "dewi"))
+    wait_until("11:55")
+    for witness in [siti, copy dewi] { send_report(witness, jakarta, seen_at("18:30")) }
+    for number in 1..=2 { give_review(chair, report_id(jakarta, number)) }
+    dewis = report_id(jakarta, 2)
+    give_verdict(chair, report_id(jakarta), :not_corroborated)
+    expect statuses_for(chair) == [some(:sighting)]
+    give_verdict(chair, dewis, :accepted)
+    expect statuses_for(chair) == [some(:accepted)]
+    expect chair.send(publishing(chair, :thirty_days, is_meant: false)) fails e
+      and e.message.contains("despite an accepted sighting")
+
+    tab = chair.open_tab("/evenings/2027-03-01/decision")
+    tab.type("Statement for visitors", "So decided.")
+    tab.click("Shawwal begins after this evening")
+    expect tab.count(css(".against")) == 0
+    tab.click("Ramadan completes thirty days")
+    expect tab.is_visible("This ruling completes thirty days despite an accepted sighting.")
+    tab.click("The committee means this ruling")
+
+    dewi.send(Server.reports.withdraw(dewis))
+    expect statuses_for(chair) == [some(:not_accepted)]
+    expect chair.send(Server.questions.ask(dewis, "Why?")) fails e
+      and e.message.contains("withdrawn")
+    expect give_verdict(chair, dewis, :not_visible) fails e and e.message.contains("withdrawn")
+    expect chair.send(publishing(chair, :month_begins, is_meant: false)) fails e
+      and e.message.contains("with no accepted sighting")
+
+    // The tick was for the other ruling, so it doesn't carry over.
+    expect becomes_true(5s, () => tab.count(css(".against")) == 0)
+    tab.click("Shawwal begins after this evening")
+    expect tab.is_visible("This ruling begins the month with no accepted sighting.")
+    is_reloaded = each(false, true)
+    if is_reloaded {
+      wait(2s)
+      tab.reload()
+      tab.click("Shawwal begins after this evening")
+      tab.type("Statement for visitors", "So decided.")
+    }
+
+    tab.click("Publish")
+    expect not tab.is_visible("Publish it") and published().is_empty()
+    tab.click("The committee means this ruling")
+    if not is_reloaded {
+      press_publish(tab)
+      expect published().is_empty() and tab.has_text(css("form"), "changed")
+    }
+
+    press_publish(tab)
+    expect published() == [:month_begins]
+    expect findings(tab)
+      == ["No sighting was accepted.", "Jakarta: 0 accepted, 1 not accepted (Not corroborated)"]
+  })
+}
+
+test "a reload keeps the chair's ruling, statement and confirmation" with test_tabs {
+  play(() => {
+    chair = plan_tonight()
+    wait_until("11:40")
+    tab = chair.open_tab("/evenings/2027-03-01/decision")
+    fill_in(tab, "Shawwal begins after this evening")
+    tab.click("The committee means this ruling")
+    wait(2s)
+    tab.reload()
+    expect tab.is_checked("Shawwal begins after this evening")
+    expect tab.value("Statement for visitors") == "May it be a blessed month."
+    expect tab.is_checked("The committee means this ruling")
   })
 }

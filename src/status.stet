@@ -53,7 +53,7 @@ pub fn of_site(reports: [Judged], starts_at: Moment, due_at: Moment, now: Moment
 
 // ## For claims
 
-spec fn is_claimed(report: Report) -> Bool {
+pub spec fn is_claimed(report: Report) -> Bool {
   report.withdrawal is none and report.finding is :seen(_)
 }
 

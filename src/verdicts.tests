@@ -207,7 +207,7 @@ test "a site whose sighting isn't accepted is waited for, until its viewing time
     expect chair.send(publishing(chair, is_not_waiting: false)) fails e
       and e.field == "is_not_waiting"
     wait_until("11:50")
-    chair.send(publishing(chair, is_not_waiting: false))
+    chair.send(publishing(chair, is_not_waiting: false, is_meant: false))
     expect statuses(anonymous().open_tab("/")) == ["Sighting not accepted"]
   })
 }

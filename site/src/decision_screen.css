@@ -4,5 +4,5 @@ form { max-width: none }
 .checks { display: grid; gap: 0.35rem; margin: 0; padding: 0; list-style: none }
 .checks li { display: flex; gap: 0.5rem; align-items: center; font-weight: 500 }
 
-.unfinished { display: grid; gap: 0.5rem; padding: 0.9rem; border-radius: var(--radius); background: var(--warning-soft) }
+.unfinished, .against { display: grid; gap: 0.5rem; padding: 0.9rem; border-radius: var(--radius); background: var(--warning-soft) }
 .unfinished :is(ul, p) { margin: 0 }

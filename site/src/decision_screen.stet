@@ -1,12 +1,14 @@
 // Where the chair reads each sighting, and records the committee's decision.
 import calls
+import editing { Draft }
 import icons { Icon }
 import router
 import time { Date }
 import widgets/dialog
+import ../../share/rulings
 import ../../src/board { Board }
 import ../../src/decisions { Evidence, Wording }
-import ../../src/records { Ruling }
+import ../../src/records { Ruling, Statement }
 import ./layout { Layout }
 import ./question_panel { UnansweredQuestions }
 import ./report_lists { OtherReports, Sightings }
@@ -94,8 +96,11 @@ view Check(is_met: Bool, children: view()) {
 view DecisionForm(board: Board, evidence: Evidence) {
   live decision = calls.deciding_on(evidence)
   live unfinished = board.sites.filter(site => site.is_unfinished)
+  live has_accepted = board.sites.any(site => site.status is some(:accepted))
+  var draft = Draft<Ruling>.blank()
 
-  fn publish(wording: Wording) {
+  fn publish(ruling: Ruling, statement: Statement, is_not_waiting: Bool = false, is_meant: Bool = false) {
+    wording = Wording { ruling, statement, is_not_waiting, is_meant }
     first_day = words.first_day(board.evening, board.date, wording.ruling)
     detail = "{first_day}. Anyone will be able to read that, and it can't be taken back."
     if await dialog.confirm("Publish this decision?", detail: detail, accept: "Publish it") {
@@ -104,7 +109,7 @@ view DecisionForm(board: Board, evidence: Evidence) {
     }
   }
 
-  <form on.submit={await publish(form)}>
+  <form edits={edit @draft} key={board.date} on.submit={await publish(form)}>
     <fieldset class="choices" name="ruling">
       <legend>"What has the committee decided?"</legend>
       for ruling in Ruling.all {
@@ -113,6 +118,7 @@ view DecisionForm(board: Board, evidence: Evidence) {
             type="radio"
             name="ruling"
             value={ruling.name}
+            checked={edit @draft}
             aria-label={words.ruling(board.evening, ruling)}
             required
           />
@@ -147,6 +153,18 @@ view DecisionForm(board: Board, evidence: Evidence) {
           <label>
             <input type="checkbox" name="is_not_waiting" required/>
             "Publish without waiting for them"
+          </label>
+        </div>
+      </div>
+    }
+    if @draft.value() is some(chosen)
+        and rulings.why_to_confirm(chosen is :month_begins, @has_accepted) is some(reason) {
+      <div class="against">
+        <strong>{reason}</strong>
+        <div>
+          <label>
+            <input type="checkbox" name="is_meant" required key={chosen}/>
+            "The committee means this ruling"
           </label>
         </div>
       </div>
