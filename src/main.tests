@@ -1,13 +1,16 @@
 // Scenes run the real main on a simulated network, disk and clock.
-import test_tabs { css }
+import calls { Seen }
+import test_tabs { BrowserTab, css }
 import server/scenarios { anonymous, kill, start, wait, write_file }
 import ./account { signed_in }
-import ./committee { jakarta, member, plan_tonight, wait_until }
-import ./decisions { publishing }
+import ./committee { jakarta, lagos, member, plan_tonight, wait_until }
+import ./decisions { Wording, publishing }
 import ./evenings { days_later, tonight }
 import ./people { observer_at }
+import ./questions { give_answer, put_question }
 import ./reports { report_id, seen_at, send_report, statuses_for }
-import ./sites { edit_site }
+import ./sites { add_site, edit_site }
+import ./viewings { set_times }
 import ./board { statuses }
 import ./reviews { give_review }
 import ./verdicts { give_verdict }
@@ -25,11 +28,18 @@ pub fn play(scene: fn()) {
   scenarios.run(main, settings: settings, scene)
 }
 
-test "every screen fits a phone, even with a long unbroken note" with scenarios, test_tabs {
+test "every screen fits a phone, even with a long unbroken note, question or answer"
+    with scenarios, test_tabs {
   play(() => {
     (chair, siti) = (plan_tonight(), observer_at(jakarta, "siti"))
     wait_until("11:40")
     send_report(siti, jakarta, seen_at("18:30"), note: "x".repeat(1_000))
+    for _ in 0..2 { put_question(chair, "x".repeat(1_000)) }
+    give_answer(siti, 1, "x".repeat(1_000))
+    hillside = siti.open_tab("/")
+    hillside.resize(360, 740)
+    expect not hillside.overflows_horizontally(css("html"))
+
     tab = chair.open_tab("/")
     tab.resize(360, 740)
     for address in [
@@ -56,6 +66,70 @@ test "the alert for a withdrawn sighting fits a phone, even with a long unbroken
     tab.resize(360, 740)
     expect tab.has_text(css("main > :first-child"), "has been withdrawn")
     expect not tab.overflows_horizontally(css("html"))
+  })
+}
+
+fn bottom_of(tab: BrowserTab, target: Str) -> F64 {
+  box = tab.bounding_box(target)
+  box.y + box.height
+}
+
+test "at 1280 by 800, the committee's undecided board with one alert has four whole sites"
+    with scenarios, test_tabs {
+  play(() => {
+    (chair, siti) = (plan_tonight(), observer_at(jakarta, "siti"))
+
+    // An overdue site has the tallest row, since it says whom to ask.
+    for (name, zone) in [
+      ("Dhaka", "Asia/Dhaka"), ("Karachi", "Asia/Karachi"), ("Cairo", "Africa/Cairo"),
+    ] {
+      site_id = add_site(chair, name, zone)
+      set_times(chair, site_id, "18:00", "18:40")
+      for who in ["abdurrahman", "khadijah"] { _ = observer_at(site_id, "{who}-{site_id}") }
+    }
+
+    wait_until("18:30")
+    send_report(siti, jakarta, seen_at("18:30"))
+    tab = chair.open_tab("/")
+    tab.resize(1280, 800)
+    expect tab.count(css("main > .alert")) == 1 and tab.count(css(".chase")) == 3
+    expect bottom_of(tab, css(".timeline li:nth-child(4)")) <= 800.0
+  })
+}
+
+test "on a 390 by 844 phone, an observer needn't scroll to send a report or to see a question"
+    with scenarios, test_tabs {
+  play(() => {
+    (chair, bilal) = (plan_tonight(), observer_at(lagos, "bilal"))
+    edit_site(chair, lagos, site => {
+      site.name = "The roof of the Central Mosque, Lagos Island, facing the sea"
+    })
+
+    wait_until("18:40")
+    if each(false, true) {
+      seen = Seen.of(chair.send(Server.decisions.papers(tonight)).evidence)
+      wording = Wording {
+        ruling: :thirty_days,
+        statement: "Word ".repeat(800),
+        is_not_waiting: true,
+      }
+
+      chair.send(Server.decisions.publish(tonight, seen, wording))
+    }
+
+    // The links along the bottom of the screen would hide anything below their top.
+    tab = bilal.open_tab("/")
+    tab.resize(390, 844)
+    fold = tab.bounding_box(css("header nav")).y
+    for finding in ["Clear sky, no crescent", "Hidden by cloud"] {
+      tab.click(finding)
+      expect tab.bounding_box(css(".own-site")).y > 0.0 and bottom_of(tab, "Send report") <= fold
+    }
+
+    send_report(bilal, lagos, seen_at("19:30"))
+    chair.send(Server.questions.ask(report_id(lagos), "Which way did the horns point?"))
+    tab.reload()
+    expect tab.bounding_box(css(".waiting")).y > 0.0 and bottom_of(tab, css(".waiting")) <= fold
   })
 }
 

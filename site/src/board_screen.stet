@@ -49,14 +49,15 @@ view EveningBoard(board: Board) {
   <title>{words.month(board.evening)}</title>
   <WithdrawalAlerts shown={board.reports}/>
   <WaitingQuestions shown={board.reports} now={board.now}/>
-  <Banner board={board}/>
+  if board.audience is :observer {
+    <div class="stack"><Banner board={board}/><OwnSitePanel board={board}/></div>
+  } else {
+    <Banner board={board}/>
+  }
   if board.audience is :committee { <SightingAlert board={board}/> }
   <UnreadAnswersAlert shown={board.reports}/>
-  if board.audience is :observer {
-    <OwnSitePanel board={board}/>
-    if not @is_unsealed and not board.reports.is_empty() {
-      <SiteReports shown={board.reports} now={board.now}/>
-    }
+  if board.audience is :observer and not @is_unsealed and not board.reports.is_empty() {
+    <SiteReports shown={board.reports} now={board.now}/>
   }
   if not board.sites.is_empty() {
     if @is_unsealed { <Tally sites={board.sites}/> }
@@ -74,7 +75,7 @@ view EveningBoard(board: Board) {
 view Banner(board: Board) {
   var is_relaying = false
 
-  <Sky>
+  <Sky is_compact={board.audience is :committee and board.decisions.is_empty()}>
     if board.decisions.first() is some(decision) {
       <StandingDecision board={board} decision={decision}/>
     } else {

@@ -10,5 +10,5 @@ h2 { overflow-wrap: anywhere }
 .waiting { --gap: 0.65rem; border-color: var(--warning); background: var(--warning-soft) }
 .waiting textarea { background: var(--background) }
 
-.unanswered { display: grid; gap: 0.5rem; padding: 0.9rem; border-radius: var(--radius); background: var(--muted); overflow-wrap: anywhere }
+.unanswered { display: grid; gap: 0.5rem; margin-top: 0.75rem; padding: 0.9rem; border-radius: var(--radius); background: var(--muted); overflow-wrap: anywhere }
 .unanswered :is(ul, p) { margin: 0 }

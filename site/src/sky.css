@@ -24,6 +24,17 @@
 .sky :global(.lead) { font-size: 1.2rem; font-weight: 600 }
 .progress { display: grid; gap: 0.25rem }
 
+/* While the committee waits, its buttons go beside the heading, which leaves room for the sites. */
+@media (width >= 64rem) {
+  .compact { grid-template-columns: 1fr auto; gap: 0.5rem 1rem; align-items: center; padding: 1.1rem 1.5rem }
+  .compact { background-size: 0, 0, 0, 0, auto, auto }  /* The stars would be behind the buttons. */
+  .compact :global(h1) { font-size: 1.75rem }
+  .compact :global(.eyebrow) { margin-bottom: 0.1rem }
+  .compact > :global(.row) { grid-area: 1 / 2 }
+  .compact .progress { grid-column: 1 / -1; gap: 0 }
+  .compact .progress p { max-width: none }
+}
+
 /* On a phone the text fills the banner, so there's no room for stars. */
 @media (width < 40rem) {
   .sky {

@@ -4,7 +4,9 @@ import ../../src/board { Board, SiteLine }
 import ./words
 
 // It has no moon in it, so that it can't be taken for an answer.
-pub view Sky(children: view()) { <div class="sky dark">children()</div> }
+pub view Sky(children: view(), is_compact: Bool = false) {
+  <div class="sky dark" class.compact={is_compact}>children()</div>
+}
 
 pub view Heading(board: Board) {
   <hgroup>

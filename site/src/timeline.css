@@ -2,7 +2,7 @@ ol { margin: 0; padding: 0; list-style: none }
 
 .line {
   display: grid;
-  grid-template: "site track standing" / 14rem 1fr 12.5rem;
+  grid-template: "site track standing" / 14rem 1fr 15rem;
   column-gap: 1rem;
   border-bottom: 1px solid var(--border);
 }
@@ -31,6 +31,11 @@ ol { margin: 0; padding: 0; list-style: none }
 :is(.tone-to_come, .tone-watching, .tone-overdue, .tone-sealed) .window {
   background: var(--tone-soft);
   box-shadow: inset 0 0 0 1.5px var(--tone);
+}
+
+/* A status shares a line with its time where they fit, so that more sites show at once. */
+@media (width >= 56rem) {
+  .standing { display: flex; flex-wrap: wrap; align-items: center; column-gap: 0.5rem }
 }
 
 @media (width < 56rem) {
