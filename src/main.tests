@@ -11,7 +11,7 @@ import ./questions { give_answer, put_question }
 import ./reports { report_id, seen_at, send_report, statuses_for }
 import ./sites { add_site, edit_site }
 import ./viewings { set_times }
-import ./board { statuses }
+import ./board { statuses, tally }
 import ./reviews { give_review }
 import ./verdicts { give_verdict }
 
@@ -224,9 +224,14 @@ test "a decision from before verdicts reads as it did, and correcting it takes t
   play(() => {
     restart_on(data_before_verdicts)
     chair = signed_in("chair")
-    for reader in [anonymous(), signed_in("siti"), copy chair] {
+    for (reader, counts) in [
+      (anonymous(), "1 0 0 0 0 0"),
+      (signed_in("siti"), "1 0 0 0 0 0"),
+      (copy chair, "0 1 0 0 0 0 0 0"),
+    ] {
       tab = reader.open_tab("/")
       expect statuses(tab) == ["Sighting claimed"] and tab.count(css(".findings")) == 0
+      expect tally(tab) == counts
     }
 
     sighting = copy chair.send(Server.board.on(tonight)).reports[0]

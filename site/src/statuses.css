@@ -1,6 +1,6 @@
 .toned { color: var(--tone); background: var(--tone-soft); white-space: nowrap }
 
-.tally { display: grid; grid-template-columns: repeat(8, auto); gap: 0.5rem }
+.tally { display: grid; grid-auto-flow: column; gap: 0.5rem }
 .tally > div { padding: 0.5rem 0.6rem; border-radius: var(--radius); background: var(--tone-soft) }
 .tally > .none { --tone: var(--muted-foreground); background: none; box-shadow: inset 0 0 0 1px var(--border) }
 .tally dt { display: flex; gap: 0.375rem; align-items: center; color: var(--tone); font-size: 0.8rem; font-weight: 600 }
@@ -9,7 +9,7 @@
 .count { color: var(--tone); font-size: 1.5rem; font-weight: 600; line-height: 1.25 }
 
 @media (width < 76rem) {
-  .tally { grid-template-columns: repeat(4, 1fr) }
+  .tally { grid-auto-flow: row; grid-template-columns: repeat(4, 1fr) }
 }
 
 @media (width < 40rem) {

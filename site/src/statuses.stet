@@ -49,9 +49,10 @@ pub view StatusBadge(status: Status?) {
   }
 }
 
-pub view Tally(sites: List<SiteLine>) {
+pub view Tally(sites: List<SiteLine>, has_verdicts: Bool = true) {
   <dl class="tally">
     for status in Status.all.reversed() key status {
+      if not has_verdicts and status is :accepted | :not_accepted { continue }
       count = sites.count(site => site.status == status)
       <div class="tone-{status.name}" class.none={count == 0}>
         <dt><Icon name={icon_for(status)}/>{status_name(status)}</dt>
