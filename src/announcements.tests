@@ -138,8 +138,8 @@ test "the announcement counts each site's verdicts, with the reasons, and leaves
     chair.send(publishing(chair, :month_begins))
     for reader in [anonymous(), chair] {
       expect findings(reader.open_tab("/")) == [
-        "Jakarta: 2 accepted, 1 not accepted (Witness not reached)",
-        "Lagos: 1 accepted, 3 not accepted (Not visible there at that time; Not corroborated × 2)",
+        "Jakarta: 2 sightings accepted, 1 not accepted (Witness not reached)",
+        "Lagos: 1 sighting accepted, 3 not accepted (Not visible there at that time; Not corroborated × 2)",
       ]
     }
   })
@@ -170,7 +170,7 @@ test "a caller's sighting is announced as accepted, without their name or their 
 
     tab = open_tab("/")
     expect statuses(tab) == ["Sighting accepted"]
-    expect findings(tab) == ["Jakarta: 1 accepted, 0 not accepted"]
+    expect findings(tab) == ["Jakarta: 1 sighting accepted, 0 not accepted"]
     for secret in ["Harun", "Over the sea", "did the horns", "to the left"] {
       expect not tab.received_text().contains(secret)
     }
@@ -187,7 +187,7 @@ test "a changed verdict is announced only by a correction, and the first decisio
     chair.send(publishing(chair, :thirty_days, is_not_waiting: false, is_meant: false))
     first: List<Text> = [
       "No sighting was accepted.",
-      "Jakarta: 0 accepted, 1 not accepted (Description didn't fit)",
+      "Jakarta: 0 sightings accepted, 1 not accepted (Description didn't fit)",
     ]
 
     give_verdict(chair, report_id(jakarta), :accepted)
@@ -206,7 +206,7 @@ test "a changed verdict is announced only by a correction, and the first decisio
     for reader in [siti, anonymous()] {
       tab = reader.open_tab("/")
       expect statuses(tab) == ["Sighting accepted"]
-      expect findings(tab) == ["Jakarta: 1 accepted, 0 not accepted"]
+      expect findings(tab) == ["Jakarta: 1 sighting accepted, 0 not accepted"]
       expect findings(tab, within: ".earlier") == first
     }
   })

@@ -107,16 +107,16 @@ test "the chair records a verdict with nothing chosen for them, and changes it" 
     expect tab.count(css("input:checked")) == 0
     expect tab.texts(css("dialog .choice")) == [
       "Accepted",
-      "Not accepted: Not visible there at that time",
-      "Not accepted: Description didn't fit",
-      "Not accepted: Not corroborated",
-      "Not accepted: Witness not reached",
+      "Not accepted (Not visible there at that time)",
+      "Not accepted (Description didn't fit)",
+      "Not accepted (Not corroborated)",
+      "Not accepted (Witness not reached)",
     ]
     tab.click("Save verdict")
     expect tab.has_text(css("dialog"), "Choose the committee's verdict.")
-    tab.click("Not accepted: Description didn't fit")
+    tab.click("Not accepted (Description didn't fit)")
     tab.click("Save verdict")
-    expect tab.texts(css(".verdicts p")) == ["Verdict: Not accepted: Description didn't fit"]
+    expect tab.texts(css(".verdicts p")) == ["Verdict: Not accepted (Description didn't fit)"]
     expect not tab.is_visible("No verdict yet")
 
     tab.click("Verdict on siti's sighting")
@@ -159,12 +159,12 @@ test "once a verdict differs from the published one, the committee's card shows 
     give_verdict(chair, report_id(jakarta), :did_not_fit)
     expect verdict_lines(siti).is_empty()
     chair.send(publishing(chair))
-    not_accepted: List<Text> = ["Verdict: Not accepted: Description didn't fit"]
+    not_accepted: List<Text> = ["Verdict: Not accepted (Description didn't fit)"]
     expect verdict_lines(chair) == not_accepted and verdict_lines(siti) == not_accepted
 
     give_verdict(chair, report_id(jakarta), :accepted)
     expect verdict_lines(chair)
-      == ["Verdict: Accepted", "Published as: Not accepted: Description didn't fit"]
+      == ["Verdict: Accepted", "Published as: Not accepted (Description didn't fit)"]
     expect verdict_lines(siti) == not_accepted
     chair.send(publishing(chair, :month_begins))
     for reader in [chair, siti] { expect verdict_lines(reader) == ["Verdict: Accepted"] }

@@ -51,7 +51,7 @@ view Findings(decision: Announcement) {
   </div>
 }
 
-// As in "1 accepted, 3 not accepted (Description didn't fit; Not corroborated × 2)".
+// As in "1 sighting accepted, 3 not accepted (Description didn't fit; Not corroborated × 2)".
 fn counts(site: SiteVerdicts) -> Text {
   reasons = Verdict.all.filter_map(verdict => {
     reason = try words.reason(verdict)
@@ -62,7 +62,7 @@ fn counts(site: SiteVerdicts) -> Text {
     }
   })
 
-  totals = "{site.accepted} accepted, {site.reasons.size} not accepted"
+  totals = "{site.accepted.with_noun("sighting", "sightings")} accepted, {site.reasons.size} not accepted"
   if reasons.is_empty() { totals } else { "{totals} ({reasons.join("; ")})" }
 }
 

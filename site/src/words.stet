@@ -19,7 +19,7 @@ pub fn when(at: Moment, now: Moment) -> Text {
 }
 
 pub fn verdict(found: Verdict) -> Text {
-  if reason(found) is some(why) { "Not accepted: {why}" } else { "Accepted" }
+  if reason(found) is some(why) { "Not accepted ({why})" } else { "Accepted" }
 }
 
 pub table reason(found: Verdict) -> Str? {
