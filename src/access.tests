@@ -78,7 +78,6 @@ fn set_up_site(name: Str) -> Customer {
   observer.send(Server.reports.withdraw(report_id(site_id)))
   send_report(observer, site_id, seen_at("20:30"), note: "{name} saw it")
   give_review(chair, report_id(site_id, 2))
-  give_verdict(chair, report_id(site_id, 2))
   for _ in 0..2 {
     clerk.send(Server.questions.ask(report_id(site_id, 2), "Where, {name}?"))
   }
@@ -87,6 +86,10 @@ fn set_up_site(name: Str) -> Customer {
   chair.send(Server.evenings.plan(days_later(site_id), shawwal))
   chair.send(Server.evenings.delete(days_later(site_id), Seen.of(shawwal)))
   chair.send(publishing(chair, is_not_waiting: false, date: days_later(-1)))
+  for verdict in [Verdict.accepted, :not_visible] {
+    give_verdict(chair, report_id(site_id, 2), verdict)
+  }
+
   Customer {
     people: [copy observer],
     staff: [copy chair, copy clerk],
@@ -175,6 +178,10 @@ fn probe(bilal: TestClient) {
   for outsider in [copy bilal, anonymous()] {
     _ = outsider.send(Server.board.on(tonight))
     _ = outsider.post_call(Server.evenings.delete(tonight, Seen.of(shawwal)))
+    _ = outsider.post_call(Server.questions.answer(report_id(jakarta), 1, "Low"))
+    _ = outsider.post_call(
+      Server.verdicts.record(report_id(jakarta), Edit.of(none, some(:accepted)))
+    )
   }
 }
 

@@ -3,11 +3,13 @@
 // step is accepted exactly when it should be, and then what everyone is shown.
 import calls { Edit }
 import server/scenarios { TestClient, anonymous, wait }
+import ./announcements { SiteVerdicts }
 import ./committee { jakarta, lagos, los_angeles, member, plan_tonight, wait_until }
 import ./decisions { publishing }
 import ./evenings { tonight }
 import ./main { play }
 import ./people { Post, id_of, observer_at }
+import ./questions
 import ./records { Finding, Opinion, Ruling, SiteId, UserName, Verdict }
 import ./reports { ReportId, report_id, seen_at }
 import ./reviews { ReviewDetails, mark_as_read }
@@ -27,17 +29,22 @@ fn Person.is_on_committee(self) -> Bool { self is :maryam | :chair }
 
 type Sky = crescent | clear | cloud
 
-// `pick` chooses one of the reports so far.
+// `pick` chooses one of the reports so far. A screen that's `stale` lacks its sighting's last
+// answer.
 type Step =
   | submit(by: Person, sky: Sky)
   | relay(by: Person, witness: Person, sky: Sky)
   | withdraw(by: Person, pick: u8)
-  | review(by: Person, pick: u8, opinion: Opinion)
-  | mark_read(by: Person, pick: u8)
+  | review(by: Person, pick: u8, opinion: Opinion, stale: Bool)
+  | mark_read(by: Person, pick: u8, stale: Bool)
+  | ask(by: Person, pick: u8)
+  | answer(by: Person, pick: u8, is_second: Bool)
   | judge(by: Person, pick: u8, verdict: Verdict)
-  | publish(ruling: Ruling)
+  | publish(ruling: Ruling, is_meant: Bool)
   | move(who: Person)  // from Jakarta to Lagos, or back
   | wait_a_while
+
+data Asked { by: Person, answered_by: Person? = none, is_read: Bool = false }
 
 data Entry {
   id: ReportId,
@@ -48,12 +55,40 @@ data Entry {
   stood_at_decision: Bool = false,
   is_read: Bool = false,
   reviews: Map<Person, Opinion> = Map(),
+  questions: List<Asked> = [],
   verdict: Verdict? = none,
   published_verdict: Verdict? = none,
 }
 
 fn Entry.may_be_withdrawn_by(self, person: Person) -> Bool {
   if @phoned_to is none { @witness == person } else { @phoned_to == person or person is :chair }
+}
+
+fn Entry.is_witnessed_by(self, person: Person?) -> Bool {
+  @phoned_to is none and person == @witness
+}
+
+fn Entry.may_be_answered_by(self, person: Person) -> Bool {
+  @stands and if @phoned_to is none { @witness == person } else { person.is_on_committee() }
+}
+
+fn Entry.answers_shown(self, stale: Bool) -> List<Int> {
+  var numbers = List<Int>()
+  for index, asked in @questions {
+    if asked.answered_by is not none { numbers.push(index + 1) }
+  }
+
+  if stale { _ = numbers.pop() }
+  numbers
+}
+
+fn Entry.mark_read(edit self, stale: Bool) {
+  @is_read = true
+  for number in @answers_shown(stale) { @questions[number - 1].is_read = true }
+}
+
+fn Entry.is_all_read(self) -> Bool {
+  @is_read and @questions.all(asked => asked.answered_by is none or asked.is_read)
 }
 
 // `minutes` counts from 17:30 UTC, when Jakarta is already overdue. The newest ruling is first.
@@ -63,6 +98,7 @@ data Model {
   entries: List<Entry> = [],
   rulings: List<Ruling> = [],
   announced: List<Status> = [],
+  findings: List<List<SiteVerdicts>> = [],
 }
 
 const east_to_west = [jakarta, lagos, los_angeles]
@@ -87,6 +123,18 @@ fn Model.status_at(self, site: SiteId, is_member: Bool = true) -> Status {
   if verdicts.is_empty() { return :cloud }
   if verdicts.has(some(:accepted)) { return :accepted }
   if verdicts.all(verdict => verdict is not none) { :not_accepted } else { :sighting }
+}
+
+fn Model.findings_at(self, site_id: SiteId) -> SiteVerdicts? {
+  verdicts =
+    @entries.filter(it => it.stands and it.id.site_id == site_id).filter_map(it => it.verdict)
+  if verdicts.is_empty() { return none }
+  SiteVerdicts {
+    site_id,
+    name: if site_id == jakarta { "Jakarta" } else { "Lagos" },
+    accepted: verdicts.count(verdict => verdict is :accepted),
+    reasons: verdicts.filter(verdict => verdict is not :accepted),
+  }
 }
 
 fn Model.post_of(self, person: Person) -> SiteId? { @moves.get(person) else person.first_post }
@@ -126,32 +174,46 @@ fn Model.apply(edit self, step: Step) -> Bool {
       if not entry.may_be_withdrawn_by(by) { return false }
       entry.stands = false
     }
-    :review(by, pick, opinion) => {
+    :review(by, pick, opinion, stale) => {
       edit entry = @picked(pick) else return false
       if not by.is_on_committee() or entry.witness == by or entry.phoned_to == by { return false }
       if entry.sky is not :crescent or not entry.stands { return false }
       entry.reviews[by] = opinion
-      if by is :chair { entry.is_read = true }
+      if by is :chair { entry.mark_read(stale) }
     }
-    :mark_read(by, pick) => {
+    :mark_read(by, pick, stale) => {
       edit entry = @picked(pick) else return false
       if by is not :chair or entry.sky is not :crescent { return false }
-      entry.is_read = true
+      entry.mark_read(stale)
+    }
+    :ask(by, pick) => {
+      edit entry = @picked(pick) else return false
+      if not by.is_on_committee() or entry.sky is not :crescent or not entry.stands { return false }
+      entry.questions.push(Asked { by })
+    }
+    :answer(by, pick, is_second) => {
+      edit entry = @picked(pick) else return false
+      index = if is_second { 1 } else { 0 }
+      if not entry.may_be_answered_by(by) or index >= entry.questions.size { return false }
+      if entry.questions[index].answered_by is not none { return false }
+      entry.questions[index].answered_by = by
     }
     :judge(by, pick, verdict) => {
       edit entry = @picked(pick) else return false
       if by is not :chair or not entry.stands or entry.reviews.size == 0 { return false }
       entry.verdict = verdict
     }
-    :publish(ruling) => {
+    :publish(ruling, is_meant) => {
       if east_to_west.all(site => @silence_at(site) is :to_come) { return false }
       sightings = @entries.filter(entry => entry.sky is :crescent)
       if sightings.any(
-        it => not it.is_read or (it.stands and (it.reviews.size == 0 or it.verdict is none))
+        it => not it.is_all_read() or (it.stands and (it.reviews.size == 0 or it.verdict is none))
       ) {
         return false
       }
 
+      has_accepted = sightings.any(it => it.stands and it.verdict is some(:accepted))
+      if not is_meant and has_accepted != (ruling is :month_begins) { return false }
       @rulings.insert(0, ruling)
       for edit entry in @entries {
         entry.stood_at_decision = entry.stands
@@ -159,6 +221,7 @@ fn Model.apply(edit self, step: Step) -> Bool {
       }
 
       @announced = east_to_west.map(site => @status_at(site))
+      @findings.insert(0, east_to_west.filter_map(site => @findings_at(site)))
     }
     :move(who) => {
       if who.is_on_committee() { return false }
@@ -192,18 +255,27 @@ fn send(clients: [TestClient], model: Model, step: Step) {
       )
     }
     :withdraw(by, pick) => clients[Int(by)].send(Server.reports.withdraw(id_for(model, pick)))
-    :review(by, pick, opinion) => {
+    :review(by, pick, opinion, stale) => {
       was = model.picked(pick)?.reviews
         .get(by)
         .map(held => ReviewDetails { opinion: held, reason: "" })
       change = Edit.of(was, some(ReviewDetails { opinion, reason: "" }))
-      _ = clients[Int(by)].send(Server.reviews.give(id_for(model, pick), [], change))
+      shown = model.picked(pick)?.answers_shown(stale) else []
+      _ = clients[Int(by)].send(Server.reviews.give(id_for(model, pick), shown, change))
     }
-    :mark_read(by, pick) => mark_as_read(clients[Int(by)], id_for(model, pick))
+    :mark_read(by, pick, stale) => {
+      shown = model.picked(pick)?.answers_shown(stale) else []
+      mark_as_read(clients[Int(by)], id_for(model, pick), answers: shown)
+    }
+    :ask(by, pick) => clients[Int(by)].send(Server.questions.ask(id_for(model, pick), "Where?"))
+    :answer(by, pick, is_second) => {
+      number = if is_second { 2 } else { 1 }
+      clients[Int(by)].send(Server.questions.answer(id_for(model, pick), number, "There"))
+    }
     :judge(by, pick, verdict) => give_verdict(clients[Int(by)], id_for(model, pick), verdict)
-    :publish(ruling) => {
+    :publish(ruling, is_meant) => {
       chair = clients[Int(Person.chair)]
-      chair.send(publishing(chair, ruling))
+      chair.send(publishing(chair, ruling, is_meant: is_meant))
     }
     :move(who) => {
       chair = clients[Int(Person.chair)]
@@ -222,6 +294,8 @@ fn check_board(client: TestClient, reader: Person?, model: Model) {
   is_decided = not model.rulings.is_empty()
   is_member = reader is some(person) and person.is_on_committee()
   expect shown.decisions.map(decision => decision.ruling) == model.rulings
+  expect shown.decisions.map(decision => decision.verdicts)
+    == model.findings.map(it => some(copy it))
   for index, site in east_to_west {
     may_read =
       is_member or (reader is some(person) and (is_decided or model.post_of(person) == site))
@@ -237,8 +311,7 @@ fn check_board(client: TestClient, reader: Person?, model: Model) {
 
     expect shown.sites[index].status == expected
     entries = model.entries.filter(entry => {
-      is_own = entry.phoned_to is none and reader == entry.witness
-      entry.id.site_id == site and (may_read or is_own)
+      entry.id.site_id == site and (may_read or entry.is_witnessed_by(reader))
     })
 
     listed = shown.reports
@@ -254,6 +327,21 @@ fn check_board(client: TestClient, reader: Person?, model: Model) {
         == (entry.stands and reader is some(person) and entry.may_be_withdrawn_by(person))
       expect report.undermines_decision
         == (is_member and entry.sky is :crescent and entry.stood_at_decision and not entry.stands)
+      expect report.needs_reading
+        == (reader is some(:chair) and entry.sky is :crescent and not entry.is_all_read())
+      known = entry.questions.filter(_ => is_member or entry.is_witnessed_by(reader))
+      expect report.questions.size == known.size
+      for number, asked in known {
+        question = report.questions[number]
+        expect if is_member {
+          question.asked_by == asked.by.title
+        } else {
+          question.asked_by is none
+        }
+
+        expect question.answer?.written_by == asked.answered_by?.title
+      }
+
       expect report.verdict == if is_member { entry.verdict } else { entry.published_verdict }
       expect report.published_verdict == entry.published_verdict
       expect report.reviews.size == if is_member { entry.reviews.size } else { 0 }
@@ -265,6 +353,20 @@ fn check_board(client: TestClient, reader: Person?, model: Model) {
 }
 
 type Steps = List<Step> where 20 <= it.size <= 40
+
+// Generated steps seldom get this far by themselves: two sightings that are ready for a decision,
+// with questions waiting.
+const hearing: List<Step> = [
+  :submit(:siti, :crescent),
+  :relay(:maryam, :adi, :crescent),
+  :review(:chair, 0, :accept, false),
+  :review(:chair, 1, :reject, false),
+  :judge(:chair, 0, :accepted),
+  :judge(:chair, 1, :not_corroborated),
+  :ask(:maryam, 0),
+  :ask(:chair, 0),
+  :ask(:maryam, 1),
+]
 
 test "the server takes just the steps that the rules allow, and shows each person their share" (
   steps: Steps,
@@ -279,10 +381,11 @@ test "the server takes just the steps that the rules allow, and shows each perso
       member("maryam"),
       chair,
     ]
-    (start, minutes) = each(("17:30", 0), ("11:00", -390))
+    (start, minutes, opening): (Str, Int, List<Step>) =
+      each(("17:30", 0, []), ("11:00", -390, []), ("17:30", 0, hearing))
     wait_until(start)
     var model = Model { minutes }
-    for step in steps {
+    for step in opening + steps {
       var is_accepted = true
       send(clients, model, step) catch refusal {
         expect refusal.kind is :invalid | :forbidden | :not_found
