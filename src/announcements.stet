@@ -49,6 +49,11 @@ fn verdicts_at(site: SiteStanding, published: Map<ReportKey, Verdict>) -> SiteVe
   claim result.site_id == site.site_id and is_counted(result, published)
 
   found = published.filter((key, _) => key.1 == site.site_id).values()
+  prove every kind: Verdict {
+    found.count(it => it == kind)
+      == published.count((key, verdict) => key.1 == site.site_id and verdict == kind)
+  }
+
   SiteVerdicts {
     site_id: site.site_id,
     name: site.name else panic("a decision that has verdicts has names"),
@@ -134,7 +139,7 @@ pub fn verdict_on(db: State, key: ReportKey) -> Verdict? {
 }
 
 pub spec fn published_verdict(db: State, key: ReportKey) -> Verdict? {
-  newest = try db.decisions.row((key.0, db.decisions.count_in(:under(key.0))))
+  newest = try db.decisions.row((key.0, db.decisions.count_under(key.0)))
   (try newest.verdicts).get(key)
 }
 

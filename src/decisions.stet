@@ -9,6 +9,7 @@ import ./board { Board }
 import ./account
 import ./announcements
 import ./evenings { EveningDetails }
+import ./hearing
 import ./records {
   Decision, QuestionKey, ReportKey, Ruling, SiteId, SiteStanding, Statement, Verdict,
 }
@@ -95,9 +96,25 @@ export mutation publish(
   claim if succeeds and not wording.is_meant {
     (wording.ruling is :month_begins) == any key: ReportKey {
       key.0 == date
-        and is_standing_sighting(old db, key)
+        and hearing.is_standing_sighting(old db, key)
         and access.saved_verdict((old db).verdict_rows(), key) is some(:accepted)
     }
+  }
+
+  // The proofs of `State.rules` need these.
+  claim if succeeds {
+    hearing.has_heard_sightings(old db, tx.user_id, date)
+      and hearing.has_read_answers(old db, tx.user_id, date)
+  }
+
+  claim if succeeds and db.decisions.row(next) is some(saved) {
+    saved.verdicts is some(published)
+      and hearing.are_as_recorded(published, old db, date)
+      and every site in saved.sites {
+        status.on_record(db, :recorded, date, site.site_id, tx.now) == site.status
+          and site.name is some(name)
+          and announcements.is_name_as_saved(name, old db, date, site.site_id)
+      }
   }
 
   // The harm: a site whose sightings weren't accepted is given up on, unnoticed, with time to look.
@@ -163,11 +180,11 @@ export mutation publish(
   db.add_decision(date, decision)
 }
 
-spec fn is_standing_sighting(db: State, key: ReportKey) -> Bool {
-  access.saved_report(db.report_rows(), key) is some(report) and status.is_claimed(report)
-}
-
 fn check_sightings(db: State, staff: Staff, chair_id: Str, date: Date) {
+  claim if succeeds {
+    hearing.has_heard_sightings(db, chair_id, date) and hearing.has_read_answers(db, chair_id, date)
+  }
+
   chair = User.of_staff(staff)
   keys = access.report_rows(db, staff).all().under(date).keys()
   if keys.first_where(key => is_unread(db, chair, chair_id, key)) is some((_, site_id, _)) {
@@ -194,18 +211,31 @@ fn check_sightings(db: State, staff: Staff, chair_id: Str, date: Date) {
 
 // Fails if a sighting that stands has none.
 fn standing_verdicts(db: State, staff: Staff, date: Date) -> Map<ReportKey, Verdict> {
+  claim if succeeds { hearing.are_as_recorded(result, db, date) }
+
   chair = User.of_staff(staff)
-  var found = Map<ReportKey, Verdict>()
-  for key in access.report_rows(db, staff).keys_in(:under(date)) {
-    report = access.report(db, chair, key) else panic("nothing is sealed from the chair")
-    if not report.is_sighting() or not report.stands() { continue }
-    found[key] = access.verdict(db, chair, key) else {
-      site = announcements.site_name(db, date, key.1)
-      fail calls.invalid("Nothing was published. The sighting from {site} has no verdict.")
-    }
+  if access.audience(chair) is not :committee { panic("the chair is on the committee") }
+  proof access.keys_have_date(db.report_rows(), date)
+  reported = access.report_rows(db, staff).keys_in(:under(date))
+  keys = reported.filter(key => {
+    access.report(db, chair, key) is some(report) and report.is_sighting() and report.stands()
+  })
+
+  prove every key in reported { keys.has(key) == hearing.is_standing_sighting(db, key) }
+  prove every key: ReportKey {
+    if key.0 == date and hearing.is_standing_sighting(db, key) { reported.has(key) }
   }
 
-  found
+  prove every key: ReportKey {
+    keys.has(key) == (key.0 == date and hearing.is_standing_sighting(db, key))
+  }
+
+  if keys.first_where(key => access.verdict(db, chair, key) is none) is some((_, site_id, _)) {
+    site = announcements.site_name(db, date, site_id)
+    fail calls.invalid("Nothing was published. The sighting from {site} has no verdict.")
+  }
+
+  Map.of(keys, key => (key, access.verdict(db, chair, key) else panic("each has a verdict")))
 }
 
 // These are true of a row that can't be opened, so that one could never be passed over.

@@ -44,6 +44,12 @@ pub fn of_report(db: State, user: User, key: ReportKey) -> List<ShownQuestion> {
 }
 
 export mutation ask(staff: Staff, edit db: State, edit tx: Tx, id: ReportId, text: Message) {
+  spec next =
+    (id.date, id.site_id, id.number, (old db).question_rows().count_under(id.row_key()) + 1)
+  claim if succeeds {
+    access.saved_question(db.question_rows(), next)?.text == text
+  }
+
   reports.check_stands(reports.find_sighting(db, User.of_staff(staff), id))
   db.add_question(id.row_key(), Question { text, asked_by: tx.user_id, asked_at: tx.now })
 }
@@ -56,6 +62,10 @@ export mutation answer(
   number: Int,
   text: Message,
 ) {
+  claim if succeeds {
+    access.saved_question(db.question_rows(), id.question_key(number))?.answer?.text == text
+  }
+
   // Anyone who may not read the question gets the same refusal, whether or not it was asked.
   key = id.question_key(number)
   question = access.question(db, user, key) else fail calls.not_found("There's no such question.")

@@ -4,7 +4,7 @@ import calls { Edit, Seen }
 import server/backend { Staff, Tx, User }
 import ./access
 import ./account
-import ./records { EarlierReview, Note, Opinion, Report, ReportKey, Review }
+import ./records { AnswerReadingKey, EarlierReview, Note, Opinion, ReportKey, Review }
 import ./reports { ReportId }
 import ./state { State }
 
@@ -45,6 +45,8 @@ export mutation give(
   answers_shown: List<Int>,
   change: Edit<ReviewDetails?>,
 ) -> ReviewDetails? {
+  claim marks_only(old db, db, id, answers_shown)
+
   user = User.of_staff(staff)
   report = reports.find_sighting(db, user, id)
   if access.review_refusal(db, tx.user_id, report) is some(reason) { fail calls.forbidden(reason) }
@@ -83,11 +85,22 @@ export mutation mark_read(
   id: ReportId,
   answers_shown: Seen<List<Int>>,
 ) {
+  claim marks_only(old db, db, id, answers_shown.value)
+
   access.check_is_chair(staff)
   chair = User.of_staff(staff)
   _ = reports.find_sighting(db, chair, id)
   check_answered(db, chair, id, answers_shown.value)
   db.note_reading((id.date, id.site_id, id.number, tx.user_id), answers_shown.value, tx.now)
+}
+
+// No answer is newly marked as read, unless it's this sighting's and has one of these numbers.
+spec fn marks_only(before: State, after: State, id: ReportId, numbers: [Int]) -> Bool {
+  every key: AnswerReadingKey {
+    if after.answer_reading_rows().has(key) and not before.answer_reading_rows().has(key) {
+      (key.0, key.1, key.2) == id.row_key() and numbers.has(key.3)
+    }
+  }
 }
 
 // Otherwise an answer could be marked as read before it came.

@@ -5,6 +5,7 @@ import server/private_rows { Private }
 import server/saved_state { Tx }
 import ./access
 import ./announcements
+import ./hearing
 import ./names
 import ./records {
   EarlierReview, Finding, Question, Report, ReportKey, SiteId, SiteStanding, Verdict, Withdrawal,
@@ -325,49 +326,78 @@ pub fn decisions_follow_sunset(before: State, after: State, tx: Tx) -> Bool {
 // itself.
 pub fn sightings_are_heard(before: State, after: State, tx: Tx) -> Bool {
   after.decisions.all_changes(before.decisions, (decision_key, _, _) => {
-    after.report_rows().all().under(decision_key.0).keys().all(key => {
-      report = opened(after.report_rows().get(key) else return true)
-      is_read = before.reading_rows().has((key.0, key.1, key.2, tx.user_id))
-      needs_review = report.withdrawal is none and before.review_rows().count_under(key) == 0
-      report.finding is not :seen(_) or (is_read and not needs_review)
-    })
+    are_sightings_heard(before, after, decision_key.0, tx.user_id)
+  })
+}
+
+fn are_sightings_heard(before: State, after: State, date: Date, chair_id: Str) -> Bool {
+  claim if identical(after.report_rows(), before.report_rows()) {
+    result == hearing.has_heard_sightings(before, chair_id, date)
+  }
+
+  proof access.keys_have_date(after.report_rows(), date)
+  after.report_rows().keys_in(:under(date)).all(key => {
+    report = opened(after.report_rows().get(key) else return true)
+    is_read = before.reading_rows().has((key.0, key.1, key.2, chair_id))
+    needs_review = report.withdrawal is none and before.review_rows().count_under(key) == 0
+    report.finding is not :seen(_) or (is_read and not needs_review)
   })
 }
 
 // This covers a sighting that has been withdrawn too.
 pub fn answers_are_heard(before: State, after: State, tx: Tx) -> Bool {
   after.decisions.all_changes(before.decisions, (decision_key, _, _) => {
-    after.question_rows().all().under(decision_key.0).keys().all(key => {
-      question = opened(after.question_rows().get(key) else return true)
-      question.answer is none
-        or before.answer_reading_rows().has((key.0, key.1, key.2, key.3, tx.user_id))
-    })
+    are_answers_read(before, after, decision_key.0, tx.user_id)
+  })
+}
+
+fn are_answers_read(before: State, after: State, date: Date, chair_id: Str) -> Bool {
+  claim if identical(after.question_rows(), before.question_rows()) {
+    result == hearing.has_read_answers(before, chair_id, date)
+  }
+
+  keys = after.question_rows().keys_in(:under(date))
+  prove every key in keys { key.0 == date }
+  keys.all(key => {
+    question = opened(after.question_rows().get(key) else return true)
+    question.answer is none
+      or before.answer_reading_rows().has((key.0, key.1, key.2, key.3, chair_id))
   })
 }
 
 pub fn sightings_have_verdicts(before: State, after: State) -> Bool {
   after.decisions.all_changes(before.decisions, (decision_key, _, _) => {
-    after.report_rows().keys_in(:under(decision_key.0)).all(key => {
-      not is_standing_sighting(after, key) or before.verdict_rows().has(key)
-    })
+    standing_sightings(after, decision_key.0).all(key => before.verdict_rows().has(key))
   })
 }
 
-// It has the verdict on each of that evening's standing sightings, and no other.
 pub fn verdicts_are_true(before: State, after: State) -> Bool {
   after.decisions.all_changes(before.decisions, (decision_key, _, new_decision) => {
     decision = new_decision else return true
-    published = decision.verdicts else return false
-    has_each = after.report_rows()
-      .keys_in(:under(decision_key.0))
-      .all(key => { not is_standing_sighting(after, key) or published.has(key) })
-
-    has_each and published.all((key, verdict) => {
-      key.0 == decision_key.0
-        and is_standing_sighting(after, key)
-        and recorded_verdict(before, key) == verdict
-    })
+    decision.verdicts is some(published) and are_as_recorded(published, after, decision_key.0)
   })
+}
+
+fn are_as_recorded(published: Map<ReportKey, Verdict>, db: State, date: Date) -> Bool {
+  claim result == hearing.are_as_recorded(published, db, date)
+
+  standing_sightings(db, date).all(key => published.has(key)) and published.all((key, verdict) => {
+    key.0 == date and is_standing_sighting(db, key) and recorded_verdict(db, key) == verdict
+  })
+}
+
+fn standing_sightings(db: State, date: Date) -> List<ReportKey> {
+  claim every key: ReportKey {
+    result.has(key) == (key.0 == date and hearing.is_standing_sighting(db, key))
+  }
+
+  proof access.keys_have_date(db.report_rows(), date)
+  keys = db.report_rows().keys_in(:under(date))
+  prove every key: ReportKey {
+    if key.0 == date and hearing.is_standing_sighting(db, key) { keys.has(key) }
+  }
+
+  keys.filter(key => is_standing_sighting(db, key))
 }
 
 fn is_standing_sighting(db: State, key: ReportKey) -> Bool {

@@ -75,6 +75,13 @@ pub fn State.put_review(edit self, key: ReviewKey, review: Review) {
 pub fn State.note_reading(edit self, key: ReviewKey, answers: [Int], now: Moment) {
   if not @readings.has(key) { @readings.put(key, now) }
   for number in answers {
+    invariant every other: AnswerReadingKey {
+      is_noted = (other.0, other.1, other.2, other.4) == key and answers.has(other.3)
+      if (old @answer_readings).has(other) or not is_noted {
+        @answer_readings.row(other) == (old @answer_readings).row(other)
+      }
+    }
+
     answer_key = (key.0, key.1, key.2, number, key.3)
     if not @answer_readings.has(answer_key) { @answer_readings.put(answer_key, now) }
   }

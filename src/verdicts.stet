@@ -14,6 +14,11 @@ export mutation record(
   id: ReportId,
   change: Edit<Verdict?>,
 ) -> Verdict? {
+  claim if succeeds {
+    db.verdict_rows().differs_only_at((old db).verdict_rows(), id.row_key())
+      and access.saved_verdict(db.verdict_rows(), id.row_key()) == result
+  }
+
   access.check_is_chair(staff)
   (chair, key) = (User.of_staff(staff), id.row_key())
   reports.check_stands(reports.find_sighting(db, chair, id))

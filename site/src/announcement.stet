@@ -62,7 +62,8 @@ fn counts(site: SiteVerdicts) -> Text {
     }
   })
 
-  totals = "{site.accepted.with_noun("sighting", "sightings")} accepted, {site.reasons.size} not accepted"
+  totals =
+    "{site.accepted.with_noun("sighting", "sightings")} accepted, {site.reasons.size} not accepted"
   if reasons.is_empty() { totals } else { "{totals} ({reasons.join("; ")})" }
 }
 

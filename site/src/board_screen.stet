@@ -46,7 +46,8 @@ view BoardScreen(date: Date) at "/evenings/{date}" in Layout {
 view EveningBoard(board: Board) {
   live is_unsealed = board.audience is :committee or not board.decisions.is_empty()
 
-  // Under a decision from before there were verdicts, a count of 0 would say that none was accepted.
+  // Under a decision from before there were verdicts, a count of 0 would say that none was
+  // accepted.
   live has_verdicts = board.audience is :committee or board.decisions.first()?.verdicts is not none
 
   <title>{words.month(board.evening)}</title>
@@ -63,7 +64,9 @@ view EveningBoard(board: Board) {
     <SiteReports shown={board.reports} now={board.now}/>
   }
   if not board.sites.is_empty() {
-    if @is_unsealed { <Tally sites={board.sites} has_verdicts={@has_verdicts}/> }
+    if @is_unsealed {
+      <Tally sites={board.sites} has_verdicts={@has_verdicts}/>
+    }
     <Timeline board={board}/>
     if @is_unsealed and board.audience is not :visitor {
       <div class="columns">

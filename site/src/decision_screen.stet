@@ -99,7 +99,12 @@ view DecisionForm(board: Board, evidence: Evidence) {
   live has_accepted = board.sites.any(site => site.status is some(:accepted))
   var draft = Draft<Ruling>.blank()
 
-  fn publish(ruling: Ruling, statement: Statement, is_not_waiting: Bool = false, is_meant: Bool = false) {
+  fn publish(
+    ruling: Ruling,
+    statement: Statement,
+    is_not_waiting: Bool = false,
+    is_meant: Bool = false,
+  ) {
     wording = Wording { ruling, statement, is_not_waiting, is_meant }
     first_day = words.first_day(board.evening, board.date, wording.ruling)
     detail = "{first_day}. Anyone will be able to read that, and it can't be taken back."
