@@ -67,7 +67,7 @@
 - Publishing is also stopped if any report, review or verdict has changed since the chair's screen showed them. The chair can then press again.
 - The chair chooses one of two rulings, and writes a statement. The month's first day is the day after the evening, or else the old month completes thirty days and it's the day after that.
 - Under its ruling, each decision lists the sites that had standing sightings, with how many were accepted, how many weren't, and the reasons. If none was accepted, even because none was claimed, it says "No sighting was accepted." A decision from before there were verdicts has neither, and only the committee's tally for it counts verdicts. Correcting it takes verdicts.
-- At 1280 by 800, the committee's undecided board with one alert shows four whole sites. On a 390 by 844 phone, an observer needn't scroll to send a clear sky or cloud, or to see a waiting question.
+- At 1280 by 800, the committee's undecided board with one alert shows four whole sites. On a 390 by 844 phone, an observer needn't scroll to send a clear sky or cloud, or to see a waiting question. So on a phone their form comes above the banner.
 - A visitor's page catches up every 15 seconds, and a signed-in one within about two.
 - No two sites have the same name, compared as people's are. Sites aren't deleted. A retired one isn't offered for new viewing times.
 - The front page opens on the evening that's nearest to now. For an observer who is posted, that's by their site's clock, from noon to noon. Anyone else stays on an evening from when its first site begins until its last is due, even if the next has begun in the east.

@@ -1,6 +1,6 @@
 # Waiting for the West
 
-An evening board for a crescent sighting committee. The committee lists its sites and their viewing times. Observers report the crescent seen, a clear sky with no crescent, or cloud, and the board shows which sites are still to come, which are overdue and when the last could report. Members review each claimed sighting, and the chair publishes the decision for anyone to read. NOTES.md has the rules.
+An evening board for a crescent sighting committee. The committee lists its sites and their viewing times. Observers report the crescent seen, a clear sky with no crescent, or cloud, and the board shows which sites are still to come, which are overdue and when the last could report. Members review each claimed sighting and question its witness. The chair records the committee's verdict on each, and publishes the decision for anyone to read, with what was found at each site. NOTES.md has the rules.
 
     ADMIN_EMAIL=you@example.com ADMIN_PASSWORD=… stet run --watch
 
@@ -10,31 +10,38 @@ Open http://127.0.0.1:8081, sign in as the chair, and put your name in under You
 The numbers are those of the rules in NOTES.md. The proofs are of the server. They trust Stet's store, and its sign-in to say who is calling and in what role.
 
 **Proved for every mutation,** including any that's added later, and checked again on every write. These are about changes, so they say nothing of rows that an earlier release saved.
-- A decision lists each observing site once, with the status that its reports and the time then gave it. It's "Clear, not seen" only if a report stands there, and all that stand say so (1).
+- A decision lists each observing site once, with the status that its reports, their verdicts and the time then gave it. It's "Clear, not seen" only if a report stands there, and all that stand say so (1).
 - No report is taken before its site's saved viewing time, and no clear sky while more than ten minutes of it remain (2). Working those times out from the site's clock, and back, is only tested.
 - A report comes from an observer at that site, with their own name and email address, or is marked as phoned in to the member who entered it (4). It says when it came, and is never changed, except to be withdrawn (5).
 - Nobody but a chair withdraws a report that someone else sent or entered, and a chair only one that was phoned in. Nobody outside the committee withdraws a phoned-in report, even one that they entered (5).
 - An observer never has two reports standing in an evening, even at different sites, and sends at most ten. One that's phoned in for them isn't counted.
 - Nobody takes a name that's in use, and only the committee sets someone else's (4). Which spellings count as the same name is only tested.
 - Only the committee reviews, each as themselves. Nobody reviews a sighting that they sent or entered, or a phoned-in one whose witness has the name that they had then or have now (6). That goes by accounts and names, so it doesn't stop a member who uses a second account or another name (see NOTES.md).
-- Only a chair publishes, under their own name, and no evening gets its first decision before the saved viewing time of one of its sites has begun (7). No decision is saved while a sighting from that evening lacks that chair's mark as read (8), or stands without a review (9). Nobody can make that mark for someone else, or before the sighting arrives.
+- Only the committee puts a question, as themselves, and only to a sighting that stands. It's answered at most once, while the sighting stands, by its witness, or by a member if it was phoned in. Both say who wrote them and when, and neither is ever edited or erased (12).
+- Only a chair records or changes a verdict, on a sighting that stands and has a review, and none is erased (14).
+- Only a chair publishes, under their own name, and no evening gets its first decision before the saved viewing time of one of its sites has begun (7). No decision is saved while a sighting or an answer from that evening lacks that chair's mark as read (8), or a sighting stands without a review or a verdict (9). Nobody can make that mark for someone else, or before the sighting or the answer arrives.
+- A decision saves the verdict on each sighting that then stands, and no others (15).
 - A decision or a mark as read is never edited or erased. A review is never erased, and one that's replaced after a decision is kept (10).
 - Only the committee changes sites, postings and plans. A report fixes its site's viewing times and stops the evening from being deleted, and a decision fixes the whole evening's plan.
 - An evening's first decision saves each observing site's name, and a correction saves the same ones (11). A decision from an earlier release has no names, so its evening follows a rename until it's next corrected, which fixes them as they are then.
 
 **Proved of particular calls,** whenever they succeed.
 - Sending or entering a report saves the finding and the note that were sent. Publishing saves the ruling and the statement that the chair sent, and the compiler checks that nothing else adds a decision (7). It checks too that only sending or entering a report adds one (1), that only withdrawing changes one (5), and that only the calls for reviewing and for "I've read this" mark a sighting as read (8).
-- A board lists each observing site once, by the name that the newest decision saved, if any (11). Its status agrees with the saved reports, for someone who may read them (1). Anyone else gets the status that was saved with the newest decision, or before that, only whether its viewing time has begun (3). The board has every decision's ruling and statement as they were saved, newest first, and a visitor's has no reports.
+- Asking or answering saves the text that was sent. Reviewing or "I've read this" marks no answer as read but those that the call lists (8). That the page lists just the ones that it showed is only tested.
+- Unless the chair confirms it, a decision begins the month just if a standing sighting is accepted (16). Unless they say that they aren't waiting, none is published while a site that's "Sighting not accepted" has viewing time left.
+- A board lists each observing site once, by the name that the newest decision saved, if any (11). Its status agrees with the saved reports, for someone who may read them (1), going by the present verdicts for the committee and by the newest decision's for an observer (15). Anyone else gets the status that was saved with the newest decision, or before that, only whether its viewing time has begun (3). The board has every decision's ruling and statement as they were saved, newest first, and a visitor's has no reports. Each decision lists every site that it saved a verdict for, with the right count of each verdict, and one from before there were verdicts has no list. The names in that list, and leaving out the other sites, are only tested.
 - Asking for a site's reports gives exactly those, or nothing if they're sealed. Asking for your own gives exactly those that you sent. Asking for reviews or marks as read gives nothing to someone outside the committee. The compiler checks that a query or a mutation has no other way to read or count those rows, except that a committee-only one may count reports (3).
-- No unfinished site that still has time is due later than the one that's named as the last. Which sites are unfinished is only tested.
+- Asking for a sighting's questions gives nothing to someone who is neither its witness nor on the committee, and the list that's made for a witness outside the committee has no asker's name (13). Asking for a verdict gives someone outside the committee only the newest decision's (15). The compiler checks that there's no other way to read those rows, except that a committee-only call may list the questions' keys.
+- No unfinished site that still has time is due later than the one that's named as the last. A site that's "Sighting not accepted" is unfinished just until its viewing time ends. Which other sites are unfinished is only tested.
 
 **Only tested,** mostly by scenes that run the real page and server.
 - That allowed actions succeed. src/model.tests plays generated evenings against a plain model, and compares what's accepted and what each person is shown.
-- That every byte of an outsider's replies is the same whether or not a sealed site has reported, withdrawn or had its sighting read. Sign-in is left out of that test, and nothing checks how long a reply takes. An observer's board takes about a microsecond longer for each of the evening's reports, sealed or not.
+- That every byte of an outsider's replies is the same whether or not a sealed site has reported, withdrawn or had its sighting read, a question has been asked or answered, or a verdict has been recorded or changed without being published. A witness's are the same whichever member asked. Sign-in is left out of that test, and nothing checks how long a reply takes. An observer's board takes about a microsecond longer for each of the evening's reports, sealed or not.
 - The alert for a sighting that's withdrawn after the decision, and that only the committee gets it. It's proved that a withdrawal saves how many decisions came before it. One from an earlier release goes by its time.
 - That reports, the plan and an observer's own panel name a site as the timeline does, and that a visitor's whole page reads the same until a correction (11).
-- That data from the last release opens and counts as it did. src/earlier_data has a sample.
-- Which account has which role, that only an observer who isn't disabled has a post, which evening the front page opens on, races, lost replies, crashes, the ruling in the list of evenings, and all that the page sends and shows, including the tally and the month's first day.
+- That publishing is stopped by a report, a review or a verdict that differs from what the chair's screen showed.
+- That data from earlier releases opens and counts as it did. src/earlier_data and src/data_before_verdicts have samples.
+- Which account has which role, that only an observer who isn't disabled has a post, which evening the front page opens on, races, lost replies, crashes, the ruling in the list of evenings, and all that the page sends and shows, including the tally, the month's first day, "No sighting was accepted." and what fits on a screen.
 
 ## The code
 Start with src/records.stet, which has the saved rows, then src/rules.stet, src/access.stet and src/status.stet. The other files in src/ export what the screens in site/src/ call, and each has its tests beside it. Run `stet accept` after a saved type changes.
@@ -48,6 +55,6 @@ For a hosting service, run `stet release --verify --target x86_64-linux-gnu` and
 - HOST=0.0.0.0 serves other machines, and PORT is 8080 by default. HOSTS lists the names that people call it by, separated by commas, such as crescent.example.com. The server refuses any other, apart from an address or a local name such as localhost.
 - STET_BEHIND_PROXY=https says that a proxy in front of it handles TLS. With no proxy, as on a local network, set it to `none`. Passwords and cookies then travel unencrypted.
 - DATA is the folder that it saves in, which has to be on a disk that lasts. After the first start, set DATA_THERE=1, so that it won't start empty if that disk is missing. Back it up with `out/backup --from FOLDER --to NEW_FOLDER`, and never with cp.
-- Back up before an upgrade. A release from before decisions kept their sites' names refuses this one's data, so going back to it takes that backup.
+- Back up before an upgrade. A release from before there were verdicts refuses this one's data, so going back to it takes that backup.
 - ADMIN_EMAIL and ADMIN_PASSWORD add the first chair. Use an address that's yours, since its mail can reset the password. If no chair can sign in, a new address adds another.
 - SMTP is the mail relay's HOST:PORT, and SMTP_LOGIN is user:password@HOST if it needs a login. MAIL_FROM is the sender's address, and SITE_URL is where a mail's links lead.
