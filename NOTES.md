@@ -1,8 +1,7 @@
 # Notes
 
 ## Open questions
-- May a question be answered once its sighting has been withdrawn? For now it can't, since the sighting no longer counts and an answer would stop publishing. It stays on the record as unanswered.
-- Should an observer see which sighting got which verdict, or only each site's counts? For now, a sighting's card shows them its published verdict.
+- Should observers and visitors get the Reports column's counts before the decision? The ticket that added it makes no exception for them, but a count would show whether another site has reported (rule 3). For now they read "3 sites planned, reports sealed" whenever their board has a sealed site.
 
 ## Rules that must always hold
 
@@ -31,6 +30,7 @@
 14. Only a chair records or changes a verdict, and only on a sighting that stands and has a review.
 15. Nobody outside the committee learns a verdict until a decision publishes it. Each decision saves the verdicts on the sightings that then stand, and observers and visitors go only by the newest decision's.
 16. Beginning the month with no accepted sighting, or completing thirty days despite one, is refused until the chair confirms that it's meant. That's separate from saying that they aren't waiting.
+17. The list of evenings never counts a silent site as having reported, or any site twice. An evening with no decision says "Not decided yet" there, whatever its counts.
 
 ## Other rules that a user would notice
 - Nobody joins by themselves. The committee invites them by email.
@@ -53,12 +53,12 @@
 - Members are trusted not to review their own sighting in disguise, as by a second account or another name. A review shows only its author's present name, which can be made to look like another's.
 - If a sighting needs a review that a member may not give, its card tells them why, and that another member has to.
 - A member can change their review, which replaces it. If a decision has been published since the sighting came, the committee still sees the old one, below the new. When the chair reviews a sighting, that marks it as read, with the answers that its card had as they began the review.
-- A question or an answer has up to 1,000 characters, and isn't blank. Questions can be put before or after a decision.
+- A question or an answer has up to 1,000 characters, and isn't blank. Questions can be put before or after a decision. A withdrawn sighting takes no more answers, so its waiting questions stay on the record as unanswered.
 - A witness finds their waiting questions at the top of that evening's board, even after moving site. Nobody is mailed. An observer whose sighting was phoned in isn't shown its questions.
 - An answer makes its sighting unread again for every chair, even one who entered it, and their board says so beside any other alert. If another appears while they have one to read, their next press of "I've read this" is stopped, and they press again.
 - An unanswered question doesn't stop publishing, but the decision screen lists it.
 - A verdict is accepted, or not accepted for one of four reasons: "Not visible there at that time", "Description didn't fit", "Not corroborated" or "Witness not reached". Nothing is preselected, and it needn't follow the reviews. A chair may record it on a sighting that they entered, and that doesn't mark the sighting as read.
-- Where a verdict differs from the one in the newest decision, the committee's card shows both.
+- Where a verdict differs from the one in the newest decision, the committee's card shows both. An observer's card shows the published one.
 - The chair may publish before every site has reported, since one sighting in the east may settle the matter. They have to say that they aren't waiting, and the announcement shows which sites hadn't reported. Observers who are still to look can then read the other reports.
 - A report that arrives after the decision is kept, and marked as late. The decision stands unless the chair publishes a correction, and both stay on the record.
 - When a sighting that stood at the newest decision is withdrawn, whatever the ruling, the committee's board and the chair's decision screen have an alert that names the site and the witness. It shows beside any other, until the next decision. Nobody else gets it, and visitors read what they did before.
@@ -66,8 +66,10 @@
 - The decision screen says beforehand if it's too soon to publish. It's never too soon for a correction, even of a decision that an earlier release took months ahead.
 - Publishing is also stopped if any report, review or verdict has changed since the chair's screen showed them. The chair can then press again.
 - The chair chooses one of two rulings, and writes a statement. The month's first day is the day after the evening, or else the old month completes thirty days and it's the day after that.
-- Under its ruling, each decision lists the sites that had standing sightings, with how many were accepted, how many weren't, and the reasons. If none was accepted, even because none was claimed, it says "No sighting was accepted." A decision from before there were verdicts has neither, and only the committee's tally for it counts verdicts. Correcting it takes verdicts.
-- At 1280 by 800, the committee's undecided board with one alert shows four whole sites. On a 390 by 844 phone, an observer needn't scroll to send a clear sky or cloud, or to see a waiting question. So on a phone their form comes above the banner.
+- Under its ruling, each decision lists the sites that had standing sightings, with how many were accepted, how many weren't, and the reasons. A count of zero is left out, as in "1 sighting not accepted (Description didn't fit)". If none was accepted, even because none was claimed, it says "No sighting was accepted." A decision from before there were verdicts has neither, and only the committee's tally for it counts verdicts. Correcting it takes verdicts.
+- At 1280 by 800, the committee's undecided board with one alert shows four whole sites. On a 390 by 844 phone, an observer needn't scroll to send a clear sky or cloud, to see which evening their form is for, or to see a waiting question. So on a phone their form comes above the banner. On that phone, a row in the list of evenings needs no sideways scrolling.
+- The list of evenings has a Reports column, as in "2 of 3 sites reported, 1 sighting accepted". The total is the sites with viewing times. A site has reported if any report stands there, sent or phoned in. Each standing sighting that's accepted is counted, and with none that part is left out. Until a site's viewing time has begun it reads "3 sites planned", and with no viewing times, "No sites yet".
+- That column tells each person only what their board does. The committee's goes by the present reports and verdicts, an observer's by the present reports and the published verdicts, and a visitor's by the newest decision alone. Before the decision, an observer has counts only while no site but their own has begun.
 - A visitor's page catches up every 15 seconds, and a signed-in one within about two.
 - No two sites have the same name, compared as people's are. Sites aren't deleted. A retired one isn't offered for new viewing times.
 - The front page opens on the evening that's nearest to now. For an observer who is posted, that's by their site's clock, from noon to noon. Anyone else stays on an evening from when its first site begins until its last is due, even if the next has begun in the east.
