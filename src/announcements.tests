@@ -145,6 +145,26 @@ test "the announcement counts each site's verdicts, with the reasons, and leaves
   })
 }
 
+test "the announcement leaves out a count of zero, at a site with several sightings too" {
+  play(() => {
+    (chair, maryam) = (plan_tonight(), member("maryam"))
+    wait_until("18:40")
+    for (site_id, verdict) in [(jakarta, Verdict.accepted), (lagos, Verdict.did_not_fit)] {
+      for number in 1..=2 {
+        maryam.send(Server.reports.relay(tonight, site_id, "Ali", seen_at("18:30"), ""))
+        give_review(chair, report_id(site_id, number))
+        give_verdict(chair, report_id(site_id, number), verdict)
+      }
+    }
+
+    chair.send(publishing(chair, :month_begins))
+    expect findings(open_tab("/")) == [
+      "Jakarta: 2 sightings accepted",
+      "Lagos: 2 sightings not accepted (Description didn't fit × 2)",
+    ]
+  })
+}
+
 test "an evening with no sighting says that none was accepted, but only once it's decided" {
   play(() => {
     chair = plan_tonight()
@@ -170,7 +190,7 @@ test "a caller's sighting is announced as accepted, without their name or their 
 
     tab = open_tab("/")
     expect statuses(tab) == ["Sighting accepted"]
-    expect findings(tab) == ["Jakarta: 1 sighting accepted, 0 not accepted"]
+    expect findings(tab) == ["Jakarta: 1 sighting accepted"]
     for secret in ["Harun", "Over the sea", "did the horns", "to the left"] {
       expect not tab.received_text().contains(secret)
     }
@@ -187,7 +207,7 @@ test "a changed verdict is announced only by a correction, and the first decisio
     chair.send(publishing(chair, :thirty_days, is_not_waiting: false, is_meant: false))
     first: List<Text> = [
       "No sighting was accepted.",
-      "Jakarta: 0 sightings accepted, 1 not accepted (Description didn't fit)",
+      "Jakarta: 1 sighting not accepted (Description didn't fit)",
     ]
 
     give_verdict(chair, report_id(jakarta), :accepted)
@@ -206,7 +226,7 @@ test "a changed verdict is announced only by a correction, and the first decisio
     for reader in [siti, anonymous()] {
       tab = reader.open_tab("/")
       expect statuses(tab) == ["Sighting accepted"]
-      expect findings(tab) == ["Jakarta: 1 sighting accepted, 0 not accepted"]
+      expect findings(tab) == ["Jakarta: 1 sighting accepted"]
       expect findings(tab, within: ".earlier") == first
     }
   })

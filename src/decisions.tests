@@ -426,10 +426,8 @@ test "a withdrawal leaves no accepted sighting, so it's the other ruling that ha
 
     press_publish(tab)
     expect published() == [:month_begins]
-    expect findings(tab) == [
-      "No sighting was accepted.",
-      "Jakarta: 0 sightings accepted, 1 not accepted (Not corroborated)",
-    ]
+    expect findings(tab)
+      == ["No sighting was accepted.", "Jakarta: 1 sighting not accepted (Not corroborated)"]
   })
 }
 

@@ -242,7 +242,7 @@ test "a decision from before verdicts reads as it did, and correcting it takes t
     visitor = anonymous().open_tab("/")
     expect statuses(visitor) == ["Sighting not accepted"]
     expect visitor.texts(css(".sky .findings li"))
-      == ["Jakarta: 0 sightings accepted, 1 not accepted (Not corroborated)"]
+      == ["Jakarta: 1 sighting not accepted (Not corroborated)"]
     expect visitor.has_text(css(".earlier"), "Tuesday, March 2")
     expect visitor.count(css(".earlier .findings")) == 0
   })

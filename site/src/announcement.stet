@@ -62,9 +62,12 @@ fn counts(site: SiteVerdicts) -> Text {
     }
   })
 
-  totals =
-    "{site.accepted.with_noun("sighting", "sightings")} accepted, {site.reasons.size} not accepted"
-  if reasons.is_empty() { totals } else { "{totals} ({reasons.join("; ")})" }
+  why = reasons.join("; ")
+  match (site.accepted, site.reasons.size) {
+    (accepted, 0) => words.accepted(accepted)
+    (0, others) => "{others.with_noun("sighting", "sightings")} not accepted ({why})"
+    (accepted, others) => "{words.accepted(accepted)}, {others} not accepted ({why})"
+  }
 }
 
 fn signature(decision: Announcement) -> Text {

@@ -22,6 +22,8 @@ pub fn verdict(found: Verdict) -> Text {
   if reason(found) is some(why) { "Not accepted ({why})" } else { "Accepted" }
 }
 
+pub fn accepted(count: Int) -> Text { "{count.with_noun("sighting", "sightings")} accepted" }
+
 pub table reason(found: Verdict) -> Str? {
   :accepted            => none
   :not_visible         => "Not visible there at that time"
