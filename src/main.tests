@@ -3,7 +3,7 @@ import calls { Seen }
 import test_tabs { BrowserTab, css }
 import server/scenarios { anonymous, kill, start, wait, write_file }
 import ./account { signed_in }
-import ./committee { jakarta, lagos, member, plan_tonight, wait_until }
+import ./committee { jakarta, lagos, los_angeles, member, plan_tonight, wait_until }
 import ./decisions { Wording, publishing }
 import ./evenings { days_later, tonight }
 import ./people { observer_at }
@@ -130,6 +130,26 @@ test "on a 390 by 844 phone, an observer needn't scroll to send a report or to s
     chair.send(Server.questions.ask(report_id(lagos), "Which way did the horns point?"))
     tab.reload()
     expect tab.bounding_box(css(".waiting")).y > 0.0 and bottom_of(tab, css(".waiting")) <= fold
+  })
+}
+
+// By 02:45 it's March 2 in UTC, but Los Angeles is still on the evening of March 1.
+test "on that phone, an observer's form says which evening it's for, with Send in view"
+    with scenarios, test_tabs {
+  play(() => {
+    (site_id, utc) = each((jakarta, "11:45"), (los_angeles, "02:45"))
+    _ = plan_tonight()
+    observer = observer_at(site_id, "siti")
+    wait_until(utc)
+    tab = observer.open_tab("/")
+    tab.resize(390, 844)
+    tab.click("Hidden by cloud")
+    date_line = css(".own-site form > p")
+    expect tab.texts(date_line) == ["For the evening of Monday, March 1, 2027"]
+    expect tab.bounding_box(css(".own-site")).y > 0.0
+    for target in [date_line, "Send report"] {
+      expect bottom_of(tab, target) <= tab.bounding_box(css("header nav")).y
+    }
   })
 }
 

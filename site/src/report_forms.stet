@@ -22,6 +22,7 @@ pub view ReportForm(board: Board, site: SiteLine) {
       toasts.show("Your report has reached the committee.", kind: :success)
     }
   >
+    <p>"For the evening of " <strong>{locale.date(board.date, :full)}</strong></p>
     <FindingFields finding={edit @draft} question="What did you see?" clear_from={site.clear_from}/>
     <footer><button class="primary">"Send report"</button></footer>
   </form>
