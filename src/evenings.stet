@@ -2,7 +2,7 @@
 import calls { Edit, Seen }
 import fields
 import time { Date, TimeOfDay }
-import server/backend { Now, Staff }
+import server/backend { Now, Staff, User }
 import ../share/months { Month }
 import ./access
 import ./announcements
@@ -11,9 +11,16 @@ import ./rules
 import ./site_clock
 import ./state { State }
 import ./status
+import ./turnout { Turnout }
 
 pub data EveningDetails { month: Month, year: HijriYear, grace_minutes: GraceMinutes = 15 }
-pub data ListedEvening { key date: Date, evening: EveningDetails, ruling: Ruling? }
+
+pub data ListedEvening {
+  key date: Date,
+  evening: EveningDetails,
+  ruling: Ruling?,
+  turnout: Turnout,
+}
 
 pub ListedEvening is fields.Fields
 
@@ -66,11 +73,12 @@ fn is_under_way(db: State, date: Date, now: Moment) -> Bool {
     and viewings.any(viewing => now < status.due_at(viewing, evening))
 }
 
-export query list(db: State) -> List<ListedEvening> by anyone {
+export query list(user: User?, db: State, now: Now) -> List<ListedEvening> by anyone {
   db.evenings.all().map(row => ListedEvening {
     date: row.key(),
     evening: EveningDetails(row.value()),
     ruling: announcements.standing(db, row.key())?.ruling,
+    turnout: turnout.for_user(db, user, row.key(), now),
   })
 }
 

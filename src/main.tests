@@ -13,6 +13,7 @@ import ./sites { add_site, edit_site }
 import ./viewings { set_times }
 import ./board { statuses, tally }
 import ./reviews { give_review }
+import ./turnout { turnout_for }
 import ./verdicts { give_verdict }
 
 // Starts the server and runs a scene.
@@ -252,6 +253,7 @@ test "a decision from before verdicts reads as it did, and correcting it takes t
       tab = reader.open_tab("/")
       expect statuses(tab) == ["Sighting claimed"] and tab.count(css(".findings")) == 0
       expect tally(tab) == counts
+      expect turnout_for(reader) == "1 of 1 site reported"
     }
 
     sighting = copy chair.send(Server.board.on(tonight)).reports[0]

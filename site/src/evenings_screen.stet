@@ -16,6 +16,7 @@ const columns = [
   data_table.column("evening.month", "Month", sortable: false),
   data_table.column("date", "Evening"),
   data_table.column("ruling", "First day of the month", sortable: false),
+  data_table.column("turnout.stage", "Reports", sortable: false),
 ]
 
 view EveningsScreen() at "/evenings" in Layout {
@@ -43,6 +44,7 @@ view EveningsScreen() at "/evenings" in Layout {
           <strong>{words.month(row.evening)}</strong>
         </a>
         "date" => "{locale.date(row.date, :full)}"
+        "turnout.stage" => "{words.turnout(row.turnout)}"
         else => {
           if row.ruling is some(ruling) {
             {words.first_date(row.date, ruling)}

@@ -3,6 +3,7 @@ import locale
 import time { Date }
 import ../../src/evenings { EveningDetails }
 import ../../src/records { Ruling, Verdict }
+import ../../src/turnout { Turnout }
 
 pub fn month(evening: EveningDetails) -> Text { "{evening.month.title} {evening.year}" }
 
@@ -23,6 +24,17 @@ pub fn verdict(found: Verdict) -> Text {
 }
 
 pub fn accepted(count: Int) -> Text { "{count.with_noun("sighting", "sightings")} accepted" }
+
+pub fn turnout(shown: Turnout) -> Text {
+  if shown.sites == 0 { return "No sites yet" }
+  sites = shown.sites.with_noun("site", "sites")
+  match shown.stage {
+    :planned => "{sites} planned"
+    :sealed => "{sites} planned, reports sealed"
+    :counted(counts) if counts.accepted == 0 => "{counts.reported} of {sites} reported"
+    :counted(counts) => "{counts.reported} of {sites} reported, {accepted(counts.accepted)}"
+  }
+}
 
 pub table reason(found: Verdict) -> Str? {
   :accepted            => none
