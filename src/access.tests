@@ -20,7 +20,8 @@ import ./board
 with scenarios
 
 // This fails if an observer can see or change what's another site's, or if anyone can use what's
-// above their role. It finds each export by itself. The tests below it cover the board.
+// above their role. It finds each export by itself. The tests below it cover the board and
+// the list of evenings.
 test "each route keeps sites apart, and each role in its place" {
   set_time_limit(5m)
   access_test.run(play_with_an_evening, set_up_site, [
@@ -176,7 +177,7 @@ fn probe(bilal: TestClient) {
 
   _ = bilal.post_call(Server.account.rename(Edit.of("bilal", "Adi")))
   for outsider in [copy bilal, anonymous()] {
-    _ = outsider.send(Server.board.on(tonight))
+    _ = (outsider.send(Server.board.on(tonight)), outsider.send(Server.evenings.list()))
     _ = outsider.post_call(Server.evenings.delete(tonight, Seen.of(shawwal)))
     _ = outsider.post_call(Server.questions.answer(report_id(jakarta), 1, "Low"))
     _ = outsider.post_call(
@@ -283,6 +284,7 @@ test "nobody outside the committee can tell that a verdict was recorded, or has 
       _ = worlds.secretly(owner: chair, outsiders: outsiders, () => chair.post_call(recording))
       for outsider in outsiders {
         _ = (outsider.post_call(recording), outsider.send(Server.board.on(tonight)))
+        _ = outsider.send(Server.evenings.list())
       }
     },
     except: [sign_in_route],

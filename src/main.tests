@@ -13,7 +13,7 @@ import ./sites { add_site, edit_site }
 import ./viewings { set_times }
 import ./board { statuses, tally }
 import ./reviews { give_review }
-import ./turnout { turnout_for }
+import ./turnout { reports_column, turnout_for }
 import ./verdicts { give_verdict }
 
 // Starts the server and runs a scene.
@@ -206,6 +206,22 @@ test "an early clear sky still counts, and a decision from months ahead can be c
       chair.send(publishing(chair, :month_begins, date: date))
       expect anonymous().send(Server.board.on(date)).decisions.map(decision => decision.ruling)
         == [:month_begins, :thirty_days]
+    }
+  })
+}
+
+test "the list counts an earlier release's reports, and none for a decision from months ahead"
+    with scenarios, test_tabs {
+  play(() => {
+    restart_on(earlier_data)
+
+    // Bilal's sighting stood at the decision, and has been withdrawn since.
+    for (reader, tonights) in [
+      (signed_in("chair"), "1 of 3 sites reported"),
+      (anonymous(), "2 of 3 sites reported"),
+    ] {
+      expect reports_column(reader.open_tab("/evenings"))
+        == ["No sites yet", "1 site planned", tonights]
     }
   })
 }

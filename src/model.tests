@@ -14,6 +14,7 @@ import ./records { Finding, Opinion, Ruling, SiteId, UserName, Verdict }
 import ./reports { ReportId, report_id, seen_at }
 import ./reviews { ReviewDetails, mark_as_read }
 import ./status { Status }
+import ./turnout { Counts, Stage, Turnout }
 import ./verdicts { give_verdict }
 import ./board
 
@@ -99,6 +100,7 @@ data Model {
   rulings: List<Ruling> = [],
   announced: List<Status> = [],
   findings: List<List<SiteVerdicts>> = [],
+  announced_counts: Counts? = none,
 }
 
 const east_to_west = [jakarta, lagos, los_angeles]
@@ -135,6 +137,25 @@ fn Model.findings_at(self, site_id: SiteId) -> SiteVerdicts? {
     accepted: verdicts.count(verdict => verdict is :accepted),
     reasons: verdicts.filter(verdict => verdict is not :accepted),
   }
+}
+
+fn Model.counts(self, is_member: Bool = true) -> Counts {
+  standing = @entries.filter(entry => entry.stands)
+  verdicts = standing.map(entry => if is_member { entry.verdict } else { entry.published_verdict })
+  Counts {
+    reported: Set.of(standing.map(entry => entry.id.site_id)).size,
+    accepted: verdicts.count(verdict => verdict is some(:accepted)),
+  }
+}
+
+// A reader of none is a visitor.
+fn Model.stage_for(self, reader: Person?) -> Stage {
+  begun = east_to_west.filter(site => @silence_at(site) is not :to_come)
+  if begun.is_empty() { return :planned }
+  person = reader else return if @announced_counts is some(told) { :counted(told) } else { :sealed }
+  if person.is_on_committee() { return :counted(@counts()) }
+  if @rulings.is_empty() and begun != [@site_of(person)] { return :sealed }
+  :counted(@counts(is_member: false))
 }
 
 fn Model.post_of(self, person: Person) -> SiteId? { @moves.get(person) else person.first_post }
@@ -221,6 +242,7 @@ fn Model.apply(edit self, step: Step) -> Bool {
       }
 
       @announced = east_to_west.map(site => @status_at(site))
+      @announced_counts = @counts()
       @findings.insert(0, east_to_west.filter_map(site => @findings_at(site)))
     }
     :move(who) => {
@@ -352,6 +374,12 @@ fn check_board(client: TestClient, reader: Person?, model: Model) {
   }
 }
 
+fn check_list(client: TestClient, reader: Person?, model: Model) {
+  [listed] = client.send(Server.evenings.list()) else panic("one evening is planned")
+  expect listed.ruling == model.rulings.first()
+  expect listed.turnout == Turnout { sites: 3, stage: model.stage_for(reader) }
+}
+
 type Steps = List<Step> where 20 <= it.size <= 40
 
 // Generated steps seldom get this far by themselves: two sightings that are ready for a decision,
@@ -394,8 +422,13 @@ test "the server takes just the steps that the rules allow, and shows each perso
 
       is_allowed = model.apply(step)
       expect is_accepted == is_allowed
-      for person in Person.all { check_board(clients[Int(person)], person, model) }
+      for person in Person.all {
+        check_board(clients[Int(person)], person, model)
+        check_list(clients[Int(person)], person, model)
+      }
+
       check_board(anonymous(), none, model)
+      check_list(anonymous(), none, model)
     }
   })
 }

@@ -15,7 +15,7 @@ import ./viewings { set_times }
 with scenarios, test_tabs
 
 // The newest evening is first.
-fn reports_column(tab: BrowserTab) -> List<Text> { tab.texts(css("tbody td:nth-child(4)")) }
+pub fn reports_column(tab: BrowserTab) -> List<Text> { tab.texts(css("tbody td:nth-child(4)")) }
 
 // What the Reports column says of the only evening.
 pub fn turnout_for(reader: TestClient) -> Text {
