@@ -70,6 +70,10 @@ pub fn reports_at(db: State, user: User, date: Date, site_id: SiteId) -> List<(R
   }
 
   claim every i in 1..result.size { result[i - 1].0 < result[i].0 }
+  claim if not is_sealed_from(db, user, date, site_id) {
+    result.map(item => item.0) == db.report_rows().keys_in(:under((date, site_id)))
+  }
+
   claim if is_sealed_from(db, user, date, site_id) {
     result.is_empty()
   } else {
@@ -116,7 +120,7 @@ pub proof fn keys_have_date(rows: ReportRows, date: Date) {
   claim every key in rows.keys_in(:under(date)) { key.0 == date }
 }
 
-proof fn keys_have_site(rows: ReportRows, date: Date, site_id: SiteId) {
+pub proof fn keys_have_site(rows: ReportRows, date: Date, site_id: SiteId) {
   claim every key in rows.keys_in(:under((date, site_id))) { key.0 == date and key.1 == site_id }
 }
 

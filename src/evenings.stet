@@ -74,6 +74,17 @@ fn is_under_way(db: State, date: Date, now: Moment) -> Bool {
 }
 
 export query list(user: User?, db: State, now: Now) -> List<ListedEvening> by anyone {
+  claim if succeeds {
+    every listed in result { turnout.is_true(listed.turnout, db, user, listed.date, now) }
+  }
+
+  // No count makes an evening look decided.
+  claim if succeeds {
+    every listed in result {
+      listed.ruling is none or db.decisions.count_in(:under(listed.date)) > 0
+    }
+  }
+
   db.evenings.all().map(row => ListedEvening {
     date: row.key(),
     evening: EveningDetails(row.value()),
