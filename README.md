@@ -1,6 +1,6 @@
 # Waiting for the West
 
-An evening board for a crescent sighting committee. The committee lists its sites and their viewing times. Observers report the crescent seen, a clear sky with no crescent, or cloud, and the board shows which sites are still to come, which are overdue and when the last could report. Members review each claimed sighting and question its witness. The chair records the committee's verdict on each, and publishes the decision for anyone to read, with what was found at each site. NOTES.md has the rules.
+An evening board for a crescent sighting committee. The committee lists its sites and their viewing times. Observers report the crescent seen, a clear sky with no crescent, or cloud, and the board shows which sites are still to come, which are overdue and when the last could report. Members review each claimed sighting and question its witness. The chair records the committee's verdict on each, and publishes the decision for anyone to read, with what was found at each site. The list of evenings says how many sites reported on each. NOTES.md has the rules.
 
     ADMIN_EMAIL=you@example.com ADMIN_PASSWORD=… stet run --watch
 
@@ -32,6 +32,7 @@ The numbers are those of the rules in NOTES.md. The proofs are of the server. Th
 - A board lists each observing site once, by the name that the newest decision saved, if any (11). Its status agrees with the saved reports, for someone who may read them (1), going by the present verdicts for the committee and by the newest decision's for an observer (15). Anyone else gets the status that was saved with the newest decision, or before that, only whether its viewing time has begun (3). The board has every decision's ruling and statement as they were saved, newest first, and a visitor's has no reports. Each decision lists every site that it saved a verdict for, with the right count of each verdict, and one from before there were verdicts has no list. The names in that list, and leaving out the other sites, are only tested.
 - Asking for a site's reports gives exactly those, or nothing if they're sealed. Asking for your own gives exactly those that you sent. Asking for reviews or marks as read gives nothing to someone outside the committee. The compiler checks that a query or a mutation has no other way to read or count those rows, except that a committee-only one may count reports (3).
 - Asking for a sighting's questions gives nothing to someone who is neither its witness nor on the committee, and the list that's made for a witness outside the committee has no asker's name (13). Asking for a verdict gives someone outside the committee only the newest decision's (15). The compiler checks that there's no other way to read those rows, except that a committee-only call may list the questions' keys.
+- Each row in the list of evenings has the number of sites with viewing times, and no other count until one of those has begun. For the committee it then counts each of those sites that has a standing report once, and each standing sighting there that's accepted (17). An observer gets the same by the newest decision's verdicts (15), or no counts while a site that has begun is sealed from them (3). A visitor gets only the counts of what the newest decision saved, and none before that. An evening with no decision has no ruling there (17). That every evening has a row, and the row's words, are only tested.
 - No unfinished site that still has time is due later than the one that's named as the last. A site that's "Sighting not accepted" is unfinished just until its viewing time ends. Which other sites are unfinished is only tested.
 
 **Only tested,** mostly by scenes that run the real page and server.
@@ -41,7 +42,7 @@ The numbers are those of the rules in NOTES.md. The proofs are of the server. Th
 - That reports, the plan and an observer's own panel name a site as the timeline does, and that a visitor's whole page reads the same until a correction (11).
 - That publishing is stopped by a report, a review or a verdict that differs from what the chair's screen showed.
 - That data from earlier releases opens and counts as it did. src/earlier_data and src/data_before_verdicts have samples.
-- Which account has which role, that only an observer who isn't disabled has a post, which evening the front page opens on, races, lost replies, crashes, the ruling in the list of evenings, and all that the page sends and shows, including the tally, the month's first day, "No sighting was accepted." and what fits on a screen.
+- Which account has which role, that only an observer who isn't disabled has a post, which evening the front page opens on, races, lost replies, crashes, which ruling the list of evenings gives, and all that the page sends and shows, including the tally, the month's first day, "No sighting was accepted." and what fits on a screen.
 
 ## The code
 Start with src/records.stet, which has the saved rows, then src/rules.stet, src/access.stet and src/status.stet. The other files in src/ export what the screens in site/src/ call, and each has its tests beside it. Run `stet accept` after a saved type changes.
