@@ -7,33 +7,44 @@ An evening board for a crescent sighting committee. The committee lists its site
 Open http://127.0.0.1:8081, sign in as the chair, and put your name in under Your account. Then add sites, invite people and plan an evening. Until mail is set up, each invitation's link is printed in the terminal. Any chair can demote or disable another. That command and `stet test` need Node 22.15 or later.
 
 ## What's proved, and what's tested
-The numbers are those of the rules in NOTES.md. The proofs are of the server. They trust Stet's store, and its sign-in to say who is calling and in what role.
+The numbers are those of the rules in NOTES.md. The proofs are of the server, and not of the page. They trust Stet's store, and its sign-in to say who is calling and in what role.
 
-**Proved for every mutation,** including any that's added later, and checked again on every write. These are about changes, so they say nothing of rows that an earlier release saved.
+They go by the viewing times as they were saved. Converting those from a site's own clock, and back, is only tested. If a site's time zone is corrected after it has reported or the evening is decided, the saved times don't move, so they no longer match the site time that's shown (see REVIEWS.md).
+
+**Proved of every change to the saved data,** even by code that's added later, and checked again on every write. These say nothing of what an earlier release saved.
 - A decision lists each observing site once, with the status that its reports, their verdicts and the time then gave it. It's "Clear, not seen" only if a report stands there, and all that stand say so (1).
-- No report is taken before its site's saved viewing time, and no clear sky while more than ten minutes of it remain (2). Working those times out from the site's clock, and back, is only tested.
+- No report is taken before its site's viewing time, and no clear sky while more than ten minutes of it remain (2).
 - A report comes from an observer at that site, with their own name and email address, or is marked as phoned in to the member who entered it (4). It says when it came, and is never changed, except to be withdrawn (5).
 - Nobody but a chair withdraws a report that someone else sent or entered, and a chair only one that was phoned in. Nobody outside the committee withdraws a phoned-in report, even one that they entered (5).
-- An observer never has two reports standing in an evening, even at different sites, and sends at most ten. One that's phoned in for them isn't counted.
+- An observer sends at most ten reports in an evening, and only one of those stands at a time, even at different sites. Neither limit covers phoned-in reports, so a witness who both phones and sends a sighting can be counted twice.
 - Nobody takes a name that's in use, and only the committee sets someone else's (4). Which spellings count as the same name is only tested.
 - Only the committee reviews, each as themselves. Nobody reviews a sighting that they sent or entered, or a phoned-in one whose witness has the name that they had then or have now (6). That goes by accounts and names, so it doesn't stop a member who uses a second account or another name (see NOTES.md).
 - Only the committee puts a question, as themselves, and only to a sighting that stands. It's answered at most once, while the sighting stands, by its witness, or by a member if it was phoned in. Both say who wrote them and when, and neither is ever edited or erased (12).
-- Only a chair records or changes a verdict, on a sighting that stands and has a review, and none is erased (14).
-- Only a chair publishes, under their own name, and no evening gets its first decision before the saved viewing time of one of its sites has begun (7). No decision is saved while a sighting or an answer from that evening lacks that chair's mark as read (8), or a sighting stands without a review or a verdict (9). Nobody can make that mark for someone else, or before the sighting or the answer arrives.
+- Only a chair records or changes a verdict, on a sighting that stands and has a review (14). That may be the chair's own sighting. A verdict can be replaced, but not removed.
+- Only a chair publishes, under their own name. An evening gets no first decision until one of its sites has begun its viewing time (7).
+- No decision is saved while a sighting or an answer from that evening lacks that chair's mark as read (8), or a sighting stands without a review or a verdict (9). Nobody can make that mark for someone else, or before the sighting or the answer arrives.
 - A decision saves the verdict on each sighting that then stands, and no others (15).
-- A decision or a mark as read is never edited or erased. A review is never erased, and one that's replaced after a decision is kept (10).
+- A decision or a mark as read is never edited or erased. A review can be replaced, but not removed. The old one is kept if there's been a decision since the sighting came (10).
 - Only the committee changes sites, postings and plans. A report fixes its site's viewing times and stops the evening from being deleted, and a decision fixes the whole evening's plan.
 - An evening's first decision saves each observing site's name, and a correction saves the same ones (11). A decision from an earlier release has no names, so its evening follows a rename until it's next corrected, which fixes them as they are then.
 
-**Proved of particular calls,** whenever they succeed.
-- Sending or entering a report saves the finding and the note that were sent. Publishing saves the ruling and the statement that the chair sent, and the compiler checks that nothing else adds a decision (7). It checks too that only sending or entering a report adds one (1), that only withdrawing changes one (5), and that only the calls for reviewing and for "I've read this" mark a sighting as read (8).
-- Asking or answering saves the text that was sent. Reviewing or "I've read this" marks no answer as read but those that the call lists (8). That the page lists just the ones that it showed is only tested.
-- Unless the chair confirms it, a decision begins the month just if a standing sighting is accepted (16). Unless they say that they aren't waiting, none is published while a site that's "Sighting not accepted" has viewing time left.
-- A board lists each observing site once, by the name that the newest decision saved, if any (11). Its status agrees with the saved reports, for someone who may read them (1), going by the present verdicts for the committee and by the newest decision's for an observer (15). Anyone else gets the status that was saved with the newest decision, or before that, only whether its viewing time has begun (3). The board has every decision's ruling and statement as they were saved, newest first, and a visitor's has no reports. Each decision lists every site that it saved a verdict for, with the right count of each verdict, and one from before there were verdicts has no list. The names in that list, and leaving out the other sites, are only tested.
-- Asking for a site's reports gives exactly those, or nothing if they're sealed. Asking for your own gives exactly those that you sent. Asking for reviews or marks as read gives nothing to someone outside the committee. The compiler checks that a query or a mutation has no other way to read or count those rows, except that a committee-only one may count reports (3).
-- Asking for a sighting's questions gives nothing to someone who is neither its witness nor on the committee, and the list that's made for a witness outside the committee has no asker's name (13). Asking for a verdict gives someone outside the committee only the newest decision's (15). The compiler checks that there's no other way to read those rows, except that a committee-only call may list the questions' keys.
-- Each row in the list of evenings has the number of sites with viewing times, and no other count until one of those has begun. For the committee it then counts each of those sites that has a standing report once, and each standing sighting there that's accepted (17). An observer gets the same by the newest decision's verdicts (15), or no counts while a site that has begun is sealed from them (3). A visitor gets only the counts of what the newest decision saved, and none before that. An evening with no decision has no ruling there (17). That every evening has a row, and the row's words, are only tested.
-- No unfinished site that still has time is due later than the one that's named as the last. A site that's "Sighting not accepted" is unfinished just until its viewing time ends. Which other sites are unfinished is only tested.
+**Proved of what people do,** whenever it succeeds.
+- A report is saved with the finding and the note that were sent, a question or an answer with its text, and a decision with the chair's ruling and statement. That a review or a verdict is saved as it was chosen is only tested.
+- Only publishing adds a decision (7). Only sending or entering a report adds one (1), and only withdrawing changes one (5).
+- Only reviewing or pressing "I've read this" marks a sighting as read. It marks only the answers that the page lists (8). That the page lists just the ones that it showed is only tested.
+- The chair has to confirm a ruling that begins the month with no accepted sighting, or completes thirty days despite one (16).
+- The chair has to say that they aren't waiting, if a site that's "Sighting not accepted" has viewing time left. That they have to for a silent site, or after an early report of cloud or a clear sky, is only tested.
+
+**Proved of what people are sent.**
+- Before the decision, an observer can read only their own reports and their site's (3). A visitor's board never has reports. Only the committee gets reviews and marks as read.
+- Only the committee and the witness get a sighting's questions, and a witness outside the committee isn't told who asked (13). Outside the committee, a verdict is always the newest decision's (15).
+- The compiler checks that the rest of the server reads or counts reports, reviews, questions and verdicts only through the few functions that apply those limits. That a board has every report, review and question that its reader may see is only tested.
+- A board lists each observing site once, by the name that the newest decision saved, if any (11).
+- For someone who may read a site's reports, its status agrees with them (1). The committee's goes by the present verdicts, and an observer's by the newest decision's (15). Anyone else gets the status that the newest decision saved, or before that, only whether the site's viewing time has begun (3).
+- A board has every decision's ruling and statement as they were saved, newest first. Each decision lists every site that it saved a verdict for, with the right count of each verdict. One from before there were verdicts has no list. The names in that list, and leaving out the other sites, are only tested.
+- Each row in the list of evenings has the number of sites with viewing times, and no other count until one of those has begun. An evening with no decision has no ruling there (17). That every evening has a row is only tested.
+- For the committee, a row counts each site that has a standing report once, and each standing sighting that's accepted (17). An observer gets the same by the newest decision's verdicts (15), or no counts while a site that has begun is sealed from them (3). A visitor gets only the counts of what the newest decision saved, and none before that.
+- The site that's picked as "the last" is due no sooner than any other that's unfinished and still has time. One that's "Sighting not accepted" is unfinished until its viewing time ends, and no longer. Which other sites are unfinished, the times that a board gives, and that it names the site that was picked, are only tested.
 
 **Only tested,** mostly by scenes that run the real page and server.
 - That allowed actions succeed. src/model.tests plays generated evenings against a plain model, and compares what's accepted and what each person is shown.
