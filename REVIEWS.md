@@ -30,3 +30,41 @@ The rules allow each of these, but each could hurt someone. I saw them all.
 5. **A wrong month or Hijri year can't be put right after the decision.** A correction changes the ruling and the statement, but the headline keeps the mistake.
 6. **A member can review their own sighting in disguise,** as NOTES.md says. One invited a second address as an observer, reported from it, and reviewed that. With a Cyrillic "а" in their name, a member's review also reads "The chair accepts it".
 7. **A name or a question can look blank.** One that's only a right-to-left mark (U+200F) is taken.
+
+## 9 January 2027, a second look
+The code hasn't changed since the review above, so all of that is still open. I looked elsewhere, and found three more bugs, with no panic or loss of saved data. The examples use the same committee and date.
+
+**What I tried**
+- Accounts: a member inviting again or withdrawing someone of a higher role, and odd addresses. Also being demoted with the board open, a session that ends over a half-written report, and Back after signing out.
+- Two members editing one plan while a site is added or its zone is corrected. Half-written answers and verdicts across a reload, and a report whose reply is lost just before one.
+- Open boards through a 30-minute outage, two evenings for one month, Arabic, Persian and Urdu browsers, printing and dark mode.
+- Real keys and clicks in Chromium, on the built server, with half-typed and cleared times.
+- A second server on the same data, and a data file that's cut short. Both refused to start, and said why. 200 visitors at once were all answered.
+- Timing an observer's board over 48,000 calls. One sealed sighting made no difference that showed above the noise.
+
+### Bugs, worst first
+**1. Correcting a site's time zone shows anyone whether that sealed site has reported.**
+- **Input.** At 11:45 the chair changes Jakarta's zone to Asia/Makassar. Do it once with no report, and once after Siti has reported cloud. Look at a visitor's front page.
+- **Right answer.** It reads the same both times, since nobody outside the committee may learn whether a site has reported (rule 3).
+- **What it did.** With a report, Jakarta's line still said "Sealed, Viewing until 11:50 AM". With none, it said only "Sealed", since its viewing had moved an hour earlier. Both said "6:10 PM – 6:50 PM site time". So whoever sees a site move, while its site time stays the same, knows that it hasn't reported. This takes the same step as the first bug above, so check both after a fix.
+
+**2. Capitals make a different name in Turkish, so a member can review their own sighting.**
+- **Input.** A member is called `İbrahim Yıldız`. At 11:45 the chair enters his phoned-in sighting with the witness as `İBRAHİM YILDIZ`, or just `İbrahim YILDIZ`. He reviews it.
+- **Right answer.** He's refused, as he is for `İbrahim yıldız`. The witness has his name (rule 6), and NOTES.md says that capitals make no difference. Nobody here is in disguise, since a surname is often written in capitals.
+- **What it did.** It saved the review, and the card read "İbrahim Yıldız accepts it" under the witness "İBRAHİM YILDIZ". An observer could also take `İBRAHİM YILDIZ` as their own name, and `Diyarbakır` and `DİYARBAKIR` were both taken as sites. An observer could take his exact name too, by adding U+2800, which doesn't show.
+
+**3. On a phone, an overdue site's name is written downward, a letter to a line.**
+- **Input.** Post Abdullahi Ibrahim, Muhammad Abubakar and Aisha Bello to Lagos. At 19:30, open the chair's board at 390 by 844, and take a screenshot. Two observers with three-word names are enough too.
+- **Right answer.** "Lagos" and its viewing time can be read, as on every other row. It's the row that the committee has to act on.
+- **What it did.** They were squeezed into a column 11 pixels wide and 411 tall, which reads "L", "a", "g", "o", "s", "7:", "0", "0" and so on.
+- **At 1280 by 800,** three overdue sites with four observers each leave the fourth row cut off, where NOTES.md promises four whole sites.
+
+### For the owner to decide
+I saw each of these, and no rule forbids them.
+1. **Two evenings can give one month two first days.** Plan 1 and 2 March for Shawwal, and complete thirty days on both. Nothing warns the chair. The list then has Shawwal 1448 beginning on 3 March and on 4 March, and the front page says 4 March, which gives Ramadan 31 days.
+2. **The next night's crescent can pass for the first night's.** Publish thirty days for 1 March, with Jakarta silent and no second evening planned. At 11:45 on 2 March, Siti's front page still says "Your viewing time is from 6:10 PM to 6:50 PM", above the form for 1 March. A sighting at 18:40 is taken and isn't flagged. The chair's card says "received 11:45 AM, after the decision", with no date.
+3. **A late sighting or a question can go unnoticed once the front page has moved on.** With 2 March planned too, a sighting for 1 March that comes at 08:30, after a decision of thirty days, raises no alert on the chair's front page or in the list. At 05:01, Siti's front page doesn't show a question on her sighting.
+4. **"GMT+3" is taken as three hours behind GMT.** The time zone field offers nothing for "Makkah", "Mecca", "Delhi" or "UTC+3". For "GMT+3" it offers Etc/GMT+3, and Makkah's 18:20 then begins at 21:20, six hours late. A correction after it has reported runs into the first bug of the review above.
+5. **Nobody can take back a disabled observer's report.** If an account is stolen and sends cloud, disabling it leaves that standing, where it outranks another observer's clear sky. The chair is refused (rule 5).
+6. **A click beside a dialog throws away what was typed,** without asking. A half-written review was blank when it was opened again, and a phoned-in report's dialog closes in the same way.
+7. **Enough long reviews stop an evening from being published.** With 120 sightings, each with nine reviews of 1,000 Arabic letters, publishing gets "the request is too large". With 100 it worked.
