@@ -166,7 +166,7 @@ fn decide_other_evenings(chair: TestClient, siti: TestClient) {
 
 // The outsider's wrong passwords get this route to stall, and the random token that it then gives
 // differs between the two runs. It reads none of the app's tables.
-const sign_in_route = "POST /_calls/account/sign_in"
+pub const sign_in_route = "POST /_calls/account/sign_in"
 
 // Makes the calls that would give Jakarta's report away, if any did.
 fn probe(bilal: TestClient) {
