@@ -8,10 +8,11 @@ import ./announcements
 import ./hearing
 import ./names
 import ./records {
-  EarlierReview, Finding, Question, Report, ReportKey, SiteId, SiteStanding, Verdict, Withdrawal,
+  EarlierReview, Finding, Question, Report, ReportKey, SiteId, SiteStanding, Verdict, Viewing, Withdrawal,
   max_reports_an_evening,
 }
 import ./roles
+import ./site_clock
 import ./state { State }
 import ./status { Status }
 
@@ -58,6 +59,48 @@ pub spec fn keeps_fixed_times(before: State, after: State) -> Bool {
       identical(after.viewings.row(key), before.viewings.row(key))
     }
   }
+}
+
+// A viewing's site times are what people read, and its instants are what reports are judged by.
+// This doesn't call `reports.closes_at`, or a slip there would be in the rule too.
+pub fn site_times_are_enforced(before: State, after: State, tx: Tx) -> Bool {
+  new_times_agree = after.viewings.all_changes(before.viewings, (key, _, new_viewing) => {
+    viewing = new_viewing else return true
+    after.sites.get(key.1) is some(site) and is_timed_for(site.zone, key.0, viewing)
+  })
+
+  new_times_agree and after.sites.all_changes(before.sites, (id, old_site, new_site) => {
+    (was, site) = (old_site else return true, new_site else return true)
+    site.zone == was.zone or after.viewings.all().keys().all(key => {
+      viewing = after.viewings.get(key) else return true
+      key.1 != id or viewing.ends_at + 48h < tx.now or is_timed_for(site.zone, key.0, viewing)
+    })
+  })
+}
+
+fn is_timed_for(zone: Str, date: Date, viewing: Viewing) -> Bool {
+  viewing.starts_at == site_clock.moment_of(date, viewing.starts, zone)
+    and viewing.ends_at == site_clock.moment_of(date, viewing.ends, zone)
+}
+
+// Anyone can see a viewing time move. So what a correction does to each has to follow from what
+// anyone knows already, and this says so without looking at a report.
+pub fn corrections_ignore_reports(before: State, after: State, tx: Tx) -> Bool {
+  after.sites.all_changes(before.sites, (id, old_site, new_site) => {
+    (was, site) = (old_site else return true, new_site else return true)
+    site.zone == was.zone or before.viewings.all().keys().all(key => {
+      if key.1 != id { return true }
+      planned = before.viewings.get(key) else return true
+      saved = after.viewings.get(key) else return false
+      if planned.starts_at <= tx.now or before.decisions.count_under(key.0) > 0 {
+        saved == planned
+      } else {
+        saved.starts == planned.starts
+          and saved.ends == planned.ends
+          and is_timed_for(site.zone, key.0, saved)
+      }
+    })
+  })
 }
 
 // ## Reports

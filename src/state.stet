@@ -152,6 +152,16 @@ pub State is saved_state.Stored {
     proved_plans_stay = tx.keeps_rule("a plan is fixed by a report or a decision", plans_stay)
     proved require proved_plans_stay
 
+    times_enforced = rules.site_times_are_enforced(before, after, tx)
+    proved_times_enforced =
+      tx.keeps_rule("the site times that are shown are the ones that are enforced", times_enforced)
+    proved require proved_times_enforced
+
+    corrections = rules.corrections_ignore_reports(before, after, tx)
+    proved_corrections =
+      tx.keeps_rule("a corrected zone moves just the times that are still to come", corrections)
+    proved require proved_corrections
+
     own_reports = rules.reports_are_own(before, after, tx)
     proved_own_reports =
       tx.keeps_rule("a report is in its sender's name, and for their site", own_reports)

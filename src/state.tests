@@ -620,3 +620,44 @@ test "a plan is fixed by a report or a decision" {
   expect broken_from(decided, "idris", :chair, db => db.evenings.put(tonight, ramadan)) == rule
   expect broken_from(decided, "idris", :chair, db => db.viewings.remove((tonight, 3))) == rule
 }
+
+const enforced_rule = "the site times that are shown are the ones that are enforced"
+
+// The same times by the clock, in a zone that's an hour ahead of UTC.
+fn in_lagos(viewing: Viewing) -> Viewing {
+  Viewing { ..viewing, starts_at: viewing.starts_at - 1h, ends_at: viewing.ends_at - 1h }
+}
+
+fn move_to_lagos(edit db: State, site_id: SiteId, viewing: Viewing) {
+  db.sites.put(site_id, Site { name: "Site {site_id}", zone: "Africa/Lagos" })
+  if db.viewings.get((tonight, site_id)) != viewing { db.viewings.put((tonight, site_id), viewing) }
+}
+
+test "the site times that are shown are the ones that are enforced" {
+  planned = from_hour(20)
+  mistimed = each(
+    Viewing { ..planned, starts_at: planned.starts_at - 1m },
+    Viewing { ..planned, ends_at: planned.ends_at + 1m },
+  )
+  expect broken_by("idris", :chair, db => db.viewings.put((tonight, 3), mistimed)) == enforced_rule
+  expect broken_by("idris", :chair, db => move_to_lagos(edit db, 3, planned)) == enforced_rule
+  expect broken_by("idris", :chair, db => move_to_lagos(edit db, 1, from_hour(18))) == enforced_rule
+  expect broken_by("idris", :chair, db => move_to_lagos(edit db, 3, in_lagos(planned))) is none
+}
+
+test "a viewing keeps its times through a correction only once it takes no more reports" {
+  (ended, expected): (Duration, Text?) = each((48h, enforced_rule), (48h + 1ms, none))
+  past = Viewing { ..from_hour(-40), ends_at: at_hour(19) - ended }
+  var before = sample_state()
+  before.viewings.put((tonight, 2), past)
+  expect broken_from(before, "idris", :chair, db => move_to_lagos(edit db, 2, past)) == expected
+}
+
+test "a corrected zone moves just the times that are still to come" {
+  (site_id, hour) = each((2, 19), (3, 21))
+  expect broken_by(
+    "idris",
+    :chair,
+    db => move_to_lagos(edit db, site_id, in_lagos(from_hour(hour))),
+  ) == "a corrected zone moves just the times that are still to come"
+}

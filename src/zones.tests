@@ -1,10 +1,12 @@
 // Correcting a site's time zone. Times are UTC.
 import test_tabs { css }
 import time { Date }
+import tzdata
 import zone
 import server/scenarios { TestClient, anonymous, wait }
 import server/two_worlds
 import ./access { sign_in_route }
+import ./account { signed_in }
 import ./board
 import ./committee { jakarta, lagos, los_angeles, plan_tonight, wait_until }
 import ./decisions { publishing }
@@ -13,7 +15,7 @@ import ./main { play }
 import ./people { observer_at }
 import ./records { SiteId }
 import ./reports { report_id, send_report }
-import ./sites { edit_site }
+import ./sites { add_site, edit_site }
 import ./viewings { set_times }
 
 with scenarios
@@ -118,4 +120,111 @@ test "correcting a zone doesn't show a visitor or another observer whether the s
     },
     except: [sign_in_route],
   )
+}
+
+// ## Any run of corrections
+
+// None of these changes its clocks, so the model needs no zone tables.
+table Place | zone: Str        | hours_ahead: Int {
+  far_east  | "Asia/Tokyo"     | 9
+  east      | "Asia/Riyadh"    | 3
+  middle    | "Africa/Lagos"   | 1
+  west      | "America/Bogota" | -5
+}
+
+// The first two overlap in taking reports, and in some zones so do the next two.
+table Night | days_ahead: Int {
+  first     | 0
+  second    | 1
+  third     | 3
+  fourth    | 6
+}
+
+type Hours = Int where 1 <= it <= 30
+type Step = correct(Place) | report(Night) | publish(Night) | wait(Hours)
+type Steps = List<Step> where 10 <= it.size <= 25
+
+// Every viewing is from 19:00 to 19:45 by the clock of the place that it was last timed for.
+data Planned { date: Date, place: Place = :middle, is_decided: Bool = false }
+
+fn Planned.starts_at(self) -> Moment { @date.start_of_day() + 1h * (19 - @place.hours_ahead) }
+fn Planned.closes_at(self) -> Moment { @starts_at() + 45m + 48h }
+
+fn Planned.is_settled(self, at: Moment) -> Bool { @is_decided or @starts_at() <= at }
+
+fn may_correct(plans: [Planned], at: Moment) -> Bool {
+  plans.all(plan => not plan.is_settled(at) or plan.closes_at() < at)
+}
+
+// The two sites are treated alike, except that only the first ever reports.
+test "whenever a zone is corrected, the times that are shown are enforced, and tell of no report" (
+  steps: Steps,
+) {
+  set_time_limit(3m)
+  play(() => {
+    var place = Place.middle, chair = signed_in("chair")
+    var plans = Night.all.map(night => Planned { date: days_later(night.days_ahead) })
+    twins = [add_site(chair, "Reporting", place.zone), add_site(chair, "Silent", place.zone)]
+    for plan in plans {
+      chair.send(Server.evenings.plan(plan.date, shawwal))
+      for site_id in twins { set_times(chair, site_id, "19:00", "19:45", plan.date) }
+    }
+
+    for step in steps {
+      now = Clock.now()
+      var refusals = List<Text>(), expected = List<Text>()
+      match step {
+        :correct(corrected) => {
+          for site_id in twins {
+            set_zone(chair, site_id, corrected.zone) catch e { refusals.push(e.message) }
+          }
+
+          if corrected == place { continue }
+          if may_correct(plans, now) {
+            place = corrected
+            for edit plan in plans {
+              if not plan.is_settled(now) { plan.place = corrected }
+            }
+          } else {
+            closings = plans.map(plan => plan.closes_at())
+            after = closings.filter(at => now <= at and may_correct(plans, at + 1ms)).min()
+            expected = List.filled(2, zone.format("after %R UTC on %-d March", after else never))
+          }
+        }
+        :report(night) => {
+          date = plans[Int(night)].date
+          _ = chair.post_call(Server.reports.relay(date, twins[0], "Ali", :cloud, ""))
+        }
+        :publish(night) => {
+          edit plan = plans[Int(night)]
+          if now < plan.starts_at() { continue }
+          chair.send(publishing(chair, date: plan.date))
+          plan.is_decided = true
+        }
+        :wait(hours) => {
+          wait(1h * hours)
+          chair = signed_in("chair")
+        }
+      }
+
+      saved_zone = copy chair.send(Server.sites.list())[0].details.zone
+      for plan in plans {
+        [reporting, silent] = anonymous()
+            .send(Server.board.on(plan.date)).sites
+            .sorted_by(it => it.id)
+          else panic("both are observing")
+        expect (reporting.starts_at, reporting.ends_at) == (silent.starts_at, silent.ends_at)
+        if Clock.now() <= reporting.ends_at + 48h {
+          clock = tzdata.load(saved_zone) else never
+          expect clock.to_local(reporting.starts_at).time == reporting.starts
+          expect clock.to_local(reporting.ends_at).time == reporting.ends
+        }
+
+        expect reporting.starts_at == plan.starts_at()
+      }
+
+      expect saved_zone == place.zone and refusals.size == expected.size
+      for i, refusal in refusals { expect refusal.contains(expected[i]) }
+    }
+  })
 }
