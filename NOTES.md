@@ -31,6 +31,8 @@
 15. Nobody outside the committee learns a verdict until a decision publishes it. Each decision saves the verdicts on the sightings that then stand, and observers and visitors go only by the newest decision's.
 16. Beginning the month with no accepted sighting, or completing thirty days despite one, is refused until the chair confirms that it's meant. That's separate from saying that they aren't waiting.
 17. The list of evenings never counts a silent site as having reported, or any site twice. An evening with no decision says "Not decided yet" there, whatever its counts.
+18. While an evening takes a site's reports, the site times that it shows are the ones that it enforces.
+19. Correcting a time zone never tells anyone outside the committee whether a site has reported.
 
 ## Other rules that a user would notice
 - Nobody joins by themselves. The committee invites them by email.
@@ -38,13 +40,15 @@
 - An observer is posted to one site at a time, so one who is moved sees the new site's reports in place of the old one's. They can still read and withdraw their own. Someone who is disabled loses their post. So does someone who joins the committee, since they can then read every report.
 - An evening can be planned from yesterday to two years ahead. There's one to a date, and its date can't be changed. It can be deleted until it has a report or a decision, and its month, year and time allowed can be edited until it has a decision.
 - Viewing times are entered by the site's own clock. They begin between noon and 3 in the morning, and last up to six hours. A time before noon is taken to be after that evening's midnight.
-- A site's viewing times are fixed once it has reported, or the decision is published. Until then, correcting the site's time zone moves them too.
+- A site's viewing times are fixed once it has reported, or the decision is published.
+- A site's time zone can't be changed from when its viewing time begins, or that evening is decided if that's sooner, until the evening stops taking its reports. Whether it has reported makes no difference, and it can still be renamed or retired. The refusal says in UTC from when it can be changed, allowing for any later evening that will have begun by then.
+- At other times, correcting the zone moves only viewing times that haven't begun, on undecided evenings. They stay the same by the site's clock.
 - If a site's observers disagree, any sighting comes first, whatever its verdict. Otherwise any report of cloud makes it cloud, even if another observer there had a clear sky.
 - Going by its standing sightings, a site is "Sighting accepted" if any is accepted, "Sighting not accepted" if all have that verdict, and otherwise "Sighting claimed". Only the first is green, and the tally counts each.
 - A site is overdue once its viewing time has ended, the evening's time allowed (15 minutes unless it's changed) has passed, and it has no report that stands.
 - "The last site" is the one that's due latest, among those that aren't overdue and either haven't reported or could still see the crescent. For an observer or a visitor, a sealed site counts until it's due.
 - A site may report before its viewing time ends. The board and the chair are then told that it could still see the crescent, and so is a visitor if the decision is published by then. That goes for a clear sky, cloud and "Sighting not accepted".
-- Both forms say from when, by the site's clock, a clear sky can be reported, and so does the refusal of an earlier one. One that an earlier release took sooner still counts.
+- Both forms say from when, by the site's clock, a clear sky can be reported, until it's too late to report, and so does the refusal of an earlier one. One that an earlier release took sooner still counts.
 - Reports are taken until two days after the site's viewing time ends.
 - An observer has one report standing in an evening, even if they're moved to another site. To change it, they withdraw it and report again. They can send ten in an evening, counting those that they've withdrawn, and after that have to phone the committee.
 - A sighting can't be timed in the future. One that's timed outside the viewing time is taken, and flagged.

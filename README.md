@@ -9,7 +9,7 @@ Open http://127.0.0.1:8081, sign in as the chair, and put your name in under You
 ## What's proved, and what's tested
 The numbers are those of the rules in NOTES.md. The proofs are of the server, and not of the page. They trust Stet's store, and its sign-in to say who is calling and in what role.
 
-They go by the viewing times as they were saved. Converting those from a site's own clock, and back, is only tested. If a site's time zone is corrected after it has reported or the evening is decided, the saved times don't move, so they no longer match the site time that's shown (see REVIEWS.md).
+They go by the viewing times as they were saved. Converting those from a site's own clock, and back, is only tested.
 
 **Proved of every change to the saved data,** even by code that's added later, and checked again on every write. These say nothing of what an earlier release saved.
 - A decision lists each observing site once, with the status that its reports, their verdicts and the time then gave it. It's "Clear, not seen" only if a report stands there, and all that stand say so (1).
@@ -26,6 +26,8 @@ They go by the viewing times as they were saved. Converting those from a site's 
 - A decision saves the verdict on each sighting that then stands, and no others (15).
 - A decision or a mark as read is never edited or erased. A review can be replaced, but not removed. The old one is kept if there's been a decision since the sighting came (10).
 - Only the committee changes sites, postings and plans. A report fixes its site's viewing times and stops the evening from being deleted, and a decision fixes the whole evening's plan.
+- A viewing time is saved as the instants that its site times have in the site's zone. That zone changes only if each viewing time that still takes reports then agrees with it (18). Times that an earlier release left out of step with a corrected zone stay as they are.
+- Correcting a zone moves just the viewing times that haven't begun, on undecided evenings, whatever has been reported (19). That it's refused at just the right times, with or without a report, and from when the refusal says to try again, are only tested.
 - An evening's first decision saves each observing site's name, and a correction saves the same ones (11). A decision from an earlier release has no names, so its evening follows a rename until it's next corrected, which fixes them as they are then.
 
 **Proved of what people do,** whenever it succeeds.

@@ -406,7 +406,11 @@ test "whatever happens after a decision, visitors read the same, and its sites k
     for index, later in afterward {
       match later {
         :site_is_renamed => edit_site(chair, jakarta, site => { site.name = "Renamed {index}" })
-        :zone_is_corrected => edit_site(chair, jakarta, site => { site.zone = "Asia/Makassar" })
+        :zone_is_corrected => {
+          // It's refused until the evening stops taking Jakarta's reports.
+          wait(max(tonight.start_of_day() + 60h - Clock.now(), 0s))
+          edit_site(chair, jakarta, site => { site.zone = "Asia/Makassar" })
+        }
         :site_is_retired => edit_site(chair, jakarta, site => { site.is_retired = true })
         :chair_is_renamed => change_name(chair, "Chair {index}")
         :report_comes =>

@@ -22,7 +22,7 @@ pub data SiteLine {
   status: Status?,             // none if it's sealed from this person
   is_unfinished: Bool,         // It hasn't reported, or could still see the crescent.
   observers: List<Text> = [],  // for the committee, so that they know whom to chase
-  // When a clear sky is first taken, by the site's clock, for those who may report for it.
+  // When a clear sky is first taken, by the site's clock, for those who can still report for it.
   clear_from: TimeOfDay? = none,
 }
 
@@ -144,7 +144,11 @@ fn line_for(
   shown = status_for(db, user, key, viewing.starts_at, due_at, now)
   var line = site_line(db, key, viewing, due_at, shown, now)
   if access.audience(user) is :committee { line.observers = sites.observers_at(db, key.1) }
-  if user is some(known) and access.may_report_for(db, known, key.1) {
+
+  // Once reports have closed, the site's zone may no longer be the one that it was timed for.
+  if user is some(known)
+      and access.may_report_for(db, known, key.1)
+      and now <= reports.closes_at(viewing) {
     line.clear_from = reports.clear_from_by_site_clock(db, key.1, viewing)
   }
 

@@ -184,6 +184,9 @@ const clock_slack = 2m
 // A remote site may have no signal until it's back in town.
 const late_reports_taken_for = 48h
 
+// The last moment at which a report is taken.
+pub fn closes_at(viewing: Viewing) -> Moment { viewing.ends_at + late_reports_taken_for }
+
 // Returns none while the site can report.
 pub fn why_closed(db: State, date: Date, site_id: SiteId, now: Moment) -> Text? {
   viewing =
@@ -192,7 +195,7 @@ pub fn why_closed(db: State, date: Date, site_id: SiteId, now: Moment) -> Text? 
     return "It's too early to report. The viewing time hasn't begun."
   }
 
-  if now > viewing.ends_at + late_reports_taken_for {
+  if now > closes_at(viewing) {
     return "It's too late to report. The viewing time ended more than two days ago."
   }
 

@@ -8,8 +8,8 @@ import ./announcements
 import ./hearing
 import ./names
 import ./records {
-  EarlierReview, Finding, Question, Report, ReportKey, SiteId, SiteStanding, Verdict, Viewing, Withdrawal,
-  max_reports_an_evening,
+  EarlierReview, Finding, Question, Report, ReportKey, SiteId, SiteStanding, Verdict, Viewing,
+  Withdrawal, max_reports_an_evening,
 }
 import ./roles
 import ./site_clock
@@ -78,7 +78,17 @@ pub fn site_times_are_enforced(before: State, after: State, tx: Tx) -> Bool {
   })
 }
 
-fn is_timed_for(zone: Str, date: Date, viewing: Viewing) -> Bool {
+// What a loop that edits viewing times has to keep true, for the rule above to be proved.
+pub spec fn times_new_viewings(before: State, after: State) -> Bool {
+  every key: (Date, SiteId) {
+    if after.viewings.row(key) is some(viewing)
+        and not identical(after.viewings.row(key), before.viewings.row(key)) {
+      before.sites.row(key.1) is some(site) and is_timed_for(site.zone, key.0, viewing)
+    }
+  }
+}
+
+pub fn is_timed_for(zone: Str, date: Date, viewing: Viewing) -> Bool {
   viewing.starts_at == site_clock.moment_of(date, viewing.starts, zone)
     and viewing.ends_at == site_clock.moment_of(date, viewing.ends, zone)
 }

@@ -3,7 +3,7 @@ import calls { Edit }
 import fields
 import text_search
 import tzdata
-import server/backend { Staff }
+import server/backend { Staff, Tx }
 import ./account
 import ./names
 import ./records { Site, SiteId, SiteName }
@@ -56,12 +56,13 @@ export mutation add(_: Staff, edit db: State, details: SiteDetails) -> SiteId {
 export mutation update(
   staff: Staff,
   edit db: State,
+  edit tx: Tx,
   id: SiteId,
   change: Edit<SiteDetails>,
 ) -> SiteDetails {
   saved = find(db, id)
   site = checked_site(db, id, change.over(details_of(saved)))
-  if site.zone != saved.zone { viewings.move_to_zone(edit db, staff, id, site.zone) }
+  if site.zone != saved.zone { viewings.move_to_zone(edit db, staff, id, site.zone, tx.now) }
   db.sites.put(id, site)
   details_of(site)
 }

@@ -6,6 +6,7 @@ import ./access
 import ./announcements
 import ./evenings { EveningDetails }
 import ./records { SiteId, Viewing }
+import ./reports
 import ./rules
 import ./site_clock
 import ./sites
@@ -70,6 +71,7 @@ export mutation save(staff: Staff, edit db: State, date: Date, change: Edit<Sche
   _ = evenings.find_undecided(db, date)
   for position, row in change.over(schedule_of(db, date)).rows {
     invariant rules.keeps_fixed_times(old db, db)
+    invariant rules.times_new_viewings(old db, db)
 
     if row == saved_times(db, date, row.site_id) { continue }
     site = sites.find(db, row.site_id)
@@ -109,15 +111,96 @@ fn in_zone(date: Date, starts: TimeOfDay, ends: TimeOfDay, zone: Str) -> Viewing
   if starts_at < ends_at { Viewing { starts, ends, starts_at, ends_at } } else { none }
 }
 
-// Keeps a site's times the same on its own clock, once its zone has been corrected.
-pub fn move_to_zone(edit db: State, staff: Staff, site_id: SiteId, zone: Str) {
-  for date in db.evenings.all().keys() {
-    invariant rules.keeps_fixed_times(old db, db)
-
-    if is_fixed(db, staff, date, site_id) { continue }
-    saved = db.viewings.get((date, site_id)) else continue
-    moved = in_zone(date, saved.starts, saved.ends, zone)
-      else fail calls.invalid("The clocks there change during this site's viewing time on {date}.")
-    db.viewings.put((date, site_id), moved)
+// Keeps a site's coming times the same on its own clock, once its zone has been corrected.
+pub fn move_to_zone(edit db: State, staff: Staff, site_id: SiteId, zone: Str, now: Moment) {
+  // The proofs of `State.rules` need these.
+  claim rules.keeps_fixed_times(old db, db)
+  claim if succeeds {
+    every key: (Date, SiteId) {
+      if key.1 == site_id {
+        is_corrected(old db, key, db.viewings.row(key), zone, now)
+      } else {
+        identical(db.viewings.row(key), (old db).viewings.row(key))
+      }
+    }
   }
+
+  keys = db.viewings.all().keys().filter(key => key.1 == site_id)
+  if keys.any(key => holds_zone(db, staff, key, now)) {
+    after = site_clock.in_words(zone_held_until(db, staff, keys, now))
+    fail calls.invalid(
+      "An evening is still open to this site's reports. Its time zone can be changed after {after}.",
+      field: "zone",
+    )
+  }
+
+  prove every key: (Date, SiteId) {
+    if key.1 == site_id and db.viewings.row(key) is some(planned) {
+      keys.has(key) and (not is_settled(db, staff, key, now) or planned.ends_at + 48h < now)
+    }
+  }
+
+  coming = keys.filter(key => not is_settled(db, staff, key, now))
+  for done, key in coming {
+    invariant every other: (Date, SiteId) {
+      if coming[..done].has(other) {
+        is_moved((old db).viewings.row(other), db.viewings.row(other), other.0, zone)
+      } else {
+        identical(db.viewings.row(other), (old db).viewings.row(other))
+      }
+    }
+
+    saved = listed_viewing(db, key)
+    moved = in_zone(key.0, saved.starts, saved.ends, zone)
+      else fail calls.invalid("The clocks there change during this site's viewing time on {key.0}.")
+    db.viewings.put(key, moved)
+  }
+}
+
+spec fn is_corrected(
+  db: State,
+  key: (Date, SiteId),
+  saved: Viewing?,
+  zone: Str,
+  now: Moment,
+) -> Bool {
+  planned = db.viewings.row(key) else return saved is none
+  if planned.starts_at <= now or db.decisions.count_in(:under(key.0)) > 0 {
+    identical(saved, some(planned)) and planned.ends_at + 48h < now
+  } else {
+    is_moved(planned, saved, key.0, zone)
+  }
+}
+
+spec fn is_moved(was: Viewing?, saved: Viewing?, date: Date, zone: Str) -> Bool {
+  planned = was else return false
+  moved = saved else return false
+  moved.starts == planned.starts
+    and moved.ends == planned.ends
+    and rules.is_timed_for(zone, date, moved)
+}
+
+fn listed_viewing(db: State, key: (Date, SiteId)) -> Viewing {
+  db.viewings.get(key) else panic("its key has just been listed")
+}
+
+// Whether a correction can no longer move it. A site that has reported has begun, so a report only
+// matters here if the server's clock has been put back.
+fn is_settled(db: State, staff: Staff, key: (Date, SiteId), at: Moment) -> Bool {
+  listed_viewing(db, key).starts_at <= at or is_fixed(db, staff, key.0, key.1)
+}
+
+// In another zone, its site times would no longer be the ones that reports are judged by.
+fn holds_zone(db: State, staff: Staff, key: (Date, SiteId), at: Moment) -> Bool {
+  is_settled(db, staff, key, at) and at <= reports.closes_at(listed_viewing(db, key))
+}
+
+// A later evening may have begun by the time that one closes, so this waits for that too.
+fn zone_held_until(db: State, staff: Staff, keys: [(Date, SiteId)], now: Moment) -> Moment {
+  var until = now
+  for key in keys.sorted_by(it => listed_viewing(db, it).starts_at) {
+    if holds_zone(db, staff, key, until) { until = reports.closes_at(listed_viewing(db, key)) }
+  }
+
+  until
 }

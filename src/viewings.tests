@@ -6,7 +6,7 @@ import ./committee { jakarta, lagos, plan_tonight, wait_until }
 import ./decisions { publishing }
 import ./evenings { days_later, shawwal, tonight }
 import ./main { play }
-import ./sites { SiteDetails, add_site }
+import ./sites { SiteDetails, add_site, edit_site }
 import ./reports
 import ./board
 
@@ -94,12 +94,7 @@ test "a site's times are fixed once it reports, and the whole plan once it's dec
       and e.message.contains("can't be deleted")
     set_times(chair, lagos, "19:05", "19:50")
 
-    saved = SiteDetails { name: "Jakarta", zone: "Asia/Jakarta" }
-    _ = chair.send(Server.sites.update(jakarta, Edit.of(saved, SiteDetails {
-      ..saved,
-      zone: "UTC",
-    })))
-
+    expect edit_site(chair, jakarta, site => { site.zone = "UTC" }) fails e and e.field == "zone"
     expect "{chair.send(Server.board.on(tonight)).sites[0].starts_at}".contains("T11:10")
 
     chair.send(publishing(chair))

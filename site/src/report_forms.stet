@@ -133,7 +133,7 @@ view FindingFields(edit finding: Draft<Finding>, question: Str, clear_from: Time
   </div>
 }
 
-// The time is none until a site has been chosen.
+// The time is none until a site has been chosen, and once it's too late to report.
 fn clear_when(clear_from: TimeOfDay?) -> Text {
   from = clear_from else return "only in a site's last ten minutes, or afterward"
   "from {locale.time(from)} site time"
