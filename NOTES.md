@@ -16,7 +16,7 @@
 ### The evening
 1. Silence or cloud never counts as a clear sky with no crescent. Nor does a sighting that the committee rejects.
 2. Nobody can report for a site before its viewing time begins. No report of a clear sky, sent or phoned in, is taken while more than ten minutes of that time remain.
-3. An observer can't find out what another site has reported, or whether it has, until the decision is published.
+3. An observer can't find out what another site has reported, or whether it has, until the decision is published. The exception is a change that the committee makes by hand to a silent site's plan (see README.md).
 4. Nobody can report in another observer's name, or for a site that isn't theirs. An observer's report has the name that they had as they sent it. A name can be made to look like another, so the committee, and nobody else, also sees their email address on it. A report that's phoned in says which member entered it.
 5. A report is never edited or erased. It can be withdrawn, and then stays on the record and no longer counts. An observer's report is withdrawn only by them. One that was phoned in is withdrawn only by a chair, or by the member who entered it while they're on the committee.
 6. Only the committee reviews sightings, each in their own name, and nobody reviews their own sighting. One that's phoned in counts as their own if they entered it, or if its witness has the name that they had then or have now.
@@ -40,7 +40,7 @@
 - An observer is posted to one site at a time, so one who is moved sees the new site's reports in place of the old one's. They can still read and withdraw their own. Someone who is disabled loses their post. So does someone who joins the committee, since they can then read every report.
 - An evening can be planned from yesterday to two years ahead. There's one to a date, and its date can't be changed. It can be deleted until it has a report or a decision, and its month, year and time allowed can be edited until it has a decision.
 - Viewing times are entered by the site's own clock. They begin between noon and 3 in the morning, and last up to six hours. A time before noon is taken to be after that evening's midnight.
-- A site's viewing times are fixed once it has reported, or the decision is published.
+- A site's viewing times are fixed once it has reported, or the decision is published. Until then they can be edited by hand, so that an evening can be rescued. Once the site has begun, its row in the plan warns that outsiders could tell from a change that it hasn't reported.
 - A site's time zone can't be changed from when its viewing time begins, or that evening is decided if that's sooner, until the evening stops taking its reports. Whether it has reported makes no difference, and it can still be renamed or retired. The refusal says in UTC from when it can be changed, allowing for any later evening that will have begun by then.
 - At other times, correcting the zone moves only viewing times that haven't begun, on undecided evenings. They stay the same by the site's clock.
 - If a site's observers disagree, any sighting comes first, whatever its verdict. Otherwise any report of cloud makes it cloud, even if another observer there had a clear sky.

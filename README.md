@@ -6,6 +6,10 @@ An evening board for a crescent sighting committee. The committee lists its site
 
 Open http://127.0.0.1:8081, sign in as the chair, and put your name in under Your account. Then add sites, invite people and plan an evening. Until mail is set up, each invitation's link is printed in the terminal. Any chair can demote or disable another. That command and `stet test` need Node 22.15 or later.
 
+## Limits
+- A site's time zone can't be changed from when its viewing time begins, or that evening is decided if that's sooner, until the evening stops taking its reports, two days after the viewing time. So check each zone beforehand.
+- A silent site's times can still be edited by hand, to rescue an evening. Once it has begun, observers and visitors could tell from that change that it hasn't reported, and the plan warns of this beforehand. Deleting an evening likewise shows them that no site had reported.
+
 ## What's proved, and what's tested
 The numbers are those of the rules in NOTES.md. The proofs are of the server, and not of the page. They trust Stet's store, and its sign-in to say who is calling and in what role.
 

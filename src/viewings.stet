@@ -1,7 +1,7 @@
 // When each site looks for the crescent on an evening.
 import calls { Edit }
 import time { Date, TimeOfDay }
-import server/backend { Staff }
+import server/backend { Now, Staff }
 import ./access
 import ./announcements
 import ./evenings { EveningDetails }
@@ -16,7 +16,14 @@ import ./state { State }
 pub data SiteTimes { key site_id: SiteId, starts: TimeOfDay?, ends: TimeOfDay? }
 pub data Schedule { rows: List<SiteTimes> }
 
-pub data PlannedSite { id: SiteId, name: Text, zone: Text, has_observers: Bool, is_fixed: Bool }
+pub data PlannedSite {
+  id: SiteId,
+  name: Text,
+  zone: Text,
+  has_observers: Bool,
+  has_begun: Bool,
+  is_fixed: Bool,
+}
 
 pub data Plan {
   evening: EveningDetails,
@@ -26,24 +33,25 @@ pub data Plan {
   may_delete: Bool,
 }
 
-export query plan(staff: Staff, db: State, date: Date) -> Plan {
+export query plan(staff: Staff, db: State, now: Now, date: Date) -> Plan {
   evening = EveningDetails(evenings.find(db, date))
   schedule = schedule_of(db, date)
   Plan {
     evening,
-    sites: schedule.rows.map(row => planned_site(db, staff, date, row.site_id)),
+    sites: schedule.rows.map(row => planned_site(db, staff, date, row.site_id, now)),
     schedule,
     is_decided: db.is_decided(date),
     may_delete: not evenings.has_record(db, staff, date),
   }
 }
 
-fn planned_site(db: State, staff: Staff, date: Date, id: SiteId) -> PlannedSite {
+fn planned_site(db: State, staff: Staff, date: Date, id: SiteId, now: Moment) -> PlannedSite {
   PlannedSite {
     id,
     name: announcements.site_name(db, date, id),
     zone: sites.find(db, id).zone,
     has_observers: not sites.observers_at(db, id).is_empty(),
+    has_begun: db.viewings.get((date, id)) is some(viewing) and viewing.starts_at <= now,
     is_fixed: is_fixed(db, staff, date, id),
   }
 }

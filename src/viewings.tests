@@ -2,7 +2,7 @@ import calls { Seen }
 import test_tabs { css }
 import server/scenarios { TestClient, wait }
 import ./account { signed_in }
-import ./committee { jakarta, lagos, plan_tonight, wait_until }
+import ./committee { jakarta, lagos, member, plan_tonight, wait_until }
 import ./decisions { publishing }
 import ./evenings { days_later, shawwal, tonight }
 import ./main { play }
@@ -120,6 +120,29 @@ test "a site that reports while its times are being edited doesn't stop the othe
     tab.click("Save times")
     rows = chair.send(Server.viewings.plan(tonight)).schedule.rows
     expect rows[..2].map(row => row.ends) == [TimeOfDay.parse("18:50"), TimeOfDay.parse("20:00")]
+  })
+}
+
+test "a member is warned before changing the times of a silent site that has begun" with test_tabs {
+  play(() => {
+    (chair, warnings) = (plan_tonight(), css(".times .alert"))
+    wait_until("11:00")
+    tab = member("maryam").open_tab("/evenings/2027-03-01/plan")
+    expect tab.count(warnings) == 0
+    wait_until("11:45")
+    expect tab.texts(warnings) == [
+      "Jakarta has begun. If you change its times, observers and visitors could tell that it hasn't reported.",
+    ]
+
+    tab.type("Jakarta begins", "18:30")
+    tab.type("Jakarta ends", "19:10")
+    tab.click("Save times")
+    line = copy chair.send(Server.board.on(tonight)).sites[0]
+    expect "{line.starts_at}".contains("T11:30") and "{line.ends_at}".contains("T12:10")
+
+    chair.send(Server.reports.relay(tonight, jakarta, "Siti", :cloud, ""))
+    wait(3s)
+    expect tab.count(warnings) == 0 and tab.is_disabled("Jakarta ends")
   })
 }
 

@@ -108,6 +108,12 @@ view TimesRow(site: PlannedSite, saved: SiteTimes, edit times: Draft<SiteTimes>)
         value={edit @times.ends}
       />
     </div>
+    // Only a silent site's times can be changed, and anyone can see them.
+    if site.has_begun and not site.is_fixed {
+      <p class="alert warning">
+        "{site.name} has begun. If you change its times, observers and visitors could tell that it hasn't reported."
+      </p>
+    }
   </li>
 }
 
