@@ -6,6 +6,7 @@ import ./account { signed_in }
 import ./main { play }
 import ./people { id_of, invited }
 import ./records { UserName }
+import ./sites { add_site }
 
 pub fn change_name(client: TestClient, name: UserName) {
   _ = client.send(Server.account.rename(Edit.of(client.send(Server.account.my_name()), name)))
@@ -43,6 +44,28 @@ test "nobody takes a name that's in use, or is invited by it" with scenarios, te
 
     change_name(ann, "Ann")
     expect ann.send(Server.account.my_name()) == "Ann"
+  })
+}
+
+test "Turkish capitals and a blank Braille cell don't make a new name" with scenarios {
+  play(() => {
+    ((ibrahim, _), (ann, _), chair) = (invited("ibrahim"), invited("ann"), signed_in("chair"))
+    change_name(ibrahim, "İbrahim Yıldız")
+    alike: List<UserName> = [
+      "İBRAHİM YILDIZ",
+      "İbrahim YILDIZ",
+      "Ibrahim Yildiz",
+      "İbrahim Yıldız\u{2800}",
+    ]
+    for name in alike {
+      expect change_name(ann, name) fails e and e.message.contains("Someone else has that name.")
+      expect chair.send(Server.people.invite(name, "bob@example.com", :observer)) fails e
+        and e.message.contains("Someone else has that name.")
+    }
+
+    _ = add_site(chair, "Diyarbakır", "Europe/Istanbul")
+    expect add_site(chair, "DİYARBAKIR", "Europe/Istanbul") fails e
+      and e.message == "There's already a site with that name."
   })
 }
 

@@ -128,6 +128,27 @@ test "a witness who phoned can't review their sighting, though they change their
   })
 }
 
+test "a member can't review a sighting in his name, though its capitals are Turkish" {
+  play(() => {
+    (chair, ibrahim) = (plan_tonight(), member("ibrahim"))
+    change_name(ibrahim, "İbrahim Yıldız")
+    wait_until("11:45")
+    witnesses: List<UserName> = [
+      "İBRAHİM YILDIZ", "İbrahim YILDIZ", "Ibrahim Yildiz", "İbrahim Yılmaz",
+    ]
+    for witness in witnesses {
+      chair.send(Server.reports.relay(tonight, jakarta, witness, seen_at("18:30"), ""))
+    }
+
+    for number in 1..=3 {
+      expect give_review(ibrahim, report_id(jakarta, number)) fails e
+        and e.message == "You can't review your own sighting, so another member has to."
+    }
+
+    expect give_review(ibrahim, report_id(jakarta, 4)) succeeds
+  })
+}
+
 test "only a sighting that has arrived can be read, and only one that stands can be reviewed" {
   play(() => {
     (chair, maryam, siti) = (plan_tonight(), member("maryam"), observer_at(jakarta, "siti"))
