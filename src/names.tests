@@ -27,8 +27,41 @@ test "capitals, spaces and hidden characters don't make a new name" {
   expect key_of(disguised) == key_of("Bob Lee")
 }
 
+// The ways that a name's case gets changed: by Unicode's rules, and by Turkish ones.
+fn recased(name: Str) -> List<Text> {
+  composed = unicode.nfc(name)
+  [
+    unicode.upper(name),
+    unicode.lower(name),
+    unicode.upper(composed.replace("i", "İ")),
+    unicode.lower(composed.replace("I", "ı").replace("İ", "i")),
+  ]
+}
+
+test "no letter of any alphabet makes a new name by changing its case" {
+  for code in 0..0x20000 {
+    letter = Char.of(code) else continue
+    if not unicode.is_upper(letter) and not unicode.is_lower(letter) { continue }
+    name = "a{letter}b"
+    for other in recased(name) { expect key_of(other) == key_of(name) }
+  }
+}
+
+// Each kind of i, accents that can go on one, and characters that don't show.
+const pieces = ["I", "ı", "İ", "i", "ß", "b", "\u{307}", "\u{301}", "\u{328}"]
+const unseen = [" ", "\u{a0}", "\u{200b}", "\u{200f}", "\u{3164}", "\u{2800}", "\u{1d159}"]
+
+test "a name is the same however it's capitalized, typed or padded" (picks: List<(u8, u8)>) {
+  name = picks.map(((piece, _)) => pieces[Int(piece) % pieces.size]).join("")
+  padded = picks
+    .map(((piece, gap)) => "{pieces[Int(piece) % pieces.size]}{unseen[Int(gap) % unseen.size]}")
+    .join("")
+  for other in recased(name) + [unicode.nfd(name), padded] { expect key_of(other) == key_of(name) }
+}
+
 expect key_of("Ame\u{301}lie") == key_of("Am\u{e9}lie")
 expect key_of("Bob Lee") != key_of("Bob Lea") and key_of("Bob 1") != key_of("Bob 2")
+expect key_of("Inés") != key_of("Ínés") and key_of("Żak") != key_of("Zak")
 expect key_of("عمر") != key_of("عامر")
 
 test "nobody takes a name that's in use, or is invited by it" with scenarios, test_tabs {
