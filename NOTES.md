@@ -19,7 +19,7 @@
 3. An observer can't find out what another site has reported, or whether it has, until the decision is published. The exception is a change that the committee makes by hand to a silent site's plan (see README.md).
 4. Nobody can report in another observer's name, or for a site that isn't theirs. An observer's report has the name that they had as they sent it. A name can be made to look like another, so the committee, and nobody else, also sees their email address on it. A report that's phoned in says which member entered it.
 5. A report is never edited or erased. It can be withdrawn, and then stays on the record and no longer counts. An observer's report is withdrawn only by them. One that was phoned in is withdrawn only by a chair, or by the member who entered it while they're on the committee.
-6. Only the committee reviews sightings, each in their own name, and nobody reviews their own sighting. One that's phoned in counts as their own if they entered it, or if its witness has the name that they had then or have now.
+6. Only the committee reviews sightings, each in their own name, and nobody reviews their own sighting. One that's phoned in counts as their own if they entered it, or if its witness has the name that they had then or have now, however it's capitalized.
 7. The app never declares the month. Only the chair publishes a decision, and nothing is chosen for them. An evening gets no first decision until one of its sites has begun its viewing time, so none if it has no sites.
 8. Publishing is refused if a sighting has arrived that this chair hasn't marked as read, even one that has been withdrawn, or an answer that they haven't. A mark covers only the answers that their screen showed.
 9. Publishing is refused while a sighting that stands has no review, or no verdict.
@@ -36,7 +36,7 @@
 
 ## Other rules that a user would notice
 - Nobody joins by themselves. The committee invites them by email.
-- Nobody can take, or be invited by, a name that someone else has, even someone who is disabled. Capitals, spaces and characters that don't show make no difference. A chair who is added by ADMIN_EMAIL begins as "The chair", with a number if that's taken.
+- Nobody can take, or be invited by, a name that someone else has, even someone who is disabled. Capitals, spaces and characters that don't show, such as U+2800, make no difference, and I, ı, İ and i are one letter. A witness's name is compared in the same way. Saved names that have come to match are kept, and those people and sites work as before. A chair who is added by ADMIN_EMAIL begins as "The chair", with a number if that's taken.
 - An observer is posted to one site at a time, so one who is moved sees the new site's reports in place of the old one's. They can still read and withdraw their own. Someone who is disabled loses their post. So does someone who joins the committee, since they can then read every report.
 - An evening can be planned from yesterday to two years ahead. There's one to a date, and its date can't be changed. It can be deleted until it has a report or a decision, and its month, year and time allowed can be edited until it has a decision.
 - Viewing times are entered by the site's own clock. They begin between noon and 3 in the morning, and last up to six hours. A time before noon is taken to be after that evening's midnight.

@@ -9,6 +9,7 @@ Open http://127.0.0.1:8081, sign in as the chair, and put your name in under You
 ## Limits
 - A site's time zone can't be changed from when its viewing time begins, or that evening is decided if that's sooner, until the evening stops taking its reports, two days after the viewing time. So check each zone beforehand.
 - A silent site's times can still be edited by hand, to rescue an evening. Once it has begun, observers and visitors could tell from that change that it hasn't reported, and the plan warns of this beforehand. Deleting an evening likewise shows them that no site had reported.
+- Look-alike letters from other alphabets, such as a Cyrillic а for a Latin a, still make a different name. So does an accent, except for the dot on an i. The committee sees the email address on each report that an observer sends.
 
 ## What's proved, and what's tested
 The numbers are those of the rules in NOTES.md. The proofs are of the server, and not of the page. They trust Stet's store, and its sign-in to say who is calling and in what role.
@@ -58,7 +59,7 @@ They go by the viewing times as they were saved. Converting those from a site's 
 - The alert for a sighting that's withdrawn after the decision, and that only the committee gets it. It's proved that a withdrawal saves how many decisions came before it. One from an earlier release goes by its time.
 - That reports, the plan and an observer's own panel name a site as the timeline does, and that a visitor's whole page reads the same until a correction (11).
 - That publishing is stopped by a report, a review or a verdict that differs from what the chair's screen showed.
-- That data from earlier releases opens and counts as it did. src/earlier_data and src/data_before_verdicts have samples.
+- That data from earlier releases opens and counts as it did. src/earlier_data, src/data_before_verdicts and src/data_with_alike_names have samples.
 - Which account has which role, that only an observer who isn't disabled has a post, which evening the front page opens on, races, lost replies, crashes, which ruling the list of evenings gives, and all that the page sends and shows, including the tally, the month's first day, "No sighting was accepted." and what fits on a screen.
 
 ## The code

@@ -6,6 +6,7 @@ import ./account { signed_in }
 import ./committee { jakarta, lagos, los_angeles, member, plan_tonight, wait_until }
 import ./decisions { Wording, publishing }
 import ./evenings { days_later, tonight }
+import ./names { change_name }
 import ./people { observer_at }
 import ./questions { give_answer, put_question }
 import ./reports { report_id, seen_at, send_report, statuses_for }
@@ -283,5 +284,31 @@ test "a decision from before verdicts reads as it did, and correcting it takes t
       == ["Jakarta: 1 sighting not accepted (Not corroborated)"]
     expect visitor.has_text(css(".earlier"), "Tuesday, March 2")
     expect visitor.count(css(".earlier .findings")) == 0
+  })
+}
+
+// A scene saved this, on a release that let alike and blank names through. Only Jakarta is
+// observing.
+// - The member ibrahim is called İbrahim Yıldız. At Jakarta, the observer namesake is called
+//   İbrahim YILDIZ, and the observer unnamed is called U+3164.
+// - Sites 4 to 6 are called Diyarbakır, DİYARBAKIR and U+2800.
+// - The namesake sent a sighting, whose one question is U+200F. The chair then entered another, for
+//   İBRAHİM YILDIZ.
+const data_with_alike_names = embed "data_with_alike_names/"
+
+test "saved names that now match are kept, and don't stop those people or sites being edited"
+    with scenarios {
+  play(() => {
+    restart_on(data_with_alike_names)
+    (chair, namesake) = (signed_in("chair"), signed_in("namesake"))
+    change_name(namesake, "İbrahim YILDIZ")
+    expect change_name(namesake, "İbrahim Yıldız") fails e and e.message.contains("has that name")
+    expect chair.send(Server.people.list()).count(it => it.name.starts_with("İbrahim Y")) == 2
+
+    edit_site(chair, 4, site => { site.zone = "Europe/Istanbul" })
+    edit_site(chair, 5, site => { site.is_retired = true })
+    expect chair.send(Server.sites.list())[3..5].map(site => site.details.name[..])
+      == ["Diyarbakır", "DİYARBAKIR"]
+    expect give_review(signed_in("ibrahim"), report_id(jakarta, 2)) fails e and e.kind is :forbidden
   })
 }

@@ -77,11 +77,15 @@ fn checked_site(db: State, id: SiteId, details: SiteDetails) -> Site {
     fail calls.invalid("Choose a time zone from the list.", field: "zone")
   }
 
+  // A name that's already saved is kept, even if it would now be refused.
+  if db.sites.get(id)?.name != name { check_new_name(db, id, name) }
+  Site { name, zone, is_retired }
+}
+
+fn check_new_name(db: State, id: SiteId, name: SiteName) {
   for other_id, other in db.sites.all().to_map() {
     if other_id != id and names.key_of(other.name) == names.key_of(name) {
       fail calls.invalid("There's already a site with that name.", field: "name")
     }
   }
-
-  Site { name, zone, is_retired }
 }
