@@ -1,7 +1,7 @@
 # Notes
 
 ## Open questions
-- Should observers and visitors get the Reports column's counts before the decision? The ticket that added it makes no exception for them, but a count would show whether another site has reported (rule 3). For now they read "3 sites planned, reports sealed" whenever their board has a sealed site.
+- May a member review a sighting that a namesake sent from another account? It can happen where two saved names have come to match. The ticket on Turkish names says that nobody reviews a sighting in their own name, so for now they're refused, as for one that's phoned in, and another member has to (rule 6).
 
 ## Rules that must always hold
 
@@ -19,7 +19,7 @@
 3. An observer can't find out what another site has reported, or whether it has, until the decision is published. The exception is a change that the committee makes by hand to a silent site's plan (see README.md).
 4. Nobody can report in another observer's name, or for a site that isn't theirs. An observer's report has the name that they had as they sent it. A name can be made to look like another, so the committee, and nobody else, also sees their email address on it. A report that's phoned in says which member entered it.
 5. A report is never edited or erased. It can be withdrawn, and then stays on the record and no longer counts. An observer's report is withdrawn only by them. One that was phoned in is withdrawn only by a chair, or by the member who entered it while they're on the committee.
-6. Only the committee reviews sightings, each in their own name, and nobody reviews their own sighting. One that's phoned in counts as their own if they entered it, or if its witness has the name that they had then or have now, however it's capitalized.
+6. Only the committee reviews sightings, each in their own name, and nobody reviews their own sighting. Any whose witness has their present name counts as their own, however it's capitalized. So does one that's phoned in, if they entered it or then had its witness's name.
 7. The app never declares the month. Only the chair publishes a decision, and nothing is chosen for them. An evening gets no first decision until one of its sites has begun its viewing time, so none if it has no sites.
 8. Publishing is refused if a sighting has arrived that this chair hasn't marked as read, even one that has been withdrawn, or an answer that they haven't. A mark covers only the answers that their screen showed.
 9. Publishing is refused while a sighting that stands has no review, or no verdict.
@@ -73,7 +73,7 @@
 - Under its ruling, each decision lists the sites that had standing sightings, with how many were accepted, how many weren't, and the reasons. A count of zero is left out, as in "1 sighting not accepted (Description didn't fit)". If none was accepted, even because none was claimed, it says "No sighting was accepted." A decision from before there were verdicts has neither, and only the committee's tally for it counts verdicts. Correcting it takes verdicts.
 - At 1280 by 800, the committee's undecided board with one alert shows four whole sites. On a 390 by 844 phone, an observer needn't scroll to send a clear sky or cloud, to see which evening their form is for, or to see a waiting question. So on a phone their form comes above the banner. On that phone, a row in the list of evenings needs no sideways scrolling.
 - The list of evenings has a Reports column, as in "2 of 3 sites reported, 1 sighting accepted". The total is the sites with viewing times. A site has reported if any report stands there, sent or phoned in. Each standing sighting that's accepted is counted, and with none that part is left out. Until a site's viewing time has begun it reads "3 sites planned", and with no viewing times, "No sites yet".
-- That column tells each person only what their board does. The committee's goes by the present reports and verdicts, an observer's by the present reports and the published verdicts, and a visitor's by the newest decision alone. Before the decision, an observer has counts only while no site but their own has begun.
+- That column tells each person only what their board does. The committee's goes by the present reports and verdicts, an observer's by the present reports and the published verdicts, and a visitor's by the newest decision alone. Before the decision, an observer has counts only while no site but their own has begun. While a site that has begun is sealed from someone, they read "3 sites planned, reports sealed".
 - A visitor's page catches up every 15 seconds, and a signed-in one within about two.
 - No two sites have the same name, compared as people's are. Sites aren't deleted. A retired one isn't offered for new viewing times.
 - The front page opens on the evening that's nearest to now. For an observer who is posted, that's by their site's clock, from noon to noon. Anyone else stays on an evening from when its first site begins until its last is due, even if the next has begun in the east.

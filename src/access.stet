@@ -206,12 +206,10 @@ pub fn review_refusal(db: State, user_id: Str, sighting: Report) -> Text? {
 }
 
 // Their name counts as it was when the call came, and as it is now, since they may have joined
-// later.
+// later. A sighting that was sent counts too, since two saved names can match.
 fn is_named_as_witness(db: State, user_id: Str, sighting: Report) -> Bool {
   if sighting.witness_ids.has(user_id) { return true }
-  sighting.is_relayed
-    and db.names.get(user_id) is some(name)
-    and names.key_of(name) == names.key_of(sighting.witness)
+  db.names.get(user_id) is some(name) and names.key_of(name) == names.key_of(sighting.witness)
 }
 
 // ## Questions

@@ -309,6 +309,16 @@ test "saved names that now match are kept, and don't stop those people or sites 
     edit_site(chair, 5, site => { site.is_retired = true })
     expect chair.send(Server.sites.list())[3..5].map(site => site.details.name[..])
       == ["Diyarbakır", "DİYARBAKIR"]
-    expect give_review(signed_in("ibrahim"), report_id(jakarta, 2)) fails e and e.kind is :forbidden
+  })
+}
+
+test "a member can't review a saved sighting whose witness's name now matches his" with scenarios {
+  play(() => {
+    restart_on(data_with_alike_names)
+    (ibrahim, noor) = (signed_in("ibrahim"), member("noor"))
+    for number in 1..=2 {
+      expect give_review(ibrahim, report_id(jakarta, number)) fails e and e.kind is :forbidden
+      expect give_review(noor, report_id(jakarta, number)) succeeds
+    }
   })
 }

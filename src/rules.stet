@@ -263,7 +263,7 @@ pub fn reviews_are_own(before: State, after: State, tx: Tx) -> Bool {
       and names.key_of(name) == names.key_of(report.witness)
     may_be_own_sighting = report.entered_by == tx.user_id
       or report.witness_ids.has(tx.user_id)
-      or (report.is_relayed and has_their_name)
+      or has_their_name
     roles.is_on_committee(tx.role) and key.3 == tx.user_id and not may_be_own_sighting
   })
 }

@@ -204,6 +204,11 @@ test "a member reviews as themselves, and not their own sighting" {
   expect broken_by("idris", :chair, db => db.reviews.put((tonight, 1, 1, "maryam"), review)) == rule
   expect broken_by("zaid", :observer, db => db.reviews.put((tonight, 1, 1, "zaid"), review)) == rule
   expect broken_by("omar", :member, db => db.reviews.put((tonight, 1, 1, "omar"), review)) == rule
+
+  var alike = sample_state()
+  alike.names.put("idris", "OMAR")
+  expect broken_from(alike, "idris", :chair, db => db.reviews.put((tonight, 1, 1, "idris"), review))
+    == rule
 }
 
 test "a phoned-in report notes who has the witness's name" {
