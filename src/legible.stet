@@ -1,8 +1,8 @@
 // Which characters someone could see on a screen.
 import unicode
 
-// Unicode counts these as ordinary characters, but they're drawn as nothing: the blank Braille cell,
-// the object placeholder, two Egyptian blanks, the Khitan filler and the null notehead.
+// Unicode counts these as ordinary characters, but they're drawn as nothing: the blank Braille
+// cell, the object placeholder, two Egyptian blanks, the Khitan filler and the null notehead.
 const blanks: [Char] = ['\u{2800}', '\u{fffc}', '\u{13441}', '\u{13442}', '\u{16fe4}', '\u{1d159}']
 
 pub fn shows(char: Char) -> Bool {
