@@ -11,3 +11,11 @@ pub fn shows(char: Char) -> Bool {
     and not unicode.is_default_ignorable(char)
     and not blanks.has(char)
 }
+
+pub fn shows_something(text: Str) -> Bool {
+  for char in text.chars {
+    if shows(char) { return true }
+  }
+
+  false
+}

@@ -6,6 +6,7 @@ import server/saved_state { Tx }
 import ./access
 import ./announcements
 import ./hearing
+import ./legible { shows_something }
 import ./names
 import ./records {
   EarlierReview, Finding, Question, Report, ReportKey, SiteId, SiteStanding, Verdict, Viewing,
@@ -30,6 +31,25 @@ pub fn names_differ(before: State, after: State) -> Bool {
       other_id == id or names.key_of(after.names.get(other_id) else return true) != taken
     })
   })
+}
+
+// The saved types only refuse white space, since an earlier release's text still has to open. An
+// observer's report and a decision carry a name that's already saved, so those are let off.
+pub fn new_text_shows(before: State, after: State) -> Bool {
+  after.names.all_new_values(before.names, name => name, name => shows_something(name))
+    and after.sites.all_new_values(before.sites, site => site.name, name => shows_something(name))
+    and after.report_rows().all_changes(before.report_rows(), (_, old_row, new_row) => {
+      report = opened(new_row else return true)
+      old_row is not none or not report.is_relayed or shows_something(report.witness)
+    })
+    and after.question_rows().all_changes(before.question_rows(), (_, _, new_row) => {
+      question = opened(new_row else return true)
+      shows_something(question.answer?.text else question.text)
+    })
+    and after.decisions.all_changes(before.decisions, (_, _, new_decision) => {
+      decision = new_decision else return true
+      shows_something(decision.statement)
+    })
 }
 
 pub fn committee_plans(before: State, after: State, tx: Tx) -> Bool {

@@ -144,6 +144,10 @@ pub State is saved_state.Stored {
     proved_names_differ = tx.keeps_rule("nobody takes a name that's in use", names_differ)
     proved require proved_names_differ
 
+    text_shows = rules.new_text_shows(before, after)
+    proved_text_shows = tx.keeps_rule("no new text looks blank", text_shows)
+    proved require proved_text_shows
+
     committee_plans = rules.committee_plans(before, after, tx)
     proved_plans = tx.keeps_rule("only the committee makes plans", committee_plans)
     proved require proved_plans

@@ -666,3 +666,29 @@ test "a corrected zone moves just the times that are still to come" {
     db => move_to_lagos(edit db, site_id, in_lagos(from_hour(hour))),
   ) == "a corrected zone moves just the times that are still to come"
 }
+
+test "no new text looks blank" {
+  (rule, blank) = ("no new text looks blank", "\u{3164}")
+  site = Site { name: blank, zone: "UTC" }
+  phoned_in = Report { ..relayed(sent_by("Maryam")), witness: blank }
+  answer = Answer { text: blank, written_by: "omar", answered_at: at_hour(19) }
+  expect broken_by("omar", :observer, db => db.names.put("omar", blank)) == rule
+  expect broken_by("idris", :chair, db => db.sites.put(each(1, 4), site)) == rule
+  expect broken_by("maryam", :member, db => put_report(edit db, 2, 1, phoned_in)) == rule
+  for question in [
+    Question { ..asked_by("maryam"), text: blank },
+    Question { ..asked_by("maryam"), answer },
+  ] {
+    expect broken_by("maryam", :member, db => put_question(edit db, question)) == rule
+  }
+
+  expect broken_by("idris", :chair, db => {
+    publish(edit db, "idris")
+    _ = db.decisions.update((tonight, 1), decision => { decision.statement = blank })
+  }) == rule
+
+  var before = sample_state()
+  before.sites.put(1, site)
+  retired = Site { ..site, is_retired: true }
+  expect broken_from(before, "idris", :chair, db => db.sites.put(1, retired)) is none
+}
