@@ -37,6 +37,7 @@
 ## Other rules that a user would notice
 - Nobody joins by themselves. The committee invites them by email.
 - Nobody can take, or be invited by, a name that someone else has, even someone who is disabled. Capitals, spaces and characters that don't show, such as U+2800, make no difference, and I, ı, İ and i are one letter. A witness's name is compared in the same way. Saved names that have come to match are kept, and those people and sites work as before. A chair who is added by ADMIN_EMAIL begins as "The chair", with a number if that's taken.
+- A name of a person, a site or a witness is refused if nothing in it shows, as with only U+3164, U+200F or U+2800. So is a question, an answer or a statement. Such text that's already saved stays.
 - An observer is posted to one site at a time, so one who is moved sees the new site's reports in place of the old one's. They can still read and withdraw their own. Someone who is disabled loses their post. So does someone who joins the committee, since they can then read every report.
 - An evening can be planned from yesterday to two years ahead. There's one to a date, and its date can't be changed. It can be deleted until it has a report or a decision, and its month, year and time allowed can be edited until it has a decision.
 - Viewing times are entered by the site's own clock. They begin between noon and 3 in the morning, and last up to six hours. A time before noon is taken to be after that evening's midnight.

@@ -23,6 +23,7 @@ They go by the viewing times as they were saved. Converting those from a site's 
 - Nobody but a chair withdraws a report that someone else sent or entered, and a chair only one that was phoned in. Nobody outside the committee withdraws a phoned-in report, even one that they entered (5).
 - An observer sends at most ten reports in an evening, and only one of those stands at a time, even at different sites. Neither limit covers phoned-in reports, so a witness who both phones and sends a sighting can be counted twice.
 - Nobody takes a name that's in use, and only the committee sets someone else's (4). Which spellings count as the same name is only tested.
+- No new name, question, answer or statement is saved unless one of its characters shows. Which characters show is only tested.
 - Only the committee reviews, each as themselves. Nobody reviews a sighting that they sent or entered, one whose witness has their present name, or a phoned-in one whose witness has the name that they had then (6). That goes by accounts and names, so it doesn't stop a member who uses a second account or another name (see NOTES.md).
 - Only the committee puts a question, as themselves, and only to a sighting that stands. It's answered at most once, while the sighting stands, by its witness, or by a member if it was phoned in. Both say who wrote them and when, and neither is ever edited or erased (12).
 - Only a chair records or changes a verdict, on a sighting that stands and has a review (14). That may be the chair's own sighting. A verdict can be replaced, but not removed.

@@ -10,6 +10,7 @@ import ./account
 import ./announcements
 import ./evenings { EveningDetails }
 import ./hearing
+import ./legible
 import ./records {
   Decision, QuestionKey, ReportKey, Ruling, SiteId, SiteStanding, Statement, Verdict,
 }
@@ -127,6 +128,7 @@ export mutation publish(
   }
 
   access.check_is_chair(staff)
+  legible.check_shows(wording.statement, field: "statement")
   chair = User.of_staff(staff)
   check_sightings(db, staff, tx.user_id, date)
   verdicts = standing_verdicts(db, staff, date)

@@ -1,4 +1,5 @@
 // Which characters someone could see on a screen.
+import calls
 import unicode
 
 // Unicode counts these as ordinary characters, but they're drawn as nothing: the blank Braille
@@ -18,4 +19,11 @@ pub fn shows_something(text: Str) -> Bool {
   }
 
   false
+}
+
+// Call this on any new text that mustn't be blank. `field` is where the form shows the refusal.
+pub fn check_shows(text: Str, field: Str? = none) {
+  if not shows_something(text) {
+    fail calls.invalid("That looks blank. Enter something that can be read.", field: field)
+  }
 }

@@ -5,7 +5,7 @@ import server/scenarios { anonymous, kill, start, wait, write_file }
 import ./account { signed_in }
 import ./committee { jakarta, lagos, los_angeles, member, plan_tonight, wait_until }
 import ./decisions { Wording, publishing }
-import ./evenings { days_later, tonight }
+import ./evenings { days_later, shawwal, tonight }
 import ./names { change_name }
 import ./people { observer_at }
 import ./questions { give_answer, put_question }
@@ -320,5 +320,22 @@ test "a member can't review a saved sighting whose witness's name now matches hi
       expect give_review(ibrahim, report_id(jakarta, number)) fails e and e.kind is :forbidden
       expect give_review(noor, report_id(jakarta, number)) succeeds
     }
+  })
+}
+
+test "saved text that looks blank stays, and doesn't stop anything else" with scenarios {
+  play(() => {
+    restart_on(data_with_alike_names)
+    (chair, date) = (signed_in("chair"), days_later(3))
+    edit_site(chair, 6, site => { site.is_retired = true })
+    expect chair.send(Server.sites.list())[5].details.name == "\u{2800}"
+    give_answer(signed_in("namesake"))
+    asked = chair.send(Server.board.on(tonight)).reports.flat_map(report => report.questions)
+    expect asked.map(question => question.text[..]) == ["\u{200f}"]
+
+    chair.send(Server.evenings.plan(date, shawwal))
+    set_times(chair, jakarta, "15:00", "18:50", date)
+    signed_in("unnamed").send(Server.reports.submit(date, jakarta, :cloud, ""))
+    expect chair.send(Server.board.on(date)).reports[0].witness == "\u{3164}"
   })
 }

@@ -50,6 +50,7 @@ pub fn is_free_for(db: State, user_id: Str, name: Str) -> Bool {
 pub fn give(edit db: State, user_id: Str, name: UserName) {
   // A name that's already saved is kept, even if someone else's has come to match it.
   if db.names.get(user_id) == name { return }
+  legible.check_shows(name)
   if not is_free_for(db, user_id, name) {
     fail calls.invalid("Someone else has that name. Add something that tells the two apart.")
   }

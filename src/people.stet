@@ -37,7 +37,7 @@ fn name_new_chair(edit db: State, id: Str) {
     name = "The chair {number}"
   }
 
-  db.names.insert(id, name)
+  names.give(edit db, id, name) catch _ { panic("that name shows, and is free") }
 }
 
 // The site that an observer reports for.

@@ -3,6 +3,7 @@ import calls
 import server/backend { Staff, Tx, User }
 import ./access
 import ./account
+import ./legible
 import ./records { Answer, Message, Question, ReportKey }
 import ./reports { ReportId }
 import ./state { State }
@@ -50,6 +51,7 @@ export mutation ask(staff: Staff, edit db: State, edit tx: Tx, id: ReportId, tex
     access.saved_question(db.question_rows(), next)?.text == text
   }
 
+  legible.check_shows(text, field: "text")
   reports.check_stands(reports.find_sighting(db, User.of_staff(staff), id))
   db.add_question(id.row_key(), Question { text, asked_by: tx.user_id, asked_at: tx.now })
 }
@@ -65,6 +67,8 @@ export mutation answer(
   claim if succeeds {
     access.saved_question(db.question_rows(), id.question_key(number))?.answer?.text == text
   }
+
+  legible.check_shows(text, field: "text")
 
   // Anyone who may not read the question gets the same refusal, whether or not it was asked.
   key = id.question_key(number)

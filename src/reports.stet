@@ -4,6 +4,7 @@ import time { Date, TimeOfDay }
 import server/backend { Staff, Tx, User }
 import ./access
 import ./account
+import ./legible
 import ./names
 import ./records {
   Finding, Note, QuestionKey, Report, ReportKey, SiteId, UserName, Viewing, Withdrawal,
@@ -116,6 +117,7 @@ export mutation relay(
       and names.has_every_holder(saved.witness_ids, old db, witness)
   }
 
+  legible.check_shows(witness, field: "witness")
   add(edit db, date, site_id, Report {
     finding,
     note,

@@ -281,9 +281,8 @@ pub fn reviews_are_own(before: State, after: State, tx: Tx) -> Bool {
     report = opened(before.report_rows().get((key.0, key.1, key.2)) else return false)
     has_their_name = before.names.get(tx.user_id) is some(name)
       and names.key_of(name) == names.key_of(report.witness)
-    may_be_own_sighting = report.entered_by == tx.user_id
-      or report.witness_ids.has(tx.user_id)
-      or has_their_name
+    may_be_own_sighting =
+      report.entered_by == tx.user_id or report.witness_ids.has(tx.user_id) or has_their_name
     roles.is_on_committee(tx.role) and key.3 == tx.user_id and not may_be_own_sighting
   })
 }

@@ -5,6 +5,7 @@ import text_search
 import tzdata
 import server/backend { Staff, Tx }
 import ./account
+import ./legible
 import ./names
 import ./records { Site, SiteId, SiteName }
 import ./state { State }
@@ -83,6 +84,7 @@ fn checked_site(db: State, id: SiteId, details: SiteDetails) -> Site {
 }
 
 fn check_new_name(db: State, id: SiteId, name: SiteName) {
+  legible.check_shows(name, field: "name")
   for other_id, other in db.sites.all().to_map() {
     if other_id != id and names.key_of(other.name) == names.key_of(name) {
       fail calls.invalid("There's already a site with that name.", field: "name")
