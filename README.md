@@ -60,13 +60,14 @@ They go by the viewing times as they were saved. Converting those from a site's 
 - The alert for a sighting that's withdrawn after the decision, and that only the committee gets it. It's proved that a withdrawal saves how many decisions came before it. One from an earlier release goes by its time.
 - That reports, the plan and an observer's own panel name a site as the timeline does, and that a visitor's whole page reads the same until a correction (11).
 - That publishing is stopped by a report, a review or a verdict that differs from what the chair's screen showed.
+- That Arabic text is set apart from the words around it, on each screen and in each dialog.
 - That data from earlier releases opens and counts as it did. src/earlier_data, src/data_before_verdicts and src/data_with_alike_names have samples.
 - Which account has which role, that only an observer who isn't disabled has a post, which evening the front page opens on, races, lost replies, crashes, which ruling the list of evenings gives, and all that the page sends and shows, including the tally, the month's first day, "No sighting was accepted." and what fits on a screen.
 
 ## The code
 Start with src/records.stet, which has the saved rows, then src/rules.stet, src/access.stet and src/status.stet. The other files in src/ export what the screens in site/src/ call, and each has its tests beside it. Run `stet accept` after a saved type changes.
 
-The page uses Stet's look, data tables, dialogs, menus, toasts, combobox and icons. Two lists don't use extra/data_table: the timeline is a drawing whose rows share a scale, and the viewing times are one form whose fields belong to a draft. Countdowns don't use widgets/relative_time, since they have to agree with the server's clock and not the device's.
+The page uses Stet's look, data tables, dialogs, menus, toasts, combobox and icons. Two lists don't use extra/data_table: the timeline is a drawing whose rows share a scale, and the viewing times are one form whose fields belong to a draft. site/catalogs/en.json only adds direction marks to Stet's own messages that quote what someone typed. Countdowns don't use widgets/relative_time, since they have to agree with the server's clock and not the device's.
 
 ## Putting it online
 Stet's pages are experimental.

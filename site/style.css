@@ -31,6 +31,12 @@
   box-shadow: 0 0 0 1px var(--tone, var(--ring));
 }
 
+/* A browser gives each of a textarea's lines its own direction, but the text is shown with one. */
+textarea[dir="auto"] { unicode-bidi: isolate }
+
+/* People type names in a table's search box, which takes no `dir` from us. */
+input[type="search"] { unicode-bidi: plaintext }
+
 .alert { max-width: none }
 .alert a { color: inherit; font-weight: 600 }
 .one-column { width: 100%; max-width: 30rem }

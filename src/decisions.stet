@@ -3,6 +3,7 @@
 import calls { Seen }
 import time { Date }
 import server/backend { Now, Staff, Tx, User }
+import ../share/direction { isolated }
 import ../share/rulings
 import ./access
 import ./board { Board }
@@ -190,7 +191,7 @@ fn check_sightings(db: State, staff: Staff, chair_id: Str, date: Date) {
   chair = User.of_staff(staff)
   keys = access.report_rows(db, staff).all().under(date).keys()
   if keys.first_where(key => is_unread(db, chair, chair_id, key)) is some((_, site_id, _)) {
-    site = announcements.site_name(db, date, site_id)
+    site = isolated(announcements.site_name(db, date, site_id))
     fail calls.invalid(
       "Nothing was published. A sighting has arrived from {site} that you haven't read."
     )
@@ -199,14 +200,14 @@ fn check_sightings(db: State, staff: Staff, chair_id: Str, date: Date) {
   asked = access.question_keys(db, staff, date)
   if asked.first_where(key => is_answer_unread(db, chair, chair_id, key))
       is some((_, site_id, _, _)) {
-    site = announcements.site_name(db, date, site_id)
+    site = isolated(announcements.site_name(db, date, site_id))
     fail calls.invalid(
       "Nothing was published. An answer has arrived from {site} that you haven't read."
     )
   }
 
   if keys.first_where(key => is_unreviewed(db, chair, key)) is some((_, site_id, _)) {
-    site = announcements.site_name(db, date, site_id)
+    site = isolated(announcements.site_name(db, date, site_id))
     fail calls.invalid("Nothing was published. The sighting from {site} hasn't been reviewed.")
   }
 }
@@ -233,7 +234,7 @@ fn standing_verdicts(db: State, staff: Staff, date: Date) -> Map<ReportKey, Verd
   }
 
   if keys.first_where(key => access.verdict(db, chair, key) is none) is some((_, site_id, _)) {
-    site = announcements.site_name(db, date, site_id)
+    site = isolated(announcements.site_name(db, date, site_id))
     fail calls.invalid("Nothing was published. The sighting from {site} has no verdict.")
   }
 

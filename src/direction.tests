@@ -199,3 +199,16 @@ test "a refusal sets a site's Arabic name apart from its own words" {
       and e.message.contains("An answer has arrived from {name} that")
   })
 }
+
+test "a form that quotes someone else's change sets it apart" with test_tabs {
+  play(() => {
+    chair = plan_tonight()
+    tab = chair.open_tab("/sites")
+    tab.click("Edit Jakarta")
+    tab.type("Name", "Bogor")
+    edit_site(chair, jakarta, site => { site.name = Typed.east.text })
+    wait_until("09:05")
+    tab.click("Save")
+    expect tab.has_text(css("dialog"), "This changed to “\u{2068}{Typed.east.text}\u{2069}” while")
+  })
+}

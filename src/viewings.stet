@@ -2,6 +2,7 @@
 import calls { Edit }
 import time { Date, TimeOfDay }
 import server/backend { Now, Staff }
+import ../share/direction { isolated }
 import ./access
 import ./announcements
 import ./evenings { EveningDetails }
@@ -84,7 +85,7 @@ export mutation save(staff: Staff, edit db: State, date: Date, change: Edit<Sche
     if row == saved_times(db, date, row.site_id) { continue }
     site = sites.find(db, row.site_id)
     if is_fixed(db, staff, date, row.site_id) {
-      fail calls.invalid("{site.name} has reported, so its times can't be changed.")
+      fail calls.invalid("{isolated(site.name)} has reported, so its times can't be changed.")
     }
 
     if row.starts is none and row.ends is none {

@@ -20,7 +20,7 @@ view AccountScreen() at "/account" in Layout {
         toasts.show("Your name has been saved.", kind: :success)
       }
     >
-      <Field label="Your name" value={edit @draft} required autocomplete="name"/>
+      <Field label="Your name" value={edit @draft} dir="auto" required autocomplete="name"/>
       <footer><button>"Save name"</button></footer>
     </form>
     <PasswordForm/>

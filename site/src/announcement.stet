@@ -1,8 +1,10 @@
 // A published decision, and any that it corrected.
 import locale
+import ../../share/direction { isolated }
 import ../../src/announcements { Announcement, SiteVerdicts }
 import ../../src/board { Board }
 import ../../src/records { Verdict }
+import ./typed_text { Isolated }
 import ./words
 
 // This goes in the banner, in place of the headline.
@@ -18,7 +20,7 @@ pub view StandingDecision(board: Board, decision: Announcement) {
     <p class="lead">{words.ruling(board.evening, decision.ruling)}"."</p>
   }
   <Findings decision={decision}/>
-  <blockquote class="statement">{decision.statement}</blockquote>
+  <blockquote class="statement" dir="auto">{decision.statement}</blockquote>
   <p class="signature">{signature(decision)}</p>
 }
 
@@ -31,7 +33,7 @@ pub view EarlierDecisions(board: Board) {
       <div>
         <strong>{words.first_day(board.evening, board.date, decision.ruling)}</strong>
         <Findings decision={decision}/>
-        <blockquote class="statement">{decision.statement}</blockquote>
+        <blockquote class="statement" dir="auto">{decision.statement}</blockquote>
         <p class="muted">{signature(decision)}</p>
       </div>
     }
@@ -45,7 +47,9 @@ view Findings(decision: Announcement) {
     if sites.all(site => site.accepted == 0) { <p><strong>"No sighting was accepted."</strong></p> }
     if not sites.is_empty() {
       <ul aria-label="Sightings by site">
-        for site in sites { <li><strong>"{site.name}:"</strong>" {counts(site)}"</li> }
+        for site in sites {
+          <li><strong><Isolated text={site.name}/>":"</strong>" {counts(site)}"</li>
+        }
       </ul>
     }
   </div>
@@ -71,5 +75,5 @@ fn counts(site: SiteVerdicts) -> Text {
 }
 
 fn signature(decision: Announcement) -> Text {
-  "Recorded by {decision.chair_name}, {locale.date_time(decision.published_at)}"
+  "Recorded by {isolated(decision.chair_name)}, {locale.date_time(decision.published_at)}"
 }

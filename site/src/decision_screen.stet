@@ -13,6 +13,7 @@ import ./layout { Layout }
 import ./question_panel { UnansweredQuestions }
 import ./report_lists { OtherReports, Sightings }
 import ./statuses { Tally, status_name }
+import ./typed_text { Isolated }
 import ./withdrawal_alerts { WithdrawalAlerts }
 import ./words
 
@@ -41,7 +42,7 @@ view DecisionScreen(date: Date) at "/evenings/{date}/decision" in Layout {
       <h2>"The committee's decision"</h2>
       if @board.decisions.first() is some(published) {
         <p class="alert">
-          "{published.chair_name} has already published a decision. "
+          <Isolated text={published.chair_name}/>" has already published a decision. "
           "{words.first_day(@board.evening, date, published.ruling)}. "
           "A correction takes its place, and both stay on the record."
         </p>
@@ -136,7 +137,7 @@ view DecisionForm(board: Board, evidence: Evidence) {
     </fieldset>
     <div>
       <label>
-        "Statement for visitors" <textarea name="statement" rows="5" required></textarea>
+        "Statement for visitors" <textarea name="statement" rows="5" dir="auto" required></textarea>
       </label>
     </div>
     if not @unfinished.is_empty() {
@@ -146,7 +147,7 @@ view DecisionForm(board: Board, evidence: Evidence) {
           for site in @unfinished {
             status = site.status else continue
             <li>
-              "{site.name}: {status_name(status).lower_ascii()}"
+              <Isolated text={site.name}/>": {status_name(status).lower_ascii()}"
               if status is :clear | :cloud | :not_accepted { ", but could still see it" }
             </li>
           }

@@ -7,6 +7,7 @@ import widgets/menus
 import widgets/toasts
 import ../../src/account { Me }
 import ./sign_in { SignInAgain }
+import ./typed_text { Isolated }
 
 pub view Layout(children: view()) {
   live me = await Server.account.me()
@@ -69,7 +70,7 @@ view AccountMenu(me: Me) {
   <menus.Menu class="ghost end" aria-label="Account menu">
     view label() {
       <Icon name={icons.circle_user}/>
-      <span class="wide-only">{me.name}</span>
+      <span class="wide-only"><Isolated text={me.name}/></span>
     }
     <menus.MenuLink href="/account">"Your account"</menus.MenuLink>
     <menus.MenuItem on.click={Server.sign_out("/")}>"Sign out"</menus.MenuItem>

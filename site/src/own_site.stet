@@ -2,11 +2,12 @@
 import locale
 import ../../src/board { Board, OwnSite, SiteLine }
 import ./report_forms { ReportForm }
+import ./typed_text { Isolated }
 
 pub view OwnSitePanel(board: Board) {
   <div class="card stack own-site">
     if board.own_site is some(own) {
-      <h2>"Your site: {own.name}"</h2>
+      <h2>"Your site: "<Isolated text={own.name}/></h2>
       if board.sites.first_where(it => it.id == own.id) is some(site) {
         <Reporting board={board} own={own} site={site}/>
       } else {

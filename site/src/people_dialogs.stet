@@ -2,10 +2,12 @@
 import editing { Draft }
 import widgets/dialog
 import widgets/toasts
+import ../../share/direction { isolated }
 import ../../src/people { Person }
 import ../../src/roles { Role }
 import ../../src/sites { ListedSite }
 import ./layout { Field }
+import ./typed_text { Isolated }
 
 pub table role_name(role: Role) -> Str {
   :observer => "Observer"
@@ -25,7 +27,7 @@ pub view InviteDialog(listed: List<ListedSite>, is_chair: Bool, on.close) {
         on.close()
       }
     >
-      <Field label="Their name" name="name" required autocomplete="off"/>
+      <Field label="Their name" name="name" dir="auto" required autocomplete="off"/>
       <Field label="Their email" name="email" type="email" required autocomplete="off"/>
       <label>
         "Their role"
@@ -54,7 +56,7 @@ pub view PostDialog(listed: List<ListedSite>, person: Person, on.close) {
   var draft = Draft.of(person.post)
 
   <dialog.Dialog aria-label="Post to a site" on.close={on.close()}>
-    <h2>"Post {person.name} to a site"</h2>
+    <h2>"Post "<Isolated text={person.name}/>" to a site"</h2>
     <form
       edits={edit @draft}
       key={person.id}
@@ -80,7 +82,7 @@ view SiteOptions(listed: List<ListedSite>) {
   <option value="">"Not posted"</option>
   for site in listed.sorted_by(it => it.details.name[..]) {
     <option value="{site.id}">
-      {site.details.name}
+      {isolated(site.details.name)}
       if site.details.is_retired { " (retired)" }
     </option>
   }

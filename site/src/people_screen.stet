@@ -3,12 +3,14 @@ import icons { Icon }
 import extra/data_table
 import widgets/dialog
 import widgets/menus
+import ../../share/direction { isolated }
 import ../../src/account
 import ../../src/people { Person }
 import ../../src/roles { Role }
 import ../../src/sites
 import ./layout { Layout }
 import ./people_dialogs { InviteDialog, PostDialog, role_name }
+import ./typed_text { Isolated }
 
 const columns = [
   data_table.column("name", "Name", also_shows: ["email"]),
@@ -42,7 +44,7 @@ view PeopleScreen() at "/people" in Layout {
         "name" => <NameCell person={person}/>
         "role" => "{role_name(person.role)}"
         "site_name" => {
-          if person.role is :observer { {person.site_name else "Not posted"} }
+          if person.role is :observer { <Isolated text={person.site_name else "Not posted"}/> }
         }
         else => <Actions person={person} is_chair={@is_chair} on.post={@posted_id = person.id}/>
       }
@@ -59,7 +61,7 @@ view PeopleScreen() at "/people" in Layout {
 
 view NameCell(person: Person) {
   <div>
-    <strong>{person.name}</strong>
+    <strong><Isolated text={person.name}/></strong>
     if person.is_invited { " " <span class="badge">"Invited"</span> }
     if person.is_disabled { " " <span class="badge danger">"Disabled"</span> }
     <div class="muted">{person.email}</div>
@@ -70,7 +72,7 @@ view Actions(person: Person, is_chair: Bool, on.post) {
   action change_role(role: Role) {
     skip if running
 
-    question = "Change {person.name}'s role to “{role_name(role)}”?"
+    question = "Change {isolated(person.name)}'s role to “{role_name(role)}”?"
     if await dialog.confirm(question, detail: powers(role), accept: "Change role") {
       await Server.people.set_role(person.id, role)
     }

@@ -10,6 +10,7 @@ import ../../src/evenings { EveningDetails }
 import ../../src/viewings { Plan, PlannedSite, SiteTimes }
 import ./evenings_screen { EveningFields }
 import ./layout { Layout }
+import ./typed_text { Isolated }
 import ./words
 
 view PlanScreen(date: Date) at "/evenings/{date}/plan" in Layout {
@@ -81,7 +82,7 @@ view TimesRow(site: PlannedSite, saved: SiteTimes, edit times: Draft<SiteTimes>)
 
   <li>
     <div>
-      <strong>{site.name}</strong>
+      <strong><Isolated text={site.name}/></strong>
       <small>
         {words.zone(site.zone)}
         if site.is_fixed {
@@ -111,7 +112,8 @@ view TimesRow(site: PlannedSite, saved: SiteTimes, edit times: Draft<SiteTimes>)
     // Only a silent site's times can be changed, and anyone can see them.
     if site.has_begun and not site.is_fixed {
       <p class="alert warning">
-        "{site.name} has begun. If you change its times, observers and visitors could tell that it hasn't reported."
+        <Isolated text={site.name}/>
+        " has begun. If you change its times, observers and visitors could tell that it hasn't reported."
       </p>
     }
   </li>

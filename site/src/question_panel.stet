@@ -2,8 +2,10 @@
 import icons { Icon }
 import widgets/dialog
 import widgets/toasts
+import ../../share/direction { isolated }
 import ../../src/questions { ShownQuestion }
 import ../../src/testimony { ShownReport }
+import ./typed_text { Isolated, SightingName }
 import ./words
 
 // This goes on a sighting's card.
@@ -22,14 +24,15 @@ view Exchange(report: ShownReport, question: ShownQuestion, now: Moment) {
   var is_entering = false
 
   <li>
-    <p class="question">{question.text}</p>
+    <p class="question" dir="auto">{question.text}</p>
     <small class="muted">{asked(question, now)}</small>
     if question.answer is some(answer) {
       verb = if @is_phoned_in { "Answer entered" } else { "Answered" }
-      <p class="answer">{answer.text}</p>
+      <p class="answer" dir="auto">{answer.text}</p>
       <div class="row">
         <small class="muted">
-          "{verb} by {answer.written_by} at {words.when(answer.answered_at, now)}"
+          "{verb} by "<Isolated text={answer.written_by}/>
+          " at {words.when(answer.answered_at, now)}"
         </small>
         if answer.needs_reading { <span class="badge warning">"Unread"</span> }
       </div>
@@ -54,20 +57,23 @@ view Exchange(report: ShownReport, question: ShownQuestion, now: Moment) {
 }
 
 fn asked(question: ShownQuestion, now: Moment) -> Text {
-  "Asked by {question.asked_by else "the committee"} at {words.when(question.asked_at, now)}"
+  asker = isolated(question.asked_by else "the committee")
+  "Asked by {asker} at {words.when(question.asked_at, now)}"
 }
 
 view AnswerDialog(report: ShownReport, question: ShownQuestion, on.close) {
   <dialog.Dialog aria-label="Enter an answer" on.close={on.close()}>
-    <h2>"What did {report.witness} say?"</h2>
-    <p class="question">{question.text}</p>
+    <h2>"What did "<Isolated text={report.witness}/>" say?"</h2>
+    <p class="question" dir="auto">{question.text}</p>
     <form
       on.submit={
         await Server.questions.answer(report.id, question.number, form)
         on.close()
       }
     >
-      <div><label>"Their answer" <textarea name="text" rows="3" required></textarea></label></div>
+      <div>
+        <label>"Their answer" <textarea name="text" rows="3" dir="auto" required></textarea></label>
+      </div>
       <p class="muted">"It will say that you entered it, and can't be changed."</p>
       <footer>
         <button type="button" on.click={on.close()}>"Cancel"</button>
@@ -92,14 +98,18 @@ pub view AskButton(report: ShownReport) {
 
 view AskDialog(report: ShownReport, on.close) {
   <dialog.Dialog aria-label="Ask a question" on.close={on.close()}>
-    <h2>"{report.witness}'s sighting at {report.site_name}"</h2>
+    <h2><SightingName report={report}/></h2>
     <form
       on.submit={
         await Server.questions.ask(report.id, form)
         on.close()
       }
     >
-      <div><label>"Your question" <textarea name="text" rows="3" required></textarea></label></div>
+      <div>
+        <label>
+          "Your question" <textarea name="text" rows="3" dir="auto" required></textarea>
+        </label>
+      </div>
       <p class="muted">
         if report.relayed_by is none {
           "The witness will read it without your name."
@@ -128,9 +138,9 @@ pub view WaitingQuestions(shown: List<ShownReport>, now: Moment) {
 
 view WaitingQuestion(report: ShownReport, question: ShownQuestion, now: Moment) {
   <article class="card stack waiting">
-    <h2>"A question about your sighting at {report.site_name}"</h2>
+    <h2>"A question about your sighting at "<Isolated text={report.site_name}/></h2>
     <div>
-      <p class="question">{question.text}</p>
+      <p class="question" dir="auto">{question.text}</p>
       <small class="muted">{asked(question, now)}</small>
     </div>
     <form
@@ -142,7 +152,7 @@ view WaitingQuestion(report: ShownReport, question: ShownQuestion, now: Moment) 
       <div>
         <label>
           "Your answer to question {question.number}"
-          <textarea name="text" rows="2" required></textarea>
+          <textarea name="text" rows="2" dir="auto" required></textarea>
         </label>
         <small class="muted">"Only the committee will read it, and it can't be changed."</small>
       </div>
@@ -175,9 +185,9 @@ pub view UnansweredQuestions(shown: List<ShownReport>) {
       for report in shown.reversed() {
         for question in report.questions if question.answer is none {
           <li>
-            "{report.witness} at {report.site_name}"
+            <Isolated text={report.witness}/>" at "<Isolated text={report.site_name}/>
             if report.withdrawn_by is not none { " (withdrawn)" }
-            ": {question.text}"
+            ": "<Isolated text={question.text}/>
           </li>
         }
       }

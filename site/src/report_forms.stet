@@ -5,6 +5,7 @@ import locale
 import time { TimeOfDay }
 import widgets/dialog
 import widgets/toasts
+import ../../share/direction { isolated }
 import ../../src/board { Board, SiteLine }
 import ../../src/records { Aid, Finding, SiteId }
 import ../../src/reports
@@ -51,13 +52,13 @@ pub view RelayDialog(board: Board, on.close) {
             <option value="">"Choose a site"</option>
             for site in board.sites {
               <option value="{site.id}" disabled={site.status is some(:to_come)}>
-                {site.name}
+                {isolated(site.name)}
               </option>
             }
           </select>
         </label>
       </div>
-      <Field label="Witness's name" name="witness" required autocomplete="off"/>
+      <Field label="Witness's name" name="witness" dir="auto" required autocomplete="off"/>
       <FindingFields finding={edit @draft} question="What did they see?" clear_from={@clear_from}/>
       <p class="muted">"If it's a sighting, another member will have to review it."</p>
       <footer>
@@ -128,7 +129,12 @@ view FindingFields(edit finding: Draft<Finding>, question: Str, clear_from: Time
   <div>
     <label>
       "Notes"
-      <textarea name="note" rows="2" placeholder={note_prompt(@finding.seen.is_on())}></textarea>
+      <textarea
+        name="note"
+        rows="2"
+        dir="auto"
+        placeholder={note_prompt(@finding.seen.is_on())}
+      ></textarea>
     </label>
   </div>
 }

@@ -8,6 +8,7 @@ import ../../src/testimony { ShownReport }
 import ./question_panel { QuestionList }
 import ./review_panel { ReviewPanel }
 import ./statuses { StatusBadge }
+import ./typed_text { Isolated }
 import ./words
 
 pub table aid_name(aid: Aid) -> Str {
@@ -39,7 +40,7 @@ view SightingCard(report: ShownReport, now: Moment) {
   <article class="card stack sighting" class.withdrawn={report.withdrawn_by is not none}>
     <div class="row">
       <div>
-        <h3>{report.site_name}</h3>
+        <h3><Isolated text={report.site_name}/></h3>
         <Byline report={report} now={now}/>
       </div>
       <div class="end"><Withdrawal report={report}/></div>
@@ -50,7 +51,7 @@ view SightingCard(report: ShownReport, now: Moment) {
     if report.is_outside_viewing {
       <p class="alert warning">"That's outside the site's viewing time."</p>
     }
-    if not report.note.is_blank() { <blockquote>{report.note}</blockquote> }
+    if not report.note.is_blank() { <blockquote dir="auto">{report.note}</blockquote> }
     <QuestionList report={report} now={now}/>
     <ReviewPanel report={report}/>
   </article>
@@ -80,11 +81,11 @@ view ReportLines(shown: List<ShownReport>, now: Moment) {
     for report in shown {
       <li class.withdrawn={report.withdrawn_by is not none}>
         <div class="row">
-          <strong class="claim">{report.site_name}</strong>
+          <strong class="claim"><Isolated text={report.site_name}/></strong>
           <span class="end"><StatusBadge status={status_of(report.finding)}/></span>
         </div>
         <Byline report={report} now={now}/>
-        if not report.note.is_blank() { <blockquote>{report.note}</blockquote> }
+        if not report.note.is_blank() { <blockquote dir="auto">{report.note}</blockquote> }
         <Withdrawal report={report}/>
       </li>
     }
@@ -93,9 +94,9 @@ view ReportLines(shown: List<ShownReport>, now: Moment) {
 
 view Byline(report: ShownReport, now: Moment) {
   <p class="muted byline">
-    "{report.witness}, received {words.when(report.received_at, now)}"
+    <Isolated text={report.witness}/>", received {words.when(report.received_at, now)}"
     if report.decisions_before > 0 { ", after the decision" }
-    if report.relayed_by is some(member) { ", phoned in to {member}" }
+    if report.relayed_by is some(member) { ", phoned in to "<Isolated text={member}/> }
   </p>
   if report.witness_email is some(email) { <p class="muted sender">"Sent by {email}"</p> }
 }
@@ -114,7 +115,7 @@ view Withdrawal(report: ShownReport) {
   }
 
   if report.withdrawn_by is some(name) {
-    <p><span class="badge">"Withdrawn by {name}"</span></p>
+    <p><span class="badge"><span>"Withdrawn by "<Isolated text={name}/></span></span></p>
   } else if report.may_withdraw {
     <p>
       <button

@@ -8,6 +8,7 @@ import ../../src/records { Opinion }
 import ../../src/reviews
 import ../../src/testimony { ShownReport }
 import ./question_panel { AskButton }
+import ./typed_text { Isolated, SightingName }
 import ./verdict_panel { VerdictButton, VerdictLines }
 
 pub view ReviewPanel(report: ShownReport) {
@@ -19,14 +20,15 @@ pub view ReviewPanel(report: ShownReport) {
       for i, review in report.reviews key i {
         <li>
           <span class="status {tone(review.details.opinion)}">
-            "{review.reviewer} {verb(review.details.opinion)}"
+            <span><Isolated text={review.reviewer}/>" {verb(review.details.opinion)}"</span>
           </span>
           if not review.details.reason.is_blank() {
-            <span class="muted">{review.details.reason}</span>
+            <span class="muted" dir="auto">{review.details.reason}</span>
           }
           for j, earlier in review.earlier key j {
             <small class="muted">
-              "Until {locale.date_time(earlier.replaced_at)}: {choice(earlier.opinion)}. {earlier.reason}"
+              "Until {locale.date_time(earlier.replaced_at)}: {choice(earlier.opinion)}. "
+              <Isolated text={earlier.reason}/>
             </small>
           }
         </li>
@@ -82,7 +84,7 @@ view ReviewDialog(report: ShownReport, on.close) {
   var answers_shown = answers_on(report)
 
   <dialog.Dialog aria-label="Review a sighting" on.close={on.close()}>
-    <h2>"{report.witness}'s sighting at {report.site_name}"</h2>
+    <h2><SightingName report={report}/></h2>
     <form
       edits={edit @draft}
       key={report.id.number}
@@ -101,7 +103,9 @@ view ReviewDialog(report: ShownReport, on.close) {
         }
       </fieldset>
       <div>
-        <label>"Your reasons" <textarea rows="3" value={edit @draft.reason}></textarea></label>
+        <label>
+          "Your reasons" <textarea rows="3" dir="auto" value={edit @draft.reason}></textarea>
+        </label>
       </div>
       <p class="muted">"Only the committee sees reviews."</p>
       <footer>

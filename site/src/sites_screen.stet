@@ -5,8 +5,10 @@ import icons { Icon }
 import extra/data_table
 import widgets/combobox
 import widgets/dialog
+import ../../share/direction { isolated }
 import ../../src/sites { ListedSite, SiteDetails }
 import ./layout { Field, Layout }
+import ./typed_text { Isolated }
 import ./words
 
 const columns = [
@@ -48,7 +50,7 @@ view SitesScreen() at "/sites" in Layout {
 view SiteCell(site: ListedSite, field: Str, on.edit) {
   match field {
     "details.name" => {
-      <strong>{site.details.name}</strong>
+      <strong><Isolated text={site.details.name}/></strong>
       if site.details.is_retired { " " <span class="badge">"Retired"</span> }
     }
     "details.zone" => "{words.zone(site.details.zone)}"
@@ -56,7 +58,7 @@ view SiteCell(site: ListedSite, field: Str, on.edit) {
       if site.observers.is_empty() {
         <a href="/people">"Post an observer"</a>
       } else {
-        {site.observers.join(", ")}
+        {site.observers.map(name => isolated(name)).join(", ")}
       }
     }
     else => <button class="small" aria-label="Edit {site.details.name}" on.click={on.edit()}>
@@ -84,7 +86,13 @@ view SiteDialog(site: ListedSite?, on.close) {
         on.close()
       }
     >
-      <Field label="Name" value={edit @draft.name} placeholder="Signal Hill, Cape Town" required/>
+      <Field
+        label="Name"
+        value={edit @draft.name}
+        dir="auto"
+        placeholder="Signal Hill, Cape Town"
+        required
+      />
       <ZoneField zone={edit @draft.zone}/>
       if site is not none {
         <label><input type="checkbox" checked={edit @draft.is_retired}/>"Retired"</label>

@@ -1,5 +1,6 @@
 // The banner at the top of a board, which says what the evening is waiting for.
 import locale
+import ../../share/direction { isolated }
 import ../../src/board { Board, SiteLine }
 import ./words
 
@@ -49,5 +50,5 @@ fn last_report(site: SiteLine, now: Moment) -> Text {
   }
 
   (due, left) = (words.when(site.due_at, now), locale.duration(site.due_at - now))
-  "The last site is {site.name}, which{begins} has until {due} to report. That's in {left}."
+  "The last site is {isolated(site.name)}, which{begins} has until {due} to report. That's in {left}."
 }

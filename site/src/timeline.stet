@@ -1,7 +1,9 @@
 // The evening as it moves from east to west, with a bar for each site's viewing time.
 import locale
+import ../../share/direction { isolated }
 import ../../src/board { Board, SiteLine }
 import ./statuses { StatusBadge }
+import ./typed_text { Isolated }
 import ./words
 
 // The stretch of time that's drawn, which begins and ends on the hour by the reader's clock.
@@ -88,7 +90,7 @@ pub view Timeline(board: Board) {
 view SiteRow(site: SiteLine, scale: Scale, now: Moment, is_live: Bool) {
   <li class="line tone-{site.status?.name else "sealed"}">
     <div class="site">
-      <strong>{site.name}</strong>
+      <strong><Isolated text={site.name}/></strong>
       <small class="muted">"{locale.time(site.starts)} – {locale.time(site.ends)} site time"</small>
     </div>
     <div class="track" aria-hidden="true">
@@ -114,7 +116,9 @@ view SiteRow(site: SiteLine, scale: Scale, now: Moment, is_live: Bool) {
         <span class="timing muted">{timing(site, now)}</span>
       }
       if site.status is some(:overdue) and not site.observers.is_empty() {
-        <span class="chase muted">"Ask {locale.list(site.observers, :disjunction)}"</span>
+        <span class="chase muted">
+          "Ask {locale.list(site.observers.map(name => isolated(name)), :disjunction)}"
+        </span>
       }
     </div>
   </li>

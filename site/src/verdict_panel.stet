@@ -5,6 +5,7 @@ import widgets/dialog
 import ../../src/records { Verdict }
 import ../../src/testimony { ShownReport }
 import ../../src/verdicts
+import ./typed_text { SightingName }
 import ./words
 
 pub view VerdictLines(report: ShownReport) {
@@ -36,7 +37,7 @@ view VerdictDialog(report: ShownReport, on.close) {
   var draft = Draft.of(report.verdict)
 
   <dialog.Dialog aria-label="Record a verdict" on.close={on.close()}>
-    <h2>"{report.witness}'s sighting at {report.site_name}"</h2>
+    <h2><SightingName report={report}/></h2>
     <form
       edits={edit @draft}
       key={report.id.number}
