@@ -22,7 +22,7 @@ fn post_observers(chair: TestClient, site_id: SiteId, names: [Text]) {
 fn check_reaches(tab: BrowserTab, row: Str, names: [Text]) {
   if tab.count(css("{row} button")) > 0 { tab.click(css("{row} button")) }
   expect names.all(name => tab.has_text(css("{row} .chase"), name))
-  for target in ["html", row, "{row} .chase > span"] {
+  for target in ["html", row, "{row} span:is(.chase, .chase > *)"] {
     expect not tab.overflows_horizontally(css(target))
   }
 }
@@ -82,4 +82,13 @@ test "on a 390 by 844 phone, an overdue site with three observers can be read" {
 
 test "at 1280 by 800, four whole sites show though three are overdue with four observers each" {
   play(() => check_desktop(observers))
+}
+
+// A name may be short, in the widest letters, in Arabic, or as long as is allowed with no space.
+test "both layouts hold however many observers a site has, and whatever they're called" {
+  set_time_limit(3m)
+  (count, stem) = (each(1, 2, 30), each("Al", "W".repeat(11), "عبد الرحمن بن محمد", "x".repeat(97)))
+  names = List.filled_by(count, i => "{stem}{i.zero_pad(2)}")
+  is_phone = each(false, true)
+  play(() => if is_phone { check_phone(names) } else { check_desktop(names) })
 }
