@@ -22,7 +22,7 @@ fn post_observers(chair: TestClient, site_id: SiteId, names: [Text]) {
 fn check_reaches(tab: BrowserTab, row: Str, names: [Text]) {
   if tab.count(css("{row} button")) > 0 { tab.click(css("{row} button")) }
   expect names.all(name => tab.has_text(css("{row} .chase"), name))
-  for target in ["html", row, "{row} span:is(.chase, .chase > *)"] {
+  for target in ["html", row, "{row} .chase > span"] {
     expect not tab.overflows_horizontally(css(target))
   }
 }

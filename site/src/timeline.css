@@ -2,7 +2,7 @@ ol { margin: 0; padding: 0; list-style: none }
 
 .line {
   display: grid;
-  grid-template: "site track standing" / 14rem 1fr 15rem;
+  grid-template: "site track standing" 1fr "site track chase" auto / 14rem 1fr 15rem;
   column-gap: 1rem;
   border-bottom: 1px solid var(--border);
 }
@@ -12,6 +12,14 @@ ol { margin: 0; padding: 0; list-style: none }
 .standing { grid-area: standing; gap: 0.15rem }
 .timing, .chase { font-size: 0.8rem }
 .timing:empty { display: none }
+
+/* Whom to ask has a row of its own, so that no list can take the width that a site's name needs. */
+.chase { grid-area: chase; display: flex; flex-wrap: wrap; column-gap: 0.3em; align-items: baseline; min-width: 0; padding-bottom: 0.55rem }
+.chase > span { min-width: 0; overflow-wrap: anywhere }
+.chase button { flex: none; font-size: inherit }
+.chase.cut { flex-wrap: nowrap }
+.chase.cut > span { overflow: hidden; text-overflow: ellipsis; white-space: nowrap }
+.standing:has(+ .chase) { padding-bottom: 0.15rem }
 
 .track { grid-area: track; position: relative; min-height: 1.5rem }
 .track > * { position: absolute }
@@ -39,8 +47,8 @@ ol { margin: 0; padding: 0; list-style: none }
 }
 
 @media (width < 56rem) {
-  .line { grid-template: "site standing" "track track" / 1fr auto; column-gap: 0.5rem }
-  .site, .standing { padding-bottom: 0.25rem }
+  .line { grid-template: "site standing" "chase chase" "track track" / 1fr auto; column-gap: 0.5rem }
+  .site, .standing, .chase { padding-bottom: 0.25rem }
   .standing { justify-items: end }
   .tick:nth-child(odd):not(:only-child) { visibility: hidden }
   .window { top: calc(50% - 0.35rem); height: 0.7rem }

@@ -115,13 +115,38 @@ view SiteRow(site: SiteLine, scale: Scale, now: Moment, is_live: Bool) {
       if is_live or site.status is some(:clear | :cloud | :not_accepted) {
         <span class="timing muted">{timing(site, now)}</span>
       }
-      if site.status is some(:overdue) and not site.observers.is_empty() {
-        <span class="chase muted">
-          "Ask {locale.list(site.observers.map(name => isolated(name)), :disjunction)}"
-        </span>
-      }
     </div>
+    if site.status is some(:overdue) and not site.observers.is_empty() {
+      <WhomToAsk observers={site.observers}/>
+    }
   </li>
+}
+
+// About as many letters of observers' names as fit on one line beside the timeline.
+const room_for_names = 26
+
+// A long list is cut to one line until it's pressed, so that it can't push other sites off the
+// screen.
+view WhomToAsk(observers: List<Text>) {
+  var is_open = false
+  live is_long = observers.size > 3 or observers.sum(name => name.char_count()) > room_for_names
+  live is_cut = @is_long and not @is_open
+  live names = observers.map(name => isolated(name))
+
+  <div class="chase muted" class.cut={@is_cut}>
+    <span>"Ask {locale.list(if @is_cut { @names[..1] } else { @names }, :disjunction)}"</span>
+    if @is_long {
+      <button class="link" aria-expanded={@is_open} on.click={@is_open = not @is_open}>
+        if @is_open {
+          "Show less"
+        } else if observers.size == 1 {
+          "in full"
+        } else {
+          "or {observers.size - 1} more"
+        }
+      </button>
+    }
+  </div>
 }
 
 fn timing(site: SiteLine, now: Moment) -> Text {
