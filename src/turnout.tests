@@ -194,3 +194,19 @@ test "on a 390 by 844 phone, all of a row can be read without scrolling sideways
     }
   })
 }
+
+test "on that phone, an evening's row has a line for each column, whether or not it's decided" {
+  play(() => {
+    chair = plan_tonight()
+    (is_decided, has_next) = (each(false, true), each(false, true))
+    if has_next { chair.send(Server.evenings.plan(days_later(29), shawwal)) }
+    wait_until("11:45")
+    if is_decided { chair.send(publishing(chair)) }
+    tab = each(copy chair, anonymous()).open_tab("/evenings")
+    tab.resize(390, 844)
+    cells = tab.bounding_boxes(css("tbody td"))
+    for i in 1..cells.size {
+      expect cells[i].x == cells[0].x and cells[i].y >= cells[i - 1].y + cells[i - 1].height
+    }
+  })
+}
