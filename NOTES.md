@@ -73,7 +73,7 @@
 - The chair chooses one of two rulings, and writes a statement. The month's first day is the day after the evening, or else the old month completes thirty days and it's the day after that.
 - Under its ruling, each decision lists the sites that had standing sightings, with how many were accepted, how many weren't, and the reasons. A count of zero is left out, as in "1 sighting not accepted (Description didn't fit)". If none was accepted, even because none was claimed, it says "No sighting was accepted." A decision from before there were verdicts has neither, and only the committee's tally for it counts verdicts. Correcting it takes verdicts.
 - Every name, note, question, answer, reason and statement runs in the direction of its own first letter, wherever it's typed or shown, and leaves the words around it in order. One of several lines has one direction throughout. The app's own words stay English.
-- At 1280 by 800, the committee's undecided board with one alert shows four whole sites. On a 390 by 844 phone, an observer needn't scroll to send a clear sky or cloud, to see which evening their form is for, or to see a waiting question. So on a phone their form comes above the banner. On that phone, a row in the list of evenings needs no sideways scrolling.
+- At 1280 by 800, the committee's undecided board with one alert shows four whole sites. On a 390 by 844 phone, an observer needn't scroll to send a clear sky or cloud, to see which evening their form is for, or to see a waiting question. So on a phone their form comes above the banner. On that phone, a row in the list of evenings needs no sideways scrolling, and is laid out the same whether or not it's decided.
 - However many observers an overdue site has, those four sites still show, and on that phone its name and viewing time can be read. A long list of whom to ask is cut to its first name, as in "Ask Aisha Bello or 2 more", and one press shows it all.
 - The list of evenings has a Reports column, as in "2 of 3 sites reported, 1 sighting accepted". The total is the sites with viewing times. A site has reported if any report stands there, sent or phoned in. Each standing sighting that's accepted is counted, and with none that part is left out. Until a site's viewing time has begun it reads "3 sites planned", and with no viewing times, "No sites yet".
 - That column tells each person only what their board does. The committee's goes by the present reports and verdicts, an observer's by the present reports and the published verdicts, and a visitor's by the newest decision alone. Before the decision, an observer has counts only while no site but their own has begun. While a site that has begun is sealed from someone, they read "3 sites planned, reports sealed".

@@ -47,7 +47,7 @@ view EveningsScreen() at "/evenings" in Layout {
         "turnout.stage" => "{words.turnout(row.turnout)}"
         else => {
           if row.ruling is some(ruling) {
-            {words.first_date(row.date, ruling)}
+            <span class="badge first-day">{words.first_date(row.date, ruling)}</span>
           } else {
             <span class="badge">"Not decided yet"</span>
           }
