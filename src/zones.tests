@@ -1,4 +1,5 @@
 // Correcting a site's time zone. Times are UTC.
+import tasks
 import test_tabs { css }
 import time { Date }
 import tzdata
@@ -8,7 +9,7 @@ import server/two_worlds
 import ./access { sign_in_route }
 import ./account { signed_in }
 import ./board
-import ./committee { jakarta, lagos, los_angeles, plan_tonight, wait_until }
+import ./committee { jakarta, lagos, los_angeles, member, plan_tonight, wait_until }
 import ./decisions { publishing }
 import ./evenings { days_later, shawwal, tonight }
 import ./main { play }
@@ -120,6 +121,23 @@ test "correcting a zone doesn't show a visitor or another observer whether the s
     },
     except: [sign_in_route],
   )
+}
+
+test "when a zone and a viewing time are edited at once, the new time goes by the new zone" {
+  play(() => {
+    (chair, maryam) = (plan_tonight(), member("maryam"))
+    simulate(only: [], () => {
+      _ = tasks.map_index(2, i => {
+        if i == 0 {
+          set_zone(chair, lagos, "UTC")
+        } else {
+          set_times(maryam, lagos, "19:05", "19:50")
+        }
+      })
+
+      expect viewing_of(lagos) == "19:05 to 19:50"
+    })
+  })
 }
 
 // ## Any run of corrections
