@@ -36,7 +36,7 @@
 
 ## Other rules that a user would notice
 - Nobody joins by themselves. The committee invites them by email.
-- Nobody can take, or be invited by, a name that someone else has, even someone who is disabled. Capitals, spaces and characters that don't show, such as U+2800, make no difference, and I, ı, İ and i are one letter. A witness's name is compared in the same way. Saved names that have come to match are kept, and those people and sites work as before. A chair who is added by ADMIN_EMAIL begins as "The chair", with a number if that's taken.
+- Nobody can take, or be invited by, a name that someone else has, even someone who is disabled. Capitals, spaces and characters that don't show, such as U+2800, make no difference, and I, ı, İ and i are one letter. A witness's name is compared in the same way. Saved names that have come to match are kept, and such a site can still be edited. A chair who is added by ADMIN_EMAIL begins as "The chair", with a number if that's taken.
 - A name of a person, a site or a witness is refused if nothing in it shows, as with only U+3164, U+200F or U+2800. So is a question, an answer or a statement. Such text that's already saved stays.
 - An observer is posted to one site at a time, so one who is moved sees the new site's reports in place of the old one's. They can still read and withdraw their own. Someone who is disabled loses their post. So does someone who joins the committee, since they can then read every report.
 - An evening can be planned from yesterday to two years ahead. There's one to a date, and its date can't be changed. It can be deleted until it has a report or a decision, and its month, year and time allowed can be edited until it has a decision.
@@ -49,7 +49,7 @@
 - A site is overdue once its viewing time has ended, the evening's time allowed (15 minutes unless it's changed) has passed, and it has no report that stands.
 - "The last site" is the one that's due latest, among those that aren't overdue and either haven't reported or could still see the crescent. For an observer or a visitor, a sealed site counts until it's due.
 - A site may report before its viewing time ends. The board and the chair are then told that it could still see the crescent, and so is a visitor if the decision is published by then. That goes for a clear sky, cloud and "Sighting not accepted".
-- Both forms say from when, by the site's clock, a clear sky can be reported, until it's too late to report, and so does the refusal of an earlier one. One that an earlier release took sooner still counts.
+- While a site's reports are taken, both forms say from when, by its clock, a clear sky can be reported, and so does the refusal of an earlier one. One that an earlier release took sooner still counts.
 - Reports are taken until two days after the site's viewing time ends.
 - An observer has one report standing in an evening, even if they're moved to another site. To change it, they withdraw it and report again. They can send ten in an evening, counting those that they've withdrawn, and after that have to phone the committee.
 - A sighting can't be timed in the future. One that's timed outside the viewing time is taken, and flagged.
@@ -72,9 +72,9 @@
 - Publishing is also stopped if any report, review or verdict has changed since the chair's screen showed them. The chair can then press again.
 - The chair chooses one of two rulings, and writes a statement. The month's first day is the day after the evening, or else the old month completes thirty days and it's the day after that.
 - Under its ruling, each decision lists the sites that had standing sightings, with how many were accepted, how many weren't, and the reasons. A count of zero is left out, as in "1 sighting not accepted (Description didn't fit)". If none was accepted, even because none was claimed, it says "No sighting was accepted." A decision from before there were verdicts has neither, and only the committee's tally for it counts verdicts. Correcting it takes verdicts.
-- Every name, note, question, answer, reason and statement runs in the direction of its own first letter, wherever it's typed or shown, and leaves the words around it in order. One of several lines has one direction throughout. The app's own words stay English.
+- Every name, note, question, answer, reason and statement runs in the direction of its own first letter, wherever it's typed or shown, and leaves the words around it in order. A text that has several lines keeps that direction throughout. The app's own words stay English.
 - At 1280 by 800, the committee's undecided board with one alert shows four whole sites. On a 390 by 844 phone, an observer needn't scroll to send a clear sky or cloud, to see which evening their form is for, or to see a waiting question. So on a phone their form comes above the banner. On that phone, a row in the list of evenings needs no sideways scrolling, and is laid out the same whether or not it's decided.
-- However many observers an overdue site has, those four sites still show, and on that phone its name and viewing time can be read. A long list of whom to ask is cut to its first name, as in "Ask Aisha Bello or 2 more", and one press shows it all.
+- However many observers an overdue site has, those four sites still show, and on that phone its name and viewing time can be read. A long list of whom to ask is cut to one observer, as in "Ask Aisha Bello or 2 more", and one press shows it all.
 - The list of evenings has a Reports column, as in "2 of 3 sites reported, 1 sighting accepted". The total is the sites with viewing times. A site has reported if any report stands there, sent or phoned in. Each standing sighting that's accepted is counted, and with none that part is left out. Until a site's viewing time has begun it reads "3 sites planned", and with no viewing times, "No sites yet".
 - That column tells each person only what their board does. The committee's goes by the present reports and verdicts, an observer's by the present reports and the published verdicts, and a visitor's by the newest decision alone. Before the decision, an observer has counts only while no site but their own has begun. While a site that has begun is sealed from someone, they read "3 sites planned, reports sealed".
 - A visitor's page catches up every 15 seconds, and a signed-in one within about two.
