@@ -24,7 +24,7 @@ They go by the viewing times as they were saved. Converting those from a site's 
 - An observer sends at most ten reports in an evening, and only one of those stands at a time, even at different sites. Neither limit covers phoned-in reports, so a witness who both phones and sends a sighting can be counted twice.
 - Nobody takes a name that's in use, and only the committee sets someone else's (4). Which spellings count as the same name is only tested.
 - No new name, question, answer or statement is saved unless one of its characters shows. Which characters show is only tested.
-- Only the committee reviews, each as themselves. Nobody reviews a sighting that they sent or entered, one whose witness has their present name, or a phoned-in one whose witness has the name that they had then (6). That goes by accounts and names, so it doesn't stop a member who uses a second account or another name (see NOTES.md).
+- Only the committee reviews, each as themselves. Nobody reviews a sighting that they sent or entered, one whose witness has their present name, or a phoned-in one whose witness has the name that they had then (6). That goes by accounts and names, so it doesn't stop a member who uses a second account or another name.
 - Only the committee puts a question, as themselves, and only to a sighting that stands. It's answered at most once, while the sighting stands, by its witness, or by a member if it was phoned in. Both say who wrote them and when, and neither is ever edited or erased (12).
 - Only a chair records or changes a verdict, on a sighting that stands and has a review (14). That may be the chair's own sighting. A verdict can be replaced, but not removed.
 - Only a chair publishes, under their own name. An evening gets no first decision until one of its sites has begun its viewing time (7).
@@ -33,7 +33,7 @@ They go by the viewing times as they were saved. Converting those from a site's 
 - A decision or a mark as read is never edited or erased. A review can be replaced, but not removed. The old one is kept if there's been a decision since the sighting came (10).
 - Only the committee changes sites, postings and plans. A report fixes its site's viewing times and stops the evening from being deleted, and a decision fixes the whole evening's plan.
 - A viewing time is saved as the instants that its site times have in the site's zone. That zone changes only if each viewing time that still takes reports then agrees with it (18). Times that an earlier release left out of step with a corrected zone stay as they are.
-- Correcting a zone moves just the viewing times that haven't begun, on undecided evenings, whatever has been reported (19). That it's refused at just the right times, with or without a report, and from when the refusal says to try again, are only tested.
+- Correcting a zone moves just the viewing times that haven't begun, on undecided evenings, whatever has been reported (3). That it's refused at just the right times, with or without a report, and from when the refusal says to try again, are only tested.
 - An evening's first decision saves each observing site's name, and a correction saves the same ones (11). A decision from an earlier release has no names, so its evening follows a rename until it's next corrected, which fixes them as they are then.
 
 **Proved of what people do,** whenever it succeeds.
