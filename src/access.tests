@@ -2,20 +2,25 @@ import calls { Edit, ExportCall, Seen }
 import server/access_test { Customer }
 import server/scenarios { TestClient, anonymous }
 import server/two_worlds
-import ./account { signed_in }
-import ./committee { jakarta, lagos, member, plan_tonight, wait_until }
-import ./decisions { publishing }
-import ./evenings { days_later, shawwal, tonight }
-import ./main { play }
-import ./people { Post, invited, observer_at }
-import ./questions { answers_for, move_to_lagos, put_question }
-import ./records { Note, Verdict }
-import ./reports { report_id, seen_at, send_report }
-import ./reviews { ReviewDetails, give_review }
-import ./sites { add_site }
-import ./verdicts { give_verdict }
-import ./viewings { set_times }
+import ./account
+import ./actions {
+  add_site, give_review, give_verdict, move_to_lagos, publishing, put_question, report_id, seen_at,
+  send_report, set_times,
+}
 import ./board
+import ./committee {
+  days_later, invited, jakarta, lagos, member, observer_at, plan_tonight, shawwal, sign_in_route,
+  signed_in, tonight, wait_until,
+}
+import ./evenings
+import ./main { play }
+import ./people { Post }
+import ./questions
+import ./records { Note, Verdict }
+import ./reports
+import ./reviews { ReviewDetails }
+import ./screens { answers_for }
+import ./verdicts
 
 with scenarios
 
@@ -163,10 +168,6 @@ fn decide_other_evenings(chair: TestClient, siti: TestClient) {
   wait_until("22:00")
   for date in [yesterday, tomorrow] { chair.send(publishing(chair, date: date)) }
 }
-
-// The outsider's wrong passwords get this route to stall, and the random token that it then gives
-// differs between the two runs. It reads none of the app's tables.
-pub const sign_in_route = "POST /_calls/account/sign_in"
 
 // Makes the calls that would give Jakarta's report away, if any did.
 fn probe(bilal: TestClient) {

@@ -1,19 +1,20 @@
 import test_tabs { BrowserTab, css, open_tab }
 import server/scenarios { anonymous, becomes_true, kill, move_clock, start, wait }
-import ./board { headline, statuses, tally }
-import ./committee { jakarta, lagos, member, plan_jakarta, plan_tonight, wait_until }
-import ./decisions { publishing }
-import ./evenings { days_later, shawwal, tonight }
+import ./actions {
+  change_name, edit_site, give_answer, give_review, give_verdict, mark_as_read, publishing,
+  put_question, report_id, seen_at, send_report, set_times,
+}
+import ./board
+import ./committee {
+  days_later, jakarta, lagos, member, observer_at, plan_jakarta, plan_tonight, shawwal, tonight,
+  wait_until,
+}
+import ./evenings
 import ./main { play }
-import ./names { change_name }
-import ./people { observer_at }
-import ./questions { give_answer, put_question }
+import ./questions
 import ./records { Finding, Ruling, Verdict }
-import ./reports { report_id, seen_at, send_report }
-import ./reviews { give_review, mark_as_read }
-import ./sites { edit_site }
-import ./verdicts { give_verdict }
-import ./viewings { set_times }
+import ./reports
+import ./screens { findings, headline, statuses, tally }
 
 with scenarios, test_tabs
 
@@ -114,10 +115,6 @@ test "the announcement has the warning that the chair had about a site's report,
 }
 
 // ## What the committee found
-
-pub fn findings(tab: BrowserTab, within: Str = ".sky") -> List<Text> {
-  tab.texts(css("{within} .findings p, {within} .findings li"))
-}
 
 test "the announcement counts each site's verdicts, with the reasons, and leaves out the rest" {
   play(() => {

@@ -3,24 +3,16 @@ import test_tabs { BrowserTab, css, open_blank_tab, open_tab }
 import time
 import tzdata
 import server/scenarios { anonymous, becomes_true, wait }
-import ./account { signed_in }
-import ./committee { jakarta, lagos, plan_tonight, wait_until }
-import ./evenings { EveningDetails, days_later, shawwal, tonight }
+import ./actions { MinutesAfterNoon, ViewingMinutes, add_site, report_id, set_times }
+import ./committee {
+  days_later, jakarta, lagos, observer_at, plan_tonight, shawwal, signed_in, tonight, wait_until,
+}
+import ./evenings { EveningDetails }
 import ./main { play }
-import ./people { observer_at }
-import ./reports { report_id }
-import ./sites { SiteDetails, add_site }
-import ./viewings { set_times }
+import ./screens { headline, statuses, tally }
+import ./sites { SiteDetails }
 
 with scenarios
-
-pub fn statuses(tab: BrowserTab) -> List<Text> { tab.texts(css(".timeline .badge")) }
-
-// The counts of sightings that are accepted, claimed and not accepted, and then of clear skies,
-// cloud, overdue, watching and still to come.
-pub fn tally(tab: BrowserTab) -> Text { tab.texts(css(".tally .count")).join(" ") }
-
-pub fn headline(tab: BrowserTab) -> Text { tab.texts(css(".headline")).join(" ") }
 
 test "the board shows who is overdue, who is still to come, and when the last could report"
     with test_tabs {
@@ -122,10 +114,6 @@ test "while one evening ends in the west and the next begins in the east, each o
     expect office.send(Server.board.nearest())?.date == june_5
   })
 }
-
-// Viewing begins between noon and 3 in the morning, and lasts up to six hours.
-pub type MinutesAfterNoon = Int where 0 <= it < 900
-pub type ViewingMinutes = Int where 1 <= it <= 360
 
 test "wherever and whenever a site looks, the front page is on that evening until it's due" (
   zone_pick: u16,

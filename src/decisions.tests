@@ -2,39 +2,18 @@ import calls { ExportCall }
 import tasks
 import test_tabs { BrowserTab, css }
 import server/scenarios { TestClient, anonymous, becomes_true, wait }
-import ./announcements { findings }
-import ./committee { jakarta, lagos, member, plan_jakarta, plan_tonight, wait_until }
-import ./evenings { days_later, shawwal, tonight }
+import ./actions {
+  give_review, give_verdict, mark_as_read, publishing, report_id, seen_at, send_report, set_times,
+}
+import ./committee {
+  days_later, invited, jakarta, lagos, member, observer_at, plan_jakarta, plan_tonight, shawwal,
+  tonight, wait_until,
+}
 import ./main { play }
-import ./people { invited, observer_at }
-import ./reports { report_id, seen_at, send_report, statuses_for }
-import ./reviews { give_review, mark_as_read }
-import ./verdicts { give_verdict }
-import ./viewings { set_times }
 import ./questions
+import ./screens { fill_in, findings, press_publish, published, statuses_for }
 
 with scenarios
-
-// The call that the chair's screen would make, from what it shows now.
-pub fn publishing(
-  chair: TestClient,
-  ruling: Ruling = :thirty_days,
-  is_not_waiting: Bool = true,
-  is_meant: Bool = true,
-  date: Date = tonight,
-) -> ExportCall<()> {
-  seen = Seen.of(chair.send(Server.decisions.papers(date)).evidence)
-  Server.decisions.publish(date, seen, Wording {
-    ruling,
-    statement: "So decided.",
-    is_not_waiting,
-    is_meant,
-  })
-}
-
-pub fn published() -> List<Ruling> {
-  anonymous().send(Server.board.on(tonight)).decisions.map(decision => decision.ruling)
-}
 
 test "publishing is refused until each sighting has been read by this chair, reviewed and judged" {
   play(() => {
@@ -241,17 +220,6 @@ test "a decision is published once, even if the server crashes or its disk fails
 }
 
 // ## Through the page
-
-pub fn fill_in(tab: BrowserTab, ruling: Str) {
-  tab.click(ruling)
-  tab.type("Statement for visitors", "May it be a blessed month.")
-  tab.click("Publish without waiting for them")
-}
-
-pub fn press_publish(tab: BrowserTab) {
-  tab.click("Publish")
-  tab.click("Publish it")
-}
 
 test "the chair reads a sighting and publishes, with nothing chosen for them" with test_tabs {
   play(() => {

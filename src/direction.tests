@@ -2,19 +2,19 @@
 import calls { Edit, Seen }
 import test_tabs { BrowserTab, css }
 import server/scenarios { TestClient, anonymous }
-import ./committee { jakarta, lagos, los_angeles, member, plan_tonight, wait_until }
-import ./decisions { Wording, publishing }
-import ./evenings { tonight }
+import ./actions {
+  change_name, edit_site, give_answer, give_review, give_verdict, mark_as_read, publishing,
+  put_question, report_id, seen_at, send_report, set_times,
+}
+import ./committee {
+  jakarta, lagos, los_angeles, member, observer_at, plan_tonight, tonight, wait_until,
+}
+import ./decisions { Wording }
 import ./main { play }
-import ./names { change_name }
-import ./people { observer_at }
-import ./questions { give_answer, put_question }
+import ./questions
 import ./records { Statement }
-import ./reports { report_id, seen_at, send_report }
-import ./reviews { ReviewDetails, give_review, mark_as_read }
-import ./sites { edit_site }
-import ./verdicts { give_verdict }
-import ./viewings { set_times }
+import ./reports
+import ./reviews { ReviewDetails }
 
 with scenarios
 

@@ -1,16 +1,9 @@
 import test_tabs { css, open_tab }
 import server/scenarios { TestClient }
-import ./account { signed_in }
+import ./committee { days_later, invited, shawwal, signed_in, tonight }
 import ./main { play }
-import ./people { invited }
 
 with scenarios
-
-// A scene starts on this day, just after 09:00 UTC.
-pub const tonight = Date { year: 2027, month: 3, day: 1 }
-pub const shawwal = EveningDetails { month: :shawwal, year: 1448 }
-
-pub fn days_later(days: Int) -> Date { tonight.plus_days(days) else never }
 
 test "a member plans an evening, and a visitor sees it listed" with test_tabs {
   play(() => {

@@ -1,17 +1,15 @@
 import calls { Seen }
 import test_tabs { css }
 import server/scenarios { TestClient }
-import ./committee { jakarta, plan_tonight, wait_until }
+import ./actions {
+  add_site, change_name, edit_site, give_answer, give_review, give_verdict, put_question, report_id,
+  seen_at, send_report,
+}
+import ./committee { jakarta, observer_at, plan_tonight, tonight, wait_until }
 import ./decisions { Wording }
-import ./evenings { tonight }
 import ./main { play }
-import ./names { change_name }
-import ./people { observer_at }
-import ./questions { give_answer, put_question }
-import ./reports { report_id, seen_at, send_report }
-import ./reviews { give_review }
-import ./sites { add_site, edit_site }
-import ./verdicts { give_verdict }
+import ./people
+import ./reports
 
 // Each place where a blank is refused.
 type Entry =

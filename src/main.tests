@@ -2,20 +2,19 @@
 import calls { Seen }
 import test_tabs { BrowserTab, css }
 import server/scenarios { anonymous, kill, start, wait, write_file }
-import ./account { signed_in }
-import ./committee { jakarta, lagos, los_angeles, member, plan_tonight, wait_until }
-import ./decisions { Wording, publishing }
-import ./evenings { days_later, shawwal, tonight }
-import ./names { change_name }
-import ./people { observer_at }
-import ./questions { give_answer, put_question }
-import ./reports { report_id, seen_at, send_report, statuses_for }
-import ./sites { add_site, edit_site }
-import ./viewings { set_times }
-import ./board { statuses, tally }
-import ./reviews { give_review }
-import ./turnout { reports_column, turnout_for }
-import ./verdicts { give_verdict }
+import ./actions {
+  add_site, change_name, edit_site, give_answer, give_review, give_verdict, publishing,
+  put_question, report_id, seen_at, send_report, set_times,
+}
+import ./board
+import ./committee {
+  days_later, jakarta, lagos, los_angeles, member, observer_at, plan_tonight, shawwal, signed_in,
+  tonight, wait_until,
+}
+import ./decisions { Wording }
+import ./evenings
+import ./screens { reports_column, statuses, statuses_for, tally, turnout_for }
+import ./sites
 
 // Starts the server and runs a scene.
 pub fn play(scene: fn()) {

@@ -3,20 +3,21 @@
 // step is accepted exactly when it should be, and then what everyone is shown.
 import calls { Edit }
 import server/scenarios { TestClient, anonymous, wait }
+import ./actions { give_verdict, mark_as_read, publishing, report_id, seen_at }
 import ./announcements { SiteVerdicts }
-import ./committee { jakarta, lagos, los_angeles, member, plan_tonight, wait_until }
-import ./decisions { publishing }
-import ./evenings { tonight }
+import ./board
+import ./committee {
+  id_of, jakarta, lagos, los_angeles, member, observer_at, plan_tonight, tonight, wait_until,
+}
+import ./evenings
 import ./main { play }
-import ./people { Post, id_of, observer_at }
+import ./people { Post }
 import ./questions
 import ./records { Finding, Opinion, Ruling, SiteId, UserName, Verdict }
-import ./reports { ReportId, report_id, seen_at }
-import ./reviews { ReviewDetails, mark_as_read }
+import ./reports { ReportId }
+import ./reviews { ReviewDetails }
 import ./status { Status }
 import ./turnout { Counts, Stage, Turnout }
-import ./verdicts { give_verdict }
-import ./board
 
 table Person | title: UserName | first_post: SiteId? {
   siti       | "siti"          | jakarta

@@ -2,15 +2,12 @@ import calls { Edit }
 import tasks
 import test_tabs { css }
 import server/scenarios { TestClient, kill, start }
-import ./account { signed_in }
+import ./account
+import ./actions { add_site, change_name }
+import ./committee { id_of, invited, signed_in }
 import ./main { play }
-import ./people { id_of, invited }
+import ./people
 import ./records { UserName }
-import ./sites { add_site }
-
-pub fn change_name(client: TestClient, name: UserName) {
-  _ = client.send(Server.account.rename(Edit.of(client.send(Server.account.my_name()), name)))
-}
 
 test "capitals, spaces and hidden characters don't make a new name" {
   disguised = each(

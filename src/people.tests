@@ -1,26 +1,10 @@
 import test_tabs { css }
 import server/scenarios { TestClient, anonymous, checkpoint }
-import ./account { mailed_code, signed_in }
+import ./actions { add_site }
+import ./committee { id_of, invited, mailed_code, signed_in }
 import ./main { play }
-import ./people
 import ./reset
 import ./roles { Role }
-import ./sites { add_site }
-
-// Returns someone whom the chair has invited, and their account's id.
-pub fn invited(name: Str, role: Role = :observer, site_id: SiteId? = none) -> (TestClient, Text) {
-  (chair, since) = (signed_in("chair"), checkpoint())
-  chair.send(Server.people.invite(name, "{name}@example.com", role, site_id))
-  anonymous().send(Server.reset.set_password(mailed_code(name, since), "a-password"))
-  (signed_in(name), id_of(chair, name))
-}
-
-pub fn observer_at(site_id: SiteId, name: Str) -> TestClient { invited(name, :observer, site_id).0 }
-
-pub fn id_of(staff: TestClient, name: Str) -> Text {
-  everyone = staff.send(Server.people.list())
-  copy (everyone.first_where(it => it.email == "{name}@example.com") else panic("not listed")).id
-}
 
 test "a chair invites someone as a member, demotes them, and disables them"
     with scenarios, test_tabs {

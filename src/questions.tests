@@ -2,41 +2,19 @@ import calls { Edit, Seen }
 import tasks
 import test_tabs { css }
 import server/scenarios { TestClient, becomes_true, kill, start, wait }
-import ./committee { jakarta, lagos, member, plan_tonight, wait_until }
-import ./decisions { fill_in, press_publish, published, publishing }
-import ./evenings { tonight }
+import ./actions {
+  give_answer, give_review, give_verdict, mark_as_read, move_to_lagos, publishing, put_question,
+  report_id, seen_at, send_report,
+}
+import ./committee {
+  id_of, invited, jakarta, member, observer_at, plan_tonight, tonight, wait_until,
+}
 import ./main { play }
-import ./people { Post, id_of, invited, observer_at }
-import ./reports { report_id, seen_at, send_report }
-import ./reviews { give_review, mark_as_read }
-import ./verdicts { give_verdict }
-import ./board
+import ./people
+import ./reviews
+import ./screens { answers_for, fill_in, press_publish, published, questions_for }
 
 with scenarios
-
-// These are about Jakarta's first report.
-
-pub fn put_question(asker: TestClient, text: Message = "How high was it?") {
-  asker.send(Server.questions.ask(report_id(jakarta), text))
-}
-
-pub fn give_answer(witness: TestClient, number: Int = 1, text: Message = "Two fingers up") {
-  witness.send(Server.questions.answer(report_id(jakarta), number, text))
-}
-
-fn questions_for(reader: TestClient) -> List<ShownQuestion> {
-  shown = reader.send(Server.board.on(tonight)).reports
-  shown.first_where(report => report.id == report_id(jakarta))?.questions else []
-}
-
-pub fn answers_for(reader: TestClient) -> List<Int> {
-  questions_for(reader).filter(it => it.answer is not none).map(it => it.number)
-}
-
-pub fn move_to_lagos(chair: TestClient, name: Str) {
-  change = Edit.of(Post { site_id: jakarta }, Post { site_id: lagos })
-  _ = chair.send(Server.people.post(id_of(chair, name), change))
-}
 
 // A call can't be built with text that its type refuses, so this goes round that.
 fn post_text(sender: TestClient, route: Str, number: Str, text: Str) -> Int {

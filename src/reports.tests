@@ -4,36 +4,21 @@ import test_tabs { css }
 import time { TimeOfDay }
 import tzdata
 import server/scenarios { TestClient, anonymous, becomes_true, kill, start, wait }
-import ./account { signed_in }
-import ./committee { jakarta, lagos, los_angeles, member, plan_tonight, wait_until }
-import ./decisions { publishing }
-import ./evenings { days_later, shawwal, tonight }
+import ./actions {
+  MinutesAfterNoon, ViewingMinutes, add_site, publishing, report_id, seen_at, send_report,
+  set_times,
+}
+import ./board
+import ./committee {
+  days_later, invited, jakarta, lagos, los_angeles, member, observer_at, plan_tonight, shawwal,
+  signed_in, tonight, wait_until,
+}
+import ./evenings
 import ./main { play }
-import ./people { Post, invited, observer_at }
-import ./records { Sighting }
-import ./sites { SiteDetails, add_site }
-import ./status { Status }
-import ./viewings { set_times }
-import ./board { MinutesAfterNoon, ViewingMinutes, statuses }
+import ./people { Post }
+import ./screens { statuses, statuses_for }
 
 with scenarios
-
-pub fn seen_at(clock: Str) -> Finding {
-  :seen(Sighting { at: TimeOfDay.parse(clock) else never, aid: :naked_eye })
-}
-
-pub fn send_report(observer: TestClient, site_id: SiteId, finding: Finding, note: Note = "") {
-  observer.send(Server.reports.submit(tonight, site_id, finding, note))
-}
-
-pub fn report_id(site_id: SiteId, number: Int = 1) -> ReportId {
-  ReportId { date: tonight, site_id, number }
-}
-
-// Those of Jakarta, Lagos and Los Angeles, as this person is sent them.
-pub fn statuses_for(client: TestClient) -> List<Status?> {
-  client.send(Server.board.on(tonight)).sites.map(site => site.status)
-}
 
 test "the committee sees every site's report, an observer their own, and a visitor none" {
   play(() => {

@@ -1,33 +1,16 @@
 import test_tabs { css }
 import server/scenarios { TestClient }
-import ./board { statuses }
-import ./committee { jakarta, member, plan_tonight, wait_until }
-import ./decisions { publishing }
-import ./evenings { tonight }
+import ./actions {
+  change_name, give_review, give_verdict, mark_as_read, publishing, report_id, seen_at, send_report,
+}
+import ./board
+import ./committee { invited, jakarta, member, observer_at, plan_tonight, tonight, wait_until }
 import ./main { play }
-import ./names { change_name }
-import ./people { invited, observer_at }
+import ./people
 import ./records { UserName }
-import ./reports { report_id, seen_at, send_report }
-import ./verdicts { give_verdict }
+import ./screens { statuses }
 
 with scenarios
-
-pub fn give_review(
-  reviewer: TestClient,
-  id: ReportId,
-  opinion: Opinion = :accept,
-  answers: List<Int> = [],
-) {
-  _ = reviewer.send(Server.reviews.give(id, answers, Edit.of(none, some(ReviewDetails {
-    opinion,
-    reason: "",
-  }))))
-}
-
-pub fn mark_as_read(reader: TestClient, id: ReportId, answers: List<Int> = []) {
-  reader.send(Server.reviews.mark_read(id, Seen.of(answers)))
-}
 
 test "members review a sighting, and one that's rejected doesn't become a clear sky"
     with test_tabs {

@@ -1,21 +1,10 @@
 import test_tabs { css, role }
 import server/scenarios { TestClient }
-import ./account { signed_in }
+import ./actions { add_site }
+import ./committee { invited, observer_at, signed_in }
 import ./main { play }
-import ./people { invited, observer_at }
 
 with scenarios
-
-pub fn add_site(member: TestClient, name: SiteName, zone: Str) -> SiteId {
-  member.send(Server.sites.add(SiteDetails { name, zone }))
-}
-
-pub fn edit_site(member: TestClient, id: SiteId, make_edit: fn(edit SiteDetails)) {
-  saved = copy member.send(Server.sites.list())[id - 1].details
-  var edited = copy saved
-  make_edit(edit edited)
-  _ = member.send(Server.sites.update(id, Edit.of(saved, edited)))
-}
 
 test "the sites are listed by name, each with its own observers" with test_tabs {
   play(() => {

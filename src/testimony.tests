@@ -1,12 +1,12 @@
 import test_tabs { css }
 import server/scenarios
-import ./board { statuses, tally }
-import ./committee { jakarta, lagos, los_angeles, member, plan_tonight, wait_until }
-import ./evenings { tonight }
+import ./actions { change_name, seen_at, send_report }
+import ./board
+import ./committee {
+  jakarta, lagos, los_angeles, member, observer_at, plan_tonight, tonight, wait_until,
+}
 import ./main { play }
-import ./names { change_name }
-import ./people { observer_at }
-import ./reports { seen_at, send_report }
+import ./screens { statuses, tally }
 
 with scenarios
 

@@ -1,22 +1,12 @@
 // How the committee's board lays out a site that's overdue, which says whom to ask.
 import test_tabs { BrowserTab, css }
 import server/scenarios { TestClient }
-import ./committee { jakarta, lagos, plan_tonight, wait_until }
-import ./evenings { tonight }
+import ./actions { add_site, post_observers, seen_at, set_times }
+import ./committee { jakarta, lagos, plan_tonight, tonight, wait_until }
 import ./main { play }
-import ./records { SiteId }
-import ./reports { seen_at }
-import ./sites { add_site }
-import ./viewings { set_times }
-import ./people
+import ./reports
 
 with scenarios, test_tabs
-
-fn post_observers(chair: TestClient, site_id: SiteId, names: [Text]) {
-  for i, name in names {
-    chair.send(Server.people.invite(name, "{site_id}-{i}@example.com", :observer, site_id))
-  }
-}
 
 // Every name can be read after one press at most.
 fn check_reaches(tab: BrowserTab, row: Str, names: [Text]) {

@@ -1,29 +1,18 @@
 import test_tabs { BrowserTab, css }
 import server/scenarios { TestClient, anonymous, becomes_true, kill, start }
-import ./announcements { findings }
-import ./committee { jakarta, lagos, los_angeles, member, plan_jakarta, plan_tonight, wait_until }
-import ./decisions { publishing }
-import ./evenings { days_later, shawwal, tonight }
+import ./actions {
+  add_site, give_review, give_verdict, publishing, report_id, seen_at, send_report, set_times,
+}
+import ./committee {
+  days_later, jakarta, lagos, los_angeles, member, observer_at, plan_jakarta, plan_tonight, shawwal,
+  tonight, wait_until,
+}
+import ./evenings
 import ./main { play }
-import ./people { observer_at }
-import ./reports { report_id, seen_at, send_report }
-import ./reviews { give_review }
-import ./sites { add_site }
-import ./verdicts { give_verdict }
-import ./viewings { set_times }
+import ./reports
+import ./screens { findings, reports_column, turnout_for }
 
 with scenarios, test_tabs
-
-// The newest evening is first.
-pub fn reports_column(tab: BrowserTab) -> List<Text> { tab.texts(css("tbody td:nth-child(4)")) }
-
-// What the Reports column says of the only evening.
-pub fn turnout_for(reader: TestClient) -> Text {
-  tab = reader.open_tab("/evenings")
-  [shown] = reports_column(tab) else panic("one evening is planned")
-  tab.close()
-  shown
-}
 
 // A fourth site has no viewing times. This returns the chair, and Siti and Dewi at Jakarta.
 fn plan_three_of_four() -> (TestClient, TestClient, TestClient) {

@@ -1,24 +1,15 @@
 import tasks
 import test_tabs { css }
 import server/scenarios { TestClient, anonymous, becomes_true, wait }
-import ./committee { jakarta, member, plan_jakarta, plan_tonight, wait_until }
-import ./decisions { fill_in, press_publish, published, publishing }
-import ./evenings { tonight }
+import ./actions { give_review, give_verdict, publishing, report_id, seen_at, send_report }
+import ./board
+import ./committee {
+  invited, jakarta, member, observer_at, plan_jakarta, plan_tonight, tonight, wait_until,
+}
 import ./main { play }
-import ./people { invited, observer_at }
-import ./reports { report_id, seen_at, send_report }
-import ./reviews { give_review }
-import ./board { headline, statuses, tally }
+import ./screens { fill_in, headline, published, statuses, tally, verdict_for }
 
 with scenarios
-
-fn verdict_for(reader: TestClient, id: ReportId = report_id(jakarta)) -> Verdict? {
-  reader.send(Server.board.on(id.date)).reports.first_where(report => report.id == id)?.verdict
-}
-
-pub fn give_verdict(chair: TestClient, id: ReportId, verdict: Verdict = :accepted) {
-  _ = chair.send(Server.verdicts.record(id, Edit.of(verdict_for(chair, id), some(verdict))))
-}
 
 test "only a chair records a verdict, on a sighting that stands and has a review" {
   play(() => {

@@ -1,30 +1,15 @@
 import calls { Seen }
 import test_tabs { css }
 import server/scenarios { TestClient, wait }
-import ./account { signed_in }
-import ./committee { jakarta, lagos, member, plan_tonight, wait_until }
-import ./decisions { publishing }
-import ./evenings { days_later, shawwal, tonight }
-import ./main { play }
-import ./sites { SiteDetails, add_site, edit_site }
-import ./reports
+import ./actions { add_site, edit_site, publishing, set_times }
 import ./board
+import ./committee {
+  days_later, jakarta, lagos, member, plan_tonight, shawwal, signed_in, tonight, wait_until,
+}
+import ./main { play }
+import ./sites { SiteDetails }
 
 with scenarios
-
-// A blank time is none.
-pub fn set_times(
-  member: TestClient,
-  site_id: SiteId,
-  starts: Str,
-  ends: Str,
-  date: Date = tonight,
-) {
-  seen = member.send(Server.viewings.plan(date)).schedule
-  times = SiteTimes { site_id, starts: TimeOfDay.parse(starts), ends: TimeOfDay.parse(ends) }
-  rows = seen.rows.map(row => if row.site_id == site_id { copy times } else { copy row })
-  _ = member.send(Server.viewings.save(date, Edit.of(seen, Schedule { rows })))
-}
 
 test "a member enters viewing times, and a slip is shown at its field" with test_tabs {
   play(() => {

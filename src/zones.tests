@@ -6,24 +6,19 @@ import tzdata
 import zone
 import server/scenarios { TestClient, anonymous, wait }
 import server/two_worlds
-import ./access { sign_in_route }
-import ./account { signed_in }
+import ./actions { add_site, edit_site, publishing, report_id, send_report, set_times, set_zone }
 import ./board
-import ./committee { jakarta, lagos, los_angeles, member, plan_tonight, wait_until }
-import ./decisions { publishing }
-import ./evenings { days_later, shawwal, tonight }
+import ./committee {
+  days_later, jakarta, lagos, los_angeles, member, observer_at, plan_tonight, shawwal,
+  sign_in_route, signed_in, tonight, wait_until,
+}
+import ./evenings
 import ./main { play }
-import ./people { observer_at }
 import ./records { SiteId }
-import ./reports { report_id, send_report }
-import ./sites { add_site, edit_site }
-import ./viewings { set_times }
+import ./reports
+import ./sites
 
 with scenarios
-
-fn set_zone(member: TestClient, site_id: SiteId, name: Str) {
-  edit_site(member, site_id, site => { site.zone = name })
-}
 
 // As a visitor is sent it.
 fn viewing_of(site_id: SiteId, date: Date = tonight) -> Text {
