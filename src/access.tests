@@ -4,8 +4,8 @@ import server/scenarios { TestClient, anonymous }
 import server/two_worlds
 import ./account
 import ./actions {
-  add_site, give_review, give_verdict, move_to_lagos, publishing, put_question, report_id, seen_at,
-  send_report, set_times,
+  add_site, give_review, give_verdict, move_from_jakarta, publishing, put_question, report_id,
+  review_and_judge, seen_at, send_report, set_times,
 }
 import ./board
 import ./committee {
@@ -14,7 +14,7 @@ import ./committee {
 }
 import ./evenings
 import ./main { play }
-import ./people { Post }
+import ./people
 import ./questions
 import ./records { Note, Verdict }
 import ./reports
@@ -192,12 +192,11 @@ test "an observer who has been moved learns nothing more of their old site" {
   two_worlds.run(
     play,
     worlds => {
-      (chair, (adi, adi_id)) = (plan_tonight(), invited("adi", :observer, jakarta))
+      (chair, adi) = (plan_tonight(), observer_at(jakarta, "adi"))
       siti = observer_at(jakarta, "siti")
       wait_until("18:40")
       send_report(adi, jakarta, :cloud)
-      to_lagos = Edit.of(Post { site_id: jakarta }, Post { site_id: lagos })
-      _ = chair.send(Server.people.post(adi_id, to_lagos))
+      move_from_jakarta(chair, "adi", lagos)
       _ = worlds.secretly(owner: siti, outsiders: [adi], () => siti.post_call(call_for(:sighting)))
 
       _ = adi.post_call(Server.reports.withdraw(report_id(jakarta, 2)))
@@ -214,8 +213,7 @@ test "even after the decision, only the committee can tell what a review said" {
     (chair, maryam, siti) = (plan_tonight(), member("maryam"), observer_at(jakarta, "siti"))
     wait_until("11:40")
     send_report(siti, jakarta, seen_at("18:30"))
-    give_review(chair, report_id(jakarta))
-    give_verdict(chair, report_id(jakarta))
+    review_and_judge(chair, report_id(jakarta))
     doubt = Edit.of(none, some(ReviewDetails { opinion: :reject, reason: "It was Venus" }))
     _ = worlds.secretly(
       owner: maryam,
@@ -241,7 +239,7 @@ test "nobody but the committee and the witness can tell that a question was aske
       answering = Server.questions.answer(report_id(jakarta), 1, "Up and to the left")
       asking = Server.questions.ask(report_id(jakarta), "Which way did the horns point?")
       if is_answer { put_question(maryam) }
-      move_to_lagos(chair, "siti")
+      move_from_jakarta(chair, "siti", lagos)
       (owner, secret) = if is_answer { (siti, copy answering) } else { (maryam, copy asking) }
       outsiders = [dewi, anonymous()]
       _ = worlds.secretly(owner: owner, outsiders: outsiders, () => owner.post_call(secret))

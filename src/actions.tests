@@ -3,12 +3,12 @@ import calls { Edit, ExportCall, Seen }
 import time { Date, TimeOfDay }
 import server/scenarios { TestClient }
 import ./account
-import ./committee { id_of, jakarta, lagos, tonight }
+import ./committee { id_of, jakarta, tonight }
 import ./decisions { Wording }
 import ./people { Post }
 import ./questions
 import ./records {
-  Finding, Message, Note, Opinion, Ruling, Sighting, SiteId, SiteName, UserName, Verdict,
+  Finding, Message, Note, Opinion, Ruling, Sighting, SiteId, SiteName, Statement, UserName, Verdict,
 }
 import ./reports { ReportId }
 import ./reviews { ReviewDetails }
@@ -64,8 +64,9 @@ pub fn post_observers(chair: TestClient, site_id: SiteId, names: [Text]) {
   }
 }
 
-pub fn move_to_lagos(chair: TestClient, name: Str) {
-  change = Edit.of(Post { site_id: jakarta }, Post { site_id: lagos })
+// A site of none leaves them with no post.
+pub fn move_from_jakarta(chair: TestClient, name: Str, site_id: SiteId?) {
+  change = Edit.of(Post { site_id: jakarta }, Post { site_id })
   _ = chair.send(Server.people.post(id_of(chair, name), change))
 }
 
@@ -105,6 +106,12 @@ pub fn give_verdict(chair: TestClient, id: ReportId, verdict: Verdict = :accepte
   _ = chair.send(Server.verdicts.record(id, Edit.of(verdict_for(chair, id), some(verdict))))
 }
 
+// The chair accepts it in a review, which marks it as read, and then records this verdict.
+pub fn review_and_judge(chair: TestClient, id: ReportId, verdict: Verdict = :accepted) {
+  give_review(chair, id)
+  give_verdict(chair, id, verdict)
+}
+
 // These two are about Jakarta's first report.
 
 pub fn put_question(asker: TestClient, text: Message = "How high was it?") {
@@ -124,12 +131,8 @@ pub fn publishing(
   is_not_waiting: Bool = true,
   is_meant: Bool = true,
   date: Date = tonight,
+  statement: Statement = "So decided.",
 ) -> ExportCall<()> {
   seen = Seen.of(chair.send(Server.decisions.papers(date)).evidence)
-  Server.decisions.publish(date, seen, Wording {
-    ruling,
-    statement: "So decided.",
-    is_not_waiting,
-    is_meant,
-  })
+  Server.decisions.publish(date, seen, Wording { ruling, statement, is_not_waiting, is_meant })
 }

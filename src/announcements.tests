@@ -2,7 +2,7 @@ import test_tabs { BrowserTab, css, open_tab }
 import server/scenarios { anonymous, becomes_true, kill, move_clock, start, wait }
 import ./actions {
   change_name, edit_site, give_answer, give_review, give_verdict, mark_as_read, publishing,
-  put_question, report_id, seen_at, send_report, set_times,
+  put_question, report_id, review_and_judge, seen_at, send_report, set_times, set_zone,
 }
 import ./board
 import ./committee {
@@ -23,8 +23,7 @@ test "a waiting visitor sees the decision come, with where each site stood, and 
     (chair, nurul) = (plan_tonight(), observer_at(jakarta, "nurul"))
     wait_until("19:30")
     send_report(nurul, jakarta, seen_at("18:30"), note: "Horns to the left")
-    give_review(chair, report_id(jakarta))
-    give_verdict(chair, report_id(jakarta))
+    review_and_judge(chair, report_id(jakarta))
     tab = open_tab("/")
     expect statuses(tab) == ["Sealed", "Sealed", "Sun not set"]
     expect headline(tab).starts_with("The committee hasn't announced its decision yet.")
@@ -51,8 +50,7 @@ test "a late sighting is flagged to the committee, and a correction keeps the fi
     office = chair.open_tab("/")
     expect office.is_visible("1 sighting has arrived since the decision was published.")
     expect office.has_text(css(".sighting"), "after the decision")
-    give_review(chair, report_id(lagos))
-    give_verdict(chair, report_id(lagos))
+    review_and_judge(chair, report_id(lagos))
     chair.send(publishing(chair, :month_begins))
     expect becomes_true(
       5s,
@@ -73,8 +71,7 @@ test "once the decision is published, an observer reads every site's reports" {
       (plan_tonight(), observer_at(jakarta, "siti"), observer_at(lagos, "bilal"))
     wait_until("18:30")
     send_report(siti, jakarta, seen_at("18:30"), note: "Horns to the left")
-    give_review(chair, report_id(jakarta))
-    give_verdict(chair, report_id(jakarta))
+    review_and_judge(chair, report_id(jakarta))
     chair.send(publishing(chair))
     tab = bilal.open_tab("/")
     expect tab.is_visible("Horns to the left") and tab.is_visible("Send report")
@@ -100,8 +97,7 @@ test "the announcement has the warning that the chair had about a site's report,
     finding = each(Finding.clear, Finding.cloud, seen_at("18:30"))
     send_report(siti, jakarta, finding)
     if finding is :seen(_) {
-      give_review(chair, report_id(jakarta))
-      give_verdict(chair, report_id(jakarta), each(Verdict.accepted, Verdict.not_visible))
+      review_and_judge(chair, report_id(jakarta), each(Verdict.accepted, Verdict.not_visible))
     }
 
     was_warned = chair.open_tab("/evenings/2027-03-01/decision")
@@ -126,8 +122,7 @@ test "the announcement counts each site's verdicts, with the reasons, and leaves
     ] {
       for index, verdict in verdicts {
         maryam.send(Server.reports.relay(tonight, site_id, "Ali", seen_at("18:30"), ""))
-        give_review(chair, report_id(site_id, index + 1))
-        give_verdict(chair, report_id(site_id, index + 1), verdict)
+        review_and_judge(chair, report_id(site_id, index + 1), verdict)
       }
     }
 
@@ -149,8 +144,7 @@ test "the announcement leaves out a count of zero, at a site with several sighti
     for (site_id, verdict) in [(jakarta, Verdict.accepted), (lagos, Verdict.did_not_fit)] {
       for number in 1..=2 {
         maryam.send(Server.reports.relay(tonight, site_id, "Ali", seen_at("18:30"), ""))
-        give_review(chair, report_id(site_id, number))
-        give_verdict(chair, report_id(site_id, number), verdict)
+        review_and_judge(chair, report_id(site_id, number), verdict)
       }
     }
 
@@ -199,8 +193,7 @@ test "a changed verdict is announced only by a correction, and the first decisio
     (chair, siti) = (plan_jakarta(), observer_at(jakarta, "siti"))
     wait_until("11:50")
     send_report(siti, jakarta, seen_at("18:20"))
-    give_review(chair, report_id(jakarta))
-    give_verdict(chair, report_id(jakarta), :did_not_fit)
+    review_and_judge(chair, report_id(jakarta), :did_not_fit)
     chair.send(publishing(chair, :thirty_days, is_not_waiting: false, is_meant: false))
     first: List<Text> = [
       "No sighting was accepted.",
@@ -246,8 +239,7 @@ test "the committee alone is alerted to a withdrawn sighting, until there's a co
     siti = observer_at(jakarta, "siti")
     wait_until("11:30")
     send_report(siti, jakarta, seen_at("18:30"))
-    give_review(chair, report_id(jakarta))
-    give_verdict(chair, report_id(jakarta))
+    review_and_judge(chair, report_id(jakarta))
     chair.send(publishing(chair, :month_begins))
     (office, announced) = (maryam.open_tab("/"), anonymous().send(Server.board.on(tonight)))
 
@@ -294,10 +286,7 @@ test "the alert shows exactly while the newest decision rests on a sighting that
 
       if round == comes {
         maryam.send(Server.reports.relay(tonight, lagos, "Musa", finding, ""))
-        if finding is :seen(_) {
-          give_review(chair, report_id(lagos))
-          give_verdict(chair, report_id(lagos))
-        }
+        if finding is :seen(_) { review_and_judge(chair, report_id(lagos)) }
 
         stands = true
       }
@@ -393,8 +382,7 @@ test "whatever happens after a decision, visitors read the same, and its sites k
     (chair, siti) = (plan_tonight(), observer_at(jakarta, "siti"))
     wait_until("18:40")
     send_report(siti, jakarta, seen_at("18:30"))
-    give_review(chair, report_id(jakarta))
-    give_verdict(chair, report_id(jakarta))
+    review_and_judge(chair, report_id(jakarta))
     edit_site(chair, jakarta, site => { site.name = "Batavia" })
     chair.send(publishing(chair))
     address = "/evenings/2027-03-01"
@@ -406,7 +394,7 @@ test "whatever happens after a decision, visitors read the same, and its sites k
         :zone_is_corrected => {
           // It's refused until the evening stops taking Jakarta's reports.
           wait(max(tonight.start_of_day() + 60h - Clock.now(), 0s))
-          edit_site(chair, jakarta, site => { site.zone = "Asia/Makassar" })
+          set_zone(chair, jakarta, "Asia/Makassar")
         }
         :site_is_retired => edit_site(chair, jakarta, site => { site.is_retired = true })
         :chair_is_renamed => change_name(chair, "Chair {index}")

@@ -3,14 +3,13 @@ import test_tabs { BrowserTab, css, open_blank_tab, open_tab }
 import time
 import tzdata
 import server/scenarios { anonymous, becomes_true, wait }
-import ./actions { MinutesAfterNoon, ViewingMinutes, add_site, report_id, set_times }
+import ./actions { MinutesAfterNoon, ViewingMinutes, add_site, report_id, set_times, set_zone }
 import ./committee {
   days_later, jakarta, lagos, observer_at, plan_tonight, shawwal, signed_in, tonight, wait_until,
 }
 import ./evenings { EveningDetails }
 import ./main { play }
 import ./screens { headline, statuses, tally }
-import ./sites { SiteDetails }
 
 with scenarios
 
@@ -153,12 +152,7 @@ test "the last to report is the one that's due last, and not the one that begins
 test "correcting a site's time zone moves its viewing time" {
   play(() => {
     chair = plan_tonight()
-    saved = SiteDetails { name: "Jakarta", zone: "Asia/Jakarta" }
-    _ = chair.send(Server.sites.update(jakarta, Edit.of(saved, SiteDetails {
-      ..saved,
-      zone: "Asia/Tokyo",
-    })))
-
+    set_zone(chair, jakarta, "Asia/Tokyo")
     expect "{chair.send(Server.board.on(tonight)).sites[0].starts_at}".contains("T09:10")
   })
 }

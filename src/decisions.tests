@@ -3,7 +3,8 @@ import tasks
 import test_tabs { BrowserTab, css }
 import server/scenarios { TestClient, anonymous, becomes_true, wait }
 import ./actions {
-  give_review, give_verdict, mark_as_read, publishing, report_id, seen_at, send_report, set_times,
+  give_review, give_verdict, mark_as_read, publishing, report_id, review_and_judge, seen_at,
+  send_report, set_times,
 }
 import ./committee {
   days_later, invited, jakarta, lagos, member, observer_at, plan_jakarta, plan_tonight, shawwal,
@@ -11,7 +12,7 @@ import ./committee {
 }
 import ./main { play }
 import ./questions
-import ./screens { fill_in, findings, press_publish, published, statuses_for }
+import ./screens { fill_in_decision, findings, press_publish, published, statuses_for }
 
 with scenarios
 
@@ -60,8 +61,7 @@ test "publishing is refused if the evidence has changed since the chair saw it" 
     (siti, bilal) = (observer_at(jakarta, "siti"), observer_at(lagos, "bilal"))
     wait_until("18:40")
     send_report(siti, jakarta, seen_at("18:30"))
-    give_review(chair, report_id(jakarta))
-    give_verdict(chair, report_id(jakarta))
+    review_and_judge(chair, report_id(jakarta))
     from_before = publishing(chair, :month_begins)
     match each("withdrawal", "review", "verdict", "report") {
       "withdrawal" => siti.send(Server.reports.withdraw(report_id(jakarta)))
@@ -101,8 +101,7 @@ test "a ruling against the verdicts has to be confirmed, which is separate from 
       each((none, :thirty_days), (:not_visible, :thirty_days), (:accepted, :month_begins))
     if verdict is some(found) {
       send_report(siti, jakarta, seen_at("18:30"))
-      give_review(chair, report_id(jakarta))
-      give_verdict(chair, report_id(jakarta), found)
+      review_and_judge(chair, report_id(jakarta), found)
     }
 
     against: Ruling = if expected is :month_begins { :thirty_days } else { :month_begins }
@@ -160,8 +159,7 @@ test "a decision opens the reports to observers, and a later sighting is kept fo
     send_report(bilal, lagos, seen_at("19:25"))
     expect statuses_for(anonymous()) == [some(:cloud), some(:watching), some(:to_come)]
     expect chair.send(publishing(chair)) fails e and e.message.contains("from Lagos")
-    give_review(chair, report_id(lagos))
-    give_verdict(chair, report_id(lagos))
+    review_and_judge(chair, report_id(lagos))
     chair.send(publishing(chair, :month_begins))
     expect published() == [:month_begins, :thirty_days]
     expect statuses_for(anonymous())[1] is some(:accepted)
@@ -195,8 +193,7 @@ test "when a withdrawal races the chair, it either stops them or raises the aler
     (chair, siti) = (plan_tonight(), observer_at(jakarta, "siti"))
     wait_until("11:40")
     send_report(siti, jakarta, seen_at("18:30"))
-    give_review(chair, report_id(jakarta))
-    give_verdict(chair, report_id(jakarta))
+    review_and_judge(chair, report_id(jakarta))
     people = [copy chair, siti]
     racing = [publishing(chair, :month_begins), Server.reports.withdraw(report_id(jakarta))]
     simulate(only: [], () => {
@@ -243,7 +240,7 @@ test "the chair reads a sighting and publishes, with nothing chosen for them" wi
     expect tab.texts(css(".unfinished li"))
       == ["Lagos: cloud, but could still see it", "Los Angeles: sun not set"]
 
-    fill_in(tab, "Shawwal begins after this evening")
+    fill_in_decision(tab, "Shawwal begins after this evening")
     press_publish(tab)
     expect tab.has_text(css("form"), "that you haven't read")
     tab.click("I've read siti's sighting")
@@ -260,7 +257,7 @@ test "the decision's screen says that no site has begun, and publishing waits un
     tab = chair.open_tab("/evenings/2027-03-01/decision")
     reason = "No site has begun its viewing time, so the decision can't be published yet."
     was_told = tab.is_visible(reason)
-    fill_in(tab, "Ramadan completes thirty days")
+    fill_in_decision(tab, "Ramadan completes thirty days")
     press_publish(tab)
     expect published().is_empty()
     expect was_told and tab.has_text(css("form"), reason)
@@ -279,7 +276,7 @@ test "a sighting that appears while the chair is confirming stops them, however 
     (chair, maryam, siti) = (plan_tonight(), member("maryam"), observer_at(jakarta, "siti"))
     wait_until("11:40")
     tab = chair.open_tab("/evenings/2027-03-01/decision")
-    fill_in(tab, "Ramadan completes thirty days")
+    fill_in_decision(tab, "Ramadan completes thirty days")
     tab.click("Publish")
     send_report(siti, jakarta, seen_at("18:30"))
     give_review(maryam, report_id(jakarta))
@@ -296,7 +293,7 @@ test "a sighting that overtakes the chair's slow request stops it" with test_tab
     (chair, siti) = (plan_tonight(), observer_at(jakarta, "siti"))
     wait_until("11:40")
     tab = chair.open_tab("/evenings/2027-03-01/decision")
-    fill_in(tab, "Ramadan completes thirty days")
+    fill_in_decision(tab, "Ramadan completes thirty days")
     tab.set_network(:late_request(2s))
     press_publish(tab)
     send_report(siti, jakarta, seen_at("18:30"))
@@ -310,7 +307,7 @@ test "a decision whose reply is lost isn't published again as a correction" with
     chair = plan_tonight()
     wait_until("11:10")
     tab = chair.open_tab("/evenings/2027-03-01/decision")
-    fill_in(tab, "Ramadan completes thirty days")
+    fill_in_decision(tab, "Ramadan completes thirty days")
     tab.set_network(:lost_reply(1))
     press_publish(tab)
     wait(45s)
@@ -334,7 +331,7 @@ test "the chair reviews and judges a sighting on the decision's screen, and publ
     tab.click("Verdict on siti's sighting")
     tab.click("Accepted")
     tab.click("Save verdict")
-    fill_in(tab, "Shawwal begins after this evening")
+    fill_in_decision(tab, "Shawwal begins after this evening")
     press_publish(tab)
     expect published() == [:month_begins]
   })
@@ -404,7 +401,7 @@ test "a reload keeps the chair's ruling, statement and confirmation" with test_t
     chair = plan_tonight()
     wait_until("11:40")
     tab = chair.open_tab("/evenings/2027-03-01/decision")
-    fill_in(tab, "Shawwal begins after this evening")
+    fill_in_decision(tab, "Shawwal begins after this evening")
     tab.click("The committee means this ruling")
     wait(2s)
     tab.reload()

@@ -4,25 +4,17 @@ import test_tabs { BrowserTab, css }
 import server/scenarios { TestClient, anonymous }
 import ./actions {
   change_name, edit_site, give_answer, give_review, give_verdict, mark_as_read, publishing,
-  put_question, report_id, seen_at, send_report, set_times,
+  put_question, report_id, review_and_judge, seen_at, send_report, set_times,
 }
 import ./committee {
   jakarta, lagos, los_angeles, member, observer_at, plan_tonight, tonight, wait_until,
 }
-import ./decisions { Wording }
 import ./main { play }
 import ./questions
-import ./records { Statement }
 import ./reports
 import ./reviews { ReviewDetails }
 
 with scenarios
-
-fn announce(chair: TestClient, statement: Statement) {
-  seen = Seen.of(chair.send(Server.decisions.papers(tonight)).evidence)
-  wording = Wording { ruling: :month_begins, statement, is_not_waiting: true }
-  chair.send(Server.decisions.publish(tonight, seen, wording))
-}
 
 test "an Arabic site's name comes before its count, and each statement runs its own way"
     with test_tabs {
@@ -33,13 +25,15 @@ test "an Arabic site's name comes before its count, and each statement runs its 
     wait_until("11:45")
     for i, observer in observers {
       send_report(observer, jakarta, seen_at("18:30"))
-      give_review(chair, report_id(jakarta, i + 1))
-      give_verdict(chair, report_id(jakarta, i + 1))
+      review_and_judge(chair, report_id(jakarta, i + 1))
     }
 
     (english, arabic) =
       ("It was seen at مكة المكرمة.", "ثبتت رؤية هلال شوال في Jakarta مساء اليوم.")
-    for statement in [english, arabic] { announce(chair, statement) }
+    for statement in [english, arabic] {
+      chair.send(publishing(chair, :month_begins, is_meant: false, statement: statement))
+    }
+
     tab = anonymous().open_tab("/")
     expect tab.texts(css(".sky .findings li")) == ["مكة المكرمة: 2 sightings accepted"]
 
@@ -171,7 +165,10 @@ test "on every screen and in every form, what people type runs its own way, apar
       ["Enter the answer to question 1 for {caller}"],
     ])
 
-    for _ in 0..2 { announce(chair, Typed.statement.text) }
+    for _ in 0..2 {
+      chair.send(publishing(chair, :month_begins, is_meant: false, statement: Typed.statement.text))
+    }
+
     second = ReviewDetails { opinion: :accept, reason: Typed.reason.text }
     _ = chair.send(Server.reviews.give(sent, [1], Edit.of(some(first), some(second))))
     maryam.send(Server.reports.withdraw(phoned_in))

@@ -2,11 +2,10 @@ import calls { Seen }
 import test_tabs { css }
 import server/scenarios { TestClient }
 import ./actions {
-  add_site, change_name, edit_site, give_answer, give_review, give_verdict, put_question, report_id,
-  seen_at, send_report,
+  add_site, change_name, edit_site, give_answer, publishing, put_question, report_id,
+  review_and_judge, seen_at, send_report,
 }
 import ./committee { jakarta, observer_at, plan_tonight, tonight, wait_until }
-import ./decisions { Wording }
 import ./main { play }
 import ./people
 import ./reports
@@ -27,8 +26,7 @@ fn begin_hearing() -> (TestClient, TestClient) {
   (chair, siti) = (plan_tonight(), observer_at(jakarta, "siti"))
   wait_until("11:45")
   send_report(siti, jakarta, seen_at("18:30"))
-  give_review(chair, report_id(jakarta))
-  give_verdict(chair, report_id(jakarta))
+  review_and_judge(chair, report_id(jakarta))
   put_question(chair)
   (chair, siti)
 }
@@ -42,11 +40,7 @@ fn enter(chair: TestClient, siti: TestClient, entry: Entry, text: Str) {
     :witness => chair.send(Server.reports.relay(tonight, jakarta, text, :cloud, ""))
     :question => put_question(chair, text)
     :answer => give_answer(siti, 1, text)
-    :statement => {
-      seen = Seen.of(chair.send(Server.decisions.papers(tonight)).evidence)
-      wording = Wording { ruling: :month_begins, statement: text, is_not_waiting: true }
-      chair.send(Server.decisions.publish(tonight, seen, wording))
-    }
+    :statement => chair.send(publishing(chair, :month_begins, is_meant: false, statement: text))
   }
 }
 

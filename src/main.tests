@@ -4,14 +4,13 @@ import test_tabs { BrowserTab, css }
 import server/scenarios { anonymous, kill, start, wait, write_file }
 import ./actions {
   add_site, change_name, edit_site, give_answer, give_review, give_verdict, publishing,
-  put_question, report_id, seen_at, send_report, set_times,
+  put_question, report_id, review_and_judge, seen_at, send_report, set_times, set_zone,
 }
 import ./board
 import ./committee {
   days_later, jakarta, lagos, los_angeles, member, observer_at, plan_tonight, shawwal, signed_in,
   tonight, wait_until,
 }
-import ./decisions { Wording }
 import ./evenings
 import ./screens { reports_column, statuses, statuses_for, tally, turnout_for }
 import ./sites
@@ -59,8 +58,7 @@ test "the alert for a withdrawn sighting fits a phone, even with a long unbroken
     (chair, maryam) = (plan_tonight(), member("maryam"))
     wait_until("11:40")
     maryam.send(Server.reports.relay(tonight, jakarta, "x".repeat(100), seen_at("18:30"), ""))
-    give_review(chair, report_id(jakarta))
-    give_verdict(chair, report_id(jakarta))
+    review_and_judge(chair, report_id(jakarta))
     chair.send(publishing(chair))
     maryam.send(Server.reports.withdraw(report_id(jakarta)))
     tab = chair.open_tab("/")
@@ -108,14 +106,7 @@ test "on a 390 by 844 phone, an observer needn't scroll to send a report or to s
 
     wait_until("18:40")
     if each(false, true) {
-      seen = Seen.of(chair.send(Server.decisions.papers(tonight)).evidence)
-      wording = Wording {
-        ruling: :thirty_days,
-        statement: "Word ".repeat(800),
-        is_not_waiting: true,
-      }
-
-      chair.send(Server.decisions.publish(tonight, seen, wording))
+      chair.send(publishing(chair, is_meant: false, statement: "Word ".repeat(800)))
     }
 
     // The links along the bottom of the screen would hide anything below their top.
@@ -304,7 +295,7 @@ test "saved names that now match are kept, and don't stop those people or sites 
     expect change_name(namesake, "İbrahim Yıldız") fails e and e.message.contains("has that name")
     expect chair.send(Server.people.list()).count(it => it.name.starts_with("İbrahim Y")) == 2
 
-    edit_site(chair, 4, site => { site.zone = "Europe/Istanbul" })
+    set_zone(chair, 4, "Europe/Istanbul")
     edit_site(chair, 5, site => { site.is_retired = true })
     expect chair.send(Server.sites.list())[3..5].map(site => site.details.name[..])
       == ["Diyarbakır", "DİYARBAKIR"]

@@ -3,16 +3,16 @@ import tasks
 import test_tabs { css }
 import server/scenarios { TestClient, becomes_true, kill, start, wait }
 import ./actions {
-  give_answer, give_review, give_verdict, mark_as_read, move_to_lagos, publishing, put_question,
+  give_answer, give_review, give_verdict, mark_as_read, move_from_jakarta, publishing, put_question,
   report_id, seen_at, send_report,
 }
 import ./committee {
-  id_of, invited, jakarta, member, observer_at, plan_tonight, tonight, wait_until,
+  id_of, invited, jakarta, lagos, member, observer_at, plan_tonight, tonight, wait_until,
 }
 import ./main { play }
 import ./people
 import ./reviews
-import ./screens { answers_for, fill_in, press_publish, published, questions_for }
+import ./screens { answers_for, fill_in_decision, press_publish, published, questions_for }
 
 with scenarios
 
@@ -41,7 +41,7 @@ test "a member asks, and only the witness answers, once, even after moving site"
     expect give_answer(maryam) fails e and e.kind is :forbidden
     expect give_answer(siti, 2) fails e and e.kind is :not_found
 
-    move_to_lagos(chair, "siti")
+    move_from_jakarta(chair, "siti", lagos)
     give_answer(siti, 1, "Up and to the left")
     expect give_answer(siti) fails e and e.message == "That question has already been answered."
     kill()
@@ -226,7 +226,7 @@ test "a member asks from the card, and the witness answers at the top of her boa
     expect not hillside.is_visible("Ask a question") and not office.is_visible("Enter the answer")
     expect office.count(css(".waiting")) == 0
 
-    move_to_lagos(chair, "siti")
+    move_from_jakarta(chair, "siti", lagos)
     wait_until("11:25")
     hillside.type("Your answer to question 1", " ")
     hillside.click("Send answer to question 1")
@@ -283,7 +283,7 @@ test "an answer that comes just before the chair's mark still stops them, and a 
     expect becomes_true(5s, () => tab.is_visible("You have 1 answer to read."))
     wait(1s)
     tab.click("Record the decision")
-    fill_in(tab, "Shawwal begins after this evening")
+    fill_in_decision(tab, "Shawwal begins after this evening")
     press_publish(tab)
     expect tab.has_text(css("form"), unread) and tab.is_visible("A hand's width")
 

@@ -5,8 +5,8 @@ import time { TimeOfDay }
 import tzdata
 import server/scenarios { TestClient, anonymous, becomes_true, kill, start, wait }
 import ./actions {
-  MinutesAfterNoon, ViewingMinutes, add_site, publishing, report_id, seen_at, send_report,
-  set_times,
+  MinutesAfterNoon, ViewingMinutes, add_site, move_from_jakarta, publishing, report_id, seen_at,
+  send_report, set_times,
 }
 import ./board
 import ./committee {
@@ -15,7 +15,7 @@ import ./committee {
 }
 import ./evenings
 import ./main { play }
-import ./people { Post }
+import ./people
 import ./screens { statuses, statuses_for }
 
 with scenarios
@@ -233,11 +233,9 @@ test "a member enters a phoned-in sighting from the board" with test_tabs {
 
 test "an observer who has been moved can't report for their old site, or read it" {
   play(() => {
-    (chair, (siti, siti_id)) = (plan_tonight(), invited("siti", :observer, jakarta))
+    (chair, siti) = (plan_tonight(), observer_at(jakarta, "siti"))
     wait_until("18:30")
-    _ = chair.send(
-      Server.people.post(siti_id, Edit.of(Post { site_id: jakarta }, Post { site_id: lagos }))
-    )
+    move_from_jakarta(chair, "siti", lagos)
     expect send_report(siti, jakarta, :clear) fails e and e.message.contains("aren't posted")
     expect statuses_for(siti) == [none, some(:watching), some(:to_come)]
   })
@@ -246,14 +244,12 @@ test "an observer who has been moved can't report for their old site, or read it
 test "an observer who has been moved has to withdraw their report before they send another"
     with test_tabs {
   play(() => {
-    (chair, (siti, siti_id)) = (plan_tonight(), invited("siti", :observer, jakarta))
+    (chair, siti) = (plan_tonight(), observer_at(jakarta, "siti"))
     adi = observer_at(jakarta, "adi")
     wait_until("18:30")
     send_report(siti, jakarta, :clear)
     send_report(adi, jakarta, :clear, note: "Only Venus")
-    _ = chair.send(
-      Server.people.post(siti_id, Edit.of(Post { site_id: jakarta }, Post { site_id: lagos }))
-    )
+    move_from_jakarta(chair, "siti", lagos)
     expect send_report(siti, lagos, :clear) fails e and e.message.contains("already reported")
     expect siti.send(Server.reports.withdraw(report_id(jakarta, 2))) fails e
       and e.kind is :not_found
@@ -292,7 +288,7 @@ type Since =
 test "an observer is told to withdraw and report again exactly when that would work"
     with test_tabs {
   play(() => {
-    (chair, (siti, siti_id)) = (plan_tonight(), invited("siti", :observer, jakarta))
+    (chair, siti) = (plan_tonight(), observer_at(jakarta, "siti"))
     wait_until("18:30")
     send_report(siti, jakarta, :clear)
     var site_id: SiteId? = jakarta
@@ -310,9 +306,7 @@ test "an observer is told to withdraw and report again exactly when that would w
       }
     }
 
-    _ = chair.send(
-      Server.people.post(siti_id, Edit.of(Post { site_id: jakarta }, Post { site_id }))
-    )
+    move_from_jakarta(chair, "siti", site_id)
     is_told = siti.open_tab("/").has_text(css(".own-site"), "report again")
     siti.send(Server.reports.withdraw(siti.send(Server.board.on(tonight)).reports[0].id))
     reply = siti.post_call(Server.reports.submit(tonight, site_id else jakarta, :cloud, ""))

@@ -1,7 +1,8 @@
 import test_tabs { css }
 import server/scenarios { TestClient }
 import ./actions {
-  change_name, give_review, give_verdict, mark_as_read, publishing, report_id, seen_at, send_report,
+  change_name, give_review, mark_as_read, publishing, report_id, review_and_judge, seen_at,
+  send_report,
 }
 import ./board
 import ./committee { invited, jakarta, member, observer_at, plan_tonight, tonight, wait_until }
@@ -45,8 +46,7 @@ test "a review that's changed after the decision leaves the old one on the recor
     (chair, siti) = (plan_tonight(), observer_at(jakarta, "siti"))
     wait_until("11:40")
     send_report(siti, jakarta, seen_at("18:30"))
-    give_review(chair, report_id(jakarta), :accept)
-    give_verdict(chair, report_id(jakarta))
+    review_and_judge(chair, report_id(jakarta))
     chair.send(publishing(chair, :month_begins))
 
     wait_until("12:30")
@@ -89,8 +89,7 @@ test "whoever enters a phoned-in sighting can't review it, whatever they call th
 
     mark_as_read(chair, report_id(jakarta))
     expect chair.send(publishing(chair)) fails e and e.message.contains("hasn't been reviewed")
-    give_review(chair, report_id(jakarta))
-    give_verdict(chair, report_id(jakarta))
+    review_and_judge(chair, report_id(jakarta))
     chair.send(publishing(chair))
   })
 }

@@ -67,7 +67,7 @@ pub fn sign_in_by_form(tab: BrowserTab, name: Str, password: Str) {
   tab.click(css("button", text: "Sign in"))
 }
 
-pub fn fill_in(tab: BrowserTab, ruling: Str) {
+pub fn fill_in_decision(tab: BrowserTab, ruling: Str) {
   tab.click(ruling)
   tab.type("Statement for visitors", "May it be a blessed month.")
   tab.click("Publish without waiting for them")

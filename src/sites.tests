@@ -42,10 +42,10 @@ test "a member adds a site, corrects its name and retires it" with test_tabs {
 test "a site needs a real time zone, and a name of its own" {
   play(() => {
     chair = signed_in("chair")
-    _ = chair.send(Server.sites.add(SiteDetails { name: "Rabat", zone: "Africa/Casablanca" }))
-    expect chair.send(Server.sites.add(SiteDetails { name: " rabat", zone: "UTC" })) fails e
+    _ = add_site(chair, "Rabat", "Africa/Casablanca")
+    expect add_site(chair, " rabat", "UTC") fails e
       and e.message == "There's already a site with that name."
-    expect chair.send(Server.sites.add(SiteDetails { name: "Fez", zone: "Africa/Fez" })) fails e
+    expect add_site(chair, "Fez", "Africa/Fez") fails e
       and e.message == "Choose a time zone from the list."
   })
 }

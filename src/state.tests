@@ -634,7 +634,7 @@ fn in_lagos(viewing: Viewing) -> Viewing {
   Viewing { ..viewing, starts_at: viewing.starts_at - 1h, ends_at: viewing.ends_at - 1h }
 }
 
-fn move_to_lagos(edit db: State, site_id: SiteId, viewing: Viewing) {
+fn correct_zone_to_lagos(edit db: State, site_id: SiteId, viewing: Viewing) {
   db.sites.put(site_id, Site { name: "Site {site_id}", zone: "Africa/Lagos" })
   if db.viewings.get((tonight, site_id)) != viewing { db.viewings.put((tonight, site_id), viewing) }
 }
@@ -646,9 +646,12 @@ test "the site times that are shown are the ones that are enforced" {
     Viewing { ..planned, ends_at: planned.ends_at + 1m },
   )
   expect broken_by("idris", :chair, db => db.viewings.put((tonight, 3), mistimed)) == enforced_rule
-  expect broken_by("idris", :chair, db => move_to_lagos(edit db, 3, planned)) == enforced_rule
-  expect broken_by("idris", :chair, db => move_to_lagos(edit db, 1, from_hour(18))) == enforced_rule
-  expect broken_by("idris", :chair, db => move_to_lagos(edit db, 3, in_lagos(planned))) is none
+  expect broken_by("idris", :chair, db => correct_zone_to_lagos(edit db, 3, planned))
+    == enforced_rule
+  expect broken_by("idris", :chair, db => correct_zone_to_lagos(edit db, 1, from_hour(18)))
+    == enforced_rule
+  expect broken_by("idris", :chair, db => correct_zone_to_lagos(edit db, 3, in_lagos(planned)))
+    is none
 }
 
 test "a viewing keeps its times through a correction only once it takes no more reports" {
@@ -656,7 +659,8 @@ test "a viewing keeps its times through a correction only once it takes no more 
   past = Viewing { ..from_hour(-40), ends_at: at_hour(19) - ended }
   var before = sample_state()
   before.viewings.put((tonight, 2), past)
-  expect broken_from(before, "idris", :chair, db => move_to_lagos(edit db, 2, past)) == expected
+  expect broken_from(before, "idris", :chair, db => correct_zone_to_lagos(edit db, 2, past))
+    == expected
 }
 
 test "a corrected zone moves just the times that are still to come" {
@@ -664,7 +668,7 @@ test "a corrected zone moves just the times that are still to come" {
   expect broken_by(
     "idris",
     :chair,
-    db => move_to_lagos(edit db, site_id, in_lagos(from_hour(hour))),
+    db => correct_zone_to_lagos(edit db, site_id, in_lagos(from_hour(hour))),
   ) == "a corrected zone moves just the times that are still to come"
 }
 

@@ -1,7 +1,8 @@
 import test_tabs { BrowserTab, css }
 import server/scenarios { TestClient, anonymous, becomes_true, kill, start }
 import ./actions {
-  add_site, give_review, give_verdict, publishing, report_id, seen_at, send_report, set_times,
+  add_site, give_review, give_verdict, publishing, report_id, review_and_judge, seen_at,
+  send_report, set_times,
 }
 import ./committee {
   days_later, jakarta, lagos, los_angeles, member, observer_at, plan_jakarta, plan_tonight, shawwal,
@@ -86,8 +87,7 @@ fn begin_the_month() -> (TestClient, TestClient) {
   wait_until("18:40")
   send_report(siti, jakarta, seen_at("18:30"))
   send_report(bilal, lagos, :cloud)
-  give_review(chair, report_id(jakarta))
-  give_verdict(chair, report_id(jakarta))
+  review_and_judge(chair, report_id(jakarta))
   wait_until("03:30")
   chair.send(publishing(chair, :month_begins))
   (chair, siti)
@@ -141,8 +141,7 @@ test "before the decision, someone who has a sealed site on their board gets no 
     sealed = "3 sites planned, reports sealed"
     wait_until("11:45")
     send_report(siti, jakarta, seen_at("18:30"))
-    give_review(chair, report_id(jakarta))
-    give_verdict(chair, report_id(jakarta))
+    review_and_judge(chair, report_id(jakarta))
     expect readers.map(turnout_for) == ["1 of 3 sites reported", sealed, sealed]
     wait_until("18:00")
     for reader in readers { expect turnout_for(reader) == sealed }

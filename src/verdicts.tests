@@ -1,13 +1,15 @@
 import tasks
 import test_tabs { css }
 import server/scenarios { TestClient, anonymous, becomes_true, wait }
-import ./actions { give_review, give_verdict, publishing, report_id, seen_at, send_report }
+import ./actions {
+  give_review, give_verdict, publishing, report_id, review_and_judge, seen_at, send_report,
+}
 import ./board
 import ./committee {
   invited, jakarta, member, observer_at, plan_jakarta, plan_tonight, tonight, wait_until,
 }
 import ./main { play }
-import ./screens { fill_in, headline, published, statuses, tally, verdict_for }
+import ./screens { fill_in_decision, headline, published, statuses, tally, verdict_for }
 
 with scenarios
 
@@ -60,8 +62,7 @@ test "when a change of verdict races the chair, it either stops them or is left 
       (plan_tonight(), invited("deputy", :chair).0, observer_at(jakarta, "siti"))
     wait_until("11:20")
     send_report(siti, jakarta, seen_at("18:20"))
-    give_review(chair, report_id(jakarta))
-    give_verdict(chair, report_id(jakarta))
+    review_and_judge(chair, report_id(jakarta))
     call = publishing(chair, :month_begins)
     change =
       Server.verdicts.record(report_id(jakarta), Edit.of(some(:accepted), some(:not_visible)))
@@ -124,11 +125,10 @@ test "a verdict that a second chair changes stops the first, whether or not thei
       (plan_tonight(), invited("deputy", :chair).0, observer_at(jakarta, "siti"))
     wait_until("11:20")
     send_report(siti, jakarta, seen_at("18:20"))
-    give_review(chair, report_id(jakarta))
-    give_verdict(chair, report_id(jakarta))
+    review_and_judge(chair, report_id(jakarta))
     (tab, from_before) =
       (chair.open_tab("/evenings/2027-03-01/decision"), publishing(chair, :month_begins))
-    fill_in(tab, "Shawwal begins after this evening")
+    fill_in_decision(tab, "Shawwal begins after this evening")
     tab.click("Publish")
 
     give_verdict(deputy, report_id(jakarta), :witness_not_reached)
@@ -146,8 +146,7 @@ test "once a verdict differs from the published one, the committee's card shows 
     (chair, siti) = (plan_tonight(), observer_at(jakarta, "siti"))
     wait_until("11:20")
     send_report(siti, jakarta, seen_at("18:20"))
-    give_review(chair, report_id(jakarta))
-    give_verdict(chair, report_id(jakarta), :did_not_fit)
+    review_and_judge(chair, report_id(jakarta), :did_not_fit)
     expect verdict_lines(siti).is_empty()
     chair.send(publishing(chair))
     not_accepted: List<Text> = ["Verdict: Not accepted (Description didn't fit)"]

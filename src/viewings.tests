@@ -1,13 +1,12 @@
 import calls { Seen }
 import test_tabs { css }
 import server/scenarios { TestClient, wait }
-import ./actions { add_site, edit_site, publishing, set_times }
+import ./actions { add_site, edit_site, publishing, set_times, set_zone }
 import ./board
 import ./committee {
   days_later, jakarta, lagos, member, plan_tonight, shawwal, signed_in, tonight, wait_until,
 }
 import ./main { play }
-import ./sites { SiteDetails }
 
 with scenarios
 
@@ -79,7 +78,7 @@ test "a site's times are fixed once it reports, and the whole plan once it's dec
       and e.message.contains("can't be deleted")
     set_times(chair, lagos, "19:05", "19:50")
 
-    expect edit_site(chair, jakarta, site => { site.zone = "UTC" }) fails e and e.field == "zone"
+    expect set_zone(chair, jakarta, "UTC") fails e and e.field == "zone"
     expect "{chair.send(Server.board.on(tonight)).sites[0].starts_at}".contains("T11:10")
 
     chair.send(publishing(chair))
@@ -134,12 +133,7 @@ test "a member is warned before changing the times of a silent site that has beg
 test "a retired site keeps the times that it has, and isn't offered for new ones" {
   play(() => {
     chair = plan_tonight()
-    saved = SiteDetails { name: "Lagos", zone: "Africa/Lagos" }
-    _ = chair.send(Server.sites.update(lagos, Edit.of(saved, SiteDetails {
-      ..saved,
-      is_retired: true,
-    })))
-
+    edit_site(chair, lagos, site => { site.is_retired = true })
     chair.send(Server.evenings.plan(days_later(29), shawwal))
     expect chair.send(Server.viewings.plan(tonight)).sites.size == 3
     expect chair.send(Server.viewings.plan(days_later(29))).sites.map(site => site.name)
