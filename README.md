@@ -61,7 +61,7 @@ They go by the viewing times as they were saved. Converting those from a site's 
 - That reports, the plan and an observer's own panel name a site as the timeline does, and that a visitor's whole page reads the same until a correction (11).
 - That publishing is stopped by a report, a review or a verdict that differs from what the chair's screen showed.
 - That Arabic text is set apart from the words around it, on each screen and in each dialog.
-- That data from earlier releases opens and counts as it did. src/earlier_data, src/data_before_verdicts and src/data_with_alike_names have samples.
+- That data from earlier releases opens and counts as it did. src/old_data has samples.
 - Which account has which role, that only an observer who isn't disabled has a post, which evening the front page opens on, races, lost replies, crashes, which ruling the list of evenings gives, and all that the page sends and shows, including the tally, the month's first day, "No sighting was accepted." and what fits on a screen.
 
 ## The code

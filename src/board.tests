@@ -1,5 +1,5 @@
 import calls { Edit }
-import test_tabs { BrowserTab, css, open_blank_tab, open_tab }
+import test_tabs { css, open_blank_tab, open_tab }
 import time
 import tzdata
 import server/scenarios { anonymous, becomes_true, wait }

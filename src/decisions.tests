@@ -1,7 +1,7 @@
-import calls { ExportCall }
+import calls
 import tasks
-import test_tabs { BrowserTab, css }
-import server/scenarios { TestClient, anonymous, becomes_true, wait }
+import test_tabs { css }
+import server/scenarios { anonymous, becomes_true, wait }
 import ./actions {
   give_review, give_verdict, mark_as_read, publishing, report_id, review_and_judge, seen_at,
   send_report, set_times,

@@ -1,5 +1,5 @@
 // Text that's written from right to left, among the app's English.
-import calls { Edit, Seen }
+import calls { Edit }
 import test_tabs { BrowserTab, css }
 import server/scenarios { TestClient, anonymous }
 import ./actions {

@@ -1,5 +1,5 @@
 import test_tabs { css, open_tab }
-import server/scenarios { TestClient }
+import server/scenarios
 import ./committee { days_later, invited, shawwal, signed_in, tonight }
 import ./main { play }
 

@@ -1,7 +1,7 @@
 import calls { Edit }
 import tasks
 import test_tabs { css }
-import server/scenarios { TestClient, kill, start }
+import server/scenarios { kill, start }
 import ./account
 import ./actions { add_site, change_name }
 import ./committee { id_of, invited, signed_in }

@@ -1,9 +1,9 @@
-import calls { Edit }
+import calls
 import tasks
 import test_tabs { css }
-import time { TimeOfDay }
+import time
 import tzdata
-import server/scenarios { TestClient, anonymous, becomes_true, kill, start, wait }
+import server/scenarios { anonymous, becomes_true, kill, start, wait }
 import ./actions {
   MinutesAfterNoon, ViewingMinutes, add_site, move_from_jakarta, publishing, report_id, seen_at,
   send_report, set_times,

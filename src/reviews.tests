@@ -1,5 +1,5 @@
 import test_tabs { css }
-import server/scenarios { TestClient }
+import server/scenarios
 import ./actions {
   change_name, give_review, mark_as_read, publishing, report_id, review_and_judge, seen_at,
   send_report,

@@ -1,5 +1,5 @@
 import test_tabs { css, role }
-import server/scenarios { TestClient }
+import server/scenarios
 import ./actions { add_site }
 import ./committee { invited, observer_at, signed_in }
 import ./main { play }

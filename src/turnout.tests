@@ -1,4 +1,4 @@
-import test_tabs { BrowserTab, css }
+import test_tabs { css }
 import server/scenarios { TestClient, anonymous, becomes_true, kill, start }
 import ./actions {
   add_site, give_review, give_verdict, publishing, report_id, review_and_judge, seen_at,

@@ -1,6 +1,6 @@
 import calls { Seen }
 import test_tabs { css }
-import server/scenarios { TestClient, wait }
+import server/scenarios { wait }
 import ./actions { add_site, edit_site, publishing, set_times, set_zone }
 import ./board
 import ./committee {

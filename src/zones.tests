@@ -4,7 +4,7 @@ import test_tabs { css }
 import time { Date }
 import tzdata
 import zone
-import server/scenarios { TestClient, anonymous, wait }
+import server/scenarios { anonymous, wait }
 import server/two_worlds
 import ./actions { add_site, edit_site, publishing, report_id, send_report, set_times, set_zone }
 import ./board
