@@ -1,3 +1,4 @@
+import calls { Edit }
 import test_tabs { BrowserTab, css, open_tab }
 import server/scenarios { anonymous, becomes_true, kill, move_clock, start, wait }
 import ./actions {
@@ -9,7 +10,7 @@ import ./committee {
   days_later, jakarta, lagos, member, observer_at, plan_jakarta, plan_tonight, shawwal, tonight,
   wait_until,
 }
-import ./evenings
+import ./evenings { EveningDetails }
 import ./main { play }
 import ./questions
 import ./records { Finding, Ruling, Verdict }
@@ -34,6 +35,20 @@ test "a waiting visitor sees the decision come, with where each site stood, and 
     expect statuses(tab) == ["Sighting accepted", "Overdue", "Sun not set"]
       and tally(tab) == "1 0 0 0 0 1 0 1"
     expect not tab.received_text().contains("nurul") and not tab.received_text().contains("Horns")
+  })
+}
+
+test "thirty days before Muharram complete the last month of the old year" {
+  play(() => {
+    chair = plan_tonight()
+    muharram = EveningDetails { month: :muharram, year: 1449 }
+    _ = chair.send(Server.evenings.update(tonight, Edit.of(shawwal, muharram)))
+    wait_until("11:45")
+    chair.send(publishing(chair, :thirty_days))
+    visitor = open_tab("/")
+    expect visitor.texts(css("h1"))
+      == ["The first day of Muharram 1449 is Wednesday, March 3, 2027"]
+    expect visitor.is_visible("Dhu al-Hijja completes thirty days.")
   })
 }
 

@@ -3,9 +3,12 @@ import test_tabs { css, open_blank_tab, open_tab }
 import time
 import tzdata
 import server/scenarios { anonymous, becomes_true, wait }
-import ./actions { MinutesAfterNoon, ViewingMinutes, add_site, report_id, set_times, set_zone }
+import ./actions {
+  MinutesAfterNoon, ViewingMinutes, add_site, post_observers, report_id, set_times, set_zone,
+}
 import ./committee {
-  days_later, jakarta, lagos, observer_at, plan_tonight, shawwal, signed_in, tonight, wait_until,
+  days_later, invited, jakarta, lagos, observer_at, plan_tonight, shawwal, signed_in, tonight,
+  wait_until,
 }
 import ./evenings { EveningDetails }
 import ./main { play }
@@ -34,6 +37,33 @@ test "the board shows who is overdue, who is still to come, and when the last co
     wait_until("19:00")
     expect becomes_true(5s, () => statuses(tab) == ["Overdue", "Overdue", "Sun not set"])
     expect tally(tab) == "0 0 0 0 0 2 0 1"
+  })
+}
+
+test "a long list of whom to ask is cut to one observer, until it's pressed" with test_tabs {
+  play(() => {
+    chair = plan_tonight()
+    post_observers(chair, lagos, ["Muhammad Abubakar", "Aisha Bello", "Abdullahi Ibrahim"])
+    wait_until("19:30")
+    (tab, parts) = (chair.open_tab("/"), css(".chase > *"))
+    expect tab.texts(parts) == ["Ask Abdullahi Ibrahim", "or 2 more"]
+    tab.click("or 2 more")
+    expect tab.texts(parts)
+      == ["Ask Abdullahi Ibrahim, Aisha Bello, or Muhammad Abubakar", "Show less"]
+    tab.click("Show less")
+    expect tab.texts(parts) == ["Ask Abdullahi Ibrahim", "or 2 more"]
+  })
+}
+
+test "a site's row gives the date that it was due, once that's twenty hours ago" with test_tabs {
+  play(() => {
+    chair = plan_tonight()
+    wait_until("08:04")
+    tab = chair.open_tab("/")
+    expect tab.texts(css(".timing"))[..2] == ["Was due at 12:05 PM", "Was due at 7:00 PM"]
+    wait_until("08:05")
+    tab.reload()
+    expect tab.texts(css(".timing"))[..2] == ["Was due at 12:05 PM on Mar 1", "Was due at 7:00 PM"]
   })
 }
 
@@ -186,5 +216,42 @@ test "allowing more time to report takes a site off the overdue list" {
     patient = EveningDetails { ..shawwal, grace_minutes: 41 }
     _ = chair.send(Server.evenings.update(tonight, Edit.of(shawwal, patient)))
     expect chair.send(Server.board.on(tonight)).sites[0].status is some(:watching)
+  })
+}
+
+test "up to 240 minutes can be allowed, and a silent site is overdue once they're up"
+    with test_tabs {
+  play(() => {
+    chair = plan_tonight()
+    plan = chair.open_tab("/evenings/2027-03-01/plan")
+    plan.type("Minutes allowed to report after viewing", "241")
+    plan.click("Save evening")
+    expect plan.is_visible("Allow from 0 to 240 minutes.")
+    expect chair.send(Server.board.on(tonight)).evening == shawwal
+    plan.type("Minutes allowed to report after viewing", "240")
+    plan.click("Save evening")
+    plan.close()
+
+    wait_until("15:49")
+    tab = chair.open_tab("/")
+    expect statuses(tab)[0] == "Watching"
+    wait_until("15:50")
+    expect becomes_true(5s, () => statuses(tab)[0] == "Overdue")
+  })
+}
+
+test "an observer is told if they have no site that's observing, and the plan who has no observer"
+    with test_tabs {
+  play(() => {
+    (chair, bilal, (ann, _)) = (plan_tonight(), observer_at(lagos, "bilal"), invited("ann"))
+    set_times(chair, lagos, "", "")
+    expect bilal.open_tab("/").texts(css(".own-site > *"))
+      == ["Your site: Lagos", "It isn't observing on this evening."]
+    expect ann.open_tab("/").has_text(css(".own-site"), "You aren't posted to a site yet.")
+    expect chair.open_tab("/evenings/2027-03-01/plan").texts(css(".times small")) == [
+      "Asia/Jakarta · No observer is posted here",
+      "Africa/Lagos",
+      "America/Los Angeles · No observer is posted here",
+    ]
   })
 }

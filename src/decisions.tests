@@ -396,6 +396,35 @@ test "a withdrawal leaves no accepted sighting, so it's the other ruling that ha
   })
 }
 
+test "the chair corrects a decision, and a visitor reads when each was recorded" with test_tabs {
+  play(() => {
+    chair = plan_tonight()
+    wait_until("11:45")
+    chair.send(publishing(chair, :thirty_days))
+    wait_until("12:30")
+    tab = chair.open_tab("/")
+    tab.click("Correct the decision")
+    expect tab.texts(css(".alert")) == [
+      "The chair has already published a decision. "
+        + "The first day of Shawwal 1448 is Wednesday, March 3, 2027. "
+        + "A correction takes its place, and both stay on the record.",
+    ]
+    fill_in_decision(tab, "Shawwal begins after this evening")
+    tab.click("The committee means this ruling")
+    press_publish(tab)
+    expect published() == [:month_begins, :thirty_days]
+
+    visitor = anonymous().open_tab("/")
+    expect visitor.is_visible("The corrected decision for the evening of March 1, 2027")
+    expect visitor.texts(css(".signature")) == ["Recorded by The chair, Mar 1, 2027, 12:30 PM"]
+    expect visitor.texts(css(".earlier h2, .earlier > div > :is(strong, .muted)")) == [
+      "Published earlier, and since corrected",
+      "The first day of Shawwal 1448 is Wednesday, March 3, 2027",
+      "Recorded by The chair, Mar 1, 2027, 11:45 AM",
+    ]
+  })
+}
+
 test "a reload keeps the chair's ruling, statement and confirmation" with test_tabs {
   play(() => {
     chair = plan_tonight()

@@ -1,11 +1,12 @@
 import test_tabs { css }
-import server/scenarios
+import server/scenarios { becomes_true, wait }
 import ./actions { change_name, seen_at, send_report }
 import ./board
 import ./committee {
-  jakarta, lagos, los_angeles, member, observer_at, plan_tonight, tonight, wait_until,
+  invited, jakarta, lagos, los_angeles, member, observer_at, plan_tonight, tonight, wait_until,
 }
 import ./main { play }
+import ./people
 import ./screens { statuses, tally }
 
 with scenarios
@@ -75,5 +76,21 @@ test "a witness who takes a name like another's is given away by their address" 
 
     expect chair.open_tab("/").has_text(css(".sighting"), "Sent by ann@example.com")
     expect bob.send(Server.board.on(tonight)).reports[0].witness_email is none
+  })
+}
+
+test "a member who is disabled loses the reports from their open board" with test_tabs {
+  play(() => {
+    (chair, (maryam, maryam_id)) = (plan_tonight(), invited("maryam", :member))
+    siti = observer_at(jakarta, "siti")
+    wait_until("11:45")
+    tab = maryam.open_tab("/")
+    send_report(siti, jakarta, :cloud, note: "Thick haze")
+    expect becomes_true(5s, () => tab.is_visible("Thick haze"))
+
+    chair.send(Server.people.set_disabled(maryam_id, true))
+    wait(20s)
+    expect statuses(tab)[0] == "Sealed" and not tab.has_text(css("body"), "Thick haze")
+    expect tab.is_visible("Sign in")
   })
 }

@@ -89,6 +89,22 @@ test "a decision stops a zone from being changed, until the evening takes no mor
   })
 }
 
+test "a zone is refused if its clocks go forward over a viewing time, and nothing changes" {
+  play(() => {
+    (chair, date) = (plan_tonight(), days_later(26))
+    site_id = add_site(chair, "Greenwich", "UTC")
+    chair.send(Server.evenings.plan(date, shawwal))
+    set_times(chair, site_id, "01:30", "02:15", date)
+    expect set_zone(chair, site_id, "Europe/London") fails e
+      and e.message == "The clocks there change during this site's viewing time on 2027-03-27."
+
+    expect chair.send(Server.sites.list())[site_id - 1].details.zone == "UTC"
+    line = copy chair.send(Server.board.on(date)).sites[0]
+    expect [line.starts_at, line.ends_at].map(at => zone.format("%F %R", at))
+      == ["2027-03-28 01:30", "2027-03-28 02:15"]
+  })
+}
+
 test "correcting a zone doesn't show a visitor or another observer whether the site has reported" {
   set_time_limit(5m)
   two_worlds.run(
