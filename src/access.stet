@@ -14,6 +14,18 @@ pub fn check_is_chair(staff: Staff) {
   if not roles.is_chair(staff.role) { fail calls.forbidden("Only the chair can do that.") }
 }
 
+// Refuses anyone else, and returns the chair as a user, for the functions here that take one.
+pub fn as_chair(staff: Staff) -> User {
+  claim if succeeds { result.role >= 1 }
+
+  check_is_chair(staff)
+  chair = User.of_staff(staff)
+
+  // This can't happen, but a proof can't see that `User.of_staff` keeps the role.
+  if not roles.is_on_committee(chair.role) { panic("the chair is on the committee") }
+  chair
+}
+
 pub type Audience = visitor | observer | committee
 
 pub fn audience(user: User?) -> Audience {

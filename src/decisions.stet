@@ -3,18 +3,16 @@
 import calls { Seen }
 import time { Date }
 import server/backend { Now, Staff, Tx, User }
-import ../share/direction { isolated }
 import ../share/rulings
 import ./access
-import ./board { Board }
 import ./account
 import ./announcements
+import ./board { Board, SiteLine }
 import ./evenings { EveningDetails }
 import ./hearing
 import ./legible
-import ./records {
-  Decision, QuestionKey, ReportKey, Ruling, SiteId, SiteStanding, Statement, Verdict,
-}
+import ./readiness
+import ./records { Decision, ReportKey, Ruling, SiteId, SiteStanding, Statement, Verdict }
 import ./reports { ReportId }
 import ./reviews { ReviewDetails }
 import ./state { State }
@@ -48,8 +46,7 @@ pub data Papers { board: Board, evidence: Evidence, why_too_soon: Text? }
 
 // These come in one reply, so that the evidence is always that of the board on the chair's screen.
 export query papers(staff: Staff, db: State, now: Now, date: Date) -> Papers {
-  access.check_is_chair(staff)
-  shown = board.for_user(db, User.of_staff(staff), date, now)
+  shown = board.for_user(db, access.as_chair(staff), date, now)
   Papers { evidence: Evidence(shown), board: shown, why_too_soon: why_too_soon(db, date, now) }
 }
 
@@ -103,22 +100,6 @@ export mutation publish(
     }
   }
 
-  // The proofs of `State.rules` need these.
-  claim if succeeds {
-    hearing.has_heard_sightings(old db, tx.user_id, date)
-      and hearing.has_read_answers(old db, tx.user_id, date)
-  }
-
-  claim if succeeds and db.decisions.row(next) is some(saved) {
-    saved.verdicts is some(published)
-      and hearing.are_as_recorded(published, old db, date)
-      and every site in saved.sites {
-        status.on_record(db, :recorded, date, site.site_id, tx.now) == site.status
-          and site.name is some(name)
-          and announcements.is_name_as_saved(name, old db, date, site.site_id)
-      }
-  }
-
   // The harm: a site whose sightings weren't accepted is given up on, unnoticed, with time to look.
   claim if succeeds and not wording.is_not_waiting {
     every site_id: SiteId {
@@ -128,47 +109,16 @@ export mutation publish(
     }
   }
 
-  access.check_is_chair(staff)
+  // The chair is refused in this order.
+  chair = access.as_chair(staff)
   legible.check_shows(wording.statement, field: "statement")
-  chair = User.of_staff(staff)
-  check_sightings(db, staff, tx.user_id, date)
-  verdicts = standing_verdicts(db, staff, date)
-
+  readiness.check(db, staff, tx.user_id, date)
   current = board.for_user(db, chair, date, tx.now)
   if why_too_soon(db, date, tx.now) is some(reason) { fail calls.invalid(reason) }
-  seen.check_unchanged(
-    Evidence(current),
-    message: "Nothing was published, since the reports, reviews or verdicts have just changed. Look them over, and publish again.",
-  )
-  if current.sites.any(site => site.is_unfinished) and not wording.is_not_waiting {
-    fail calls.invalid(
-      "Some sites haven't finished. Wait for them, or say that you aren't waiting.",
-      field: "is_not_waiting",
-    )
-  }
-
-  has_accepted = verdicts.any((_, verdict) => verdict is :accepted)
-  if not wording.is_meant
-      and rulings.why_to_confirm(wording.ruling is :month_begins, has_accepted) is some(reason) {
-    fail calls.invalid("{reason} Confirm that it's meant.", field: "is_meant")
-  }
-
-  if access.audience(chair) is not :committee { panic("the chair is on the committee") }
-  standings = current.sites.map(site => SiteStanding {
-    site_id: site.id,
-    status: site.status else panic("nothing is sealed from the chair"),
-    name: site.name,
-  })
-
-  prove every site in standings {
-    status.on_record(db, :recorded, date, site.site_id, tx.now) == site.status
-  }
-
-  prove every key: (Date, SiteId) {
-    if key.0 == date and db.viewings.row(key) is not none {
-      any site in standings { site.site_id == key.1 }
-    }
-  }
+  seen.check_unchanged(Evidence(current), message: evidence_has_changed)
+  check_not_waiting(wording, current.sites)
+  verdicts = readiness.verdicts(db, staff, date)
+  check_meant(wording, verdicts)
 
   decision = Decision {
     ruling: wording.ruling,
@@ -176,84 +126,54 @@ export mutation publish(
     chair_id: tx.user_id,
     chair_name: account.name_of(db, tx.user_id),
     published_at: tx.now,
-    sites: standings,
+    sites: sites_to_announce(db, chair, current, tx.now),
     verdicts,
   }
 
   db.add_decision(date, decision)
 }
 
-fn check_sightings(db: State, staff: Staff, chair_id: Str, date: Date) {
-  claim if succeeds {
-    hearing.has_heard_sightings(db, chair_id, date) and hearing.has_read_answers(db, chair_id, date)
-  }
+const evidence_has_changed = "Nothing was published, since the reports, reviews or verdicts have just changed. Look them over, and publish again."
 
-  chair = User.of_staff(staff)
-  keys = access.report_rows(db, staff).all().under(date).keys()
-  if keys.first_where(key => is_unread(db, chair, chair_id, key)) is some((_, site_id, _)) {
-    site = isolated(announcements.site_name(db, date, site_id))
+fn check_not_waiting(wording: Wording, lines: [SiteLine]) {
+  if lines.any(line => line.is_unfinished) and not wording.is_not_waiting {
     fail calls.invalid(
-      "Nothing was published. A sighting has arrived from {site} that you haven't read."
+      "Some sites haven't finished. Wait for them, or say that you aren't waiting.",
+      field: "is_not_waiting",
     )
-  }
-
-  asked = access.question_keys(db, staff, date)
-  if asked.first_where(key => is_answer_unread(db, chair, chair_id, key))
-      is some((_, site_id, _, _)) {
-    site = isolated(announcements.site_name(db, date, site_id))
-    fail calls.invalid(
-      "Nothing was published. An answer has arrived from {site} that you haven't read."
-    )
-  }
-
-  if keys.first_where(key => is_unreviewed(db, chair, key)) is some((_, site_id, _)) {
-    site = isolated(announcements.site_name(db, date, site_id))
-    fail calls.invalid("Nothing was published. The sighting from {site} hasn't been reviewed.")
   }
 }
 
-// Fails if a sighting that stands has none.
-fn standing_verdicts(db: State, staff: Staff, date: Date) -> Map<ReportKey, Verdict> {
-  claim if succeeds { hearing.are_as_recorded(result, db, date) }
+fn check_meant(wording: Wording, verdicts: Map<ReportKey, Verdict>) {
+  has_accepted = verdicts.any((_, verdict) => verdict is :accepted)
+  if not wording.is_meant
+      and rulings.why_to_confirm(wording.ruling is :month_begins, has_accepted) is some(reason) {
+    fail calls.invalid("{reason} Confirm that it's meant.", field: "is_meant")
+  }
+}
 
-  chair = User.of_staff(staff)
-  if access.audience(chair) is not :committee { panic("the chair is on the committee") }
-  proof access.keys_have_date(db.report_rows(), date)
-  reported = access.report_rows(db, staff).keys_in(:under(date))
-  keys = reported.filter(key => {
-    access.report(db, chair, key) is some(report) and report.is_sighting() and report.stands()
+// A decision saves each site's name and status from the chair's board. The other parameters are for
+// the claims, which the proofs of `State.rules` need.
+fn sites_to_announce(db: State, chair: User, current: Board, now: Moment) -> List<SiteStanding> {
+  // The claims use this count in a key.
+  proved require db.decisions.count_in(:under(current.date)) <= Int.max_value()
+  proved require chair.role >= 1 and board.are_true(current.sites, db, chair, current.date, now)
+  claim every site in result {
+    status.on_record(db, :recorded, current.date, site.site_id, now) == site.status
+      and site.name is some(name)
+      and announcements.is_name_as_saved(name, db, current.date, site.site_id)
+  }
+
+  claim result.size == db.viewings.count_in(:under(current.date))
+  claim every key: (Date, SiteId) {
+    if key.0 == current.date and db.viewings.row(key) is not none {
+      any site in result { site.site_id == key.1 }
+    }
+  }
+
+  current.sites.map(line => SiteStanding {
+    site_id: line.id,
+    status: line.status else panic("nothing is sealed from the chair"),
+    name: line.name,
   })
-
-  prove every key in reported { keys.has(key) == hearing.is_standing_sighting(db, key) }
-  prove every key: ReportKey {
-    if key.0 == date and hearing.is_standing_sighting(db, key) { reported.has(key) }
-  }
-
-  prove every key: ReportKey {
-    keys.has(key) == (key.0 == date and hearing.is_standing_sighting(db, key))
-  }
-
-  if keys.first_where(key => access.verdict(db, chair, key) is none) is some((_, site_id, _)) {
-    site = isolated(announcements.site_name(db, date, site_id))
-    fail calls.invalid("Nothing was published. The sighting from {site} has no verdict.")
-  }
-
-  Map.of(keys, key => (key, access.verdict(db, chair, key) else panic("each has a verdict")))
-}
-
-// These are true of a row that can't be opened, so that one could never be passed over.
-
-fn is_unread(db: State, chair: User, chair_id: Str, key: ReportKey) -> Bool {
-  report = access.report(db, chair, key) else return true
-  report.is_sighting() and not access.is_read_by(db, chair, chair_id, key)
-}
-
-fn is_answer_unread(db: State, chair: User, chair_id: Str, key: QuestionKey) -> Bool {
-  question = access.question(db, chair, key) else return true
-  question.answer is not none and not access.is_answer_read_by(db, chair, chair_id, key)
-}
-
-fn is_unreviewed(db: State, chair: User, key: ReportKey) -> Bool {
-  report = access.report(db, chair, key) else return true
-  report.is_sighting() and report.stands() and access.review_keys(db, chair, key).is_empty()
 }

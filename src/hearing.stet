@@ -1,5 +1,5 @@
 // What has to be true of an evening for it to be decided. Only claims use these. They tie the
-// checks in `decisions.publish` to the rules that guard a decision, which share no code.
+// checks in readiness.stet to the rules that guard a decision, which share no code.
 import time { Date }
 import ./access
 import ./records { QuestionKey, ReportKey, Verdict }

@@ -87,8 +87,7 @@ export mutation mark_read(
 ) {
   claim marks_only(old db, db, id, answers_shown.value)
 
-  access.check_is_chair(staff)
-  chair = User.of_staff(staff)
+  chair = access.as_chair(staff)
   _ = reports.find_sighting(db, chair, id)
   check_answered(db, chair, id, answers_shown.value)
   db.note_reading((id.date, id.site_id, id.number, tx.user_id), answers_shown.value, tx.now)

@@ -1,7 +1,7 @@
 // What the committee finds of each sighting. A chair records it, and nothing here works one out
 // from the reviews.
 import calls { Edit }
-import server/backend { Staff, User }
+import server/backend { Staff }
 import ./access
 import ./records { Verdict }
 import ./reports { ReportId }
@@ -19,8 +19,7 @@ export mutation record(
       and access.saved_verdict(db.verdict_rows(), id.row_key()) == result
   }
 
-  access.check_is_chair(staff)
-  (chair, key) = (User.of_staff(staff), id.row_key())
+  (chair, key) = (access.as_chair(staff), id.row_key())
   reports.check_stands(reports.find_sighting(db, chair, id))
   if access.review_keys(db, chair, key).is_empty() {
     fail calls.invalid("That sighting has to be reviewed before it gets a verdict.")
