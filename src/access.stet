@@ -33,7 +33,8 @@ pub fn audience(user: User?) -> Audience {
   if roles.is_on_committee(known.role) { :committee } else { :observer }
 }
 
-pub fn may_publish(user: User) -> Bool { roles.is_chair(user.role) }
+pub fn is_on_committee(user: User) -> Bool { roles.is_on_committee(user.role) }
+pub fn is_chair(user: User) -> Bool { roles.is_chair(user.role) }
 
 // ## Reports
 

@@ -76,7 +76,7 @@ pub fn for_user(db: State, user: User?, date: Date, now: Moment) -> Board {
     date,
     evening: EveningDetails(evening),
     audience: access.audience(user),
-    may_publish: user is some(known) and access.may_publish(known),
+    may_publish: user is some(known) and access.is_chair(known),
     now: to_the_minute(now),
     last_to_report: last_to_report(lines, now),
     sites: lines,

@@ -28,17 +28,16 @@ pub fn of_report(db: State, user: User, key: ReportKey) -> List<ShownQuestion> {
   claim if access.is_outside_hearing(db, user, key) { result.is_empty() }
   claim every shown in result { user.role >= 1 or shown.asked_by is none }
 
-  is_on_committee = access.audience(user) is :committee
   access.questions_on(db, user, key).map(((number, saved)) => ShownQuestion {
     number,
     text: saved.text,
-    asked_by: if is_on_committee { account.name_of(db, saved.asked_by) } else { none },
+    asked_by: if access.is_on_committee(user) { account.name_of(db, saved.asked_by) } else { none },
     asked_at: saved.asked_at,
     answer: saved.answer.map(given => ShownAnswer {
       text: given.text,
       written_by: account.name_of(db, given.written_by),
       answered_at: given.answered_at,
-      needs_reading: access.may_publish(user)
+      needs_reading: access.is_chair(user)
         and not access.is_answer_read_by(db, user, user.id, (key.0, key.1, key.2, number)),
     }),
   })

@@ -11,33 +11,41 @@ import ./reviews { ShownReview }
 import ./site_clock
 import ./state { State }
 
+// The first group of fields is the same for whoever may read the report. The rest depend on the
+// reader, who gets a default unless `shown` finds that they should have more.
 pub data ShownReport {
+  // What was reported.
   key id: ReportId,
   site_name: Text,
   finding: Finding,
   note: Text,
   witness: Text,
-  witness_email: Text?,  // for the committee, since a name can be made to look like another
   relayed_by: Text?,
   received_at: Moment,
   decisions_before: Int,
   withdrawn_by: Text?,
-  // For the committee: it's a sighting that stood at the newest decision, and no longer does.
-  undermines_decision: Bool,
   is_outside_viewing: Bool,
-  reviews: List<ShownReview>,
-  needs_review: Bool,
-  needs_reading: Bool,  // This chair hasn't read it, or one of its answers.
-  may_review: Bool,
-  why_others_review: Text?,  // if it needs a review that this member may not give
-  may_withdraw: Bool,
-  questions: List<ShownQuestion>,
-  may_ask: Bool,
-  may_answer: Bool,
-  verdict: Verdict?,  // Outside the committee, it's the published one.
-  published_verdict: Verdict?,
-  needs_verdict: Bool,
-  may_record_verdict: Bool,
+
+  // What else this reader may know of it.
+  witness_email: Text? = none,  // for the committee, since a name can be made to look like another
+  reviews: List<ShownReview> = [],
+  questions: List<ShownQuestion> = [],
+  verdict: Verdict? = none,  // Outside the committee, it's the published one.
+  published_verdict: Verdict? = none,
+
+  // What needs the committee's attention.
+  needs_reading: Bool = false,  // This chair hasn't read it, or one of its answers.
+  needs_review: Bool = false,
+  needs_verdict: Bool = false,
+  undermines_decision: Bool = false,  // It stood at the newest decision, and no longer does.
+
+  // What this reader may do.
+  may_withdraw: Bool = false,
+  may_answer: Bool = false,
+  may_ask: Bool = false,
+  may_review: Bool = false,
+  why_others_review: Text? = none,  // if it needs a review that this member may not give
+  may_record_verdict: Bool = false,
 }
 
 // The newest is first.
@@ -72,50 +80,61 @@ fn shown(db: State, user: User, key: ReportKey, report: Report) -> ShownReport {
     result.verdict == access.verdict_as(access.basis_for(user), db, key)
   }
 
-  given = reviews.of_report(db, user, key)
-  asked: List<ShownQuestion> = if report.is_sighting() {
-    questions.of_report(db, user, key)
-  } else {
-    []
-  }
+  var card = as_reported(db, key, report)
+  card.may_withdraw = report.stands() and access.may_withdraw(user.id, user.role, report)
+  if access.is_on_committee(user) { card.witness_email = report.witness_email }
+  if not report.is_sighting() { return card }
 
-  is_for_review = report.is_sighting() and access.audience(user) is :committee
-  needs_review = is_for_review and report.stands() and given.is_empty()
-  verdict = if report.is_sighting() { access.verdict(db, user, key) } else { none }
-  may_record_verdict = access.may_publish(user) and report.stands() and not given.is_empty()
-  refusal = if is_for_review { access.review_refusal(db, user.id, report) } else { none }
+  add_hearing(edit card, db, user, report)
+  if access.is_on_committee(user) { add_members_part(edit card, db, user, report) }
+  if access.is_chair(user) { add_chairs_part(edit card, db, user, report) }
+  card
+}
+
+fn as_reported(db: State, key: ReportKey, report: Report) -> ShownReport {
   ShownReport {
     id: ReportId(key),
     site_name: announcements.site_name(db, key.0, key.1),
     finding: report.finding,
     note: report.note,
     witness: report.witness,
-    witness_email: if access.audience(user) is :committee { report.witness_email } else { none },
     relayed_by: if report.is_relayed { account.name_of(db, report.entered_by) } else { none },
     received_at: report.received_at,
     decisions_before: report.decisions_before,
     withdrawn_by: report.withdrawal.map(withdrawal => account.name_of(db, withdrawal.by)),
-    undermines_decision: is_for_review and is_withdrawn_since_decision(db, key.0, report),
     is_outside_viewing: is_outside_viewing(db, key, report),
-    needs_review,
-    needs_reading: is_for_review
-      and access.may_publish(user)
-      and (not access.is_read_by(db, user, user.id, key)
-        or asked.any(question => question.answer?.needs_reading == true)),
-    reviews: given,
-    may_review: is_for_review and refusal is none,
-    why_others_review: if needs_review { refusal } else { none },
-    may_withdraw: report.stands() and access.may_withdraw(user.id, user.role, report),
-    questions: asked,
-    may_ask: is_for_review and report.stands(),
-    may_answer: report.is_sighting()
-      and report.stands()
-      and access.may_answer(user.id, user.role, report),
-    verdict,
-    published_verdict: if verdict is none { none } else { announcements.verdict_on(db, key) },
-    needs_verdict: is_for_review and report.stands() and verdict is none,
-    may_record_verdict,
   }
+}
+
+// Each of these gives only as much as this user may know.
+fn add_hearing(edit card: ShownReport, db: State, user: User, sighting: Report) {
+  key = card.id.row_key()
+  card.reviews = reviews.of_report(db, user, key)
+  card.questions = questions.of_report(db, user, key)
+  card.verdict = access.verdict(db, user, key)
+  if card.verdict is not none { card.published_verdict = announcements.verdict_on(db, key) }
+  card.may_answer = sighting.stands() and access.may_answer(user.id, user.role, sighting)
+}
+
+fn add_members_part(edit card: ShownReport, db: State, member: User, sighting: Report) {
+  if not sighting.stands() {
+    card.undermines_decision = is_withdrawn_since_decision(db, card.id.date, sighting)
+    return
+  }
+
+  card.needs_review = card.reviews.is_empty()
+  card.needs_verdict = card.verdict is none
+  card.may_ask = true
+
+  refusal = access.review_refusal(db, member.id, sighting)
+  card.may_review = refusal is none
+  if card.needs_review { card.why_others_review = refusal }
+}
+
+fn add_chairs_part(edit card: ShownReport, db: State, chair: User, sighting: Report) {
+  card.needs_reading = not access.is_read_by(db, chair, chair.id, card.id.row_key())
+    or card.questions.any(question => question.answer?.needs_reading == true)
+  card.may_record_verdict = sighting.stands() and not card.reviews.is_empty()
 }
 
 // Whether it stood when the newest decision was published, and has been withdrawn since.

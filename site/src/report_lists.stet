@@ -6,9 +6,11 @@ import ../../src/reports
 import ../../src/status { Status }
 import ../../src/testimony { ShownReport }
 import ./question_panel { QuestionList }
-import ./review_panel { ReviewPanel }
+import ./review_panel { ReviewList }
+import ./sighting_actions { SightingActions }
 import ./statuses { StatusBadge }
 import ./typed_text { Isolated }
+import ./verdict_panel { VerdictLines }
 import ./words
 
 pub table aid_name(aid: Aid) -> Str {
@@ -53,7 +55,9 @@ view SightingCard(report: ShownReport, now: Moment) {
     }
     if not report.note.is_blank() { <blockquote dir="auto">{report.note}</blockquote> }
     <QuestionList report={report} now={now}/>
-    <ReviewPanel report={report}/>
+    <ReviewList report={report}/>
+    <VerdictLines report={report}/>
+    <SightingActions report={report}/>
   </article>
 }
 

@@ -1,4 +1,4 @@
-// The committee's part of a sighting's card.
+// Members' reviews and the chair's mark as read, on a sighting's card.
 import calls
 import editing { Draft }
 import icons { Icon }
@@ -7,56 +7,37 @@ import widgets/dialog
 import ../../src/records { Opinion }
 import ../../src/reviews
 import ../../src/testimony { ShownReport }
-import ./question_panel { AskButton }
 import ./typed_text { Isolated, SightingName }
-import ./verdict_panel { VerdictButton, VerdictLines }
 
-pub view ReviewPanel(report: ShownReport) {
-  live has_reviewed = report.reviews.any(review => review.is_own)
-  var is_reviewing = false
+pub view ReviewList(report: ShownReport) {
+  if report.reviews.is_empty() { return }
 
-  if not report.reviews.is_empty() {
-    <ul class="reviews" aria-label="Reviews">
-      for i, review in report.reviews key i {
-        <li>
-          <span class="status {tone(review.details.opinion)}">
-            <span><Isolated text={review.reviewer}/>" {verb(review.details.opinion)}"</span>
-          </span>
-          if not review.details.reason.is_blank() {
-            <span class="muted" dir="auto">{review.details.reason}</span>
-          }
-          for j, earlier in review.earlier key j {
-            <small class="muted">
-              "Until {locale.date_time(earlier.replaced_at)}: {choice(earlier.opinion)}. "
-              <Isolated text={earlier.reason}/>
-            </small>
-          }
-        </li>
-      }
-    </ul>
-  }
-  <VerdictLines report={report}/>
-  if report.may_ask or report.needs_reading {
-    <div class="row">
-      if report.needs_reading { <ReadButton report={report}/> }
-      if report.may_review {
-        <button aria-label="Review {report.witness}'s sighting" on.click={@is_reviewing = true}>
-          if @has_reviewed { "Change my review" } else { "Review" }
-        </button>
-      }
-      <AskButton report={report}/>
-      <VerdictButton report={report}/>
-      if report.needs_review {
-        <span class="badge warning end">"Not reviewed yet"</span>
-      } else if report.needs_verdict {
-        <span class="badge warning end">"No verdict yet"</span>
-      }
-    </div>
-  }
-  if report.why_others_review is some(reason) { <p class="muted reason">{reason}</p> }
-  if @is_reviewing {
-    <ReviewDialog report={report} on.close={@is_reviewing = false}/>
-  }
+  <ul class="reviews" aria-label="Reviews">
+    for i, review in report.reviews key i {
+      <li>
+        <span class="status {tone(review.details.opinion)}">
+          <span><Isolated text={review.reviewer}/>" {verb(review.details.opinion)}"</span>
+        </span>
+        if not review.details.reason.is_blank() {
+          <span class="muted" dir="auto">{review.details.reason}</span>
+        }
+        for j, earlier in review.earlier key j {
+          <small class="muted">
+            "Until {locale.date_time(earlier.replaced_at)}: {choice(earlier.opinion)}. "
+            <Isolated text={earlier.reason}/>
+          </small>
+        }
+      </li>
+    }
+  </ul>
+}
+
+pub view ReviewButton(report: ShownReport, on.review) {
+  if not report.may_review { return }
+
+  <button aria-label="Review {report.witness}'s sighting" on.click={on.review()}>
+    if report.reviews.any(review => review.is_own) { "Change my review" } else { "Review" }
+  </button>
 }
 
 // The numbers of the questions whose answers are on the card.
@@ -64,7 +45,7 @@ fn answers_on(report: ShownReport) -> List<Int> {
   report.questions.filter(question => question.answer is not none).map(question => question.number)
 }
 
-view ReadButton(report: ShownReport) {
+pub view ReadButton(report: ShownReport) {
   // An answer that appears while the chair is reading stops their next press, and they're told why.
   live reading = calls.deciding_on(answers_on(report))
 
@@ -77,7 +58,7 @@ view ReadButton(report: ShownReport) {
   </button>
 }
 
-view ReviewDialog(report: ShownReport, on.close) {
+pub view ReviewDialog(report: ShownReport, on.close) {
   var draft = Draft.of(report.reviews.first_where(review => review.is_own)?.details)
 
   // This doesn't follow the card, since the dialog hides an answer that comes while it's open.
