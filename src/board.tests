@@ -4,7 +4,7 @@ import time
 import tzdata
 import server/scenarios { anonymous, becomes_true, wait }
 import ./actions {
-  MinutesAfterNoon, ViewingMinutes, add_site, post_observers, report_id, set_times, set_zone,
+  MinutesAfterNoon, ViewingMinutes, add_site, post_observers, report_id, set_times,
 }
 import ./committee {
   days_later, invited, jakarta, lagos, observer_at, plan_tonight, shawwal, signed_in, tonight,
@@ -176,14 +176,6 @@ test "the last to report is the one that's due last, and not the one that begins
     chair = plan_tonight()
     set_times(chair, lagos, "02:00", "05:00")
     expect chair.send(Server.board.on(tonight)).last_to_report?.id == lagos
-  })
-}
-
-test "correcting a site's time zone moves its viewing time" {
-  play(() => {
-    chair = plan_tonight()
-    set_zone(chair, jakarta, "Asia/Tokyo")
-    expect "{chair.send(Server.board.on(tonight)).sites[0].starts_at}".contains("T09:10")
   })
 }
 

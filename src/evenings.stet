@@ -131,8 +131,8 @@ export mutation delete(staff: Staff, edit db: State, date: Date, seen: Seen<Even
 
   seen.check_unchanged(EveningDetails(find(db, date)))
   for key in db.viewings.all().under(date).keys() {
-    invariant rules.keeps_fixed_times(old db, db)
-    invariant rules.times_new_viewings(old db, db)
+    invariant rules.fixed_viewings_are_unchanged(old db, db)
+    invariant rules.changed_viewings_fit_their_zones(old db, db)
 
     db.viewings.remove(key)
   }

@@ -71,8 +71,9 @@ pub fn plans_stay_on_record(before: State, after: State) -> Bool {
   })
 }
 
-// What a loop that edits viewing times has to keep true, for the rule above to be proved.
-pub spec fn keeps_fixed_times(before: State, after: State) -> Bool {
+// No viewing has changed if its site had reported or its evening was decided. A loop that edits
+// viewings has this as an invariant, so that `plans_stay_on_record` can be proved.
+pub spec fn fixed_viewings_are_unchanged(before: State, after: State) -> Bool {
   every key: (Date, SiteId) {
     if before.decisions.count_in(:under(key.0)) > 0
         or before.report_rows().count_in(:under(key)) > 0 {
@@ -98,8 +99,10 @@ pub fn site_times_are_enforced(before: State, after: State, tx: Tx) -> Bool {
   })
 }
 
-// What a loop that edits viewing times has to keep true, for the rule above to be proved.
-pub spec fn times_new_viewings(before: State, after: State) -> Bool {
+// Each viewing that's new or edited has the instants that its site times have in the site's zone. A
+// loop that edits viewings has this as an invariant, so that `site_times_are_enforced` can be
+// proved.
+pub spec fn changed_viewings_fit_their_zones(before: State, after: State) -> Bool {
   every key: (Date, SiteId) {
     if after.viewings.row(key) is some(viewing)
         and not identical(after.viewings.row(key), before.viewings.row(key)) {

@@ -19,9 +19,6 @@ pub fn minute_from(at: Moment, zone_name: Str) -> TimeOfDay {
   load(zone_name).to_local(at.round_up(1m)).time
 }
 
-// For a message about a site whose own clock is in doubt.
-pub fn in_words(at: Moment) -> Text { zone.format("%R UTC on %-d %B %Y", at) }
-
 fn load(zone_name: Str) -> Zone {
   tzdata.load(zone_name) else panic("a site's zone is checked as it's saved")
 }

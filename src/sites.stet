@@ -9,7 +9,7 @@ import ./legible
 import ./names
 import ./records { Site, SiteId, SiteName }
 import ./state { State }
-import ./viewings
+import ./zone_corrections
 
 pub data SiteDetails { name: SiteName, zone: Text, is_retired: Bool = false }
 pub data ListedSite { key id: SiteId, details: SiteDetails, observers: List<Text> }
@@ -63,7 +63,10 @@ export mutation update(
 ) -> SiteDetails {
   saved = find(db, id)
   site = checked_site(db, id, change.over(details_of(saved)))
-  if site.zone != saved.zone { viewings.move_to_zone(edit db, staff, id, site.zone, tx.now) }
+  if site.zone != saved.zone {
+    zone_corrections.move_viewings(edit db, staff, id, site.zone, tx.now)
+  }
+
   db.sites.put(id, site)
   details_of(site)
 }

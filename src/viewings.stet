@@ -7,7 +7,6 @@ import ./access
 import ./announcements
 import ./evenings { EveningDetails }
 import ./records { SiteId, Viewing }
-import ./reports
 import ./rules
 import ./site_clock
 import ./sites
@@ -53,12 +52,12 @@ fn planned_site(db: State, staff: Staff, date: Date, id: SiteId, now: Moment) ->
     zone: sites.find(db, id).zone,
     has_observers: not sites.observers_at(db, id).is_empty(),
     has_begun: db.viewings.get((date, id)) is some(viewing) and viewing.starts_at <= now,
-    is_fixed: is_fixed(db, staff, date, id),
+    is_fixed: has_report_or_decision(db, staff, date, id),
   }
 }
 
 // Reports and decisions are judged against the times, so those can't be moved afterward.
-fn is_fixed(db: State, staff: Staff, date: Date, site_id: SiteId) -> Bool {
+pub fn has_report_or_decision(db: State, staff: Staff, date: Date, site_id: SiteId) -> Bool {
   db.is_decided(date) or access.report_rows(db, staff).count_under((date, site_id)) > 0
 }
 
@@ -79,12 +78,12 @@ fn saved_times(db: State, date: Date, site_id: SiteId) -> SiteTimes {
 export mutation save(staff: Staff, edit db: State, date: Date, change: Edit<Schedule>) -> Schedule {
   _ = evenings.find_undecided(db, date)
   for position, row in change.over(schedule_of(db, date)).rows {
-    invariant rules.keeps_fixed_times(old db, db)
-    invariant rules.times_new_viewings(old db, db)
+    invariant rules.fixed_viewings_are_unchanged(old db, db)
+    invariant rules.changed_viewings_fit_their_zones(old db, db)
 
     if row == saved_times(db, date, row.site_id) { continue }
     site = sites.find(db, row.site_id)
-    if is_fixed(db, staff, date, row.site_id) {
+    if has_report_or_decision(db, staff, date, row.site_id) {
       fail calls.invalid("{isolated(site.name)} has reported, so its times can't be changed.")
     }
 
@@ -114,102 +113,9 @@ fn checked_viewing(date: Date, row: SiteTimes, zone: Str, position: Int) -> View
   fail calls.invalid("It has to end after it begins, and within six hours.", field: ends_field)
 }
 
-fn in_zone(date: Date, starts: TimeOfDay, ends: TimeOfDay, zone: Str) -> Viewing? {
+// This is none if it wouldn't end after it begins.
+pub fn in_zone(date: Date, starts: TimeOfDay, ends: TimeOfDay, zone: Str) -> Viewing? {
   starts_at = site_clock.moment_of(date, starts, zone)
   ends_at = site_clock.moment_of(date, ends, zone)
   if starts_at < ends_at { Viewing { starts, ends, starts_at, ends_at } } else { none }
-}
-
-// Keeps a site's coming times the same on its own clock, once its zone has been corrected.
-pub fn move_to_zone(edit db: State, staff: Staff, site_id: SiteId, zone: Str, now: Moment) {
-  // The proofs of `State.rules` need these.
-  claim rules.keeps_fixed_times(old db, db)
-  claim if succeeds {
-    every key: (Date, SiteId) {
-      if key.1 == site_id {
-        is_corrected(old db, key, db.viewings.row(key), zone, now)
-      } else {
-        identical(db.viewings.row(key), (old db).viewings.row(key))
-      }
-    }
-  }
-
-  keys = db.viewings.all().keys().filter(key => key.1 == site_id)
-  if keys.any(key => holds_zone(db, staff, key, now)) {
-    after = site_clock.in_words(zone_held_until(db, staff, keys, now))
-    fail calls.invalid(
-      "An evening is still open to this site's reports. Its time zone can be changed after {after}.",
-      field: "zone",
-    )
-  }
-
-  prove every key: (Date, SiteId) {
-    if key.1 == site_id and db.viewings.row(key) is some(planned) {
-      keys.has(key) and (not is_settled(db, staff, key, now) or planned.ends_at + 48h < now)
-    }
-  }
-
-  coming = keys.filter(key => not is_settled(db, staff, key, now))
-  for done, key in coming {
-    invariant every other: (Date, SiteId) {
-      if coming[..done].has(other) {
-        is_moved((old db).viewings.row(other), db.viewings.row(other), other.0, zone)
-      } else {
-        identical(db.viewings.row(other), (old db).viewings.row(other))
-      }
-    }
-
-    saved = listed_viewing(db, key)
-    moved = in_zone(key.0, saved.starts, saved.ends, zone)
-      else fail calls.invalid("The clocks there change during this site's viewing time on {key.0}.")
-    db.viewings.put(key, moved)
-  }
-}
-
-spec fn is_corrected(
-  db: State,
-  key: (Date, SiteId),
-  saved: Viewing?,
-  zone: Str,
-  now: Moment,
-) -> Bool {
-  planned = db.viewings.row(key) else return saved is none
-  if planned.starts_at <= now or db.decisions.count_in(:under(key.0)) > 0 {
-    identical(saved, some(planned)) and planned.ends_at + 48h < now
-  } else {
-    is_moved(planned, saved, key.0, zone)
-  }
-}
-
-spec fn is_moved(was: Viewing?, saved: Viewing?, date: Date, zone: Str) -> Bool {
-  planned = was else return false
-  moved = saved else return false
-  moved.starts == planned.starts
-    and moved.ends == planned.ends
-    and rules.is_timed_for(zone, date, moved)
-}
-
-fn listed_viewing(db: State, key: (Date, SiteId)) -> Viewing {
-  db.viewings.get(key) else panic("its key has just been listed")
-}
-
-// Whether a correction can no longer move it. A site that has reported has begun, so a report only
-// matters here if the server's clock has been put back.
-fn is_settled(db: State, staff: Staff, key: (Date, SiteId), at: Moment) -> Bool {
-  listed_viewing(db, key).starts_at <= at or is_fixed(db, staff, key.0, key.1)
-}
-
-// In another zone, its site times would no longer be the ones that reports are judged by.
-fn holds_zone(db: State, staff: Staff, key: (Date, SiteId), at: Moment) -> Bool {
-  is_settled(db, staff, key, at) and at <= reports.closes_at(listed_viewing(db, key))
-}
-
-// A later evening may have begun by the time that one closes, so this waits for that too.
-fn zone_held_until(db: State, staff: Staff, keys: [(Date, SiteId)], now: Moment) -> Moment {
-  var until = now
-  for key in keys.sorted_by(it => listed_viewing(db, it).starts_at) {
-    if holds_zone(db, staff, key, until) { until = reports.closes_at(listed_viewing(db, key)) }
-  }
-
-  until
 }

@@ -7,6 +7,7 @@ import ./committee {
   days_later, jakarta, lagos, member, plan_tonight, shawwal, signed_in, tonight, wait_until,
 }
 import ./main { play }
+import ./reports
 
 with scenarios
 

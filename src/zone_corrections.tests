@@ -1,9 +1,7 @@
-// Correcting a site's time zone. Times are UTC.
+// Times are UTC.
 import tasks
 import test_tabs { css }
-import time { Date }
 import tzdata
-import zone
 import server/scenarios { anonymous, wait }
 import server/two_worlds
 import ./actions { add_site, edit_site, publishing, report_id, send_report, set_times, set_zone }
@@ -15,7 +13,6 @@ import ./committee {
 import ./evenings
 import ./main { play }
 import ./records { SiteId }
-import ./reports
 import ./sites
 
 with scenarios
@@ -31,6 +28,14 @@ fn viewing_of(site_id: SiteId, date: Date = tonight) -> Text {
 fn wait_two_days_until(utc: Str) {
   wait_until(utc)
   wait(48h)
+}
+
+test "correcting a site's time zone moves its viewing time" {
+  play(() => {
+    chair = plan_tonight()
+    set_zone(chair, jakarta, "Asia/Tokyo")
+    expect "{chair.send(Server.board.on(tonight)).sites[0].starts_at}".contains("T09:10")
+  })
 }
 
 test "a zone that's corrected before the viewing time moves it, and when a clear sky is taken" {
@@ -179,10 +184,10 @@ data Planned { date: Date, place: Place = :middle, is_decided: Bool = false }
 fn Planned.starts_at(self) -> Moment { @date.start_of_day() + 1h * (19 - @place.hours_ahead) }
 fn Planned.closes_at(self) -> Moment { @starts_at() + 45m + 48h }
 
-fn Planned.is_settled(self, at: Moment) -> Bool { @is_decided or @starts_at() <= at }
+fn Planned.stays_put(self, at: Moment) -> Bool { @is_decided or @starts_at() <= at }
 
 fn may_correct(plans: [Planned], at: Moment) -> Bool {
-  plans.all(plan => not plan.is_settled(at) or plan.closes_at() < at)
+  plans.all(plan => not plan.stays_put(at) or plan.closes_at() < at)
 }
 
 // The two sites are treated alike, except that only the first ever reports.
@@ -212,7 +217,7 @@ test "whenever a zone is corrected, the times that are shown are enforced, and t
           if may_correct(plans, now) {
             place = corrected
             for edit plan in plans {
-              if not plan.is_settled(now) { plan.place = corrected }
+              if not plan.stays_put(now) { plan.place = corrected }
             }
           } else {
             closings = plans.map(plan => plan.closes_at())
