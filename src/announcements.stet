@@ -1,6 +1,6 @@
 // Published decisions, as anyone may read them.
 import time { Date }
-import ./records { Decision, ReportKey, Ruling, SiteId, SiteName, SiteStanding, Verdict }
+import ./records { Decision, ReportKey, Ruling, SiteId, SiteName, AnnouncedSite, Verdict }
 import ./sites
 import ./state { State }
 import ./status { Status }
@@ -37,15 +37,15 @@ pub fn for_evening(db: State, date: Date) -> List<Announcement> {
   })
 }
 
-fn by_site(standings: [SiteStanding], published: Map<ReportKey, Verdict>) -> List<SiteVerdicts> {
-  claim are_all_listed(result, standings, published)
+fn by_site(announced: [AnnouncedSite], published: Map<ReportKey, Verdict>) -> List<SiteVerdicts> {
+  claim are_all_listed(result, announced, published)
 
-  standings
+  announced
     .map(site => verdicts_at(site, published))
     .filter(site => site.accepted > 0 or not site.reasons.is_empty())
 }
 
-fn verdicts_at(site: SiteStanding, published: Map<ReportKey, Verdict>) -> SiteVerdicts {
+fn verdicts_at(site: AnnouncedSite, published: Map<ReportKey, Verdict>) -> SiteVerdicts {
   claim result.site_id == site.site_id and is_counted(result, published)
 
   found = published.filter((key, _) => key.1 == site.site_id).values()
@@ -71,10 +71,10 @@ spec fn is_counted(site: SiteVerdicts, published: Map<ReportKey, Verdict>) -> Bo
 
 spec fn are_all_listed(
   shown: [SiteVerdicts],
-  standings: [SiteStanding],
+  announced: [AnnouncedSite],
   published: Map<ReportKey, Verdict>,
 ) -> Bool {
-  has_every_site = every site in standings {
+  has_every_site = every site in announced {
     if (any key, _ in published { key.1 == site.site_id }) {
       any listed in shown { listed.site_id == site.site_id }
     }
@@ -101,8 +101,8 @@ pub spec fn are_true(shown: [Announcement], db: State, date: Date) -> Bool {
     and every i in 1..shown.size { shown[i].number < shown[i - 1].number }
 }
 
-// The decision that stands, which is the newest.
-pub fn standing(db: State, date: Date) -> Decision? {
+// A correction takes an earlier decision's place, so this is the one that counts.
+pub fn newest_decision(db: State, date: Date) -> Decision? {
   db.decisions.get((date, db.decisions.count_under(date)))
 }
 
@@ -110,11 +110,11 @@ pub fn standing(db: State, date: Date) -> Decision? {
 pub fn status_of(db: State, date: Date, site_id: SiteId) -> Status? {
   claim is_status_as_saved(result, db, date, site_id)
 
-  site_standing(db, date, site_id)?.status
+  announced_site(db, date, site_id)?.status
 }
 
 // A board asks this for each site and report, so it doesn't copy the whole decision.
-fn site_standing(db: State, date: Date, site_id: SiteId) -> SiteStanding? {
+fn announced_site(db: State, date: Date, site_id: SiteId) -> AnnouncedSite? {
   newest = (date, db.decisions.count_under(date))
   try db.decisions.read(newest, decision => {
     some(copy try decision.sites.first_where(site => site.site_id == site_id))
@@ -148,7 +148,7 @@ pub spec fn published_verdict(db: State, key: ReportKey) -> Verdict? {
 pub fn site_name(db: State, date: Date, site_id: SiteId) -> SiteName {
   claim if succeeds { is_name_as_saved(result, db, date, site_id) }
 
-  site_standing(db, date, site_id)?.name else sites.find(db, site_id).name
+  announced_site(db, date, site_id)?.name else sites.find(db, site_id).name
 }
 
 // It's the name in the newest decision, and only follows the site's own if that has none.

@@ -39,7 +39,7 @@ pub data Board {
   last_to_report: SiteLine?,
   reports: List<ShownReport>,
   own_site: OwnSite?,
-  decisions: List<Announcement>,  // The newest, which is the one that stands, is first.
+  decisions: List<Announcement>,  // The newest, which is the one that counts, is first.
 }
 
 spec fn Board.is_true(self, db: State, user: User?, now: Moment) -> Bool {

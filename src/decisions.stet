@@ -12,7 +12,7 @@ import ./evenings { EveningDetails }
 import ./hearing
 import ./legible
 import ./readiness
-import ./records { Decision, ReportKey, Ruling, SiteId, SiteStanding, Statement, Verdict }
+import ./records { Decision, ReportKey, Ruling, SiteId, AnnouncedSite, Statement, Verdict }
 import ./reports { ReportId }
 import ./reviews { ReviewDetails }
 import ./state { State }
@@ -154,7 +154,7 @@ fn check_meant(wording: Wording, verdicts: Map<ReportKey, Verdict>) {
 
 // A decision saves each site's name and status from the chair's board. The other parameters are for
 // the claims, which the proofs of `State.rules` need.
-fn sites_to_announce(db: State, chair: User, current: Board, now: Moment) -> List<SiteStanding> {
+fn sites_to_announce(db: State, chair: User, current: Board, now: Moment) -> List<AnnouncedSite> {
   // The claims use this count in a key.
   proved require db.decisions.count_in(:under(current.date)) <= Int.max_value()
   proved require chair.role >= 1 and board.are_true(current.sites, db, chair, current.date, now)
@@ -171,7 +171,7 @@ fn sites_to_announce(db: State, chair: User, current: Board, now: Moment) -> Lis
     }
   }
 
-  current.sites.map(line => SiteStanding {
+  current.sites.map(line => AnnouncedSite {
     site_id: line.id,
     status: line.status else panic("nothing is sealed from the chair"),
     name: line.name,

@@ -88,7 +88,7 @@ export query list(user: User?, db: State, now: Now) -> List<ListedEvening> by an
   db.evenings.all().map(row => ListedEvening {
     date: row.key(),
     evening: EveningDetails(row.value()),
-    ruling: announcements.standing(db, row.key())?.ruling,
+    ruling: announcements.newest_decision(db, row.key())?.ruling,
     turnout: turnout.for_user(db, user, row.key(), now),
   })
 }

@@ -110,8 +110,8 @@ pub type Statement = Text
   where not it.is_blank() and it.char_count() <= 4_000,
     "Enter a statement of up to 4,000 characters."
 
-// `name` is none in a decision that was saved before these were kept.
-pub data SiteStanding { site_id: SiteId, status: Status, name: SiteName? = none }
+// A site as a decision saved it. `name` is none in one from before names were kept.
+pub data AnnouncedSite { site_id: SiteId, status: Status, name: SiteName? = none }
 
 // `sites` says where each site stood as this was published.
 pub data Decision {
@@ -120,7 +120,7 @@ pub data Decision {
   chair_id: Text,
   chair_name: UserName,
   published_at: Moment,
-  sites: List<SiteStanding>,
+  sites: List<AnnouncedSite>,
   // Those on the sightings that then stood. It's none in a decision from before there were any.
   verdicts: Map<ReportKey, Verdict>? = none,
 }

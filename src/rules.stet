@@ -9,7 +9,7 @@ import ./hearing
 import ./legible { shows_something }
 import ./names
 import ./records {
-  EarlierReview, Finding, Question, Report, ReportKey, SiteId, SiteStanding, Verdict, Viewing,
+  EarlierReview, Finding, Question, Report, ReportKey, SiteId, AnnouncedSite, Verdict, Viewing,
   Withdrawal, max_reports_an_evening,
 }
 import ./roles
@@ -495,7 +495,7 @@ pub fn decisions_are_signed(before: State, after: State, tx: Tx) -> Bool {
 }
 
 // These statuses and the verdicts are all that a visitor ever learns of the reports.
-pub fn standings_are_true(before: State, after: State, tx: Tx) -> Bool {
+pub fn site_statuses_are_true(before: State, after: State, tx: Tx) -> Bool {
   after.decisions.all_changes(before.decisions, (key, _, new_decision) => {
     decision = new_decision else return true
     lists_each_site_once(after, key.0, decision.sites)
@@ -512,7 +512,7 @@ pub fn site_names_stay(before: State, after: State) -> Bool {
 }
 
 // This doesn't call `announcements.site_name`, or a slip there would be in the rule too.
-fn keeps_name(db: State, date: Date, site: SiteStanding) -> Bool {
+fn keeps_name(db: State, date: Date, site: AnnouncedSite) -> Bool {
   claim result
     == (site.name is some(name) and announcements.is_name_as_saved(name, db, date, site.site_id))
 
@@ -525,7 +525,7 @@ fn keeps_name(db: State, date: Date, site: SiteStanding) -> Bool {
   db.sites.get(site.site_id) is some(listed) and site.name == listed.name
 }
 
-fn lists_each_site_once(db: State, date: Date, sites: [SiteStanding]) -> Bool {
+fn lists_each_site_once(db: State, date: Date, sites: [AnnouncedSite]) -> Bool {
   claim result
     == (sites.size == db.viewings.count_in(:under(date)) and every key: (Date, SiteId) {
       if key.0 == date and db.viewings.row(key) is not none {

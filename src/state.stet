@@ -294,7 +294,7 @@ pub State is saved_state.Stored {
     )
     proved require proved_decisions_signed
 
-    standings = rules.standings_are_true(before, after, tx)
+    standings = rules.site_statuses_are_true(before, after, tx)
     proved_standings = tx.keeps_rule("a decision says where each site really stood", standings)
     proved require proved_standings
 

@@ -1,7 +1,7 @@
 // These tests break each rule on purpose. The mutations never do, so nothing else would notice if
 // one were weakened or removed. Each names the rule, so that another can't refuse in its place.
 import ./committee { days_later, tonight }
-import ./records { Answer, EarlierReview, Finding, Ruling, SiteName, SiteStanding, Withdrawal }
+import ./records { Answer, EarlierReview, Finding, Ruling, SiteName, AnnouncedSite, Withdrawal }
 import ./sample_reports { report_of, seen, withdrawn }
 import ./status { Status }
 
@@ -343,7 +343,7 @@ fn decision_by(chair_id: Str, ruling: Ruling = :month_begins) -> Decision {
     chair_id,
     chair_name: "Idris",
     published_at: at_hour(19),
-    sites: standings([(1, :accepted), (2, :watching), (3, :to_come)]),
+    sites: announced([(1, :accepted), (2, :watching), (3, :to_come)]),
     verdicts: at_site_1([:accepted]),
   }
 }
@@ -354,8 +354,8 @@ fn at_site_1(verdicts: [Verdict]) -> Map<ReportKey, Verdict> {
   found
 }
 
-fn standings(statuses: [(SiteId, Status)]) -> List<SiteStanding> {
-  statuses.map(((site_id, status)) => SiteStanding { site_id, status, name: "Site {site_id}" })
+fn announced(statuses: [(SiteId, Status)]) -> List<AnnouncedSite> {
+  statuses.map(((site_id, status)) => AnnouncedSite { site_id, status, name: "Site {site_id}" })
 }
 
 fn publish(edit db: State, chair_id: Str) {
@@ -474,7 +474,7 @@ test "no evening is decided before a site could look" {
   for index, hour in hours { before.viewings.insert((date, index + 1), from_hour(hour)) }
   decision = Decision {
     ..decision_by("idris"),
-    sites: standings(statuses),
+    sites: announced(statuses),
     verdicts: at_site_1([]),
   }
 
@@ -509,7 +509,7 @@ test "a decision says where each site really stood" {
   var before = sample_state()
   for index, report in reports { put_report(edit before, 2, index + 1, report) }
   for said in Status.all {
-    sites = standings([(1, :accepted), (2, said), (3, :to_come)])
+    sites = announced([(1, :accepted), (2, said), (3, :to_come)])
     expected: Text? = if said == truth {
       none
     } else {
@@ -530,7 +530,7 @@ test "a decision says where a site stood by the verdicts on all of its sightings
   for said in Status.all {
     decision = Decision {
       ..decision_by("idris"),
-      sites: standings([(1, said), (2, :watching), (3, :to_come)]),
+      sites: announced([(1, said), (2, :watching), (3, :to_come)]),
       verdicts: at_site_1([:not_visible, second]),
     }
 
@@ -542,11 +542,11 @@ test "a decision says where a site stood by the verdicts on all of its sightings
 
 test "a decision doesn't hide a sighting, or leave out, repeat or add a site" {
   sites = each(
-    standings([(1, :clear), (2, :watching), (3, :to_come)]),
-    standings([(2, :watching), (3, :to_come)]),
-    standings([(2, :watching), (2, :watching), (3, :to_come)]),
-    standings([(1, :accepted), (1, :accepted), (2, :watching), (3, :to_come)]),
-    standings([(1, :accepted), (2, :watching), (3, :to_come), (4, :overdue)]),
+    announced([(1, :clear), (2, :watching), (3, :to_come)]),
+    announced([(2, :watching), (3, :to_come)]),
+    announced([(2, :watching), (2, :watching), (3, :to_come)]),
+    announced([(1, :accepted), (1, :accepted), (2, :watching), (3, :to_come)]),
+    announced([(1, :accepted), (2, :watching), (3, :to_come), (4, :overdue)]),
   )
   expect broken_by_decision(sample_state(), Decision { ..decision_by("idris"), sites })
     == "a decision says where each site really stood"
@@ -563,7 +563,7 @@ test "a first decision fixes its sites' names" {
       "Site 2"
     }
     else => {
-      nameless = decision.sites.map(site => SiteStanding { ..site, name: none })
+      nameless = decision.sites.map(site => AnnouncedSite { ..site, name: none })
       before.decisions.insert((tonight, 1), Decision { ..decision, sites: nameless })
       number = 2
       "Fez"

@@ -145,7 +145,7 @@ fn is_withdrawn_since_decision(db: State, date: Date, report: Report) -> Bool {
 
   // The clock can be put back, so it's only trusted for a withdrawal that has no count.
   if withdrawal.decisions_before is some(count) { return count == published }
-  announcements.standing(db, date) is some(newest) and newest.published_at <= withdrawal.at
+  announcements.newest_decision(db, date) is some(newest) and newest.published_at <= withdrawal.at
 }
 
 // Both times are by the site's clock, so they're compared with no time zone.

@@ -50,7 +50,9 @@ fn stage_for(db: State, user: User?, date: Date, now: Moment) -> Stage {
 
   // A visitor sees what the decision rested on, and not what has come or gone since.
   if not db.is_decided(date) { return :sealed }
-  :counted(as_announced(announcements.standing(db, date) else panic("decisions count from 1")))
+  :counted(
+    as_announced(announcements.newest_decision(db, date) else panic("decisions count from 1"))
+  )
 }
 
 fn is_to_come(db: State, key: (Date, SiteId), now: Moment) -> Bool {

@@ -8,7 +8,7 @@ import ./typed_text { Isolated }
 import ./words
 
 // This goes in the banner, in place of the headline.
-pub view StandingDecision(board: Board, decision: Announcement) {
+pub view NewestDecision(board: Board, decision: Announcement) {
   <hgroup>
     <p class="eyebrow">
       if decision.number > 1 { "The corrected decision" } else { "The committee's decision" }

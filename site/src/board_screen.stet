@@ -3,7 +3,7 @@ import icons { Icon }
 import time { Date }
 import ../../src/account
 import ../../src/board { Board }
-import ./announcement { EarlierDecisions, StandingDecision }
+import ./announcement { EarlierDecisions, NewestDecision }
 import ./layout { Layout }
 import ./own_site { OwnSitePanel }
 import ./question_panel { UnreadAnswersAlert, WaitingQuestions }
@@ -83,7 +83,7 @@ view Banner(board: Board) {
 
   <Sky is_compact={board.audience is :committee and board.decisions.is_empty()}>
     if board.decisions.first() is some(decision) {
-      <StandingDecision board={board} decision={decision}/>
+      <NewestDecision board={board} decision={decision}/>
     } else {
       <Heading board={board}/>
     }

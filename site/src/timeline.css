@@ -2,14 +2,14 @@ ol { margin: 0; padding: 0; list-style: none }
 
 .line {
   display: grid;
-  grid-template: "site track standing" 1fr "site track chase" auto / 14rem 1fr 15rem;
+  grid-template: "site track site-status" 1fr "site track chase" auto / 14rem 1fr 15rem;
   column-gap: 1rem;
   border-bottom: 1px solid var(--border);
 }
 
-.site, .standing { display: grid; align-content: center; justify-items: start; padding-block: 0.55rem }
+.site, .site-status { display: grid; align-content: center; justify-items: start; padding-block: 0.55rem }
 .site { grid-area: site; overflow-wrap: anywhere }
-.standing { grid-area: standing; gap: 0.15rem }
+.site-status { grid-area: site-status; gap: 0.15rem }
 .timing, .chase { font-size: 0.8rem }
 .timing:empty { display: none }
 
@@ -19,7 +19,7 @@ ol { margin: 0; padding: 0; list-style: none }
 .chase button { flex: none; font-size: inherit }
 .chase.cut { flex-wrap: nowrap }
 .chase.cut > span { overflow: hidden; text-overflow: ellipsis; white-space: nowrap }
-.standing:has(+ .chase) { padding-bottom: 0.15rem }
+.site-status:has(+ .chase) { padding-bottom: 0.15rem }
 
 .track { grid-area: track; position: relative; min-height: 1.5rem }
 .track > * { position: absolute }
@@ -43,13 +43,13 @@ ol { margin: 0; padding: 0; list-style: none }
 
 /* A status shares a line with its time where they fit, so that more sites show at once. */
 @media (width >= 56rem) {
-  .standing { display: flex; flex-wrap: wrap; align-items: center; column-gap: 0.5rem }
+  .site-status { display: flex; flex-wrap: wrap; align-items: center; column-gap: 0.5rem }
 }
 
 @media (width < 56rem) {
-  .line { grid-template: "site standing" "chase chase" "track track" / 1fr auto; column-gap: 0.5rem }
-  .site, .standing, .chase { padding-bottom: 0.25rem }
-  .standing { justify-items: end }
+  .line { grid-template: "site site-status" "chase chase" "track track" / 1fr auto; column-gap: 0.5rem }
+  .site, .site-status, .chase { padding-bottom: 0.25rem }
+  .site-status { justify-items: end }
   .tick:nth-child(odd):not(:only-child) { visibility: hidden }
   .window { top: calc(50% - 0.35rem); height: 0.7rem }
 }

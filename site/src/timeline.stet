@@ -108,7 +108,7 @@ view SiteRow(site: SiteLine, scale: Scale, now: Moment, is_live: Bool) {
         style.width="{scale.share(site.ends_at, site.due_at)}%"
       ></div>
     </div>
-    <div class="standing">
+    <div class="site-status">
       <StatusBadge status={site.status}/>
       // A countdown is no use once the clock has stopped, but an early report still needs its
       // warning.
