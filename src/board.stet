@@ -42,21 +42,15 @@ pub data Board {
   decisions: List<Announcement>,  // The newest, which is the one that counts, is first.
 }
 
-spec fn Board.is_true(self, db: State, user: User?, now: Moment) -> Bool {
-  are_true(@sites, db, user, @date, now)
-    and announcements.are_true(@decisions, db, @date)
-    and (user is not none or @reports.is_empty())
-}
-
 export query on(user: User?, db: State, now: Now, date: Date) -> Board by anyone {
-  claim if succeeds { result.date == date and result.is_true(db, user, now) }
+  claim if succeeds { result.date == date and result.matches_record(db, user, now) }
 
   for_user(db, user, date, now)
 }
 
 // This is none if no evening has been planned.
 export query nearest(user: User?, db: State, now: Now) -> Board? by anyone {
-  claim if succeeds and result is some(shown) { shown.is_true(db, user, now) }
+  claim if succeeds and result is some(shown) { shown.matches_record(db, user, now) }
 
   shown_date = if user is some(known) and db.postings.get(known.id) is some(site_id) {
     evenings.nearest_at(db, sites.find(db, site_id), now)
@@ -68,10 +62,10 @@ export query nearest(user: User?, db: State, now: Now) -> Board? by anyone {
 }
 
 pub fn for_user(db: State, user: User?, date: Date, now: Moment) -> Board {
-  claim if succeeds { result.date == date and result.is_true(db, user, now) }
+  claim if succeeds { result.date == date and result.matches_record(db, user, now) }
 
   evening = evenings.find(db, date)
-  lines = site_lines(db, user, date, evening, now)
+  lines = sorted_lines(db, user, date, evening, now)
   Board {
     date,
     evening: EveningDetails(evening),
@@ -86,47 +80,21 @@ pub fn for_user(db: State, user: User?, date: Date, now: Moment) -> Board {
   }
 }
 
-fn site_lines(db: State, user: User?, date: Date, evening: Evening, now: Moment) -> List<SiteLine> {
+fn sorted_lines(
+  db: State,
+  user: User?,
+  date: Date,
+  evening: Evening,
+  now: Moment,
+) -> List<SiteLine> {
   proved require db.evenings.row(date) == evening
-  claim if succeeds { are_true(result, db, user, date, now) }
+  claim if succeeds { has_true_line_for_each_site(result, db, user, date, now) }
 
   keys = db.viewings.keys_in(:under(date))
   prove every key in keys { key.0 == date }
   var lines = keys.map(key => line_for(db, user, key, evening, now))
   lines.sort_by(line => line.starts_at)
   lines
-}
-
-// Every site that's observing has a line, with the name and the status that this person ought to
-// see.
-pub spec fn are_true(lines: [SiteLine], db: State, user: User?, date: Date, now: Moment) -> Bool {
-  has_every_site = every site_id: SiteId {
-    if db.viewings.row((date, site_id)) is not none {
-      any line in lines { line.id == site_id }
-    }
-  }
-
-  has_every_site
-    and lines.size == db.viewings.count_in(:under(date))
-    and every line in lines { is_true(line, db, user, date, now) }
-}
-
-spec fn is_true(line: SiteLine, db: State, user: User?, date: Date, now: Moment) -> Bool {
-  viewing = db.viewings.row((date, line.id)) else return false
-  if not announcements.is_name_as_saved(line.name, db, date, line.id) { return false }
-  if line.status is some(:not_accepted) and line.is_unfinished != (now < viewing.ends_at) {
-    return false
-  }
-
-  if user is some(reader) and not access.is_sealed_from(db, reader, date, line.id) {
-    line.status == status.on_record(db, access.basis_for(reader), date, line.id, now)
-  } else if db.decisions.count_in(:under(date)) > 0 {
-    announcements.is_status_as_saved(line.status, db, date, line.id)
-  } else if now < viewing.starts_at {
-    line.status is some(:to_come)
-  } else {
-    line.status is none
-  }
 }
 
 fn line_for(
@@ -137,12 +105,25 @@ fn line_for(
   now: Moment,
 ) -> SiteLine {
   proved require db.evenings.row(key.0) == evening
-  claim if succeeds { result.id == key.1 and is_true(result, db, user, key.0, now) }
+  claim if succeeds {
+    result.id == key.1 and is_true_line(result, db, user, key.0, now)
+  }
 
   viewing = db.viewings.get(key) else panic("only a site that's observing has a line")
   due_at = status.due_at(viewing, evening)
   shown = status_for(db, user, key, viewing.starts_at, due_at, now)
-  var line = site_line(db, key, viewing, due_at, shown, now)
+  var line = SiteLine {
+    id: key.1,
+    name: announcements.site_name(db, key.0, key.1),
+    starts: viewing.starts,
+    ends: viewing.ends,
+    starts_at: viewing.starts_at,
+    ends_at: viewing.ends_at,
+    due_at,
+    status: shown,
+    is_unfinished: is_unfinished(shown, viewing, now),
+  }
+
   if access.audience(user) is :committee { line.observers = sites.observers_at(db, key.1) }
 
   // Once reports have closed, the site's zone may no longer be the one that it was timed for.
@@ -153,6 +134,14 @@ fn line_for(
   }
 
   line
+}
+
+fn is_unfinished(shown: Status?, viewing: Viewing, now: Moment) -> Bool {
+  match shown {
+    some(:sighting | :accepted) => false
+    some(:clear | :cloud | :not_accepted) => now < viewing.ends_at
+    else => true
+  }
 }
 
 fn status_for(
@@ -188,34 +177,6 @@ fn received_from(db: State, reader: User, date: Date, site_id: SiteId) -> List<J
   })
 }
 
-fn site_line(
-  db: State,
-  key: (Date, SiteId),
-  viewing: Viewing,
-  due_at: Moment,
-  shown: Status?,
-  now: Moment,
-) -> SiteLine {
-  Viewing { starts, ends, starts_at, ends_at } = viewing
-  is_unfinished = match shown {
-    some(:sighting | :accepted) => false
-    some(:clear | :cloud | :not_accepted) => now < ends_at
-    else => true
-  }
-
-  SiteLine {
-    id: key.1,
-    name: announcements.site_name(db, key.0, key.1),
-    starts,
-    ends,
-    starts_at,
-    ends_at,
-    due_at,
-    status: shown,
-    is_unfinished,
-  }
-}
-
 fn own_site(db: State, user: User?, date: Date, now: Moment) -> OwnSite? {
   observer = try user
   id = try db.postings.get(observer.id)
@@ -242,4 +203,50 @@ fn last_to_report(lines: [SiteLine], now: Moment) -> SiteLine? {
   claim if result is some(last) { last.is_unfinished and now < last.due_at }
 
   lines.filter(line => line.is_unfinished and now < line.due_at).max_by(line => line.due_at)
+}
+
+// ## For claims
+
+spec fn Board.matches_record(self, db: State, user: User?, now: Moment) -> Bool {
+  has_true_line_for_each_site(@sites, db, user, @date, now)
+    and announcements.are_true(@decisions, db, @date)
+    and (user is not none or @reports.is_empty())
+}
+
+// Every site that's observing has a line, with the name and the status that this person ought to
+// see.
+pub spec fn has_true_line_for_each_site(
+  lines: [SiteLine],
+  db: State,
+  user: User?,
+  date: Date,
+  now: Moment,
+) -> Bool {
+  has_every_site = every site_id: SiteId {
+    if db.viewings.row((date, site_id)) is not none {
+      any line in lines { line.id == site_id }
+    }
+  }
+
+  has_every_site
+    and lines.size == db.viewings.count_in(:under(date))
+    and every line in lines { is_true_line(line, db, user, date, now) }
+}
+
+spec fn is_true_line(line: SiteLine, db: State, user: User?, date: Date, now: Moment) -> Bool {
+  viewing = db.viewings.row((date, line.id)) else return false
+  if not announcements.is_name_as_saved(line.name, db, date, line.id) { return false }
+  if line.status is some(:not_accepted) and line.is_unfinished != (now < viewing.ends_at) {
+    return false
+  }
+
+  if user is some(reader) and not access.is_sealed_from(db, reader, date, line.id) {
+    line.status == status.on_record(db, access.basis_for(reader), date, line.id, now)
+  } else if db.decisions.count_in(:under(date)) > 0 {
+    announcements.is_status_as_saved(line.status, db, date, line.id)
+  } else if now < viewing.starts_at {
+    line.status is some(:to_come)
+  } else {
+    line.status is none
+  }
 }
