@@ -157,7 +157,8 @@ fn check_meant(wording: Wording, verdicts: Map<ReportKey, Verdict>) {
 fn sites_to_announce(db: State, chair: User, current: Board, now: Moment) -> List<AnnouncedSite> {
   // The claims use this count in a key.
   proved require db.decisions.count_in(:under(current.date)) <= Int.max_value()
-  proved require chair.role >= 1 and board.has_true_line_for_each_site(current.sites, db, chair, current.date, now)
+  proved require chair.role >= 1
+    and board.has_true_line_for_each_site(current.sites, db, chair, current.date, now)
   claim every site in result {
     status.on_record(db, :recorded, current.date, site.site_id, now) == site.status
       and site.name is some(name)

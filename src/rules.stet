@@ -17,6 +17,8 @@ import ./site_clock
 import ./state { State }
 import ./status { Status }
 
+// ## Names and text
+
 pub fn names_are_own(before: State, after: State, tx: Tx) -> Bool {
   after.names.all_changes(
     before.names,
@@ -51,6 +53,8 @@ pub fn new_text_shows(before: State, after: State) -> Bool {
       shows_something(decision.statement)
     })
 }
+
+// ## Plans
 
 pub fn committee_plans(before: State, after: State, tx: Tx) -> Bool {
   is_on_committee = roles.is_on_committee(tx.role)

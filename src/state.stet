@@ -118,6 +118,7 @@ pub State is saved_state.Stored {
 
   // This runs after every change, whichever mutation made it. If a rule is broken, nothing is
   // saved. A `proved require` also has the prover show that no mutation can break that rule.
+  // Each has the name of its function in rules.stet, and comes under the same heading.
   fn rules(before: State, after: State, edit tx: saved_state.Tx) {
     // A new table won't compile until it's listed here. Give it a rule too.
     State {
@@ -135,171 +136,215 @@ pub State is saved_state.Stored {
       decisions: _,
     } = after
 
-    names_are_own = rules.names_are_own(before, after, tx)
-    proved_own_names =
-      tx.keeps_rule("only the committee can set someone else's name", names_are_own)
-    proved require proved_own_names
+    // ## Names and text
 
-    names_differ = rules.names_differ(before, after)
-    proved_names_differ = tx.keeps_rule("nobody takes a name that's in use", names_differ)
-    proved require proved_names_differ
+    names_are_own = tx.keeps_rule(
+      "only the committee can set someone else's name",
+      rules.names_are_own(before, after, tx),
+    )
+    proved require names_are_own
 
-    text_shows = rules.new_text_shows(before, after)
-    proved_text_shows = tx.keeps_rule("no new text looks blank", text_shows)
-    proved require proved_text_shows
+    names_differ =
+      tx.keeps_rule("nobody takes a name that's in use", rules.names_differ(before, after))
+    proved require names_differ
 
-    committee_plans = rules.committee_plans(before, after, tx)
-    proved_plans = tx.keeps_rule("only the committee makes plans", committee_plans)
-    proved require proved_plans
+    new_text_shows = tx.keeps_rule("no new text looks blank", rules.new_text_shows(before, after))
+    proved require new_text_shows
 
-    plans_stay = rules.plans_stay_on_record(before, after)
-    proved_plans_stay = tx.keeps_rule("a plan is fixed by a report or a decision", plans_stay)
-    proved require proved_plans_stay
+    // ## Plans
 
-    times_enforced = rules.site_times_are_enforced(before, after, tx)
-    proved_times_enforced =
-      tx.keeps_rule("the site times that are shown are the ones that are enforced", times_enforced)
-    proved require proved_times_enforced
+    committee_plans =
+      tx.keeps_rule("only the committee makes plans", rules.committee_plans(before, after, tx))
+    proved require committee_plans
 
-    corrections = rules.corrections_ignore_reports(before, after, tx)
-    proved_corrections =
-      tx.keeps_rule("a corrected zone moves just the times that are still to come", corrections)
-    proved require proved_corrections
+    plans_stay_on_record = tx.keeps_rule(
+      "a plan is fixed by a report or a decision",
+      rules.plans_stay_on_record(before, after),
+    )
+    proved require plans_stay_on_record
 
-    own_reports = rules.reports_are_own(before, after, tx)
-    proved_own_reports =
-      tx.keeps_rule("a report is in its sender's name, and for their site", own_reports)
-    proved require proved_own_reports
+    site_times_are_enforced = tx.keeps_rule(
+      "the site times that are shown are the ones that are enforced",
+      rules.site_times_are_enforced(before, after, tx),
+    )
+    proved require site_times_are_enforced
 
-    signed = rules.reports_are_signed(before, after, tx)
-    proved_signed = tx.keeps_rule("an observer's report has their own name and address", signed)
-    proved require proved_signed
+    corrections_ignore_reports = tx.keeps_rule(
+      "a corrected zone moves just the times that are still to come",
+      rules.corrections_ignore_reports(before, after, tx),
+    )
+    proved require corrections_ignore_reports
 
-    dated = rules.reports_are_dated(before, after, tx)
-    proved_dated = tx.keeps_rule("a new report stands, and says when it came", dated)
-    proved require proved_dated
+    // ## Reports
 
-    after_sunset = rules.reports_follow_sunset(before, after, tx)
-    proved_after_sunset = tx.keeps_rule("no site reports before its viewing time", after_sunset)
-    proved require proved_after_sunset
+    reports_are_own = tx.keeps_rule(
+      "a report is in its sender's name, and for their site",
+      rules.reports_are_own(before, after, tx),
+    )
+    proved require reports_are_own
 
-    clear_late = rules.clear_skies_come_late(before, after, tx)
-    proved_clear_late =
-      tx.keeps_rule("no clear sky is reported with over ten minutes left to look", clear_late)
-    proved require proved_clear_late
+    reports_are_signed = tx.keeps_rule(
+      "an observer's report has their own name and address",
+      rules.reports_are_signed(before, after, tx),
+    )
+    proved require reports_are_signed
 
-    once = rules.observers_count_once(before, after)
-    proved_once = tx.keeps_rule("an observer has one report standing in an evening", once)
-    proved require proved_once
+    reports_are_dated = tx.keeps_rule(
+      "a new report stands, and says when it came",
+      rules.reports_are_dated(before, after, tx),
+    )
+    proved require reports_are_dated
 
-    few = rules.reports_are_few(before, after)
-    proved_few = tx.keeps_rule("an observer sends only a few reports in an evening", few)
-    proved require proved_few
+    reports_follow_sunset = tx.keeps_rule(
+      "no site reports before its viewing time",
+      rules.reports_follow_sunset(before, after, tx),
+    )
+    proved require reports_follow_sunset
 
-    reports_stay = rules.reports_stay(before, after, tx)
-    proved_reports_stay = tx.keeps_rule("a report can be withdrawn, but not changed", reports_stay)
-    proved require proved_reports_stay
+    clear_skies_come_late = tx.keeps_rule(
+      "no clear sky is reported with over ten minutes left to look",
+      rules.clear_skies_come_late(before, after, tx),
+    )
+    proved require clear_skies_come_late
 
-    own_withdrawals = rules.withdrawals_are_own(before, after, tx)
-    proved_own_withdrawals = tx.keeps_rule(
+    observers_count_once = tx.keeps_rule(
+      "an observer has one report standing in an evening",
+      rules.observers_count_once(before, after),
+    )
+    proved require observers_count_once
+
+    reports_are_few = tx.keeps_rule(
+      "an observer sends only a few reports in an evening",
+      rules.reports_are_few(before, after),
+    )
+    proved require reports_are_few
+
+    reports_stay = tx.keeps_rule(
+      "a report can be withdrawn, but not changed",
+      rules.reports_stay(before, after, tx),
+    )
+    proved require reports_stay
+
+    withdrawals_are_own = tx.keeps_rule(
       "a report is withdrawn by its sender, or by a chair if it was phoned in",
-      own_withdrawals,
+      rules.withdrawals_are_own(before, after, tx),
     )
-    proved require proved_own_withdrawals
+    proved require withdrawals_are_own
 
-    noted = rules.witnesses_are_noted(before, after)
-    proved_noted = tx.keeps_rule("a phoned-in report notes who has the witness's name", noted)
-    proved require proved_noted
+    // ## Reviews
 
-    own_reviews = rules.reviews_are_own(before, after, tx)
-    proved_own_reviews =
-      tx.keeps_rule("a member reviews as themselves, and not their own sighting", own_reviews)
-    proved require proved_own_reviews
+    witnesses_are_noted = tx.keeps_rule(
+      "a phoned-in report notes who has the witness's name",
+      rules.witnesses_are_noted(before, after),
+    )
+    proved require witnesses_are_noted
 
-    own_readings = rules.readings_are_own(before, after, tx)
-    proved_own_readings =
-      tx.keeps_rule("a sighting is marked as read by its reader, once it has come", own_readings)
-    proved require proved_own_readings
+    reviews_are_own = tx.keeps_rule(
+      "a member reviews as themselves, and not their own sighting",
+      rules.reviews_are_own(before, after, tx),
+    )
+    proved require reviews_are_own
 
-    reviews_stay = rules.reviews_stay(before, after, tx)
-    proved_reviews_stay = tx.keeps_rule("a review that a decision rested on is kept", reviews_stay)
-    proved require proved_reviews_stay
+    readings_are_own = tx.keeps_rule(
+      "a sighting is marked as read by its reader, once it has come",
+      rules.readings_are_own(before, after, tx),
+    )
+    proved require readings_are_own
 
-    readings_stay = rules.readings_stay(before, after)
-    proved_readings_stay = tx.keeps_rule("a mark as read is never changed or erased", readings_stay)
-    proved require proved_readings_stay
+    reviews_stay = tx.keeps_rule(
+      "a review that a decision rested on is kept",
+      rules.reviews_stay(before, after, tx),
+    )
+    proved require reviews_stay
 
-    own_questions = rules.questions_are_own(before, after, tx)
-    proved_own_questions =
-      tx.keeps_rule("a member questions a standing sighting, as themselves", own_questions)
-    proved require proved_own_questions
+    readings_stay =
+      tx.keeps_rule("a mark as read is never changed or erased", rules.readings_stay(before, after))
+    proved require readings_stay
 
-    questions_stay = rules.questions_stay(before, after, tx)
-    proved_questions_stay =
-      tx.keeps_rule("a question can be answered once, but not changed", questions_stay)
-    proved require proved_questions_stay
+    // ## Questions
 
-    own_answers = rules.answers_are_own(before, after, tx)
-    proved_own_answers = tx.keeps_rule(
+    questions_are_own = tx.keeps_rule(
+      "a member questions a standing sighting, as themselves",
+      rules.questions_are_own(before, after, tx),
+    )
+    proved require questions_are_own
+
+    questions_stay = tx.keeps_rule(
+      "a question can be answered once, but not changed",
+      rules.questions_stay(before, after, tx),
+    )
+    proved require questions_stay
+
+    answers_are_own = tx.keeps_rule(
       "a standing sighting's witness answers, or a member if it was phoned in",
-      own_answers,
+      rules.answers_are_own(before, after, tx),
     )
-    proved require proved_own_answers
+    proved require answers_are_own
 
-    own_answer_readings = rules.answer_readings_are_own(before, after, tx)
-    proved_own_answer_readings = tx.keeps_rule(
+    answer_readings_are_own = tx.keeps_rule(
       "an answer is marked as read by its reader, once it has come, and stays so",
-      own_answer_readings,
+      rules.answer_readings_are_own(before, after, tx),
     )
-    proved require proved_own_answer_readings
+    proved require answer_readings_are_own
 
-    chair_judges = rules.chair_records_verdicts(before, after, tx)
-    proved_chair_judges = tx.keeps_rule(
+    // ## Verdicts
+
+    chair_records_verdicts = tx.keeps_rule(
       "a chair records a verdict, on a standing sighting that has a review",
-      chair_judges,
+      rules.chair_records_verdicts(before, after, tx),
     )
-    proved require proved_chair_judges
+    proved require chair_records_verdicts
 
-    chair_publishes = rules.chair_publishes(before, after, tx)
-    proved_chair = tx.keeps_rule("only the chair publishes, and a decision stays", chair_publishes)
-    proved require proved_chair
+    // ## Decisions
 
-    not_too_soon = rules.decisions_follow_sunset(before, after, tx)
-    proved_not_too_soon =
-      tx.keeps_rule("no evening is decided before a site could look", not_too_soon)
-    proved require proved_not_too_soon
+    chair_publishes = tx.keeps_rule(
+      "only the chair publishes, and a decision stays",
+      rules.chair_publishes(before, after, tx),
+    )
+    proved require chair_publishes
 
-    sightings_heard = rules.sightings_are_heard(before, after, tx)
-    proved_heard =
-      tx.keeps_rule("no sighting is unread or unreviewed at a decision", sightings_heard)
-    proved require proved_heard
+    decisions_follow_sunset = tx.keeps_rule(
+      "no evening is decided before a site could look",
+      rules.decisions_follow_sunset(before, after, tx),
+    )
+    proved require decisions_follow_sunset
 
-    answers_heard = rules.answers_are_heard(before, after, tx)
-    proved_answers_heard = tx.keeps_rule("no answer is unread at a decision", answers_heard)
-    proved require proved_answers_heard
+    sightings_are_heard = tx.keeps_rule(
+      "no sighting is unread or unreviewed at a decision",
+      rules.sightings_are_heard(before, after, tx),
+    )
+    proved require sightings_are_heard
 
-    judged = rules.sightings_have_verdicts(before, after)
-    proved_judged = tx.keeps_rule("no standing sighting lacks a verdict at a decision", judged)
-    proved require proved_judged
+    answers_are_heard =
+      tx.keeps_rule("no answer is unread at a decision", rules.answers_are_heard(before, after, tx))
+    proved require answers_are_heard
 
-    true_verdicts = rules.verdicts_are_true(before, after)
-    proved_true_verdicts =
-      tx.keeps_rule("a decision saves the verdicts on the sightings that stand", true_verdicts)
-    proved require proved_true_verdicts
+    sightings_have_verdicts = tx.keeps_rule(
+      "no standing sighting lacks a verdict at a decision",
+      rules.sightings_have_verdicts(before, after),
+    )
+    proved require sightings_have_verdicts
 
-    decisions_signed = rules.decisions_are_signed(before, after, tx)
-    proved_decisions_signed = tx.keeps_rule(
+    verdicts_are_true = tx.keeps_rule(
+      "a decision saves the verdicts on the sightings that stand",
+      rules.verdicts_are_true(before, after),
+    )
+    proved require verdicts_are_true
+
+    decisions_are_signed = tx.keeps_rule(
       "a decision has the next number, the chair's name and the time",
-      decisions_signed,
+      rules.decisions_are_signed(before, after, tx),
     )
-    proved require proved_decisions_signed
+    proved require decisions_are_signed
 
-    standings = rules.site_statuses_are_true(before, after, tx)
-    proved_standings = tx.keeps_rule("a decision says where each site really stood", standings)
-    proved require proved_standings
+    site_statuses_are_true = tx.keeps_rule(
+      "a decision says where each site really stood",
+      rules.site_statuses_are_true(before, after, tx),
+    )
+    proved require site_statuses_are_true
 
-    site_names_stay = rules.site_names_stay(before, after)
-    proved_site_names = tx.keeps_rule("a first decision fixes its sites' names", site_names_stay)
-    proved require proved_site_names
+    site_names_stay =
+      tx.keeps_rule("a first decision fixes its sites' names", rules.site_names_stay(before, after))
+    proved require site_names_stay
   }
 }
