@@ -36,6 +36,11 @@ pub fn audience(user: User?) -> Audience {
 pub fn is_on_committee(user: User) -> Bool { roles.is_on_committee(user.role) }
 pub fn is_chair(user: User) -> Bool { roles.is_chair(user.role) }
 
+// Whether the list of people offers to change someone's account. server/members enforces the same.
+pub fn may_change_account(staff: Staff, user_id: Str, rank: Int) -> Bool {
+  rank < staff.role or (rank == staff.role and roles.is_chair(staff.role) and user_id != staff.id)
+}
+
 // ## Reports
 
 pub fn may_read_site(db: State, user: User, date: Date, site_id: SiteId) -> Bool {

@@ -68,8 +68,7 @@ export query list(staff: Staff) -> List<Person> {
     site_name: db.postings.get(member.id).map(id => sites.find(db, id).name),
     is_invited: member.invited,
     is_disabled: member.disabled,
-    may_change: member.role < staff.role
-      or (member.role == staff.role and staff.role >= Role.chair.rank() and member.id != staff.id),
+    may_change: access.may_change_account(staff, member.id, member.role),
   })
 }
 

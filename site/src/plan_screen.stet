@@ -120,13 +120,13 @@ view TimesRow(site: PlannedSite, saved: SiteTimes, edit times: Draft<SiteTimes>)
 }
 
 view EveningForm(date: Date, evening: EveningDetails, may_delete: Bool) {
-  live decision = calls.deciding_on(evening)
+  live deletion = calls.deciding_on(evening)
   var draft = Draft.of(evening)
 
   fn delete() {
     question = "Delete this evening and its viewing times?"
     if await dialog.confirm(question, accept: "Delete", is_destructive: true) {
-      await Server.evenings.delete(date, @decision.seen)
+      await Server.evenings.delete(date, @deletion.seen)
       router.push("/evenings")
     }
   }
