@@ -1,9 +1,9 @@
 // Published decisions, as anyone may read them.
 import time { Date }
+import ../share/site_status { Status }
 import ./records { Decision, ReportKey, Ruling, SiteId, SiteName, AnnouncedSite, Verdict }
 import ./sites
 import ./state { State }
-import ./status { Status }
 
 pub data Announcement {
   key number: Int,

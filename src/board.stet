@@ -1,6 +1,7 @@
 // An evening's board, as one person may see it.
 import time { Date, TimeOfDay }
 import server/backend { Now, User }
+import ../share/site_status { Status, could_still_see_crescent }
 import ./access { Audience }
 import ./announcements { Announcement }
 import ./evenings { EveningDetails }
@@ -8,7 +9,7 @@ import ./records { Evening, SiteId, SiteName, Viewing }
 import ./reports
 import ./sites
 import ./state { State }
-import ./status { Judged, Status }
+import ./status { Judged }
 import ./testimony { ShownReport }
 
 pub data SiteLine {
@@ -137,11 +138,8 @@ fn line_for(
 }
 
 fn is_unfinished(shown: Status?, viewing: Viewing, now: Moment) -> Bool {
-  match shown {
-    some(:sighting | :accepted) => false
-    some(:clear | :cloud | :not_accepted) => now < viewing.ends_at
-    else => true
-  }
+  if could_still_see_crescent(shown) { return now < viewing.ends_at }
+  shown is not some(:sighting | :accepted)
 }
 
 fn status_for(

@@ -3,6 +3,7 @@
 // step is accepted exactly when it should be, and then what everyone is shown.
 import calls { Edit }
 import server/scenarios { TestClient, anonymous, wait }
+import ../share/site_status { Status }
 import ./actions { give_verdict, mark_as_read, publishing, report_id, seen_at }
 import ./announcements { SiteVerdicts }
 import ./board
@@ -16,7 +17,6 @@ import ./questions
 import ./records { Finding, Opinion, Ruling, SiteId, UserName, Verdict }
 import ./reports { ReportId }
 import ./reviews { ReviewDetails }
-import ./status { Status }
 import ./turnout { Counts, Stage, Turnout }
 
 table Person | title: UserName | first_post: SiteId? {

@@ -1,7 +1,7 @@
 // The rows that the server saves. A form shows the message that follows each `where`.
 import time { Date, TimeOfDay }
 import ../share/months { Month }
-import ./status { Status }
+import ../share/site_status { Status }
 
 pub type UserName = Text
   where not it.is_blank() and it.char_count() <= 100, "Enter a name of up to 100 characters."

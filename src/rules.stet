@@ -3,6 +3,7 @@
 import time { Date }
 import server/private_rows { Private }
 import server/saved_state { Tx }
+import ../share/site_status { Status }
 import ./access
 import ./announcements
 import ./hearing
@@ -15,7 +16,7 @@ import ./records {
 import ./roles
 import ./site_clock
 import ./state { State }
-import ./status { Status }
+import ./status
 
 // ## Names and text
 

@@ -1,13 +1,13 @@
 // What people see in a scene, and the forms that several scenes fill in.
 import test_tabs { BrowserTab, css }
 import server/scenarios { TestClient, anonymous }
+import ../share/site_status { Status }
 import ./actions { report_id }
 import ./board
 import ./committee { jakarta, tonight }
 import ./questions { ShownQuestion }
 import ./records { Ruling, Verdict }
 import ./reports { ReportId }
-import ./status { Status }
 
 // ## What the server sends
 

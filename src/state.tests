@@ -1,9 +1,9 @@
 // These tests break each rule on purpose. The mutations never do, so nothing else would notice if
 // one were weakened or removed. Each names the rule, so that another can't refuse in its place.
+import ../share/site_status { Status }
 import ./committee { days_later, tonight }
 import ./records { Answer, EarlierReview, Finding, Ruling, SiteName, AnnouncedSite, Withdrawal }
 import ./sample_reports { report_of, seen, withdrawn }
-import ./status { Status }
 
 const ramadan = Evening { month: :ramadan, year: 1448, grace_minutes: 15 }
 

@@ -1,13 +1,10 @@
 // Where a site stands on an evening. This is the one place that turns reports, verdicts and silence
 // into a status, and it never adds them up into a ruling on the month.
 import time { Date }
+import ../share/site_status { Status }
 import ./access { Basis }
 import ./records { Evening, Report, ReportKey, SiteId, Verdict, Viewing }
 import ./state { State }
-
-// The first three are kinds of silence, which differ only in the time. The last three are kinds of
-// sighting, where `sighting` is one that's only claimed.
-pub type Status = to_come | watching | overdue | cloud | clear | not_accepted | sighting | accepted
 
 // A report, with its verdict as the reader knows it.
 pub data Judged { report: Report, verdict: Verdict? }

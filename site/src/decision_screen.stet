@@ -6,6 +6,7 @@ import router
 import time { Date }
 import widgets/dialog
 import ../../share/rulings
+import ../../share/site_status { could_still_see_crescent }
 import ../../src/board { Board }
 import ../../src/decisions { Evidence, Wording }
 import ../../src/records { Ruling, Statement }
@@ -148,7 +149,7 @@ view DecisionForm(board: Board, evidence: Evidence) {
             status = site.status else continue
             <li>
               <Isolated text={site.name}/>": {status_name(status).lower_ascii()}"
-              if status is :clear | :cloud | :not_accepted { ", but could still see it" }
+              if could_still_see_crescent(status) { ", but could still see it" }
             </li>
           }
         </ul>

@@ -1,9 +1,9 @@
 // The reports that someone may read. Claimed sightings get a card each, and the rest a line.
 import locale
 import widgets/dialog
+import ../../share/site_status { Status }
 import ../../src/records { Aid, Finding }
 import ../../src/reports
-import ../../src/status { Status }
 import ../../src/testimony { ShownReport }
 import ./question_panel { QuestionList }
 import ./review_panel { ReviewList }

@@ -1,7 +1,7 @@
 // How a site's status is shown. Each has its own words and icon, so none depends on color alone.
 import icons { Icon }
+import ../../share/site_status { Status }
 import ../../src/board { SiteLine }
-import ../../src/status { Status }
 
 pub table status_name(status: Status) -> Str {
   :accepted     => "Sighting accepted"

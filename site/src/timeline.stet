@@ -1,6 +1,7 @@
 // The evening as it moves from east to west, with a bar for each site's viewing time.
 import locale
 import ../../share/direction { isolated }
+import ../../share/site_status { could_still_see_crescent }
 import ../../src/board { Board, SiteLine }
 import ./statuses { StatusBadge }
 import ./typed_text { Isolated }
@@ -112,7 +113,7 @@ view SiteRow(site: SiteLine, scale: Scale, now: Moment, is_live: Bool) {
       <StatusBadge status={site.status}/>
       // A countdown is no use once the clock has stopped, but an early report still needs its
       // warning.
-      if is_live or site.status is some(:clear | :cloud | :not_accepted) {
+      if is_live or could_still_see_crescent(site.status) {
         <span class="timing muted">{timing(site, now)}</span>
       }
     </div>
@@ -154,7 +155,7 @@ fn timing(site: SiteLine, now: Moment) -> Text {
     some(:to_come) => "Begins in {locale.duration(site.starts_at - now)}"
     some(:watching) => "Due by {words.when(site.due_at, now)}"
     some(:overdue) => "Was due at {words.when(site.due_at, now)}"
-    some(:clear | :cloud | :not_accepted) if now < site.ends_at =>
+    _ if could_still_see_crescent(site.status) and now < site.ends_at =>
       "Could still see it until {words.when(site.ends_at, now)}"
     none if now < site.ends_at => "Viewing until {words.when(site.ends_at, now)}"
     else => ""
