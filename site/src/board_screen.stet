@@ -7,6 +7,7 @@ import ./announcement { EarlierDecisions, NewestDecision }
 import ./layout { Layout }
 import ./own_site { OwnSitePanel }
 import ./question_panel { UnreadAnswersAlert, WaitingQuestions }
+import ./rank
 import ./report_forms { RelayDialog }
 import ./report_lists { OtherReports, Sightings, SiteReports }
 import ./sky { Heading, Progress, Sky }
@@ -26,7 +27,7 @@ view FrontPage() at "/" in Layout {
       <h1>"Waiting for the West"</h1>
       <p class="lead">"No evening has been planned yet."</p>
       <p>"The search for each new crescent is followed here, as sunset moves from site to site."</p>
-      if @me is some(me) and me.role is not :observer {
+      if rank.is_on_committee(@me) {
         <div class="row">
           <a class="button" href="/sites">"1. List the sites"</a>
           <a class="button" href="/people">"2. Invite their observers"</a>

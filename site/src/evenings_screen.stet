@@ -9,7 +9,8 @@ import widgets/dialog
 import ../../share/months { Month }
 import ../../src/account
 import ../../src/evenings { EveningDetails }
-import ./layout { Field, Layout }
+import ./layout { DialogFooter, Field, Layout }
+import ./rank
 import ./words
 
 const columns = [
@@ -31,7 +32,7 @@ view EveningsScreen() at "/evenings" in Layout {
       <h1>"Evenings"</h1>
       <p>"Each evening on which the committee looks for a new crescent."</p>
     </hgroup>
-    if @me is some(me) and me.role is not :observer {
+    if rank.is_on_committee(@me) {
       <button class="primary" on.click={@is_planning = true}>
         <Icon name={icons.plus}/>"Plan an evening"
       </button>
@@ -72,10 +73,7 @@ view PlanDialog(on.close) {
     <form edits={edit @draft} key={1} on.submit={await plan(form)}>
       <Field label="Date of the evening" name="date" type="date" required/>
       <EveningFields evening={edit @draft}/>
-      <footer>
-        <button type="button" on.click={on.close()}>"Cancel"</button>
-        <button class="primary">"Plan it"</button>
-      </footer>
+      <DialogFooter submit="Plan it" on.cancel={on.close()}/>
     </form>
   </dialog.Dialog>
 }

@@ -6,6 +6,7 @@ import widgets/dialog
 import widgets/menus
 import widgets/toasts
 import ../../src/account { Me }
+import ./rank
 import ./sign_in { SignInAgain }
 import ./typed_text { Isolated }
 
@@ -31,7 +32,7 @@ pub view Layout(children: view()) {
   <div class="shell" class.signed-out={Server.session_ended}>
     <header>
       <a class="brand" href="/"><Icon name={icons.moon}/>"Waiting for the West"</a>
-      <Navigation is_on_committee={@me is some(me) and me.role is not :observer}/>
+      <Navigation is_on_committee={rank.is_on_committee(@me)}/>
       if @me is some(me) {
         <AccountMenu me={me}/>
       } else {
@@ -80,3 +81,11 @@ view AccountMenu(me: Me) {
 // An input and its label. If what's typed is refused, Stet puts the reason after the label, inside
 // the div.
 pub view Field(label: Str, ...input) {<div><label>{label} <input .../></label></div>}
+
+// The buttons at the end of a dialog's form. `submit` is the label of the one that sends it.
+pub view DialogFooter(submit: Str, on.cancel) {
+  <footer>
+    <button type="button" on.click={on.cancel()}>"Cancel"</button>
+    <button class="primary">{submit}</button>
+  </footer>
+}

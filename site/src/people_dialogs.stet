@@ -6,7 +6,7 @@ import ../../share/direction { isolated }
 import ../../src/people { Person }
 import ../../src/roles { Role }
 import ../../src/sites { ListedSite }
-import ./layout { Field }
+import ./layout { DialogFooter, Field }
 import ./typed_text { Isolated }
 
 pub table role_name(role: Role) -> Str {
@@ -44,10 +44,7 @@ pub view InviteDialog(listed: List<ListedSite>, is_chair: Bool, on.close) {
       } else if @role is :chair {
         <p class="muted">"A chair can demote or disable any other chair, including you."</p>
       }
-      <footer>
-        <button type="button" on.click={on.close()}>"Cancel"</button>
-        <button class="primary">"Send invitation"</button>
-      </footer>
+      <DialogFooter submit="Send invitation" on.cancel={on.close()}/>
     </form>
   </dialog.Dialog>
 }
@@ -70,10 +67,7 @@ pub view PostDialog(listed: List<ListedSite>, person: Person, on.close) {
         <select value={edit @draft.site_id}><SiteOptions listed={listed}/></select>
       </label>
       <p class="muted">"They'll report for this site, and see its reports."</p>
-      <footer>
-        <button type="button" on.click={on.close()}>"Cancel"</button>
-        <button class="primary">"Save"</button>
-      </footer>
+      <DialogFooter submit="Save" on.cancel={on.close()}/>
     </form>
   </dialog.Dialog>
 }

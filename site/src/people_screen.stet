@@ -10,6 +10,7 @@ import ../../src/roles { Role }
 import ../../src/sites
 import ./layout { Layout }
 import ./people_dialogs { InviteDialog, PostDialog, role_name }
+import ./rank
 import ./typed_text { Isolated }
 
 const columns = [
@@ -23,7 +24,7 @@ view PeopleScreen() at "/people" in Layout {
   live everyone = await Server.people.list()
   live listed = await Server.sites.list()
   live me = await Server.account.me()
-  live is_chair = @me?.role == :chair
+  live is_chair = rank.is_chair(@me)
   live table = data_table.table(@everyone, person => person.id, columns, default_sort: "-role,name")
   var is_inviting = false
   var posted_id: Text? = none

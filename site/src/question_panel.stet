@@ -5,6 +5,7 @@ import widgets/toasts
 import ../../share/direction { isolated }
 import ../../src/questions { ShownQuestion }
 import ../../src/testimony { ShownReport }
+import ./layout { DialogFooter }
 import ./typed_text { Isolated, SightingName }
 import ./words
 
@@ -75,10 +76,7 @@ view AnswerDialog(report: ShownReport, question: ShownQuestion, on.close) {
         <label>"Their answer" <textarea name="text" rows="3" dir="auto" required></textarea></label>
       </div>
       <p class="muted">"It will say that you entered it, and can't be changed."</p>
-      <footer>
-        <button type="button" on.click={on.close()}>"Cancel"</button>
-        <button class="primary">"Save answer"</button>
-      </footer>
+      <DialogFooter submit="Save answer" on.cancel={on.close()}/>
     </form>
   </dialog.Dialog>
 }
@@ -118,10 +116,7 @@ view AskDialog(report: ShownReport, on.close) {
         }
         " A question can't be changed."
       </p>
-      <footer>
-        <button type="button" on.click={on.close()}>"Cancel"</button>
-        <button class="primary">"Send question"</button>
-      </footer>
+      <DialogFooter submit="Send question" on.cancel={on.close()}/>
     </form>
   </dialog.Dialog>
 }

@@ -9,7 +9,7 @@ import ../../share/direction { isolated }
 import ../../src/board { Board, SiteLine }
 import ../../src/records { Aid, Finding, SiteId }
 import ../../src/reports
-import ./layout { Field }
+import ./layout { DialogFooter, Field }
 import ./report_lists { aid_name }
 
 pub view ReportForm(board: Board, site: SiteLine) {
@@ -61,10 +61,7 @@ pub view RelayDialog(board: Board, on.close) {
       <Field label="Witness's name" name="witness" dir="auto" required autocomplete="off"/>
       <FindingFields finding={edit @draft} question="What did they see?" clear_from={@clear_from}/>
       <p class="muted">"If it's a sighting, another member will have to review it."</p>
-      <footer>
-        <button type="button" on.click={on.close()}>"Cancel"</button>
-        <button class="primary">"Save report"</button>
-      </footer>
+      <DialogFooter submit="Save report" on.cancel={on.close()}/>
     </form>
   </dialog.Dialog>
 }

@@ -7,6 +7,7 @@ import widgets/dialog
 import ../../src/records { Opinion }
 import ../../src/reviews
 import ../../src/testimony { ShownReport }
+import ./layout { DialogFooter }
 import ./typed_text { Isolated, SightingName }
 
 pub view ReviewList(report: ShownReport) {
@@ -89,10 +90,7 @@ pub view ReviewDialog(report: ShownReport, on.close) {
         </label>
       </div>
       <p class="muted">"Only the committee sees reviews."</p>
-      <footer>
-        <button type="button" on.click={on.close()}>"Cancel"</button>
-        <button class="primary">"Save review"</button>
-      </footer>
+      <DialogFooter submit="Save review" on.cancel={on.close()}/>
     </form>
   </dialog.Dialog>
 }

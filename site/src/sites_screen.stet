@@ -7,7 +7,7 @@ import widgets/combobox
 import widgets/dialog
 import ../../share/direction { isolated }
 import ../../src/sites { ListedSite, SiteDetails }
-import ./layout { Field, Layout }
+import ./layout { DialogFooter, Field, Layout }
 import ./typed_text { Isolated }
 import ./words
 
@@ -97,10 +97,7 @@ view SiteDialog(site: ListedSite?, on.close) {
       if site is not none {
         <label><input type="checkbox" checked={edit @draft.is_retired}/>"Retired"</label>
       }
-      <footer>
-        <button type="button" on.click={on.close()}>"Cancel"</button>
-        <button class="primary">"Save"</button>
-      </footer>
+      <DialogFooter submit="Save" on.cancel={on.close()}/>
     </form>
   </dialog.Dialog>
 }

@@ -5,6 +5,7 @@ import widgets/dialog
 import ../../src/records { Verdict }
 import ../../src/testimony { ShownReport }
 import ../../src/verdicts
+import ./layout { DialogFooter }
 import ./typed_text { SightingName }
 import ./words
 
@@ -56,10 +57,7 @@ view VerdictDialog(report: ShownReport, on.close) {
         }
       </fieldset>
       <p class="muted">"Only the committee sees a verdict, until a decision publishes it."</p>
-      <footer>
-        <button type="button" on.click={on.close()}>"Cancel"</button>
-        <button class="primary">"Save verdict"</button>
-      </footer>
+      <DialogFooter submit="Save verdict" on.cancel={on.close()}/>
     </form>
   </dialog.Dialog>
 }
