@@ -3,17 +3,17 @@ import icons { Icon }
 import time { Date }
 import ../../src/account
 import ../../src/board { Board }
+import ./alerts { SightingAlert, UnreadAnswersAlert, WithdrawalAlerts }
 import ./announcement { EarlierDecisions, NewestDecision }
 import ./layout { Layout }
 import ./own_site { OwnSitePanel }
-import ./question_panel { UnreadAnswersAlert, WaitingQuestions }
+import ./question_panel { WaitingQuestions }
 import ./rank
 import ./report_forms { RelayDialog }
 import ./report_lists { OtherReports, Sightings, SiteReports }
 import ./sky { Heading, Progress, Sky }
 import ./statuses { Tally }
 import ./timeline { Timeline }
-import ./withdrawal_alerts { WithdrawalAlerts }
 import ./words
 
 view FrontPage() at "/" in Layout {
@@ -122,29 +122,4 @@ view CommitteeButtons(board: Board, on.relay) {
       </a>
     }
   </div>
-}
-
-// The sightings are far down a long board, so this says at the top when one needs attention.
-view SightingAlert(board: Board) {
-  live published = board.decisions.size
-  live late = board.reports.count(
-    report => report.finding is :seen(_)
-      and @published > 0
-      and report.decisions_before == @published
-  )
-  live unreviewed = board.reports.count(report => report.needs_review)
-
-  if @late > 0 {
-    <p class="alert danger" role="status">
-      <a href="#sightings">
-        "{@late.with_noun("sighting has", "sightings have")} arrived since the decision was published."
-      </a>
-    </p>
-  } else if @unreviewed > 0 {
-    <p class="alert warning" role="status">
-      <a href="#sightings">
-        "{@unreviewed.with_noun("sighting is", "sightings are")} waiting for review."
-      </a>
-    </p>
-  }
 }

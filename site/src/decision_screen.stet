@@ -10,12 +10,12 @@ import ../../share/site_status { could_still_see_crescent }
 import ../../src/board { Board }
 import ../../src/decisions { Evidence, Wording }
 import ../../src/records { Ruling, Statement }
+import ./alerts { WithdrawalAlerts }
 import ./layout { Layout }
 import ./question_panel { UnansweredQuestions }
 import ./report_lists { OtherReports, Sightings }
 import ./statuses { Tally, status_name }
 import ./typed_text { Isolated }
-import ./withdrawal_alerts { WithdrawalAlerts }
 import ./words
 
 view DecisionScreen(date: Date) at "/evenings/{date}/decision" in Layout {

@@ -160,15 +160,6 @@ view WaitingQuestion(report: ShownReport, question: ShownQuestion, now: Moment) 
   </article>
 }
 
-pub view UnreadAnswersAlert(shown: List<ShownReport>) {
-  live unread = shown.sum(report => report.questions.count(it => it.answer?.needs_reading == true))
-
-  if @unread == 0 { return }
-  <p class="alert warning" role="status">
-    <a href="#sightings">"You have {@unread.with_noun("answer", "answers")} to read."</a>
-  </p>
-}
-
 // The chair may publish without these, but should know of them.
 pub view UnansweredQuestions(shown: List<ShownReport>) {
   live count = shown.sum(report => report.questions.count(question => question.answer is none))
