@@ -1,3 +1,2 @@
-/* On a phone, the table gives each cell a line only if it has a badge somewhere, and otherwise puts
-   them in narrow columns. So a first day is a badge too, though it's drawn as plain text. */
+/* A badge that's drawn as plain text. `FirstDay` says why. */
 .first-day { all: unset }

@@ -8,7 +8,7 @@ import extra/data_table
 import widgets/dialog
 import ../../share/months { Month }
 import ../../src/account
-import ../../src/evenings { EveningDetails }
+import ../../src/evenings { EveningDetails, ListedEvening }
 import ./layout { DialogFooter, Field, Layout }
 import ./rank
 import ./words
@@ -46,18 +46,23 @@ view EveningsScreen() at "/evenings" in Layout {
         </a>
         "date" => "{locale.date(row.date, :full)}"
         "turnout.stage" => "{words.turnout(row.turnout)}"
-        else => {
-          if row.ruling is some(ruling) {
-            <span class="badge first-day">{words.first_date(row.date, ruling)}</span>
-          } else {
-            <span class="badge">"Not decided yet"</span>
-          }
-        }
+        else => <FirstDay listed={row}/>
       }
     }
   </data_table.Table>
   if @table.page_count > 1 { <data_table.Footer table={@table}/> }
   if @is_planning { <PlanDialog on.close={@is_planning = false}/> }
+}
+
+// On a phone, data_table gives each cell a line only if the table has a badge somewhere, and
+// otherwise puts them in narrow columns. So a first day is a badge too, though it's drawn as plain
+// text, or a list with every evening decided would be laid out differently.
+view FirstDay(listed: ListedEvening) {
+  if listed.ruling is some(ruling) {
+    <span class="badge first-day">{words.first_date(listed.date, ruling)}</span>
+  } else {
+    <span class="badge">"Not decided yet"</span>
+  }
 }
 
 view PlanDialog(on.close) {
