@@ -2,7 +2,7 @@
 // one were weakened or removed. Each names the rule, so that another can't refuse in its place.
 import ../share/site_status { Status }
 import ./committee { days_later, tonight }
-import ./records { Answer, EarlierReview, Finding, Ruling, SiteName, AnnouncedSite, Withdrawal }
+import ./records { AnnouncedSite, Answer, EarlierReview, Finding, Ruling, SiteName, Withdrawal }
 import ./sample_reports { report_of, seen, withdrawn }
 
 const ramadan = Evening { month: :ramadan, year: 1448, grace_minutes: 15 }
